@@ -1,0 +1,58 @@
+// The language of scripts. Each line is one step of a named transaction, as in `ann: get dress`.
+
+// What a step does with one record.
+pub type Action = get | put(value: Text) | append(words: Text) | delete
+
+pub type Step = begin | access(key: Text, action: Action) | commit | abort
+
+pub type Line = blank | step(name: Text, step: Step)
+
+pub table SyntaxError | message: Str {
+  not_utf8            | "the line isn't UTF-8"
+  no_name             | "expected a name, a colon and a step, as in `ann: begin`"
+  unknown_step        | "expected begin, get, put, append, delete, commit or abort"
+  needs_key           | "this step takes one key"
+  needs_key_and_text  | "this step takes a key and some text"
+  needs_nothing       | "nothing can follow this step"
+}
+
+const blanks = ascii_set(" \t")
+
+// Returns the first word, and what follows the blanks after it.
+fn first_word(text: Str) -> (Str, Str) {
+  end = text.find_in(blanks) else text.size
+  (text[..end], text[end..].trim_start())
+}
+
+fn only_key(operands: Str) -> Text {
+  (key, rest) = first_word(operands)
+  if key.is_empty() or not rest.is_empty() { fail SyntaxError.needs_key }
+  key
+}
+
+fn parse_step(text: Str) -> Step {
+  (verb, operands) = first_word(text)
+  (key, rest) = first_word(operands)
+  match verb {
+    "begin" | "commit" | "abort" if not operands.is_empty() => fail SyntaxError.needs_nothing
+    "put" | "append" if rest.is_empty() => fail SyntaxError.needs_key_and_text
+    "begin" => :begin
+    "get" => :access(only_key(operands), :get)
+    "put" => :access(key, :put(rest))
+    "append" => :access(key, :append(rest))
+    "delete" => :access(only_key(operands), :delete)
+    "commit" => :commit
+    "abort" => :abort
+    else => fail SyntaxError.unknown_step
+  }
+}
+
+pub fn parse_line(bytes: [u8]) -> Line {
+  text = bytes.trim().utf8() else fail SyntaxError.not_utf8
+  if text.is_empty() or text.starts_with("#") { return :blank }
+
+  (label, rest) = first_word(text)
+  name = label.strip_suffix(":") else fail SyntaxError.no_name
+  if name.is_empty() { fail SyntaxError.no_name }
+  :step(name, parse_step(rest))
+}

@@ -1,0 +1,32 @@
+test "each step is read" {
+  expect parse_line("ann: begin") == :step("ann", :begin)
+  expect parse_line("ann: get dress") == :step("ann", :access("dress", :get))
+  expect parse_line("ann: put dress Red") == :step("ann", :access("dress", :put("Red")))
+  expect parse_line("ann: append dress (sale)") == :step("ann", :access("dress", :append("(sale)")))
+  expect parse_line("ann: delete dress") == :step("ann", :access("dress", :delete))
+  expect parse_line("ann: commit") == :step("ann", :commit)
+  expect parse_line("ann: abort") == :step("ann", :abort)
+}
+
+test "a value is the rest of its line, without the blanks around it" {
+  expect parse_line("  zoé:\tput  robe:1 \t Robe  d'été #2 \r")
+    == :step("zoé", :access("robe:1", :put("Robe  d'été #2")))
+}
+
+test "comments and empty lines are blank" {
+  expect parse_line(each("", " \t", "# ann: begin", "  #")) == :blank
+}
+
+test "a mistake is named" {
+  expect parse_line([0xff]) fails :not_utf8
+  expect parse_line(each("ann begin", ": begin", "ann:begin")) fails :no_name
+  expect parse_line(each("ann:", "ann: fetch dress")) fails :unknown_step
+  expect parse_line(each("ann: get", "ann: delete a b")) fails :needs_key
+  expect parse_line(each("ann: put", "ann: append a ")) fails :needs_key_and_text
+  expect parse_line("ann: commit now") fails :needs_nothing
+}
+
+test "no bytes make the parser panic" (bytes: List<u8>) {
+  _ = parse_line("ann: put ".bytes + bytes) catch _ { :blank }
+  _ = parse_line(bytes) catch _ { :blank }
+}
