@@ -3,7 +3,7 @@
 // Why a step was refused.
 pub type Refusal = not_open | already_begun
 
-pub type AbortCause = asked | script_ended
+pub type AbortCause = asked | deadlock | script_ended
 
 pub type Happening =
   | began
@@ -35,6 +35,7 @@ fn Refusal.describe(self) -> Text {
 fn AbortCause.describe(self) -> Text {
   match self {
     :asked => "as asked"
+    :deadlock => "to break a deadlock"
     :script_ended => "because the script ended"
   }
 }

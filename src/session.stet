@@ -2,6 +2,7 @@
 // ones queue behind it. Of the steps that can run, the earliest in the script goes first.
 import sorted { SortedMap }
 import ./catalog { Catalog, Change }
+import ./deadlock
 import ./engine { Engine, Obstacle }
 import ./events { AbortCause, Event, Happening }
 import ./script { Action, Step }
@@ -100,6 +101,21 @@ fn Session.wait(edit self, id: Id, key: Str, action: Action, obstacles: [Obstacl
   }
 
   @waits.add(id, Request { key, action, watched: [key] })
+  @break_deadlocks(id)
+}
+
+fn Session.blockers_of(self, id: Id) -> List<Id> {
+  request = @waits.request_of(id) else return []
+  @engine.obstacles(id, request.key, request.action).map(obstacle => obstacle.blocker)
+}
+
+// A new wait may close several cycles. Each loses the transaction that has locked the fewest
+// records, or the youngest of those, so that a bulk edit outlives the short ones that it meets.
+fn Session.break_deadlocks(edit self, waiter: Id) {
+  while deadlock.find_cycle(waiter, id => @blockers_of(id)) is some(cycle) {
+    victim = cycle.min_by(id => (@engine.transactions.get(id).locks.size, -id))
+    @abort(victim else panic("a cycle isn't empty"), :deadlock)
+  }
 }
 
 // Lets those who wait for this transaction's records try again.

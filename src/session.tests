@@ -74,3 +74,58 @@ test "the script's end aborts what's unfinished, and runs nothing that was queue
       ann: aborted, because the script ended
       """
 }
+
+test "a deadlock aborts the transaction that has done least, even if it's the older" {
+  expect transcript("""
+    ann: begin
+    ann: put hat Felt
+    bulk: begin
+    bulk: put coat Autumn
+    bulk: put dress Autumn
+    ann: get dress
+    ann: commit
+    bulk: append hat Autumn
+    bulk: commit
+    """)
+    == """
+      ann: wrote hat = Felt
+      bulk: wrote coat = Autumn
+      bulk: wrote dress = Autumn
+      ann: waits for bulk to let go of dress
+      bulk: waits for ann to let go of hat
+      ann: aborted, to break a deadlock
+      ann: line 6 refused: it isn't open
+      ann: line 7 refused: it isn't open
+      bulk: wrote hat = Autumn
+      bulk: committed
+      """
+}
+
+test "one wait can close two cycles, and a tie goes against the younger" {
+  expect transcript("""
+    ann: begin
+    bo: begin
+    cy: begin
+    ann: put hat Felt
+    bo: get dress
+    cy: get dress
+    bo: get hat
+    cy: get hat
+    ann: put dress Red
+    ann: commit
+    """)
+    == """
+      ann: wrote hat = Felt
+      bo: found no dress
+      cy: found no dress
+      bo: waits for ann to let go of hat
+      cy: waits for ann to let go of hat
+      ann: waits for bo, cy to let go of dress
+      bo: aborted, to break a deadlock
+      bo: line 7 refused: it isn't open
+      cy: aborted, to break a deadlock
+      cy: line 8 refused: it isn't open
+      ann: wrote dress = Red
+      ann: committed
+      """
+}
