@@ -7,11 +7,16 @@ import ./transactions { Id, Transactions }
 // A value that isn't committed. It's none for a deletion.
 data Draft { writer: Id, value: Text? }
 
-// A record that's in use. A holder with a draft has locked it to write, and any other to read.
-type Record { holders: Set<Id> = Set(), draft: Draft? = none }
+// A record that's in use. Its holders are the open transactions that have locked it, even if they
+// have since donated it. Each draft was written in the wake of the ones before it, so commits take
+// drafts from the front, and aborts from the back.
+type Record { holders: Set<Id> = Set(), drafts: Deque<Draft> = Deque() }
 
-// A step can't run until `blocker` lets go of `key`.
-pub data Obstacle { blocker: Id, key: Text }
+// A step can't run until `blocker` lets go of `key`, by donating it or by finishing. Either that's
+// the step's own record and it's locked, or the transaction would be partly outside a wake.
+pub data Obstacle { blocker: Id, key: Text, kind: ObstacleKind }
+
+pub type ObstacleKind = locked | outside_wake
 
 pub type Engine {
   pub readonly catalog: Catalog,
@@ -24,20 +29,41 @@ pub fn Engine.new(take catalog: Catalog) -> Engine { Engine { catalog } }
 
 pub fn Engine.begin(edit self) -> Id { @transactions.begin() }
 
-// Returns the other transactions whose use of the record conflicts with this action.
+// Returns the open transactions that this action would have to come after.
 fn Engine.rivals(self, id: Id, key: Str, action: Action) -> List<Id> {
   record = @records.get(key) else return []
   if action is not :get { return record.holders.keys().filter(holder => holder != id) }
 
-  if record.draft is some(draft) and draft.writer != id { [draft.writer] } else { [] }
+  // A read depends on the latest draft, and so on all that its writer depends on.
+  draft = record.drafts.last() else return []
+  if draft.writer == id { return [] }
+  writer = @transactions.get(draft.writer)
+  if writer.is_held { writer.donors.keys() } else { writer.donors.keys() + [draft.writer] }
 }
 
 pub fn Engine.obstacles(self, id: Id, key: Str, action: Action) -> List<Obstacle> {
-  @rivals(id, key, action).map(blocker => Obstacle { blocker, key })
+  var obstacles = List<Obstacle>()
+  donors = @transactions.get(id).donors
+  for donor in donors {
+    outside = @transactions.outside_wake(id, key, donor) else continue
+    obstacles.push(Obstacle { blocker: donor, key: outside, kind: :outside_wake })
+  }
+
+  for rival in @rivals(id, key, action) {
+    if donors.has(rival) { continue }
+    outside = @transactions.outside_wake(id, key, rival) else continue
+    kind: ObstacleKind = if outside == key { :locked } else { :outside_wake }
+    obstacles.push(Obstacle { blocker: rival, key: outside, kind })
+  }
+
+  obstacles
 }
 
 fn Engine.latest_value(self, key: Str) -> Text? {
-  if @records.get(key) is some(record) and record.draft is some(draft) { return draft.value }
+  if @records.get(key) is some(record) and record.drafts.last() is some(draft) {
+    return draft.value
+  }
+
   @catalog.values.get(key)
 }
 
@@ -45,7 +71,7 @@ fn Engine.latest_value(self, key: Str) -> Text? {
 pub fn Engine.access(edit self, id: Id, key: Str, action: Action) -> Text? {
   require @obstacles(id, key, action).is_empty()
 
-  @transactions.lock(id, key)
+  @transactions.lock(id, key, @rivals(id, key, action))
   value: Text? = match action {
     :get => @latest_value(key)
     :put(text) => text
@@ -55,30 +81,62 @@ pub fn Engine.access(edit self, id: Id, key: Str, action: Action) -> Text? {
 
   edit record = @records.get_or_insert_by(key, () => Record {})
   record.holders.add(id)
-  if action is not :get { record.draft = Draft { writer: id, value } }
+  if action is not :get {
+    if record.drafts.last()?.writer == id { record.drafts.pop_back() }
+    record.drafts.push_back(Draft { writer: id, value })
+  }
+
   value
 }
 
-// Gives up a lock, and returns the draft that was written under it.
-fn Engine.release(edit self, id: Id, key: Str) -> Draft? {
-  edit record = @records[key]
-  record.holders.swap_remove(id)
-  draft = record.draft.take()
-  if record.holders.is_empty() { @records.swap_remove(key) }
-  draft
+pub fn Engine.donate(edit self, id: Id, key: Str) { @transactions.donate(id, key) }
+
+// Changes a record's entry, if it still has one, and drops the entry once nobody is using it.
+fn edit_record(edit records: Map<Text, Record>, key: Str, change: fn(edit Record)) {
+  edit record = records.get(key) else return
+  change(edit record)
+  if record.holders.is_empty() and record.drafts.is_empty() { records.swap_remove(key) }
 }
 
-pub fn Engine.commit(edit self, id: Id) {
-  for key in @transactions.end(id).locks {
-    draft = @release(id, key) else continue
-    change = Change { key, value: draft.value }
-    @catalog.apply(change)
-    @unsaved.push(change)
+// Asks to commit, and returns the transactions that commit now, in order. If this one is in a wake,
+// there are none: it's held, and others in that wake may build on its drafts meanwhile.
+pub fn Engine.commit(edit self, id: Id) -> List<Id> {
+  for key, _ in @transactions.get(id).locks {
+    edit_record(edit @records, key, (edit record) => { record.holders.swap_remove(id) })
+  }
+
+  committing = @transactions.hold(id)
+  for each_id in committing { @confirm(each_id) }
+  committing
+}
+
+fn Engine.confirm(edit self, id: Id) {
+  for key, _ in @transactions.end(id).locks {
+    edit_record(edit @records, key, (edit record) => {
+      if record.drafts.first()?.writer == id and record.drafts.pop_front() is some(draft) {
+        change = Change { key, value: draft.value }
+        @catalog.apply(change)
+        @unsaved.push(change)
+      }
+    })
   }
 }
 
+// Undoes an open transaction and everything in its wake.
 pub fn Engine.abort(edit self, id: Id) {
-  for key in @transactions.end(id).locks { _ = @release(id, key) }
+  require not @transactions.get(id).is_held
+
+  undone = Set.of(@transactions.with_followers(id))
+  for each_id in undone {
+    for key, _ in @transactions.end(each_id).locks {
+      edit_record(edit @records, key, (edit record) => {
+        record.holders.swap_remove(each_id)
+        while record.drafts.last() is some(draft) and undone.has(draft.writer) {
+          record.drafts.pop_back()
+        }
+      })
+    }
+  }
 }
 
 // Returns what has been committed since the last call, in order.

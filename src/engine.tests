@@ -17,7 +17,7 @@ test "a transaction sees its own writes, and the catalog gets them when it commi
   expect engine.access(ann, "dress", :get) is none
   expect engine.catalog.values.get("dress") == "Red" and engine.take_unsaved().is_empty()
 
-  engine.commit(ann)
+  expect engine.commit(ann) == [ann]
   expect engine.catalog.values == Map.of_pairs([("hat", "Felt")])
   expect engine.take_unsaved()
     == [Change { key: "dress", value: none }, Change { key: "hat", value: "Felt" }]
@@ -44,8 +44,73 @@ test "readers share a record, even a missing one, and a writer has it alone" {
   _ = engine.access(bo, key, :get)
   expect engine.blockers(ann, key, :delete) == [bo]
 
-  engine.commit(bo)
+  expect engine.commit(bo) == [bo]
   _ = engine.access(ann, key, :delete)
   cy = engine.begin()
   expect engine.blockers(cy, key, each(Action.get, Action.delete)) == [ann]
+}
+
+// Begins a transaction that appends a word to each of these records, and donates them.
+fn Engine.sweep(edit self, word: Str, keys: [Str]) -> Id {
+  id = @begin()
+  for key in keys {
+    _ = @access(id, key, :append(word))
+    @donate(id, key)
+  }
+
+  id
+}
+
+test "work in a wake is held, and commits or aborts with its donor" {
+  var engine = with_dress()
+  bulk = engine.sweep("Autumn", ["dress"])
+  ann = engine.begin()
+  expect engine.access(ann, "dress", :append("ann")) == "Red Autumn ann"
+  expect engine.commit(ann).is_empty()
+  bo = engine.begin()
+  expect engine.access(bo, "dress", :append("bo")) == "Red Autumn ann bo"
+  expect engine.commit(bo).is_empty() and engine.take_unsaved().is_empty()
+
+  if each(true, false) {
+    expect engine.commit(bulk) == [bulk, ann, bo]
+    expect engine.catalog.values["dress"] == "Red Autumn ann bo"
+  } else {
+    engine.abort(bulk)
+    expect engine.latest_value("dress") == "Red" and engine.take_unsaved().is_empty()
+  }
+
+  expect engine.records.is_empty()
+}
+
+test "a transaction can't leave a wake, or enter one while it has a record outside" {
+  var engine = with_dress()
+  bulk = engine.sweep("Autumn", ["dress"])
+  (inside, outside) = (engine.begin(), engine.begin())
+  _ = engine.access(inside, "dress", :get)
+  _ = engine.access(outside, "hat", :get)
+  hat_is_outside = Obstacle { blocker: bulk, key: "hat", kind: :outside_wake }
+  expect engine.obstacles(inside, "hat", :get) == [hat_is_outside]
+  expect engine.obstacles(outside, "dress", :get) == [hat_is_outside]
+}
+
+test "in two wakes, a transaction keeps to the records that are in both, and waits for both" {
+  var engine = with_dress()
+  bulk = engine.sweep("Autumn", ["dress", "hat"])
+  sale = engine.sweep("(sale)", ["dress"])
+  ann = engine.begin()
+  expect engine.access(ann, "dress", :append("ann")) == "Red Autumn (sale) ann"
+  expect engine.blockers(ann, "hat", :get) == [sale]
+  expect engine.commit(ann).is_empty() and engine.commit(sale).is_empty()
+  expect engine.commit(bulk) == [bulk, sale, ann]
+  expect engine.catalog.values["dress"] == "Red Autumn (sale) ann"
+}
+
+test "reading what a donor only read doesn't enter its wake" {
+  var engine = with_dress()
+  (bulk, ann) = (engine.begin(), engine.begin())
+  _ = engine.access(bulk, "dress", :get)
+  engine.donate(bulk, "dress")
+  _ = engine.access(ann, "dress", :get)
+  _ = engine.access(ann, "hat", :put("Felt"))
+  expect engine.commit(ann) == [ann]
 }

@@ -120,7 +120,7 @@ fn Session.break_deadlocks(edit self, waiter: Id) {
 
 // Lets those who wait for this transaction's records try again.
 fn Session.wake_waiters_on(edit self, id: Id) {
-  for key in @engine.transactions.get(id).locks { @waits.wake_watchers(key) }
+  for key, _ in @engine.transactions.get(id).locks { @waits.wake_watchers(key) }
   @schedule_woken()
 }
 
@@ -133,8 +133,7 @@ fn Session.retire(edit self, id: Id, take ending: Happening) {
 
 fn Session.commit(edit self, id: Id) {
   @wake_waiters_on(id)
-  @engine.commit(id)
-  @retire(id, :committed)
+  for each_id in @engine.commit(id) { @retire(each_id, :committed) }
 }
 
 fn Session.abort(edit self, id: Id, cause: AbortCause) {
