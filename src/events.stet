@@ -1,15 +1,20 @@
 // What happens in a run, and the lines that report it.
+import ./engine { ObstacleKind }
 
 // Why a step was refused.
-pub type Refusal = not_open | already_begun
+pub type Refusal = not_open | already_begun | held | donated(key: Text) | not_locked(key: Text)
 
-pub type AbortCause = asked | deadlock | script_ended
+pub type AbortCause = asked | deadlock | script_ended | donor_aborted(donor: Text)
+
+pub data WaitReason { blocker: Text, key: Text, kind: ObstacleKind }
 
 pub type Happening =
   | began
   | saw(key: Text, value: Text?)
   | wrote(key: Text, value: Text?)
-  | waits(key: Text, blockers: List<Text>)
+  | donated(key: Text)
+  | waits(List<WaitReason>)
+  | held(donors: List<Text>)
   | committed
   | aborted(AbortCause)
   | refused(line_number: Int, Refusal)
@@ -29,6 +34,9 @@ fn Refusal.describe(self) -> Text {
   match self {
     :not_open => "it isn't open"
     :already_begun => "it has already begun"
+    :held => "its commit is held"
+    :donated(key) => "it has donated {key}"
+    :not_locked(key) => "it can't donate {key}, which it hasn't used"
   }
 }
 
@@ -37,6 +45,14 @@ fn AbortCause.describe(self) -> Text {
     :asked => "as asked"
     :deadlock => "to break a deadlock"
     :script_ended => "because the script ended"
+    :donor_aborted(donor) => "because it was in the wake of {donor}"
+  }
+}
+
+fn WaitReason.describe(self) -> Text {
+  match @kind {
+    :locked => "{@key} is locked by {@blocker}"
+    :outside_wake => "{@key} is outside the wake of {@blocker}"
   }
 }
 
@@ -47,7 +63,9 @@ fn Happening.describe(self) -> Text {
     :saw(key, none) => "found no {key}"
     :wrote(key, some(value)) => "wrote {key} = {value}"
     :wrote(key, none) => "deleted {key}"
-    :waits(key, blockers) => "waits for {blockers.join(", ")} to let go of {key}"
+    :donated(key) => "donated {key}"
+    :waits(reasons) => "waits: {reasons.map(reason => reason.describe()).join("; ")}"
+    :held(donors) => "held for {donors.join(", ")}"
     :committed => "committed"
     :aborted(cause) => "aborted, {cause.describe()}"
     :refused(line_number, refusal) => "line {line_number} refused: {refusal.describe()}"

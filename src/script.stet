@@ -3,14 +3,14 @@
 // What a step does with one record.
 pub type Action = get | put(value: Text) | append(words: Text) | delete
 
-pub type Step = begin | access(key: Text, action: Action) | commit | abort
+pub type Step = begin | access(key: Text, action: Action) | donate(key: Text) | commit | abort
 
 pub type Line = blank | step(name: Text, step: Step)
 
 pub table SyntaxError | message: Str {
   not_utf8            | "the line isn't UTF-8"
   no_name             | "expected a name, a colon and a step, as in `ann: begin`"
-  unknown_step        | "expected begin, get, put, append, delete, commit or abort"
+  unknown_step        | "expected begin, get, put, append, delete, donate, commit or abort"
   needs_key           | "this step takes one key"
   needs_key_and_text  | "this step takes a key and some text"
   needs_nothing       | "nothing can follow this step"
@@ -41,6 +41,7 @@ fn parse_step(text: Str) -> Step {
     "put" => :access(key, :put(rest))
     "append" => :access(key, :append(rest))
     "delete" => :access(only_key(operands), :delete)
+    "donate" => :donate(only_key(operands))
     "commit" => :commit
     "abort" => :abort
     else => fail SyntaxError.unknown_step

@@ -4,6 +4,7 @@ test "each step is read" {
   expect parse_line("ann: put dress Red") == :step("ann", :access("dress", :put("Red")))
   expect parse_line("ann: append dress (sale)") == :step("ann", :access("dress", :append("(sale)")))
   expect parse_line("ann: delete dress") == :step("ann", :access("dress", :delete))
+  expect parse_line("ann: donate dress") == :step("ann", :donate("dress"))
   expect parse_line("ann: commit") == :step("ann", :commit)
   expect parse_line("ann: abort") == :step("ann", :abort)
 }

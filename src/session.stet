@@ -4,7 +4,7 @@ import sorted { SortedMap }
 import ./catalog { Catalog, Change }
 import ./deadlock
 import ./engine { Engine, Obstacle }
-import ./events { AbortCause, Event, Happening }
+import ./events { AbortCause, Event, Happening, Refusal, WaitReason }
 import ./script { Action, Step }
 import ./transactions { Id }
 import ./waits { Request, Waits }
@@ -33,7 +33,10 @@ pub fn Session.submit(edit self, line_number: Int, name: Str, take step: Step) {
 
 // Aborts whatever is unfinished when the script ends, without running its queued steps.
 pub fn Session.close(edit self) {
-  for id in @names.keys().sorted() { @abort(id, :script_ended) }
+  for id in @names.keys().sorted() {
+    // One that's held goes with its donor, and any follower may have gone with one already.
+    if @names.has(id) and not @engine.transactions.get(id).is_held { @abort(id, :script_ended) }
+  }
 }
 
 // Returns what has happened since the last call. Save the changes before reporting the events.
@@ -58,33 +61,48 @@ fn Session.schedule_woken(edit self) {
   for id in @waits.take_woken() { @schedule(@names[id]) }
 }
 
+fn Session.refusal(self, name: Str, step: Step) -> Refusal? {
+  id = @ids.get(name) else return if step is :begin { none } else { :not_open }
+  transaction = @engine.transactions.get(id)
+  if transaction.is_held { return :held }
+
+  match step {
+    :begin => :already_begun
+    :access(key, _) | :donate(key) if transaction.has_donated(key) => :donated(key)
+    :donate(key) if not transaction.locks.has(key) => :not_locked(key)
+    else => none
+  }
+}
+
 fn Session.run_next_step(edit self, name: Str) {
   queued = @backlogs[name][0]
-  if @ids.get(name) is some(id) and queued.step is :access(key, action) {
-    obstacles = @engine.obstacles(id, key, action)
-    if not obstacles.is_empty() { return @wait(id, key, action, obstacles) }
+  if @refusal(name, queued.step) is some(refusal) {
+    @report(name, :refused(queued.line_number, refusal))
+  } else {
+    match queued.step {
+      :begin => @begin(name)
+      :access(key, action) => {
+        id = @ids[name]
+        obstacles = @engine.obstacles(id, key, action)
+        if not obstacles.is_empty() { return @wait(id, key, action, obstacles) }
+        @access(id, key, action)
+      }
+      :donate(key) => @donate(@ids[name], key)
+      :commit => @commit(@ids[name])
+      :abort => @abort(@ids[name], :asked)
+    }
   }
 
-  @run_step(name, queued)
   @backlogs[name].pop_front()
   if @backlogs[name].is_empty() { @backlogs.swap_remove(name) } else { @schedule(name) }
 }
 
-fn Session.run_step(edit self, name: Str, queued: Queued) {
-  id = @ids.get(name) else {
-    if queued.step is :begin { return @begin(name) }
-    return @report(name, :refused(queued.line_number, :not_open))
-  }
+fn Session.names_of(self, ids: [Id]) -> List<Text> { ids.sorted().map(id => @names[id]) }
 
-  match queued.step {
-    :begin => @report(name, :refused(queued.line_number, :already_begun))
-    :access(key, action) => {
-      value = @engine.access(id, key, action)
-      @report(name, if action is :get { :saw(key, value) } else { :wrote(key, value) })
-    }
-    :commit => @commit(id)
-    :abort => @abort(id, :asked)
-  }
+fn Session.reasons(self, obstacles: [Obstacle]) -> List<WaitReason> {
+  obstacles.sorted_by(obstacle => obstacle.blocker).map(obstacle => {
+    WaitReason { blocker: @names[obstacle.blocker], key: obstacle.key, kind: obstacle.kind }
+  })
 }
 
 fn Session.begin(edit self, name: Str) {
@@ -94,13 +112,25 @@ fn Session.begin(edit self, name: Str) {
   @report(name, :began)
 }
 
+fn Session.access(edit self, id: Id, key: Str, action: Action) {
+  value = @engine.access(id, key, action)
+  @report(@names[id], if action is :get { :saw(key, value) } else { :wrote(key, value) })
+}
+
+fn Session.donate(edit self, id: Id, key: Str) {
+  @engine.donate(id, key)
+  @waits.wake_watchers(key)
+  @report(@names[id], :donated(key))
+}
+
 fn Session.wait(edit self, id: Id, key: Str, action: Action, obstacles: [Obstacle]) {
   name = @names[id]
   if not replace(edit @backlogs[name][0].has_waited, true) {
-    @report(name, :waits(key, obstacles.map(obstacle => @names[obstacle.blocker])))
+    @report(name, :waits(@reasons(obstacles)))
   }
 
-  @waits.add(id, Request { key, action, watched: [key] })
+  watched = [key] + obstacles.filter(obstacle => obstacle.key != key).map(obstacle => obstacle.key)
+  @waits.add(id, Request { key, action, watched })
   @break_deadlocks(id)
 }
 
@@ -109,18 +139,24 @@ fn Session.blockers_of(self, id: Id) -> List<Id> {
   @engine.obstacles(id, request.key, request.action).map(obstacle => obstacle.blocker)
 }
 
-// A new wait may close several cycles. Each loses the transaction that has locked the fewest
-// records, or the youngest of those, so that a bulk edit outlives the short ones that it meets.
+// A new wait may close several cycles. Each loses the transaction with the fewest followers, then
+// the fewest records, and then the youngest, so that a bulk edit outlives the short ones it meets.
 fn Session.break_deadlocks(edit self, waiter: Id) {
   while deadlock.find_cycle(waiter, id => @blockers_of(id)) is some(cycle) {
-    victim = cycle.min_by(id => (@engine.transactions.get(id).locks.size, -id))
+    victim = cycle.min_by(id => {
+      transaction = @engine.transactions.get(id)
+      (transaction.followers.size, transaction.locks.size, -id)
+    })
+
     @abort(victim else panic("a cycle isn't empty"), :deadlock)
   }
 }
 
-// Lets those who wait for this transaction's records try again.
+// Lets those who wait for this transaction try again. They want its records, or to leave its wake.
 fn Session.wake_waiters_on(edit self, id: Id) {
-  for key, _ in @engine.transactions.get(id).locks { @waits.wake_watchers(key) }
+  transaction = @engine.transactions.get(id)
+  for key, _ in transaction.locks { @waits.wake_watchers(key) }
+  for follower in transaction.followers { @waits.wake(follower) }
   @schedule_woken()
 }
 
@@ -133,12 +169,19 @@ fn Session.retire(edit self, id: Id, take ending: Happening) {
 
 fn Session.commit(edit self, id: Id) {
   @wake_waiters_on(id)
+  donors = @engine.transactions.get(id).donors.keys()
+  if not donors.is_empty() { @report(@names[id], :held(@names_of(donors))) }
   for each_id in @engine.commit(id) { @retire(each_id, :committed) }
 }
 
 fn Session.abort(edit self, id: Id, cause: AbortCause) {
+  name = @names[id]
+  undone = @engine.transactions.with_followers(id)
   @waits.wake(id)
-  @wake_waiters_on(id)
+  for each_id in undone { @wake_waiters_on(each_id) }
+
   @engine.abort(id)
-  @retire(id, :aborted(cause))
+  for each_id in undone {
+    @retire(each_id, :aborted(if each_id == id { cause } else { :donor_aborted(name) }))
+  }
 }

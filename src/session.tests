@@ -26,8 +26,8 @@ test "a step waits for a lock, and its transaction's later steps queue behind it
     """)
     == """
       bulk: wrote dress = Autumn
-      ann: waits for bulk to let go of dress
-      bo: waits for bulk to let go of dress
+      ann: waits: dress is locked by bulk
+      bo: waits: dress is locked by bulk
       bulk: committed
       ann: wrote dress = Autumn (fixed)
       ann: committed
@@ -69,7 +69,7 @@ test "the script's end aborts what's unfinished, and runs nothing that was queue
     """)
     == """
       bulk: deleted dress
-      ann: waits for bulk to let go of dress
+      ann: waits: dress is locked by bulk
       bulk: aborted, because the script ended
       ann: aborted, because the script ended
       """
@@ -91,8 +91,8 @@ test "a deadlock aborts the transaction that has done least, even if it's the ol
       ann: wrote hat = Felt
       bulk: wrote coat = Autumn
       bulk: wrote dress = Autumn
-      ann: waits for bulk to let go of dress
-      bulk: waits for ann to let go of hat
+      ann: waits: dress is locked by bulk
+      bulk: waits: hat is locked by ann
       ann: aborted, to break a deadlock
       ann: line 6 refused: it isn't open
       ann: line 7 refused: it isn't open
@@ -118,14 +118,127 @@ test "one wait can close two cycles, and a tie goes against the younger" {
       ann: wrote hat = Felt
       bo: found no dress
       cy: found no dress
-      bo: waits for ann to let go of hat
-      cy: waits for ann to let go of hat
-      ann: waits for bo, cy to let go of dress
+      bo: waits: hat is locked by ann
+      cy: waits: hat is locked by ann
+      ann: waits: dress is locked by bo; dress is locked by cy
       bo: aborted, to break a deadlock
       bo: line 7 refused: it isn't open
       cy: aborted, to break a deadlock
       cy: line 8 refused: it isn't open
       ann: wrote dress = Red
       ann: committed
+      """
+}
+
+const bulk_donates_dress = "bulk: begin\nbulk: put dress Autumn\nbulk: donate dress\n"
+
+// Returns what's reported after a bulk edit has changed the dress and donated it.
+fn after_donation(text: Str) -> Text {
+  transcript(bulk_donates_dress + text).lines()[2..].join("\n")
+}
+
+test "work in a wake runs at once, and is confirmed after its donor" {
+  expect after_donation("""
+    ann: begin
+    ann: append dress (fixed)
+    ann: commit
+    ann: abort
+    bo: begin
+    bo: get dress
+    bo: commit
+    bulk: commit
+    """)
+    == """
+      ann: wrote dress = Autumn (fixed)
+      ann: held for bulk
+      ann: line 7 refused: its commit is held
+      bo: read dress = Autumn (fixed)
+      bo: held for bulk
+      bulk: committed
+      ann: committed
+      bo: committed
+      """
+}
+
+test "a donor's abort undoes its wake, whether that's held, open or waiting" {
+  expect after_donation("""
+    ann: begin
+    ann: put dress Red
+    ann: commit
+    bo: begin
+    bo: get dress
+    cy: begin
+    cy: get dress
+    cy: get hat
+    bulk: abort
+    di: begin
+    di: get dress
+    di: commit
+    """)
+    == """
+      ann: wrote dress = Red
+      ann: held for bulk
+      bo: read dress = Red
+      cy: read dress = Red
+      cy: waits: hat is outside the wake of bulk
+      bulk: aborted, as asked
+      ann: aborted, because it was in the wake of bulk
+      bo: aborted, because it was in the wake of bulk
+      cy: aborted, because it was in the wake of bulk
+      cy: line 11 refused: it isn't open
+      di: found no dress
+      di: committed
+      """
+}
+
+test "a donor can't touch a donated record, or donate one that it hasn't used" {
+  verb = each("get dress", "put dress Red", "append dress Red", "delete dress", "donate dress")
+  expect after_donation("bulk: {verb}\nbulk: donate hat\nbulk: commit") == """
+    bulk: line 4 refused: it has donated dress
+    bulk: line 5 refused: it can't donate hat, which it hasn't used
+    bulk: committed
+    """
+}
+
+test "a follower waits at the wake's edge until the wake grows, or ends" {
+  expect after_donation("""
+    ann: begin
+    ann: get dress
+    ann: get hat
+    ann: get scarf
+    ann: commit
+    bulk: put hat Autumn
+    bulk: donate hat
+    bulk: commit
+    """)
+    == """
+      ann: read dress = Autumn
+      ann: waits: hat is outside the wake of bulk
+      bulk: wrote hat = Autumn
+      bulk: donated hat
+      ann: read hat = Autumn
+      ann: waits: scarf is outside the wake of bulk
+      bulk: committed
+      ann: found no scarf
+      ann: committed
+      """
+}
+
+test "one that saw a record before the bulk edit never sees another after it" {
+  expect after_donation("""
+    ann: begin
+    ann: get hat
+    ann: get dress
+    bulk: put hat Autumn
+    bulk: commit
+    """)
+    == """
+      ann: found no hat
+      ann: waits: hat is outside the wake of bulk
+      bulk: waits: hat is locked by ann
+      ann: aborted, to break a deadlock
+      ann: line 6 refused: it isn't open
+      bulk: wrote hat = Autumn
+      bulk: committed
       """
 }
