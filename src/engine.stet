@@ -41,16 +41,19 @@ fn Engine.rivals(self, id: Id, key: Str, action: Action) -> List<Id> {
   if writer.is_held { writer.donors.keys() } else { writer.donors.keys() + [draft.writer] }
 }
 
+// Returns the donors whose wakes this action would enter, if nothing is in its way.
+pub fn Engine.new_donors(self, id: Id, key: Str, action: Action) -> List<Id> {
+  @rivals(id, key, action).filter(rival => not @transactions.get(id).donors.has(rival))
+}
+
 pub fn Engine.obstacles(self, id: Id, key: Str, action: Action) -> List<Obstacle> {
   var obstacles = List<Obstacle>()
-  donors = @transactions.get(id).donors
-  for donor in donors {
+  for donor in @transactions.get(id).donors {
     outside = @transactions.outside_wake(id, key, donor) else continue
     obstacles.push(Obstacle { blocker: donor, key: outside, kind: :outside_wake })
   }
 
-  for rival in @rivals(id, key, action) {
-    if donors.has(rival) { continue }
+  for rival in @new_donors(id, key, action) {
     outside = @transactions.outside_wake(id, key, rival) else continue
     kind: ObstacleKind = if outside == key { :locked } else { :outside_wake }
     obstacles.push(Obstacle { blocker: rival, key: outside, kind })
@@ -71,7 +74,7 @@ fn Engine.latest_value(self, key: Str) -> Text? {
 pub fn Engine.access(edit self, id: Id, key: Str, action: Action) -> Text? {
   require @obstacles(id, key, action).is_empty()
 
-  @transactions.lock(id, key, @rivals(id, key, action))
+  @transactions.lock(id, key, @new_donors(id, key, action))
   value: Text? = match action {
     :get => @latest_value(key)
     :put(text) => text

@@ -14,21 +14,13 @@ pub type Happening =
   | wrote(key: Text, value: Text?)
   | donated(key: Text)
   | waits(List<WaitReason>)
+  | entered(donors: List<Text>, has_waited: Bool)
   | held(donors: List<Text>)
   | committed
   | aborted(AbortCause)
   | refused(line_number: Int, Refusal)
 
 pub data Event { name: Text, happening: Happening }
-
-// Whether something that the script asked for wasn't done.
-pub fn Event.is_setback(self) -> Bool {
-  match @happening {
-    :refused(_, _) => true
-    :aborted(cause) => cause is not :asked
-    else => false
-  }
-}
 
 fn Refusal.describe(self) -> Text {
   match self {
@@ -65,6 +57,10 @@ fn Happening.describe(self) -> Text {
     :wrote(key, none) => "deleted {key}"
     :donated(key) => "donated {key}"
     :waits(reasons) => "waits: {reasons.map(reason => reason.describe()).join("; ")}"
+    :entered(donors, has_waited) => {
+      saving = if has_waited { "cutting its wait short" } else { "avoiding a wait" }
+      "entered the wake of {donors.join(", ")}, {saving}"
+    }
     :held(donors) => "held for {donors.join(", ")}"
     :committed => "committed"
     :aborted(cause) => "aborted, {cause.describe()}"

@@ -6,6 +6,7 @@ import system
 import ./script
 import ./session { Session }
 import ./store { Store }
+import ./tally { Tally }
 
 // Keeps a catalog of records in a folder, and runs scripts of transactions on it.
 data Options { command: Command }
@@ -23,7 +24,7 @@ type BadLine { line_number: Int, mistake: script.SyntaxError }
 type LostOutput { cause: io.Error }
 
 // A script that's being run on a store.
-unique type Runner { store: Store, session: Session, has_setbacks: Bool = false }
+unique type Runner { store: Store, session: Session, tally: Tally = Tally.new() }
 
 fn print(text: Str) {
   io.write_stdout(text) catch cause { fail LostOutput { cause } }
@@ -35,7 +36,7 @@ fn Runner.flush(edit self) {
   has_changes = not changes.is_empty()
   if has_changes { @store.save(changes) }
 
-  if events.any(event => event.is_setback()) { @has_setbacks = true }
+  for event in events { @tally.count(event) }
   print(events.map(event => event.line()).join(""))
   if has_changes { @store.compact_if_due(@session.engine.catalog) }
 }
@@ -67,6 +68,7 @@ fn Runner.run_script(edit self, edit input: io.Reader) {
 fn Runner.close(edit self) {
   @session.close()
   @flush()
+  print(@tally.line())
 }
 
 fn run(folder: Path, script_path: Path?) -> u8 {
@@ -79,7 +81,7 @@ fn run(folder: Path, script_path: Path?) -> u8 {
   }
 
   runner.close()
-  if runner.has_setbacks { 1 } else { 0 }
+  if runner.tally.has_setbacks { 1 } else { 0 }
 }
 
 fn show(folder: Path) -> u8 {

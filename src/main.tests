@@ -12,6 +12,12 @@ fn with_shop(scene: fn()) {
   })
 }
 
+// The last line of a run in which nobody waited or donated.
+fn totals(committed: Int, aborted: Int) -> Text {
+  "-- committed {committed}, aborted {aborted}, commits held 0, steps refused 0, "
+    + "waits 0 (0 cut short), waits avoided 0\n"
+}
+
 fn shown() -> Text {
   result = run_command("show shop")
   expect result.exit_code == 0
@@ -23,7 +29,8 @@ test "what one run commits is there for the next" with scenarios {
     expect shown() == stocked
     write_file("fix", "ann: begin\r\nann: append dress (sale)\nann: delete hat\nann: commit")
     expect run_command("run shop fix") == CommandResult {
-      stdout: "ann: began\nann: wrote dress = Red (sale)\nann: deleted hat\nann: committed\n",
+      stdout: "ann: began\nann: wrote dress = Red (sale)\nann: deleted hat\nann: committed\n"
+        + totals(1, 0),
     }
 
     expect shown() == "dress = Red (sale)\n"
@@ -34,7 +41,8 @@ test "a script that leaves a transaction open exits with 1" with scenarios {
   with_shop(() => {
     expect run_command("run shop -", input: "ann: begin\nann: delete hat\n") == CommandResult {
       exit_code: 1,
-      stdout: "ann: began\nann: deleted hat\nann: aborted, because the script ended\n",
+      stdout: "ann: began\nann: deleted hat\nann: aborted, because the script ended\n"
+        + totals(0, 1),
     }
 
     expect shown() == stocked
@@ -47,7 +55,8 @@ test "a line that can't be read ends the script there" with scenarios {
     expect run_command("run shop", input: input) == CommandResult {
       exit_code: 2,
       stdout: "ann: began\nann: deleted hat\nann: committed\n"
-        + "bo: began\nbo: aborted, because the script ended\n",
+        + "bo: began\nbo: aborted, because the script ended\n"
+        + totals(1, 1),
       stderr: "wake: line 5: this step takes a key and some text\n",
     }
 
@@ -86,5 +95,34 @@ test "a run answers each line as it comes, and keeps other runs out but not read
     expect shown() == "dress = Red\n"
     first.close_input()
     expect first.wait_for_exit(1s) == 0
+  })
+}
+
+test "a wait is avoided once for each wake that's entered at once, and not for each step"
+    with scenarios {
+  with_shop(() => {
+    result = run_command("run shop", input: """
+      bulk: begin
+      bulk: put dress Autumn
+      ann: begin
+      ann: append dress ann
+      bulk: put hat Autumn
+      bulk: donate hat
+      bo: begin
+      bo: get hat
+      bo: append hat bo
+      bulk: donate dress
+      ann: commit
+      bo: get dress
+      bo: commit
+      bulk: commit
+      """)
+    expect result.exit_code == 0
+    expect result.stdout.contains("ann: entered the wake of bulk, cutting its wait short\n")
+    expect result.stdout.ends_with(
+      "-- committed 3, aborted 0, commits held 2, steps refused 0, "
+        + "waits 1 (1 cut short), waits avoided 1\n"
+    )
+    expect shown() == "dress = Autumn ann\nhat = Autumn bo\n"
   })
 }

@@ -85,7 +85,7 @@ fn Session.run_next_step(edit self, name: Str) {
         id = @ids[name]
         obstacles = @engine.obstacles(id, key, action)
         if not obstacles.is_empty() { return @wait(id, key, action, obstacles) }
-        @access(id, key, action)
+        @access(id, key, action, queued.has_waited)
       }
       :donate(key) => @donate(@ids[name], key)
       :commit => @commit(@ids[name])
@@ -112,7 +112,10 @@ fn Session.begin(edit self, name: Str) {
   @report(name, :began)
 }
 
-fn Session.access(edit self, id: Id, key: Str, action: Action) {
+fn Session.access(edit self, id: Id, key: Str, action: Action, has_waited: Bool) {
+  donors = @engine.new_donors(id, key, action)
+  if not donors.is_empty() { @report(@names[id], :entered(@names_of(donors), has_waited)) }
+
   value = @engine.access(id, key, action)
   @report(@names[id], if action is :get { :saw(key, value) } else { :wrote(key, value) })
 }

@@ -149,9 +149,11 @@ test "work in a wake runs at once, and is confirmed after its donor" {
     bulk: commit
     """)
     == """
+      ann: entered the wake of bulk, avoiding a wait
       ann: wrote dress = Autumn (fixed)
       ann: held for bulk
       ann: line 7 refused: its commit is held
+      bo: entered the wake of bulk, avoiding a wait
       bo: read dress = Autumn (fixed)
       bo: held for bulk
       bulk: committed
@@ -176,9 +178,12 @@ test "a donor's abort undoes its wake, whether that's held, open or waiting" {
     di: commit
     """)
     == """
+      ann: entered the wake of bulk, avoiding a wait
       ann: wrote dress = Red
       ann: held for bulk
+      bo: entered the wake of bulk, avoiding a wait
       bo: read dress = Red
+      cy: entered the wake of bulk, avoiding a wait
       cy: read dress = Red
       cy: waits: hat is outside the wake of bulk
       bulk: aborted, as asked
@@ -212,6 +217,7 @@ test "a follower waits at the wake's edge until the wake grows, or ends" {
     bulk: commit
     """)
     == """
+      ann: entered the wake of bulk, avoiding a wait
       ann: read dress = Autumn
       ann: waits: hat is outside the wake of bulk
       bulk: wrote hat = Autumn
