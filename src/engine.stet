@@ -12,11 +12,13 @@ data Draft { writer: Id, value: Text? }
 // drafts from the front, and aborts from the back.
 type Record { holders: Set<Id> = Set(), drafts: Deque<Draft> = Deque() }
 
-// A step can't run until `blocker` lets go of `key`, by donating it or by finishing. Either that's
-// the step's own record and it's locked, or the transaction would be partly outside a wake.
+// A step can't run until `blocker` lets go of `key`, by donating it or by finishing.
 pub data Obstacle { blocker: Id, key: Text, kind: ObstacleKind }
 
-pub type ObstacleKind = locked | outside_wake
+pub type ObstacleKind =
+  | locked        // The blocker is using the step's record.
+  | outside_wake  // The transaction would be partly in the blocker's wake, and this record isn't.
+  | wanted_first  // The blocker was already waiting to write the step's record.
 
 pub type Engine {
   pub readonly catalog: Catalog,

@@ -45,6 +45,7 @@ fn WaitReason.describe(self) -> Text {
   match @kind {
     :locked => "{@key} is locked by {@blocker}"
     :outside_wake => "{@key} is outside the wake of {@blocker}"
+    :wanted_first => "{@key} is wanted first by {@blocker}"
   }
 }
 

@@ -74,6 +74,23 @@ fn Session.refusal(self, name: Str, step: Step) -> Refusal? {
   }
 }
 
+// Whether a waiting step could run if its record's holders let go. One that's at the edge of a wake
+// may be there for hours, so nobody is made to line up behind it.
+fn Session.only_needs_lock(self, id: Id) -> Bool {
+  request = @waits.request_of(id) else return false
+  @engine.obstacles(id, request.key, request.action).all(obstacle => obstacle.kind is :locked)
+}
+
+// A new reader lines up behind a waiting writer, or overlapping readers could keep it out for good.
+fn Session.obstacles(self, id: Id, line_number: Int, key: Str, action: Action) -> List<Obstacle> {
+  obstacles = @engine.obstacles(id, key, action)
+  is_new_reader = action is :get and not @engine.transactions.get(id).locks.has(key)
+  if not obstacles.is_empty() or not is_new_reader { return obstacles }
+
+  writer = @waits.earlier_writer(key, line_number, other => @only_needs_lock(other)) else return []
+  [Obstacle { blocker: writer, key, kind: :wanted_first }]
+}
+
 fn Session.run_next_step(edit self, name: Str) {
   queued = @backlogs[name][0]
   if @refusal(name, queued.step) is some(refusal) {
@@ -83,8 +100,8 @@ fn Session.run_next_step(edit self, name: Str) {
       :begin => @begin(name)
       :access(key, action) => {
         id = @ids[name]
-        obstacles = @engine.obstacles(id, key, action)
-        if not obstacles.is_empty() { return @wait(id, key, action, obstacles) }
+        obstacles = @obstacles(id, queued.line_number, key, action)
+        if not obstacles.is_empty() { return @wait(id, queued.line_number, key, action, obstacles) }
         @access(id, key, action, queued.has_waited)
       }
       :donate(key) => @donate(@ids[name], key)
@@ -126,20 +143,27 @@ fn Session.donate(edit self, id: Id, key: Str) {
   @report(@names[id], :donated(key))
 }
 
-fn Session.wait(edit self, id: Id, key: Str, action: Action, obstacles: [Obstacle]) {
+fn Session.wait(
+  edit self,
+  id: Id,
+  line_number: Int,
+  key: Str,
+  action: Action,
+  obstacles: [Obstacle],
+) {
   name = @names[id]
   if not replace(edit @backlogs[name][0].has_waited, true) {
     @report(name, :waits(@reasons(obstacles)))
   }
 
   watched = [key] + obstacles.filter(obstacle => obstacle.key != key).map(obstacle => obstacle.key)
-  @waits.add(id, Request { key, action, watched })
+  @waits.add(id, Request { line_number, key, action, watched })
   @break_deadlocks(id)
 }
 
 fn Session.blockers_of(self, id: Id) -> List<Id> {
   request = @waits.request_of(id) else return []
-  @engine.obstacles(id, request.key, request.action).map(obstacle => obstacle.blocker)
+  @obstacles(id, request.line_number, request.key, request.action).map(obstacle => obstacle.blocker)
 }
 
 // A new wait may close several cycles. Each loses the transaction with the fewest followers, then

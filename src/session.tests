@@ -248,3 +248,41 @@ test "one that saw a record before the bulk edit never sees another after it" {
       bulk: committed
       """
 }
+
+test "new readers can't keep a waiting writer out" {
+  expect transcript("""
+    ann: begin
+    ann: get dress
+    bulk: begin
+    bulk: put dress Autumn
+    bo: begin
+    bo: get dress
+    ann: get dress
+    ann: commit
+    bulk: commit
+    bo: commit
+    """)
+    == """
+      ann: found no dress
+      bulk: waits: dress is locked by ann
+      bo: waits: dress is wanted first by bulk
+      ann: found no dress
+      ann: committed
+      bulk: wrote dress = Autumn
+      bulk: committed
+      bo: read dress = Autumn
+      bo: committed
+      """
+}
+
+test "a writer that's stuck at a wake's edge holds up no reader" {
+  expect after_donation("""
+    ann: begin
+    ann: get dress
+    ann: put hat Felt
+    bo: begin
+    bo: get hat
+    bo: commit
+    """)
+    .contains("bo: found no hat\nbo: committed\n")
+}

@@ -2,7 +2,7 @@
 import ./script { Action }
 import ./transactions { Id }
 
-pub data Request { key: Text, action: Action, watched: List<Text> }
+pub data Request { line_number: Int, key: Text, action: Action, watched: List<Text> }
 
 pub type Waits {
   requests: Map<Id, Request> = Map(),
@@ -19,8 +19,18 @@ pub fn Waits.add(edit self, id: Id, take request: Request) {
   @requests[id] = request
 }
 
-// Ends this transaction's wait, if it has one, so that its step is tried again.
-pub fn Waits.wake(edit self, id: Id) {
+// Returns one that's waiting to write this record from an earlier line, and passes the test.
+pub fn Waits.earlier_writer(self, key: Str, line_number: Int, passes: fn(Id) -> Bool) -> Id? {
+  for id in try @watchers.get(key) {
+    request = @requests[id]
+    is_writing = request.key == key and request.action is not :get
+    if is_writing and request.line_number < line_number and passes(id) { return id }
+  }
+
+  none
+}
+
+fn Waits.end_wait(edit self, id: Id) {
   request = @requests.swap_remove(id) else return
   for key in request.watched {
     edit watchers = @watchers.get(key) else continue
@@ -31,9 +41,15 @@ pub fn Waits.wake(edit self, id: Id) {
   @woken.push(id)
 }
 
+// Ends the waits that depend on this record, so that their steps are tried again.
 pub fn Waits.wake_watchers(edit self, key: Str) {
   watchers = @watchers.swap_remove(key) else return
-  for id in watchers { @wake(id) }
+  for id in watchers { @end_wait(id) }
+}
+
+// Ends this transaction's wait, if it has one, and the waits of any that may be in line behind it.
+pub fn Waits.wake(edit self, id: Id) {
+  if @requests.get(id) is some(request) { @wake_watchers(request.key) }
 }
 
 pub fn Waits.take_woken(edit self) -> List<Id> { replace(edit @woken, []) }
