@@ -4,9 +4,19 @@ import ./engine { ObstacleKind }
 // Why a step was refused.
 pub type Refusal = not_open | already_begun | held | donated(key: Text) | not_locked(key: Text)
 
-pub type AbortCause = asked | deadlock | script_ended | donor_aborted(donor: Text)
+pub type AbortCause = asked | killed | deadlock | script_ended | donor_aborted(donor: Text)
 
 pub data WaitReason { blocker: Text, key: Text, kind: ObstacleKind }
+
+// Where an unfinished transaction stands.
+pub data Status {
+  is_held: Bool,
+  wait_reasons: List<WaitReason>,
+  donors: List<Text>,
+  followers: List<Text>,
+  locked: Int,
+  donated: Int,
+}
 
 pub type Happening =
   | began
@@ -19,6 +29,7 @@ pub type Happening =
   | committed
   | aborted(AbortCause)
   | refused(line_number: Int, Refusal)
+  | status(Status)
 
 pub data Event { name: Text, happening: Happening }
 
@@ -35,6 +46,7 @@ fn Refusal.describe(self) -> Text {
 fn AbortCause.describe(self) -> Text {
   match self {
     :asked => "as asked"
+    :killed => "because it was killed"
     :deadlock => "to break a deadlock"
     :script_ended => "because the script ended"
     :donor_aborted(donor) => "because it was in the wake of {donor}"
@@ -47,6 +59,17 @@ fn WaitReason.describe(self) -> Text {
     :outside_wake => "{@key} is outside the wake of {@blocker}"
     :wanted_first => "{@key} is wanted first by {@blocker}"
   }
+}
+
+fn Status.describe(self) -> Text {
+  state = if @is_held { "held" } else if @wait_reasons.is_empty() { "open" } else { "waiting" }
+  var parts: List<Text> = [
+    "is {state}",
+    "has donated {@donated} of {@locked.with_noun("record", "records")}",
+  ]
+  if not @donors.is_empty() { parts.push("in the wake of {@donors.join(", ")}") }
+  if not @followers.is_empty() { parts.push("followed by {@followers.join(", ")}") }
+  (parts + @wait_reasons.map(reason => reason.describe())).join("; ")
 }
 
 fn Happening.describe(self) -> Text {
@@ -66,6 +89,7 @@ fn Happening.describe(self) -> Text {
     :committed => "committed"
     :aborted(cause) => "aborted, {cause.describe()}"
     :refused(line_number, refusal) => "line {line_number} refused: {refusal.describe()}"
+    :status(status) => status.describe()
   }
 }
 

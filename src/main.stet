@@ -46,6 +46,12 @@ fn Runner.run_line(edit self, line_number: Int, text: [u8]) {
   match take line {
     :blank => {}
     :step(name, step) => @session.submit(line_number, name, step)
+    :kill(name) => @session.kill(line_number, name)
+    :status => {
+      @session.report_status()
+      @flush()
+      print(@tally.line())
+    }
   }
 }
 

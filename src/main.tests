@@ -126,3 +126,14 @@ test "a wait is avoided once for each wake that's entered at once, and not for e
     expect shown() == "dress = Autumn ann\nhat = Autumn bo\n"
   })
 }
+
+test "the status ends with the totals so far" with scenarios {
+  with_shop(() => {
+    expect run_command("run shop", input: "ann: begin\nstatus\nkill ann\n") == CommandResult {
+      stdout: "ann: began\nann: is open; has donated 0 of 0 records\n"
+        + totals(0, 0)
+        + "ann: aborted, because it was killed\n"
+        + totals(0, 1),
+    }
+  })
+}

@@ -1,15 +1,16 @@
-// The language of scripts. Each line is one step of a named transaction, as in `ann: get dress`.
+// The language of scripts. A line is a step of a named transaction, as in `ann: get dress`, or an
+// operator's command.
 
 // What a step does with one record.
 pub type Action = get | put(value: Text) | append(words: Text) | delete
 
 pub type Step = begin | access(key: Text, action: Action) | donate(key: Text) | commit | abort
 
-pub type Line = blank | step(name: Text, step: Step)
+pub type Line = blank | step(name: Text, step: Step) | kill(name: Text) | status
 
 pub table SyntaxError | message: Str {
   not_utf8            | "the line isn't UTF-8"
-  no_name             | "expected a name, a colon and a step, as in `ann: begin`"
+  no_name             | "expected `NAME: STEP`, `kill NAME` or `status`"
   unknown_step        | "expected begin, get, put, append, delete, donate, commit or abort"
   needs_key           | "this step takes one key"
   needs_key_and_text  | "this step takes a key and some text"
@@ -53,6 +54,11 @@ pub fn parse_line(bytes: [u8]) -> Line {
   if text.is_empty() or text.starts_with("#") { return :blank }
 
   (label, rest) = first_word(text)
+  if label == "status" and rest.is_empty() { return :status }
+  if label == "kill" and first_word(rest) is (victim, "") and not victim.is_empty() {
+    return :kill(victim)
+  }
+
   name = label.strip_suffix(":") else fail SyntaxError.no_name
   if name.is_empty() { fail SyntaxError.no_name }
   :step(name, parse_step(rest))

@@ -9,6 +9,12 @@ test "each step is read" {
   expect parse_line("ann: abort") == :step("ann", :abort)
 }
 
+test "an operator's commands are read, and aren't reserved as names" {
+  expect parse_line("kill ann") == :kill("ann") and parse_line("status") == :status
+  expect parse_line("kill: begin") == :step("kill", :begin)
+  expect parse_line(each("kill", "kill ann bo", "status ann")) fails :no_name
+}
+
 test "a value is the rest of its line, without the blanks around it" {
   expect parse_line("  zoé:\tput  robe:1 \t Robe  d'été #2 \r")
     == :step("zoé", :access("robe:1", :put("Robe  d'été #2")))

@@ -4,7 +4,7 @@ import sorted { SortedMap }
 import ./catalog { Catalog, Change }
 import ./deadlock
 import ./engine { Engine, Obstacle }
-import ./events { AbortCause, Event, Happening, Refusal, WaitReason }
+import ./events { AbortCause, Event, Happening, Refusal, Status, WaitReason }
 import ./script { Action, Step }
 import ./transactions { Id }
 import ./waits { Request, Waits }
@@ -29,6 +29,33 @@ pub fn Session.submit(edit self, line_number: Int, name: Str, take step: Step) {
   backlog.push_back(Queued { line_number, step })
   if backlog.size == 1 { @schedule(name) }
   @run_ready()
+}
+
+// Aborts a transaction at once, even if it's waiting. Its own `abort` would queue behind that wait.
+pub fn Session.kill(edit self, line_number: Int, name: Str) {
+  if @refusal(name, :abort) is some(refusal) {
+    return @report(name, :refused(line_number, refusal))
+  }
+
+  @abort(@ids[name], :killed)
+  @run_ready()
+}
+
+// Reports each unfinished transaction, oldest first.
+pub fn Session.report_status(edit self) {
+  for id in @names.keys().sorted() {
+    transaction = @engine.transactions.get(id)
+    status = Status {
+      is_held: transaction.is_held,
+      wait_reasons: @reasons(@waits_of(id)),
+      donors: @names_of(transaction.donors.keys()),
+      followers: @names_of(transaction.followers.keys()),
+      locked: transaction.locks.size,
+      donated: transaction.locks.count((_, lock) => lock is :donated),
+    }
+
+    @report(@names[id], :status(status))
+  }
 }
 
 // Aborts whatever is unfinished when the script ends, without running its queued steps.
@@ -161,10 +188,13 @@ fn Session.wait(
   @break_deadlocks(id)
 }
 
-fn Session.blockers_of(self, id: Id) -> List<Id> {
+// Returns what's in this transaction's way now, if it's waiting.
+fn Session.waits_of(self, id: Id) -> List<Obstacle> {
   request = @waits.request_of(id) else return []
-  @obstacles(id, request.line_number, request.key, request.action).map(obstacle => obstacle.blocker)
+  @obstacles(id, request.line_number, request.key, request.action)
 }
+
+fn Session.blockers_of(self, id: Id) -> List<Id> { @waits_of(id).map(obstacle => obstacle.blocker) }
 
 // A new wait may close several cycles. Each loses the transaction with the fewest followers, then
 // the fewest records, and then the youngest, so that a bulk edit outlives the short ones it meets.

@@ -4,7 +4,12 @@ import ./script as scripts
 fn transcript(text: Str) -> Text {
   var session = Session.new(Catalog.new())
   for index, line in text.lines() {
-    if scripts.parse_line(line) is :step(name, step) { session.submit(index + 1, name, step) }
+    match scripts.parse_line(line) {
+      :step(name, step) => session.submit(index + 1, name, step)
+      :kill(name) => session.kill(index + 1, name)
+      :status => session.report_status()
+      :blank => {}
+    }
   }
 
   session.close()
@@ -285,4 +290,48 @@ test "a writer that's stuck at a wake's edge holds up no reader" {
     bo: commit
     """)
     .contains("bo: found no hat\nbo: committed\n")
+}
+
+test "a kill aborts a waiting donor and its wake, but can't take back a held commit" {
+  expect after_donation("""
+    ann: begin
+    ann: put dress Red
+    ann: commit
+    bo: begin
+    bo: get hat
+    bulk: put hat Autumn
+    cy: begin
+    cy: get hat
+    kill ann
+    kill bulk
+    kill bulk
+    """)
+    .contains("""
+      cy: waits: hat is wanted first by bulk
+      ann: line 12 refused: its commit is held
+      bulk: aborted, because it was killed
+      ann: aborted, because it was in the wake of bulk
+      bulk: line 9 refused: it isn't open
+      cy: found no hat
+      bulk: line 14 refused: it isn't open
+      """)
+}
+
+test "the status shows wakes that overlap" {
+  expect after_donation("""
+    bulk: put hat Autumn
+    sale: begin
+    sale: append dress (sale)
+    sale: donate dress
+    ann: begin
+    ann: get dress
+    ann: commit
+    sale: get hat
+    status
+    """)
+    .contains("""
+      bulk: is open; has donated 1 of 2 records; followed by sale, ann
+      sale: is waiting; has donated 1 of 1 record; in the wake of bulk; followed by ann; hat is outside the wake of bulk
+      ann: is held; has donated 0 of 1 record; in the wake of bulk, sale
+      """)
 }

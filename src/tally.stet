@@ -21,7 +21,7 @@ pub fn Tally.count(edit self, event: Event) {
     :committed => @committed += 1
     :aborted(cause) => {
       @aborted += 1
-      if cause is not :asked { @has_setbacks = true }
+      if cause is not :asked | :killed { @has_setbacks = true }
     }
     :held(_) => @held += 1
     :refused(_, _) => {
@@ -30,7 +30,7 @@ pub fn Tally.count(edit self, event: Event) {
     }
     :waits(_) => @waits += 1
     :entered(_, has_waited) => if has_waited { @waits_cut_short += 1 } else { @waits_avoided += 1 }
-    :began | :saw(_, _) | :wrote(_, _) | :donated(_) => {}
+    :began | :saw(_, _) | :wrote(_, _) | :donated(_) | :status(_) => {}
   }
 }
 
