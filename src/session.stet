@@ -101,20 +101,13 @@ fn Session.refusal(self, name: Str, step: Step) -> Refusal? {
   }
 }
 
-// Whether a waiting step could run if its record's holders let go. One that's at the edge of a wake
-// may be there for hours, so nobody is made to line up behind it.
-fn Session.only_needs_lock(self, id: Id) -> Bool {
-  request = @waits.request_of(id) else return false
-  @engine.obstacles(id, request.key, request.action).all(obstacle => obstacle.kind is :locked)
-}
-
 // A new reader lines up behind a waiting writer, or overlapping readers could keep it out for good.
 fn Session.obstacles(self, id: Id, line_number: Int, key: Str, action: Action) -> List<Obstacle> {
   obstacles = @engine.obstacles(id, key, action)
   is_new_reader = action is :get and not @engine.transactions.get(id).locks.has(key)
   if not obstacles.is_empty() or not is_new_reader { return obstacles }
 
-  writer = @waits.earlier_writer(key, line_number, other => @only_needs_lock(other)) else return []
+  writer = @waits.earlier_writer(key, line_number) else return []
   [Obstacle { blocker: writer, key, kind: :wanted_first }]
 }
 
@@ -166,7 +159,7 @@ fn Session.access(edit self, id: Id, key: Str, action: Action, has_waited: Bool)
 
 fn Session.donate(edit self, id: Id, key: Str) {
   @engine.donate(id, key)
-  @waits.wake_watchers(key)
+  @waits.note_donation(id, key)
   @report(@names[id], :donated(key))
 }
 
@@ -183,8 +176,7 @@ fn Session.wait(
     @report(name, :waits(@reasons(obstacles)))
   }
 
-  watched = [key] + obstacles.filter(obstacle => obstacle.key != key).map(obstacle => obstacle.key)
-  @waits.add(id, Request { line_number, key, action, watched })
+  @waits.add(id, Request { line_number, key, action }, obstacles)
   @break_deadlocks(id)
 }
 
@@ -209,14 +201,6 @@ fn Session.break_deadlocks(edit self, waiter: Id) {
   }
 }
 
-// Lets those who wait for this transaction try again. They want its records, or to leave its wake.
-fn Session.wake_waiters_on(edit self, id: Id) {
-  transaction = @engine.transactions.get(id)
-  for key, _ in transaction.locks { @waits.wake_watchers(key) }
-  for follower in transaction.followers { @waits.wake(follower) }
-  @schedule_woken()
-}
-
 // Reports how a transaction ended, and frees its name.
 fn Session.retire(edit self, id: Id, take ending: Happening) {
   name = @names.swap_remove(id) else panic("a transaction ends once")
@@ -225,7 +209,7 @@ fn Session.retire(edit self, id: Id, take ending: Happening) {
 }
 
 fn Session.commit(edit self, id: Id) {
-  @wake_waiters_on(id)
+  @waits.note_finish(id, @engine.transactions.get(id).locks.keys())
   donors = @engine.transactions.get(id).donors.keys()
   if not donors.is_empty() { @report(@names[id], :held(@names_of(donors))) }
   for each_id in @engine.commit(id) { @retire(each_id, :committed) }
@@ -234,8 +218,11 @@ fn Session.commit(edit self, id: Id) {
 fn Session.abort(edit self, id: Id, cause: AbortCause) {
   name = @names[id]
   undone = @engine.transactions.with_followers(id)
-  @waits.wake(id)
-  for each_id in undone { @wake_waiters_on(each_id) }
+  for each_id in undone {
+    @waits.note_abort(each_id, @engine.transactions.get(each_id).locks.keys())
+  }
+
+  @schedule_woken()  // The undone have to be scheduled while they still have names.
 
   @engine.abort(id)
   for each_id in undone {

@@ -335,3 +335,47 @@ test "the status shows wakes that overlap" {
       ann: is held; has donated 0 of 1 record; in the wake of bulk, sale
       """)
 }
+
+test "a second cycle is broken too, when the first victim had nothing that the waiter wants" {
+  expect transcript("""
+    bulk: begin
+    bulk: put coat Autumn
+    bulk: put dress Autumn
+    ann: begin
+    ann: put belt Red
+    ann: get coat
+    bo: begin
+    bo: put scarf Red
+    bo: get dress
+    cy: begin
+    cy: get hat
+    cy: get sock
+    cy: get belt
+    di: begin
+    di: get hat
+    di: get sock
+    di: get scarf
+    bulk: put hat Autumn
+    """)
+    .contains("ann: aborted, to break a deadlock\nbo: aborted, to break a deadlock\n")
+}
+
+test "a reader at one wake's edge goes on when another donor's abort undoes the draft" {
+  expect transcript("""
+    one: begin
+    one: get dress
+    one: donate dress
+    two: begin
+    two: get dress
+    two: donate dress
+    ann: begin
+    ann: put dress Red
+    ann: commit
+    bo: begin
+    bo: get hat
+    bo: get dress
+    bo: commit
+    two: abort
+    """)
+    .contains("bo: found no dress\nbo: committed\n")
+}

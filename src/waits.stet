@@ -1,55 +1,86 @@
-// The steps that are waiting, and the records whose changes may let each go on.
+// The steps that are waiting, and what has to happen before each is worth trying again.
+import ./engine { Obstacle }
 import ./script { Action }
 import ./transactions { Id }
 
-pub data Request { line_number: Int, key: Text, action: Action, watched: List<Text> }
+pub data Request { line_number: Int, key: Text, action: Action }
+
+type Trigger =
+  | freed(key: Text)   // A holder donated this record, or finished.
+  | undone(key: Text)  // A holder of this record aborted.
+  | donated(donor: Id, key: Text)
+  | finished(Id)
+
+data Wait { request: Request, triggers: List<Trigger> }
 
 pub type Waits {
-  requests: Map<Id, Request> = Map(),
-  watchers: Map<Text, Set<Id>> = Map(),
+  by_id: Map<Id, Wait> = Map(),
+  watchers: Map<Trigger, Set<Id>> = Map(),
   woken: List<Id> = [],
 }
 
 pub fn Waits.new() -> Waits { Waits {} }
 
-pub fn Waits.request_of(self, id: Id) -> read Request? { @requests.get(id) }
+pub fn Waits.request_of(self, id: Id) -> read Request? { (try @by_id.get(id)).request }
 
-pub fn Waits.add(edit self, id: Id, take request: Request) {
-  for key in request.watched { @watchers.get_or_insert(key, Set()).add(id) }
-  @requests[id] = request
+// A step at the edge of a wake may be there for hours, so it isn't in line for its record, and
+// sleeps while others use that. An abort may still free it, by undoing the draft that it would
+// read.
+fn triggers_for(key: Str, obstacles: [Obstacle]) -> List<Trigger> {
+  edge = obstacles.first_where(obstacle => obstacle.kind is :outside_wake) else return [:freed(key)]
+  [:donated(edge.blocker, edge.key), :finished(edge.blocker), :undone(key)]
 }
 
-// Returns one that's waiting to write this record from an earlier line, and passes the test.
-pub fn Waits.earlier_writer(self, key: Str, line_number: Int, passes: fn(Id) -> Bool) -> Id? {
-  for id in try @watchers.get(key) {
-    request = @requests[id]
-    is_writing = request.key == key and request.action is not :get
-    if is_writing and request.line_number < line_number and passes(id) { return id }
+pub fn Waits.add(edit self, id: Id, take request: Request, obstacles: [Obstacle]) {
+  triggers = triggers_for(request.key, obstacles)
+  for trigger in triggers { @watchers.get_or_insert(trigger, Set()).add(id) }
+  @by_id[id] = Wait { request, triggers }
+}
+
+// Returns one that's in line to write this record, from an earlier line of the script.
+pub fn Waits.earlier_writer(self, key: Str, line_number: Int) -> Id? {
+  for id in try @watchers.get(:freed(key)) {
+    request = @by_id[id].request
+    if request.action is not :get and request.line_number < line_number { return id }
   }
 
   none
 }
 
 fn Waits.end_wait(edit self, id: Id) {
-  request = @requests.swap_remove(id) else return
-  for key in request.watched {
-    edit watchers = @watchers.get(key) else continue
+  wait = @by_id.swap_remove(id) else return
+  for trigger in wait.triggers {
+    edit watchers = @watchers.get(trigger) else continue
     watchers.swap_remove(id)
-    if watchers.is_empty() { @watchers.swap_remove(key) }
+    if watchers.is_empty() { @watchers.swap_remove(trigger) }
   }
 
   @woken.push(id)
 }
 
-// Ends the waits that depend on this record, so that their steps are tried again.
-pub fn Waits.wake_watchers(edit self, key: Str) {
-  watchers = @watchers.swap_remove(key) else return
+fn Waits.fire(edit self, trigger: Trigger) {
+  watchers = @watchers.swap_remove(trigger) else return
   for id in watchers { @end_wait(id) }
 }
 
-// Ends this transaction's wait, if it has one, and the waits of any that may be in line behind it.
-pub fn Waits.wake(edit self, id: Id) {
-  if @requests.get(id) is some(request) { @wake_watchers(request.key) }
+pub fn Waits.note_donation(edit self, donor: Id, key: Str) {
+  @fire(:freed(key))
+  @fire(:donated(donor, key))
 }
 
+// Notes that a transaction with these records has asked to commit.
+pub fn Waits.note_finish(edit self, id: Id, keys: [Text]) {
+  for key in keys { @fire(:freed(key)) }
+  @fire(:finished(id))
+}
+
+// Notes an abort, which also ends the transaction's own wait and those of any in line behind it.
+pub fn Waits.note_abort(edit self, id: Id, keys: [Text]) {
+  if @request_of(id) is some(request) { @fire(:freed(request.key)) }
+  @end_wait(id)
+  @note_finish(id, keys)
+  for key in keys { @fire(:undone(key)) }
+}
+
+// Returns those whose waits have ended since the last call.
 pub fn Waits.take_woken(edit self) -> List<Id> { replace(edit @woken, []) }
