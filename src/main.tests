@@ -137,3 +137,103 @@ test "the status ends with the totals so far" with scenarios {
     }
   })
 }
+
+// A bulk edit that has got halfway, with a fix that's held in its wake.
+const halfway = "bulk: begin\nbulk: put dress Autumn\nbulk: donate dress\n"
+  + "ann: begin\nann: append dress (fixed)\nann: commit\n"
+
+const the_rest = "bulk: put hat Autumn\nbulk: commit\n"
+const relabeled = "dress = Autumn (fixed)\nhat = Autumn\n"
+
+const new_scarf = "bo: begin\nbo: put scarf Silk\nbo: commit\n"
+
+test "a kill undoes the bulk edit and its wake, and keeps what committed beside them"
+    with scenarios {
+  with_shop(() => {
+    process = start_command("run shop")
+    process.type_text(halfway + new_scarf)
+    expect becomes_true(1s, () => process.stdout().ends_with("bo: committed\n"))
+    expect process.stdout().contains("ann: held for bulk\n")
+    if each(true, false) { process.signal(:kill) } else { scenarios.power_loss() }
+    expect process.wait_for_exit(1s) == 137
+    expect shown() == stocked + "scarf = Silk\n"
+
+    expect run_command("run shop", input: halfway + the_rest).exit_code == 0
+    expect shown() == relabeled + "scarf = Silk\n"
+  })
+}
+
+test "whatever fails, a bulk edit and its wake are saved together or not at all" with scenarios {
+  with_shop(() => scenarios.check_all_or_nothing("run shop", input: halfway + the_rest, reads: [
+    "show shop",
+  ]))
+}
+
+test "whatever fails, a commit that was reported is kept" with scenarios {
+  with_shop(() => {
+    report = simulate(() => {
+      process = start_command("run shop")
+      for part in [halfway, new_scarf, the_rest] {
+        if process.exit_code() is none { process.type_text(part) }
+        scenarios.wait(1s)
+      }
+
+      if process.exit_code() is none { process.close_input() }
+      expect process.wait_for_exit(10m) is not none
+      process.stdout()
+    })
+
+    scenarios.power_loss()
+    catalog = shown()
+    expect [stocked, stocked + "scarf = Silk\n", relabeled + "scarf = Silk\n"].has(catalog)
+    if report.contains("bo: committed") { expect catalog.contains("Silk") }
+    if report.contains("bulk: committed") { expect catalog.starts_with(relabeled) }
+  })
+}
+
+test "whatever fails as a new store is made, the next run can use it" with scenarios {
+  scenarios.run(main, autostart: false, () => {
+    first = simulate(() => run_command("run shop", input: stock))
+    expect run_command("run shop", input: new_scarf).exit_code == 0
+    had_stock = first.stdout.contains("stock: committed") or shown().contains("dress")
+    expect shown() == (if had_stock { stocked } else { "" }) + "scarf = Silk\n"
+  })
+}
+
+test "whatever fails in a checkpoint, it keeps every commit and no draft" with scenarios {
+  set_time_limit(120s)
+  photo = "x".repeat(4 << 20)  // This makes the log long enough for a checkpoint.
+  with_shop(() => {
+    input = halfway + "bo: begin\nbo: put photo {photo}\nbo: commit\n"
+    result = simulate(() => run_command("run shop", input: input))
+    catalog = shown()
+    if result.stdout.contains("bo: committed") or catalog != stocked {
+      expect catalog == stocked + "photo = {photo}\n"
+    }
+  })
+}
+
+test "two commands at once act as if one ran after the other" with scenarios {
+  with_shop(
+    () => scenarios.check_concurrent(
+      each("run shop", "show shop"),
+      each("run shop", "show shop"),
+      reads: ["show shop"],
+      busy: ["another run is using it"],
+      first_input: halfway + the_rest,
+      second_input: "bo: begin\nbo: append dress (sale)\nbo: commit\n",
+    )
+  )
+}
+
+test "damage to earlier commits is reported, and not read as a shorter catalog" with scenarios {
+  with_shop(() => {
+    expect run_command("run shop", input: new_scarf).exit_code == 0
+    var log = scenarios.read_file_bytes("shop/catalog.0") else panic("the log is missing")
+    log[log.find_bytes("Felt") else panic("the hat is missing")] = 'M'
+    write_file("shop/catalog.0", log)
+
+    result = run_command(each("show shop", "run shop"))
+    expect result.exit_code == 3 and result.stdout == "" and result.stderr.contains("damaged")
+  })
+}

@@ -1,0 +1,38 @@
+#!/bin/sh
+# Runs the built program on a large catalog, with a crowd of short transactions.
+set -eu
+
+# A million records are relabeled, with 100,000 fixes held in the wake. They all touch sku0 too.
+awk 'BEGIN {
+  print "bulk: begin"
+  for (i = 0; i < 1000000; i++) {
+    print "bulk: put sku" i " Autumn\nbulk: donate sku" i
+    if (i % 10 != 9) continue
+    print "f" i ": begin\nf" i ": append sku" i " fixed\nf" i ": put sku0 " i "\nf" i ": commit"
+  }
+  print "bulk: commit"
+}' > script
+"$PROGRAM" run shop script > out
+tail -n 1 out | grep -q 'committed 100001, aborted 0, .* waits 0 .* waits avoided 100000$'
+"$PROGRAM" show shop > catalog
+test "$(wc -l < catalog)" -eq 1000000
+test "$(grep -c ' = Autumn fixed$' catalog)" -eq 100000
+grep -qx 'sku0 = 999999' catalog
+
+# 50,000 wait at the wake's edge for one record, while as many read it. The donor then aborts.
+awk 'BEGIN {
+  print "bulk: begin\nbulk: put dress Autumn\nbulk: donate dress"
+  for (i = 0; i < 50000; i++) {
+    print "w" i ": begin\nw" i ": get hat\nw" i ": put dress " i "\nw" i ": commit"
+    print "r" i ": begin\nr" i ": get dress\nr" i ": commit"
+  }
+  print "bulk: abort"
+}' > script
+"$PROGRAM" run crowd script | tail -n 1 | grep -q 'committed 50000, aborted 50001,'
+test "$("$PROGRAM" show crowd)" = 'dress = 49999'
+
+# 50 MB of writes to one record leave a small store, since checkpoints drop the old values.
+awk 'BEGIN { for (i = 0; i < 50000; i++) printf "a: begin\na: put k %01000d\na: commit\n", i }' > script
+"$PROGRAM" run small script > /dev/null
+test "$(cat small/* | wc -c)" -lt 15000000
+"$PROGRAM" show small | grep -q '^k = 0*49999$'
