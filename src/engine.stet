@@ -76,7 +76,9 @@ fn Engine.latest_value(self, key: Str) -> Text? {
 pub fn Engine.access(edit self, id: Id, key: Str, action: Action) -> Text? {
   require @obstacles(id, key, action).is_empty()
 
-  @transactions.lock(id, key, @new_donors(id, key, action))
+  @transactions.lock(id, key)
+  for donor in @new_donors(id, key, action) { @transactions.enter_wake(id, donor) }
+
   value: Text? = match action {
     :get => @latest_value(key)
     :put(text) => text
@@ -115,7 +117,10 @@ pub fn Engine.commit(edit self, id: Id) -> List<Id> {
   committing
 }
 
+// Moves a transaction's drafts into the catalog, which nothing else changes.
 fn Engine.confirm(edit self, id: Id) {
+  require @transactions.get(id).is_held and @transactions.get(id).donors.is_empty()
+
   for key, _ in @transactions.end(id).locks {
     edit_record(edit @records, key, (edit record) => {
       if record.drafts.first()?.writer == id and record.drafts.pop_front() is some(draft) {

@@ -32,6 +32,12 @@ fn print(text: Str) {
 
 // Saves what has been committed, and only then reports what has happened.
 fn Runner.flush(edit self) {
+  claim before print(_) {
+    any Session.take_results(_) returned (changes, _) {
+      changes.is_empty() or Store.save(_, changes) returned _
+    }
+  }
+
   var (changes, events) = @session.take_results()
   has_changes = not changes.is_empty()
   if has_changes { @store.save(changes) }
