@@ -18,6 +18,7 @@ pub table SyntaxError | message: Str {
 }
 
 const blanks = ascii_set(" \t")
+const byte_order_mark = "\u{feff}"  // Some editors begin a file with this.
 
 // Returns the first word, and what follows the blanks after it.
 fn first_word(text: Str) -> (Str, Str) {
@@ -50,7 +51,8 @@ fn parse_step(text: Str) -> Step {
 }
 
 pub fn parse_line(bytes: [u8]) -> Line {
-  text = bytes.trim().utf8() else fail SyntaxError.not_utf8
+  line = bytes.utf8() else fail SyntaxError.not_utf8
+  text = line.trim_prefix(byte_order_mark).trim()
   if text.is_empty() or text.starts_with("#") { return :blank }
 
   (label, rest) = first_word(text)

@@ -20,6 +20,10 @@ test "a value is the rest of its line, without the blanks around it" {
     == :step("zoé", :access("robe:1", :put("Robe  d'été #2")))
 }
 
+test "a byte-order mark isn't part of a name" {
+  expect parse_line("\u{feff}ann: begin") == :step("ann", :begin)
+}
+
 test "comments and empty lines are blank" {
   expect parse_line(each("", " \t", "# ann: begin", "  #")) == :blank
 }
