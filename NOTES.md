@@ -21,3 +21,24 @@ SPEC.md is a brief, so these are decisions that the owner may want to change.
 6. A kill or a power cut loses nothing that was confirmed, and leaves no part of a transaction that
    didn't commit.
 7. Nobody waits forever for a transaction that's waiting for them.
+
+## Other rules
+- A transaction that would be partly outside a wake waits, until the donor donates the missing
+  record or finishes. That covers both leaving a wake and entering one with a record from outside.
+- A missing record is locked like any other, so a transaction in a wake can only add one whose key
+  the donor has donated.
+- A transaction whose commit is held gives up its locks, so that a second fix to the same product
+  needn't wait. It can't be aborted or killed by itself, and its name is taken until it ends.
+- A deadlock aborts the transaction in the cycle with the fewest followers, then with the fewest
+  records, and then the youngest.
+- Of the steps that can run, the earliest in the script goes first. A new reader waits behind a
+  waiting writer, unless that writer is at the edge of a wake.
+- A refused step changes nothing. Once a transaction has been aborted, its remaining steps are
+  refused, up to that name's next `begin`.
+- A wait is counted as avoided when a step enters a wake without waiting, since plain locking would
+  have stopped it there. If the step waited first, it counts as a wait that was cut short.
+- A line that can't be read ends the script. When a script ends, whatever is unfinished is aborted.
+- One run at a time can use a folder. A second is refused.
+- A kill just after a save can leave a commit saved but not reported. `show` tells which it was.
+- Damage to the log is refused with exit code 3. After a crash, damage to just its last save can't
+  be told from a write that was cut short, so that save is dropped.

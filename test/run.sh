@@ -13,3 +13,9 @@ test "$code" = 2
 grep -q 'no such file or folder' err
 
 "$PROGRAM" --help | grep -q usage
+
+# The example in README.md.
+"$PROGRAM" run data "$(dirname "$0")/../examples/relabel.txt" > out
+tail -n 1 out | grep -q 'waits 1 (1 cut short), waits avoided 1$'
+printf 'dress = Crimson dress (Autumn)\nhat = Felt hat (Autumn)\n' > expected
+"$PROGRAM" show data | diff expected -
