@@ -76,7 +76,10 @@ fn Engine.latest_value(self, key: Str) -> Text? {
 pub fn Engine.access(edit self, id: Id, key: Str, action: Action) -> Text? {
   require @obstacles(id, key, action).is_empty()
 
+  // allow(slow-guard): It checks the wake rule, with one lookup for each donor.
   @transactions.lock(id, key)
+
+  // allow(slow-guard): It checks the wake rule, and only runs once for each wake that's entered.
   for donor in @new_donors(id, key, action) { @transactions.enter_wake(id, donor) }
 
   value: Text? = match action {
