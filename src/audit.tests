@@ -1,86 +1,147 @@
 // Runs random scripts, and judges each event by the rules in NOTES.md. The auditor is slow and
 // plain: it keeps every conflict that there has ever been, and uses none of the engine's code.
 import random
-import ./catalog { Catalog }
-import ./events { Event }
+import ./catalog { Catalog, Change }
+import ./events { AbortCause, Event, Refusal }
 import ./script { Action, Step }
 import ./session { Session }
+
+// Transactions are numbered as they begin, since a name can be used again.
+type Number = Int
 
 type Stage = open | held | committed | aborted
 
 // What the auditor knows of one transaction.
 data Account {
+  name: Text,
   stage: Stage = :open,
-  to_do: Deque<(Int, Step)> = Deque(),     // Its lines that haven't been answered.
   done: List<(Text, Action, Text?)> = [],  // Each access, with the value that was reported.
+  used: Set<Text> = Set(),
   donated: Set<Text> = Set(),
-  comes_after: Set<Text> = Set(),  // Those whose earlier accesses conflict with its own.
+  comes_after: Set<Number> = Set(),  // Those whose earlier accesses conflict with its own.
 }
+
+data Line { number: Int, step: Step }
+
+// What a script may happen to try. A test counts these, to be sure that its scripts are hard
+// enough.
+type Sight = three_wakes | name_used_again | unfinished_wake
 
 data Auditor {
-  accounts: Map<Text, Account> = Map(),
-  serial: Map<Text, Text> = Map(),  // What running the commits one at a time gives.
-  saved: Map<Text, Text> = Map(),   // What the changes for the store add up to.
-  most_wakes: Int = 0,
+  serial: Map<Text, Text>,  // What running the commits one at a time gives.
+  saved: Map<Text, Text>,   // What the changes for the store add up to.
+  accounts: List<Account> = [],
+  to_do: Map<Text, Deque<Line>> = Map(),  // Each name's lines that haven't been answered.
+  kill: (Int, Text)? = none,              // A kill's line and name, until it's answered.
+  last_aborted: Number? = none,           // The last that didn't just go with its donor.
+  has_ended: Bool = false,
+  sights: Set<Sight> = Set(),
 }
 
-fn Auditor.is_unfinished(self, name: Str) -> Bool { @accounts[name].stage is :open | :held }
+fn Account.is_unfinished(self) -> Bool { @stage is :open | :held }
 
-fn Auditor.conflicts(self, name: Str, key: Str, action: Action) -> List<Text> {
-  @accounts.keys().filter(other => {
-    other != name and @is_unfinished(other) and @accounts[other].done.any(((used, earlier, _)) => {
+fn Auditor.those(self, matches: fn(Number) -> Bool) -> List<Number> {
+  List.filled_by(@accounts.size, number => number).filter(number => matches(number))
+}
+
+fn Auditor.find(self, name: Str) -> Number? {
+  @accounts.find_where(account => account.name == name and account.is_unfinished())
+}
+
+fn Auditor.number(self, name: Str) -> Number { @find(name) else panic("{name} hasn't begun") }
+
+fn Auditor.conflicts(self, number: Number, key: Str, action: Action) -> List<Number> {
+  @those(other => {
+    account = @accounts[other]
+    other != number and account.is_unfinished() and account.done.any(((used, earlier, _)) => {
       used == key and (action is not :get or earlier is not :get)
     })
   })
 }
 
 // Returns these transactions and all that they come after, apart from any that have committed.
-fn Auditor.ancestors(self, names: [Text]) -> List<Text> {
-  var found = List<Text>(), left = copy names
-  while left.pop() is some(name) {
-    if found.has(name) or @accounts[name].stage is :committed { continue }
-    found.push(name)
-    left.append(@accounts[name].comes_after.keys())
+fn Auditor.with_ancestors(self, numbers: [Number]) -> List<Number> {
+  var found = List<Number>(), left = copy numbers
+  while left.pop() is some(number) {
+    if found.has(number) or @accounts[number].stage is :committed { continue }
+    found.push(number)
+    left.append(@accounts[number].comes_after.keys())
   }
 
-  found
+  found.sorted()
+}
+
+fn Auditor.ancestors(self, number: Number) -> List<Number> {
+  @with_ancestors(@accounts[number].comes_after.keys())
 }
 
 // Returns the open transactions that this access would come after.
-fn Auditor.donors(self, name: Str, key: Str, action: Action) -> List<Text> {
-  earlier = @accounts[name].comes_after.keys() + @conflicts(name, key, action)
-  @ancestors(earlier).filter(other => @accounts[other].stage is :open)
+fn Auditor.donors_after(self, number: Number, key: Str, action: Action) -> List<Number> {
+  earlier = @accounts[number].comes_after.keys() + @conflicts(number, key, action)
+  @with_ancestors(earlier).filter(other => @accounts[other].stage is :open)
 }
 
 // Rule 2: each of those has donated everything that the transaction has used, and this record too.
-fn Auditor.allows(self, name: Str, key: Str, action: Action) -> Bool {
-  @donors(name, key, action).all(donor => {
+fn Auditor.allows(self, number: Number, key: Str, action: Action) -> Bool {
+  @donors_after(number, key, action).all(donor => {
     wake = @accounts[donor].donated
-    wake.has(key) and @accounts[name].done.all(((used, _, _)) => wake.has(used))
+    wake.has(key) and wake.has_all(@accounts[number].used)
   })
 }
 
-fn Auditor.access(edit self, name: Str, step: Step, reported_key: Str, value: Text?) {
-  :access(key, action) = step else panic("{name} made an access that it didn't ask for")
-  expect key == reported_key and @accounts[name].stage is :open
-  expect not @accounts[name].donated.has(key)  // Rule 3
-  expect @allows(name, key, action)
-  @most_wakes = max(@most_wakes, @donors(name, key, action).size)
+fn Auditor.refusal(self, name: Str, step: Step) -> Refusal? {
+  number = @find(name) else return if step is :begin { none } else { :not_open }
+  account = @accounts[number]
+  match step {
+    _ if account.stage is :held => :held
+    :begin => :already_begun
+    :access(key, _) | :donate(key) if account.donated.has(key) => :donated(key)  // Rule 3
+    :donate(key) if not account.used.has(key) => :not_locked(key)
+    else => none
+  }
+}
 
-  earlier = @conflicts(name, key, action)
-  @accounts[name].comes_after.extend(earlier)
-  @accounts[name].done.push((key, action, value))
+fn Auditor.take_line(edit self, name: Str) -> Line {
+  @to_do[name].pop_front() else panic("{name} did more than it asked to")
+}
+
+// Returns the step that a name has just been allowed to take.
+fn Auditor.take_step(edit self, name: Str) -> Step {
+  step = @take_line(name).step
+  expect @refusal(name, step) is none
+  step
+}
+
+fn Auditor.begin(edit self, name: Str) {
+  expect @take_step(name) == :begin
+  if @accounts.any(account => account.name == name) { @sights.add(:name_used_again) }
+  @accounts.push(Account { name })
+}
+
+fn Auditor.access(edit self, name: Str, reported_key: Str, value: Text?, is_read: Bool) {
+  :access(key, action) = @take_step(name) else panic("{name} didn't ask for this access")
+  number = @number(name)
+  expect key == reported_key and is_read == (action is :get)
+  expect @allows(number, key, action)
+  if @donors_after(number, key, action).size >= 3 { @sights.add(:three_wakes) }
+
+  earlier = @conflicts(number, key, action)
+  @accounts[number].comes_after.extend(earlier)
+  @accounts[number].done.push((key, action, value))
+  @accounts[number].used.add(key)
 
   // Rule 1, even if it will abort: nobody is both before and after another.
-  expect not @ancestors(@accounts[name].comes_after.keys()).has(name)
+  expect not @ancestors(number).has(number)
 }
 
 fn Auditor.commit(edit self, name: Str) {
-  expect @accounts[name].comes_after.all(other => @accounts[other].stage is :committed)  // Rule 4
-  @accounts[name].stage = :committed
+  number = @number(name)
+  if @accounts[number].stage is :open { expect @take_step(name) == :commit }
+  expect @ancestors(number).is_empty()  // Rule 4
+  @accounts[number].stage = :committed
 
   // Rule 1: it saw and wrote just what it would have if it had run alone, now.
-  for (key, action, reported) in @accounts[name].done {
+  for (key, action, reported) in @accounts[number].done {
     match action {
       :get => {}
       :put(text) => @serial[key] = text
@@ -96,63 +157,66 @@ fn Auditor.commit(edit self, name: Str) {
   }
 }
 
-fn Auditor.next_step(edit self, name: Str) -> Step {
-  (_, step) = @accounts[name].to_do.pop_front() else panic("{name} did more than it asked to")
-  step
+fn Auditor.abort(edit self, name: Str, cause: AbortCause) {
+  number = @number(name)
+  match cause {
+    :asked => expect @take_step(name) == :abort
+    :killed => expect @kill.take()?.1 == name
+    :deadlock => {}
+    :script_ended => expect @has_ended
+    :donor_aborted(donor_name) => {
+      donor = @last_aborted else panic("no donor has aborted")
+      expect @accounts[donor].name == donor_name and @ancestors(number).has(donor)
+      if @has_ended { @sights.add(:unfinished_wake) }
+    }
+  }
+
+  if cause is not :donor_aborted(_) {
+    expect @accounts[number].stage is :open
+    @last_aborted = number
+  }
+
+  @accounts[number].stage = :aborted
 }
 
-fn Auditor.is_refusable(self, name: Str, step: Step) -> Bool {
-  account = @accounts[name]
-  account.stage is not :open or match step {
-    :access(key, _) => account.donated.has(key)
-    :donate(key) => account.donated.has(key) or account.done.all(((used, _, _)) => used != key)
-    else => false
+fn Auditor.refuse(edit self, name: Str, line_number: Int, refusal: Refusal) {
+  if @kill == (line_number, name) {
+    @kill = none
+    expect @refusal(name, :abort) == refusal
+  } else {
+    line = @take_line(name)
+    expect line.number == line_number and @refusal(name, line.step) == refusal
   }
 }
 
 fn Auditor.observe(edit self, event: Event) {
   name = event.name
+  if @has_ended {
+    expect event.happening is :aborted(:script_ended | :donor_aborted(_))
+  }
+
   match event.happening {
-    :began => expect @next_step(name) == :begin
-    :saw(key, value) | :wrote(key, value) => {
-      step = @next_step(name)
-      @access(name, step, key, value)
-    }
+    :began => @begin(name)
+    :saw(key, value) => @access(name, key, value, is_read: true)
+    :wrote(key, value) => @access(name, key, value, is_read: false)
     :donated(key) => {
-      expect @next_step(name) == :donate(key)
-      @accounts[name].donated.add(key)
+      expect @take_step(name) == :donate(key)
+      @accounts[@number(name)].donated.add(key)
     }
     :held(_) => {
-      expect @next_step(name) == :commit
-      @accounts[name].stage = :held
+      expect @take_step(name) == :commit
+      @accounts[@number(name)].stage = :held
     }
-    :committed => {
-      if @accounts[name].stage is not :held { expect @next_step(name) == :commit }
-      @commit(name)
-    }
-    :aborted(cause) => {
-      if cause is :asked { expect @next_step(name) == :abort }
-      if cause is :donor_aborted(donor) {
-        expect @accounts[donor].stage is :aborted and @ancestors([name]).has(donor)
-      }
-
-      expect cause is not :script_ended  // Rule 7, since every transaction here asks to end.
-      @accounts[name].stage = :aborted
-    }
-    :refused(line_number, _) => {
-      is_kill = @accounts[name].to_do.first()?.0 != line_number
-      step = if is_kill { Step.abort } else { @next_step(name) }
-      expect @is_refusable(name, step)
-    }
+    :committed => @commit(name)
+    :aborted(cause) => @abort(name, cause)
+    :refused(line_number, refusal) => @refuse(name, line_number, refusal)
     :waits(_) | :entered(_, _) | :status(_) => {}
   }
 }
 
 fn Auditor.has_waiting_writer(self, key: Str) -> Bool {
-  @accounts.any((_, account) => {
-    account.to_do.first() is some((_, :access(wanted, action)))
-      and wanted == key
-      and action is not :get
+  @to_do.any((_, lines) => {
+    lines.first()?.step is some(:access(wanted, action)) and wanted == key and action is not :get
   })
 }
 
@@ -168,62 +232,79 @@ fn Auditor.review(edit self, edit session: Session) {
     }
   }
 
+  expect @kill is none
   expect @saved == @serial and session.engine.catalog.values == @serial
-  for name, account in @accounts {
-    if @is_unfinished(name) {
-      earlier = @ancestors(account.comes_after.keys()).map(other => @accounts[other].stage)
-      expect not earlier.has(:aborted)  // Rule 5
-      if account.stage is :held { expect earlier.has(:open) }
-    }
+  for number in @those(number => @accounts[number].is_unfinished()) {
+    earlier = @ancestors(number).map(other => @accounts[other].stage)
+    expect not earlier.has(:aborted)  // Rule 5
+    if @accounts[number].stage is :held { expect earlier.has(:open) }
+  }
 
-    // Nobody waits without a reason.
-    if account.to_do.first() is some((_, step)) {
-      :access(key, action) = step else panic("{name} is stuck at a step that needs no lock")
-      expect not @allows(name, key, action) or (action is :get and @has_waiting_writer(key))
-    }
+  // Nobody waits without a reason.
+  for name, lines in @to_do {
+    if @has_ended or lines.is_empty() { continue }
+    :access(key, action) = lines[0].step else panic("{name} is stuck at a step that needs no lock")
+    expect not @allows(@number(name), key, action) or (action is :get and @has_waiting_writer(key))
   }
 }
 
 // Returns a transaction's steps. Most donate, and a few make mistakes.
-fn random_steps(edit rng: random.Rng, name: Str, keys: [Str]) -> Deque<Step> {
-  var steps = Deque.of([Step.begin])
+fn random_steps(edit rng: random.Rng, label: Str, keys: [Str]) -> List<Step> {
+  var steps: List<Step> = [:begin]
   donation_chance = [0.0, 0.6, 1.0][rng.below(3)]
   for at, key in rng.sample(keys, 1 + rng.below(keys.size)) {
     for _ in 0..=rng.below(2) {
-      word = "{name}.{at}"
+      word = "{label}.{at}"
       actions: List<Action> = [:get, :get, :get, :append(word), :append(word), :put(word), :delete]
-      steps.push_back(:access(key, actions[rng.below(actions.size)]))
+      steps.push(:access(key, actions[rng.below(actions.size)]))
     }
 
-    if rng.chance(donation_chance) { steps.push_back(:donate(key)) }
+    if rng.chance(donation_chance) { steps.push(:donate(key)) }
     other = keys[rng.below(keys.size)]
-    if rng.chance(0.1) { steps.push_back(:donate(other)) }
-    if rng.chance(0.1) { steps.push_back(:access(other, :get)) }
+    if rng.chance(0.1) { steps.push(:donate(other)) }
+    if rng.chance(0.1) { steps.push(:access(other, :get)) }
+    if rng.chance(0.02) { steps.push(:begin) }
   }
 
-  steps.push_back(if rng.chance(0.85) { :commit } else { :abort })
+  steps.push(if rng.chance(0.85) { :commit } else { :abort })
   steps
 }
 
-// Audits one script, and returns the most wakes that any of its transactions was in at once.
-fn audit(seed: Int) -> Int {
-  var rng = random.new(seed), auditor = Auditor {}, session = Session.new(Catalog.new())
-  keys = ["coat", "dress", "hat", "scarf"][..1 + rng.below(4)]
+// Returns each name's steps, which make up one transaction or several.
+fn random_plans(edit rng: random.Rng, keys: [Str]) -> List<(Text, Deque<Step>)> {
   var plans = List<(Text, Deque<Step>)>()
   for number in 0..2 + rng.below(7) {
-    plans.push(("t{number}", random_steps(edit rng, "t{number}", keys)))
+    var steps = random_steps(edit rng, "t{number}", keys)
+    while rng.chance(0.25) {
+      steps += random_steps(edit rng, "t{number}.{steps.size}", keys)
+    }
+
+    plans.push(("t{number}", Deque.of(steps)))
   }
 
-  var line_number = 0
-  while not plans.is_empty() {
+  plans
+}
+
+// Audits one script, and returns what it tried.
+fn audit(seed: Int) -> Set<Sight> {
+  var rng = random.new(seed), catalog = Catalog.new()
+  keys = ["coat", "dress", "hat", "scarf"][..1 + rng.below(4)]
+  for key in keys {
+    if rng.chance(0.5) { catalog.apply(Change { key, value: "old {key}" }) }
+  }
+
+  var auditor = Auditor { serial: catalog.values, saved: catalog.values }
+  var session = Session.new(catalog), plans = random_plans(edit rng, keys), line_number = 0
+  is_cut_short = rng.chance(0.1)
+  while not plans.is_empty() and not (is_cut_short and rng.chance(0.1)) {
     at = rng.below(plans.size)
     name = copy plans[at].0
     for _ in 0..=rng.below(5) {
-      // Putting off the last step keeps wakes open for others to enter.
-      if plans[at].1.size == 1 and rng.chance(0.7) { break }
+      // Putting off a transaction's last step keeps its wake open for others to enter.
+      if plans[at].1.first() is some(:commit | :abort) and rng.chance(0.7) { break }
       step = plans[at].1.pop_front() else break
       line_number += 1
-      auditor.accounts.get_or_insert(name, Account {}).to_do.push_back((line_number, step))
+      auditor.to_do.get_or_insert(name, Deque()).push_back(Line { number: line_number, step })
       session.submit(line_number, name, step)
       auditor.review(edit session)
     }
@@ -231,19 +312,28 @@ fn audit(seed: Int) -> Int {
     if plans[at].1.is_empty() { _ = plans.remove(at) }
     if rng.chance(0.02) {
       line_number += 1
+      auditor.kill = (line_number, name)
       session.kill(line_number, name)
       auditor.review(edit session)
     }
   }
 
+  // Rule 7: if every transaction has asked to end, they all have.
+  if plans.is_empty() {
+    expect not auditor.accounts.any(account => account.is_unfinished())
+  }
+
+  auditor.has_ended = true
   session.close()
   auditor.review(edit session)
-  auditor.most_wakes
+  expect not auditor.accounts.any(account => account.is_unfinished())
+  auditor.sights
 }
 
 test "random scripts keep every rule" (seed: u32) { _ = audit(seed) }
 
-test "so do these, which include wakes that overlap three deep" {
+test "so do these, which try each of the hard cases many times" {
   set_time_limit(120s)
-  expect List.filled_by(2000, seed => audit(seed)).count(wakes => wakes >= 3) >= 20
+  tried = List.filled_by(2500, seed => audit(seed))
+  for sight in Sight.all { expect tried.count(sights => sights.has(sight)) >= 20 }
 }
