@@ -2,9 +2,11 @@
 // plain: it keeps every conflict that there has ever been, and uses none of the engine's code.
 import random
 import ./catalog { Catalog, Change }
-import ./events { AbortCause, Event, Refusal }
+import ./engine { ObstacleKind }
+import ./events { AbortCause, Event, Refusal, Status, WaitReason }
 import ./script { Action, Step }
 import ./session { Session }
+import ./tally { Tally }
 
 // Transactions are numbered as they begin, since a name can be used again.
 type Number = Int
@@ -21,11 +23,27 @@ data Account {
   comes_after: Set<Number> = Set(),  // Those whose earlier accesses conflict with its own.
 }
 
-data Line { number: Int, step: Step }
+data Line { number: Int, step: Step, has_waited: Bool = false }
 
 // What a script may happen to try. A test counts these, to be sure that its scripts are hard
 // enough.
-type Sight = three_wakes | name_used_again | unfinished_wake
+type Sight =
+  | three_wakes
+  | name_used_again
+  | unfinished_wake
+  | wait_avoided
+  | wait_cut_short
+  | reader_in_line
+  | status_of_waiter
+
+// The totals that the accounts don't give.
+data Counts {
+  held: Int = 0,
+  refused: Int = 0,
+  waits: Int = 0,
+  cut_short: Int = 0,
+  avoided: Int = 0,
+}
 
 data Auditor {
   serial: Map<Text, Text>,  // What running the commits one at a time gives.
@@ -34,6 +52,10 @@ data Auditor {
   to_do: Map<Text, Deque<Line>> = Map(),  // Each name's lines that haven't been answered.
   kill: (Int, Text)? = none,              // A kill's line and name, until it's answered.
   last_aborted: Number? = none,           // The last that didn't just go with its donor.
+  entry: Event? = none,                   // An entry to a wake, until its access is reported.
+  counts: Counts = Counts {},
+  tally: Tally = Tally.new(),  // The program's own totals, which are being judged.
+  has_forced_abort: Bool = false,
   has_ended: Bool = false,
   sights: Set<Sight> = Set(),
 }
@@ -75,17 +97,96 @@ fn Auditor.ancestors(self, number: Number) -> List<Number> {
   @with_ancestors(@accounts[number].comes_after.keys())
 }
 
+fn Auditor.donors(self, number: Number) -> List<Number> {
+  @ancestors(number).filter(other => @accounts[other].stage is :open)
+}
+
+fn Auditor.followers(self, number: Number) -> List<Number> {
+  @those(other => @accounts[other].is_unfinished() and @donors(other).has(number))
+}
+
+fn Auditor.names(self, numbers: [Number]) -> List<Text> {
+  numbers.map(number => @accounts[number].name)
+}
+
 // Returns the open transactions that this access would come after.
 fn Auditor.donors_after(self, number: Number, key: Str, action: Action) -> List<Number> {
   earlier = @accounts[number].comes_after.keys() + @conflicts(number, key, action)
   @with_ancestors(earlier).filter(other => @accounts[other].stage is :open)
 }
 
-// Rule 2: each of those has donated everything that the transaction has used, and this record too.
-fn Auditor.allows(self, number: Number, key: Str, action: Action) -> Bool {
-  @donors_after(number, key, action).all(donor => {
+// Rule 2: each of those must have donated all that the transaction has used, and this record too.
+// Returns the ones that haven't.
+fn Auditor.in_the_way(
+  self,
+  number: Number,
+  key: Str,
+  action: Action,
+) -> List<(Number, ObstacleKind)> {
+  @donors_after(number, key, action).filter_map(donor => {
     wake = @accounts[donor].donated
-    wake.has(key) and wake.has_all(@accounts[number].used)
+    if wake.has(key) and wake.has_all(@accounts[number].used) { return none }
+    is_locked = not wake.has(key) and not @donors(number).has(donor)
+    (donor, if is_locked { ObstacleKind.locked } else { ObstacleKind.outside_wake })
+  })
+}
+
+// Returns a transaction's next line, if that's an access which won't be refused.
+fn Auditor.next_access(self, number: Number) -> (Line, Text, Action)? {
+  account = @accounts[number]
+  if account.stage is not :open { return none }
+  line = try @to_do[account.name].first()
+  :access(key, action) = line.step else return none
+  if account.donated.has(key) { none } else { (line, key, action) }
+}
+
+fn Auditor.is_in_line_to_write(self, number: Number, key: Str, before_line: Int) -> Bool {
+  (line, wanted, action) = @next_access(number) else return false
+  if wanted != key or action is :get or line.number >= before_line { return false }
+  obstacles = @in_the_way(number, key, action)
+  not obstacles.is_empty() and obstacles.all(((_, kind)) => kind is :locked)
+}
+
+// Returns whom a transaction's next step has to wait for, and why.
+fn Auditor.blockers(self, number: Number) -> List<(Number, ObstacleKind)> {
+  (line, key, action) = @next_access(number) else return []
+  obstacles = @in_the_way(number, key, action)
+  is_new_reader = action is :get and not @accounts[number].used.has(key)
+  if not obstacles.is_empty() or not is_new_reader { return obstacles }
+
+  writers = @those(other => @is_in_line_to_write(other, key, line.number))
+  writers.map(writer => (writer, ObstacleKind.wanted_first))
+}
+
+// The report has to name each blocker, though one will do of the writers that a reader is behind.
+fn Auditor.check_reasons(self, number: Number, reasons: [WaitReason]) {
+  blockers = @blockers(number).map(((blocker, kind)) => (@accounts[blocker].name, kind))
+  reported = reasons.map(reason => (reason.blocker, reason.kind))
+  if blockers.first() is some((_, :wanted_first)) {
+    expect reported.size == 1 and blockers.has(reported[0])
+  } else {
+    expect reported == blockers
+  }
+
+  for reason in reasons {
+    (_, key, _) = @next_access(number) else panic("only an access can wait")
+    wake = @accounts[@number(reason.blocker)].donated
+    if reason.kind is :outside_wake and wake.has(key) {
+      expect @accounts[number].used.has(reason.key) and not wake.has(reason.key)
+    } else {
+      expect reason.key == key
+    }
+  }
+}
+
+// Returns the names' next lines that come before this one, and needn't wait or haven't said so.
+fn Auditor.lines_due(self, before_line: Int) -> List<Line> {
+  @to_do.filter_map((name, lines) => {
+    line = try lines.first()
+    if line.number >= before_line { return none }
+    is_waiting =
+      line.has_waited and @find(name) is some(number) and not @blockers(number).is_empty()
+    if is_waiting { none } else { line }
   })
 }
 
@@ -101,8 +202,16 @@ fn Auditor.refusal(self, name: Str, step: Step) -> Refusal? {
   }
 }
 
+fn Auditor.next_line(self, name: Str) -> Line {
+  line = @to_do[name].first() else panic("{name} did more than it asked to")
+  expect @lines_due(line.number).is_empty()  // The earliest step goes first.
+  line
+}
+
 fn Auditor.take_line(edit self, name: Str) -> Line {
-  @to_do[name].pop_front() else panic("{name} did more than it asked to")
+  line = @next_line(name)
+  @to_do[name].pop_front()
+  line
 }
 
 // Returns the step that a name has just been allowed to take.
@@ -118,12 +227,39 @@ fn Auditor.begin(edit self, name: Str) {
   @accounts.push(Account { name })
 }
 
+fn Auditor.wait(edit self, name: Str, reasons: [WaitReason]) {
+  expect not @next_line(name).has_waited and not reasons.is_empty()
+  @check_reasons(@number(name), reasons)
+  if reasons[0].kind is :wanted_first { @sights.add(:reader_in_line) }
+  @to_do[name][0].has_waited = true
+  @counts.waits += 1
+}
+
+// An access has to follow a report of the wakes that it enters, if there are any.
+fn Auditor.check_entry(edit self, number: Number) {
+  (line, key, action) = @next_access(number) else panic("there's no access to make")
+  donors = @donors_after(number, key, action)
+  if donors.size >= 3 { @sights.add(:three_wakes) }
+
+  entered = donors.filter(donor => not @donors(number).has(donor))
+  if entered.is_empty() {
+    expect @entry is none
+    return
+  }
+
+  expect @entry.take()
+    == Event { name: @accounts[number].name, happening: :entered(@names(entered), line.has_waited) }
+  expect not @conflicts(number, key, action).is_empty()  // Plain locking would have stopped it.
+  if line.has_waited { @counts.cut_short += 1 } else { @counts.avoided += 1 }
+  @sights.add(if line.has_waited { :wait_cut_short } else { :wait_avoided })
+}
+
 fn Auditor.access(edit self, name: Str, reported_key: Str, value: Text?, is_read: Bool) {
-  :access(key, action) = @take_step(name) else panic("{name} didn't ask for this access")
   number = @number(name)
+  expect @blockers(number).is_empty()
+  @check_entry(number)
+  :access(key, action) = @take_step(name) else panic("{name} didn't ask for this access")
   expect key == reported_key and is_read == (action is :get)
-  expect @allows(number, key, action)
-  if @donors_after(number, key, action).size >= 3 { @sights.add(:three_wakes) }
 
   earlier = @conflicts(number, key, action)
   @accounts[number].comes_after.extend(earlier)
@@ -132,6 +268,13 @@ fn Auditor.access(edit self, name: Str, reported_key: Str, value: Text?, is_read
 
   // Rule 1, even if it will abort: nobody is both before and after another.
   expect not @ancestors(number).has(number)
+}
+
+fn Auditor.hold(edit self, name: Str, donors: [Text]) {
+  expect @take_step(name) == :commit
+  expect not donors.is_empty() and donors == @names(@donors(@number(name)))
+  @accounts[@number(name)].stage = :held
+  @counts.held += 1
 }
 
 fn Auditor.commit(edit self, name: Str) {
@@ -176,10 +319,12 @@ fn Auditor.abort(edit self, name: Str, cause: AbortCause) {
     @last_aborted = number
   }
 
+  if cause is :deadlock | :script_ended | :donor_aborted(_) { @has_forced_abort = true }
   @accounts[number].stage = :aborted
 }
 
 fn Auditor.refuse(edit self, name: Str, line_number: Int, refusal: Refusal) {
+  @counts.refused += 1
   if @kill == (line_number, name) {
     @kill = none
     expect @refusal(name, :abort) == refusal
@@ -189,7 +334,23 @@ fn Auditor.refuse(edit self, name: Str, line_number: Int, refusal: Refusal) {
   }
 }
 
+fn Auditor.check_status(edit self, name: Str, status: Status) {
+  number = @number(name)
+  @check_reasons(number, status.wait_reasons)
+  if not status.wait_reasons.is_empty() { @sights.add(:status_of_waiter) }
+  expect status == Status {
+    is_held: @accounts[number].stage is :held,
+    wait_reasons: status.wait_reasons,
+    donors: @names(@donors(number)),
+    followers: @names(@followers(number)),
+    locked: @accounts[number].used.size,
+    donated: @accounts[number].donated.size,
+  }
+}
+
 fn Auditor.observe(edit self, event: Event) {
+  @tally.count(event)
+  if @entry is not none { expect event.happening is :saw(_, _) | :wrote(_, _) }
   name = event.name
   if @has_ended {
     expect event.happening is :aborted(:script_ended | :donor_aborted(_))
@@ -203,21 +364,24 @@ fn Auditor.observe(edit self, event: Event) {
       expect @take_step(name) == :donate(key)
       @accounts[@number(name)].donated.add(key)
     }
-    :held(_) => {
-      expect @take_step(name) == :commit
-      @accounts[@number(name)].stage = :held
-    }
+    :held(donors) => @hold(name, donors)
     :committed => @commit(name)
     :aborted(cause) => @abort(name, cause)
     :refused(line_number, refusal) => @refuse(name, line_number, refusal)
-    :waits(_) | :entered(_, _) | :status(_) => {}
+    :waits(reasons) => @wait(name, reasons)
+    :entered(_, _) => @entry = event
+    :status(status) => @check_status(name, status)
   }
 }
 
-fn Auditor.has_waiting_writer(self, key: Str) -> Bool {
-  @to_do.any((_, lines) => {
-    lines.first()?.step is some(:access(wanted, action)) and wanted == key and action is not :get
-  })
+fn Auditor.check_totals(self) {
+  Counts { held, refused, waits, cut_short, avoided } = @counts
+  committed = @accounts.count(account => account.stage is :committed)
+  aborted = @accounts.count(account => account.stage is :aborted)
+  expect @tally.line()
+    == "-- committed {committed}, aborted {aborted}, commits held {held}, steps refused {refused}, "
+      + "waits {waits} ({cut_short} cut short), waits avoided {avoided}\n"
+  expect @tally.has_setbacks == (refused > 0 or @has_forced_abort)
 }
 
 // Checks all that a line of the script has led to.
@@ -232,7 +396,7 @@ fn Auditor.review(edit self, edit session: Session) {
     }
   }
 
-  expect @kill is none
+  expect @kill is none and @entry is none
   expect @saved == @serial and session.engine.catalog.values == @serial
   for number in @those(number => @accounts[number].is_unfinished()) {
     earlier = @ancestors(number).map(other => @accounts[other].stage)
@@ -240,12 +404,18 @@ fn Auditor.review(edit self, edit session: Session) {
     if @accounts[number].stage is :held { expect earlier.has(:open) }
   }
 
-  // Nobody waits without a reason.
-  for name, lines in @to_do {
-    if @has_ended or lines.is_empty() { continue }
-    :access(key, action) = lines[0].step else panic("{name} is stuck at a step that needs no lock")
-    expect not @allows(@number(name), key, action) or (action is :get and @has_waiting_writer(key))
-  }
+  // Nobody waits without a reason, or without saying so.
+  if not @has_ended { expect @lines_due(Int.max_value()).is_empty() }
+}
+
+fn Auditor.review_status(edit self, edit session: Session) {
+  session.report_status()
+  (changes, happened) = session.take_results()
+  expect changes.is_empty() and happened.all(event => event.happening is :status(_))
+  expect happened.map(event => event.name)
+    == @names(@those(number => @accounts[number].is_unfinished()))
+  for event in happened { @observe(event) }
+  @check_totals()
 }
 
 // Returns a transaction's steps. Most donate, and a few make mistakes.
@@ -310,6 +480,7 @@ fn audit(seed: Int) -> Set<Sight> {
     }
 
     if plans[at].1.is_empty() { _ = plans.remove(at) }
+    if rng.chance(0.2) { auditor.review_status(edit session) }
     if rng.chance(0.02) {
       line_number += 1
       auditor.kill = (line_number, name)
@@ -327,6 +498,7 @@ fn audit(seed: Int) -> Set<Sight> {
   session.close()
   auditor.review(edit session)
   expect not auditor.accounts.any(account => account.is_unfinished())
+  auditor.check_totals()
   auditor.sights
 }
 
