@@ -23,7 +23,12 @@ data Account {
   comes_after: Set<Number> = Set(),  // Those whose earlier accesses conflict with its own.
 }
 
-data Line { number: Int, step: Step, has_waited: Bool = false }
+data Line {
+  number: Int,
+  step: Step,
+  has_waited: Bool = false,
+  late_blockers: Set<Number> = Set(),  // Those who got in its way while it was at a wake's edge.
+}
 
 // What a script may happen to try. A test counts these, to be sure that its scripts are hard
 // enough.
@@ -35,6 +40,10 @@ type Sight =
   | wait_cut_short
   | reader_in_line
   | status_of_waiter
+  | deadlock_by_followers
+  | deadlock_by_records
+  | deadlock_by_age
+  | standing_cycle
 
 // The totals that the accounts don't give.
 data Counts {
@@ -49,6 +58,7 @@ data Auditor {
   serial: Map<Text, Text>,  // What running the commits one at a time gives.
   saved: Map<Text, Text>,   // What the changes for the store add up to.
   accounts: List<Account> = [],
+  lines_read: Int = 0,
   to_do: Map<Text, Deque<Line>> = Map(),  // Each name's lines that haven't been answered.
   kill: (Int, Text)? = none,              // A kill's line and name, until it's answered.
   last_aborted: Number? = none,           // The last that didn't just go with its donor.
@@ -158,6 +168,74 @@ fn Auditor.blockers(self, number: Number) -> List<(Number, ObstacleKind)> {
   writers.map(writer => (writer, ObstacleKind.wanted_first))
 }
 
+fn Auditor.waits_for(self, number: Number) -> List<Number> {
+  (line, _, _) = @next_access(number) else return []
+  if line.has_waited { @blockers(number).map(((blocker, _)) => blocker) } else { [] }
+}
+
+// Whether a transaction is waiting at the edge of some wake, other than this blocker's.
+fn Auditor.is_at_other_edge(self, number: Number, blocker: Number) -> Bool {
+  @blockers(number).any(((donor, kind)) => kind is :outside_wake and donor != blocker)
+}
+
+// Whether a chain of waits leads from `start` back to it, by the links that `counts` allows.
+fn Auditor.is_on_cycle(self, start: Number, counts: fn(Number, Number) -> Bool) -> Bool {
+  var reached = Set<Number>(), left: List<Number> = [start]
+  while left.pop() is some(waiter) {
+    for blocker in @waits_for(waiter) {
+      if counts(waiter, blocker) and reached.add(blocker) { left.push(blocker) }
+    }
+  }
+
+  reached.has(start)
+}
+
+// Of a cycle, the transaction for which this is least has to be the one that's aborted.
+fn Auditor.worth(self, number: Number) -> (Int, Int, Int) {
+  (@followers(number).size, @accounts[number].used.size, -number)
+}
+
+fn Auditor.check_victim(edit self, victim: Number) {
+  worth = @worth(victim)
+  expect @is_on_cycle(victim, (_, blocker) => @worth(blocker) >= worth)
+
+  // Note which part of the rule decided, if the cycle has just two.
+  for other in @waits_for(victim) {
+    if not @waits_for(other).has(victim) { continue }
+    (followers, records, age) = @worth(other)
+    if followers > worth.0 and records < worth.1 { @sights.add(:deadlock_by_followers) }
+    if followers == worth.0 and records > worth.1 and age < worth.2 {
+      @sights.add(:deadlock_by_records)
+    }
+
+    if followers == worth.0 and records == worth.1 { @sights.add(:deadlock_by_age) }
+  }
+}
+
+// Rule 7. A cycle is only left standing if it was closed by a write to a record that a reader
+// wants, and that reader is still at the edge of another wake.
+fn Auditor.check_cycles(edit self) {
+  for number in @those(number => @is_on_cycle(number, (_, _) => true)) {
+    @sights.add(:standing_cycle)
+    expect not @is_on_cycle(number, (waiter, blocker) => {
+      is_late = @to_do[@accounts[waiter].name][0].late_blockers.has(blocker)
+      not (is_late and @is_at_other_edge(waiter, blocker))
+    })
+  }
+}
+
+// Notes who will be in the way of the readers at an edge, once this transaction has written.
+fn Auditor.note_late_blockers(edit self, writer: Number, key: Str, action: Action) {
+  for reader in @those(
+    number => @next_access(number) is some((_, wanted, :get)) and wanted == key
+  ) {
+    if not @is_at_other_edge(reader, writer) { continue }
+    earlier = @waits_for(reader)
+    late = (@donors_after(writer, key, action) + [writer]).filter(donor => not earlier.has(donor))
+    @to_do[@accounts[reader].name][0].late_blockers.extend(late)
+  }
+}
+
 // The report has to name each blocker, though one will do of the writers that a reader is behind.
 fn Auditor.check_reasons(self, number: Number, reasons: [WaitReason]) {
   blockers = @blockers(number).map(((blocker, kind)) => (@accounts[blocker].name, kind))
@@ -261,6 +339,7 @@ fn Auditor.access(edit self, name: Str, reported_key: Str, value: Text?, is_read
   :access(key, action) = @take_step(name) else panic("{name} didn't ask for this access")
   expect key == reported_key and is_read == (action is :get)
 
+  if not is_read { @note_late_blockers(number, key, action) }
   earlier = @conflicts(number, key, action)
   @accounts[number].comes_after.extend(earlier)
   @accounts[number].done.push((key, action, value))
@@ -305,7 +384,7 @@ fn Auditor.abort(edit self, name: Str, cause: AbortCause) {
   match cause {
     :asked => expect @take_step(name) == :abort
     :killed => expect @kill.take()?.1 == name
-    :deadlock => {}
+    :deadlock => @check_victim(number)
     :script_ended => expect @has_ended
     :donor_aborted(donor_name) => {
       donor = @last_aborted else panic("no donor has aborted")
@@ -406,6 +485,7 @@ fn Auditor.review(edit self, edit session: Session) {
 
   // Nobody waits without a reason, or without saying so.
   if not @has_ended { expect @lines_due(Int.max_value()).is_empty() }
+  @check_cycles()
 }
 
 fn Auditor.review_status(edit self, edit session: Session) {
@@ -441,9 +521,9 @@ fn random_steps(edit rng: random.Rng, label: Str, keys: [Str]) -> List<Step> {
 }
 
 // Returns each name's steps, which make up one transaction or several.
-fn random_plans(edit rng: random.Rng, keys: [Str]) -> List<(Text, Deque<Step>)> {
+fn random_plans(edit rng: random.Rng, names: Int, keys: [Str]) -> List<(Text, Deque<Step>)> {
   var plans = List<(Text, Deque<Step>)>()
-  for number in 0..2 + rng.below(7) {
+  for number in 0..names {
     var steps = random_steps(edit rng, "t{number}", keys)
     while rng.chance(0.25) {
       steps += random_steps(edit rng, "t{number}.{steps.size}", keys)
@@ -455,6 +535,36 @@ fn random_plans(edit rng: random.Rng, keys: [Str]) -> List<(Text, Deque<Step>)> 
   plans
 }
 
+// Random steps seldom leave a cycle of waits standing, so some scripts open with these, which do.
+const standing_cycle: List<(Text, Step)> = [
+  ("t0", :begin),
+  ("t1", :begin),
+  ("t1", :access("coat", :delete)),
+  ("t0", :access("dress", :delete)),
+  ("t0", :donate("dress")),
+  ("t1", :access("dress", :get)),
+  ("t2", :begin),
+  ("t2", :access("dress", :get)),
+  ("t2", :donate("dress")),
+  ("t2", :access("coat", :get)),
+  ("t3", :begin),
+  ("t3", :access("dress", :append("t3"))),
+]
+
+fn Auditor.submit(edit self, edit session: Session, name: Str, step: Step) {
+  @lines_read += 1
+  @to_do.get_or_insert(name, Deque()).push_back(Line { number: @lines_read, step })
+  session.submit(@lines_read, name, step)
+  @review(edit session)
+}
+
+fn Auditor.submit_kill(edit self, edit session: Session, name: Str) {
+  @lines_read += 1
+  @kill = (@lines_read, name)
+  session.kill(@lines_read, name)
+  @review(edit session)
+}
+
 // Audits one script, and returns what it tried.
 fn audit(seed: Int) -> Set<Sight> {
   var rng = random.new(seed), catalog = Catalog.new()
@@ -464,7 +574,13 @@ fn audit(seed: Int) -> Set<Sight> {
   }
 
   var auditor = Auditor { serial: catalog.values, saved: catalog.values }
-  var session = Session.new(catalog), plans = random_plans(edit rng, keys), line_number = 0
+  var session = Session.new(catalog), names = 2 + rng.below(7)
+  if rng.chance(0.05) {
+    for (name, step) in standing_cycle { auditor.submit(edit session, name, step) }
+    names = max(names, 4)
+  }
+
+  var plans = random_plans(edit rng, names, keys)
   is_cut_short = rng.chance(0.1)
   while not plans.is_empty() and not (is_cut_short and rng.chance(0.1)) {
     at = rng.below(plans.size)
@@ -473,20 +589,12 @@ fn audit(seed: Int) -> Set<Sight> {
       // Putting off a transaction's last step keeps its wake open for others to enter.
       if plans[at].1.first() is some(:commit | :abort) and rng.chance(0.7) { break }
       step = plans[at].1.pop_front() else break
-      line_number += 1
-      auditor.to_do.get_or_insert(name, Deque()).push_back(Line { number: line_number, step })
-      session.submit(line_number, name, step)
-      auditor.review(edit session)
+      auditor.submit(edit session, name, step)
     }
 
     if plans[at].1.is_empty() { _ = plans.remove(at) }
     if rng.chance(0.2) { auditor.review_status(edit session) }
-    if rng.chance(0.02) {
-      line_number += 1
-      auditor.kill = (line_number, name)
-      session.kill(line_number, name)
-      auditor.review(edit session)
-    }
+    if rng.chance(0.02) { auditor.submit_kill(edit session, name) }
   }
 
   // Rule 7: if every transaction has asked to end, they all have.
@@ -506,6 +614,6 @@ test "random scripts keep every rule" (seed: u32) { _ = audit(seed) }
 
 test "so do these, which try each of the hard cases many times" {
   set_time_limit(120s)
-  tried = List.filled_by(2500, seed => audit(seed))
+  tried = List.filled_by(4000, seed => audit(seed))
   for sight in Sight.all { expect tried.count(sights => sights.has(sight)) >= 20 }
 }
