@@ -476,7 +476,7 @@ fn Auditor.review(edit self, edit session: Session) {
   }
 
   expect @kill is none and @entry is none
-  expect @saved == @serial and session.engine.catalog.values == @serial
+  expect @saved == @serial and session.engine.records.catalog.values == @serial
   for number in @those(number => @accounts[number].is_unfinished()) {
     earlier = @ancestors(number).map(other => @accounts[other].stage)
     expect not earlier.has(:aborted)  // Rule 5

@@ -15,13 +15,13 @@ test "a transaction sees its own writes, and the catalog gets them when it commi
   expect engine.access(ann, "hat", :append("Felt")) == "Felt"
   expect engine.access(ann, "dress", :delete) is none
   expect engine.access(ann, "dress", :get) is none
-  expect engine.catalog.values.get("dress") == "Red" and engine.take_unsaved().is_empty()
+  expect engine.records.catalog.values.get("dress") == "Red" and engine.take_unsaved().is_empty()
 
   expect engine.commit(ann) == [ann]
-  expect engine.catalog.values == Map.of_pairs([("hat", "Felt")])
+  expect engine.records.catalog.values == Map.of_pairs([("hat", "Felt")])
   expect engine.take_unsaved()
     == [Change { key: "dress", value: none }, Change { key: "hat", value: "Felt" }]
-  expect engine.records.is_empty()
+  expect engine.records.is_idle()
 }
 
 test "an abort leaves nothing behind" {
@@ -29,7 +29,7 @@ test "an abort leaves nothing behind" {
   ann = engine.begin()
   _ = engine.access(ann, "dress", :put("Blue"))
   engine.abort(ann)
-  expect engine.records.is_empty() and engine.take_unsaved().is_empty()
+  expect engine.records.is_idle() and engine.take_unsaved().is_empty()
 
   bo = engine.begin()
   expect engine.access(bo, "dress", :get) == "Red"
@@ -73,13 +73,13 @@ test "work in a wake is held, and commits or aborts with its donor" {
 
   if each(true, false) {
     expect engine.commit(bulk) == [bulk, ann, bo]
-    expect engine.catalog.values["dress"] == "Red Autumn ann bo"
+    expect engine.records.catalog.values["dress"] == "Red Autumn ann bo"
   } else {
     engine.abort(bulk)
-    expect engine.latest_value("dress") == "Red" and engine.take_unsaved().is_empty()
+    expect engine.records.latest_value("dress") == "Red" and engine.take_unsaved().is_empty()
   }
 
-  expect engine.records.is_empty()
+  expect engine.records.is_idle()
 }
 
 test "a transaction can't leave a wake, or enter one while it has a record outside" {
@@ -102,7 +102,7 @@ test "in two wakes, a transaction keeps to the records that are in both, and wai
   expect engine.blockers(ann, "hat", :get) == [sale]
   expect engine.commit(ann).is_empty() and engine.commit(sale).is_empty()
   expect engine.commit(bulk) == [bulk, sale, ann]
-  expect engine.catalog.values["dress"] == "Red Autumn (sale) ann"
+  expect engine.records.catalog.values["dress"] == "Red Autumn (sale) ann"
 }
 
 test "reading what a donor only read doesn't enter its wake" {

@@ -44,7 +44,7 @@ fn Runner.flush(edit self) {
 
   for event in events { @tally.count(event) }
   print(events.map(event => event.line()).join(""))
-  if has_changes { @store.compact_if_due(@session.engine.catalog) }
+  if has_changes { @store.compact_if_due(@session.engine.records.catalog) }
 }
 
 fn Runner.run_line(edit self, line_number: Int, text: [u8]) {
