@@ -12,28 +12,67 @@ data Draft { writer: Id, value: Text? }
 // drafts from the front, and aborts from the back.
 type Record { holders: Set<Id> = Set(), drafts: Deque<Draft> = Deque() }
 
+// What a transaction has done with a record. Only proofs keep this. A record's versions are
+// numbered in order, beginning with the one that the run started with, and each draft is another.
+pub spec data Use {
+  version: Int,  // The version that it found.
+  found: Text?,  // That version's value.
+  left: Text?,   // The value that its last access returned.
+  has_written: Bool,
+}
+
+spec data Version { number: Int }
+
 pub type Records {
   pub readonly catalog: Catalog,
   by_key: Map<Text, Record> = Map(),
   unsaved: List<Change> = [],
+  uses: ProofOnly<SpecMap<(Id, Text), Use>> = proof_only(SpecMap()),
+  versions: ProofOnly<SpecMap<Text, Version>> = proof_only(SpecMap()),  // Those in the catalog.
 }
+  // What an unfinished transaction found is still there, as a draft or in the catalog. If it wrote,
+  // its own draft is the next.
+  claim every id: Id, key: Text {
+    if @uses.get((id, key)) is some(use) {
+      fits(use, id, version_of(@versions, key), @catalog.values.get(key), drafts_of(@by_key, key))
+    }
+  }
+  // There are no other drafts.
+  claim every key: Text {
+    every at, draft in drafts_of(@by_key, key) {
+      @uses.get((draft.writer, key)) is some(use)
+        and use.has_written
+        and use.version == version_of(@versions, key) + at
+    }
+  }
 
 pub fn Records.new(take catalog: Catalog) -> Records { Records { catalog } }
 
 pub fn Records.is_idle(self) -> Bool { @by_key.is_empty() }
 
 pub fn Records.holders(self, key: Str) -> List<Id> {
+  claim every id: Id { result.has(id) == @is_holder(id, key) }
+
   record = @by_key.get(key) else return []
   record.holders.keys()
 }
 
 // Returns the writer of a record's latest draft.
 pub fn Records.last_writer(self, key: Str) -> Id? {
+  claim if result is some(writer) { @has_written(writer, key) }
+  claim every id: Id {
+    if @has_written(id, key) {
+      result is some(writer) and (id == writer or @comes_before(id, writer, key))
+    }
+  }
+
   record = try @by_key.get(key)
   record.drafts.last()?.writer
 }
 
 pub fn Records.latest_value(self, key: Str) -> Text? {
+  claim result == @latest(key)
+
   if @by_key.get(key) is some(record) and record.drafts.last() is some(draft) { return draft.value }
 
   @catalog.values.get(key)
@@ -41,6 +80,18 @@ pub fn Records.latest_value(self, key: Str) -> Text? {
 
 // Acts on a record's latest value, and returns the value that it then has.
 pub fn Records.access(edit self, id: Id, key: Str, action: Action) -> Text? {
+  proved require every other: Id { not @comes_before(id, other, key) }
+  claim is_access(self, old self, id, key, action, result)
+  claim every other: Id, any_key: Text {
+    @is_holder(other, any_key)
+      == ((old self).is_holder(other, any_key) or (other == id and any_key == key))
+  }
+
+  claim identical(@catalog, old @catalog) and @unsaved == old @unsaved
+
+  spec latest = @latest(key)
+  spec version = version_of(@versions, key) + drafts_of(@by_key, key).size
+  spec use = @use(id, key) else Use { version, found: latest, left: latest, has_written: false }
   value: Text? = match action {
     :get => @latest_value(key)
     :put(text) => text
@@ -55,6 +106,8 @@ pub fn Records.access(edit self, id: Id, key: Str, action: Action) -> Text? {
     record.drafts.push_back(Draft { writer: id, value })
   }
 
+  spec has_written = use.has_written or action is not :get
+  @uses = proof_only(@uses.with_entry((id, key), Use { ..use, left: value, has_written }))
   value
 }
 
@@ -67,34 +120,288 @@ fn edit_record(edit by_key: Map<Text, Record>, key: Str, change: fn(edit Record)
 
 // Gives up a transaction's locks, and keeps its drafts.
 pub fn Records.release(edit self, id: Id, locks: Map<Text, Lock>) {
+  claim every other: Id, key: Text {
+    @is_holder(other, key)
+      == ((old self).is_holder(other, key) and not (other == id and locks.has(key)))
+  }
+
+  claim has_same_work(self, old self)
+
   for key, _ in locks {
-    edit_record(edit @by_key, key, (edit record) => { record.holders.swap_remove(id) })
+    invariant has_same_work(self, old self)
+    invariant every other: Id, any_key: Text {
+      @is_holder(other, any_key)
+        == ((old self).is_holder(other, any_key)
+          and not (other == id and locks.has(any_key) and not _rest.has(any_key)))
+    }
+
+    @release_record(id, key)
+  }
+}
+
+fn Records.release_record(edit self, id: Id, key: Str) {
+  claim every other: Id, any_key: Text {
+    @is_holder(other, any_key)
+      == ((old self).is_holder(other, any_key) and not (other == id and any_key == key))
+  }
+
+  claim has_same_work(self, old self)
+
+  edit_record(edit @by_key, key, (edit record) => { record.holders.swap_remove(id) })
+  prove every any_key: Text {
+    drafts_of(@by_key, any_key) == drafts_of(old @by_key, any_key)
   }
 }
 
 // Moves a transaction's drafts into the catalog, which nothing else changes.
 pub fn Records.confirm(edit self, id: Id, locks: Map<Text, Lock>) {
+  proved require every key: Text { @has_used(id, key) == locks.has(key) }
+  proved require every other: Id, key: Text { not @comes_before(other, id, key) }
+  claim every key: Text { is_confirmed(self, old self, id, key) }
+  claim has_same_holders(self, old self)
+
   for key, _ in locks {
-    edit_record(edit @by_key, key, (edit record) => {
-      if record.drafts.first()?.writer == id and record.drafts.pop_front() is some(draft) {
-        change = Change { key, value: draft.value }
-        @catalog.apply(change)
-        @unsaved.push(change)
+    invariant has_same_holders(self, old self)
+    invariant every any_key: Text {
+      if _rest.has(any_key) or not locks.has(any_key) {
+        is_untouched(self, old self, any_key)
+      } else {
+        is_confirmed(self, old self, id, any_key)
       }
-    })
+    }
+
+    @confirm_record(id, key)
   }
+}
+
+fn Records.confirm_record(edit self, id: Id, key: Str) {
+  proved require @has_used(id, key)
+  proved require every other: Id { not @comes_before(other, id, key) }
+  claim is_confirmed(self, old self, id, key)
+  claim every any_key: Text { any_key == key or is_untouched(self, old self, any_key) }
+  claim has_same_holders(self, old self)
+
+  spec version = version_of(@versions, key)
+  spec has_written = @has_written(id, key)
+  spec drafts = drafts_of(@by_key, key)
+  prove if drafts.size > 0 and drafts[0].writer != id {
+    not @comes_before(drafts[0].writer, id, key)
+  }
+
+  prove @use(id, key) is some(use) and use.version == version
+  prove has_written == (drafts.size > 0 and drafts[0].writer == id)
+  edit_record(edit @by_key, key, (edit record) => {
+    if record.drafts.first()?.writer == id and record.drafts.pop_front() is some(draft) {
+      change = Change { key, value: draft.value }
+      @catalog.apply(change)
+      @unsaved.push(change)
+    }
+  })
+
+  prove drafts_of(@by_key, key) == if has_written { drafts[1..] } else { drafts }
+  prove every any_key: Text {
+    any_key == key or drafts_of(@by_key, any_key) == drafts_of(old @by_key, any_key)
+  }
+
+  @uses = proof_only(@uses.without((id, key)))
+  @versions = proof_only(
+    @versions.with_entry(key, Version { number: version + if has_written { 1 } else { 0 } })
+  )
 }
 
 // Drops the drafts that these transactions have on the records that one of them has locked.
 pub fn Records.undo(edit self, undone: Set<Id>, locks: Map<Text, Lock>) {
+  proved require @has_all_later(undone)
+  claim every id: Id, key: Text {
+    @use(id, key) == if undone.has(id) and locks.has(key) { none } else { (old self).use(id, key) }
+  }
+
+  claim has_same_holders(self, old self)
+  claim identical(@catalog, old @catalog) and @unsaved == old @unsaved
+
   for key, _ in locks {
-    edit_record(edit @by_key, key, (edit record) => {
-      while record.drafts.last() is some(draft) and undone.has(draft.writer) {
-        record.drafts.pop_back()
-      }
-    })
+    invariant every id: Id, any_key: Text {
+      @use(id, any_key)
+        == if undone.has(id) and locks.has(any_key) and not _rest.has(any_key) {
+          none
+        } else {
+          (old self).use(id, any_key)
+        }
+    }
+
+    invariant has_same_holders(self, old self)
+    invariant identical(@catalog, old @catalog) and @unsaved == old @unsaved
+
+    @undo_record(undone, key)
+  }
+}
+
+fn Records.undo_record(edit self, undone: Set<Id>, key: Str) {
+  proved require @has_all_later(undone)
+  claim every id: Id, any_key: Text {
+    @use(id, any_key)
+      == if undone.has(id) and any_key == key { none } else { (old self).use(id, any_key) }
+  }
+
+  claim has_same_holders(self, old self)
+  claim identical(@catalog, old @catalog) and @unsaved == old @unsaved
+
+  spec before = drafts_of(@by_key, key)
+  edit_record(edit @by_key, key, (edit record) => { drop_last(edit record.drafts, undone) })
+  spec after = drafts_of(@by_key, key)
+  prove after.is_prefix_of(before)
+  prove every at in after.size..before.size { undone.has(before[at].writer) }
+  prove every at in 0..after.size { not undone.has(before[at].writer) } by {
+    prove at == after.size - 1
+      or (old self).comes_before(before[at].writer, before[after.size - 1].writer, key)
+  }
+
+  prove every id: Id {
+    if (old self).use(id, key) is some(use)
+        and use.version > version_of(@versions, key) + after.size {
+      (old self).comes_before(before[after.size].writer, id, key)
+    }
+  }
+
+  prove every any_key: Text {
+    any_key == key or drafts_of(@by_key, any_key) == drafts_of(old @by_key, any_key)
+  }
+
+  @uses = proof_only(@uses.filter((place, _) => not (undone.has(place.0) and place.1 == key)))
+}
+
+fn drop_last(edit drafts: Deque<Draft>, undone: Set<Id>) {
+  spec before = (old drafts).items()
+  claim drafts.items().is_prefix_of(before)
+  claim every at in drafts.size..before.size { undone.has(before[at].writer) }
+  claim drafts.size == 0 or not undone.has(before[drafts.size - 1].writer)
+
+  while drafts.last() is some(draft) and undone.has(draft.writer) {
+    invariant drafts.items().is_prefix_of(before)
+    invariant every at in drafts.size..before.size { undone.has(before[at].writer) }
+
+    drafts.pop_back()
   }
 }
 
 // Returns what has been committed since the last call, in order.
 pub fn Records.take_unsaved(edit self) -> List<Change> { replace(edit @unsaved, []) }
+
+// The terms that the claims use.
+
+pub spec fn Records.use(self, id: Id, key: Str) -> Use? { @uses.get((id, key)) }
+
+pub spec fn Records.has_used(self, id: Id, key: Str) -> Bool { @use(id, key) is not none }
+
+pub spec fn Records.has_written(self, id: Id, key: Str) -> Bool {
+  @use(id, key) is some(use) and use.has_written
+}
+
+pub spec fn Records.is_holder(self, id: Id, key: Str) -> Bool {
+  @by_key.get(key) is some(record) and record.holders.has(id)
+}
+
+// Whether two unfinished transactions have used a record in this order, and one of them wrote it.
+pub spec fn Records.comes_before(self, first: Id, second: Id, key: Str) -> Bool {
+  first != second
+    and @use(first, key) is some(earlier)
+    and @use(second, key) is some(later)
+    and ((earlier.has_written and earlier.version < later.version)
+      or (later.has_written and earlier.version <= later.version))
+}
+
+// Whether these transactions include everyone who comes after one of them.
+pub spec fn Records.has_all_later(self, ids: Set<Id>) -> Bool {
+  every first: Id, second: Id, key: Text {
+    if @comes_before(first, second, key) and ids.has(first) { ids.has(second) }
+  }
+}
+
+pub spec fn Records.latest(self, key: Str) -> Text? {
+  drafts = drafts_of(@by_key, key)
+  if drafts.size == 0 { @catalog.values.get(key) } else { drafts[drafts.size - 1].value }
+}
+
+spec fn drafts_of(by_key: Map<Text, Record>, key: Str) -> [Draft] {
+  if by_key.get(key) is some(record) { record.drafts.items() } else { [] }
+}
+
+spec fn version_of(versions: SpecMap<Text, Version>, key: Str) -> Int {
+  if versions.get(key) is some(version) { version.number } else { 0 }
+}
+
+// Whether a use agrees with a record's drafts, and with the version of it that's in the catalog.
+spec fn fits(use: Use, id: Id, version: Int, committed: Text?, drafts: [Draft]) -> Bool {
+  at = use.version - version
+  0 <= at <= drafts.size
+    and use.found == (if at == 0 { committed } else { drafts[at - 1].value })
+    and if use.has_written {
+      at < drafts.size and drafts[at].writer == id and drafts[at].value == use.left
+    } else {
+      use.left == use.found
+    }
+}
+
+spec fn is_outcome(action: Action, before: Text?, after: Text?) -> Bool {
+  match action {
+    :get => after == before
+    :put(text) => after == text
+    :append(words) => after is some(joined)
+      and joined == if before is some(text) { text + " " + words } else { words }
+    :delete => after is none
+  }
+}
+
+// Whether the only work that's been done is this access, which gave `value`. It acts on what the
+// transaction last left in the record, or else on the latest value. It comes after all other uses.
+pub spec fn is_access(
+  now: Records,
+  before: Records,
+  id: Id,
+  key: Str,
+  action: Action,
+  value: Text?,
+) -> Bool {
+  now.use(id, key) is some(use)
+    and use.left == value
+    and use.has_written == (before.has_written(id, key) or action is not :get)
+    and (if before.use(id, key) is some(earlier) {
+      is_outcome(action, earlier.left, value)
+        and use.found == earlier.found
+        and use.version == earlier.version
+    } else {
+      is_outcome(action, use.found, value) and use.found == before.latest(key)
+    })
+    and (every other: Id { not now.comes_before(id, other, key) })
+    and every other: Id, any_key: Text {
+      (other == id and any_key == key) or now.use(other, any_key) == before.use(other, any_key)
+    }
+}
+
+// Whether a transaction found in a record just what the catalog had, and the catalog now has what
+// it left there.
+pub spec fn is_confirmed(now: Records, before: Records, id: Id, key: Str) -> Bool {
+  (if before.use(id, key) is some(use) {
+    use.found == before.catalog.values.get(key) and now.catalog.values.get(key) == use.left
+  } else {
+    now.catalog.values.get(key) == before.catalog.values.get(key)
+  })
+    and every other: Id {
+      now.use(other, key) == if other == id { none } else { before.use(other, key) }
+    }
+}
+
+spec fn is_untouched(now: Records, before: Records, key: Str) -> Bool {
+  now.catalog.values.get(key) == before.catalog.values.get(key)
+    and every id: Id { now.use(id, key) == before.use(id, key) }
+}
+
+pub spec fn has_same_work(now: Records, before: Records) -> Bool {
+  identical(now.catalog, before.catalog)
+    and now.unsaved == before.unsaved
+    and identical(now.uses, before.uses)
+}
+
+pub spec fn has_same_holders(now: Records, before: Records) -> Bool {
+  every id: Id, key: Text { now.is_holder(id, key) == before.is_holder(id, key) }
+}
