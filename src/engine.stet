@@ -62,7 +62,7 @@ pub fn Engine.access(edit self, id: Id, key: Str, action: Action) -> Text? {
   @transactions.lock(id, key)
 
   // allow(slow-guard): It checks the wake rule, and only runs once for each wake that's entered.
-  for donor in @new_donors(id, key, action) { @transactions.enter_wake(id, donor) }
+  @transactions.enter_wakes(id, @new_donors(id, key, action))
 
   @records.access(id, key, action)
 }

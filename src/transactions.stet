@@ -19,13 +19,22 @@ pub fn Transaction.has_donated(self, key: Str) -> Bool { @locks.get(key) is some
 
 type Table = Map<Id, Transaction>
 
-pub type Transactions { by_id: Table = Map(), next_id: Id = 0, next_turn: Int = 0 }
+pub type Transactions { by_id: Table = Map(), next_id: Id = 0, last_turn: Int = 0 }
   claim every id: Id {
-    if @by_id.has(id) { id < @next_id }
+    if @by_id.has(id) { id < @next_id and turn_of(@by_id, id) <= @last_turn }
   }
+  claim @last_turn >= 0
   // A donor is open, and knows of everyone who is in its wake.
   claim every id: Id, donor: Id {
     if follows(@by_id, id, donor) { is_open(@by_id, donor) and leads(@by_id, donor, id) }
+  }
+  claim every id: Id, donor: Id {
+    if leads(@by_id, donor, id) { follows(@by_id, id, donor) }
+  }
+  // Nobody is in their own wake, and whoever follows a transaction follows its donors too.
+  claim every id: Id { not follows(@by_id, id, id) }
+  claim every id: Id, donor: Id, other: Id {
+    if follows(@by_id, id, donor) and follows(@by_id, donor, other) { follows(@by_id, id, other) }
   }
   // A transaction is entirely within each wake that it's in.
   claim every id: Id, donor: Id, key: Text {
@@ -53,6 +62,11 @@ pub fn Transactions.new() -> Transactions { Transactions {} }
 pub fn Transactions.get(self, id: Id) -> read Transaction { @by_id[id] }
 
 pub fn Transactions.begin(edit self) -> Id {
+  claim not (old self).has(result) and @is_open(result)
+  claim every id: Id { id == result or is_unchanged(self, old self, id) }
+  claim every donor: Id { not @follows(result, donor) }
+  claim every key: Text { not @uses_record(result, key) }
+
   id = @next_id
   @next_id += 1
   @by_id[id] = Transaction {}
@@ -61,12 +75,16 @@ pub fn Transactions.begin(edit self) -> Id {
 
 // Returns a record that would put a transaction outside this donor's wake, if it locked `key`.
 pub fn Transactions.outside_wake(self, id: Id, key: Str, donor: Id) -> Text? {
+  claim (result is none) == @is_inside(id, key, donor)
+
   if not @by_id[donor].has_donated(key) { return key }
   if @by_id[id].donors.has(donor) { return none }
 
   // The donor is likely to reach the latest record last, and waiting for that one saves retries.
   locks = @by_id[id].locks
   for at in reverse 0..locks.size {
+    invariant every later in at..locks.size { @has_donated(donor, locks.key_at(later)) }
+
     if not @by_id[donor].has_donated(locks.key_at(at)) { return locks.key_at(at) }
   }
 
@@ -76,23 +94,68 @@ pub fn Transactions.outside_wake(self, id: Id, key: Str, donor: Id) -> Text? {
 pub fn Transactions.lock(edit self, id: Id, key: Str) {
   require not @by_id[id].is_held and not @by_id[id].has_donated(key)
   require every donor in @by_id[id].donors { @by_id[donor].has_donated(key) }
-  claim uses_record(@by_id, id, key)
+  claim every other: Id, any_key: Text {
+    @uses_record(other, any_key)
+      == ((old self).uses_record(other, any_key) or (other == id and any_key == key))
+  }
+
+  claim has_same_order(self, old self) and has_same_wakes(self, old self)
 
   @by_id[id].locks[key] = :kept
 }
 
-pub fn Transactions.enter_wake(edit self, id: Id, donor: Id) {
-  require not @by_id[donor].is_held
-  require every key, _ in @by_id[id].locks { @by_id[donor].has_donated(key) }
-  claim follows(@by_id, id, donor)
+pub fn Transactions.enter_wakes(edit self, id: Id, donors: [Id]) {
+  require every donor in donors { not @by_id[donor].is_held }
+  require every donor in donors {
+    every key, _ in @by_id[id].locks { @by_id[donor].has_donated(key) }
+  }
 
-  @by_id[id].donors.add(donor)
-  @by_id[donor].followers.add(id)
+  proved require @is_open(id) and not donors.has(id)
+  proved require every donor in donors {
+    every other: Id {
+      (if @follows(donor, other) { other != id and (@follows(id, other) or donors.has(other)) })
+        and if @follows(other, id) { @follows(other, donor) }
+    }
+  }
+
+  claim every other: Id, donor: Id {
+    @follows(other, donor)
+      == ((old self).follows(other, donor) or (other == id and donors.has(donor)))
+  }
+
+  claim has_same_locks(@by_id, old @by_id) and has_same_turns(@by_id, old @by_id)
+
+  add_donors(edit @by_id, id, donors)
+}
+
+fn add_donors(edit by_id: Table, id: Id, donors: [Id]) {
+  claim has_same_locks(by_id, old by_id) and has_same_turns(by_id, old by_id)
+  claim every other: Id, donor: Id {
+    is_added = other == id and donors.has(donor)
+    follows(by_id, other, donor) == (follows(old by_id, other, donor) or is_added)
+      and leads(by_id, donor, other) == (leads(old by_id, donor, other) or is_added)
+  }
+
+  for at, donor in donors {
+    invariant has_same_locks(by_id, old by_id) and has_same_turns(by_id, old by_id)
+    invariant every other: Id, any_donor: Id {
+      is_added = other == id and donors[..at].has(any_donor)
+      follows(by_id, other, any_donor) == (follows(old by_id, other, any_donor) or is_added)
+        and leads(by_id, any_donor, other) == (leads(old by_id, any_donor, other) or is_added)
+    }
+
+    by_id[id].donors.add(donor)
+    by_id[donor].followers.add(id)
+  }
 }
 
 pub fn Transactions.donate(edit self, id: Id, key: Str) {
   require not @by_id[id].is_held and @by_id[id].locks.has(key)
-  claim is_in_wake(@by_id, id, key)
+  claim @has_donated(id, key)
+  claim has_same_order(self, old self)
+  claim every other: Id, any_key: Text {
+    @uses_record(other, any_key) == (old self).uses_record(other, any_key)
+  }
 
   @by_id[id].locks[key] = :donated
 }
@@ -100,6 +163,7 @@ pub fn Transactions.donate(edit self, id: Id, key: Str) {
 // Takes these followers out of a donor's wake.
 fn drop_donor(edit by_id: Table, donor: Id, followers: [Id]) {
   claim has_same_locks(by_id, old by_id) and has_same_followers(by_id, old by_id)
+  claim has_same_turns(by_id, old by_id)
   claim every id: Id, other: Id {
     follows(by_id, id, other)
       == (follows(old by_id, id, other) and not (other == donor and followers.has(id)))
@@ -107,6 +171,7 @@ fn drop_donor(edit by_id: Table, donor: Id, followers: [Id]) {
 
   for at, follower in followers {
     invariant has_same_locks(by_id, old by_id) and has_same_followers(by_id, old by_id)
+    invariant has_same_turns(by_id, old by_id)
     invariant every id: Id, other: Id {
       follows(by_id, id, other)
         == (follows(old by_id, id, other) and not (other == donor and followers[..at].has(id)))
@@ -119,14 +184,18 @@ fn drop_donor(edit by_id: Table, donor: Id, followers: [Id]) {
 // Has these donors forget a follower.
 fn drop_follower(edit by_id: Table, follower: Id, donors: [Id]) {
   claim has_same_locks(by_id, old by_id) and has_same_donors(by_id, old by_id)
+  claim has_same_turns(by_id, old by_id)
   claim every donor: Id, id: Id {
-    id == follower or leads(by_id, donor, id) == leads(old by_id, donor, id)
+    leads(by_id, donor, id)
+      == (leads(old by_id, donor, id) and not (id == follower and donors.has(donor)))
   }
 
-  for donor in donors {
+  for at, donor in donors {
     invariant has_same_locks(by_id, old by_id) and has_same_donors(by_id, old by_id)
+    invariant has_same_turns(by_id, old by_id)
     invariant every other: Id, id: Id {
-      id == follower or leads(by_id, other, id) == leads(old by_id, other, id)
+      leads(by_id, other, id)
+        == (leads(old by_id, other, id) and not (id == follower and donors[..at].has(other)))
     }
 
     by_id[donor].followers.swap_remove(follower)
@@ -135,14 +204,26 @@ fn drop_follower(edit by_id: Table, follower: Id, donors: [Id]) {
 
 // Moves these transactions to the back of the order of commits.
 fn Transactions.give_turns(edit self, ids: [Id]) {
+  proved require is_distinct(ids)
   claim has_same_locks(@by_id, old @by_id) and has_same_donors(@by_id, old @by_id)
+  claim every at, id in ids { turn_of(@by_id, id) == old @last_turn + 1 + at }
+  claim every id: Id {
+    ids.has(id) or turn_of(@by_id, id) == turn_of(old @by_id, id)
+  }
 
-  for id in ids {
+  for done, id in ids {
     invariant has_same_locks(@by_id, old @by_id) and has_same_donors(@by_id, old @by_id)
     invariant has_same_followers(@by_id, old @by_id)
+    invariant @last_turn == old @last_turn + done
+    invariant every at in 0..done { turn_of(@by_id, ids[at]) == old @last_turn + 1 + at }
+    invariant every other: Id {
+      ids[..done].has(other) or turn_of(@by_id, other) == turn_of(old @by_id, other)
+    }
 
-    @by_id[id].turn = @next_turn
-    @next_turn += 1
+    invariant every other: Id { turn_of(@by_id, other) <= @last_turn }
+
+    @last_turn += 1
+    @by_id[id].turn = @last_turn
   }
 }
 
@@ -151,7 +232,9 @@ fn Transactions.give_turns(edit self, ids: [Id]) {
 // They don't need to remember it. They're all in its donors' wakes too, so they'll commit no sooner
 // than it does, and abort if it does.
 fn Transactions.close_wake(edit self, id: Id) -> List<Id> {
-  claim @by_id.has(id) and not is_open(@by_id, id)
+  claim is_closing(self, old self, id) and has_same_turns(@by_id, old @by_id)
+  claim is_distinct(result)
+    and every other: Id { result.has(other) == (old self).follows(other, id) }
 
   followers = @by_id[id].followers.keys()
   drop_donor(edit @by_id, id, followers)
@@ -160,39 +243,206 @@ fn Transactions.close_wake(edit self, id: Id) -> List<Id> {
   followers
 }
 
+// Returns a transaction and those of its followers that are held, in the order of commits.
+fn Transactions.line_up(self, id: Id, followers: [Id]) -> List<Id> {
+  proved require is_distinct(followers) and not followers.has(id)
+  claim is_distinct(result) and result.size > 0 and result[0] == id
+  claim every other: Id {
+    result.has(other) == (other == id or (followers.has(other) and @is_held(other)))
+  }
+
+  claim every later in 1..result.size {
+    every earlier in 1..later {
+      turn_of(@by_id, result[earlier]) <= turn_of(@by_id, result[later])
+    }
+  }
+
+  held = followers.filter(follower => @by_id[follower].is_held)
+  [id] + held.sorted_by(follower => @by_id[follower].turn)
+}
+
 // Holds a transaction that asks to commit. Returns the held transactions that this leaves with no
 // donor, in the order to commit them.
 pub fn Transactions.hold(edit self, id: Id) -> List<Id> {
   require not @by_id[id].is_held
-  claim every ready in result {
-    not is_open(@by_id, ready) and @by_id[ready].donors.is_empty()
+  claim is_closing(self, old self, id)
+  claim every later: Id, earlier: Id {
+    if (old self).is_behind(later, earlier) { @is_behind(later, earlier) }
+  }
+
+  claim every other: Id {
+    result.has(other)
+      == (@is_held(other)
+        and not @has_donor(other)
+        and (other == id or (old self).follows(other, id)))
+  }
+
+  claim every later in 0..result.size {
+    every earlier in 0..later { @turn(result[earlier]) < @turn(result[later]) }
   }
 
   // Whatever was held in its wake has to commit after it, and so moves to the back with it.
   followers = @close_wake(id)
-  held = followers.filter(follower => @by_id[follower].is_held)
-  in_order = [id] + held.sorted_by(follower => @by_id[follower].turn)
+  in_order = @line_up(id, followers)
   @give_turns(in_order)
-  in_order.filter(each_id => @by_id[each_id].donors.is_empty())
+  @without_donors(in_order)
+}
+
+fn Transactions.without_donors(self, ids: [Id]) -> List<Id> {
+  proved require every later in 0..ids.size {
+    every earlier in 0..later { @turn(ids[earlier]) < @turn(ids[later]) }
+  }
+
+  claim every id: Id { result.has(id) == (ids.has(id) and not @has_donor(id)) }
+  claim every later in 0..result.size {
+    every earlier in 0..later { @turn(result[earlier]) < @turn(result[later]) }
+  }
+
+  ids.filter(id => @by_id[id].donors.is_empty())
 }
 
 // Returns the transaction and everything in its wake, oldest first.
 pub fn Transactions.with_followers(self, id: Id) -> List<Id> {
-  claim every other: Id {
-    if follows(@by_id, other, id) { result.has(other) }
-  }
+  claim every other: Id { result.has(other) == (other == id or @follows(other, id)) }
 
   [id] + @by_id[id].followers.keys().sorted()
 }
 
 // Removes a transaction that's committing or aborting.
 pub fn Transactions.end(edit self, id: Id) -> Transaction {
+  claim every key: Text { result.locks.has(key) == (old self).uses_record(id, key) }
+  claim not @has(id)
+  claim every other: Id { other == id or has_same_state(self, old self, other) }
+  claim every other: Id, donor: Id {
+    @follows(other, donor) == ((old self).follows(other, donor) and other != id and donor != id)
+  }
+
   drop_donor(edit @by_id, id, @by_id[id].followers.keys())
+  prove every other: Id, donor: Id {
+    follows(@by_id, other, donor) == (follows(old @by_id, other, donor) and donor != id)
+  }
+
   drop_follower(edit @by_id, id, @by_id[id].donors.keys())
-  @by_id.swap_remove(id) else panic("a transaction ends once")
+  spec table = @by_id
+  transaction = @by_id.swap_remove(id) else panic("a transaction ends once")
+  prove every other: Id {
+    other == id or identical(@by_id.get(other), table.get(other))
+  }
+
+  prove every other: Id {
+    is_open(@by_id, other) == (other != id and is_open(old @by_id, other))
+  }
+
+  prove every other: Id, donor: Id {
+    follows(@by_id, other, donor)
+      == (follows(old @by_id, other, donor) and other != id and donor != id)
+  }
+
+  prove every other: Id, donor: Id {
+    leads(@by_id, donor, other) == (leads(old @by_id, donor, other) and other != id and donor != id)
+  }
+
+  transaction
 }
 
 // The terms that the claims use.
+
+pub spec fn Transactions.has(self, id: Id) -> Bool { @by_id.has(id) }
+
+pub spec fn Transactions.is_open(self, id: Id) -> Bool { is_open(@by_id, id) }
+
+pub spec fn Transactions.is_held(self, id: Id) -> Bool { @has(id) and not @is_open(id) }
+
+pub spec fn Transactions.follows(self, id: Id, donor: Id) -> Bool { follows(@by_id, id, donor) }
+
+pub spec fn Transactions.has_donor(self, id: Id) -> Bool {
+  any donor: Id { @follows(id, donor) }
+}
+
+pub spec fn Transactions.uses_record(self, id: Id, key: Str) -> Bool {
+  uses_record(@by_id, id, key)
+}
+
+pub spec fn Transactions.has_donated(self, id: Id, key: Str) -> Bool { is_in_wake(@by_id, id, key) }
+
+pub spec fn Transactions.turn(self, id: Id) -> Int { turn_of(@by_id, id) }
+
+// Whether a donor has donated this record, and all the others that a transaction has locked.
+pub spec fn Transactions.is_inside(self, id: Id, key: Str, donor: Id) -> Bool {
+  @has_donated(donor, key) and every used: Text {
+    if @uses_record(id, used) { @has_donated(donor, used) }
+  }
+}
+
+// Whether `later` is sure to commit after `earlier`, and to be undone if that is.
+pub spec fn Transactions.is_behind(self, later: Id, earlier: Id) -> Bool {
+  if @is_open(earlier) { return @follows(later, earlier) }
+
+  @has(earlier)
+    and (@is_open(later) or (@is_held(later) and @turn(earlier) < @turn(later)))
+    and every donor: Id {
+      if @follows(earlier, donor) { @follows(later, donor) }
+    }
+}
+
+// Whether a transaction has the same stage, turn and locks.
+pub spec fn has_same_state(now: Transactions, before: Transactions, id: Id) -> Bool {
+  now.has(id) == before.has(id)
+    and now.is_open(id) == before.is_open(id)
+    and now.turn(id) == before.turn(id)
+    and every key: Text {
+      now.uses_record(id, key) == before.uses_record(id, key)
+        and now.has_donated(id, key) == before.has_donated(id, key)
+    }
+}
+
+spec fn is_unchanged(now: Transactions, before: Transactions, id: Id) -> Bool {
+  has_same_state(now, before, id)
+    and every donor: Id { now.follows(id, donor) == before.follows(id, donor) }
+}
+
+pub spec fn has_same_order(now: Transactions, before: Transactions) -> Bool {
+  has_same_donors(now.by_id, before.by_id)
+    and has_same_turns(now.by_id, before.by_id)
+    and every id: Id {
+      now.has(id) == before.has(id) and now.is_open(id) == before.is_open(id)
+    }
+}
+
+spec fn has_same_wakes(now: Transactions, before: Transactions) -> Bool {
+  every id: Id, key: Text { now.has_donated(id, key) == before.has_donated(id, key) }
+}
+
+// Whether this transaction is now held and has no followers, and no other stage or lock has
+// changed.
+pub spec fn is_closing(now: Transactions, before: Transactions, id: Id) -> Bool {
+  now.is_held(id)
+    and (every other: Id {
+      now.has(other) == before.has(other)
+        and now.is_open(other) == (before.is_open(other) and other != id)
+    })
+    and (every other: Id, key: Text {
+      now.uses_record(other, key) == before.uses_record(other, key)
+        and now.has_donated(other, key) == before.has_donated(other, key)
+    })
+    and every other: Id, donor: Id {
+      now.follows(other, donor) == (before.follows(other, donor) and donor != id)
+    }
+}
+
+spec fn is_distinct(ids: [Id]) -> Bool {
+  every later in 0..ids.size {
+    every earlier in 0..later { ids[earlier] != ids[later] }
+  }
+}
+
+spec fn turn_of(by_id: Table, id: Id) -> Int {
+  if by_id.has(id) { by_id[id].turn } else { 0 }
+}
+
+spec fn has_same_turns(now: Table, before: Table) -> Bool {
+  every id: Id { turn_of(now, id) == turn_of(before, id) }
+}
 
 spec fn is_open(by_id: Table, id: Id) -> Bool { by_id.has(id) and not by_id[id].is_held }
 
