@@ -1,9 +1,11 @@
 // Locks records for transactions, and keeps what they write apart from the catalog until they
 // commit. Nothing here waits: a caller asks what's in a step's way, and tries again later.
+part proofs/engine
+
 import ./catalog { Catalog, Change }
-import ./records { Records }
+import ./records { Records, has_same_work, is_access, is_confirmed }
 import ./script { Action }
-import ./transactions { Id, Transactions }
+import ./transactions { Id, Transactions, has_same_state, is_closing }
 
 // A step can't run until `blocker` lets go of `key`, by donating it or by finishing.
 pub data Obstacle { blocker: Id, key: Text, kind: ObstacleKind }
@@ -17,6 +19,15 @@ pub type Engine {
   pub readonly records: Records,
   pub readonly transactions: Transactions = Transactions.new(),
 }
+  claim locks_agree(@transactions, @records)
+  // If two transactions have used a record and one wrote it, the second is behind the first.
+  claim follows_conflicts(@transactions, @records)
+  // Nobody follows a donor for any other reason.
+  claim has_causes(@transactions, @records)
+  // A commit is only held while it has an open donor.
+  claim every id: Id {
+    if @transactions.is_held(id) { @transactions.has_donor(id) }
+  }
 
 pub fn Engine.new(take catalog: Catalog) -> Engine { Engine { records: Records.new(catalog) } }
 
@@ -24,28 +35,71 @@ pub fn Engine.begin(edit self) -> Id { @transactions.begin() }
 
 // Returns the open transactions that this action would have to come after.
 fn Engine.rivals(self, id: Id, key: Str, action: Action) -> List<Id> {
+  claim every rival: Id {
+    @transactions.follows(id, rival)
+      or result.has(rival) == depends_on(@transactions, @records, id, key, action, rival)
+  }
+
   if action is not :get { return @records.holders(key).filter(holder => holder != id) }
 
   // A read depends on the latest draft, and so on all that its writer depends on.
   writer = @records.last_writer(key) else return []
+  prove every earlier: Id, rival: Id {
+    if @records.has_written(earlier, key) and goes_with(@transactions, earlier, rival) {
+      earlier == writer or @transactions.follows(writer, rival)
+    }
+  } by {
+    prove earlier == writer or @transactions.is_behind(writer, earlier)
+  }
+
   if writer == id { return [] }
+  prove every rival: Id {
+    depends_on(@transactions, @records, id, key, action, rival)
+      == goes_with(@transactions, writer, rival)
+  }
+
   transaction = @transactions.get(writer)
   if transaction.is_held { transaction.donors.keys() } else { transaction.donors.keys() + [writer] }
 }
 
 // Returns the donors whose wakes this action would enter, if nothing is in its way.
 pub fn Engine.new_donors(self, id: Id, key: Str, action: Action) -> List<Id> {
+  claim every donor: Id {
+    result.has(donor)
+      == (not @transactions.follows(id, donor)
+        and depends_on(@transactions, @records, id, key, action, donor))
+  }
+
   @rivals(id, key, action).filter(rival => not @transactions.get(id).donors.has(rival))
 }
 
 pub fn Engine.obstacles(self, id: Id, key: Str, action: Action) -> List<Obstacle> {
+  claim result.is_empty() == every donor: Id {
+    if @transactions.follows(id, donor)
+        or depends_on(@transactions, @records, id, key, action, donor) {
+      @transactions.is_inside(id, key, donor)
+    }
+  }
+
   var obstacles = List<Obstacle>()
-  for donor in @transactions.get(id).donors {
+  donors = @transactions.get(id).donors
+  for donor in donors {
+    invariant obstacles.is_empty() == every done: Id {
+      if @transactions.follows(id, done) and not _rest.has(done) {
+        @transactions.is_inside(id, key, done)
+      }
+    }
+
     outside = @transactions.outside_wake(id, key, donor) else continue
     obstacles.push(Obstacle { blocker: donor, key: outside, kind: :outside_wake })
   }
 
-  for rival in @new_donors(id, key, action) {
+  spec was_empty = obstacles.is_empty()
+  rivals = @new_donors(id, key, action)
+  for at, rival in rivals {
+    invariant obstacles.is_empty()
+      == (was_empty and every done in rivals[..at] { @transactions.is_inside(id, key, done) })
+
     outside = @transactions.outside_wake(id, key, rival) else continue
     kind: ObstacleKind = if outside == key { :locked } else { :outside_wake }
     obstacles.push(Obstacle { blocker: rival, key: outside, kind })
@@ -57,14 +111,28 @@ pub fn Engine.obstacles(self, id: Id, key: Str, action: Action) -> List<Obstacle
 // Locks the record, acts on it, and returns the value that it then has.
 pub fn Engine.access(edit self, id: Id, key: Str, action: Action) -> Text? {
   require @obstacles(id, key, action).is_empty()
+  claim is_access(@records, old @records, id, key, action, result)
+
+  donors = @new_donors(id, key, action)
+  spec before = @transactions
+  spec work = @records
 
   // allow(slow-guard): It checks the wake rule, with one lookup for each donor.
   @transactions.lock(id, key)
 
-  // allow(slow-guard): It checks the wake rule, and only runs once for each wake that's entered.
-  @transactions.enter_wakes(id, @new_donors(id, key, action))
+  prove before.is_open(id) and not before.has_donated(id, key)
+  prove every donor: Id {
+    if donors.has(donor) { before.is_inside(id, key, donor) }
+  }
 
-  @records.access(id, key, action)
+  proof may_enter(before, work, id, key, action, donors)
+
+  // allow(slow-guard): It checks the wake rule, and only runs once for each wake that's entered.
+  @transactions.enter_wakes(id, donors)
+  value = @records.access(id, key, action)
+  proof access_keeps_order(before, work, @transactions, @records, id, key, action, value)
+  proof access_keeps_causes(before, work, @transactions, @records, id, key, action, value)
+  value
 }
 
 pub fn Engine.donate(edit self, id: Id, key: Str) { @transactions.donate(id, key) }
@@ -72,29 +140,285 @@ pub fn Engine.donate(edit self, id: Id, key: Str) { @transactions.donate(id, key
 // Asks to commit, and returns the transactions that commit now, in order. If this one is in a wake,
 // there are none: it's held, and others in that wake may build on its drafts meanwhile.
 pub fn Engine.commit(edit self, id: Id) -> List<Id> {
+  spec table = old @transactions
+  spec work = old @records
+
+  // Those that commit have asked to, and have no donor that hasn't.
+  claim every other: Id {
+    result.has(other)
+      == ((other == id or table.is_held(other)) and every donor: Id {
+        if table.follows(other, donor) { donor == id }
+      })
+  }
+
+  claim every other: Id {
+    @transactions.has(other) == (table.has(other) and not result.has(other))
+  }
+
+  // Nobody commits ahead of work that it came after.
+  claim every at, each_id in result {
+    every other: Id, key: Text {
+      if work.comes_before(other, each_id, key) { result[..at].has(other) }
+    }
+  }
+
+  // They could have run one at a time, now and in this order.
+  claim every at, each_id in result {
+    every key: Text {
+      if work.use(each_id, key) is some(use) { use.found == value_after(work, result[..at], key) }
+    }
+  }
+
+  claim every key: Text {
+    @records.catalog.values.get(key) == value_after(work, result, key)
+  }
+
+  claim is_work_without(@records, work, result)
+
   @records.release(id, @transactions.get(id).locks)
   committing = @transactions.hold(id)
-  for each_id in committing { confirm(edit @transactions, edit @records, each_id) }
+  proof hold_keeps_sound(table, work, @transactions, @records, id)
+  proof commits_in_order(table, work, @transactions, id, committing)
+  spec held = @transactions
+  prove every other: Id {
+    if held.is_held(other) and not committing.has(other) { held.has_donor(other) }
+  }
+
+  confirm_all(edit @transactions, edit @records, committing)
   committing
 }
 
-fn confirm(edit transactions: Transactions, edit records: Records, id: Id) {
-  require transactions.get(id).is_held and transactions.get(id).donors.is_empty()
+fn confirm_all(edit table: Transactions, edit records: Records, ids: [Id]) {
+  spec work = old records
+  proved require is_sound(table, records)
+  proved require every id in ids { table.is_held(id) and not table.has_donor(id) }
+  proved require every at, id in ids {
+    not ids[..at].has(id) and every other: Id, key: Text {
+      if records.comes_before(other, id, key) { ids[..at].has(other) }
+    }
+  }
 
-  records.confirm(id, transactions.end(id).locks)
+  claim is_sound(table, records)
+  claim is_table_without(table, old table, ids) and is_work_without(records, work, ids)
+  claim every at, id in ids {
+    every key: Text {
+      if work.use(id, key) is some(use) { use.found == value_after(work, ids[..at], key) }
+    }
+  }
+
+  claim every key: Text {
+    records.catalog.values.get(key) == value_after(work, ids, key)
+  }
+
+  for done, id in ids {
+    invariant is_sound(table, records)
+    invariant is_table_without(table, old table, ids[..done])
+      and is_work_without(records, work, ids[..done])
+    invariant every at in 0..done {
+      every key: Text {
+        if work.use(ids[at], key) is some(use) { use.found == value_after(work, ids[..at], key) }
+      }
+    }
+
+    invariant every key: Text {
+      records.catalog.values.get(key) == value_after(work, ids[..done], key)
+    }
+
+    prove every other: Id, key: Text {
+      if records.comes_before(other, id, key) { work.comes_before(other, id, key) }
+    }
+
+    prove every key: Text { records.use(id, key) == work.use(id, key) }
+    confirm(edit table, edit records, id)
+    prove every other: Id {
+      ids[..done + 1].has(other) == (ids[..done].has(other) or other == id)
+    }
+  }
+}
+
+fn confirm(edit table: Transactions, edit records: Records, id: Id) {
+  require table.get(id).is_held and table.get(id).donors.is_empty()
+  proved require is_sound(table, records)
+  proved require every other: Id, key: Text { not records.comes_before(other, id, key) }
+  claim is_sound(table, records) and is_table_without(table, old table, [id])
+  claim every key: Text { is_confirmed(records, old records, id, key) }
+
+  records.confirm(id, table.end(id).locks)
+  prove is_work_without(records, old records, [id])
+  proof removal_keeps_sound(old table, old records, table, records, [id])
 }
 
 // Undoes an open transaction and everything in its wake.
 pub fn Engine.abort(edit self, id: Id) {
+  spec table = old @transactions
+  spec work = old @records
   require not @transactions.get(id).is_held
+  claim every other: Id {
+    @transactions.has(other) == (table.has(other) and other != id and not table.follows(other, id))
+  }
 
-  undone = Set.of(@transactions.with_followers(id))
-  for each_id in undone {
-    transaction = @transactions.end(each_id)
-    @records.release(each_id, transaction.locks)
-    @records.undo(undone, transaction.locks)
+  claim every other: Id, key: Text {
+    @records.use(other, key) == if @transactions.has(other) { work.use(other, key) } else { none }
+  }
+
+  // Nothing is left that saw or built on what was undone.
+  claim every first: Id, second: Id, key: Text {
+    if work.comes_before(first, second, key) and @transactions.has(second) {
+      @transactions.has(first)
+    }
+  }
+
+  ids = @transactions.with_followers(id)
+  prove every first: Id, second: Id, key: Text {
+    if work.comes_before(first, second, key) and ids.has(first) { ids.has(second) }
+  } by {
+    prove table.is_behind(second, first)
+  }
+
+  undo_all(edit @transactions, edit @records, ids)
+  proof removal_keeps_sound(table, work, @transactions, @records, ids)
+  prove every other: Id, donor: Id {
+    if table.follows(other, donor) and not ids.has(other) { @transactions.follows(other, donor) }
+  }
+}
+
+fn undo_all(edit table: Transactions, edit records: Records, ids: [Id]) {
+  spec work = old records
+  proved require locks_agree(table, records)
+  proved require every first: Id, second: Id, key: Text {
+    if records.comes_before(first, second, key) and ids.has(first) { ids.has(second) }
+  }
+
+  claim is_table_without(table, old table, ids) and is_work_without(records, work, ids)
+  claim every id: Id, key: Text {
+    records.is_holder(id, key) == (work.is_holder(id, key) and not ids.has(id))
+  }
+
+  claim identical(records.catalog, work.catalog)
+
+  undone = Set.of(ids)
+  for done, id in ids {
+    invariant is_table_without(table, old table, ids[..done])
+    invariant every other: Id, key: Text {
+      records.is_holder(other, key) == (work.is_holder(other, key) and not ids[..done].has(other))
+    }
+
+    invariant every other: Id, key: Text {
+      if records.has_used(other, key) {
+        records.use(other, key) == work.use(other, key) and not ids[..done].has(other)
+      } else {
+        ids.has(other) or not work.has_used(other, key)
+      }
+    }
+
+    invariant identical(records.catalog, work.catalog)
+
+    prove every other: Id {
+      ids[..done + 1].has(other) == (ids[..done].has(other) or other == id)
+    }
+
+    transaction = table.end(id)
+    prove every first: Id, second: Id, key: Text {
+      if records.comes_before(first, second, key) { work.comes_before(first, second, key) }
+    }
+
+    records.release(id, transaction.locks)
+    records.undo(undone, transaction.locks)
   }
 }
 
 // Returns what has been committed since the last call, in order.
 pub fn Engine.take_unsaved(edit self) -> List<Change> { @records.take_unsaved() }
+
+// The terms that the claims use.
+
+// Whether the two agree on who has used each record, and on which of those are open.
+spec fn locks_agree(table: Transactions, records: Records) -> Bool {
+  every id: Id, key: Text {
+    records.has_used(id, key) == table.uses_record(id, key)
+      and records.is_holder(id, key) == (table.is_open(id) and table.uses_record(id, key))
+  }
+}
+
+spec fn follows_conflicts(table: Transactions, records: Records) -> Bool {
+  every first: Id, second: Id, key: Text {
+    if records.comes_before(first, second, key) { table.is_behind(second, first) }
+  }
+}
+
+// Whether a transaction's work would be undone if this open one aborted.
+spec fn goes_with(table: Transactions, id: Id, donor: Id) -> Bool {
+  (id == donor and table.is_open(donor)) or table.follows(id, donor)
+}
+
+// Whether an access would come after an open transaction, or after work that goes with it.
+spec fn depends_on(
+  table: Transactions,
+  records: Records,
+  id: Id,
+  key: Str,
+  action: Action,
+  donor: Id,
+) -> Bool {
+  if action is not :get {
+    return donor != id and table.is_open(donor) and table.uses_record(donor, key)
+  }
+
+  any writer: Id {
+    records.has_written(writer, key) and writer != id and goes_with(table, writer, donor)
+  }
+}
+
+// Whether a transaction wrote a draft that goes with this donor, or came after one.
+spec fn is_cause(
+  table: Transactions,
+  records: Records,
+  id: Id,
+  donor: Id,
+  key: Str,
+  writer: Id,
+) -> Bool {
+  records.has_written(writer, key)
+    and (writer == id or records.comes_before(writer, id, key))
+    and goes_with(table, writer, donor)
+}
+
+spec fn has_cause(table: Transactions, records: Records, id: Id, donor: Id) -> Bool {
+  any key: Text, writer: Id { is_cause(table, records, id, donor, key, writer) }
+}
+
+spec fn has_causes(table: Transactions, records: Records) -> Bool {
+  every id: Id, donor: Id {
+    if table.follows(id, donor) { has_cause(table, records, id, donor) }
+  }
+}
+
+// Returns a record's value after these transactions have each left their work in the catalog.
+spec fn value_after(records: Records, ids: [Id], key: Str) -> Text? {
+  last = ids.last() else return records.catalog.values.get(key)
+  if records.use(last, key) is some(use) {
+    use.left
+  } else {
+    value_after(records, ids[..ids.size - 1], key)
+  }
+}
+
+spec fn is_table_without(now: Transactions, before: Transactions, ids: [Id]) -> Bool {
+  (every id: Id {
+    if ids.has(id) { not now.has(id) } else { has_same_state(now, before, id) }
+  })
+    and every id: Id, donor: Id {
+      now.follows(id, donor)
+        == (before.follows(id, donor) and not ids.has(id) and not ids.has(donor))
+    }
+}
+
+spec fn is_work_without(now: Records, before: Records, ids: [Id]) -> Bool {
+  every id: Id, key: Text {
+    now.use(id, key) == if ids.has(id) { none } else { before.use(id, key) }
+  }
+}
+
+spec fn is_sound(table: Transactions, records: Records) -> Bool {
+  locks_agree(table, records) and follows_conflicts(table, records) and has_causes(table, records)
+}

@@ -46,7 +46,13 @@ pub type Records {
     }
   }
 
-pub fn Records.new(take catalog: Catalog) -> Records { Records { catalog } }
+pub fn Records.new(take catalog: Catalog) -> Records {
+  claim every id: Id, key: Text {
+    not result.has_used(id, key) and not result.is_holder(id, key)
+  }
+
+  Records { catalog }
+}
 
 pub fn Records.is_idle(self) -> Bool { @by_key.is_empty() }
 
@@ -285,7 +291,13 @@ fn drop_last(edit drafts: Deque<Draft>, undone: Set<Id>) {
 }
 
 // Returns what has been committed since the last call, in order.
-pub fn Records.take_unsaved(edit self) -> List<Change> { replace(edit @unsaved, []) }
+pub fn Records.take_unsaved(edit self) -> List<Change> {
+  claim identical(@uses, old @uses)
+    and identical(@catalog, old @catalog)
+    and has_same_holders(self, old self)
+
+  replace(edit @unsaved, [])
+}
 
 // The terms that the claims use.
 

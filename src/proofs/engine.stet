@@ -1,0 +1,301 @@
+// The lemmas that show that each step keeps the claims on Engine.
+part of engine
+
+// Whoever follows a transaction is already in any wake that it can enter.
+proof fn follower_is_ahead(
+  table: Transactions,
+  records: Records,
+  id: Id,
+  key: Str,
+  donor: Id,
+  follower: Id,
+  cause: Str,
+  writer: Id,
+) {
+  require locks_agree(table, records), follows_conflicts(table, records)
+  require table.is_open(donor),
+    donor != id,
+    table.is_inside(id, key, donor),
+    not table.has_donated(id, key)
+  require table.follows(follower, id), is_cause(table, records, follower, id, cause, writer)
+  claim table.follows(follower, donor)
+
+  prove table.uses_record(donor, key) and not table.follows(donor, id)
+  prove records.has_used(follower, cause) and table.uses_record(follower, cause)
+  prove table.has_donated(id, cause)
+    and table.uses_record(id, cause)
+    and table.has_donated(donor, cause)
+  prove records.has_used(donor, cause) and donor != writer
+  prove if records.comes_before(writer, donor, cause) { table.is_behind(donor, writer) }
+  prove not records.comes_before(writer, donor, cause)
+  prove records.comes_before(donor, writer, cause)
+  prove table.follows(writer, donor)
+  prove writer == follower or table.is_behind(follower, writer)
+}
+
+proof fn may_enter(
+  table: Transactions,
+  records: Records,
+  id: Id,
+  key: Str,
+  action: Action,
+  donors: [Id],
+) {
+  require is_sound(table, records), table.is_open(id), not table.has_donated(id, key)
+  require every donor: Id {
+    donors.has(donor)
+      == (not table.follows(id, donor) and depends_on(table, records, id, key, action, donor))
+  }
+
+  require every donor: Id {
+    if donors.has(donor) { table.is_inside(id, key, donor) }
+  }
+
+  claim not donors.has(id)
+  claim every donor: Id, other: Id {
+    if donors.has(donor) and table.follows(donor, other) {
+      other != id and (table.follows(id, other) or donors.has(other))
+    }
+  }
+
+  claim every donor: Id, other: Id {
+    if donors.has(donor) and table.follows(other, id) { table.follows(other, donor) }
+  }
+
+  claim every other: Id { not records.comes_before(id, other, key) }
+
+  prove every other: Id {
+    if table.uses_record(other, key) { not table.follows(other, id) }
+  }
+
+  prove not donors.has(id)
+  prove every donor: Id {
+    if donors.has(donor) { table.is_open(donor) and table.uses_record(donor, key) }
+  }
+
+  prove every donor: Id, other: Id, cause: Text, writer: Id {
+    if donors.has(donor)
+        and table.follows(other, id)
+        and is_cause(table, records, other, id, cause, writer) {
+      table.follows(other, donor)
+    }
+  } by {
+    follower_is_ahead(table, records, id, key, donor, other, cause, writer)
+  }
+}
+
+// Whether the table has only changed by an access's lock and the wakes that it has to enter.
+spec fn has_entered(
+  now: Transactions,
+  table: Transactions,
+  records: Records,
+  id: Id,
+  key: Str,
+  action: Action,
+) -> Bool {
+  (every other: Id {
+    now.has(other) == table.has(other)
+      and now.is_open(other) == table.is_open(other)
+      and now.turn(other) == table.turn(other)
+  })
+    and every other: Id, donor: Id {
+      now.follows(other, donor)
+        == (table.follows(other, donor)
+          or (other == id and depends_on(table, records, id, key, action, donor)))
+    }
+}
+
+proof fn access_keeps_order(
+  table: Transactions,
+  records: Records,
+  new_table: Transactions,
+  new_records: Records,
+  id: Id,
+  key: Str,
+  action: Action,
+  value: Text?,
+) {
+  require locks_agree(table, records), follows_conflicts(table, records)
+  require table.is_open(id), not table.has_donated(id, key)
+  require has_entered(new_table, table, records, id, key, action)
+  require is_access(new_records, records, id, key, action, value)
+  claim follows_conflicts(new_table, new_records)
+
+  prove every later: Id, earlier: Id {
+    if table.is_behind(later, earlier) { new_table.is_behind(later, earlier) }
+  }
+
+  prove every other: Id {
+    if other != id
+        and (records.has_written(other, key)
+          or (records.has_used(other, key) and action is not :get)) {
+      new_table.is_behind(id, other)
+    }
+  } by {
+    prove table.uses_record(other, key) and not table.follows(other, id)
+    prove every donor: Id {
+      if goes_with(table, other, donor) and donor != id {
+        depends_on(table, records, id, key, action, donor)
+      }
+    }
+  }
+
+  prove every first: Id, second: Id, any_key: Text {
+    if new_records.comes_before(first, second, any_key) {
+      records.comes_before(first, second, any_key)
+        or (second == id
+          and first != id
+          and (records.has_written(first, key)
+            or (records.has_used(first, key) and action is not :get)))
+    }
+  }
+}
+
+proof fn access_keeps_causes(
+  table: Transactions,
+  records: Records,
+  new_table: Transactions,
+  new_records: Records,
+  id: Id,
+  key: Str,
+  action: Action,
+  value: Text?,
+) {
+  require has_causes(table, records)
+  require has_entered(new_table, table, records, id, key, action)
+  require is_access(new_records, records, id, key, action, value)
+  claim has_causes(new_table, new_records)
+
+  prove every other: Id, donor: Id, cause: Text, writer: Id {
+    if is_cause(table, records, other, donor, cause, writer) {
+      is_cause(new_table, new_records, other, donor, cause, writer)
+    }
+  }
+
+  prove every donor: Id {
+    if action is not :get and new_table.follows(id, donor) {
+      is_cause(new_table, new_records, id, donor, key, id)
+    }
+  }
+
+  prove every donor: Id, writer: Id {
+    if records.has_written(writer, key) and writer != id and goes_with(table, writer, donor) {
+      is_cause(new_table, new_records, id, donor, key, writer)
+    }
+  }
+}
+
+proof fn hold_keeps_sound(
+  table: Transactions,
+  records: Records,
+  new_table: Transactions,
+  new_records: Records,
+  id: Id,
+) {
+  require is_sound(table, records),
+    is_closing(new_table, table, id),
+    has_same_work(new_records, records)
+  require every other: Id, key: Text {
+    new_records.is_holder(other, key) == (records.is_holder(other, key) and other != id)
+  }
+
+  require every later: Id, earlier: Id {
+    if table.is_behind(later, earlier) { new_table.is_behind(later, earlier) }
+  }
+
+  claim is_sound(new_table, new_records)
+
+  prove every other: Id, donor: Id, key: Text, writer: Id {
+    if is_cause(table, records, other, donor, key, writer) and donor != id {
+      is_cause(new_table, new_records, other, donor, key, writer)
+    }
+  }
+}
+
+// Whoever came before a commit that's released is released too, and has an earlier turn.
+proof fn commits_in_order(
+  table: Transactions,
+  records: Records,
+  held: Transactions,
+  id: Id,
+  ids: [Id],
+) {
+  require follows_conflicts(held, records), is_closing(held, table, id)
+  require every other: Id {
+    if table.is_held(other) { table.has_donor(other) }
+  }
+
+  require every other: Id {
+    ids.has(other)
+      == (held.is_held(other)
+        and not held.has_donor(other)
+        and (other == id or table.follows(other, id)))
+  }
+
+  require every later in 0..ids.size {
+    every earlier in 0..later { held.turn(ids[earlier]) < held.turn(ids[later]) }
+  }
+
+  claim every other: Id {
+    ids.has(other) == (held.is_held(other) and not held.has_donor(other))
+  }
+
+  claim every at, each_id in ids {
+    not ids[..at].has(each_id) and every other: Id, key: Text {
+      if records.comes_before(other, each_id, key) { ids[..at].has(other) }
+    }
+  }
+
+  prove every other: Id {
+    ids.has(other) == (held.is_held(other) and not held.has_donor(other))
+  }
+
+  prove every second: Id, first: Id {
+    if held.is_behind(second, first) and ids.has(second) {
+      ids.has(first) and held.turn(first) < held.turn(second)
+    }
+  }
+}
+
+// Transactions can go if that leaves nobody who depends on their work, or if they have no donors.
+proof fn removal_keeps_sound(
+  table: Transactions,
+  records: Records,
+  new_table: Transactions,
+  new_records: Records,
+  ids: [Id],
+) {
+  require is_sound(table, records)
+  require is_table_without(new_table, table, ids), is_work_without(new_records, records, ids)
+  require every id: Id, key: Text {
+    new_records.is_holder(id, key) == (records.is_holder(id, key) and not ids.has(id))
+  }
+
+  require every writer: Id, id: Id, donor: Id, key: Text {
+    if ids.has(writer)
+        and records.comes_before(writer, id, key)
+        and goes_with(table, writer, donor) {
+      ids.has(id)
+    }
+  }
+
+  claim is_sound(new_table, new_records)
+
+  prove every first: Id, second: Id, key: Text {
+    if new_records.comes_before(first, second, key) {
+      records.comes_before(first, second, key) and not ids.has(first) and not ids.has(second)
+    }
+  }
+
+  prove every later: Id, earlier: Id {
+    if table.is_behind(later, earlier) and not ids.has(later) and not ids.has(earlier) {
+      new_table.is_behind(later, earlier)
+    }
+  }
+
+  prove every id: Id, donor: Id, key: Text, writer: Id {
+    if is_cause(table, records, id, donor, key, writer) and new_table.follows(id, donor) {
+      is_cause(new_table, new_records, id, donor, key, writer)
+    }
+  }
+}
