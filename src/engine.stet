@@ -28,6 +28,35 @@ pub type Engine {
   claim every id: Id {
     if @transactions.is_held(id) { @transactions.has_donor(id) }
   }
+  // A donor never touches a donated record again.
+  claim every method {
+    every donor: Id, key: Text {
+      if (old @transactions).has_donated(donor, key) and @transactions.has(donor) {
+        @transactions.has_donated(donor, key)
+          and @records.use(donor, key) == (old @records).use(donor, key)
+      }
+    }
+  }
+  // What a transaction has seen and written only changes by its own accesses, until it ends.
+  claim every method except [access, commit, abort] {
+    every id: Id, key: Text { @records.use(id, key) == (old @records).use(id, key) }
+  }
+
+// Nobody sees one record after a bulk edit and another before it, even if they go on to abort.
+pub proof fn nobody_sees_half(engine: Engine, reader: Id, bulk: Id, seen: Str, other: Str) {
+  require engine.records.comes_before(bulk, reader, seen)
+  claim not engine.records.comes_before(reader, bulk, other)
+
+  // Nor can the bulk edit go on to change a record that the reader has used.
+  claim if engine.transactions.is_open(bulk) and engine.records.has_used(reader, other) {
+    engine.transactions.has_donated(bulk, other)
+  }
+}
+
+// Every draft belongs to an unfinished transaction, so an abort leaves none of those it undoes.
+pub proof fn no_draft_is_left(engine: Engine, id: Id, key: Str) {
+  claim if engine.records.has_draft(id, key) { engine.transactions.has(id) }
+}
 
 pub fn Engine.new(take catalog: Catalog) -> Engine { Engine { records: Records.new(catalog) } }
 
@@ -74,12 +103,7 @@ pub fn Engine.new_donors(self, id: Id, key: Str, action: Action) -> List<Id> {
 }
 
 pub fn Engine.obstacles(self, id: Id, key: Str, action: Action) -> List<Obstacle> {
-  claim result.is_empty() == every donor: Id {
-    if @transactions.follows(id, donor)
-        or depends_on(@transactions, @records, id, key, action, donor) {
-      @transactions.is_inside(id, key, donor)
-    }
-  }
+  claim result.is_empty() == @allows(id, key, action)
 
   var obstacles = List<Obstacle>()
   donors = @transactions.get(id).donors
@@ -111,6 +135,8 @@ pub fn Engine.obstacles(self, id: Id, key: Str, action: Action) -> List<Obstacle
 // Locks the record, acts on it, and returns the value that it then has.
 pub fn Engine.access(edit self, id: Id, key: Str, action: Action) -> Text? {
   require @obstacles(id, key, action).is_empty()
+  proved require @allows(id, key, action)
+  proved require @transactions.is_open(id) and not @transactions.has_donated(id, key)
   claim is_access(@records, old @records, id, key, action, result)
 
   donors = @new_donors(id, key, action)
@@ -238,6 +264,7 @@ fn confirm_all(edit table: Transactions, edit records: Records, ids: [Id]) {
 
 fn confirm(edit table: Transactions, edit records: Records, id: Id) {
   require table.get(id).is_held and table.get(id).donors.is_empty()
+  proved require table.is_held(id) and not table.has_donor(id)
   proved require is_sound(table, records)
   proved require every other: Id, key: Text { not records.comes_before(other, id, key) }
   claim is_sound(table, records) and is_table_without(table, old table, [id])
@@ -366,6 +393,16 @@ spec fn depends_on(
 
   any writer: Id {
     records.has_written(writer, key) and writer != id and goes_with(table, writer, donor)
+  }
+}
+
+// Whether an access would leave a transaction inside every wake that it's in, or has to enter.
+pub spec fn Engine.allows(self, id: Id, key: Str, action: Action) -> Bool {
+  every donor: Id {
+    if @transactions.follows(id, donor)
+        or depends_on(@transactions, @records, id, key, action, donor) {
+      @transactions.is_inside(id, key, donor)
+    }
   }
 }
 

@@ -309,6 +309,10 @@ pub spec fn Records.has_written(self, id: Id, key: Str) -> Bool {
   @use(id, key) is some(use) and use.has_written
 }
 
+pub spec fn Records.has_draft(self, id: Id, key: Str) -> Bool {
+  any draft in drafts_of(@by_key, key) { draft.writer == id }
+}
+
 pub spec fn Records.is_holder(self, id: Id, key: Str) -> Bool {
   @by_key.get(key) is some(record) and record.holders.has(id)
 }

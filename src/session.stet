@@ -150,6 +150,9 @@ fn Session.begin(edit self, name: Str) {
 }
 
 fn Session.access(edit self, id: Id, key: Str, action: Action, has_waited: Bool) {
+  proved require @engine.allows(id, key, action)
+  proved require @engine.transactions.is_open(id) and not @engine.transactions.has_donated(id, key)
+
   donors = @engine.new_donors(id, key, action)
   if not donors.is_empty() { @report(@names[id], :entered(@names_of(donors), has_waited)) }
 

@@ -94,6 +94,11 @@ pub fn Transactions.outside_wake(self, id: Id, key: Str, donor: Id) -> Text? {
 pub fn Transactions.lock(edit self, id: Id, key: Str) {
   require not @by_id[id].is_held and not @by_id[id].has_donated(key)
   require every donor in @by_id[id].donors { @by_id[donor].has_donated(key) }
+  proved require @is_open(id) and not @has_donated(id, key)
+  proved require every donor: Id {
+    if @follows(id, donor) { @has_donated(donor, key) }
+  }
+
   claim every other: Id, any_key: Text {
     @uses_record(other, any_key)
       == ((old self).uses_record(other, any_key) or (other == id and any_key == key))
@@ -111,6 +116,12 @@ pub fn Transactions.enter_wakes(edit self, id: Id, donors: [Id]) {
   }
 
   proved require @is_open(id) and not donors.has(id)
+  proved require every donor in donors {
+    @is_open(donor) and every key: Text {
+      if @uses_record(id, key) { @has_donated(donor, key) }
+    }
+  }
+
   proved require every donor in donors {
     every other: Id {
       (if @follows(donor, other) { other != id and (@follows(id, other) or donors.has(other)) })
@@ -151,7 +162,11 @@ fn add_donors(edit by_id: Table, id: Id, donors: [Id]) {
 
 pub fn Transactions.donate(edit self, id: Id, key: Str) {
   require not @by_id[id].is_held and @by_id[id].locks.has(key)
-  claim @has_donated(id, key)
+  claim every other: Id, any_key: Text {
+    @has_donated(other, any_key)
+      == ((old self).has_donated(other, any_key) or (other == id and any_key == key))
+  }
+
   claim has_same_order(self, old self)
   claim every other: Id, any_key: Text {
     @uses_record(other, any_key) == (old self).uses_record(other, any_key)
