@@ -3,7 +3,7 @@
 part proofs/engine
 
 import ./catalog { Catalog, Change }
-import ./records { Records, has_same_work, is_access, is_confirmed }
+import ./records { Records, has_same_catalog, has_same_work, is_access, is_confirmed, is_handover }
 import ./script { Action }
 import ./transactions { Id, Transactions, has_same_state, is_closing }
 
@@ -41,6 +41,8 @@ pub type Engine {
   claim every method except [access, commit, abort] {
     every id: Id, key: Text { @records.use(id, key) == (old @records).use(id, key) }
   }
+  // Only a commit changes the catalog, or adds to what's to be saved.
+  claim every method except [commit, take_unsaved] { has_same_catalog(@records, old @records) }
 
 // Nobody sees one record after a bulk edit and another before it, even if they go on to abort.
 pub proof fn nobody_sees_half(engine: Engine, reader: Id, bulk: Id, seen: Str, other: Str) {
@@ -199,7 +201,7 @@ pub fn Engine.commit(edit self, id: Id) -> List<Id> {
     @records.catalog.values.get(key) == value_after(work, result, key)
   }
 
-  claim is_work_without(@records, work, result)
+  claim is_work_without(@records, work, result) and identical(@records.saved, work.saved)
 
   @records.release(id, @transactions.get(id).locks)
   committing = @transactions.hold(id)
@@ -224,7 +226,7 @@ fn confirm_all(edit table: Transactions, edit records: Records, ids: [Id]) {
     }
   }
 
-  claim is_sound(table, records)
+  claim is_sound(table, records) and identical(records.saved, work.saved)
   claim is_table_without(table, old table, ids) and is_work_without(records, work, ids)
   claim every at, id in ids {
     every key: Text {
@@ -237,7 +239,7 @@ fn confirm_all(edit table: Transactions, edit records: Records, ids: [Id]) {
   }
 
   for done, id in ids {
-    invariant is_sound(table, records)
+    invariant is_sound(table, records) and identical(records.saved, work.saved)
     invariant is_table_without(table, old table, ids[..done])
       and is_work_without(records, work, ids[..done])
     invariant every at in 0..done {
@@ -269,6 +271,7 @@ fn confirm(edit table: Transactions, edit records: Records, id: Id) {
   proved require every other: Id, key: Text { not records.comes_before(other, id, key) }
   claim is_sound(table, records) and is_table_without(table, old table, [id])
   claim every key: Text { is_confirmed(records, old records, id, key) }
+  claim identical(records.saved, (old records).saved)
 
   records.confirm(id, table.end(id).locks)
   prove is_work_without(records, old records, [id])
@@ -321,7 +324,7 @@ fn undo_all(edit table: Transactions, edit records: Records, ids: [Id]) {
     records.is_holder(id, key) == (work.is_holder(id, key) and not ids.has(id))
   }
 
-  claim identical(records.catalog, work.catalog)
+  claim has_same_catalog(records, work)
 
   undone = Set.of(ids)
   for done, id in ids {
@@ -338,7 +341,7 @@ fn undo_all(edit table: Transactions, edit records: Records, ids: [Id]) {
       }
     }
 
-    invariant identical(records.catalog, work.catalog)
+    invariant has_same_catalog(records, work)
 
     prove every other: Id {
       ids[..done + 1].has(other) == (ids[..done].has(other) or other == id)
@@ -355,7 +358,11 @@ fn undo_all(edit table: Transactions, edit records: Records, ids: [Id]) {
 }
 
 // Returns what has been committed since the last call, in order.
-pub fn Engine.take_unsaved(edit self) -> List<Change> { @records.take_unsaved() }
+pub fn Engine.take_unsaved(edit self) -> List<Change> {
+  claim is_handover(@records, old @records, result)
+
+  @records.take_unsaved()
+}
 
 // The terms that the claims use.
 

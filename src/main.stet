@@ -3,6 +3,7 @@ import error
 import io
 import streams
 import system
+import ./engine { Engine }
 import ./script
 import ./session { Session }
 import ./store { Store }
@@ -26,6 +27,12 @@ type LostOutput { cause: io.Error }
 // A script that's being run on a store.
 unique type Runner { store: Store, session: Session, tally: Tally = Tally.new() }
 
+// Changes and events only leave the session by `flush`, and only it writes to the store.
+claim never uses Engine.take_unsaved except [Session.take_results]
+claim never uses Session.take_results except [Runner.flush]
+claim never uses Store.save except [Runner.flush]
+claim never uses Store.compact_if_due except [Runner.flush]
+
 fn print(text: Str) {
   io.write_stdout(text) catch cause { fail LostOutput { cause } }
 }
@@ -37,6 +44,14 @@ fn Runner.flush(edit self) {
       changes.is_empty() or Store.save(_, changes) returned _
     }
   }
+
+  claim Session.take_results.calls.size <= 1 and Store.save.calls.size <= 1
+  claim before Store.save(_, saved) {
+    any Session.take_results(_) returned (changes, _) { changes == saved }
+  }
+
+  // A checkpoint has no change that the log lacks.
+  claim before Store.compact_if_due(_, _) { Store.save returned _ }
 
   var (changes, events) = @session.take_results()
   has_changes = not changes.is_empty()

@@ -29,7 +29,13 @@ pub type Records {
   unsaved: List<Change> = [],
   uses: ProofOnly<SpecMap<(Id, Text), Use>> = proof_only(SpecMap()),
   versions: ProofOnly<SpecMap<Text, Version>> = proof_only(SpecMap()),  // Those in the catalog.
+  // The catalog as it was when `unsaved` was last taken.
+  pub readonly saved: ProofOnly<Map<Text, Text>>,
 }
+  // The changes that are waiting to be saved add up to the catalog.
+  claim every key: Text {
+    @catalog.values.get(key) == replayed(@saved.get(key), @unsaved, key)
+  }
   // What an unfinished transaction found is still there, as a draft or in the catalog. If it wrote,
   // its own draft is the next.
   claim every id: Id, key: Text {
@@ -45,13 +51,16 @@ pub type Records {
         and use.version == version_of(@versions, key) + at
     }
   }
+  claim every method except [take_unsaved] { identical(@saved, old @saved) }
 
 pub fn Records.new(take catalog: Catalog) -> Records {
   claim every id: Id, key: Text {
     not result.has_used(id, key) and not result.is_holder(id, key)
   }
 
-  Records { catalog }
+  claim identical(result.catalog, catalog) and identical(result.saved, catalog.values)
+
+  Records { saved: proof_only(catalog.values), catalog }
 }
 
 pub fn Records.is_idle(self) -> Bool { @by_key.is_empty() }
@@ -93,7 +102,7 @@ pub fn Records.access(edit self, id: Id, key: Str, action: Action) -> Text? {
       == ((old self).is_holder(other, any_key) or (other == id and any_key == key))
   }
 
-  claim identical(@catalog, old @catalog) and @unsaved == old @unsaved
+  claim has_same_catalog(self, old self)
 
   spec latest = @latest(key)
   spec version = version_of(@versions, key) + drafts_of(@by_key, key).size
@@ -167,7 +176,7 @@ pub fn Records.confirm(edit self, id: Id, locks: Map<Text, Lock>) {
   claim has_same_holders(self, old self)
 
   for key, _ in locks {
-    invariant has_same_holders(self, old self)
+    invariant has_same_holders(self, old self) and identical(@saved, old @saved)
     invariant every any_key: Text {
       if _rest.has(any_key) or not locks.has(any_key) {
         is_untouched(self, old self, any_key)
@@ -223,7 +232,7 @@ pub fn Records.undo(edit self, undone: Set<Id>, locks: Map<Text, Lock>) {
   }
 
   claim has_same_holders(self, old self)
-  claim identical(@catalog, old @catalog) and @unsaved == old @unsaved
+  claim has_same_catalog(self, old self)
 
   for key, _ in locks {
     invariant every id: Id, any_key: Text {
@@ -236,7 +245,7 @@ pub fn Records.undo(edit self, undone: Set<Id>, locks: Map<Text, Lock>) {
     }
 
     invariant has_same_holders(self, old self)
-    invariant identical(@catalog, old @catalog) and @unsaved == old @unsaved
+    invariant has_same_catalog(self, old self)
 
     @undo_record(undone, key)
   }
@@ -250,7 +259,7 @@ fn Records.undo_record(edit self, undone: Set<Id>, key: Str) {
   }
 
   claim has_same_holders(self, old self)
-  claim identical(@catalog, old @catalog) and @unsaved == old @unsaved
+  claim has_same_catalog(self, old self)
 
   spec before = drafts_of(@by_key, key)
   edit_record(edit @by_key, key, (edit record) => { drop_last(edit record.drafts, undone) })
@@ -292,10 +301,10 @@ fn drop_last(edit drafts: Deque<Draft>, undone: Set<Id>) {
 
 // Returns what has been committed since the last call, in order.
 pub fn Records.take_unsaved(edit self) -> List<Change> {
-  claim identical(@uses, old @uses)
-    and identical(@catalog, old @catalog)
-    and has_same_holders(self, old self)
+  claim is_handover(self, old self, result)
+  claim identical(@uses, old @uses) and has_same_holders(self, old self)
 
+  @saved = proof_only(@catalog.values)
   replace(edit @unsaved, [])
 }
 
@@ -412,10 +421,29 @@ spec fn is_untouched(now: Records, before: Records, key: Str) -> Bool {
     and every id: Id { now.use(id, key) == before.use(id, key) }
 }
 
-pub spec fn has_same_work(now: Records, before: Records) -> Bool {
+// Returns a record's value after these changes.
+spec fn replayed(value: Text?, changes: [Change], key: Str) -> Text? {
+  last = changes.last() else return value
+  if last.key == key { last.value } else { replayed(value, changes[..changes.size - 1], key) }
+}
+
+// Whether saving these changes, after all the earlier ones, gives just what the catalog has.
+pub spec fn is_handover(now: Records, before: Records, changes: [Change]) -> Bool {
+  identical(now.catalog, before.catalog)
+    and identical(now.saved, now.catalog.values)
+    and every key: Text {
+      now.saved.get(key) == replayed(before.saved.get(key), changes, key)
+    }
+}
+
+pub spec fn has_same_catalog(now: Records, before: Records) -> Bool {
   identical(now.catalog, before.catalog)
     and now.unsaved == before.unsaved
-    and identical(now.uses, before.uses)
+    and identical(now.saved, before.saved)
+}
+
+pub spec fn has_same_work(now: Records, before: Records) -> Bool {
+  has_same_catalog(now, before) and identical(now.uses, before.uses)
 }
 
 pub spec fn has_same_holders(now: Records, before: Records) -> Bool {

@@ -5,6 +5,7 @@ import ./catalog { Catalog, Change }
 import ./deadlock
 import ./engine { Engine, Obstacle }
 import ./events { AbortCause, Event, Happening, Refusal, Status, WaitReason }
+import ./records { is_handover }
 import ./script { Action, Step }
 import ./transactions { Id }
 import ./waits { Request, Waits }
@@ -68,6 +69,8 @@ pub fn Session.close(edit self) {
 
 // Returns what has happened since the last call. Save the changes before reporting the events.
 pub fn Session.take_results(edit self) -> (List<Change>, List<Event>) {
+  claim is_handover(@engine.records, old @engine.records, result.0)
+
   (@engine.take_unsaved(), replace(edit @events, []))
 }
 

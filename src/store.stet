@@ -50,6 +50,10 @@ pub fn read_catalog(folder: Path) -> Catalog {
 
 // Returns once all of the changes are on disk.
 pub fn Store.save(edit self, take changes: List<Change>) {
+  claim if succeeds {
+    any wal.BlockingLog.append(_, record) returned _ { record == bytes.encode(Batch { changes }) }
+  }
+
   @log.append(bytes.encode(Batch { changes }))
 }
 
