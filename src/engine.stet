@@ -148,11 +148,6 @@ pub fn Engine.access(edit self, id: Id, key: Str, action: Action) -> Text? {
   // allow(slow-guard): It checks the wake rule, with one lookup for each donor.
   @transactions.lock(id, key)
 
-  prove before.is_open(id) and not before.has_donated(id, key)
-  prove every donor: Id {
-    if donors.has(donor) { before.is_inside(id, key, donor) }
-  }
-
   proof may_enter(before, work, id, key, action, donors)
 
   // allow(slow-guard): It checks the wake rule, and only runs once for each wake that's entered.
@@ -207,10 +202,6 @@ pub fn Engine.commit(edit self, id: Id) -> List<Id> {
   committing = @transactions.hold(id)
   proof hold_keeps_sound(table, work, @transactions, @records, id)
   proof commits_in_order(table, work, @transactions, id, committing)
-  spec held = @transactions
-  prove every other: Id {
-    if held.is_held(other) and not committing.has(other) { held.has_donor(other) }
-  }
 
   confirm_all(edit @transactions, edit @records, committing)
   committing
@@ -239,7 +230,6 @@ fn confirm_all(edit table: Transactions, edit records: Records, ids: [Id]) {
   }
 
   for done, id in ids {
-    invariant is_sound(table, records) and identical(records.saved, work.saved)
     invariant is_table_without(table, old table, ids[..done])
       and is_work_without(records, work, ids[..done])
     invariant every at in 0..done {
@@ -250,10 +240,6 @@ fn confirm_all(edit table: Transactions, edit records: Records, ids: [Id]) {
 
     invariant every key: Text {
       records.catalog.values.get(key) == value_after(work, ids[..done], key)
-    }
-
-    prove every other: Id, key: Text {
-      if records.comes_before(other, id, key) { work.comes_before(other, id, key) }
     }
 
     prove every key: Text { records.use(id, key) == work.use(id, key) }
@@ -299,17 +285,9 @@ pub fn Engine.abort(edit self, id: Id) {
   }
 
   ids = @transactions.with_followers(id)
-  prove every first: Id, second: Id, key: Text {
-    if work.comes_before(first, second, key) and ids.has(first) { ids.has(second) }
-  } by {
-    prove table.is_behind(second, first)
-  }
 
   undo_all(edit @transactions, edit @records, ids)
   proof removal_keeps_sound(table, work, @transactions, @records, ids)
-  prove every other: Id, donor: Id {
-    if table.follows(other, donor) and not ids.has(other) { @transactions.follows(other, donor) }
-  }
 }
 
 fn undo_all(edit table: Transactions, edit records: Records, ids: [Id]) {
@@ -341,16 +319,11 @@ fn undo_all(edit table: Transactions, edit records: Records, ids: [Id]) {
       }
     }
 
-    invariant has_same_catalog(records, work)
-
     prove every other: Id {
       ids[..done + 1].has(other) == (ids[..done].has(other) or other == id)
     }
 
     transaction = table.end(id)
-    prove every first: Id, second: Id, key: Text {
-      if records.comes_before(first, second, key) { work.comes_before(first, second, key) }
-    }
 
     records.release(id, transaction.locks)
     records.undo(undone, transaction.locks)

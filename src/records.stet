@@ -143,7 +143,6 @@ pub fn Records.release(edit self, id: Id, locks: Map<Text, Lock>) {
   claim has_same_work(self, old self)
 
   for key, _ in locks {
-    invariant has_same_work(self, old self)
     invariant every other: Id, any_key: Text {
       @is_holder(other, any_key)
         == ((old self).is_holder(other, any_key)
@@ -244,9 +243,6 @@ pub fn Records.undo(edit self, undone: Set<Id>, locks: Map<Text, Lock>) {
         }
     }
 
-    invariant has_same_holders(self, old self)
-    invariant has_same_catalog(self, old self)
-
     @undo_record(undone, key)
   }
 }
@@ -293,7 +289,6 @@ fn drop_last(edit drafts: Deque<Draft>, undone: Set<Id>) {
 
   while drafts.last() is some(draft) and undone.has(draft.writer) {
     invariant drafts.items().is_prefix_of(before)
-    invariant every at in drafts.size..before.size { undone.has(before[at].writer) }
 
     drafts.pop_back()
   }

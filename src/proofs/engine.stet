@@ -1,7 +1,9 @@
 // The lemmas that show that each step keeps the claims on Engine.
 part of engine
 
-// Whoever follows a transaction is already in any wake that it can enter.
+// Whoever follows a transaction is already in any wake that it can enter. The follower wrote a
+// draft, or came after one, on a record that this donor has used too. The donor can't have come
+// after that draft, since it would then follow the transaction, so it came before.
 proof fn follower_is_ahead(
   table: Transactions,
   records: Records,
@@ -20,19 +22,13 @@ proof fn follower_is_ahead(
   require table.follows(follower, id), is_cause(table, records, follower, id, cause, writer)
   claim table.follows(follower, donor)
 
+  // The donor has used the record, and did so before the draft was written.
+  prove table.uses_record(follower, cause) and table.has_donated(donor, cause)
   prove table.uses_record(donor, key) and not table.follows(donor, id)
-  prove records.has_used(follower, cause) and table.uses_record(follower, cause)
-  prove table.has_donated(id, cause)
-    and table.uses_record(id, cause)
-    and table.has_donated(donor, cause)
-  prove records.has_used(donor, cause) and donor != writer
-  prove if records.comes_before(writer, donor, cause) { table.is_behind(donor, writer) }
-  prove not records.comes_before(writer, donor, cause)
   prove records.comes_before(donor, writer, cause)
-  prove table.follows(writer, donor)
-  prove writer == follower or table.is_behind(follower, writer)
 }
 
+// The wakes that an access has to enter meet what `enter_wakes` requires.
 proof fn may_enter(
   table: Transactions,
   records: Records,
@@ -68,11 +64,11 @@ proof fn may_enter(
     if table.uses_record(other, key) { not table.follows(other, id) }
   }
 
-  prove not donors.has(id)
   prove every donor: Id {
     if donors.has(donor) { table.is_open(donor) and table.uses_record(donor, key) }
   }
 
+  // This is why a transaction can enter a wake without telling its followers.
   prove every donor: Id, other: Id, cause: Text, writer: Id {
     if donors.has(donor)
         and table.follows(other, id)
