@@ -136,7 +136,6 @@ pub fn Engine.obstacles(self, id: Id, key: Str, action: Action) -> List<Obstacle
 
 // Locks the record, acts on it, and returns the value that it then has.
 pub fn Engine.access(edit self, id: Id, key: Str, action: Action) -> Text? {
-  require @obstacles(id, key, action).is_empty()
   proved require @allows(id, key, action)
   proved require @transactions.is_open(id) and not @transactions.has_donated(id, key)
   claim is_access(@records, old @records, id, key, action, result)
