@@ -10,10 +10,11 @@ SPEC.md is a brief, so these are decisions that the owner may want to change.
 - **Does a bulk edit resume after a kill?** It doesn't. It never committed, so it's undone with its
   wake, and has to be run again.
 - **Should a cycle of waits be broken while it's stuck behind a third transaction anyway?** It isn't
-  always. If a reader is waiting at the edge of a wake, a write to its record can put others in its
-  way, and one of those may be waiting for it. That cycle stands, and shows in `status`, until the
-  reader is tried again, which is at the latest when that wake's donor finishes. The reader couldn't
-  have gone on before then, and if the write is undone meanwhile, nobody has to be aborted.
+  always. A write to a record that a reader is waiting for puts the writer's donors in that reader's
+  way too, and one of those may be waiting for it. That cycle stands, and shows in `status`, until
+  the reader is tried again. If it was at the edge of any wakes, that's at the latest when their
+  donors have finished, and otherwise it's when the writer lets go of the record. It couldn't have
+  gone on before then, and if the write is undone meanwhile, nobody has to be aborted.
 
 ## Rules that must always hold
 1. No transaction sees one record after a bulk edit and another before it. Whatever commits could

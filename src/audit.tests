@@ -27,7 +27,8 @@ data Line {
   number: Int,
   step: Step,
   has_waited: Bool = false,
-  late_blockers: Set<Number> = Set(),  // Those who got in its way while it was at a wake's edge.
+  // Those whom another's write has put in its way, each with what was holding it up in any case.
+  late_blockers: Map<Number, List<(Number, ObstacleKind)>> = Map(),
 }
 
 // What a script may happen to try. A test counts these, to be sure that its scripts are hard
@@ -173,11 +174,6 @@ fn Auditor.waits_for(self, number: Number) -> List<Number> {
   if line.has_waited { @blockers(number).map(((blocker, _)) => blocker) } else { [] }
 }
 
-// Whether a transaction is waiting at the edge of some wake, other than this blocker's.
-fn Auditor.is_at_other_edge(self, number: Number, blocker: Number) -> Bool {
-  @blockers(number).any(((donor, kind)) => kind is :outside_wake and donor != blocker)
-}
-
 // Whether a chain of waits leads from `start` back to it, by the links that `counts` allows.
 fn Auditor.is_on_cycle(self, start: Number, counts: fn(Number, Number) -> Bool) -> Bool {
   var reached = Set<Number>(), left: List<Number> = [start]
@@ -212,27 +208,33 @@ fn Auditor.check_victim(edit self, victim: Number) {
   }
 }
 
-// Rule 7. A cycle is only left standing if it was closed by a write to a record that a reader
-// wants, and that reader is still at the edge of another wake.
+// Rule 7. A cycle is only left standing if it was closed by a write to a record that a reader is
+// waiting for, and only while that reader would be held up without it.
 fn Auditor.check_cycles(edit self) {
   for number in @those(number => @is_on_cycle(number, (_, _) => true)) {
     @sights.add(:standing_cycle)
     expect not @is_on_cycle(number, (waiter, blocker) => {
-      is_late = @to_do[@accounts[waiter].name][0].late_blockers.has(blocker)
-      not (is_late and @is_at_other_edge(waiter, blocker))
+      others = @to_do[@accounts[waiter].name][0].late_blockers.get(blocker) else return true
+      not others.any(other => other.0 != blocker and @blockers(waiter).has(other))
     })
   }
 }
 
-// Notes who will be in the way of the readers at an edge, once this transaction has written.
+// Notes who will be in the way of a record's waiting readers, once this transaction has written it.
+// Each is held up in any case by the wakes whose edges it's at, or else by this writer's lock.
 fn Auditor.note_late_blockers(edit self, writer: Number, key: Str, action: Action) {
   for reader in @those(
     number => @next_access(number) is some((_, wanted, :get)) and wanted == key
   ) {
-    if not @is_at_other_edge(reader, writer) { continue }
     earlier = @waits_for(reader)
-    late = (@donors_after(writer, key, action) + [writer]).filter(donor => not earlier.has(donor))
-    @to_do[@accounts[reader].name][0].late_blockers.extend(late)
+    if earlier.is_empty() { continue }
+    var others = @blockers(reader).filter(((_, kind)) => kind is :outside_wake)
+    if others.is_empty() { others.push((writer, :locked)) }
+    for donor in @donors_after(writer, key, action) + [writer] {
+      if not earlier.has(donor) {
+        @to_do[@accounts[reader].name][0].late_blockers[donor] = others
+      }
+    }
   }
 }
 

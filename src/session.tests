@@ -446,3 +446,33 @@ test "such a cycle is broken at once if the third one joins it" {
     y: found no c
     """)
 }
+
+// While x is in line to read the hat, z's write puts y in its way too, and y is waiting for x.
+test "a cycle that closes in the line for a record is broken when its writer lets go" {
+  (last_step, report, donors) =
+    each(("commit", "held for y", "y"), ("donate hat", "donated hat", "y, z"))
+  expect transcript("""
+    y: begin
+    y: get hat
+    y: donate hat
+    z: begin
+    z: get hat
+    x: begin
+    x: put coat x
+    y: get coat
+    w: begin
+    w: put hat w
+    x: get hat
+    z: put hat z
+    z: {last_step}
+    """)
+    .contains("""
+      x: waits: hat is wanted first by w
+      z: entered the wake of y, avoiding a wait
+      z: wrote hat = z
+      z: {report}
+      w: entered the wake of {donors}, cutting its wait short
+      w: wrote hat = w
+      x: aborted, to break a deadlock
+      """)
+}
