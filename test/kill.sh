@@ -37,3 +37,23 @@ for delay in 0.01 0.05 0.13 0.29 0.37 0.53 0.71 0.97 1.3; do
 done
 
 test "$saved" -gt 0
+
+# Nor does `show` see part of a season, or go back to an earlier one, while a run saves commits and
+# makes checkpoints.
+seasons=150
+last=$((saved + seasons))
+seasons_from $((saved + 1)) | head -n $((seasons * (records * 5 + 2))) |
+  "$PROGRAM" run shop > /dev/null &
+run=$!
+is_running=true
+while $is_running; do
+  kill -0 "$run" 2> /dev/null || is_running=false
+  "$PROGRAM" show shop > catalog
+  shown=$(awk 'NR == 1 { print $3 }' catalog)
+  test "$shown" -ge "$saved"
+  test "$(grep -c " = $shown fixed\$" catalog)" -eq "$records"
+  saved=$shown
+done
+
+wait "$run"
+test "$saved" -eq "$last"
