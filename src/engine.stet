@@ -37,6 +37,16 @@ pub type Engine {
       }
     }
   }
+  // A follower stays behind its donor until one of them ends, even once the donor is held.
+  claim every method {
+    every later: Id, earlier: Id {
+      if (old @transactions).is_behind(later, earlier)
+          and @transactions.has(later)
+          and @transactions.has(earlier) {
+        @transactions.is_behind(later, earlier)
+      }
+    }
+  }
   // What a transaction has seen and written only changes by its own accesses, until it ends.
   claim every method except [access, commit, abort] {
     every id: Id, key: Text { @records.use(id, key) == (old @records).use(id, key) }
@@ -177,7 +187,13 @@ pub fn Engine.commit(edit self, id: Id) -> List<Id> {
     @transactions.has(other) == (table.has(other) and not result.has(other))
   }
 
-  // Nobody commits ahead of work that it came after.
+  // Nobody commits ahead of a donor, or of work that it came after.
+  claim every at, each_id in result {
+    every other: Id {
+      if table.is_behind(each_id, other) { result[..at].has(other) }
+    }
+  }
+
   claim every at, each_id in result {
     every other: Id, key: Text {
       if work.comes_before(other, each_id, key) { result[..at].has(other) }

@@ -237,6 +237,12 @@ proof fn commits_in_order(
   }
 
   claim every at, each_id in ids {
+    every other: Id {
+      if held.is_behind(each_id, other) { ids[..at].has(other) }
+    }
+  }
+
+  claim every at, each_id in ids {
     not ids[..at].has(each_id) and every other: Id, key: Text {
       if records.comes_before(other, each_id, key) { ids[..at].has(other) }
     }
