@@ -52,22 +52,40 @@ without its own `abort` or `kill`. It's 2 for a bad command line or script, and 
 the output failed.
 
 ## How sure it is
-**Proved,** about the table that tracks wakes (src/transactions.stet):
-- Every record that a transaction has locked has been donated by each donor that it follows.
-- Nobody stops following a donor while that's open, and a donation is never taken back.
-- A commit is released only if it has asked to commit, and follows no donor.
-- The list of whom to undo with a donor has everyone who follows it.
+**Proved,** of the engine, for any order of steps by any number of transactions:
+- Nobody sees one record after a bulk edit and another before it, even if they go on to abort.
+- A step follows every open transaction whose work it comes after, directly or through a held
+  commit. All the records that it has used have been donated by each of those, and it's behind them
+  until they finish. The engine finds nothing in a step's way unless it would leave such a wake.
+- A donor never touches a donated record again, and a donation is never taken back.
+- A commit is confirmed as soon as all of its donors have committed, and no sooner.
+- Whatever commits could have run alone at that moment. It found in each record just what the
+  catalog has then, and the catalog gets just what it left.
+- An abort ends the transaction and everyone in its wake, and nobody else. It leaves none of their
+  drafts, and nobody who saw or built on one.
+- Only a commit changes the catalog, and the changes that are given to the log add up to it.
+- A batch of events is printed only after the log has accepted the batch's changes.
 
-It's also proved that a batch of events is printed only after the batch's changes have been saved.
+The claims are in src/engine.stet, and those on saving in src/records.stet, src/main.stet and
+src/store.stet. They're about calls that return, so they don't rule out a panic or a hang. They stop
+at the engine on one side and at the log on the other, which is the write-ahead log of Stet's
+`server/wal` library.
 
-**Checked on every call:** a donor doesn't lock a record that it has donated, no access runs with a
-lock or a wake in its way, and nothing reaches the catalog while it follows a donor.
+**Only tested:**
+- Reading a script, running each line as the right transaction's step, and reporting what the engine
+  did.
+- Waking the steps that wait, the order in which they run, and readers lining up behind a writer.
+- Finding deadlocks, and choosing whom to abort.
+- The lines for waits, wakes and status, and the totals, including the waits avoided.
+- What a checkpoint holds, and recovery. Those are tested with simulated kills, power cuts and disk
+  faults, and with real kills.
 
-**Only tested:** working out which donors a step has to follow, undoing their work, the order of
-commits, waits and deadlocks, and so also that no transaction sees part of a bulk edit. An
-independent model (src/audit.tests) judges every event of thousands of random scripts by rules 1 to
-5 and 7 in NOTES.md. Recovery is tested with simulated kills, power cuts and disk faults, and with
-real kills. The files are the write-ahead log of Stet's `server/wal` library.
+An independent model (src/audit.tests) judges every event of thousands of random scripts by rules 1
+to 5 and 7 in NOTES.md, and checks the waits, deadlocks, status and totals too. Its scripts are
+small, with up to eight names and four records.
+
+**Checked on every call,** as well as proved: a donor doesn't lock a record that it has donated, a
+follower stays inside its wakes, and nothing reaches the catalog while it follows a donor.
 
 The catalog is held in memory. Relabeling a million records, with 100,000 fixes in the wake, takes
 about 5 s and 650 MB. Transactions that are open at once and in line for the same record are all
