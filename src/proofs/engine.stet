@@ -60,14 +60,6 @@ proof fn may_enter(
 
   claim every other: Id { not records.comes_before(id, other, key) }
 
-  prove every other: Id {
-    if table.uses_record(other, key) { not table.follows(other, id) }
-  }
-
-  prove every donor: Id {
-    if donors.has(donor) { table.is_open(donor) and table.uses_record(donor, key) }
-  }
-
   // This is why a transaction can enter a wake without telling its followers.
   prove every donor: Id, other: Id, cause: Text, writer: Id {
     if donors.has(donor)
@@ -246,10 +238,6 @@ proof fn commits_in_order(
     not ids[..at].has(each_id) and every other: Id, key: Text {
       if records.comes_before(other, each_id, key) { ids[..at].has(other) }
     }
-  }
-
-  prove every other: Id {
-    ids.has(other) == (held.is_held(other) and not held.has_donor(other))
   }
 
   prove every second: Id, first: Id {
