@@ -237,3 +237,14 @@ test "damage to earlier commits is reported, and not read as a shorter catalog" 
     expect result.exit_code == 3 and result.stdout == "" and result.stderr.contains("damaged")
   })
 }
+
+test "a log that has been cut short is reported, and not read as an older catalog" with scenarios {
+  with_shop(() => {
+    expect run_command("run shop", input: new_scarf).exit_code == 0
+    log = scenarios.read_file_bytes("shop/catalog.0") else panic("the log is missing")
+    write_file("shop/catalog.0", log[..log.find_bytes("Felt") else panic("the hat is missing")])
+
+    result = run_command(each("show shop", "run shop"))
+    expect result.exit_code == 3 and result.stdout == "" and result.stderr.contains("damaged")
+  })
+}
