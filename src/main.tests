@@ -248,3 +248,50 @@ test "a log that has been cut short is reported, and not read as an older catalo
     expect result.exit_code == 3 and result.stdout == "" and result.stderr.contains("damaged")
   })
 }
+
+type Damage = cut | zero_the_rest | change_a_byte
+
+fn Damage.apply(self, log: [u8], at: Size) -> List<u8> {
+  match self {
+    :cut => log[..at]
+    :zero_the_rest => log[..at] + List.filled(log.size - at, u8(0))
+    :change_a_byte => log[..at] + [log[at] ^ 1] + log[at + 1..]
+  }
+}
+
+test "however a log is damaged, and wherever, it gives every reported commit or is refused"
+    with scenarios {
+  set_time_limit(120s)
+  with_shop(() => {
+    process = start_command("run shop")
+    for (part, last) in [(new_scarf, "bo"), (halfway + the_rest, "ann")] {
+      process.type_text(part)
+      expect becomes_true(1s, () => process.stdout().ends_with("{last}: committed\n"))
+    }
+
+    if each(true, false) { process.signal(:kill) } else { process.close_input() }
+    expect process.wait_for_exit(1s) is not none
+
+    logs = ["shop/catalog.0", "shop/catalog.1"].map(path => {
+      (path, scenarios.read_file_bytes(path) else panic("{path} is missing"))
+    })
+
+    (damaged_path, log) = logs[each(0, 1)]
+    damage = each(Damage.all)
+    last_used = log.find_last_where(byte => byte != 0) else panic("the log is blank")
+    for at in 0..=last_used {
+      for (path, contents) in logs { write_file(path, contents) }
+      write_file(damaged_path, damage.apply(log, at))
+
+      // A run mustn't make the damage look like a sound catalog, so `show` goes again after one.
+      for command in ["show shop", "run shop", "show shop"] {
+        result = run_command(command)
+        if result.exit_code == 0 {
+          expect shown() == relabeled + "scarf = Silk\n"
+        } else {
+          expect result.exit_code == 3 and result.stdout == "" and result.stderr.contains("damaged")
+        }
+      }
+    }
+  })
+}
