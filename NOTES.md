@@ -47,5 +47,7 @@ SPEC.md is a brief, so these are decisions that the owner may want to change.
 - A line that can't be read ends the script. When a script ends, whatever is unfinished is aborted.
 - One run at a time can use a folder. A second is refused.
 - A kill just after a save can leave a commit saved but not reported. `show` tells which it was.
-- Damage to the log is refused with exit code 3. After a crash, damage to just its last save can't
-  be told from a write that was cut short, so that save is dropped.
+- Damage to the log is refused with exit code 3, even if it has only lost its end. That's told from
+  the count in `catalog.saves`, so a backup needs that file too, and removing it accepts what's left.
+- A power cut can set that count back or blank it. Until the next save, losing the saves that it
+  misses can't be told from a write that was cut short, so they would be dropped.

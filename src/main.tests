@@ -295,3 +295,27 @@ test "however a log is damaged, and wherever, it gives every reported commit or 
     }
   })
 }
+
+test "a log that's missing a file isn't taken for no catalog, or a new one" with scenarios {
+  with_shop(() => {
+    scenarios.remove_file("shop/catalog.0")
+    if each(true, false) { scenarios.remove_file("shop/catalog.1") }
+    result = run_command(each("show shop", "run shop"))
+    expect result.exit_code == 3 and result.stdout == "" and result.stderr.contains("damaged")
+  })
+}
+
+test "removing the count of saves accepts what's left of a log" with scenarios {
+  with_shop(() => {
+    older = scenarios.read_file_bytes("shop/catalog.0") else panic("the log is missing")
+    expect run_command("run shop", input: halfway + the_rest).exit_code == 0
+    write_file("shop/catalog.0", older)
+    expect run_command("show shop").stderr
+      == "wake: can't use the store: the log is damaged, and has only 1 of its 2 saves. "
+        + "Restore a backup, or remove catalog.saves to carry on with what's left\n"
+
+    scenarios.remove_file("shop/catalog.saves")
+    expect run_command("run shop", input: new_scarf).exit_code == 0
+    expect shown() == stocked + "scarf = Silk\n"
+  })
+}
