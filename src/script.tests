@@ -41,3 +41,8 @@ test "no bytes make the parser panic" (bytes: List<u8>) {
   _ = parse_line("ann: put ".bytes + bytes) catch _ { :blank }
   _ = parse_line(bytes) catch _ { :blank }
 }
+
+test "a key that was pasted from a list with CR LF endings is the same key in every step" {
+  expect parse_line("bulk: get dress\r") == :step("bulk", :access("dress", :get))
+  expect parse_line("bulk: put dress\r Autumn") == :step("bulk", :access("dress", :put("Autumn")))
+}
