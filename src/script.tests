@@ -46,3 +46,17 @@ test "a key that was pasted from a list with CR LF endings is the same key in ev
   expect parse_line("bulk: get dress\r") == :step("bulk", :access("dress", :get))
   expect parse_line("bulk: put dress\r Autumn") == :step("bulk", :access("dress", :put("Autumn")))
 }
+
+test "any key that can be written can be read, deleted and donated, and any name can be killed" {
+  odd = Char(u8(each(0..128)))
+  word = each("{odd}a", "a{odd}b", "a{odd}")
+  if (parse_line("ann: put {word} Red") catch _ { :blank }) is :step(_, :access(key, _)) {
+    expect parse_line("ann: get {key}") == :step("ann", :access(key, :get))
+    expect parse_line("ann: delete {key}") == :step("ann", :access(key, :delete))
+    expect parse_line("ann: donate {key}") == :step("ann", :donate(key))
+  }
+
+  if (parse_line("{word}: begin") catch _ { :blank }) is :step(name, _) {
+    expect parse_line("kill {name}") == :kill(name)
+  }
+}
