@@ -17,8 +17,8 @@ pub table SyntaxError | message: Str {
   needs_nothing       | "nothing can follow this step"
 }
 
-const blanks = ascii_set(" \t")
-const byte_order_mark = "\u{feff}"  // Some editors begin a file with this.
+const blanks = ascii_set_where(byte => byte.is_space())  // The same that `trim` removes.
+const byte_order_mark = "\u{feff}"                       // Some editors begin a file with this.
 
 // Returns the first word, and what follows the blanks after it.
 fn first_word(text: Str) -> (Str, Str) {
