@@ -476,3 +476,22 @@ test "a cycle that closes in the line for a record is broken when its writer let
       x: aborted, to break a deadlock
       """)
 }
+
+// Bo waits for sale once cy has written, and sale is already waiting for bo.
+test "a deadlock that a write closes doesn't keep a record locked for the rest of a bulk edit" {
+  expect after_donation("""
+    bo: begin
+    bo: put hat Felt
+    bo: get dress
+    sale: begin
+    sale: get dress
+    sale: donate dress
+    sale: get hat
+    cy: begin
+    cy: put dress Blue
+    di: begin
+    di: put hat Straw
+    di: commit
+    """)
+    .contains("di: wrote hat = Straw\ndi: committed\n")
+}
