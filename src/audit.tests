@@ -23,13 +23,7 @@ data Account {
   comes_after: Set<Number> = Set(),  // Those whose earlier accesses conflict with its own.
 }
 
-data Line {
-  number: Int,
-  step: Step,
-  has_waited: Bool = false,
-  // Those whom another's write has put in its way, each with what was holding it up in any case.
-  late_blockers: Map<Number, List<(Number, ObstacleKind)>> = Map(),
-}
+data Line { number: Int, step: Step, has_waited: Bool = false }
 
 // What a script may happen to try. A test counts these, to be sure that its scripts are hard
 // enough.
@@ -44,7 +38,7 @@ type Sight =
   | deadlock_by_followers
   | deadlock_by_records
   | deadlock_by_age
-  | standing_cycle
+  | cycle_closed_by_write
 
 // The totals that the accounts don't give.
 data Counts {
@@ -174,12 +168,12 @@ fn Auditor.waits_for(self, number: Number) -> List<Number> {
   if line.has_waited { @blockers(number).map(((blocker, _)) => blocker) } else { [] }
 }
 
-// Whether a chain of waits leads from `start` back to it, by the links that `counts` allows.
-fn Auditor.is_on_cycle(self, start: Number, counts: fn(Number, Number) -> Bool) -> Bool {
+// Whether a chain of waits leads from `start` back to it, through those that `counts` allows.
+fn Auditor.is_on_cycle(self, start: Number, counts: fn(Number) -> Bool) -> Bool {
   var reached = Set<Number>(), left: List<Number> = [start]
   while left.pop() is some(waiter) {
     for blocker in @waits_for(waiter) {
-      if counts(waiter, blocker) and reached.add(blocker) { left.push(blocker) }
+      if counts(blocker) and reached.add(blocker) { left.push(blocker) }
     }
   }
 
@@ -193,7 +187,7 @@ fn Auditor.worth(self, number: Number) -> (Int, Int, Int) {
 
 fn Auditor.check_victim(edit self, victim: Number) {
   worth = @worth(victim)
-  expect @is_on_cycle(victim, (_, blocker) => @worth(blocker) >= worth)
+  expect @is_on_cycle(victim, blocker => @worth(blocker) >= worth)
 
   // Note which part of the rule decided, if the cycle has just two.
   for other in @waits_for(victim) {
@@ -208,34 +202,8 @@ fn Auditor.check_victim(edit self, victim: Number) {
   }
 }
 
-// Rule 7. A cycle is only left standing if it was closed by a write to a record that a reader is
-// waiting for, and only while that reader would be held up without it.
-fn Auditor.check_cycles(edit self) {
-  for number in @those(number => @is_on_cycle(number, (_, _) => true)) {
-    @sights.add(:standing_cycle)
-    expect not @is_on_cycle(number, (waiter, blocker) => {
-      others = @to_do[@accounts[waiter].name][0].late_blockers.get(blocker) else return true
-      not others.any(other => other.0 != blocker and @blockers(waiter).has(other))
-    })
-  }
-}
-
-// Notes who will be in the way of a record's waiting readers, once this transaction has written it.
-// Each is held up in any case by the wakes whose edges it's at, or else by this writer's lock.
-fn Auditor.note_late_blockers(edit self, writer: Number, key: Str, action: Action) {
-  for reader in @those(
-    number => @next_access(number) is some((_, wanted, :get)) and wanted == key
-  ) {
-    earlier = @waits_for(reader)
-    if earlier.is_empty() { continue }
-    var others = @blockers(reader).filter(((_, kind)) => kind is :outside_wake)
-    if others.is_empty() { others.push((writer, :locked)) }
-    for donor in @donors_after(writer, key, action) + [writer] {
-      if not earlier.has(donor) {
-        @to_do[@accounts[reader].name][0].late_blockers[donor] = others
-      }
-    }
-  }
+fn Auditor.has_cycle(self) -> Bool {
+  not @those(number => @is_on_cycle(number, _ => true)).is_empty()
 }
 
 // The report has to name each blocker, though one will do of the writers that a reader is behind.
@@ -341,11 +309,12 @@ fn Auditor.access(edit self, name: Str, reported_key: Str, value: Text?, is_read
   :access(key, action) = @take_step(name) else panic("{name} didn't ask for this access")
   expect key == reported_key and is_read == (action is :get)
 
-  if not is_read { @note_late_blockers(number, key, action) }
+  had_cycle = @has_cycle()
   earlier = @conflicts(number, key, action)
   @accounts[number].comes_after.extend(earlier)
   @accounts[number].done.push((key, action, value))
   @accounts[number].used.add(key)
+  if not is_read and not had_cycle and @has_cycle() { @sights.add(:cycle_closed_by_write) }
 
   // Rule 1, even if it will abort: nobody is both before and after another.
   expect not @ancestors(number).has(number)
@@ -487,7 +456,7 @@ fn Auditor.review(edit self, edit session: Session) {
 
   // Nobody waits without a reason, or without saying so.
   if not @has_ended { expect @lines_due(Int.max_value()).is_empty() }
-  @check_cycles()
+  expect not @has_cycle()  // Rule 7
 }
 
 fn Auditor.review_status(edit self, edit session: Session) {
@@ -537,8 +506,8 @@ fn random_plans(edit rng: random.Rng, names: Int, keys: [Str]) -> List<(Text, De
   plans
 }
 
-// Random steps seldom leave a cycle of waits standing, so some scripts open with these, which do.
-const standing_cycle: List<(Text, Step)> = [
+// A random write seldom closes a cycle of waits, so some scripts open with these steps, which do.
+const closed_by_write: List<(Text, Step)> = [
   ("t0", :begin),
   ("t1", :begin),
   ("t1", :access("coat", :delete)),
@@ -578,7 +547,7 @@ fn audit(seed: Int) -> Set<Sight> {
   var auditor = Auditor { serial: catalog.values, saved: catalog.values }
   var session = Session.new(catalog), names = 2 + rng.below(7)
   if rng.chance(0.05) {
-    for (name, step) in standing_cycle { auditor.submit(edit session, name, step) }
+    for (name, step) in closed_by_write { auditor.submit(edit session, name, step) }
     names = max(names, 4)
   }
 
