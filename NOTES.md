@@ -9,12 +9,6 @@ SPEC.md is a brief, so these are decisions that the owner may want to change.
   carries on. Aborting it would be stricter, but would throw away hours of work, and its whole wake.
 - **Does a bulk edit resume after a kill?** It doesn't. It never committed, so it's undone with its
   wake, and has to be run again.
-- **Should a cycle of waits be broken while it's stuck behind a third transaction anyway?** It isn't
-  always. A write to a record that a reader is waiting for puts the writer's donors in that reader's
-  way too, and one of those may be waiting for it. That cycle stands, and shows in `status`, until
-  the reader is tried again. If it was at the edge of any wakes, that's at the latest when their
-  donors have finished, and otherwise it's when the writer lets go of the record. It couldn't have
-  gone on before then, and if the write is undone meanwhile, nobody has to be aborted.
 
 ## Rules that must always hold
 1. No transaction sees one record after a bulk edit and another before it. Whatever commits could
@@ -36,8 +30,7 @@ SPEC.md is a brief, so these are decisions that the owner may want to change.
 - A transaction whose commit is held gives up its locks, so that a second fix to the same product
   needn't wait. It can't be aborted or killed by itself, and its name is taken until it ends.
 - A deadlock aborts the transaction in the cycle with the fewest followers, then with the fewest
-  records, and then the youngest. That happens as soon as a wait closes the cycle. For one that a
-  write closes, see the last open question.
+  records, and then the youngest. That happens as soon as the cycle closes.
 - Of the steps that can run, the earliest in the script goes first. A new reader waits behind a
   waiting writer, unless that writer is at the edge of a wake.
 - A refused step changes nothing. Once a transaction has been aborted, its remaining steps are

@@ -152,12 +152,24 @@ fn Session.begin(edit self, name: Str) {
   @report(name, :began)
 }
 
+// Whether reading this record now would mean following this donor.
+fn Session.reads_follow(self, key: Str, donor: Id) -> Bool {
+  writer = @engine.records.last_writer(key) else return false
+  writer == donor or @engine.transactions.get(writer).donors.has(donor)
+}
+
 fn Session.access(edit self, id: Id, key: Str, action: Action, has_waited: Bool) {
   proved require @engine.allows(id, key, action)
   proved require @engine.transactions.is_open(id) and not @engine.transactions.has_donated(id, key)
 
   donors = @engine.new_donors(id, key, action)
   if not donors.is_empty() { @report(@names[id], :entered(@names_of(donors), has_waited)) }
+
+  // More donors in a waiting reader's way may close a cycle, which it finds when it's tried again.
+  if action is not :get {
+    all_donors = @engine.transactions.get(id).donors.keys() + donors
+    if all_donors.any(donor => not @reads_follow(key, donor)) { @waits.note_redraft(key) }
+  }
 
   value = @engine.access(id, key, action)
   @report(@names[id], if action is :get { :saw(key, value) } else { :wrote(key, value) })

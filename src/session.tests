@@ -382,75 +382,37 @@ test "a reader at one wake's edge goes on when another donor's abort undoes the 
 
 // While x waits at the edge of d's wake to read b, z's write puts y in its way too, and y is
 // already waiting for x.
-const cycle_at_edge = """
-  d: begin
-  x: begin
-  x: delete c
-  d: delete b
-  d: donate b
-  x: get b
-  y: begin
-  y: get b
-  y: donate b
-  y: get c
-  z: begin
-  z: append b w
-  status
-
-  """
-
-// Returns what's reported after that script, which has to have left its cycle standing.
-fn after_cycle_at_edge(text: Str) -> Text {
-  report = transcript(cycle_at_edge + text)
-  (before, some(after)) = report.cut_text("""
-    d: is open; has donated 1 of 1 record; followed by y, z
-    x: is waiting; has donated 0 of 1 record; c is outside the wake of d; c is outside the wake of y; b is locked by z
-    y: is waiting; has donated 1 of 1 record; in the wake of d; followed by z; c is outside the wake of d; c is locked by x
-    z: is open; has donated 0 of 1 record; in the wake of d, y
-
+test "a cycle that closes at the edge of a third one's wake is broken at once" {
+  expect transcript("""
+    d: begin
+    x: begin
+    x: delete c
+    d: delete b
+    d: donate b
+    x: get b
+    y: begin
+    y: get b
+    y: donate b
+    y: get c
+    z: begin
+    z: append b w
+    d: commit
+    y: commit
+    z: commit
     """)
-    else panic("the status is wrong: {report}")
-  expect not before.contains("aborted")
-  after
-}
-
-test "a cycle that closes at the edge of a third one's wake is broken when that one commits" {
-  expect after_cycle_at_edge("d: commit\ny: commit\nz: commit") == """
-    d: committed
-    x: aborted, to break a deadlock
-    x: line 6 refused: it isn't open
-    y: found no c
-    y: committed
-    z: committed
-    """
-}
-
-test "such a cycle costs no abort if the write that closed it is undone first" {
-  expect after_cycle_at_edge("z: abort\nd: commit\nx: commit\ny: commit") == """
-    z: aborted, as asked
-    d: committed
-    x: found no b
-    x: committed
-    y: found no c
-    y: committed
-    """
-}
-
-test "such a cycle is broken at once if the third one joins it" {
-  expect after_cycle_at_edge("d: get c\nd: donate c").starts_with("""
-    d: waits: c is locked by x
-    x: aborted, to break a deadlock
-    x: line 6 refused: it isn't open
-    d: found no c
-    d: donated c
-    y: found no c
-    """)
+    .ends_with("""
+      z: wrote b = w
+      x: aborted, to break a deadlock
+      x: line 6 refused: it isn't open
+      d: committed
+      y: found no c
+      y: committed
+      z: committed
+      """)
 }
 
 // While x is in line to read the hat, z's write puts y in its way too, and y is waiting for x.
-test "a cycle that closes in the line for a record is broken when its writer lets go" {
-  (last_step, report, donors) =
-    each(("commit", "held for y", "y"), ("donate hat", "donated hat", "y, z"))
+test "so is one that closes in the line for a record" {
   expect transcript("""
     y: begin
     y: get hat
@@ -464,16 +426,14 @@ test "a cycle that closes in the line for a record is broken when its writer let
     w: put hat w
     x: get hat
     z: put hat z
-    z: {last_step}
     """)
     .contains("""
       x: waits: hat is wanted first by w
       z: entered the wake of y, avoiding a wait
       z: wrote hat = z
-      z: {report}
-      w: entered the wake of {donors}, cutting its wait short
-      w: wrote hat = w
       x: aborted, to break a deadlock
+      y: found no coat
+      x: line 11 refused: it isn't open
       """)
 }
 

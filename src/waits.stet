@@ -6,8 +6,9 @@ import ./transactions { Id }
 pub data Request { line_number: Int, key: Text, action: Action }
 
 type Trigger =
-  | freed(key: Text)   // A holder donated this record, or finished.
-  | undone(key: Text)  // A holder of this record aborted.
+  | freed(key: Text)      // A holder donated this record, or finished.
+  | undone(key: Text)     // A holder of this record aborted.
+  | redrafted(key: Text)  // Reading this record would now mean following other donors.
   | donated(donor: Id, key: Text)
   | finished(Id)
 
@@ -32,7 +33,8 @@ fn triggers_for(key: Str, obstacles: [Obstacle]) -> List<Trigger> {
 }
 
 pub fn Waits.add(edit self, id: Id, take request: Request, obstacles: [Obstacle]) {
-  triggers = triggers_for(request.key, obstacles)
+  var triggers = triggers_for(request.key, obstacles)
+  if request.action is :get { triggers.push(:redrafted(request.key)) }
   for trigger in triggers { @watchers.get_or_insert(trigger, Set()).add(id) }
   @by_id[id] = Wait { request, triggers }
 }
@@ -67,6 +69,8 @@ pub fn Waits.note_donation(edit self, donor: Id, key: Str) {
   @fire(:freed(key))
   @fire(:donated(donor, key))
 }
+
+pub fn Waits.note_redraft(edit self, key: Str) { @fire(:redrafted(key)) }
 
 // Notes that a transaction with these records has asked to commit.
 pub fn Waits.note_finish(edit self, id: Id, keys: [Text]) {
