@@ -125,6 +125,7 @@ fn Session.run_next_step(edit self, name: Str) {
         id = @ids[name]
         obstacles = @obstacles(id, queued.line_number, key, action)
         if not obstacles.is_empty() { return @wait(id, queued.line_number, key, action, obstacles) }
+        @waits.remove(id)
         @access(id, key, action, queued.has_waited)
       }
       :donate(key) => @donate(@ids[name], key)
@@ -194,7 +195,7 @@ fn Session.wait(
     @report(name, :waits(@reasons(obstacles)))
   }
 
-  @waits.add(id, Request { line_number, key, action }, obstacles)
+  @waits.add(id, @engine.transactions.get(id), Request { line_number, key, action }, obstacles)
   @break_deadlocks(id)
 }
 
@@ -233,17 +234,38 @@ fn Session.commit(edit self, id: Id) {
   for each_id in @engine.commit(id) { @retire(each_id, :committed) }
 }
 
+// Returns each record of this follower's that can only be read in one of its donors' wakes, with
+// that donor.
+fn Session.records_behind_donors(self, id: Id) -> List<(Text, Id)> {
+  follower = @engine.transactions.get(id)
+  follower.donors.keys().flat_map(donor => {
+    follower.locks.filter_map((key, _) => if @reads_follow(key, donor) {
+      (key, donor)
+    } else {
+      none
+    })
+  })
+}
+
 fn Session.abort(edit self, id: Id, cause: AbortCause) {
   name = @names[id]
   undone = @engine.transactions.with_followers(id)
   for each_id in undone {
-    @waits.note_abort(each_id, @engine.transactions.get(each_id).locks.keys())
+    @waits.note_finish(each_id, @engine.transactions.get(each_id).locks.keys())
   }
 
   @schedule_woken()  // The undone have to be scheduled while they still have names.
 
+  // Undoing a draft may take a donor that's still open out of a waiting reader's way.
+  behind_donors = undone.flat_map(each_id => @records_behind_donors(each_id))
   @engine.abort(id)
   for each_id in undone {
     @retire(each_id, :aborted(if each_id == id { cause } else { :donor_aborted(name) }))
   }
+
+  for (key, donor) in behind_donors {
+    if @names.has(donor) and not @reads_follow(key, donor) { @waits.note_redraft(key) }
+  }
+
+  @schedule_woken()
 }
