@@ -455,3 +455,27 @@ test "a deadlock that a write closes doesn't keep a record locked for the rest o
     """)
     .contains("di: wrote hat = Straw\ndi: committed\n")
 }
+
+// Once the dress is donated, cy is at the edge of the wake until the hat is too. That leaves it
+// behind bo, who waits for ann, who waits for cy.
+test "a deadlock is broken when a reader that was deep in a line comes in from a wake's edge" {
+  expect transcript("""
+    bulk: begin
+    bulk: get coat
+    bulk: donate coat
+    bulk: get hat
+    bulk: put dress Autumn
+    ann: begin
+    ann: get dress
+    bo: begin
+    bo: put dress Red
+    cy: begin
+    cy: get coat
+    cy: get hat
+    cy: get dress
+    bulk: donate dress
+    ann: put coat Wool
+    bulk: donate hat
+    """)
+    .contains("bulk: donated hat\nbo: aborted, to break a deadlock\n")
+}
