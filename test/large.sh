@@ -36,3 +36,17 @@ awk 'BEGIN { for (i = 0; i < 50000; i++) printf "a: begin\na: put k %01000d\na: 
 "$PROGRAM" run small script > /dev/null
 test "$(cat small/* | wc -c)" -lt 15000000
 "$PROGRAM" show small | grep -q '^k = 0*49999$'
+
+# Two transactions read 200,000 records, and one then waits to write in the other's wake. That
+# takes a second or so, whether the donor works through them forward, backward or at random.
+for order in 'i' 'n - 1 - i' 'i * 7919 % n'; do
+  awk -v n=200000 'BEGIN {
+    print "export: begin\nsale: begin"
+    for (i = 0; i < n; i++) print "export: get sku" i "\nsale: get sku" i
+    print "sale: put sku" (n - 1) " Sale\nsale: commit"
+    for (i = 0; i < n; i++) print "export: donate sku" ('"$order"')
+    print "export: commit"
+  }' > script
+  rm -rf orders
+  timeout 30 "$PROGRAM" run orders script | tail -n 1 | grep -q 'committed 2, aborted 0,'
+done
