@@ -80,8 +80,15 @@ pub fn Transactions.outside_wake(self, id: Id, key: Str, donor: Id) -> Text? {
   if not @by_id[donor].has_donated(key) { return key }
   if @by_id[id].donors.has(donor) { return none }
 
-  // The donor is likely to reach the latest record last, and waiting for that one saves retries.
+  // Waiting for the record that the donor reaches last saves retries. That's likely to be the
+  // latest, or the first if the donor works the other way.
   locks = @by_id[id].locks
+  if not locks.is_empty()
+      and @by_id[donor].has_donated(locks.key_at(locks.size - 1))
+      and not @by_id[donor].has_donated(locks.key_at(0)) {
+    return locks.key_at(0)
+  }
+
   for at in reverse 0..locks.size {
     invariant every later in at..locks.size { @has_donated(donor, locks.key_at(later)) }
 
