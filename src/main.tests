@@ -319,3 +319,22 @@ test "removing the count of saves accepts what's left of a log" with scenarios {
     expect shown() == stocked + "scarf = Silk\n"
   })
 }
+
+test "a run with no room to recover from a kill is refused, and loses nothing" with scenarios {
+  with_shop(() => {
+    // This leaves the log as a kill would between the last save's write and its sync.
+    expect run_command("run shop", input: new_scarf).exit_code == 0
+    log = scenarios.read_file_bytes("shop/catalog.0") else panic("the log is missing")
+    last_key = log.find_bytes("scarf\n") else panic("the scarf is missing")
+    write_file("shop/catalog.0", log[..last_key + "scarf\n".size])
+
+    scenarios.set_disk_fault(:full)
+    result = run_command("run shop", input: halfway + the_rest)
+    expect result.exit_code == 3 and result.stdout == "" and result.stderr.contains("no room")
+
+    scenarios.set_disk_fault(:ok)
+    expect shown() == stocked + "scarf = Silk\n"
+    expect run_command("run shop", input: halfway + the_rest).exit_code == 0
+    expect shown() == relabeled + "scarf = Silk\n"
+  })
+}
