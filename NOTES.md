@@ -9,6 +9,12 @@ SPEC.md is a brief, so these are decisions that the owner may want to change.
   carries on. Aborting it would be stricter, but would throw away hours of work, and its whole wake.
 - **Does a bulk edit resume after a kill?** It doesn't. It never committed, so it's undone with its
   wake, and has to be run again.
+- **Should a bulk edit ever lose a deadlock to a short transaction?** It can. Followers count before
+  records, so one with a million records and no follower yet loses to a fix that has one follower.
+  Counting the records that each abort would undo would spare it.
+- **Should a name be free again once its commit is held?** It isn't, so someone who makes two fixes
+  during one bulk edit needs two names, or the second is refused. Freeing it would let two
+  transactions share a name in the report.
 
 ## Rules that must always hold
 1. No transaction sees one record after a bulk edit and another before it. Whatever commits could

@@ -79,6 +79,7 @@ at the engine on one side and at the log on the other, which is the write-ahead 
 - The lines for waits, wakes and status, and the totals, including the waits avoided.
 - What a checkpoint holds, and recovery. Those are tested with simulated kills, power cuts and disk
   faults, and with real kills.
+- Refusing a log that's damaged or has been cut short.
 
 An independent model (src/audit.tests) judges every event of thousands of random scripts by rules 1
 to 5 and 7 in NOTES.md, and checks the waits, deadlocks, status and totals too. Its scripts are
@@ -88,5 +89,7 @@ small, with up to eight names and four records.
 follower stays inside its wakes, and nothing reaches the catalog while it follows a donor.
 
 The catalog is held in memory. Relabeling a million records, with 100,000 fixes in the wake, takes
-about 5 s and 650 MB. Transactions that are open at once and in line for the same record are all
-retried each time that it's freed, so 5,000 of those take about 13 s.
+about 5 s and 650 MB, and a line of 30,000 for one record clears in under a second. Two things take
+time in proportion to the square of their size: the readers that have a record open while a writer
+waits for it, and a chain of transactions that each wait for the next. 4,000 of either take 1 or
+2 s, and 16,000 up to 40 s.
