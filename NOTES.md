@@ -1,20 +1,9 @@
 # Notes
 
 ## Open questions
-SPEC.md is a brief, so these are decisions that the owner may want to change.
-
-- **Does reading what a donor only read put a transaction in its wake?** Here it doesn't. Two
-  readers never wait for each other, and a donation shouldn't make them start.
-- **What happens to a donor that touches a donated record?** That step is refused, and the donor
-  carries on. Aborting it would be stricter, but would throw away hours of work, and its whole wake.
-- **Does a bulk edit resume after a kill?** It doesn't. It never committed, so it's undone with its
-  wake, and has to be run again.
-- **Should a bulk edit ever lose a deadlock to a short transaction?** It can. Followers count before
-  records, so one with a million records and no follower yet loses to a fix that has one follower.
-  Counting the records that each abort would undo would spare it.
-- **Should a name be free again once its commit is held?** It isn't, so someone who makes two fixes
-  during one bulk edit needs two names, or the second is refused. Freeing it would let two
-  transactions share a name in the report.
+- **Should the cycles that one wait closes be weighed together?** They aren't. They're broken one at
+  a time, shortest first, and each loses the one of its own members that undoes the fewest records.
+  So a small fix can be aborted for one cycle, when the next cycle's victim would have broken both.
 
 ## Rules that must always hold
 1. No transaction sees one record after a bulk edit and another before it. Whatever commits could
@@ -27,16 +16,32 @@ SPEC.md is a brief, so these are decisions that the owner may want to change.
 6. A kill or a power cut loses nothing that was confirmed, and leaves no part of a transaction that
    didn't commit.
 7. Nobody waits forever for a transaction that's waiting for them.
+8. A deadlock never aborts a transaction when aborting another in the same cycle would undo fewer
+   records.
+9. No two unfinished transactions have the same label.
+10. A held commit is never changed by later lines under its name, except by being confirmed or
+    undone with its donors.
 
 ## Other rules
 - A transaction that would be partly outside a wake waits, until the donor donates the missing
   record or finishes. That covers both leaving a wake and entering one with a record from outside.
+- Reading what a donor only read enters no wake.
+- A donor's touch of a donated record is refused, and the donor carries on.
+- A bulk edit that's killed is undone with its wake, and has to be run again.
 - A missing record is locked like any other, so a transaction in a wake can only add one whose key
   the donor has donated.
 - A transaction whose commit is held gives up its locks, so that a second fix to the same product
-  needn't wait. It can't be aborted or killed by itself, and its name is taken until it ends.
-- A deadlock aborts the transaction in the cycle with the fewest followers, then with the fewest
-  records, and then the youngest. That happens as soon as the cycle closes.
+  needn't wait. It can't be aborted or killed by itself.
+- A name can `begin` again while its latest transaction is held. The new one is labeled `ann (2)`,
+  the next `ann (3)`, and so on, until nothing under that name is unfinished. The next is then plain
+  `ann`. Each keeps its label in every line, and they're as separate as if their names differed.
+- `ann:` and `kill ann` mean the latest transaction begun under that name, and a refusal carries its
+  label. Once it has ended, every step but `begin` is refused under plain `ann` as not open, even if
+  an earlier one is still held.
+- A deadlock aborts the transaction in the cycle whose abort would undo the fewest records, and on a
+  tie the youngest. That counts the records that it has used, and those of each transaction in its
+  wake, open or held. A record counts once for each that used it, and not for one that only waits
+  for it. The cycle is broken as soon as it closes.
 - Of the steps that can run, the earliest in the script goes first. A new reader waits behind a
   waiting writer, unless that writer is at the edge of a wake.
 - A refused step changes nothing. Once a transaction has been aborted, its remaining steps are
