@@ -114,3 +114,35 @@ test "reading what a donor only read doesn't enter its wake" {
   _ = engine.access(ann, "hat", :put("Felt"))
   expect engine.commit(ann) == [ann]
 }
+
+test "an abort costs a transaction's records and those in its wake, as that grows and shrinks" {
+  var engine = with_dress()
+  bulk = engine.sweep("Autumn", ["coat", "dress", "hat"])
+  sale = engine.sweep("(sale)", ["dress", "hat"])
+  ann = engine.begin()
+  for key in ["dress", "hat", "dress"] { _ = engine.access(ann, key, :append("ann")) }
+  expect [bulk, sale, ann].map(id => engine.transactions.abort_cost(id)) == [7, 4, 2]
+
+  expect engine.commit(ann).is_empty()
+  expect [bulk, sale].map(id => engine.transactions.abort_cost(id)) == [7, 4]
+
+  if each(true, false) {
+    expect engine.commit(sale).is_empty() and engine.transactions.abort_cost(bulk) == 7
+  } else {
+    engine.abort(sale)
+    expect engine.transactions.abort_cost(bulk) == 3
+  }
+}
+
+test "one that enters a wake brings the records that it already has" {
+  var engine = with_dress()
+  (bulk, ann) = (engine.begin(), engine.begin())
+  for key in ["dress", "hat"] {
+    for id in [bulk, ann] { _ = engine.access(id, key, :get) }
+    engine.donate(bulk, key)
+  }
+
+  expect engine.transactions.abort_cost(bulk) == 2
+  _ = engine.access(ann, "hat", :delete)
+  expect engine.transactions.abort_cost(bulk) == 4
+}

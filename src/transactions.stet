@@ -12,7 +12,8 @@ pub type Transaction {
   pub readonly donors: Set<Id> = Set(),     // The open transactions whose wakes it's in.
   pub readonly followers: Set<Id> = Set(),  // The transactions that are in its wake.
   pub readonly is_held: Bool = false,
-  turn: Int = 0,  // Once it's held, its place in the order of commits.
+  turn: Int = 0,             // Once it's held, its place in the order of commits.
+  records_in_wake: Int = 0,  // How many locks its followers have, all told.
 }
 
 pub fn Transaction.has_donated(self, key: Str) -> Bool { @locks.get(key) is some(:donated) }
@@ -60,6 +61,11 @@ pub type Transactions { by_id: Table = Map(), next_id: Id = 0, last_turn: Int = 
 pub fn Transactions.new() -> Transactions { Transactions {} }
 
 pub fn Transactions.get(self, id: Id) -> read Transaction { @by_id[id] }
+
+// Returns how many records an abort would undo: the transaction's own, and each of its followers'.
+pub fn Transactions.abort_cost(self, id: Id) -> Int {
+  @by_id[id].locks.size + @by_id[id].records_in_wake
+}
 
 pub fn Transactions.begin(edit self) -> Id {
   claim not (old self).has(result) and @is_open(result)
@@ -113,7 +119,9 @@ pub fn Transactions.lock(edit self, id: Id, key: Str) {
 
   claim has_same_order(self, old self) and has_same_wakes(self, old self)
 
+  if @by_id[id].locks.has(key) { return }
   @by_id[id].locks[key] = :kept
+  for donor in @by_id[id].donors.keys() { @by_id[donor].records_in_wake += 1 }
 }
 
 pub fn Transactions.enter_wakes(edit self, id: Id, donors: [Id]) {
@@ -163,7 +171,7 @@ fn add_donors(edit by_id: Table, id: Id, donors: [Id]) {
     }
 
     by_id[id].donors.add(donor)
-    by_id[donor].followers.add(id)
+    if by_id[donor].followers.add(id) { by_id[donor].records_in_wake += by_id[id].locks.size }
   }
 }
 
@@ -221,6 +229,7 @@ fn drop_follower(edit by_id: Table, follower: Id, donors: [Id]) {
     }
 
     by_id[donor].followers.swap_remove(follower)
+    by_id[donor].records_in_wake -= by_id[follower].locks.size
   }
 }
 
@@ -261,6 +270,7 @@ fn Transactions.close_wake(edit self, id: Id) -> List<Id> {
   followers = @by_id[id].followers.keys()
   drop_donor(edit @by_id, id, followers)
   @by_id[id].followers.clear()
+  @by_id[id].records_in_wake = 0
   @by_id[id].is_held = true
   followers
 }
