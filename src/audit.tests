@@ -35,9 +35,10 @@ type Sight =
   | wait_cut_short
   | reader_in_line
   | status_of_waiter
-  | deadlock_by_followers
+  | deadlock_by_wake
   | deadlock_by_records
   | deadlock_by_age
+  | victim_had_more_followers
   | cycle_closed_by_write
 
 // The totals that the accounts don't give.
@@ -180,9 +181,10 @@ fn Auditor.is_on_cycle(self, start: Number, counts: fn(Number) -> Bool) -> Bool 
   reached.has(start)
 }
 
-// Of a cycle, the transaction for which this is least has to be the one that's aborted.
-fn Auditor.worth(self, number: Number) -> (Int, Int, Int) {
-  (@followers(number).size, @accounts[number].used.size, -number)
+// Rule 8: of a cycle, the transaction for which this is least has to be the one that's aborted.
+fn Auditor.worth(self, number: Number) -> (Int, Int) {
+  undone = [number] + @followers(number)
+  (undone.sum(other => @accounts[other].used.size), -number)
 }
 
 fn Auditor.check_victim(edit self, victim: Number) {
@@ -192,13 +194,14 @@ fn Auditor.check_victim(edit self, victim: Number) {
   // Note which part of the rule decided, if the cycle has just two.
   for other in @waits_for(victim) {
     if not @waits_for(other).has(victim) { continue }
-    (followers, records, age) = @worth(other)
-    if followers > worth.0 and records < worth.1 { @sights.add(:deadlock_by_followers) }
-    if followers == worth.0 and records > worth.1 and age < worth.2 {
-      @sights.add(:deadlock_by_records)
+    (records, age) = @worth(other)
+    if records == worth.0 { @sights.add(:deadlock_by_age) }
+    if records > worth.0 and age < worth.1 {
+      is_by_wake = @accounts[other].used.size <= @accounts[victim].used.size
+      @sights.add(if is_by_wake { :deadlock_by_wake } else { :deadlock_by_records })
     }
 
-    if followers == worth.0 and records == worth.1 { @sights.add(:deadlock_by_age) }
+    if @followers(victim).size > @followers(other).size { @sights.add(:victim_had_more_followers) }
   }
 }
 

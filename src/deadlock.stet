@@ -1,4 +1,4 @@
-import ./transactions { Id }
+import ./transactions { Id, Transactions }
 
 // Returns the transactions on a chain of waits that leads from `start` back to it, if there is one.
 pub fn find_cycle(start: Id, blockers_of: fn(Id) -> List<Id>) -> List<Id>? {
@@ -19,6 +19,11 @@ fn path_back(reached_from: Map<Id, Id>, end: Id) -> List<Id> {
   var path: List<Id> = [end]
   while reached_from.get(path[path.size - 1]) is some(previous) { path.push(previous) }
   path
+}
+
+// Returns whom to abort: the one that undoes the fewest records, and of those the youngest.
+pub fn choose_victim(cycle: [Id], transactions: Transactions) -> Id {
+  cycle.min_by(id => (transactions.abort_cost(id), -id)) else panic("a cycle isn't empty")
 }
 
 test "a cycle leaves out those who are only waited for, or only wait" {

@@ -338,3 +338,99 @@ test "a run with no room to recover from a kill is refused, and loses nothing" w
     expect shown() == relabeled + "scarf = Silk\n"
   })
 }
+
+fn with_no_shop(scene: fn()) { scenarios.run(main, autostart: false, () => scene()) }
+
+// Runs a script that has to end with this exit code, and returns its report.
+fn report_of(exit_code: Int, script: Str) -> Text {
+  result = run_command("run shop", input: script)
+  expect result.exit_code == exit_code
+  result.stdout.strip_suffix("\n") else panic("a report ends with a whole line")
+}
+
+test "a bulk edit with no follower outlives a fix that has one" with scenarios {
+  with_no_shop(() => {
+    expect report_of(exit_code: 1, script: """
+      relabel: begin
+      relabel: put bag Autumn
+      relabel: put belt Autumn
+      relabel: put coat Autumn
+      relabel: put dress Autumn
+      ann: begin
+      ann: put scarf Wool
+      ann: donate scarf
+      bo: begin
+      bo: get scarf
+      ann: put hat Felt
+      ann: get dress
+      relabel: put hat Autumn
+      relabel: commit
+      """)
+      == """
+        relabel: began
+        relabel: wrote bag = Autumn
+        relabel: wrote belt = Autumn
+        relabel: wrote coat = Autumn
+        relabel: wrote dress = Autumn
+        ann: began
+        ann: wrote scarf = Wool
+        ann: donated scarf
+        bo: began
+        bo: entered the wake of ann, avoiding a wait
+        bo: read scarf = Wool
+        ann: wrote hat = Felt
+        ann: waits: dress is locked by relabel
+        relabel: waits: hat is locked by ann
+        ann: aborted, to break a deadlock
+        bo: aborted, because it was in the wake of ann
+        ann: line 12 refused: it isn't open
+        relabel: wrote hat = Autumn
+        relabel: committed
+        -- committed 1, aborted 2, commits held 0, steps refused 1, waits 2 (0 cut short), waits avoided 1
+        """
+  })
+}
+
+test "a held fix counts toward its donor's records, and a tie goes against the younger"
+    with scenarios {
+  with_no_shop(() => {
+    expect report_of(exit_code: 1, script: """
+      relabel: begin
+      relabel: put bag Autumn
+      relabel: put coat Autumn
+      relabel: put dress Autumn
+      ann: begin
+      ann: put scarf Wool
+      ann: donate scarf
+      bo: begin
+      bo: append scarf (red)
+      bo: commit
+      ann: put hat Felt
+      relabel: put hat Autumn
+      ann: get dress
+      relabel: commit
+      """)
+      == """
+        relabel: began
+        relabel: wrote bag = Autumn
+        relabel: wrote coat = Autumn
+        relabel: wrote dress = Autumn
+        ann: began
+        ann: wrote scarf = Wool
+        ann: donated scarf
+        bo: began
+        bo: entered the wake of ann, avoiding a wait
+        bo: wrote scarf = Wool (red)
+        bo: held for ann
+        ann: wrote hat = Felt
+        relabel: waits: hat is locked by ann
+        ann: waits: dress is locked by relabel
+        ann: aborted, to break a deadlock
+        bo: aborted, because it was in the wake of ann
+        relabel: wrote hat = Autumn
+        ann: line 13 refused: it isn't open
+        relabel: committed
+        -- committed 1, aborted 2, commits held 1, steps refused 1, waits 2 (0 cut short), waits avoided 1
+        """
+  })
+}

@@ -207,16 +207,10 @@ fn Session.waits_of(self, id: Id) -> List<Obstacle> {
 
 fn Session.blockers_of(self, id: Id) -> List<Id> { @waits_of(id).map(obstacle => obstacle.blocker) }
 
-// A new wait may close several cycles. Each loses the transaction with the fewest followers, then
-// the fewest records, and then the youngest, so that a bulk edit outlives the short ones it meets.
+// A new wait may close several cycles, and each loses one of its own transactions.
 fn Session.break_deadlocks(edit self, waiter: Id) {
   while deadlock.find_cycle(waiter, id => @blockers_of(id)) is some(cycle) {
-    victim = cycle.min_by(id => {
-      transaction = @engine.transactions.get(id)
-      (transaction.followers.size, transaction.locks.size, -id)
-    })
-
-    @abort(victim else panic("a cycle isn't empty"), :deadlock)
+    @abort(deadlock.choose_victim(cycle, @engine.transactions), :deadlock)
   }
 }
 
