@@ -16,6 +16,7 @@ type Stage = open | held | committed | aborted
 // What the auditor knows of one transaction.
 data Account {
   name: Text,
+  label: Text,
   stage: Stage = :open,
   done: List<(Text, Action, Text?)> = [],  // Each access, with the value that was reported.
   used: Set<Text> = Set(),
@@ -30,6 +31,11 @@ data Line { number: Int, step: Step, has_waited: Bool = false }
 type Sight =
   | three_wakes
   | name_used_again
+  | third_label
+  | label_after_first_ended
+  | second_builds_on_first
+  | second_commits_first
+  | refused_while_first_is_held
   | unfinished_wake
   | wait_avoided
   | wait_cut_short
@@ -55,6 +61,7 @@ data Auditor {
   saved: Map<Text, Text>,   // What the changes for the store add up to.
   accounts: List<Account> = [],
   lines_read: Int = 0,
+  begun: Map<Text, Int> = Map(),          // For each name, since it last had nothing unfinished.
   to_do: Map<Text, Deque<Line>> = Map(),  // Each name's lines that haven't been answered.
   kill: (Int, Text)? = none,              // A kill's line and name, until it's answered.
   last_aborted: Number? = none,           // The last that didn't just go with its donor.
@@ -72,11 +79,29 @@ fn Auditor.those(self, matches: fn(Number) -> Bool) -> List<Number> {
   List.filled_by(@accounts.size, number => number).filter(number => matches(number))
 }
 
-fn Auditor.find(self, name: Str) -> Number? {
-  @accounts.find_where(account => account.name == name and account.is_unfinished())
+// Returns the transaction that a script means by this name, unless it has ended.
+fn Auditor.latest(self, name: Str) -> Number? {
+  number = try @accounts.find_last_where(account => account.name == name)
+  if @accounts[number].is_unfinished() { number } else { none }
 }
 
-fn Auditor.number(self, name: Str) -> Number { @find(name) else panic("{name} hasn't begun") }
+fn Auditor.unfinished_under(self, name: Str) -> List<Number> {
+  @those(number => @accounts[number].name == name and @accounts[number].is_unfinished())
+}
+
+// Returns the transaction that the report means by this label.
+fn Auditor.number(self, label: Str) -> Number {
+  found = @those(number => @accounts[number].label == label and @accounts[number].is_unfinished())
+  expect found.size == 1  // Rule 9
+  found[0]
+}
+
+fn name_in(label: Str) -> Str { label.cut(' ').0 }
+
+// Returns the label that an answer to this name's line has to carry.
+fn Auditor.label_for(self, name: Str) -> Text {
+  if @latest(name) is some(number) { @accounts[number].label } else { name }
+}
 
 fn Auditor.conflicts(self, number: Number, key: Str, action: Action) -> List<Number> {
   @those(other => {
@@ -111,8 +136,8 @@ fn Auditor.followers(self, number: Number) -> List<Number> {
   @those(other => @accounts[other].is_unfinished() and @donors(other).has(number))
 }
 
-fn Auditor.names(self, numbers: [Number]) -> List<Text> {
-  numbers.map(number => @accounts[number].name)
+fn Auditor.labels(self, numbers: [Number]) -> List<Text> {
+  numbers.map(number => @accounts[number].label)
 }
 
 // Returns the open transactions that this access would come after.
@@ -211,7 +236,7 @@ fn Auditor.has_cycle(self) -> Bool {
 
 // The report has to name each blocker, though one will do of the writers that a reader is behind.
 fn Auditor.check_reasons(self, number: Number, reasons: [WaitReason]) {
-  blockers = @blockers(number).map(((blocker, kind)) => (@accounts[blocker].name, kind))
+  blockers = @blockers(number).map(((blocker, kind)) => (@accounts[blocker].label, kind))
   reported = reasons.map(reason => (reason.blocker, reason.kind))
   if blockers.first() is some((_, :wanted_first)) {
     expect reported.size == 1 and blockers.has(reported[0])
@@ -236,15 +261,16 @@ fn Auditor.lines_due(self, before_line: Int) -> List<Line> {
     line = try lines.first()
     if line.number >= before_line { return none }
     is_waiting =
-      line.has_waited and @find(name) is some(number) and not @blockers(number).is_empty()
+      line.has_waited and @latest(name) is some(number) and not @blockers(number).is_empty()
     if is_waiting { none } else { line }
   })
 }
 
 fn Auditor.refusal(self, name: Str, step: Step) -> Refusal? {
-  number = @find(name) else return if step is :begin { none } else { :not_open }
+  number = @latest(name) else return if step is :begin { none } else { :not_open }
   account = @accounts[number]
   match step {
+    :begin if account.stage is :held => none
     _ if account.stage is :held => :held
     :begin => :already_begun
     :access(key, _) | :donate(key) if account.donated.has(key) => :donated(key)  // Rule 3
@@ -265,22 +291,33 @@ fn Auditor.take_line(edit self, name: Str) -> Line {
   line
 }
 
-// Returns the step that a name has just been allowed to take.
-fn Auditor.take_step(edit self, name: Str) -> Step {
+// Returns the step that a transaction has just been allowed to take.
+fn Auditor.take_step(edit self, label: Str) -> Step {
+  name = name_in(label)
   step = @take_line(name).step
-  expect @refusal(name, step) is none
+  expect @refusal(name, step) is none and label == @label_for(name)
+  expect @accounts[@number(label)].stage is :open  // Rule 10
   step
 }
 
-fn Auditor.begin(edit self, name: Str) {
-  expect @take_step(name) == :begin
+fn Auditor.begin(edit self, label: Str) {
+  name = name_in(label)
+  expect @take_line(name).step == :begin and @refusal(name, :begin) is none
+  earlier = @labels(@unfinished_under(name))
+  @begun[name] = if earlier.is_empty() { 1 } else { @begun[name] + 1 }
+  expect label == if earlier.is_empty() { "{name}" } else { "{name} ({@begun[name]})" }
+  expect not earlier.has(label)  // Rule 9
+
   if @accounts.any(account => account.name == name) { @sights.add(:name_used_again) }
-  @accounts.push(Account { name })
+  if @begun[name] == 3 { @sights.add(:third_label) }
+  if not earlier.is_empty() and not earlier.has(name) { @sights.add(:label_after_first_ended) }
+  @accounts.push(Account { name, label })
 }
 
-fn Auditor.wait(edit self, name: Str, reasons: [WaitReason]) {
+fn Auditor.wait(edit self, label: Str, reasons: [WaitReason]) {
+  name = name_in(label)
   expect not @next_line(name).has_waited and not reasons.is_empty()
-  @check_reasons(@number(name), reasons)
+  @check_reasons(@number(label), reasons)
   if reasons[0].kind is :wanted_first { @sights.add(:reader_in_line) }
   @to_do[name][0].has_waited = true
   @counts.waits += 1
@@ -298,22 +335,29 @@ fn Auditor.check_entry(edit self, number: Number) {
     return
   }
 
-  expect @entry.take()
-    == Event { name: @accounts[number].name, happening: :entered(@names(entered), line.has_waited) }
+  expect @entry.take() == Event {
+    label: @accounts[number].label,
+    happening: :entered(@labels(entered), line.has_waited),
+  }
+
   expect not @conflicts(number, key, action).is_empty()  // Plain locking would have stopped it.
   if line.has_waited { @counts.cut_short += 1 } else { @counts.avoided += 1 }
   @sights.add(if line.has_waited { :wait_cut_short } else { :wait_avoided })
 }
 
-fn Auditor.access(edit self, name: Str, reported_key: Str, value: Text?, is_read: Bool) {
-  number = @number(name)
+fn Auditor.access(edit self, label: Str, reported_key: Str, value: Text?, is_read: Bool) {
+  number = @number(label)
   expect @blockers(number).is_empty()
   @check_entry(number)
-  :access(key, action) = @take_step(name) else panic("{name} didn't ask for this access")
+  :access(key, action) = @take_step(label) else panic("{label} didn't ask for this access")
   expect key == reported_key and is_read == (action is :get)
 
   had_cycle = @has_cycle()
   earlier = @conflicts(number, key, action)
+  if earlier.any(other => @accounts[other].name == name_in(label)) {
+    @sights.add(:second_builds_on_first)
+  }
+
   @accounts[number].comes_after.extend(earlier)
   @accounts[number].done.push((key, action, value))
   @accounts[number].used.add(key)
@@ -323,18 +367,21 @@ fn Auditor.access(edit self, name: Str, reported_key: Str, value: Text?, is_read
   expect not @ancestors(number).has(number)
 }
 
-fn Auditor.hold(edit self, name: Str, donors: [Text]) {
-  expect @take_step(name) == :commit
-  expect not donors.is_empty() and donors == @names(@donors(@number(name)))
-  @accounts[@number(name)].stage = :held
+fn Auditor.hold(edit self, label: Str, donors: [Text]) {
+  expect @take_step(label) == :commit
+  expect not donors.is_empty() and donors == @labels(@donors(@number(label)))
+  @accounts[@number(label)].stage = :held
   @counts.held += 1
 }
 
-fn Auditor.commit(edit self, name: Str) {
-  number = @number(name)
-  if @accounts[number].stage is :open { expect @take_step(name) == :commit }
+fn Auditor.commit(edit self, label: Str) {
+  number = @number(label)
+  if @accounts[number].stage is :open { expect @take_step(label) == :commit }
   expect @ancestors(number).is_empty()  // Rule 4
   @accounts[number].stage = :committed
+  if @unfinished_under(name_in(label)).any(other => other < number) {
+    @sights.add(:second_commits_first)
+  }
 
   // Rule 1: it saw and wrote just what it would have if it had run alone, now.
   for (key, action, reported) in @accounts[number].done {
@@ -353,16 +400,16 @@ fn Auditor.commit(edit self, name: Str) {
   }
 }
 
-fn Auditor.abort(edit self, name: Str, cause: AbortCause) {
-  number = @number(name)
+fn Auditor.abort(edit self, label: Str, cause: AbortCause) {
+  number = @number(label)
   match cause {
-    :asked => expect @take_step(name) == :abort
-    :killed => expect @kill.take()?.1 == name
+    :asked => expect @take_step(label) == :abort
+    :killed => expect @kill.take() is some((_, name)) and @label_for(name) == label
     :deadlock => @check_victim(number)
     :script_ended => expect @has_ended
-    :donor_aborted(donor_name) => {
+    :donor_aborted(donor_label) => {
       donor = @last_aborted else panic("no donor has aborted")
-      expect @accounts[donor].name == donor_name and @ancestors(number).has(donor)
+      expect @accounts[donor].label == donor_label and @ancestors(number).has(donor)
       if @has_ended { @sights.add(:unfinished_wake) }
     }
   }
@@ -376,7 +423,13 @@ fn Auditor.abort(edit self, name: Str, cause: AbortCause) {
   @accounts[number].stage = :aborted
 }
 
-fn Auditor.refuse(edit self, name: Str, line_number: Int, refusal: Refusal) {
+fn Auditor.refuse(edit self, label: Str, line_number: Int, refusal: Refusal) {
+  name = name_in(label)
+  expect label == @label_for(name)
+  if refusal is :not_open and not @unfinished_under(name).is_empty() {
+    @sights.add(:refused_while_first_is_held)
+  }
+
   @counts.refused += 1
   if @kill == (line_number, name) {
     @kill = none
@@ -387,15 +440,15 @@ fn Auditor.refuse(edit self, name: Str, line_number: Int, refusal: Refusal) {
   }
 }
 
-fn Auditor.check_status(edit self, name: Str, status: Status) {
-  number = @number(name)
+fn Auditor.check_status(edit self, label: Str, status: Status) {
+  number = @number(label)
   @check_reasons(number, status.wait_reasons)
   if not status.wait_reasons.is_empty() { @sights.add(:status_of_waiter) }
   expect status == Status {
     is_held: @accounts[number].stage is :held,
     wait_reasons: status.wait_reasons,
-    donors: @names(@donors(number)),
-    followers: @names(@followers(number)),
+    donors: @labels(@donors(number)),
+    followers: @labels(@followers(number)),
     locked: @accounts[number].used.size,
     donated: @accounts[number].donated.size,
   }
@@ -404,26 +457,26 @@ fn Auditor.check_status(edit self, name: Str, status: Status) {
 fn Auditor.observe(edit self, event: Event) {
   @tally.count(event)
   if @entry is not none { expect event.happening is :saw(_, _) | :wrote(_, _) }
-  name = event.name
+  label = event.label
   if @has_ended {
     expect event.happening is :aborted(:script_ended | :donor_aborted(_))
   }
 
   match event.happening {
-    :began => @begin(name)
-    :saw(key, value) => @access(name, key, value, is_read: true)
-    :wrote(key, value) => @access(name, key, value, is_read: false)
+    :began => @begin(label)
+    :saw(key, value) => @access(label, key, value, is_read: true)
+    :wrote(key, value) => @access(label, key, value, is_read: false)
     :donated(key) => {
-      expect @take_step(name) == :donate(key)
-      @accounts[@number(name)].donated.add(key)
+      expect @take_step(label) == :donate(key)
+      @accounts[@number(label)].donated.add(key)
     }
-    :held(donors) => @hold(name, donors)
-    :committed => @commit(name)
-    :aborted(cause) => @abort(name, cause)
-    :refused(line_number, refusal) => @refuse(name, line_number, refusal)
-    :waits(reasons) => @wait(name, reasons)
+    :held(donors) => @hold(label, donors)
+    :committed => @commit(label)
+    :aborted(cause) => @abort(label, cause)
+    :refused(line_number, refusal) => @refuse(label, line_number, refusal)
+    :waits(reasons) => @wait(label, reasons)
     :entered(_, _) => @entry = event
-    :status(status) => @check_status(name, status)
+    :status(status) => @check_status(label, status)
   }
 }
 
@@ -466,8 +519,8 @@ fn Auditor.review_status(edit self, edit session: Session) {
   session.report_status()
   (changes, happened) = session.take_results()
   expect changes.is_empty() and happened.all(event => event.happening is :status(_))
-  expect happened.map(event => event.name)
-    == @names(@those(number => @accounts[number].is_unfinished()))
+  expect happened.map(event => event.label)
+    == @labels(@those(number => @accounts[number].is_unfinished()))
   for event in happened { @observe(event) }
   @check_totals()
 }
@@ -525,6 +578,22 @@ const closed_by_write: List<(Text, Step)> = [
   ("t3", :access("dress", :append("t3"))),
 ]
 
+// A name's transactions seldom overlap for long, so others open with two that are held apart.
+const held_twice: List<(Text, Step)> = [
+  ("t1", :begin),
+  ("t1", :access("belt", :delete)),
+  ("t1", :donate("belt")),
+  ("t2", :begin),
+  ("t2", :access("sock", :delete)),
+  ("t2", :donate("sock")),
+  ("t0", :begin),
+  ("t0", :access("belt", :append("first"))),
+  ("t0", :commit),
+  ("t0", :begin),
+  ("t0", :access("sock", :append("second"))),
+  ("t0", :commit),
+]
+
 fn Auditor.submit(edit self, edit session: Session, name: Str, step: Step) {
   @lines_read += 1
   @to_do.get_or_insert(name, Deque()).push_back(Line { number: @lines_read, step })
@@ -552,6 +621,9 @@ fn audit(seed: Int) -> Set<Sight> {
   if rng.chance(0.05) {
     for (name, step) in closed_by_write { auditor.submit(edit session, name, step) }
     names = max(names, 4)
+  } else if rng.chance(0.1) {
+    for (name, step) in held_twice { auditor.submit(edit session, name, step) }
+    names = max(names, 3)
   }
 
   var plans = random_plans(edit rng, names, keys)

@@ -31,7 +31,8 @@ pub type Happening =
   | refused(line_number: Int, Refusal)
   | status(Status)
 
-pub data Event { name: Text, happening: Happening }
+// The label is a transaction's, or just the name if a line was refused for want of one.
+pub data Event { label: Text, happening: Happening }
 
 fn Refusal.describe(self) -> Text {
   match self {
@@ -93,4 +94,4 @@ fn Happening.describe(self) -> Text {
   }
 }
 
-pub fn Event.line(self) -> Text { "{@name}: {@happening.describe()}\n" }
+pub fn Event.line(self) -> Text { "{@label}: {@happening.describe()}\n" }

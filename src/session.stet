@@ -5,6 +5,7 @@ import ./catalog { Catalog, Change }
 import ./deadlock
 import ./engine { Engine, Obstacle }
 import ./events { AbortCause, Event, Happening, Refusal, Status, WaitReason }
+import ./names { Names }
 import ./records { is_handover }
 import ./script { Action, Step }
 import ./transactions { Id }
@@ -15,8 +16,7 @@ data Queued { line_number: Int, step: Step, has_waited: Bool = false }
 pub type Session {
   pub readonly engine: Engine,
   waits: Waits = Waits.new(),
-  ids: Map<Text, Id> = Map(),
-  names: Map<Id, Text> = Map(),
+  names: Names = Names.new(),
   backlogs: Map<Text, Deque<Queued>> = Map(),     // None of these is empty.
   ready: SortedMap<Int, Text> = SortedMap.new(),  // Who isn't waiting, by their next line's number.
   events: List<Event> = [],
@@ -34,34 +34,32 @@ pub fn Session.submit(edit self, line_number: Int, name: Str, take step: Step) {
 
 // Aborts a transaction at once, even if it's waiting. Its own `abort` would queue behind that wait.
 pub fn Session.kill(edit self, line_number: Int, name: Str) {
-  if @refusal(name, :abort) is some(refusal) {
-    return @report(name, :refused(line_number, refusal))
-  }
+  if @refusal(name, :abort) is some(refusal) { return @refuse(name, line_number, refusal) }
 
-  @abort(@ids[name], :killed)
+  @abort(@id_of(name), :killed)
   @run_ready()
 }
 
 // Reports each unfinished transaction, oldest first.
 pub fn Session.report_status(edit self) {
-  for id in @names.keys().sorted() {
+  for id in @names.ids() {
     transaction = @engine.transactions.get(id)
     status = Status {
       is_held: transaction.is_held,
       wait_reasons: @reasons(@waits_of(id)),
-      donors: @names_of(transaction.donors.keys()),
-      followers: @names_of(transaction.followers.keys()),
+      donors: @labels_of(transaction.donors.keys()),
+      followers: @labels_of(transaction.followers.keys()),
       locked: transaction.locks.size,
       donated: transaction.locks.count((_, lock) => lock is :donated),
     }
 
-    @report(@names[id], :status(status))
+    @report(id, :status(status))
   }
 }
 
 // Aborts whatever is unfinished when the script ends, without running its queued steps.
 pub fn Session.close(edit self) {
-  for id in @names.keys().sorted() {
+  for id in @names.ids() {
     // One that's held goes with its donor, and any follower may have gone with one already.
     if @names.has(id) and not @engine.transactions.get(id).is_held { @abort(id, :script_ended) }
   }
@@ -74,8 +72,17 @@ pub fn Session.take_results(edit self) -> (List<Change>, List<Event>) {
   (@engine.take_unsaved(), replace(edit @events, []))
 }
 
-fn Session.report(edit self, name: Str, take happening: Happening) {
-  @events.push(Event { name, happening })
+fn Session.report(edit self, id: Id, take happening: Happening) {
+  @events.push(Event { label: @names.label(id), happening })
+}
+
+fn Session.refuse(edit self, name: Str, line_number: Int, take refusal: Refusal) {
+  label: Text = if @names.latest(name) is some(id) { @names.label(id) } else { name }
+  @events.push(Event { label, happening: :refused(line_number, refusal) })
+}
+
+fn Session.id_of(self, name: Str) -> Id {
+  @names.latest(name) else panic("a step with no transaction is refused")
 }
 
 fn Session.schedule(edit self, name: Str) { _ = @ready.put(@backlogs[name][0].line_number, name) }
@@ -88,13 +95,15 @@ fn Session.run_ready(edit self) {
 }
 
 fn Session.schedule_woken(edit self) {
-  for id in @waits.take_woken() { @schedule(@names[id]) }
+  for id in @waits.take_woken() { @schedule(@names.name(id)) }
 }
 
 fn Session.refusal(self, name: Str, step: Step) -> Refusal? {
-  id = @ids.get(name) else return if step is :begin { none } else { :not_open }
+  id = @names.latest(name) else return if step is :begin { none } else { :not_open }
   transaction = @engine.transactions.get(id)
-  if transaction.is_held { return :held }
+  if transaction.is_held {
+    return if step is :begin { none } else { :held }
+  }
 
   match step {
     :begin => :already_begun
@@ -117,20 +126,20 @@ fn Session.obstacles(self, id: Id, line_number: Int, key: Str, action: Action) -
 fn Session.run_next_step(edit self, name: Str) {
   queued = @backlogs[name][0]
   if @refusal(name, queued.step) is some(refusal) {
-    @report(name, :refused(queued.line_number, refusal))
+    @refuse(name, queued.line_number, refusal)
   } else {
     match queued.step {
       :begin => @begin(name)
       :access(key, action) => {
-        id = @ids[name]
+        id = @id_of(name)
         obstacles = @obstacles(id, queued.line_number, key, action)
         if not obstacles.is_empty() { return @wait(id, queued.line_number, key, action, obstacles) }
         @waits.remove(id)
         @access(id, key, action, queued.has_waited)
       }
-      :donate(key) => @donate(@ids[name], key)
-      :commit => @commit(@ids[name])
-      :abort => @abort(@ids[name], :asked)
+      :donate(key) => @donate(@id_of(name), key)
+      :commit => @commit(@id_of(name))
+      :abort => @abort(@id_of(name), :asked)
     }
   }
 
@@ -138,19 +147,18 @@ fn Session.run_next_step(edit self, name: Str) {
   if @backlogs[name].is_empty() { @backlogs.swap_remove(name) } else { @schedule(name) }
 }
 
-fn Session.names_of(self, ids: [Id]) -> List<Text> { ids.sorted().map(id => @names[id]) }
+fn Session.labels_of(self, ids: [Id]) -> List<Text> { ids.sorted().map(id => @names.label(id)) }
 
 fn Session.reasons(self, obstacles: [Obstacle]) -> List<WaitReason> {
   obstacles.sorted_by(obstacle => obstacle.blocker).map(obstacle => {
-    WaitReason { blocker: @names[obstacle.blocker], key: obstacle.key, kind: obstacle.kind }
+    WaitReason { blocker: @names.label(obstacle.blocker), key: obstacle.key, kind: obstacle.kind }
   })
 }
 
 fn Session.begin(edit self, name: Str) {
   id = @engine.begin()
-  @ids[name] = id
-  @names[id] = name
-  @report(name, :began)
+  @names.add(name, id)
+  @report(id, :began)
 }
 
 // Whether reading this record now would mean following this donor.
@@ -164,7 +172,7 @@ fn Session.access(edit self, id: Id, key: Str, action: Action, has_waited: Bool)
   proved require @engine.transactions.is_open(id) and not @engine.transactions.has_donated(id, key)
 
   donors = @engine.new_donors(id, key, action)
-  if not donors.is_empty() { @report(@names[id], :entered(@names_of(donors), has_waited)) }
+  if not donors.is_empty() { @report(id, :entered(@labels_of(donors), has_waited)) }
 
   // More donors in a waiting reader's way may close a cycle, which it finds when it's tried again.
   if action is not :get {
@@ -173,13 +181,13 @@ fn Session.access(edit self, id: Id, key: Str, action: Action, has_waited: Bool)
   }
 
   value = @engine.access(id, key, action)
-  @report(@names[id], if action is :get { :saw(key, value) } else { :wrote(key, value) })
+  @report(id, if action is :get { :saw(key, value) } else { :wrote(key, value) })
 }
 
 fn Session.donate(edit self, id: Id, key: Str) {
   @engine.donate(id, key)
   @waits.note_donation(id, key)
-  @report(@names[id], :donated(key))
+  @report(id, :donated(key))
 }
 
 fn Session.wait(
@@ -190,9 +198,8 @@ fn Session.wait(
   action: Action,
   obstacles: [Obstacle],
 ) {
-  name = @names[id]
-  if not replace(edit @backlogs[name][0].has_waited, true) {
-    @report(name, :waits(@reasons(obstacles)))
+  if not replace(edit @backlogs[@names.name(id)][0].has_waited, true) {
+    @report(id, :waits(@reasons(obstacles)))
   }
 
   @waits.add(id, @engine.transactions.get(id), Request { line_number, key, action }, obstacles)
@@ -214,17 +221,16 @@ fn Session.break_deadlocks(edit self, waiter: Id) {
   }
 }
 
-// Reports how a transaction ended, and frees its name.
+// Reports how a transaction ended, and forgets its label.
 fn Session.retire(edit self, id: Id, take ending: Happening) {
-  name = @names.swap_remove(id) else panic("a transaction ends once")
-  @ids.swap_remove(name)
-  @report(name, ending)
+  @report(id, ending)
+  @names.remove(id)
 }
 
 fn Session.commit(edit self, id: Id) {
   @waits.note_finish(id, @engine.transactions.get(id).locks.keys())
   donors = @engine.transactions.get(id).donors.keys()
-  if not donors.is_empty() { @report(@names[id], :held(@names_of(donors))) }
+  if not donors.is_empty() { @report(id, :held(@labels_of(donors))) }
   for each_id in @engine.commit(id) { @retire(each_id, :committed) }
 }
 
@@ -242,7 +248,7 @@ fn Session.records_behind_donors(self, id: Id) -> List<(Text, Id)> {
 }
 
 fn Session.abort(edit self, id: Id, cause: AbortCause) {
-  name = @names[id]
+  label = @names.label(id)
   undone = @engine.transactions.with_followers(id)
   for each_id in undone {
     @waits.note_finish(each_id, @engine.transactions.get(each_id).locks.keys())
@@ -254,7 +260,7 @@ fn Session.abort(edit self, id: Id, cause: AbortCause) {
   behind_donors = undone.flat_map(each_id => @records_behind_donors(each_id))
   @engine.abort(id)
   for each_id in undone {
-    @retire(each_id, :aborted(if each_id == id { cause } else { :donor_aborted(name) }))
+    @retire(each_id, :aborted(if each_id == id { cause } else { :donor_aborted(label) }))
   }
 
   for (key, donor) in behind_donors {

@@ -479,3 +479,41 @@ test "a deadlock is broken when a reader that was deep in a line comes in from a
     """)
     .contains("bulk: donated hat\nbo: aborted, to break a deadlock\n")
 }
+
+test "a label is kept in wakes, waits and aborts, and a kill passes over a begin that's queued" {
+  expect after_donation("""
+    ann: begin
+    ann: get dress
+    ann: commit
+    ann: begin
+    ann: put hat Felt
+    ann: donate hat
+    bo: begin
+    bo: get hat
+    bo: commit
+    ann: get dress
+    ann: commit
+    ann: begin
+    status
+    kill ann
+    ann: commit
+    bulk: commit
+    """)
+    .ends_with("""
+      bo: entered the wake of ann (2), avoiding a wait
+      bo: read hat = Felt
+      bo: held for ann (2)
+      ann (2): waits: hat is outside the wake of bulk
+      bulk: is open; has donated 1 of 1 record; followed by ann
+      ann: is held; has donated 0 of 1 record; in the wake of bulk
+      ann (2): is waiting; has donated 1 of 1 record; followed by bo; hat is outside the wake of bulk
+      bo: is held; has donated 0 of 1 record; in the wake of ann (2)
+      ann (2): aborted, because it was killed
+      bo: aborted, because it was in the wake of ann (2)
+      ann: line 13 refused: it isn't open
+      ann: line 14 refused: it isn't open
+      ann (3): committed
+      bulk: committed
+      ann: committed
+      """)
+}

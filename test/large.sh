@@ -51,16 +51,23 @@ for order in 'i' 'n - 1 - i' 'i * 7919 % n'; do
   timeout 30 "$PROGRAM" run orders script | tail -n 1 | grep -q 'committed 2, aborted 0,'
 done
 
-# 100,000 fixes are held in a wake, and its donor meets a deadlock after every tenth.
-awk 'BEGIN {
-  print "bulk: begin"
-  for (i = 0; i < 100000; i++) {
-    print "bulk: put sku" i " Autumn\nbulk: donate sku" i
-    print "f" i ": begin\nf" i ": append sku" i " fixed\nf" i ": commit"
-    if (i % 10 != 9) continue
-    print "cy: begin\ncy: put hat" i " Felt\nbulk: put coat" i " Autumn"
-    print "cy: get coat" i "\nbulk: put hat" i " Autumn"
-  }
-  print "bulk: commit"
-}' > script
-timeout 30 "$PROGRAM" run deadlocks script | tail -n 1 | grep -q 'committed 100001, aborted 10000,'
+# 100,000 fixes are held in a wake, and its donor meets a deadlock after every tenth. That takes a
+# second or so, whether each has its own name or they all share one.
+for name in '"f" i' '"ann"'; do
+  awk 'BEGIN {
+    print "bulk: begin"
+    for (i = 0; i < 100000; i++) {
+      name = '"$name"'
+      print "bulk: put sku" i " Autumn\nbulk: donate sku" i
+      print name ": begin\n" name ": append sku" i " fixed\n" name ": commit"
+      if (i % 10 != 9) continue
+      print "cy: begin\ncy: put hat" i " Felt\nbulk: put coat" i " Autumn"
+      print "cy: get coat" i "\nbulk: put hat" i " Autumn"
+    }
+    print "bulk: commit"
+  }' > script
+  rm -rf fixes
+  timeout 30 "$PROGRAM" run fixes script | tail -n 2 > out
+  grep -q 'committed 100001, aborted 10000,' out
+done
+grep -qx 'ann (100000): committed' out
