@@ -47,6 +47,14 @@ pub type Engine {
       }
     }
   }
+  // A held commit stays held, with its work as it was, until it ends.
+  claim every method {
+    every id: Id, key: Text {
+      if (old @transactions).is_held(id) and @transactions.has(id) {
+        @transactions.is_held(id) and @records.use(id, key) == (old @records).use(id, key)
+      }
+    }
+  }
   // What a transaction has seen and written only changes by its own accesses, until it ends.
   claim every method except [access, commit, abort] {
     every id: Id, key: Text { @records.use(id, key) == (old @records).use(id, key) }

@@ -9,6 +9,30 @@ data Label { name: Text, number: Int }
 data Series { latest: Id, begun: Int = 0, unfinished: Int = 0 }
 
 pub type Names { labels: Map<Id, Label> = Map(), by_name: Map<Text, Series> = Map() }
+  // No two unfinished transactions have the same label.
+  claim every id: Id, other: Id {
+    if @labels.has(id) and @labels.has(other) and id != other { @labels[id] != @labels[other] }
+  }
+  claim every id: Id {
+    if @labels.get(id) is some(label) {
+      @by_name.get(label.name) is some(series) and label.number <= series.begun
+    }
+  }
+  // A name's count goes on for just as long as something under it is unfinished.
+  claim every name: Text {
+    unfinished = @labels.values().count(label => label.name == name)
+    if @by_name.get(name) is some(series) {
+      series.unfinished == unfinished and unfinished > 0
+    } else {
+      unfinished == 0
+    }
+  }
+  // A transaction keeps its label until it ends.
+  claim every method {
+    every id: Id {
+      if (old @labels).has(id) and @labels.has(id) { @labels[id] == (old @labels)[id] }
+    }
+  }
 
 pub fn Names.new() -> Names { Names {} }
 
