@@ -23,6 +23,12 @@ fn path_back(reached_from: Map<Id, Id>, end: Id) -> List<Id> {
 
 // Returns whom to abort: the one that undoes the fewest records, and of those the youngest.
 pub fn choose_victim(cycle: [Id], transactions: Transactions) -> Id {
+  claim cycle.has(result)
+  claim every other in cycle {
+    (least, cost) = (transactions.records_undone(result), transactions.records_undone(other))
+    least < cost or (least == cost and result >= other)
+  }
+
   cycle.min_by(id => (transactions.abort_cost(id), -id)) else panic("a cycle isn't empty")
 }
 

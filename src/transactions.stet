@@ -43,6 +43,8 @@ pub type Transactions { by_id: Table = Map(), next_id: Id = 0, last_turn: Int = 
       is_in_wake(@by_id, donor, key)
     }
   }
+  // The running totals are right.
+  claim every donor: Id { miscount(@by_id, donor) == 0 }
   // A donation is never taken back.
   claim every method {
     every donor: Id, key: Text {
@@ -64,6 +66,8 @@ pub fn Transactions.get(self, id: Id) -> read Transaction { @by_id[id] }
 
 // Returns how many records an abort would undo: the transaction's own, and each of its followers'.
 pub fn Transactions.abort_cost(self, id: Id) -> Int {
+  claim result == @records_undone(id)
+
   @by_id[id].locks.size + @by_id[id].records_in_wake
 }
 
@@ -121,7 +125,34 @@ pub fn Transactions.lock(edit self, id: Id, key: Str) {
 
   if @by_id[id].locks.has(key) { return }
   @by_id[id].locks[key] = :kept
-  for donor in @by_id[id].donors.keys() { @by_id[donor].records_in_wake += 1 }
+  prove every donor: Id {
+    wake_total(@by_id, donor)
+      == wake_total(old @by_id, donor) + if follows(old @by_id, id, donor) { 1 } else { 0 }
+  }
+
+  add_to_totals(edit @by_id, @by_id[id].donors.keys(), 1)
+}
+
+// Adds to the count of records in each of these donors' wakes.
+fn add_to_totals(edit by_id: Table, donors: [Id], records: Int) {
+  proved require is_distinct(donors)
+  claim has_same_links(by_id, old by_id)
+  claim every id: Id { lock_count(by_id, id) == lock_count(old by_id, id) }
+  claim every donor: Id {
+    miscount(by_id, donor)
+      == miscount(old by_id, donor) + if donors.has(donor) { records } else { 0 }
+  }
+
+  for at, donor in donors {
+    invariant has_same_links(by_id, old by_id)
+    invariant every id: Id { lock_count(by_id, id) == lock_count(old by_id, id) }
+    invariant every other: Id {
+      miscount(by_id, other)
+        == miscount(old by_id, other) + if donors[..at].has(other) { records } else { 0 }
+    }
+
+    by_id[donor].records_in_wake += records
+  }
 }
 
 pub fn Transactions.enter_wakes(edit self, id: Id, donors: [Id]) {
@@ -156,6 +187,7 @@ pub fn Transactions.enter_wakes(edit self, id: Id, donors: [Id]) {
 
 fn add_donors(edit by_id: Table, id: Id, donors: [Id]) {
   claim has_same_locks(by_id, old by_id) and has_same_turns(by_id, old by_id)
+  claim has_same_miscounts(by_id, old by_id)
   claim every other: Id, donor: Id {
     is_added = other == id and donors.has(donor)
     follows(by_id, other, donor) == (follows(old by_id, other, donor) or is_added)
@@ -164,15 +196,53 @@ fn add_donors(edit by_id: Table, id: Id, donors: [Id]) {
 
   for at, donor in donors {
     invariant has_same_locks(by_id, old by_id) and has_same_turns(by_id, old by_id)
+    invariant has_same_miscounts(by_id, old by_id)
     invariant every other: Id, any_donor: Id {
       is_added = other == id and donors[..at].has(any_donor)
       follows(by_id, other, any_donor) == (follows(old by_id, other, any_donor) or is_added)
         and leads(by_id, any_donor, other) == (leads(old by_id, any_donor, other) or is_added)
     }
 
-    by_id[id].donors.add(donor)
-    if by_id[donor].followers.add(id) { by_id[donor].records_in_wake += by_id[id].locks.size }
+    join_wake(edit by_id, id, donor)
+    by_id[donor].followers.add(id)
   }
+}
+
+// Gives a transaction this donor, whose total then includes its records.
+fn join_wake(edit by_id: Table, id: Id, donor: Id) {
+  claim has_same_locks(by_id, old by_id) and has_same_followers(by_id, old by_id)
+  claim has_same_turns(by_id, old by_id) and has_same_miscounts(by_id, old by_id)
+  claim every other: Id, any_donor: Id {
+    follows(by_id, other, any_donor)
+      == (follows(old by_id, other, any_donor) or (other == id and any_donor == donor))
+  }
+
+  if not by_id[id].donors.add(donor) { return }
+  records = by_id[id].locks.size
+  prove every other: Id {
+    wake_total(by_id, other)
+      == wake_total(old by_id, other) + if other == donor { records } else { 0 }
+  }
+
+  add_to_totals(edit by_id, [donor], records)
+}
+
+fn leave_wake(edit by_id: Table, id: Id, donor: Id) {
+  claim has_same_locks(by_id, old by_id) and has_same_followers(by_id, old by_id)
+  claim has_same_turns(by_id, old by_id) and has_same_miscounts(by_id, old by_id)
+  claim every other: Id, any_donor: Id {
+    follows(by_id, other, any_donor)
+      == (follows(old by_id, other, any_donor) and not (other == id and any_donor == donor))
+  }
+
+  if not by_id[id].donors.swap_remove(donor) { return }
+  records = by_id[id].locks.size
+  prove every other: Id {
+    wake_total(by_id, other)
+      == wake_total(old by_id, other) - if other == donor { records } else { 0 }
+  }
+
+  add_to_totals(edit by_id, [donor], -records)
 }
 
 pub fn Transactions.donate(edit self, id: Id, key: Str) {
@@ -193,7 +263,7 @@ pub fn Transactions.donate(edit self, id: Id, key: Str) {
 // Takes these followers out of a donor's wake.
 fn drop_donor(edit by_id: Table, donor: Id, followers: [Id]) {
   claim has_same_locks(by_id, old by_id) and has_same_followers(by_id, old by_id)
-  claim has_same_turns(by_id, old by_id)
+  claim has_same_turns(by_id, old by_id) and has_same_miscounts(by_id, old by_id)
   claim every id: Id, other: Id {
     follows(by_id, id, other)
       == (follows(old by_id, id, other) and not (other == donor and followers.has(id)))
@@ -201,20 +271,20 @@ fn drop_donor(edit by_id: Table, donor: Id, followers: [Id]) {
 
   for at, follower in followers {
     invariant has_same_locks(by_id, old by_id) and has_same_followers(by_id, old by_id)
-    invariant has_same_turns(by_id, old by_id)
+    invariant has_same_turns(by_id, old by_id) and has_same_miscounts(by_id, old by_id)
     invariant every id: Id, other: Id {
       follows(by_id, id, other)
         == (follows(old by_id, id, other) and not (other == donor and followers[..at].has(id)))
     }
 
-    by_id[follower].donors.swap_remove(donor)
+    leave_wake(edit by_id, follower, donor)
   }
 }
 
 // Has these donors forget a follower.
 fn drop_follower(edit by_id: Table, follower: Id, donors: [Id]) {
   claim has_same_locks(by_id, old by_id) and has_same_donors(by_id, old by_id)
-  claim has_same_turns(by_id, old by_id)
+  claim has_same_turns(by_id, old by_id) and has_same_miscounts(by_id, old by_id)
   claim every donor: Id, id: Id {
     leads(by_id, donor, id)
       == (leads(old by_id, donor, id) and not (id == follower and donors.has(donor)))
@@ -222,14 +292,13 @@ fn drop_follower(edit by_id: Table, follower: Id, donors: [Id]) {
 
   for at, donor in donors {
     invariant has_same_locks(by_id, old by_id) and has_same_donors(by_id, old by_id)
-    invariant has_same_turns(by_id, old by_id)
+    invariant has_same_turns(by_id, old by_id) and has_same_miscounts(by_id, old by_id)
     invariant every other: Id, id: Id {
       leads(by_id, other, id)
         == (leads(old by_id, other, id) and not (id == follower and donors[..at].has(other)))
     }
 
     by_id[donor].followers.swap_remove(follower)
-    by_id[donor].records_in_wake -= by_id[follower].locks.size
   }
 }
 
@@ -244,7 +313,7 @@ fn Transactions.give_turns(edit self, ids: [Id]) {
 
   for done, id in ids {
     invariant has_same_locks(@by_id, old @by_id) and has_same_donors(@by_id, old @by_id)
-    invariant has_same_followers(@by_id, old @by_id)
+    invariant has_same_followers(@by_id, old @by_id) and has_same_miscounts(@by_id, old @by_id)
     invariant @last_turn == old @last_turn + done
     invariant every at in 0..done { turn_of(@by_id, ids[at]) == old @last_turn + 1 + at }
     invariant every other: Id {
@@ -270,7 +339,6 @@ fn Transactions.close_wake(edit self, id: Id) -> List<Id> {
   followers = @by_id[id].followers.keys()
   drop_donor(edit @by_id, id, followers)
   @by_id[id].followers.clear()
-  @by_id[id].records_in_wake = 0
   @by_id[id].is_held = true
   followers
 }
@@ -354,9 +422,23 @@ pub fn Transactions.end(edit self, id: Id) -> Transaction {
     follows(@by_id, other, donor) == (follows(old @by_id, other, donor) and donor != id)
   }
 
-  drop_follower(edit @by_id, id, @by_id[id].donors.keys())
+  donors = @by_id[id].donors.keys()
+  drop_follower(edit @by_id, id, donors)
+  add_to_totals(edit @by_id, donors, -@by_id[id].locks.size)
   spec table = @by_id
+  prove every donor: Id {
+    miscount(table, donor) == if follows(table, id, donor) { -lock_count(table, id) } else { 0 }
+  }
+
   transaction = @by_id.swap_remove(id) else panic("a transaction ends once")
+  prove every donor: Id {
+    wake_total(@by_id, donor)
+      == wake_total(table, donor)
+        - if follows(table, id, donor) { lock_count(table, id) } else { 0 }
+  }
+
+  proof empty_wake_has_no_records(table, id)
+  prove every donor: Id { miscount(@by_id, donor) == 0 } by { cases donor == id }
   prove every other: Id {
     other == id or identical(@by_id.get(other), table.get(other))
   }
@@ -375,6 +457,11 @@ pub fn Transactions.end(edit self, id: Id) -> Transaction {
   }
 
   transaction
+}
+
+proof fn empty_wake_has_no_records(by_id: Table, donor: Id) {
+  require every id: Id { not follows(by_id, id, donor) }
+  claim wake_total(by_id, donor) == 0
 }
 
 // The terms that the claims use.
@@ -398,6 +485,11 @@ pub spec fn Transactions.uses_record(self, id: Id, key: Str) -> Bool {
 pub spec fn Transactions.has_donated(self, id: Id, key: Str) -> Bool { is_in_wake(@by_id, id, key) }
 
 pub spec fn Transactions.turn(self, id: Id) -> Int { turn_of(@by_id, id) }
+
+// Counts the records of a transaction and of each one in its wake, whether that's open or held.
+pub spec fn Transactions.records_undone(self, id: Id) -> Int {
+  lock_count(@by_id, id) + wake_total(@by_id, id)
+}
 
 // Whether a donor has donated this record, and all the others that a transaction has locked.
 pub spec fn Transactions.is_inside(self, id: Id, key: Str, donor: Id) -> Bool {
@@ -468,6 +560,23 @@ spec fn is_distinct(ids: [Id]) -> Bool {
   }
 }
 
+spec fn lock_count(by_id: Table, id: Id) -> Int {
+  if by_id.has(id) { by_id[id].locks.size } else { 0 }
+}
+
+spec fn wake_total(by_id: Table, donor: Id) -> Int {
+  by_id.values().sum(other => if other.donors.has(donor) { other.locks.size } else { 0 })
+}
+
+// Returns how far a donor's running total is above the true one.
+spec fn miscount(by_id: Table, donor: Id) -> Int {
+  (if by_id.has(donor) { by_id[donor].records_in_wake } else { 0 }) - wake_total(by_id, donor)
+}
+
+spec fn has_same_miscounts(now: Table, before: Table) -> Bool {
+  every donor: Id { miscount(now, donor) == miscount(before, donor) }
+}
+
 spec fn turn_of(by_id: Table, id: Id) -> Int {
   if by_id.has(id) { by_id[id].turn } else { 0 }
 }
@@ -502,6 +611,13 @@ spec fn has_same_locks(now: Table, before: Table) -> Bool {
       uses_record(now, id, key) == uses_record(before, id, key)
         and is_in_wake(now, id, key) == is_in_wake(before, id, key)
     }
+}
+
+spec fn has_same_links(now: Table, before: Table) -> Bool {
+  has_same_locks(now, before)
+    and has_same_turns(now, before)
+    and has_same_donors(now, before)
+    and has_same_followers(now, before)
 }
 
 spec fn has_same_donors(now: Table, before: Table) -> Bool {
