@@ -269,16 +269,7 @@ fn drop_donor(edit by_id: Table, donor: Id, followers: [Id]) {
       == (follows(old by_id, id, other) and not (other == donor and followers.has(id)))
   }
 
-  for at, follower in followers {
-    invariant has_same_locks(by_id, old by_id) and has_same_followers(by_id, old by_id)
-    invariant has_same_turns(by_id, old by_id) and has_same_miscounts(by_id, old by_id)
-    invariant every id: Id, other: Id {
-      follows(by_id, id, other)
-        == (follows(old by_id, id, other) and not (other == donor and followers[..at].has(id)))
-    }
-
-    leave_wake(edit by_id, follower, donor)
-  }
+  for follower in followers { leave_wake(edit by_id, follower, donor) }
 }
 
 // Has these donors forget a follower.
