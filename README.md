@@ -10,7 +10,9 @@ records that it has donated. Their commits are held until it commits, and undone
 
 `run FOLDER [SCRIPT]` runs a script on the catalog in that folder, which it creates if need be. With
 no script it reads standard input, and answers each line as it comes. `show FOLDER` prints the
-committed records, even while a run is going on. The example's report ends like this:
+committed records, even while a run is going on. During a run, or just after a kill, it can see a
+save that isn't synced yet, which a power cut or a disk fault could still take back. Only the run's
+`committed` line says that a commit is safe. The example's report ends like this:
 
     ann: entered the wake of relabel, avoiding a wait
     ann: wrote dress = Crimson dress (Autumn)
@@ -33,7 +35,7 @@ name's later lines. Names and keys are single words, and a line that begins with
 
 | Line | What it does |
 |-|-|
-| `NAME: begin` | Starts a transaction. |
+| `NAME: begin` | Starts a transaction, even if the name's latest one is held. |
 | `NAME: get KEY` | Reads a record. |
 | `NAME: put KEY TEXT` | Sets a record to the rest of the line. |
 | `NAME: append KEY TEXT` | Adds a space and the text to a record, or creates it. |
@@ -46,6 +48,13 @@ name's later lines. Names and keys are single words, and a line that begins with
 
 Any transaction may donate, even one that's in a wake, so wakes can overlap. A transaction that's in
 several has to keep to the records that are in all of them, and commits after all of their donors.
+
+A name is free again once its commit is held, so one person can make many fixes during a bulk edit.
+They're separate transactions, which the report calls `ann`, `ann (2)`, `ann (3)` and so on, until
+nothing under that name is unfinished. In a script, `ann:` and `kill ann` mean the latest one.
+
+A deadlock aborts the transaction in the cycle whose abort undoes the fewest records, counting its
+own and those of each transaction in its wake. On a tie, it aborts the youngest.
 
 The exit code is 0 if all went as asked, and 1 if a step was refused or a transaction was aborted
 without its own `abort` or `kill`. It's 2 for a bad command line or script, and 3 if the store or
@@ -63,27 +72,32 @@ the output failed.
   catalog has then, and the catalog gets just what it left.
 - An abort ends the transaction and everyone in its wake, and nobody else. It leaves none of their
   drafts, and nobody who saw or built on one.
+- A held commit keeps its work as it was, until it's confirmed or undone with a donor.
+- Given a cycle of waits, the victim that's chosen is the one whose abort undoes the fewest records,
+  or the youngest of those.
+- Two unfinished transactions under one name never have the same number, and each keeps its own.
 - Only a commit changes the catalog, and the changes that are given to the log add up to it.
 - A batch of events is printed only after the log has accepted the batch's changes.
 
-The claims are in src/engine.stet, and those on saving in src/records.stet, src/main.stet and
-src/store.stet. They're about calls that return, so they don't rule out a panic or a hang. They stop
-at the engine on one side and at the log on the other, which is the write-ahead log of Stet's
-`server/wal` library.
+The claims are in src/engine.stet, src/deadlock.stet and src/names.stet, and those on saving in
+src/records.stet, src/main.stet and src/store.stet. They're about calls that return, so they don't
+rule out a panic or a hang. They stop at the engine on one side and at the log on the other, which
+is the write-ahead log of Stet's `server/wal` library.
 
 **Only tested:**
 - Reading a script, running each line as the right transaction's step, and reporting what the engine
   did.
 - Waking the steps that wait, the order in which they run, and readers lining up behind a writer.
-- Finding deadlocks, and choosing whom to abort.
+- Which number a new transaction gets, and the labels that are printed for them.
+- Finding the cycles of waits, and aborting the victim that was chosen.
 - The lines for waits, wakes and status, and the totals, including the waits avoided.
 - What a checkpoint holds, and recovery. Those are tested with simulated kills, power cuts and disk
   faults, and with real kills.
 - Refusing a log that's damaged or has been cut short.
 
 An independent model (src/audit.tests) judges every event of thousands of random scripts by rules 1
-to 5 and 7 in NOTES.md, and checks the waits, deadlocks, status and totals too. Its scripts are
-small, with up to eight names and four records.
+to 5 and 7 to 10 in NOTES.md, and checks the waits, labels, status and totals too. Its scripts are
+small, with up to eight names and six records.
 
 **Checked on every call,** as well as proved: a donor doesn't lock a record that it has donated, a
 follower stays inside its wakes, and nothing reaches the catalog while it follows a donor.
@@ -92,4 +106,5 @@ The catalog is held in memory. Relabeling a million records, with 100,000 fixes 
 about 5 s and 650 MB, and a line of 30,000 for one record clears in under a second. Two things take
 time in proportion to the square of their size: the readers that have a record open while a writer
 waits for it, and a chain of transactions that each wait for the next. 4,000 of either take 1 or
-2 s, and 16,000 up to 40 s.
+2 s, and 16,000 up to 40 s. 100,000 held fixes with a deadlock after every tenth take about a
+second, under one name or many.
