@@ -1,9 +1,9 @@
 # Notes
 
 ## Open questions
-- **Should the cycles that one wait closes be weighed together?** They aren't. They're broken one at
-  a time, shortest first, and each loses the one of its own members that undoes the fewest records.
-  So a small fix can be aborted for one cycle, when the next cycle's victim would have broken both.
+- **Should a sweep hold up readers of a record that it hasn't reached?** It doesn't. A sweep's step
+  counts as a waiting writer only while its record is locked against it, and not while it waits just
+  for a missing key before that record, such as someone's unfinished deletion.
 
 ## Rules that must always hold
 1. No transaction sees one record after a bulk edit and another before it. Whatever commits could
@@ -21,6 +21,11 @@
 9. No two unfinished transactions have the same label.
 10. A held commit is never changed by later lines under its name, except by being confirmed or
     undone with its donors.
+11. No listing shows part of a bulk edit, counting additions and deletions. Whatever commits could
+    have run alone, in the order of the commits, and listed and swept the very same records.
+12. A finished sweep has edited, exactly once, every record that its group had at its place in that
+    order, except those that the transaction had otherwise donated.
+13. Rules 1 to 10 hold for listings and sweeps too, and for the missing keys that they cover.
 
 ## Other rules
 - A transaction that would be partly outside a wake waits, until the donor donates the missing
@@ -41,9 +46,24 @@
 - A deadlock aborts the transaction in the cycle whose abort would undo the fewest records, and on a
   tie the youngest. That counts the records that it has used, and those of each transaction in its
   wake, open or held. A record counts once for each that used it, and not for one that only waits
-  for it. The cycle is broken as soon as it closes.
+  for it. The cycle is broken as soon as it closes. If one wait closes several, they're broken one
+  at a time, shortest first, and each loses one of its own members.
 - Of the steps that can run, the earliest in the script goes first. A new reader waits behind a
   waiting writer, unless that writer is at the edge of a wake.
+- A listing is a `get` of every key in its group, present or missing, all at once. While it waits it
+  takes nothing. It's refused if the transaction has donated any key there.
+- Each record of a sweep is a step, and so is its close. A step reads and donates the missing keys
+  before its record, passes over what the transaction has donated, and locks nothing ahead. One that
+  waits takes nothing, and then looks afresh for the first record. A sweep that's aborted midway is
+  refused once.
+- A sweep looks for its record among the latest values, committed or not. So it waits for an
+  unfinished addition, and for an unfinished deletion together with the record after it.
+- A listing or a sweep that nothing else holds up waits behind the earlier writers that are waiting
+  for keys that it would newly read, and names the first in line for each key.
+- `locked by` names the first key that the blocker has locked against the step. What's outside a
+  wake is named by its group if it was listed or swept, or is about to be.
+- Status and deadlocks count each record that a listing or a sweep found. A missing key counts only
+  once a step has named it, and a key that was listed can be donated by name.
 - A refused step changes nothing. Once a transaction has been aborted, its remaining steps are
   refused, up to that name's next `begin`.
 - A wait is counted as avoided when a step enters a wake without waiting, since plain locking would
