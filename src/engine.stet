@@ -3,6 +3,7 @@
 part proofs/engine
 
 import ./catalog { Catalog, Change }
+import ./groups { Span }
 import ./records { Records, has_same_catalog, has_same_work, is_access, is_confirmed, is_handover }
 import ./script { Action }
 import ./transactions { Id, Transactions, has_same_state, is_closing }
@@ -81,6 +82,9 @@ pub proof fn no_draft_is_left(engine: Engine, id: Id, key: Str) {
 pub fn Engine.new(take catalog: Catalog) -> Engine { Engine { records: Records.new(catalog) } }
 
 pub fn Engine.begin(edit self) -> Id { @transactions.begin() }
+
+// This has to come before the first step on a group.
+pub fn Engine.order_keys(edit self) { @records.order_keys() }
 
 // Returns the open transactions that this action would have to come after.
 fn Engine.rivals(self, id: Id, key: Str, action: Action) -> List<Id> {

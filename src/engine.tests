@@ -146,3 +146,26 @@ test "one that enters a wake brings the records that it already has" {
   _ = engine.access(ann, "hat", :delete)
   expect engine.transactions.abort_cost(bulk) == 4
 }
+
+test "the keys in a span are found as drafts come and go, whenever they were first put in order" {
+  var engine = with_dress()
+  is_ordered_early = each(true, false)
+  if is_ordered_early { engine.order_keys() }
+  ann = engine.begin()
+  for key in ["hat", "dress/2", "coat", "dress/1"] { _ = engine.access(ann, key, :put("New")) }
+  _ = engine.access(ann, "dress", :delete)
+  engine.order_keys()
+
+  dresses = Span.of_group("dress")
+  expect engine.records.known_within(dresses) == ["dress", "dress/1", "dress/2"]
+  expect engine.records.in_use_within(dresses.starting_at("dress/2")) == ["dress/2"]
+  if each(true, false) {
+    expect engine.commit(ann) == [ann]
+    expect engine.records.known_within(dresses) == ["dress/1", "dress/2"]
+  } else {
+    engine.abort(ann)
+    expect engine.records.known_within(dresses) == ["dress"]
+  }
+
+  expect engine.records.in_use_within(Span.of_group("")).is_empty()
+}

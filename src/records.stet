@@ -1,6 +1,8 @@
 // The catalog, and what unfinished transactions have done to its records. Who may do what, and
 // when, is for the engine to decide.
 import ./catalog { Catalog, Change }
+import ./groups { Span }
+import ./key_order { KeyOrder }
 import ./script { Action }
 import ./transactions { Id, Lock }
 
@@ -27,6 +29,8 @@ pub type Records {
   pub readonly catalog: Catalog,
   by_key: Map<Text, Record> = Map(),
   unsaved: List<Change> = [],
+  stored: KeyOrder = KeyOrder.new(),  // The catalog's keys.
+  in_use: KeyOrder = KeyOrder.new(),  // Those of `by_key`.
   uses: ProofOnly<SpecMap<(Id, Text), Use>> = proof_only(SpecMap()),
   versions: ProofOnly<SpecMap<Text, Version>> = proof_only(SpecMap()),  // Those in the catalog.
   // The catalog as it was when `unsaved` was last taken.
@@ -65,6 +69,22 @@ pub fn Records.new(take catalog: Catalog) -> Records {
 
 pub fn Records.is_idle(self) -> Bool { @by_key.is_empty() }
 
+// Keeps the keys in order from now on, which finding those in a span needs.
+pub fn Records.order_keys(edit self) {
+  if @stored.is_started { return }
+  @stored = KeyOrder.of(@catalog.values)
+  @in_use = KeyOrder.of(@by_key)
+}
+
+// Returns the keys in this span that have a holder or a draft, in order.
+pub fn Records.in_use_within(self, span: Span) -> List<Text> { @in_use.within(span) }
+
+// Returns those and the catalog's, in order. The span's other keys are all missing.
+pub fn Records.known_within(self, span: Span) -> List<Text> {
+  added = @in_use.within(span).filter(key => not @catalog.values.has(key))
+  (@stored.within(span) + added).sorted()
+}
+
 pub fn Records.holders(self, key: Str) -> List<Id> {
   claim every id: Id { result.has(id) == @is_holder(id, key) }
 
@@ -93,6 +113,16 @@ pub fn Records.latest_value(self, key: Str) -> Text? {
   @catalog.values.get(key)
 }
 
+pub fn Records.is_present(self, key: Str) -> Bool {
+  claim result == (@latest(key) is not none)
+
+  if @by_key.get(key) is some(record) and record.drafts.last() is some(draft) {
+    return draft.value is not none
+  }
+
+  @catalog.values.has(key)
+}
+
 // Acts on a record's latest value, and returns the value that it then has.
 pub fn Records.access(edit self, id: Id, key: Str, action: Action) -> Text? {
   proved require every other: Id { not @comes_before(id, other, key) }
@@ -114,7 +144,11 @@ pub fn Records.access(edit self, id: Id, key: Str, action: Action) -> Text? {
     :delete => none
   }
 
-  edit record = @by_key.get_or_insert_by(key, () => Record {})
+  edit record = @by_key.get_or_insert_by(key, () => {
+    @in_use.add(key)
+    Record {}
+  })
+
   record.holders.add(id)
   if action is not :get {
     if record.drafts.last()?.writer == id { record.drafts.pop_back() }
@@ -127,10 +161,18 @@ pub fn Records.access(edit self, id: Id, key: Str, action: Action) -> Text? {
 }
 
 // Changes a record's entry, if it still has one, and drops the entry once nobody is using it.
-fn edit_record(edit by_key: Map<Text, Record>, key: Str, change: fn(edit Record)) {
+fn edit_record(
+  edit by_key: Map<Text, Record>,
+  edit in_use: KeyOrder,
+  key: Str,
+  change: fn(edit Record),
+) {
   edit record = by_key.get(key) else return
   change(edit record)
-  if record.holders.is_empty() and record.drafts.is_empty() { by_key.swap_remove(key) }
+  if record.holders.is_empty() and record.drafts.is_empty() {
+    by_key.swap_remove(key)
+    in_use.remove(key)
+  }
 }
 
 // Gives up a transaction's locks, and keeps its drafts.
@@ -161,7 +203,7 @@ fn Records.release_record(edit self, id: Id, key: Str) {
 
   claim has_same_work(self, old self)
 
-  edit_record(edit @by_key, key, (edit record) => { record.holders.swap_remove(id) })
+  edit_record(edit @by_key, edit @in_use, key, (edit record) => { record.holders.swap_remove(id) })
   prove every any_key: Text {
     drafts_of(@by_key, any_key) == drafts_of(old @by_key, any_key)
   }
@@ -204,10 +246,13 @@ fn Records.confirm_record(edit self, id: Id, key: Str) {
 
   prove @use(id, key) is some(use) and use.version == version
   prove has_written == (drafts.size > 0 and drafts[0].writer == id)
-  edit_record(edit @by_key, key, (edit record) => {
+  edit_record(edit @by_key, edit @in_use, key, (edit record) => {
     if record.drafts.first()?.writer == id and record.drafts.pop_front() is some(draft) {
       change = Change { key, value: draft.value }
+      size = @catalog.values.size
       @catalog.apply(change)
+      if @catalog.values.size > size { @stored.add(key) }
+      if @catalog.values.size < size { @stored.remove(key) }
       @unsaved.push(change)
     }
   })
@@ -258,7 +303,10 @@ fn Records.undo_record(edit self, undone: Set<Id>, key: Str) {
   claim has_same_catalog(self, old self)
 
   spec before = drafts_of(@by_key, key)
-  edit_record(edit @by_key, key, (edit record) => { drop_last(edit record.drafts, undone) })
+  edit_record(edit @by_key, edit @in_use, key, (edit record) => {
+    drop_last(edit record.drafts, undone)
+  })
+
   spec after = drafts_of(@by_key, key)
   prove after.is_prefix_of(before)
   prove every at in after.size..before.size { undone.has(before[at].writer) }
