@@ -3,22 +3,31 @@
 part proofs/engine
 
 import ./catalog { Catalog, Change }
-import ./groups { Span }
+import ./groups { ByGroup, Span }
 import ./records { Records, has_same_catalog, has_same_work, is_access, is_confirmed, is_handover }
 import ./script { Action }
-import ./transactions { Id, Transactions, has_same_state, is_closing }
+import ./transactions { Id, Transaction, Transactions, has_same_state, is_closing }
 
 // A step can't run until `blocker` lets go of `key`, by donating it or by finishing.
-pub data Obstacle { blocker: Id, key: Text, kind: ObstacleKind }
+pub data Obstacle {
+  blocker: Id,
+  key: Text,
+  kind: ObstacleKind,
+  cause: Text? = none,  // If a scan would have to enter the blocker's wake, a key that makes it.
+}
 
 pub type ObstacleKind =
   | locked        // The blocker is using the step's record.
   | outside_wake  // The transaction would be partly in the blocker's wake, and this record isn't.
   | wanted_first  // The blocker was already waiting to write the step's record.
 
+// A step that reads all the keys of a span, apart from any that its transaction has donated.
+pub data Scan { span: Span }
+
 pub type Engine {
   pub readonly records: Records,
   pub readonly transactions: Transactions = Transactions.new(),
+  scanners: ByGroup<Set<Id>> = Map(),  // The open transactions that have read a span of each group.
 }
   claim locks_agree(@transactions, @records)
   // If two transactions have used a record and one wrote it, the second is behind the first.
@@ -86,6 +95,19 @@ pub fn Engine.begin(edit self) -> Id { @transactions.begin() }
 // This has to come before the first step on a group.
 pub fn Engine.order_keys(edit self) { @records.order_keys() }
 
+// Returns the open transactions that have used a key, even if they have since donated it.
+fn Engine.users(self, key: Str) -> List<Id> {
+  holders = @records.holders(key)
+  if @scanners.is_empty() { return holders }
+
+  scanners = groups.filed_for(@scanners, key).filter(id => {
+    scanner = @transactions.get(id)
+    not scanner.is_held and scanner.has_used(key)
+  })
+
+  Set.of(holders + scanners).keys()
+}
+
 // Returns the open transactions that this action would have to come after.
 fn Engine.rivals(self, id: Id, key: Str, action: Action) -> List<Id> {
   claim every rival: Id {
@@ -93,7 +115,7 @@ fn Engine.rivals(self, id: Id, key: Str, action: Action) -> List<Id> {
       or result.has(rival) == depends_on(@transactions, @records, id, key, action, rival)
   }
 
-  if action is not :get { return @records.holders(key).filter(holder => holder != id) }
+  if action is not :get { return @users(key).filter(user => user != id) }
 
   // A read depends on the latest draft, and so on all that its writer depends on.
   writer = @records.last_writer(key) else return []
@@ -156,8 +178,73 @@ pub fn Engine.obstacles(self, id: Id, key: Str, action: Action) -> List<Obstacle
   obstacles
 }
 
+// Returns the donors whose wakes this scan would enter, if nothing is in its way. Each comes with
+// the first key that it has locked against the scan, or else the first that makes it a donor.
+pub fn Engine.scan_donors(self, id: Id, scan: Scan) -> Map<Id, Text> {
+  var causes = Map<Id, Text>()
+  for key in @records.in_use_within(scan.span) {
+    if not @transactions.get(id).has_donated(key) { @note_causes(edit causes, id, key, :get) }
+  }
+
+  causes
+}
+
+fn Engine.note_causes(self, edit causes: Map<Id, Text>, id: Id, key: Str, action: Action) {
+  for donor in @new_donors(id, key, action) {
+    wake = @transactions.get(donor)
+    if causes.get(donor) is some(cause) and (wake.has_donated(key) or not wake.has_donated(cause)) {
+      continue
+    }
+
+    causes[donor] = key
+  }
+}
+
+pub fn Engine.scan_obstacles(self, id: Id, scan: Scan) -> List<Obstacle> {
+  var obstacles = List<Obstacle>()
+  donors = @transactions.get(id).donors
+  for donor in donors {
+    outside = @transactions.span_outside_wake(id, scan.span, donor) else continue
+    obstacles.push(Obstacle { blocker: donor, key: outside, kind: :outside_wake })
+  }
+
+  causes = @scan_donors(id, scan)
+  for rival, cause in causes {
+    outside = @transactions.span_outside_wake(id, scan.span, rival) else continue
+    obstacles.push(
+      if @transactions.get(rival).has_donated(cause) {
+        Obstacle { blocker: rival, key: outside, kind: :outside_wake, cause }
+      } else {
+        Obstacle { blocker: rival, key: cause, kind: :locked }
+      }
+    )
+  }
+
+  obstacles
+}
+
+pub fn Engine.has_donated_within(self, id: Id, group: Span) -> Bool {
+  donor = @transactions.get(id)
+  @records.in_use_within(group).any(key => donor.has_donated(key))
+}
+
+// Reads every key of a group, and returns the records among them, in order.
+pub fn Engine.list(edit self, id: Id, group: Span) -> List<(Text, Text)> {
+  var found = List<(Text, Text)>()
+  for key in @records.known_within(group) {
+    if @transactions.get(id).has_donated(key) { continue }
+    value = @access(id, key, :get, is_record: @records.is_present(key)) else continue
+    found.push((key, value))
+  }
+
+  // allow(slow-guard): It checks the wake rule, with a few lookups for each donor.
+  @transactions.cover(id, group)
+  groups.file(edit @scanners, group.prefix, id)
+  found
+}
+
 // Locks the record, acts on it, and returns the value that it then has.
-pub fn Engine.access(edit self, id: Id, key: Str, action: Action) -> Text? {
+pub fn Engine.access(edit self, id: Id, key: Str, action: Action, is_record: Bool = true) -> Text? {
   proved require @allows(id, key, action)
   proved require @transactions.is_open(id) and not @transactions.has_donated(id, key)
   claim is_access(@records, old @records, id, key, action, result)
@@ -167,7 +254,7 @@ pub fn Engine.access(edit self, id: Id, key: Str, action: Action) -> Text? {
   spec work = @records
 
   // allow(slow-guard): It checks the wake rule, with one lookup for each donor.
-  @transactions.lock(id, key)
+  @transactions.lock(id, key, is_record)
 
   proof may_enter(before, work, id, key, action, donors)
 
@@ -179,7 +266,23 @@ pub fn Engine.access(edit self, id: Id, key: Str, action: Action) -> Text? {
   value
 }
 
-pub fn Engine.donate(edit self, id: Id, key: Str) { @transactions.donate(id, key) }
+pub fn Engine.donate(edit self, id: Id, key: Str) {
+  require @transactions.get(id).has_used(key)
+
+  // A missing key that was only read as part of a group counts as a record, now that it's named.
+  if @transactions.get(id).locks.get(key) is none | some(:passed) {
+    // allow(slow-guard): It checks the wake rule, with one lookup for each donor.
+    @transactions.lock(id, key, is_record: true)
+    @records.hold(id, key)
+  }
+
+  @transactions.donate(id, key)
+}
+
+// Forgets the groups that a transaction has read, as it asks to commit or is undone.
+fn drop_scanner(edit scanners: ByGroup<Set<Id>>, id: Id, transaction: Transaction) {
+  for _, span in transaction.spans.by_group { groups.unfile(edit scanners, span.prefix, id) }
+}
 
 // Asks to commit, and returns the transactions that commit now, in order. If this one is in a wake,
 // there are none: it's held, and others in that wake may build on its drafts meanwhile.
@@ -225,6 +328,7 @@ pub fn Engine.commit(edit self, id: Id) -> List<Id> {
 
   claim is_work_without(@records, work, result) and identical(@records.saved, work.saved)
 
+  drop_scanner(edit @scanners, id, @transactions.get(id))
   @records.release(id, @transactions.get(id).locks)
   committing = @transactions.hold(id)
   proof hold_keeps_sound(table, work, @transactions, @records, id)
@@ -312,6 +416,9 @@ pub fn Engine.abort(edit self, id: Id) {
   }
 
   ids = @transactions.with_followers(id)
+  for each_id in ids {
+    drop_scanner(edit @scanners, each_id, @transactions.get(each_id))
+  }
 
   undo_all(edit @transactions, edit @records, ids)
   proof removal_keeps_sound(table, work, @transactions, @records, ids)

@@ -169,3 +169,53 @@ test "the keys in a span are found as drafts come and go, whenever they were fir
 
   expect engine.records.in_use_within(Span.of_group("")).is_empty()
 }
+
+fn Engine.listing_obstacles(self, id: Id, prefix: Str) -> List<(Id, ObstacleKind)> {
+  obstacles = @scan_obstacles(id, Scan { span: Span.of_group(prefix) })
+  obstacles.map(obstacle => (obstacle.blocker, obstacle.kind))
+}
+
+test "a listing keeps writers out of its whole group, until it ends or donates their key" {
+  var engine = with_dress()
+  engine.order_keys()
+  (ann, bo) = (engine.begin(), engine.begin())
+  expect engine.list(ann, Span.of_group("d")) == [("dress", "Red")]
+  for key in ["d", "denim", "dress"] { expect engine.blockers(bo, key, :put("New")) == [ann] }
+  expect engine.blockers(bo, each("coat", "e"), :put("New")).is_empty()
+  expect engine.listing_obstacles(bo, "").is_empty()
+
+  engine.donate(ann, "denim")
+  expect engine.blockers(bo, "denim", :put("New")).is_empty()
+  expect engine.new_donors(bo, "denim", :put("New")) == [ann]
+  expect engine.has_donated_within(ann, Span.of_group("de"))
+  expect not engine.has_donated_within(ann, Span.of_group("dr"))
+
+  if each(true, false) { expect engine.commit(ann) == [ann] } else { engine.abort(ann) }
+  expect engine.blockers(bo, "d", :put("New")).is_empty()
+  expect engine.records.is_idle() and engine.scanners.is_empty()
+}
+
+test "a listing waits for an addition or a deletion, even once that's donated" {
+  var engine = with_dress()
+  engine.order_keys()
+  (bulk, ann) = (engine.begin(), engine.begin())
+  (key, action) = each(("denim", Action.put("New")), ("dress", Action.delete))
+  _ = engine.access(bulk, key, action)
+  expect engine.listing_obstacles(ann, "d") == [(bulk, :locked)]
+  engine.donate(bulk, key)
+  expect engine.listing_obstacles(ann, "d") == [(bulk, :outside_wake)]
+  expect engine.listing_obstacles(ann, "hat").is_empty()
+}
+
+test "a listing counts the records that it finds, and a missing key only once that's named" {
+  var engine = with_dress()
+  engine.order_keys()
+  (ann, bo) = (engine.begin(), engine.begin())
+  _ = engine.access(bo, "denim", :get)
+  for prefix in ["d", ""] { _ = engine.list(ann, Span.of_group(prefix)) }
+  expect engine.transactions.abort_cost(ann) == 1
+
+  key = each("denim", "hat")
+  if each(true, false) { _ = engine.access(ann, key, :get) } else { engine.donate(ann, key) }
+  expect engine.transactions.abort_cost(ann) == 2
+}

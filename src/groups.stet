@@ -112,6 +112,22 @@ pub fn prefix_sizes<V>(groups: ByGroup<V>, key: Str) -> List<Int> {
   }
 }
 
+// Returns the items that are filed under any group with this key.
+pub fn filed_for<T: Key + Copy + Owned>(groups: ByGroup<Set<T>>, key: Str) -> List<T> {
+  if groups.is_empty() { return [] }
+  prefix_sizes(groups, key).flat_map(size => groups[key.bytes[..size]].keys())
+}
+
+pub fn file<T: Key + Copy + Owned>(edit groups: ByGroup<Set<T>>, prefix: Str, item: T) {
+  groups.get_or_insert_by(prefix.bytes, () => Set()).add(item)
+}
+
+pub fn unfile<T: Key + Copy + Owned>(edit groups: ByGroup<Set<T>>, prefix: Str, item: T) {
+  edit items = groups.get(prefix.bytes) else return
+  items.swap_remove(item)
+  if items.is_empty() { groups.swap_remove(prefix.bytes) }
+}
+
 // A set of keys, made of spans that each start where their group does.
 pub type Spans { pub readonly by_group: ByGroup<Span> = Map() }
   claim every prefix, span in @by_group {

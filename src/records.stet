@@ -144,12 +144,7 @@ pub fn Records.access(edit self, id: Id, key: Str, action: Action) -> Text? {
     :delete => none
   }
 
-  edit record = @by_key.get_or_insert_by(key, () => {
-    @in_use.add(key)
-    Record {}
-  })
-
-  record.holders.add(id)
+  edit record = hold_record(edit @by_key, edit @in_use, id, key)
   if action is not :get {
     if record.drafts.last()?.writer == id { record.drafts.pop_back() }
     record.drafts.push_back(Draft { writer: id, value })
@@ -158,6 +153,26 @@ pub fn Records.access(edit self, id: Id, key: Str, action: Action) -> Text? {
   spec has_written = use.has_written or action is not :get
   @uses = proof_only(@uses.with_entry((id, key), Use { ..use, left: value, has_written }))
   value
+}
+
+// Makes a transaction a holder of a key that it has read as part of a span.
+pub fn Records.hold(edit self, id: Id, key: Str) {
+  _ = hold_record(edit @by_key, edit @in_use, id, key)
+}
+
+fn hold_record(
+  edit by_key: Map<Text, Record>,
+  edit in_use: KeyOrder,
+  id: Id,
+  key: Str,
+) -> edit Record {
+  edit record = by_key.get_or_insert_by(key, () => {
+    in_use.add(key)
+    Record {}
+  })
+
+  record.holders.add(id)
+  record
 }
 
 // Changes a record's entry, if it still has one, and drops the entry once nobody is using it.

@@ -1,22 +1,45 @@
 // The transactions that haven't ended, the records that each has locked or donated, and who is in
 // whose wake.
+import ./groups { Span, Spans, key_after }
 
 // Ids rise, so of two transactions the younger has the larger one.
 pub type Id = Int
 
-pub type Lock = kept | donated
+pub type Lock =
+  | kept
+  | donated
+  // A missing key that a step covered and none has named, which doesn't count as a record.
+  | passed
 
 // A transaction is open until it asks to commit, and is then held for as long as it has donors.
 pub type Transaction {
   pub readonly locks: Map<Text, Lock> = Map(),
+  pub readonly records: Int = 0,  // How many of its locks count as records.
+  // What it has read as part of a group. The keys there that it has no lock on were missing.
+  pub readonly spans: Spans = Spans.new(),
   pub readonly donors: Set<Id> = Set(),     // The open transactions whose wakes it's in.
   pub readonly followers: Set<Id> = Set(),  // The transactions that are in its wake.
   pub readonly is_held: Bool = false,
   turn: Int = 0,             // Once it's held, its place in the order of commits.
-  records_in_wake: Int = 0,  // How many locks its followers have, all told.
+  records_in_wake: Int = 0,  // How many records its followers have, all told.
 }
 
 pub fn Transaction.has_donated(self, key: Str) -> Bool { @locks.get(key) is some(:donated) }
+
+pub fn Transaction.has_used(self, key: Str) -> Bool { @locks.has(key) or @spans.has(key) }
+
+pub fn Transaction.has_used_nothing(self) -> Bool { @locks.is_empty() and @spans.is_empty() }
+
+// Returns the first key in this span that it hasn't donated.
+pub fn Transaction.first_undonated(self, span: Span) -> Text? {
+  var key: Text = span.start
+  while span.has(key) {
+    if not @has_donated(key) { return key }
+    key = key_after(key)
+  }
+
+  none
+}
 
 type Table = Map<Id, Transaction>
 
@@ -68,7 +91,7 @@ pub fn Transactions.get(self, id: Id) -> read Transaction { @by_id[id] }
 pub fn Transactions.abort_cost(self, id: Id) -> Int {
   claim result == @records_undone(id)
 
-  @by_id[id].locks.size + @by_id[id].records_in_wake
+  @by_id[id].records + @by_id[id].records_in_wake
 }
 
 pub fn Transactions.begin(edit self) -> Id {
@@ -88,6 +111,16 @@ pub fn Transactions.outside_wake(self, id: Id, key: Str, donor: Id) -> Text? {
   claim (result is none) == @is_inside(id, key, donor)
 
   if not @by_id[donor].has_donated(key) { return key }
+  @used_outside_wake(id, donor)
+}
+
+// The same, if it read this span.
+pub fn Transactions.span_outside_wake(self, id: Id, span: Span, donor: Id) -> Text? {
+  @by_id[donor].first_undonated(span) else @used_outside_wake(id, donor)
+}
+
+// Returns a key that a transaction has used, and this donor hasn't donated.
+fn Transactions.used_outside_wake(self, id: Id, donor: Id) -> Text? {
   if @by_id[id].donors.has(donor) { return none }
 
   // Waiting for the record that the donor reaches last saves retries. That's likely to be the
@@ -105,10 +138,15 @@ pub fn Transactions.outside_wake(self, id: Id, key: Str, donor: Id) -> Text? {
     if not @by_id[donor].has_donated(locks.key_at(at)) { return locks.key_at(at) }
   }
 
+  spans = @by_id[id].spans.by_group
+  for at in reverse 0..spans.size {
+    if @by_id[donor].first_undonated(spans.value_at(at)) is some(key) { return key }
+  }
+
   none
 }
 
-pub fn Transactions.lock(edit self, id: Id, key: Str) {
+pub fn Transactions.lock(edit self, id: Id, key: Str, is_record: Bool) {
   require not @by_id[id].is_held and not @by_id[id].has_donated(key)
   require every donor in @by_id[id].donors { @by_id[donor].has_donated(key) }
   proved require @is_open(id) and not @has_donated(id, key)
@@ -123,14 +161,24 @@ pub fn Transactions.lock(edit self, id: Id, key: Str) {
 
   claim has_same_order(self, old self) and has_same_wakes(self, old self)
 
-  if @by_id[id].locks.has(key) { return }
-  @by_id[id].locks[key] = :kept
+  edit lock = @by_id[id].locks.get_or_insert(key, :passed)
+  if lock is not :passed or not is_record { return }
+  lock = :kept
+  @by_id[id].records += 1
   prove every donor: Id {
     wake_total(@by_id, donor)
       == wake_total(old @by_id, donor) + if follows(old @by_id, id, donor) { 1 } else { 0 }
   }
 
   add_to_totals(edit @by_id, @by_id[id].donors.keys(), 1)
+}
+
+// Adds a span to what a transaction has read.
+pub fn Transactions.cover(edit self, id: Id, span: Span) {
+  require not @by_id[id].is_held
+  require every donor in @by_id[id].donors { @by_id[donor].first_undonated(span) is none }
+
+  @by_id[id].spans.add(span)
 }
 
 // Adds to the count of records in each of these donors' wakes.
@@ -159,6 +207,10 @@ pub fn Transactions.enter_wakes(edit self, id: Id, donors: [Id]) {
   require every donor in donors { not @by_id[donor].is_held }
   require every donor in donors {
     every key, _ in @by_id[id].locks { @by_id[donor].has_donated(key) }
+  }
+
+  require every donor in donors {
+    every _, span in @by_id[id].spans.by_group { @by_id[donor].first_undonated(span) is none }
   }
 
   proved require @is_open(id) and not donors.has(id)
@@ -218,7 +270,7 @@ fn join_wake(edit by_id: Table, id: Id, donor: Id) {
   }
 
   if not by_id[id].donors.add(donor) { return }
-  records = by_id[id].locks.size
+  records = by_id[id].records
   prove every other: Id {
     wake_total(by_id, other)
       == wake_total(old by_id, other) + if other == donor { records } else { 0 }
@@ -236,7 +288,7 @@ fn leave_wake(edit by_id: Table, id: Id, donor: Id) {
   }
 
   if not by_id[id].donors.swap_remove(donor) { return }
-  records = by_id[id].locks.size
+  records = by_id[id].records
   prove every other: Id {
     wake_total(by_id, other)
       == wake_total(old by_id, other) - if other == donor { records } else { 0 }
@@ -415,7 +467,7 @@ pub fn Transactions.end(edit self, id: Id) -> Transaction {
 
   donors = @by_id[id].donors.keys()
   drop_follower(edit @by_id, id, donors)
-  add_to_totals(edit @by_id, donors, -@by_id[id].locks.size)
+  add_to_totals(edit @by_id, donors, -@by_id[id].records)
   spec table = @by_id
   prove every donor: Id {
     miscount(table, donor) == if follows(table, id, donor) { -lock_count(table, id) } else { 0 }
@@ -552,11 +604,11 @@ spec fn is_distinct(ids: [Id]) -> Bool {
 }
 
 spec fn lock_count(by_id: Table, id: Id) -> Int {
-  if by_id.has(id) { by_id[id].locks.size } else { 0 }
+  if by_id.has(id) { by_id[id].records } else { 0 }
 }
 
 spec fn wake_total(by_id: Table, donor: Id) -> Int {
-  by_id.values().sum(other => if other.donors.has(donor) { other.locks.size } else { 0 })
+  by_id.values().sum(other => if other.donors.has(donor) { other.records } else { 0 })
 }
 
 // Returns how far a donor's running total is above the true one.
