@@ -476,6 +476,7 @@ fn Auditor.observe(edit self, event: Event) {
     :refused(line_number, refusal) => @refuse(label, line_number, refusal)
     :waits(reasons) => @wait(label, reasons)
     :entered(_, _) => @entry = event
+    :listed(_, _) => panic("these scripts list nothing")
     :status(status) => @check_status(label, status)
   }
 }

@@ -2,10 +2,17 @@
 import ./engine { ObstacleKind }
 
 // Why a step was refused.
-pub type Refusal = not_open | already_begun | held | donated(key: Text) | not_locked(key: Text)
+pub type Refusal =
+  | not_open
+  | already_begun
+  | held
+  | donated(key: Text)
+  | donated_part(group: Text)
+  | not_locked(key: Text)
 
 pub type AbortCause = asked | killed | deadlock | script_ended | donor_aborted(donor: Text)
 
+// For what's outside a wake and was listed or swept, or is about to be, the key is its group.
 pub data WaitReason { blocker: Text, key: Text, kind: ObstacleKind }
 
 // Where an unfinished transaction stands.
@@ -23,6 +30,7 @@ pub type Happening =
   | saw(key: Text, value: Text?)
   | wrote(key: Text, value: Text?)
   | donated(key: Text)
+  | listed(group: Text, records: Int)
   | waits(List<WaitReason>)
   | entered(donors: List<Text>, has_waited: Bool)
   | held(donors: List<Text>)
@@ -40,6 +48,7 @@ fn Refusal.describe(self) -> Text {
     :already_begun => "it has already begun"
     :held => "its commit is held"
     :donated(key) => "it has donated {key}"
+    :donated_part(group) => "it has donated part of {group}"
     :not_locked(key) => "it can't donate {key}, which it hasn't used"
   }
 }
@@ -81,6 +90,7 @@ fn Happening.describe(self) -> Text {
     :wrote(key, some(value)) => "wrote {key} = {value}"
     :wrote(key, none) => "deleted {key}"
     :donated(key) => "donated {key}"
+    :listed(group, records) => "listed {group}: {records.with_noun("record", "records")}"
     :waits(reasons) => "waits: {reasons.map(reason => reason.describe()).join("; ")}"
     :entered(donors, has_waited) => {
       saving = if has_waited { "cutting its wait short" } else { "avoiding a wait" }

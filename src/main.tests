@@ -638,3 +638,100 @@ test "a name's second transaction outlives the first, which is undone with its d
         """
   })
 }
+
+test "a listing locks its group's missing keys, and counts only the records that it finds"
+    with scenarios {
+  with_no_shop(() => {
+    expect report_of(exit_code: 1, script: """
+      stock: begin
+      stock: put dress/1 Red
+      stock: put dress/3 Green
+      stock: put hat/1 Felt
+      stock: commit
+      bo: begin
+      bo: list bag/*
+      bo: list hat/*
+      ann: begin
+      ann: list dress/*
+      bo: put dress/2 Silk
+      ann: put bag/1 Tote
+      ann: delete dress/1
+      ann: get dress/*
+      ann: list *
+      ann: commit
+      """)
+      == """
+        stock: began
+        stock: wrote dress/1 = Red
+        stock: wrote dress/3 = Green
+        stock: wrote hat/1 = Felt
+        stock: committed
+        bo: began
+        bo: listed bag/*: 0 records
+        bo: read hat/1 = Felt
+        bo: listed hat/*: 1 record
+        ann: began
+        ann: read dress/1 = Red
+        ann: read dress/3 = Green
+        ann: listed dress/*: 2 records
+        bo: waits: dress/2 is locked by ann
+        ann: waits: bag/1 is locked by bo
+        bo: aborted, to break a deadlock
+        bo: line 11 refused: it isn't open
+        ann: wrote bag/1 = Tote
+        ann: deleted dress/1
+        ann: found no dress/*
+        ann: read bag/1 = Tote
+        ann: read dress/3 = Green
+        ann: read hat/1 = Felt
+        ann: listed *: 3 records
+        ann: committed
+        -- committed 2, aborted 1, commits held 0, steps refused 1, waits 2 (0 cut short), waits avoided 0
+        """
+  })
+}
+
+test "a listing waits until its whole group is inside a wake, and can keep its lister out of one"
+    with scenarios {
+  with_no_shop(() => {
+    expect report_of(exit_code: 0, script: """
+      stock: begin
+      stock: put dress/1 Red
+      stock: commit
+      relabel: begin
+      relabel: append dress/1 Autumn
+      relabel: donate dress/1
+      ann: begin
+      ann: list dress/*
+      ann: commit
+      bo: begin
+      bo: list hat/*
+      bo: get dress/1
+      bo: commit
+      relabel: put dress/2 Silk Autumn
+      relabel: commit
+      """)
+      == """
+        stock: began
+        stock: wrote dress/1 = Red
+        stock: committed
+        relabel: began
+        relabel: wrote dress/1 = Red Autumn
+        relabel: donated dress/1
+        ann: began
+        ann: waits: dress/* is outside the wake of relabel
+        bo: began
+        bo: listed hat/*: 0 records
+        bo: waits: hat/* is outside the wake of relabel
+        relabel: wrote dress/2 = Silk Autumn
+        relabel: committed
+        ann: read dress/1 = Red Autumn
+        ann: read dress/2 = Silk Autumn
+        ann: listed dress/*: 2 records
+        ann: committed
+        bo: read dress/1 = Red Autumn
+        bo: committed
+        -- committed 4, aborted 0, commits held 0, steps refused 0, waits 2 (0 cut short), waits avoided 0
+        """
+  })
+}

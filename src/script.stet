@@ -1,19 +1,27 @@
 // The language of scripts. A line is a step of a named transaction, as in `ann: get dress`, or an
 // operator's command.
+import ./groups { Span }
 
 // What a step does with one record.
 pub type Action = get | put(value: Text) | append(words: Text) | delete
 
-pub type Step = begin | access(key: Text, action: Action) | donate(key: Text) | commit | abort
+pub type Step =
+  | begin
+  | access(key: Text, action: Action)
+  | donate(key: Text)
+  | list(group: Span)
+  | commit
+  | abort
 
 pub type Line = blank | step(name: Text, step: Step) | kill(name: Text) | status
 
 pub table SyntaxError | message: Str {
   not_utf8            | "the line isn't UTF-8"
   no_name             | "expected `NAME: STEP`, `kill NAME` or `status`"
-  unknown_step        | "expected begin, get, put, append, delete, donate, commit or abort"
+  unknown_step        | "expected begin, get, put, append, delete, donate, list, commit or abort"
   needs_key           | "this step takes one key"
   needs_key_and_text  | "this step takes a key and some text"
+  needs_group         | "this step takes one group, which is a word that ends in *"
   needs_nothing       | "nothing can follow this step"
 }
 
@@ -32,18 +40,24 @@ fn only_key(operands: Str) -> Text {
   key
 }
 
+fn parse_group(word: Str) -> Span {
+  Span.of_group(word.strip_suffix("*") else fail SyntaxError.needs_group)
+}
+
 fn parse_step(text: Str) -> Step {
   (verb, operands) = first_word(text)
   (key, rest) = first_word(operands)
   match verb {
     "begin" | "commit" | "abort" if not operands.is_empty() => fail SyntaxError.needs_nothing
     "put" | "append" if rest.is_empty() => fail SyntaxError.needs_key_and_text
+    "list" if not rest.is_empty() => fail SyntaxError.needs_group
     "begin" => :begin
     "get" => :access(only_key(operands), :get)
     "put" => :access(key, :put(rest))
     "append" => :access(key, :append(rest))
     "delete" => :access(only_key(operands), :delete)
     "donate" => :donate(only_key(operands))
+    "list" => :list(parse_group(key))
     "commit" => :commit
     "abort" => :abort
     else => fail SyntaxError.unknown_step

@@ -60,3 +60,10 @@ test "any key that can be written can be read, deleted and donated, and any name
     expect parse_line("kill {name}") == :kill(name)
   }
 }
+
+test "a group is a word that ends in a star, and any other star is an ordinary character" {
+  prefix = each("", "dress/", "*", "a*b")
+  expect parse_line("ann: list {prefix}*") == :step("ann", :list(Span.of_group(prefix)))
+  expect parse_line("ann: get {prefix}*") == :step("ann", :access("{prefix}*", :get))
+  expect parse_line("ann: list {each("", "dress", "*dress", "dress* hat*")}") fails :needs_group
+}

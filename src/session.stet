@@ -3,13 +3,14 @@
 import sorted { SortedMap }
 import ./catalog { Catalog, Change }
 import ./deadlock
-import ./engine { Engine, Obstacle }
+import ./engine { Engine, Obstacle, Scan }
 import ./events { AbortCause, Event, Happening, Refusal, Status, WaitReason }
+import ./groups { Span }
 import ./names { Names }
 import ./records { is_handover }
 import ./script { Action, Step }
 import ./transactions { Id }
-import ./waits { Request, Waits }
+import ./waits { Request, Waits, Want }
 
 data Queued { line_number: Int, step: Step, has_waited: Bool = false }
 
@@ -17,8 +18,9 @@ pub type Session {
   pub readonly engine: Engine,
   waits: Waits = Waits.new(),
   names: Names = Names.new(),
-  backlogs: Map<Text, Deque<Queued>> = Map(),     // None of these is empty.
+  backlogs: Map<Text, Deque<Queued>> = Map(),  // None of these is empty.
   ready: SortedMap<Int, Text> = SortedMap.new(),  // Who isn't waiting, by their next line's number.
+  suspects: List<Id> = [],  // Donors that this step may have put on a cycle with a waiting scan.
   events: List<Event> = [],
 }
 
@@ -26,6 +28,8 @@ pub fn Session.new(take catalog: Catalog) -> Session { Session { engine: Engine.
 
 // Takes the script's next step, and runs everything that then can run.
 pub fn Session.submit(edit self, line_number: Int, name: Str, take step: Step) {
+  if step is :list(_) { @engine.order_keys() }
+
   edit backlog = @backlogs.get_or_insert(name, Deque())
   backlog.push_back(Queued { line_number, step })
   if backlog.size == 1 { @schedule(name) }
@@ -46,10 +50,10 @@ pub fn Session.report_status(edit self) {
     transaction = @engine.transactions.get(id)
     status = Status {
       is_held: transaction.is_held,
-      wait_reasons: @reasons(@waits_of(id)),
+      wait_reasons: @wait_reasons(id),
       donors: @labels_of(transaction.donors.keys()),
       followers: @labels_of(transaction.followers.keys()),
-      locked: transaction.locks.size,
+      locked: transaction.records,
       donated: transaction.locks.count((_, lock) => lock is :donated),
     }
 
@@ -91,6 +95,7 @@ fn Session.run_ready(edit self) {
   while @ready.pop_first() is some(next) {
     @run_next_step(next.value)
     @schedule_woken()
+    while @suspects.pop() is some(donor) { @break_deadlocks(donor) }
   }
 }
 
@@ -108,19 +113,31 @@ fn Session.refusal(self, name: Str, step: Step) -> Refusal? {
   match step {
     :begin => :already_begun
     :access(key, _) | :donate(key) if transaction.has_donated(key) => :donated(key)
-    :donate(key) if not transaction.locks.has(key) => :not_locked(key)
+    :donate(key) if not transaction.has_used(key) => :not_locked(key)
+    :list(group) if @engine.has_donated_within(id, group) => :donated_part(group.group())
     else => none
   }
 }
 
 // A new reader lines up behind a waiting writer, or overlapping readers could keep it out for good.
+fn Session.writer_ahead(self, id: Id, line_number: Int, key: Str) -> Obstacle? {
+  writer = try @waits.earlier_writer(key, line_number)
+  if @engine.transactions.get(id).has_used(key) { return none }
+  Obstacle { blocker: writer, key, kind: :wanted_first }
+}
+
 fn Session.obstacles(self, id: Id, line_number: Int, key: Str, action: Action) -> List<Obstacle> {
   obstacles = @engine.obstacles(id, key, action)
-  is_new_reader = action is :get and not @engine.transactions.get(id).locks.has(key)
-  if not obstacles.is_empty() or not is_new_reader { return obstacles }
+  if not obstacles.is_empty() or action is not :get { return obstacles }
 
-  writer = @waits.earlier_writer(key, line_number) else return []
-  [Obstacle { blocker: writer, key, kind: :wanted_first }]
+  [@writer_ahead(id, line_number, key) else return []]
+}
+
+fn Session.scan_obstacles(self, id: Id, line_number: Int, scan: Scan) -> List<Obstacle> {
+  obstacles = @engine.scan_obstacles(id, scan)
+  if not obstacles.is_empty() { return obstacles }
+
+  @waits.lines_within(scan.span).filter_map(key => @writer_ahead(id, line_number, key))
 }
 
 fn Session.run_next_step(edit self, name: Str) {
@@ -133,11 +150,19 @@ fn Session.run_next_step(edit self, name: Str) {
       :access(key, action) => {
         id = @id_of(name)
         obstacles = @obstacles(id, queued.line_number, key, action)
-        if not obstacles.is_empty() { return @wait(id, queued.line_number, key, action, obstacles) }
+        if not obstacles.is_empty() { return @wait(id, :access(key, action), obstacles) }
         @waits.remove(id)
         @access(id, key, action, queued.has_waited)
       }
       :donate(key) => @donate(@id_of(name), key)
+      :list(group) => {
+        id = @id_of(name)
+        scan = Scan { span: group }
+        obstacles = @scan_obstacles(id, queued.line_number, scan)
+        if not obstacles.is_empty() { return @wait(id, :scan(scan), obstacles) }
+        @waits.remove(id)
+        @list(id, group, queued.has_waited)
+      }
       :commit => @commit(@id_of(name))
       :abort => @abort(@id_of(name), :asked)
     }
@@ -149,10 +174,24 @@ fn Session.run_next_step(edit self, name: Str) {
 
 fn Session.labels_of(self, ids: [Id]) -> List<Text> { ids.sorted().map(id => @names.label(id)) }
 
-fn Session.reasons(self, obstacles: [Obstacle]) -> List<WaitReason> {
+// Returns what to call a key that's outside a wake: its group if it came with one, or is about to.
+fn Session.outside_name(self, id: Id, want: Want, key: Str) -> Text {
+  if want is :scan(scan) and scan.span.has(key) { return scan.span.group() }
+  span = @engine.transactions.get(id).spans.widest_with(key) else return key
+  span.group()
+}
+
+fn Session.reasons(self, id: Id, want: Want, obstacles: [Obstacle]) -> List<WaitReason> {
   obstacles.sorted_by(obstacle => obstacle.blocker).map(obstacle => {
-    WaitReason { blocker: @names.label(obstacle.blocker), key: obstacle.key, kind: obstacle.kind }
+    Obstacle { blocker, key, kind, .. } = obstacle
+    name: Text = if kind is :outside_wake { @outside_name(id, want, key) } else { key }
+    WaitReason { blocker: @names.label(blocker), key: name, kind }
   })
+}
+
+fn Session.wait_reasons(self, id: Id) -> List<WaitReason> {
+  request = @waits.request_of(id) else return []
+  @reasons(id, request.want, @waits_of(id))
 }
 
 fn Session.begin(edit self, name: Str) {
@@ -167,19 +206,28 @@ fn Session.reads_follow(self, key: Str, donor: Id) -> Bool {
   writer == donor or @engine.transactions.get(writer).donors.has(donor)
 }
 
+fn Session.report_entry(edit self, id: Id, donors: [Id], has_waited: Bool) {
+  if not donors.is_empty() { @report(id, :entered(@labels_of(donors), has_waited)) }
+}
+
+// A write that puts more donors in a waiting step's way may close a cycle. A reader finds that when
+// it's tried again. A scan can be long, so its cycle is looked for from the donors instead.
+fn Session.note_write(edit self, id: Id, key: Str, new_donors: [Id]) {
+  for donor in @engine.transactions.get(id).donors.keys() + new_donors {
+    if @reads_follow(key, donor) { continue }
+    @waits.note_redraft(key)
+    if @waits.has_scans() { @suspects.push(donor) }
+  }
+}
+
 fn Session.access(edit self, id: Id, key: Str, action: Action, has_waited: Bool) {
   proved require @engine.allows(id, key, action)
   proved require @engine.transactions.is_open(id) and not @engine.transactions.has_donated(id, key)
 
   donors = @engine.new_donors(id, key, action)
-  if not donors.is_empty() { @report(id, :entered(@labels_of(donors), has_waited)) }
-
-  // More donors in a waiting reader's way may close a cycle, which it finds when it's tried again.
-  if action is not :get {
-    all_donors = @engine.transactions.get(id).donors.keys() + donors
-    if all_donors.any(donor => not @reads_follow(key, donor)) { @waits.note_redraft(key) }
-  }
-
+  @report_entry(id, donors, has_waited)
+  if action is not :get { @note_write(id, key, donors) }
+  @waits.note_use(key)
   value = @engine.access(id, key, action)
   @report(id, if action is :get { :saw(key, value) } else { :wrote(key, value) })
 }
@@ -190,26 +238,35 @@ fn Session.donate(edit self, id: Id, key: Str) {
   @report(id, :donated(key))
 }
 
-fn Session.wait(
-  edit self,
-  id: Id,
-  line_number: Int,
-  key: Str,
-  action: Action,
-  obstacles: [Obstacle],
-) {
-  if not replace(edit @backlogs[@names.name(id)][0].has_waited, true) {
-    @report(id, :waits(@reasons(obstacles)))
+fn Session.list(edit self, id: Id, group: Span, has_waited: Bool) {
+  @report_entry(id, @engine.scan_donors(id, Scan { span: group }).keys(), has_waited)
+  found = @engine.list(id, group)
+  for (key, value) in found {
+    @waits.note_use(key)
+    @report(id, :saw(key, value))
   }
 
-  @waits.add(id, @engine.transactions.get(id), Request { line_number, key, action }, obstacles)
+  @report(id, :listed(group.group(), found.size))
+}
+
+fn Session.wait(edit self, id: Id, take want: Want, obstacles: [Obstacle]) {
+  edit queued = @backlogs[@names.name(id)][0]
+  request = Request { line_number: queued.line_number, want }
+  if not replace(edit queued.has_waited, true) {
+    @report(id, :waits(@reasons(id, request.want, obstacles)))
+  }
+
+  @waits.add(id, @engine.transactions.get(id), request, obstacles)
   @break_deadlocks(id)
 }
 
 // Returns what's in this transaction's way now, if it's waiting.
 fn Session.waits_of(self, id: Id) -> List<Obstacle> {
   request = @waits.request_of(id) else return []
-  @obstacles(id, request.line_number, request.key, request.action)
+  match request.want {
+    :access(key, action) => @obstacles(id, request.line_number, key, action)
+    :scan(scan) => @scan_obstacles(id, request.line_number, scan)
+  }
 }
 
 fn Session.blockers_of(self, id: Id) -> List<Id> { @waits_of(id).map(obstacle => obstacle.blocker) }
@@ -228,7 +285,7 @@ fn Session.retire(edit self, id: Id, take ending: Happening) {
 }
 
 fn Session.commit(edit self, id: Id) {
-  @waits.note_finish(id, @engine.transactions.get(id).locks.keys())
+  @waits.note_finish(id, @engine.transactions.get(id))
   donors = @engine.transactions.get(id).donors.keys()
   if not donors.is_empty() { @report(id, :held(@labels_of(donors))) }
   for each_id in @engine.commit(id) { @retire(each_id, :committed) }
@@ -251,7 +308,7 @@ fn Session.abort(edit self, id: Id, cause: AbortCause) {
   label = @names.label(id)
   undone = @engine.transactions.with_followers(id)
   for each_id in undone {
-    @waits.note_finish(each_id, @engine.transactions.get(each_id).locks.keys())
+    @waits.note_finish(each_id, @engine.transactions.get(each_id))
   }
 
   @schedule_woken()  // The undone have to be scheduled while they still have names.

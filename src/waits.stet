@@ -3,13 +3,16 @@
 // A step that's only held up by its record's users is in line for that record. When one of them
 // lets go, just the first in line is tried, and the next once that one has left. If the first has
 // to stay, so do the rest: either the record has a writer, or the first is a writer that waits for
-// a reader.
-import sorted { SortedMap }
-import ./engine { Obstacle }
+// a reader. A scan is in line for just one of the keys that hold it up.
+import sorted { SortedMap, SortedSet }
+import ./engine { Obstacle, Scan }
+import ./groups { ByGroup, Span }
 import ./script { Action }
 import ./transactions { Id, Transaction }
 
-pub data Request { line_number: Int, key: Text, action: Action }
+pub type Want = access(key: Text, action: Action) | scan(Scan)
+
+pub data Request { line_number: Int, want: Want }
 
 type Trigger =
   | freed(key: Text)      // A holder donated this record, or finished.
@@ -17,14 +20,21 @@ type Trigger =
   | redrafted(key: Text)  // Reading this record would now mean following other donors.
   | donated(donor: Id, key: Text)
   | finished(Id)
+  | touched(Span)  // Someone used a record there.
+
+// The record that a step is in line for.
+data Place { key: Text, is_writer: Bool }
 
 // One that's woken keeps its place in line until it has been tried.
-data Wait { request: Request, triggers: List<Trigger>, is_woken: Bool = false }
+data Wait { request: Request, place: Place?, triggers: List<Trigger>, is_woken: Bool = false }
 
 pub type Waits {
   by_id: Map<Id, Wait> = Map(),
   lines: Map<Text, SortedMap<Int, Id>> = Map(),  // In the script's order. None of these is empty.
+  keys_with_lines: SortedSet<Text> = SortedSet.new(),
   watchers: Map<Trigger, Set<Id>> = Map(),
+  watched_spans: ByGroup<Set<Span>> = Map(),  // Those of the `touched` triggers that have watchers.
+  scanners: Set<Id> = Set(),                  // Those whose waiting step is a scan.
   woken: List<Id> = [],
 }
 
@@ -36,25 +46,45 @@ pub fn Waits.request_of(self, id: Id) -> read Request? {
   if wait.is_woken { none } else { wait.request }
 }
 
+pub fn Waits.has_scans(self) -> Bool { not @scanners.is_empty() }
+
 // A step at the edge of a wake may be there for hours, so it isn't in line for its record, and
 // sleeps while others use that.
-fn triggers_at_edge(request: Request, edge: Obstacle) -> List<Trigger> {
-  var triggers: List<Trigger> = [:donated(edge.blocker, edge.key), :finished(edge.blocker)]
-  if request.action is :get { triggers.push(:redrafted(request.key)) }
+fn triggers_at_edge(want: Want, edge: Obstacle) -> List<Trigger> {
+  var triggers = triggers_of(edge)
+  if want is :access(key, :get) { triggers.push(:redrafted(key)) }
+  if edge.cause is some(key) { triggers.push(:redrafted(key)) }
   triggers
 }
 
+fn triggers_of(obstacle: Obstacle) -> List<Trigger> {
+  [:donated(obstacle.blocker, obstacle.key), :finished(obstacle.blocker)]
+}
+
 // Returns what can't be left until a step is first in line.
-fn triggers_in_line(request: Request, waiter: Transaction) -> List<Trigger> {
+fn triggers_in_line(
+  want: Want,
+  waiter: Transaction,
+  place: Place,
+  first: Obstacle,
+) -> List<Trigger> {
   // One that has read the record may be just whom the first is waiting for.
-  if waiter.locks.has(request.key) { return [:freed(request.key)] }
+  if waiter.has_used(place.key) { return [:freed(place.key)] }
+  if place.is_writer or waiter.has_used_nothing() { return [] }
 
   // A reader with other records may meet a new donor, and so a wake's edge or a cycle of waits.
-  if request.action is :get and not waiter.locks.is_empty() {
-    return [:opened(request.key), :redrafted(request.key)]
-  }
+  :scan(scan) = want else return [:opened(place.key), :redrafted(place.key)]
 
-  []
+  // A scan may also meet a cycle whenever nothing is locked against it any longer, since it then
+  // waits for the writers that are in line for any of its keys.
+  if first.kind is :locked { triggers_of(first) } else { [:touched(scan.span)] }
+}
+
+fn place_for(want: Want, obstacles: [Obstacle]) -> Place {
+  match want {
+    :access(key, action) => Place { key, is_writer: action is not :get }
+    :scan(_) => Place { key: obstacles[0].key, is_writer: false }
+  }
 }
 
 pub fn Waits.add(
@@ -64,30 +94,55 @@ pub fn Waits.add(
   take request: Request,
   obstacles: [Obstacle],
 ) {
+  var place: Place? = none
   triggers = if obstacles.first_where(obstacle => obstacle.kind is :outside_wake) is some(edge) {
-    @leave_line(request)
-    triggers_at_edge(request, edge)
+    triggers_at_edge(request.want, edge)
   } else {
-    _ = @lines.get_or_insert_by(request.key, () => SortedMap.new()).put(request.line_number, id)
-    triggers_in_line(request, waiter)
+    in_line = place_for(request.want, obstacles)
+    place = in_line
+    triggers_in_line(request.want, waiter, in_line, obstacles[0])
   }
 
-  for trigger in triggers { @watchers.get_or_insert(trigger, Set()).add(id) }
-  @by_id[id] = Wait { request, triggers }
+  if @by_id.get(id)?.place is some(last) and last.key != place?.key {
+    @leave_line(last.key, request.line_number)
+  }
+
+  if place is some(next) { @join_line(next.key, request.line_number, id) }
+  if request.want is :scan(_) { @scanners.add(id) }
+  for trigger in triggers { @watch(trigger, id) }
+  @by_id[id] = Wait { request, place, triggers }
 }
 
 // Ends a transaction's wait, if it has one. If it was asleep, it's woken for its queued steps.
 pub fn Waits.remove(edit self, id: Id) {
   @wake(id)
-  if @by_id.swap_remove(id) is some(wait) { @leave_line(wait.request) }
+  wait = @by_id.swap_remove(id) else return
+  @scanners.swap_remove(id)
+  if wait.place is some(place) { @leave_line(place.key, wait.request.line_number) }
 }
 
-fn Waits.leave_line(edit self, request: Request) {
-  edit line = @lines.get(request.key) else return
-  was_first = line.first()?.key == request.line_number
-  _ = line.remove(request.line_number)
-  if line.is_empty() { @lines.swap_remove(request.key) }
-  if was_first { @wake_first(request.key) }
+fn Waits.join_line(edit self, key: Str, line_number: Int, id: Id) {
+  if not @lines.has(key) { _ = @keys_with_lines.add(key) }
+  _ = @lines.get_or_insert_by(key, () => SortedMap.new()).put(line_number, id)
+}
+
+fn Waits.leave_line(edit self, key: Str, line_number: Int) {
+  edit line = @lines[key]
+  was_first = line.first()?.key == line_number
+  _ = line.remove(line_number)
+  if line.is_empty() {
+    @lines.swap_remove(key)
+    _ = @keys_with_lines.remove(key)
+  }
+
+  if was_first { @wake_first(key) }
+}
+
+// Returns the keys in this span that someone is in line for, in order.
+pub fn Waits.lines_within(self, span: Span) -> List<Text> {
+  rest = @keys_with_lines.iter().at_least(span.start)
+  keys = if span.until is some(end) { rest.less_than(end) } else { rest }
+  keys.map(key => key)
 }
 
 fn Waits.first_in_line(self, key: Str) -> Id? { (try @lines.get(key)).first()?.value }
@@ -96,18 +151,28 @@ fn Waits.first_in_line(self, key: Str) -> Id? { (try @lines.get(key)).first()?.v
 pub fn Waits.earlier_writer(self, key: Str, line_number: Int) -> Id? {
   id = try @first_in_line(key)
   request = try @request_of(id)
-  if request.action is not :get and request.line_number < line_number { id } else { none }
+  if @by_id[id].place?.is_writer == true and request.line_number < line_number { id } else { none }
+}
+
+fn Waits.watch(edit self, trigger: Trigger, id: Id) {
+  @watchers.get_or_insert(trigger, Set()).add(id)
+  if trigger is :touched(span) { groups.file(edit @watched_spans, span.prefix, span) }
+}
+
+fn Waits.unwatch(edit self, trigger: Trigger, id: Id) {
+  if edit @watchers.get(trigger) is some(watchers) {
+    watchers.swap_remove(id)
+    if not watchers.is_empty() { return }
+    @watchers.swap_remove(trigger)
+  }
+
+  if trigger is :touched(span) { groups.unfile(edit @watched_spans, span.prefix, span) }
 }
 
 fn Waits.wake(edit self, id: Id) {
   edit wait = @by_id.get(id) else return
   if replace(edit wait.is_woken, true) { return }
-  for trigger in wait.triggers {
-    edit watchers = @watchers.get(trigger) else continue
-    watchers.swap_remove(id)
-    if watchers.is_empty() { @watchers.swap_remove(trigger) }
-  }
-
+  for trigger in replace(edit wait.triggers, []) { @unwatch(trigger, id) }
   @woken.push(id)
 }
 
@@ -133,10 +198,20 @@ pub fn Waits.note_donation(edit self, donor: Id, key: Str) {
 
 pub fn Waits.note_redraft(edit self, key: Str) { @fire(:redrafted(key)) }
 
-// Notes that a transaction with these records has asked to commit, or is being aborted.
-pub fn Waits.note_finish(edit self, id: Id, keys: [Text]) {
+pub fn Waits.note_use(edit self, key: Str) {
+  for span in groups.filed_for(@watched_spans, key) {
+    if span.has(key) { @fire(:touched(span)) }
+  }
+}
+
+// Notes that a transaction has asked to commit, or is being aborted.
+pub fn Waits.note_finish(edit self, id: Id, transaction: Transaction) {
   @remove(id)
-  for key in keys { @free(key) }
+  for key, _ in transaction.locks { @free(key) }
+  for _, span in transaction.spans.by_group {
+    for key in @lines_within(span) { @free(key) }
+  }
+
   @fire(:finished(id))
 }
 
