@@ -3,7 +3,7 @@
 part proofs/engine
 
 import ./catalog { Catalog, Change }
-import ./groups { ByGroup, Span }
+import ./groups { ByGroup, Span, key_after }
 import ./records { Records, has_same_catalog, has_same_work, is_access, is_confirmed, is_handover }
 import ./script { Action }
 import ./transactions { Id, Transaction, Transactions, has_same_state, is_closing }
@@ -22,7 +22,10 @@ pub type ObstacleKind =
   | wanted_first  // The blocker was already waiting to write the step's record.
 
 // A step that reads all the keys of a span, apart from any that its transaction has donated.
-pub data Scan { span: Span }
+pub data Scan {
+  span: Span,
+  record: Text? = none,  // The record that a sweep's step edits, which ends the span.
+}
 
 pub type Engine {
   pub readonly records: Records,
@@ -186,6 +189,8 @@ pub fn Engine.scan_donors(self, id: Id, scan: Scan) -> Map<Id, Text> {
     if not @transactions.get(id).has_donated(key) { @note_causes(edit causes, id, key, :get) }
   }
 
+  // Every kind of edit has the same donors.
+  if scan.record is some(key) { @note_causes(edit causes, id, key, :delete) }
   causes
 }
 
@@ -225,22 +230,54 @@ pub fn Engine.scan_obstacles(self, id: Id, scan: Scan) -> List<Obstacle> {
 
 pub fn Engine.has_donated_within(self, id: Id, group: Span) -> Bool {
   donor = @transactions.get(id)
-  @records.in_use_within(group).any(key => donor.has_donated(key))
+  donor.has_swept_within(group) or @records.in_use_within(group).any(key => donor.has_donated(key))
 }
 
-// Reads every key of a group, and returns the records among them, in order.
-pub fn Engine.list(edit self, id: Id, group: Span) -> List<(Text, Text)> {
+// Reads the keys of a span that the transaction hasn't donated, and returns the records among them,
+// in order. It has to have donated all of the group's keys before the span.
+pub fn Engine.list(edit self, id: Id, span: Span) -> List<(Text, Text)> {
   var found = List<(Text, Text)>()
-  for key in @records.known_within(group) {
+  for key in @records.known_within(span) {
     if @transactions.get(id).has_donated(key) { continue }
     value = @access(id, key, :get, is_record: @records.is_present(key)) else continue
     found.push((key, value))
   }
 
   // allow(slow-guard): It checks the wake rule, with a few lookups for each donor.
-  @transactions.cover(id, group)
-  groups.file(edit @scanners, group.prefix, id)
+  @transactions.cover(id, span.from_first_key())
+  groups.file(edit @scanners, span.prefix, id)
   found
+}
+
+// Returns a sweep's next step. That ends at the group's first record that the transaction hasn't
+// donated, or else at the group's end.
+pub fn Engine.next_in_sweep(self, id: Id, group: Span) -> Scan {
+  sweeper = @transactions.get(id)
+  start = sweeper.first_undonated(group) else return Scan { span: group.before(group.start) }
+  span = group.starting_at(start)
+  var rest = span
+  while @records.first_known(rest) is some(key) {
+    if @records.is_present(key) and not sweeper.has_donated(key) {
+      return Scan { span: span.through(key), record: key }
+    }
+
+    rest = rest.starting_at(key_after(key))
+  }
+
+  Scan { span }
+}
+
+// Takes a sweep's step, and returns the value that its record then has.
+pub fn Engine.sweep(edit self, id: Id, step: Scan, action: Action) -> Text? {
+  var value: Text? = none
+  if step.record is some(key) {
+    value = @access(id, key, action)
+    @transactions.donate(id, key)
+  }
+
+  _ = @list(id, step.span)
+  @transactions.donate_span(id, step.span.from_first_key())
+  value
 }
 
 // Locks the record, acts on it, and returns the value that it then has.

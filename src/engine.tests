@@ -51,7 +51,7 @@ test "readers share a record, even a missing one, and a writer has it alone" {
 }
 
 // Begins a transaction that appends a word to each of these records, and donates them.
-fn Engine.sweep(edit self, word: Str, keys: [Str]) -> Id {
+fn Engine.relabel(edit self, word: Str, keys: [Str]) -> Id {
   id = @begin()
   for key in keys {
     _ = @access(id, key, :append(word))
@@ -63,7 +63,7 @@ fn Engine.sweep(edit self, word: Str, keys: [Str]) -> Id {
 
 test "work in a wake is held, and commits or aborts with its donor" {
   var engine = with_dress()
-  bulk = engine.sweep("Autumn", ["dress"])
+  bulk = engine.relabel("Autumn", ["dress"])
   ann = engine.begin()
   expect engine.access(ann, "dress", :append("ann")) == "Red Autumn ann"
   expect engine.commit(ann).is_empty()
@@ -84,7 +84,7 @@ test "work in a wake is held, and commits or aborts with its donor" {
 
 test "a transaction can't leave a wake, or enter one while it has a record outside" {
   var engine = with_dress()
-  bulk = engine.sweep("Autumn", ["dress"])
+  bulk = engine.relabel("Autumn", ["dress"])
   (inside, outside) = (engine.begin(), engine.begin())
   _ = engine.access(inside, "dress", :get)
   _ = engine.access(outside, "hat", :get)
@@ -95,8 +95,8 @@ test "a transaction can't leave a wake, or enter one while it has a record outsi
 
 test "in two wakes, a transaction keeps to the records that are in both, and waits for both" {
   var engine = with_dress()
-  bulk = engine.sweep("Autumn", ["dress", "hat"])
-  sale = engine.sweep("(sale)", ["dress"])
+  bulk = engine.relabel("Autumn", ["dress", "hat"])
+  sale = engine.relabel("(sale)", ["dress"])
   ann = engine.begin()
   expect engine.access(ann, "dress", :append("ann")) == "Red Autumn (sale) ann"
   expect engine.blockers(ann, "hat", :get) == [sale]
@@ -117,8 +117,8 @@ test "reading what a donor only read doesn't enter its wake" {
 
 test "an abort costs a transaction's records and those in its wake, as that grows and shrinks" {
   var engine = with_dress()
-  bulk = engine.sweep("Autumn", ["coat", "dress", "hat"])
-  sale = engine.sweep("(sale)", ["dress", "hat"])
+  bulk = engine.relabel("Autumn", ["coat", "dress", "hat"])
+  sale = engine.relabel("(sale)", ["dress", "hat"])
   ann = engine.begin()
   for key in ["dress", "hat", "dress"] { _ = engine.access(ann, key, :append("ann")) }
   expect [bulk, sale, ann].map(id => engine.transactions.abort_cost(id)) == [7, 4, 2]
@@ -218,4 +218,68 @@ test "a listing counts the records that it finds, and a missing key only once th
   key = each("denim", "hat")
   if each(true, false) { _ = engine.access(ann, key, :get) } else { engine.donate(ann, key) }
   expect engine.transactions.abort_cost(ann) == 2
+}
+
+// Takes a sweep's next step, and returns the record that it edited.
+fn Engine.sweep_on(edit self, id: Id, prefix: Str) -> Text? {
+  step = @next_in_sweep(id, Span.of_group(prefix))
+  expect @scan_obstacles(id, step).is_empty()
+  _ = @sweep(id, step, :append("swept"))
+  step.record
+}
+
+fn with_records(keys: [Str]) -> Engine {
+  var catalog = Catalog.new()
+  for key in keys { catalog.apply(Change { key, value: "Old" }) }
+  var engine = Engine.new(catalog)
+  engine.order_keys()
+  engine
+}
+
+test "a sweep donates the missing keys behind it, and locks nothing ahead" {
+  var engine = with_records(["c", "d/2", "d/6", "e"])
+  (bulk, ann) = (engine.begin(), engine.begin())
+  expect engine.sweep_on(bulk, "d/") == "d/2"
+  for key in ["d/", "d/1", "d/2"] {
+    expect engine.blockers(ann, key, :delete).is_empty()
+    expect engine.new_donors(ann, key, :delete) == [bulk]
+  }
+
+  for key in ["c", "d/2\u{0}", "d/6"] { expect engine.new_donors(ann, key, :delete).is_empty() }
+  _ = engine.access(ann, "d/4", :put("New"))
+  expect engine.commit(ann) == [ann]
+
+  for record in [some("d/4"), "d/6", none, none] { expect engine.sweep_on(bulk, "d/") == record }
+  expect engine.transactions.get(bulk).has_donated("d/9")
+  expect engine.transactions.abort_cost(bulk) == 3
+  expect engine.commit(bulk) == [bulk] and engine.records.is_idle()
+  expect engine.records.catalog.values["d/4"] == "New swept"
+  expect engine.records.catalog.values["e"] == "Old"
+}
+
+test "a sweep passes over what it has donated, and what its wake has added there" {
+  var engine = with_records(["c", "d/2", "e", "f"])
+  bulk = engine.relabel("Autumn", ["e"])
+  for record in [some("d/2"), none] { expect engine.sweep_on(bulk, "d/") == record }
+  ann = engine.begin()
+  _ = engine.access(ann, "d/5", :put("New"))
+  for record in [some("c"), "f", none] { expect engine.sweep_on(bulk, "") == record }
+}
+
+test "a wake can hold a span in pieces, from several groups and from keys that were named" {
+  var engine = with_records(["d", "d/2", "d/4"])
+  bulk = engine.relabel("Autumn", ["d"])
+  ann = engine.begin()
+  expect engine.sweep_on(ann, "d") == "d"  // This step has no key but its record.
+
+  engine.abort(ann)
+  for record in ["d/2", "d/4"] { expect engine.sweep_on(bulk, "d/") == record }
+  donor = engine.transactions.get(bulk)
+  expect donor.first_undonated(Span.of_group("d")) == "d\u{0}"
+  expect donor.first_undonated(Span.of_group("d/")) == "d/4\u{0}"
+  for prefix in ["", "d/", "d/3", "d/4"] {
+    expect engine.has_donated_within(bulk, Span.of_group(prefix))
+  }
+
+  expect not engine.has_donated_within(bulk, Span.of_group(each("c", "d.", "d/40", "d/5")))
 }

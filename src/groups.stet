@@ -82,6 +82,18 @@ pub fn Span.starting_at(self, key: Str) -> Span {
   if key <= @start { self } else { Span { prefix: @prefix, start: key, until: @until } }
 }
 
+// Returns the span with all of its group's earlier keys.
+pub fn Span.from_first_key(self) -> Span { Span { prefix: @prefix, start: @prefix, until: @until } }
+
+// Returns a key that's at or near the span's end.
+pub fn Span.late_key(self) -> Text {
+  if @until is some(end) and end.strip_suffix("\u{0}") is some(last) {
+    last
+  } else {
+    @prefix + "\u{10ffff}"
+  }
+}
+
 pub fn Span.before(self, key: Str) -> Span {
   claim every other: Text { result.has(other) == (@has(other) and other < key) }
   claim result.prefix == @prefix and result.start == @start

@@ -44,5 +44,17 @@ pub fn KeyOrder.within(self, span: Span) -> List<Text> {
   entries.map((key, _) => key)
 }
 
+pub fn KeyOrder.first_within(self, span: Span) -> Text? {
+  require @is_started
+  claim if result is some(first) { span.has(first) }
+  claim every key: Text {
+    if @has(key) and span.has(key) { result is some(first) and first <= key }
+  }
+
+  var rest = @keys.iter().at_least(span.start)
+  first = try rest.next()
+  if span.has(first.key) { first.key } else { none }
+}
+
 // One that hasn't been started lacks no key.
 pub spec fn KeyOrder.has(self, key: Str) -> Bool { not @is_started or @keys.has(key) }

@@ -85,6 +85,11 @@ pub fn Records.known_within(self, span: Span) -> List<Text> {
   (@stored.within(span) + added).sorted()
 }
 
+pub fn Records.first_known(self, span: Span) -> Text? {
+  stored = @stored.first_within(span) else return @in_use.first_within(span)
+  @in_use.first_within(span.before(stored)) else stored
+}
+
 pub fn Records.holders(self, key: Str) -> List<Id> {
   claim every id: Id { result.has(id) == @is_holder(id, key) }
 

@@ -1,5 +1,6 @@
 // The transactions that haven't ended, the records that each has locked or donated, and who is in
 // whose wake.
+import sorted { SortedSet }
 import ./groups { Span, Spans, key_after }
 
 // Ids rise, so of two transactions the younger has the larger one.
@@ -17,6 +18,8 @@ pub type Transaction {
   pub readonly records: Int = 0,  // How many of its locks count as records.
   // What it has read as part of a group. The keys there that it has no lock on were missing.
   pub readonly spans: Spans = Spans.new(),
+  swept: Spans = Spans.new(),  // Those of them that it has donated as a whole.
+  swept_prefixes: SortedSet<Text> = SortedSet.new(),
   pub readonly donors: Set<Id> = Set(),     // The open transactions whose wakes it's in.
   pub readonly followers: Set<Id> = Set(),  // The transactions that are in its wake.
   pub readonly is_held: Bool = false,
@@ -24,7 +27,15 @@ pub type Transaction {
   records_in_wake: Int = 0,  // How many records its followers have, all told.
 }
 
-pub fn Transaction.has_donated(self, key: Str) -> Bool { @locks.get(key) is some(:donated) }
+pub fn Transaction.has_donated(self, key: Str) -> Bool {
+  @locks.get(key) is some(:donated) or @swept.has(key)
+}
+
+// Whether it has swept any key of this group.
+pub fn Transaction.has_swept_within(self, group: Span) -> Bool {
+  var later = @swept_prefixes.iter().at_least(group.prefix)
+  @swept.has(group.prefix) or (later.next() is some(prefix) and group.has(prefix))
+}
 
 pub fn Transaction.has_used(self, key: Str) -> Bool { @locks.has(key) or @spans.has(key) }
 
@@ -34,11 +45,24 @@ pub fn Transaction.has_used_nothing(self) -> Bool { @locks.is_empty() and @spans
 pub fn Transaction.first_undonated(self, span: Span) -> Text? {
   var key: Text = span.start
   while span.has(key) {
-    if not @has_donated(key) { return key }
-    key = key_after(key)
+    if @swept.widest_with(key) is some(donated) {
+      key = try donated.until
+    } else if @locks.get(key) is some(:donated) {
+      key = key_after(key)
+    } else {
+      return key
+    }
   }
 
   none
+}
+
+// Returns a key in this span that it hasn't donated. A sweep goes forward, so waiting for a late
+// one saves retries.
+fn Transaction.late_undonated(self, span: Span) -> Text? {
+  first = try @first_undonated(span)
+  late = span.late_key()
+  if span.has(late) and not @has_donated(late) { late } else { first }
 }
 
 type Table = Map<Id, Transaction>
@@ -116,7 +140,7 @@ pub fn Transactions.outside_wake(self, id: Id, key: Str, donor: Id) -> Text? {
 
 // The same, if it read this span.
 pub fn Transactions.span_outside_wake(self, id: Id, span: Span, donor: Id) -> Text? {
-  @by_id[donor].first_undonated(span) else @used_outside_wake(id, donor)
+  @by_id[donor].late_undonated(span) else @used_outside_wake(id, donor)
 }
 
 // Returns a key that a transaction has used, and this donor hasn't donated.
@@ -140,7 +164,7 @@ fn Transactions.used_outside_wake(self, id: Id, donor: Id) -> Text? {
 
   spans = @by_id[id].spans.by_group
   for at in reverse 0..spans.size {
-    if @by_id[donor].first_undonated(spans.value_at(at)) is some(key) { return key }
+    if @by_id[donor].late_undonated(spans.value_at(at)) is some(key) { return key }
   }
 
   none
@@ -310,6 +334,14 @@ pub fn Transactions.donate(edit self, id: Id, key: Str) {
   }
 
   @by_id[id].locks[key] = :donated
+}
+
+pub fn Transactions.donate_span(edit self, id: Id, span: Span) {
+  require not @by_id[id].is_held
+
+  edit donor = @by_id[id]
+  if not donor.swept.by_group.has(span.prefix.bytes) { _ = donor.swept_prefixes.add(span.prefix) }
+  donor.swept.add(span)
 }
 
 // Takes these followers out of a donor's wake.
