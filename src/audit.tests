@@ -476,7 +476,7 @@ fn Auditor.observe(edit self, event: Event) {
     :refused(line_number, refusal) => @refuse(label, line_number, refusal)
     :waits(reasons) => @wait(label, reasons)
     :entered(_, _) => @entry = event
-    :listed(_, _) => panic("these scripts list nothing")
+    :listed(_, _) | :swept(_, _, _) => panic("these scripts have no groups")
     :status(status) => @check_status(label, status)
   }
 }

@@ -31,6 +31,7 @@ pub type Happening =
   | wrote(key: Text, value: Text?)
   | donated(key: Text)
   | listed(group: Text, records: Int)
+  | swept(group: Text, records: Int, is_finished: Bool)
   | waits(List<WaitReason>)
   | entered(donors: List<Text>, has_waited: Bool)
   | held(donors: List<Text>)
@@ -91,6 +92,10 @@ fn Happening.describe(self) -> Text {
     :wrote(key, none) => "deleted {key}"
     :donated(key) => "donated {key}"
     :listed(group, records) => "listed {group}: {records.with_noun("record", "records")}"
+    :swept(group, records, is_finished) => {
+      ending = if is_finished { ", finished" } else { "" }
+      "swept {group}: {records.with_noun("record", "records")}{ending}"
+    }
     :waits(reasons) => "waits: {reasons.map(reason => reason.describe()).join("; ")}"
     :entered(donors, has_waited) => {
       saving = if has_waited { "cutting its wait short" } else { "avoiding a wait" }

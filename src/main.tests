@@ -735,3 +735,273 @@ test "a listing waits until its whole group is inside a wake, and can keep its l
         """
   })
 }
+
+test "a sweep takes in what's added ahead of it, and what's added behind is in its wake"
+    with scenarios {
+  with_no_shop(() => {
+    expect report_of(exit_code: 0, script: """
+      stock: begin
+      stock: put dress/5 Blue
+      stock: put dress/1 Red
+      stock: put dress/3 Green
+      stock: put hat/1 Felt
+      stock: commit
+      relabel: begin
+      relabel: sweep dress/* 2 append (Autumn 27)
+      ann: begin
+      ann: put dress/2 Silk
+      ann: commit
+      bo: begin
+      bo: put dress/4 Wool
+      bo: commit
+      status
+      relabel: sweep dress/* 2 append (Autumn 27)
+      relabel: sweep dress/* 2 append (Autumn 27)
+      relabel: commit
+      """)
+      == """
+        stock: began
+        stock: wrote dress/5 = Blue
+        stock: wrote dress/1 = Red
+        stock: wrote dress/3 = Green
+        stock: wrote hat/1 = Felt
+        stock: committed
+        relabel: began
+        relabel: wrote dress/1 = Red (Autumn 27)
+        relabel: donated dress/1
+        relabel: wrote dress/3 = Green (Autumn 27)
+        relabel: donated dress/3
+        relabel: swept dress/*: 2 records
+        ann: began
+        ann: entered the wake of relabel, avoiding a wait
+        ann: wrote dress/2 = Silk
+        ann: held for relabel
+        bo: began
+        bo: wrote dress/4 = Wool
+        bo: committed
+        relabel: is open; has donated 2 of 2 records; followed by ann
+        ann: is held; has donated 0 of 1 record; in the wake of relabel
+        -- committed 2, aborted 0, commits held 1, steps refused 0, waits 0 (0 cut short), waits avoided 1
+        relabel: wrote dress/4 = Wool (Autumn 27)
+        relabel: donated dress/4
+        relabel: wrote dress/5 = Blue (Autumn 27)
+        relabel: donated dress/5
+        relabel: swept dress/*: 2 records
+        relabel: swept dress/*: 0 records, finished
+        relabel: committed
+        ann: committed
+        -- committed 4, aborted 0, commits held 1, steps refused 0, waits 0 (0 cut short), waits avoided 1
+        """
+    expect shown() == """
+      dress/1 = Red (Autumn 27)
+      dress/2 = Silk
+      dress/3 = Green (Autumn 27)
+      dress/4 = Wool (Autumn 27)
+      dress/5 = Blue (Autumn 27)
+      hat/1 = Felt
+
+      """
+  })
+}
+
+test "a listing runs as soon as a sweep has passed its group, and is undone with that sweep"
+    with scenarios {
+  with_no_shop(() => {
+    expect report_of(exit_code: 1, script: """
+      stock: begin
+      stock: put bag/1 Tote
+      stock: put dress/1 Red
+      stock: put dress/3 Green
+      stock: put hat/1 Felt
+      stock: put hat/2 Straw
+      stock: commit
+      relabel: begin
+      relabel: sweep * 2 append Autumn
+      ann: begin
+      ann: list bag/*
+      ann: commit
+      bo: begin
+      bo: list dress/*
+      bo: commit
+      cy: begin
+      cy: list hat/*
+      cy: put dress/3 Lime
+      cy: commit
+      relabel: sweep * all append Autumn
+      relabel: abort
+      """)
+      == """
+        stock: began
+        stock: wrote bag/1 = Tote
+        stock: wrote dress/1 = Red
+        stock: wrote dress/3 = Green
+        stock: wrote hat/1 = Felt
+        stock: wrote hat/2 = Straw
+        stock: committed
+        relabel: began
+        relabel: wrote bag/1 = Tote Autumn
+        relabel: donated bag/1
+        relabel: wrote dress/1 = Red Autumn
+        relabel: donated dress/1
+        relabel: swept *: 2 records
+        ann: began
+        ann: entered the wake of relabel, avoiding a wait
+        ann: read bag/1 = Tote Autumn
+        ann: listed bag/*: 1 record
+        ann: held for relabel
+        bo: began
+        bo: waits: dress/* is outside the wake of relabel
+        cy: began
+        cy: read hat/1 = Felt
+        cy: read hat/2 = Straw
+        cy: listed hat/*: 2 records
+        cy: wrote dress/3 = Lime
+        cy: committed
+        relabel: wrote dress/3 = Lime Autumn
+        relabel: donated dress/3
+        relabel: wrote hat/1 = Felt Autumn
+        relabel: donated hat/1
+        bo: entered the wake of relabel, cutting its wait short
+        bo: read dress/1 = Red Autumn
+        bo: read dress/3 = Lime Autumn
+        bo: listed dress/*: 2 records
+        bo: held for relabel
+        relabel: wrote hat/2 = Straw Autumn
+        relabel: donated hat/2
+        relabel: swept *: 3 records, finished
+        relabel: aborted, as asked
+        ann: aborted, because it was in the wake of relabel
+        bo: aborted, because it was in the wake of relabel
+        -- committed 2, aborted 3, commits held 2, steps refused 0, waits 1 (1 cut short), waits avoided 1
+        """
+  })
+}
+
+test "one sweep follows another, a step at a time, and a listing follows both" with scenarios {
+  with_no_shop(() => {
+    expect report_of(exit_code: 0, script: """
+      stock: begin
+      stock: put dress/1 Red
+      stock: put dress/3 Green
+      stock: commit
+      relabel: begin
+      relabel: sweep * 1 append Autumn
+      ann: begin
+      ann: put dress/0 Silk
+      ann: commit
+      clear: begin
+      clear: sweep dress/* all delete
+      relabel: sweep * all append Autumn
+      bo: begin
+      bo: list dress/*
+      bo: commit
+      clear: commit
+      relabel: commit
+      """)
+      == """
+        stock: began
+        stock: wrote dress/1 = Red
+        stock: wrote dress/3 = Green
+        stock: committed
+        relabel: began
+        relabel: wrote dress/1 = Red Autumn
+        relabel: donated dress/1
+        relabel: swept *: 1 record
+        ann: began
+        ann: entered the wake of relabel, avoiding a wait
+        ann: wrote dress/0 = Silk
+        ann: held for relabel
+        clear: began
+        clear: entered the wake of relabel, avoiding a wait
+        clear: deleted dress/0
+        clear: donated dress/0
+        clear: deleted dress/1
+        clear: donated dress/1
+        clear: waits: dress/* is outside the wake of relabel
+        relabel: wrote dress/3 = Green Autumn
+        relabel: donated dress/3
+        clear: deleted dress/3
+        clear: donated dress/3
+        clear: waits: dress/* is outside the wake of relabel
+        relabel: swept *: 1 record, finished
+        clear: swept dress/*: 3 records, finished
+        bo: began
+        bo: entered the wake of relabel, clear, avoiding a wait
+        bo: listed dress/*: 0 records
+        bo: held for relabel, clear
+        clear: held for relabel
+        relabel: committed
+        ann: committed
+        clear: committed
+        bo: committed
+        -- committed 5, aborted 0, commits held 3, steps refused 0, waits 2 (0 cut short), waits avoided 3
+        """
+  })
+}
+
+test "a sweep waits for an addition, looks afresh, and passes over what it has donated"
+    with scenarios {
+  with_no_shop(() => {
+    expect report_of(exit_code: 1, script: """
+      stock: begin
+      stock: put dress/1 Red
+      stock: put dress/3 Green
+      stock: put dress/5 Blue
+      stock: commit
+      ann: begin
+      ann: put dress/2 Silk
+      bo: begin
+      bo: delete dress/5
+      relabel: begin
+      relabel: get dress/3
+      relabel: donate dress/3
+      relabel: sweep dress/* all put Sold out
+      ann: abort
+      bo: abort
+      relabel: put dress/9 Lace
+      relabel: list *
+      relabel: commit
+      """)
+      == """
+        stock: began
+        stock: wrote dress/1 = Red
+        stock: wrote dress/3 = Green
+        stock: wrote dress/5 = Blue
+        stock: committed
+        ann: began
+        ann: wrote dress/2 = Silk
+        bo: began
+        bo: deleted dress/5
+        relabel: began
+        relabel: read dress/3 = Green
+        relabel: donated dress/3
+        relabel: wrote dress/1 = Sold out
+        relabel: donated dress/1
+        relabel: waits: dress/2 is locked by ann
+        ann: aborted, as asked
+        bo: aborted, as asked
+        relabel: wrote dress/5 = Sold out
+        relabel: donated dress/5
+        relabel: swept dress/*: 2 records, finished
+        relabel: line 16 refused: it has donated dress/9
+        relabel: line 17 refused: it has donated part of *
+        relabel: committed
+        -- committed 2, aborted 2, commits held 0, steps refused 2, waits 1 (0 cut short), waits avoided 0
+        """
+  })
+}
+
+test "a sweep of no records is a malformed line" with scenarios {
+  with_no_shop(() => {
+    expect report_of(exit_code: 2, script: """
+      relabel: begin
+      relabel: sweep dress/* 0 append Autumn
+      relabel: commit
+      """)
+      == """
+        relabel: began
+        relabel: aborted, because the script ended
+        -- committed 0, aborted 1, commits held 0, steps refused 0, waits 0 (0 cut short), waits avoided 0
+        """
+  })
+}

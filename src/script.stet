@@ -5,11 +5,15 @@ import ./groups { Span }
 // What a step does with one record.
 pub type Action = get | put(value: Text) | append(words: Text) | delete
 
+// The limit is none for a sweep that goes on until it runs out of records.
+pub data Sweep { group: Span, limit: Int?, action: Action }
+
 pub type Step =
   | begin
   | access(key: Text, action: Action)
   | donate(key: Text)
   | list(group: Span)
+  | sweep(Sweep)
   | commit
   | abort
 
@@ -18,10 +22,12 @@ pub type Line = blank | step(name: Text, step: Step) | kill(name: Text) | status
 pub table SyntaxError | message: Str {
   not_utf8            | "the line isn't UTF-8"
   no_name             | "expected `NAME: STEP`, `kill NAME` or `status`"
-  unknown_step        | "expected begin, get, put, append, delete, donate, list, commit or abort"
+  unknown_step        | "expected begin, get, put, append, delete, donate, list, sweep, commit or abort"
   needs_key           | "this step takes one key"
   needs_key_and_text  | "this step takes a key and some text"
   needs_group         | "this step takes one group, which is a word that ends in *"
+  needs_count         | "a sweep's count is a positive whole number, or `all`"
+  needs_action        | "a sweep ends with `append TEXT`, `put TEXT` or `delete`"
   needs_nothing       | "nothing can follow this step"
 }
 
@@ -44,6 +50,30 @@ fn parse_group(word: Str) -> Span {
   Span.of_group(word.strip_suffix("*") else fail SyntaxError.needs_group)
 }
 
+fn parse_limit(count: Str) -> Int? {
+  if count == "all" { return none }
+  is_number = count.bytes.all(byte => byte.is_digit())
+  if not is_number or count.bytes.all(byte => byte == '0') { fail SyntaxError.needs_count }
+
+  count.to_int()  // No catalog has more records than an Int can count, so a larger count means all.
+}
+
+fn parse_sweep(operands: Str) -> Sweep {
+  (word, after_group) = first_word(operands)
+  group = parse_group(word)
+  (count, after_count) = first_word(after_group)
+  limit = parse_limit(count)
+  (verb, text) = first_word(after_count)
+  action: Action = match verb {
+    "append" if not text.is_empty() => :append(text)
+    "put" if not text.is_empty() => :put(text)
+    "delete" if text.is_empty() => :delete
+    else => fail SyntaxError.needs_action
+  }
+
+  Sweep { group, limit, action }
+}
+
 fn parse_step(text: Str) -> Step {
   (verb, operands) = first_word(text)
   (key, rest) = first_word(operands)
@@ -58,6 +88,7 @@ fn parse_step(text: Str) -> Step {
     "delete" => :access(only_key(operands), :delete)
     "donate" => :donate(only_key(operands))
     "list" => :list(parse_group(key))
+    "sweep" => :sweep(parse_sweep(operands))
     "commit" => :commit
     "abort" => :abort
     else => fail SyntaxError.unknown_step

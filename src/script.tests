@@ -67,3 +67,29 @@ test "a group is a word that ends in a star, and any other star is an ordinary c
   expect parse_line("ann: get {prefix}*") == :step("ann", :access("{prefix}*", :get))
   expect parse_line("ann: list {each("", "dress", "*dress", "dress* hat*")}") fails :needs_group
 }
+
+test "a sweep takes a group, a count and an action" {
+  (count, limit) = each<(Text, Int?)>(("1", 1), ("010", 10), ("all", none), ("9".repeat(30), none))
+  (words, action) = each(
+    ("append  (Autumn  27)", Action.append("(Autumn  27)")),
+    ("put delete", Action.put("delete")),
+    ("delete", Action.delete),
+  )
+
+  expect parse_line("ann: sweep dress/*\t{count} {words}")
+    == :step("ann", :sweep(Sweep { group: Span.of_group("dress/"), limit, action }))
+}
+
+test "a sweep's mistake is named" {
+  for operands in ["", "dress 1 delete"] {
+    expect parse_line("ann: sweep {operands}") fails :needs_group
+  }
+
+  for count in ["", "0", "00", "-1", "+1", "1.5", "1_0", "All", "ten"] {
+    expect parse_line("ann: sweep * {count} delete") fails :needs_count
+  }
+
+  for action in ["", "get", "put", "append ", "delete dress", "donate"] {
+    expect parse_line("ann: sweep * 1 {action}") fails :needs_action
+  }
+}

@@ -8,11 +8,12 @@ import ./events { AbortCause, Event, Happening, Refusal, Status, WaitReason }
 import ./groups { Span }
 import ./names { Names }
 import ./records { is_handover }
-import ./script { Action, Step }
+import ./script { Action, Step, Sweep }
 import ./transactions { Id }
 import ./waits { Request, Waits, Want }
 
-data Queued { line_number: Int, step: Step, has_waited: Bool = false }
+// A sweep's line takes several steps, each of which may wait.
+data Queued { line_number: Int, step: Step, has_waited: Bool = false, swept: Int = 0 }
 
 pub type Session {
   pub readonly engine: Engine,
@@ -28,7 +29,7 @@ pub fn Session.new(take catalog: Catalog) -> Session { Session { engine: Engine.
 
 // Takes the script's next step, and runs everything that then can run.
 pub fn Session.submit(edit self, line_number: Int, name: Str, take step: Step) {
-  if step is :list(_) { @engine.order_keys() }
+  if step is :list(_) | :sweep(_) { @engine.order_keys() }
 
   edit backlog = @backlogs.get_or_insert(name, Deque())
   backlog.push_back(Queued { line_number, step })
@@ -54,7 +55,9 @@ pub fn Session.report_status(edit self) {
       donors: @labels_of(transaction.donors.keys()),
       followers: @labels_of(transaction.followers.keys()),
       locked: transaction.records,
-      donated: transaction.locks.count((_, lock) => lock is :donated),
+      donated: transaction.locks.count(
+        (key, lock) => lock is not :passed and transaction.has_donated(key)
+      ),
     }
 
     @report(id, :status(status))
@@ -140,6 +143,11 @@ fn Session.scan_obstacles(self, id: Id, line_number: Int, scan: Scan) -> List<Ob
   @waits.lines_within(scan.span).filter_map(key => @writer_ahead(id, line_number, key))
 }
 
+fn Session.is_record_locked(self, id: Id, step: Scan) -> Bool {
+  key = step.record else return false
+  @engine.obstacles(id, key, :delete).any(obstacle => obstacle.kind is :locked)
+}
+
 fn Session.run_next_step(edit self, name: Str) {
   queued = @backlogs[name][0]
   if @refusal(name, queued.step) is some(refusal) {
@@ -159,9 +167,24 @@ fn Session.run_next_step(edit self, name: Str) {
         id = @id_of(name)
         scan = Scan { span: group }
         obstacles = @scan_obstacles(id, queued.line_number, scan)
-        if not obstacles.is_empty() { return @wait(id, :scan(scan), obstacles) }
+        if not obstacles.is_empty() { return @wait(id, :list(scan), obstacles) }
         @waits.remove(id)
         @list(id, group, queued.has_waited)
+      }
+      :sweep(sweep) if queued.swept == sweep.limit =>
+        @report(@id_of(name), :swept(sweep.group.group(), queued.swept, false))
+      :sweep(sweep) => {
+        id = @id_of(name)
+        step = @engine.next_in_sweep(id, sweep.group)
+        obstacles = @scan_obstacles(id, queued.line_number, step)
+        if not obstacles.is_empty() {
+          return @wait(id, :sweep(step, @is_record_locked(id, step)), obstacles)
+        }
+
+        @waits.remove(id)
+        @sweep(id, step, sweep.action, queued.has_waited)
+        if step.record is not none { return @carry_on_sweeping(name) }
+        @report(id, :swept(sweep.group.group(), queued.swept, true))
       }
       :commit => @commit(@id_of(name))
       :abort => @abort(@id_of(name), :asked)
@@ -172,11 +195,20 @@ fn Session.run_next_step(edit self, name: Str) {
   if @backlogs[name].is_empty() { @backlogs.swap_remove(name) } else { @schedule(name) }
 }
 
+// A sweep goes back among the ready after each record, so that the earlier lines it frees run
+// first.
+fn Session.carry_on_sweeping(edit self, name: Str) {
+  edit queued = @backlogs[name][0]
+  queued.swept += 1
+  queued.has_waited = false
+  @schedule(name)
+}
+
 fn Session.labels_of(self, ids: [Id]) -> List<Text> { ids.sorted().map(id => @names.label(id)) }
 
 // Returns what to call a key that's outside a wake: its group if it came with one, or is about to.
 fn Session.outside_name(self, id: Id, want: Want, key: Str) -> Text {
-  if want is :scan(scan) and scan.span.has(key) { return scan.span.group() }
+  if want is :list(scan) | :sweep(scan, _) and scan.span.has(key) { return scan.span.group() }
   span = @engine.transactions.get(id).spans.widest_with(key) else return key
   span.group()
 }
@@ -227,8 +259,8 @@ fn Session.access(edit self, id: Id, key: Str, action: Action, has_waited: Bool)
   donors = @engine.new_donors(id, key, action)
   @report_entry(id, donors, has_waited)
   if action is not :get { @note_write(id, key, donors) }
-  @waits.note_use(key)
   value = @engine.access(id, key, action)
+  @waits.note_use(key, is_present: value is not none)
   @report(id, if action is :get { :saw(key, value) } else { :wrote(key, value) })
 }
 
@@ -242,11 +274,24 @@ fn Session.list(edit self, id: Id, group: Span, has_waited: Bool) {
   @report_entry(id, @engine.scan_donors(id, Scan { span: group }).keys(), has_waited)
   found = @engine.list(id, group)
   for (key, value) in found {
-    @waits.note_use(key)
+    @waits.note_use(key, is_present: true)
     @report(id, :saw(key, value))
   }
 
   @report(id, :listed(group.group(), found.size))
+}
+
+fn Session.sweep(edit self, id: Id, step: Scan, action: Action, has_waited: Bool) {
+  donors = @engine.scan_donors(id, step).keys()
+  @report_entry(id, donors, has_waited)
+  if step.record is some(key) { @note_write(id, key, donors) }
+  value = @engine.sweep(id, step, action)
+  @waits.note_span_donation(id, step.span)
+
+  key = step.record else return
+  @waits.note_use(key, is_present: value is not none)
+  @report(id, :wrote(key, value))
+  @report(id, :donated(key))
 }
 
 fn Session.wait(edit self, id: Id, take want: Want, obstacles: [Obstacle]) {
@@ -265,7 +310,7 @@ fn Session.waits_of(self, id: Id) -> List<Obstacle> {
   request = @waits.request_of(id) else return []
   match request.want {
     :access(key, action) => @obstacles(id, request.line_number, key, action)
-    :scan(scan) => @scan_obstacles(id, request.line_number, scan)
+    :list(scan) | :sweep(scan, _) => @scan_obstacles(id, request.line_number, scan)
   }
 }
 
@@ -315,7 +360,14 @@ fn Session.abort(edit self, id: Id, cause: AbortCause) {
 
   // Undoing a draft may take a donor that's still open out of a waiting reader's way.
   behind_donors = undone.flat_map(each_id => @records_behind_donors(each_id))
+  keys = if @waits.has_scans() {
+    undone.flat_map(each_id => @engine.transactions.get(each_id).locks.keys())
+  } else {
+    []
+  }
+
   @engine.abort(id)
+  for key in keys { @waits.note_use(key, @engine.records.is_present(key)) }
   for each_id in undone {
     @retire(each_id, :aborted(if each_id == id { cause } else { :donor_aborted(label) }))
   }

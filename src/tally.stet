@@ -30,7 +30,13 @@ pub fn Tally.count(edit self, event: Event) {
     }
     :waits(_) => @waits += 1
     :entered(_, has_waited) => if has_waited { @waits_cut_short += 1 } else { @waits_avoided += 1 }
-    :began | :saw(_, _) | :wrote(_, _) | :donated(_) | :listed(_, _) | :status(_) => {}
+    :began
+      | :saw(_, _)
+      | :wrote(_, _)
+      | :donated(_)
+      | :listed(_, _)
+      | :swept(_, _, _)
+      | :status(_) => {}
   }
 }
 

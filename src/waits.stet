@@ -10,7 +10,7 @@ import ./groups { ByGroup, Span }
 import ./script { Action }
 import ./transactions { Id, Transaction }
 
-pub type Want = access(key: Text, action: Action) | scan(Scan)
+pub type Want = access(key: Text, action: Action) | list(Scan) | sweep(Scan, is_record_locked: Bool)
 
 pub data Request { line_number: Int, want: Want }
 
@@ -20,7 +20,8 @@ type Trigger =
   | redrafted(key: Text)  // Reading this record would now mean following other donors.
   | donated(donor: Id, key: Text)
   | finished(Id)
-  | touched(Span)  // Someone used a record there.
+  | touched(Span)       // Someone used a record there, or that use was undone.
+  | removed(key: Text)  // This record is now missing.
 
 // The record that a step is in line for.
 data Place { key: Text, is_writer: Bool }
@@ -34,7 +35,8 @@ pub type Waits {
   keys_with_lines: SortedSet<Text> = SortedSet.new(),
   watchers: Map<Trigger, Set<Id>> = Map(),
   watched_spans: ByGroup<Set<Span>> = Map(),  // Those of the `touched` triggers that have watchers.
-  scanners: Set<Id> = Set(),                  // Those whose waiting step is a scan.
+  awaited: SortedSet<(Id, Text)> = SortedSet.new(),  // Likewise for the `donated` triggers.
+  scanners: Set<Id> = Set(),  // Those whose waiting step is a scan.
   woken: List<Id> = [],
 }
 
@@ -54,6 +56,7 @@ fn triggers_at_edge(want: Want, edge: Obstacle) -> List<Trigger> {
   var triggers = triggers_of(edge)
   if want is :access(key, :get) { triggers.push(:redrafted(key)) }
   if edge.cause is some(key) { triggers.push(:redrafted(key)) }
+  if want is :sweep(step, _) { triggers.push(:touched(step.span)) }
   triggers
 }
 
@@ -66,24 +69,38 @@ fn triggers_in_line(
   want: Want,
   waiter: Transaction,
   place: Place,
-  first: Obstacle,
+  obstacles: [Obstacle],
 ) -> List<Trigger> {
   // One that has read the record may be just whom the first is waiting for.
-  if waiter.has_used(place.key) { return [:freed(place.key)] }
-  if place.is_writer or waiter.has_used_nothing() { return [] }
+  upgrade: List<Trigger> = if waiter.has_used(place.key) { [:freed(place.key)] } else { [] }
+  match want {
+    :sweep(step, _) => upgrade + triggers_of_sweep(step, place, obstacles)
+    _ if place.is_writer or waiter.has_used_nothing() => upgrade
+    // A reader with other records may meet a new donor, and so a wake's edge or a cycle of waits.
+    :access(key, _) => [:opened(key), :redrafted(key)]
+    // A listing may meet a cycle whenever nothing is locked against it any longer, since it then
+    // waits for the writers that are in line for any of its keys.
+    :list(_) if obstacles[0].kind is :locked => triggers_of(obstacles[0])
+    :list(scan) => [:touched(scan.span)]
+  }
+}
 
-  // A reader with other records may meet a new donor, and so a wake's edge or a cycle of waits.
-  :scan(scan) = want else return [:opened(place.key), :redrafted(place.key)]
+// A sweep has to look afresh if its first record may have changed, or what holds up its other keys.
+fn triggers_of_sweep(step: Scan, place: Place, obstacles: [Obstacle]) -> List<Trigger> {
+  changes: List<Trigger> = if place.is_writer {
+    [:touched(step.span.before(place.key)), :removed(place.key)]
+  } else {
+    [:touched(step.span)]
+  }
 
-  // A scan may also meet a cycle whenever nothing is locked against it any longer, since it then
-  // waits for the writers that are in line for any of its keys.
-  if first.kind is :locked { triggers_of(first) } else { [:touched(scan.span)] }
+  changes + obstacles.filter(obstacle => obstacle.key != step.record).flat_map(triggers_of)
 }
 
 fn place_for(want: Want, obstacles: [Obstacle]) -> Place {
   match want {
     :access(key, action) => Place { key, is_writer: action is not :get }
-    :scan(_) => Place { key: obstacles[0].key, is_writer: false }
+    :sweep(Scan { record: some(key), .. }, true) => Place { key, is_writer: true }
+    :list(_) | :sweep(_, _) => Place { key: obstacles[0].key, is_writer: false }
   }
 }
 
@@ -100,7 +117,7 @@ pub fn Waits.add(
   } else {
     in_line = place_for(request.want, obstacles)
     place = in_line
-    triggers_in_line(request.want, waiter, in_line, obstacles[0])
+    triggers_in_line(request.want, waiter, in_line, obstacles)
   }
 
   if @by_id.get(id)?.place is some(last) and last.key != place?.key {
@@ -108,7 +125,7 @@ pub fn Waits.add(
   }
 
   if place is some(next) { @join_line(next.key, request.line_number, id) }
-  if request.want is :scan(_) { @scanners.add(id) }
+  if request.want is not :access(_, _) { @scanners.add(id) }
   for trigger in triggers { @watch(trigger, id) }
   @by_id[id] = Wait { request, place, triggers }
 }
@@ -157,6 +174,7 @@ pub fn Waits.earlier_writer(self, key: Str, line_number: Int) -> Id? {
 fn Waits.watch(edit self, trigger: Trigger, id: Id) {
   @watchers.get_or_insert(trigger, Set()).add(id)
   if trigger is :touched(span) { groups.file(edit @watched_spans, span.prefix, span) }
+  if trigger is :donated(donor, key) { _ = @awaited.add((donor, key)) }
 }
 
 fn Waits.unwatch(edit self, trigger: Trigger, id: Id) {
@@ -167,6 +185,7 @@ fn Waits.unwatch(edit self, trigger: Trigger, id: Id) {
   }
 
   if trigger is :touched(span) { groups.unfile(edit @watched_spans, span.prefix, span) }
+  if trigger is :donated(donor, key) { _ = @awaited.remove((donor, key)) }
 }
 
 fn Waits.wake(edit self, id: Id) {
@@ -196,9 +215,22 @@ pub fn Waits.note_donation(edit self, donor: Id, key: Str) {
   @fire(:donated(donor, key))
 }
 
+pub fn Waits.note_span_donation(edit self, donor: Id, span: Span) {
+  for key in @lines_within(span) { @note_donation(donor, key) }
+  while @first_awaited(donor, span) is some(key) { @fire(:donated(donor, key)) }
+}
+
+fn Waits.first_awaited(self, donor: Id, span: Span) -> Text? {
+  var rest = @awaited.iter().at_least((donor, span.start))
+  (id, key) = try rest.next()
+  if id == donor and span.has(key) { key } else { none }
+}
+
 pub fn Waits.note_redraft(edit self, key: Str) { @fire(:redrafted(key)) }
 
-pub fn Waits.note_use(edit self, key: Str) {
+pub fn Waits.note_use(edit self, key: Str, is_present: Bool) {
+  if not @has_scans() { return }
+  if not is_present { @fire(:removed(key)) }
   for span in groups.filed_for(@watched_spans, key) {
     if span.has(key) { @fire(:touched(span)) }
   }
