@@ -1,15 +1,29 @@
 // Runs random scripts, and judges each event by the rules in NOTES.md. The auditor is slow and
 // plain: it keeps every conflict that there has ever been, and uses none of the engine's code.
+// It treats a group as a list of single keys, with one to stand for each run of keys that no script
+// names.
 import random
 import ./catalog { Catalog, Change }
 import ./engine { ObstacleKind }
 import ./events { AbortCause, Event, Refusal, Status, WaitReason }
-import ./script { Action, Step }
+import ./groups { Span }
+import ./script { Action, Step, Sweep }
 import ./session { Session }
 import ./tally { Tally }
 
 // Transactions are numbered as they begin, since a name can be used again.
 type Number = Int
+
+const grouped_keys: List<Text> = ["coat", "d", "d/1", "d/2", "d/3", "hat"]
+const prefixes: List<Text> = ["", "", "d", "d/", "d/", "d/2", "h"]
+
+// A run of keys starts at a group's first key, just after a group, or just after a named key.
+const all_keys: List<Text> = [
+  "", "belt", "belt!", "coat", "coat!", "d", "d!", "d/", "d/1", "d/1!", "d/2", "d/2!", "d/3",
+  "d/3!", "d0", "dress", "dress!", "e", "h", "hat", "hat!", "i", "sock", "sock!",
+]
+
+fn keys_of(prefix: Str) -> List<Text> { all_keys.filter(key => key.starts_with(prefix)) }
 
 type Stage = open | held | committed | aborted
 
@@ -20,11 +34,19 @@ data Account {
   stage: Stage = :open,
   done: List<(Text, Action, Text?)> = [],  // Each access, with the value that was reported.
   used: Set<Text> = Set(),
+  records: Set<Text> = Set(),  // The keys that it has named, and the records that it has found.
+  grouped: Set<(Text, Text)> = Set(),  // Each key that it has listed or swept, with the group.
   donated: Set<Text> = Set(),
   comes_after: Set<Number> = Set(),  // Those whose earlier accesses conflict with its own.
 }
 
-data Line { number: Int, step: Step, has_waited: Bool = false }
+data Line { number: Int, step: Step, has_waited: Bool = false, swept: Int = 0 }
+
+// What a line's next step does, all at once. A write comes last.
+data Need { line: Line, accesses: List<(Text, Action)>, group: Text? = none }
+
+// Whom a step has to wait for, with the key to name unless it's at the edge of a wake.
+data Blocker { number: Number, kind: ObstacleKind, key: Text? = none }
 
 // What a script may happen to try. A test counts these, to be sure that its scripts are hard
 // enough.
@@ -47,6 +69,27 @@ type Sight =
   | victim_had_more_followers
   | cycle_closed_by_write
 
+// The same, for the scripts that use groups.
+type GroupSight =
+  | listing_in_wake
+  | listing_at_edge
+  | listing_behind_writer
+  | listing_refused
+  | write_waits_for_listing
+  | addition_in_wake
+  | addition_swept
+  | sweep_in_wake
+  | sweep_waits_for_missing_key
+  | sweep_behind_writer
+  | reader_behind_sweep
+  | sweep_passes_donation
+  | sweep_aborted_midway
+  | line_runs_within_sweep
+  | finished_sweep_commits
+  | missing_key_donated_by_name
+  | deadlock_with_listing
+  | deadlock_with_sweep
+
 // The totals that the accounts don't give.
 data Counts {
   held: Int = 0,
@@ -59,6 +102,8 @@ data Counts {
 data Auditor {
   serial: Map<Text, Text>,  // What running the commits one at a time gives.
   saved: Map<Text, Text>,   // What the changes for the store add up to.
+  initial: Map<Text, Text>,
+  writes: List<(Number, Text, Text?)> = [],
   accounts: List<Account> = [],
   lines_read: Int = 0,
   begun: Map<Text, Int> = Map(),          // For each name, since it last had nothing unfinished.
@@ -66,11 +111,15 @@ data Auditor {
   kill: (Int, Text)? = none,              // A kill's line and name, until it's answered.
   last_aborted: Number? = none,           // The last that didn't just go with its donor.
   entry: Event? = none,                   // An entry to a wake, until its access is reported.
+  listing: List<Event> = [],              // A listing's records, until its close is reported.
+  donation: Event? = none,                // What has to follow a sweep's edit.
+  finished: Set<(Number, Text)> = Set(),  // Each finished sweep, with its prefix.
   counts: Counts = Counts {},
   tally: Tally = Tally.new(),  // The program's own totals, which are being judged.
   has_forced_abort: Bool = false,
   has_ended: Bool = false,
   sights: Set<Sight> = Set(),
+  group_sights: Set<GroupSight> = Set(),
 }
 
 fn Account.is_unfinished(self) -> Bool { @stage is :open | :held }
@@ -112,6 +161,19 @@ fn Auditor.conflicts(self, number: Number, key: Str, action: Action) -> List<Num
   })
 }
 
+fn Auditor.all_conflicts(self, number: Number, accesses: [(Text, Action)]) -> List<Number> {
+  accesses.flat_map(((key, action)) => @conflicts(number, key, action))
+}
+
+// Whether a key has a record, going by the last write that hasn't been undone.
+fn Auditor.is_present(self, key: Str) -> Bool {
+  (_, _, value) = @writes.last_where(((writer, written, _)) => {
+    written == key and @accounts[writer].stage is not :aborted
+  }) else return @initial.has(key)
+
+  value is not none
+}
+
 // Returns these transactions and all that they come after, apart from any that have committed.
 fn Auditor.with_ancestors(self, numbers: [Number]) -> List<Number> {
   var found = List<Number>(), left = copy numbers
@@ -140,58 +202,90 @@ fn Auditor.labels(self, numbers: [Number]) -> List<Text> {
   numbers.map(number => @accounts[number].label)
 }
 
-// Returns the open transactions that this access would come after.
-fn Auditor.donors_after(self, number: Number, key: Str, action: Action) -> List<Number> {
-  earlier = @accounts[number].comes_after.keys() + @conflicts(number, key, action)
+// Returns the open transactions that these accesses would come after.
+fn Auditor.donors_after(self, number: Number, accesses: [(Text, Action)]) -> List<Number> {
+  earlier = @accounts[number].comes_after.keys() + @all_conflicts(number, accesses)
   @with_ancestors(earlier).filter(other => @accounts[other].stage is :open)
 }
 
-// Rule 2: each of those must have donated all that the transaction has used, and this record too.
+// Rule 2: each of those must have donated all that the transaction has used, and these keys too.
 // Returns the ones that haven't.
-fn Auditor.in_the_way(
-  self,
-  number: Number,
-  key: Str,
-  action: Action,
-) -> List<(Number, ObstacleKind)> {
-  @donors_after(number, key, action).filter_map(donor => {
+fn Auditor.in_the_way(self, number: Number, accesses: [(Text, Action)]) -> List<Blocker> {
+  @donors_after(number, accesses).filter_map(donor => {
     wake = @accounts[donor].donated
-    if wake.has(key) and wake.has_all(@accounts[number].used) { return none }
-    is_locked = not wake.has(key) and not @donors(number).has(donor)
-    (donor, if is_locked { ObstacleKind.locked } else { ObstacleKind.outside_wake })
+    kept = accesses.filter(((key, _)) => not wake.has(key))
+    if kept.is_empty() and wake.has_all(@accounts[number].used) { return none }
+    locked = kept.first_where(access => @donors_after(number, [access]).has(donor))
+    if locked is some((key, _)) and not @donors(number).has(donor) {
+      Blocker { number: donor, kind: :locked, key }
+    } else {
+      Blocker { number: donor, kind: :outside_wake }
+    }
   })
 }
 
-// Returns a transaction's next line, if that's an access which won't be refused.
-fn Auditor.next_access(self, number: Number) -> (Line, Text, Action)? {
+// Returns what a transaction's next step does, if that uses keys and won't be refused.
+fn Auditor.next_need(self, number: Number) -> Need? {
   account = @accounts[number]
   if account.stage is not :open { return none }
   line = try @to_do[account.name].first()
-  :access(key, action) = line.step else return none
-  if account.donated.has(key) { none } else { (line, key, action) }
+  if @refusal(account.name, line.step) is not none { return none }
+  match line.step {
+    :access(key, action) => Need { line, accesses: [(key, action)] }
+    :list(group) => {
+      accesses = keys_of(group.prefix).map(key => (key, Action.get))
+      Need { line, accesses, group: "{group.prefix}*" }
+    }
+    :sweep(sweep) if line.swept != sweep.limit => {
+      var accesses = List<(Text, Action)>()
+      for key in keys_of(sweep.group.prefix) {
+        if account.donated.has(key) { continue }
+        accesses.push((key, if @is_present(key) { sweep.action } else { :get }))
+        if @is_present(key) { break }
+      }
+
+      Need { line, accesses, group: "{sweep.group.prefix}*" }
+    }
+    else => none
+  }
 }
 
-fn Auditor.is_in_line_to_write(self, number: Number, key: Str, before_line: Int) -> Bool {
-  (line, wanted, action) = @next_access(number) else return false
-  if wanted != key or action is :get or line.number >= before_line { return false }
-  obstacles = @in_the_way(number, key, action)
-  not obstacles.is_empty() and obstacles.all(((_, kind)) => kind is :locked)
+fn Auditor.need(self, number: Number) -> Need {
+  @next_need(number) else panic("there's no access to make")
+}
+
+// Returns those who are in line to write this key from before that line, in order.
+fn Auditor.writers_in_line(self, key: Str, before_line: Int) -> List<Number> {
+  writers = @those(number => {
+    need = @next_need(number) else return false
+    write = need.accesses.last() else return false
+    if write.0 != key or write.1 is :get or need.line.number >= before_line { return false }
+    @in_the_way(number, [write]).any(blocker => blocker.kind is :locked)
+      and @in_the_way(number, need.accesses).all(blocker => blocker.kind is :locked)
+  })
+
+  writers.sorted_by(number => @need(number).line.number)
 }
 
 // Returns whom a transaction's next step has to wait for, and why.
-fn Auditor.blockers(self, number: Number) -> List<(Number, ObstacleKind)> {
-  (line, key, action) = @next_access(number) else return []
-  obstacles = @in_the_way(number, key, action)
-  is_new_reader = action is :get and not @accounts[number].used.has(key)
-  if not obstacles.is_empty() or not is_new_reader { return obstacles }
+fn Auditor.blockers(self, number: Number) -> List<Blocker> {
+  need = @next_need(number) else return []
+  obstacles = @in_the_way(number, need.accesses)
+  if not obstacles.is_empty() { return obstacles }
 
-  writers = @those(other => @is_in_line_to_write(other, key, line.number))
-  writers.map(writer => (writer, ObstacleKind.wanted_first))
+  need.accesses.flat_map(((key, action)) => {
+    if action is not :get or @accounts[number].used.has(key) { return [] }
+
+    // A sweep may be waiting for other keys as well, which only holds up readers once it's first.
+    writers = @writers_in_line(key, need.line.number)
+    ahead = writers.filter(writer => writer == writers[0] or @need(writer).group is none)
+    ahead.map(writer => Blocker { number: writer, kind: :wanted_first, key })
+  })
 }
 
 fn Auditor.waits_for(self, number: Number) -> List<Number> {
-  (line, _, _) = @next_access(number) else return []
-  if line.has_waited { @blockers(number).map(((blocker, _)) => blocker) } else { [] }
+  need = @next_need(number) else return []
+  if need.line.has_waited { @blockers(number).map(blocker => blocker.number) } else { [] }
 }
 
 // Whether a chain of waits leads from `start` back to it, through those that `counts` allows.
@@ -209,12 +303,15 @@ fn Auditor.is_on_cycle(self, start: Number, counts: fn(Number) -> Bool) -> Bool 
 // Rule 8: of a cycle, the transaction for which this is least has to be the one that's aborted.
 fn Auditor.worth(self, number: Number) -> (Int, Int) {
   undone = [number] + @followers(number)
-  (undone.sum(other => @accounts[other].used.size), -number)
+  (undone.sum(other => @accounts[other].records.size), -number)
 }
 
 fn Auditor.check_victim(edit self, victim: Number) {
   worth = @worth(victim)
   expect @is_on_cycle(victim, blocker => @worth(blocker) >= worth)
+
+  if @next_need(victim)?.line.step is some(:list(_)) { @group_sights.add(:deadlock_with_listing) }
+  if @next_need(victim)?.line.step is some(:sweep(_)) { @group_sights.add(:deadlock_with_sweep) }
 
   // Note which part of the rule decided, if the cycle has just two.
   for other in @waits_for(victim) {
@@ -222,7 +319,7 @@ fn Auditor.check_victim(edit self, victim: Number) {
     (records, age) = @worth(other)
     if records == worth.0 { @sights.add(:deadlock_by_age) }
     if records > worth.0 and age < worth.1 {
-      is_by_wake = @accounts[other].used.size <= @accounts[victim].used.size
+      is_by_wake = @accounts[other].records.size <= @accounts[victim].records.size
       @sights.add(if is_by_wake { :deadlock_by_wake } else { :deadlock_by_records })
     }
 
@@ -234,25 +331,38 @@ fn Auditor.has_cycle(self) -> Bool {
   not @those(number => @is_on_cycle(number, _ => true)).is_empty()
 }
 
-// The report has to name each blocker, though one will do of the writers that a reader is behind.
+// The report has to name each blocker, but of the writers in line for a key, just the first.
 fn Auditor.check_reasons(self, number: Number, reasons: [WaitReason]) {
-  blockers = @blockers(number).map(((blocker, kind)) => (@accounts[blocker].label, kind))
-  reported = reasons.map(reason => (reason.blocker, reason.kind))
-  if blockers.first() is some((_, :wanted_first)) {
-    expect reported.size == 1 and blockers.has(reported[0])
-  } else {
-    expect reported == blockers
+  var blockers = @blockers(number)
+  if blockers.any(blocker => blocker.kind is :wanted_first) {
+    blockers.dedup_by(blocker => blocker.key)
+    blockers.sort_by(blocker => blocker.number)
   }
 
-  for reason in reasons {
-    (_, key, _) = @next_access(number) else panic("only an access can wait")
-    wake = @accounts[@number(reason.blocker)].donated
-    if reason.kind is :outside_wake and wake.has(key) {
-      expect @accounts[number].used.has(reason.key) and not wake.has(reason.key)
+  expect reasons.size == blockers.size
+  for at, blocker in blockers {
+    expect reasons[at].blocker == @accounts[blocker.number].label
+      and reasons[at].kind == blocker.kind
+    if blocker.key is some(key) {
+      expect reasons[at].key == key
     } else {
-      expect reason.key == key
+      expect @names_outside(number, blocker.number).has(reasons[at].key)
     }
   }
+}
+
+// Returns what may be named as outside a donor's wake. The step's own keys come first.
+fn Auditor.names_outside(self, number: Number, donor: Number) -> List<Text> {
+  (need, account, wake) = (@need(number), @accounts[number], @accounts[donor].donated)
+  if need.accesses.first_where(((key, _)) => not wake.has(key)) is some((key, _)) {
+    return [need.group else key]
+  }
+
+  account.used.difference(wake).keys().flat_map(key => {
+    groups =
+      account.grouped.filter_map(((covered, group)) => if covered == key { group } else { none })
+    if groups.is_empty() { [key] } else { groups.map(group => copy group) }
+  })
 }
 
 // Returns the names' next lines that come before this one, and needn't wait or haven't said so.
@@ -275,6 +385,8 @@ fn Auditor.refusal(self, name: Str, step: Step) -> Refusal? {
     :begin => :already_begun
     :access(key, _) | :donate(key) if account.donated.has(key) => :donated(key)  // Rule 3
     :donate(key) if not account.used.has(key) => :not_locked(key)
+    :list(group) if account.donated.any(key => key.starts_with(group.prefix)) =>
+      :donated_part("{group.prefix}*")
     else => none
   }
 }
@@ -314,19 +426,35 @@ fn Auditor.begin(edit self, label: Str) {
   @accounts.push(Account { name, label })
 }
 
+fn Auditor.note_group_wait(edit self, number: Number, reason: WaitReason) {
+  blocker = @number(reason.blocker)
+  is_behind_sweep = @next_need(blocker)?.line.step is some(:sweep(_))
+  was_listed = not @accounts[blocker].records.has(reason.key)
+  @group_sights.add(match (@to_do[@accounts[number].name][0].step, reason.kind) {
+    (:list(_), :outside_wake) => :listing_at_edge
+    (:list(_), :wanted_first) => :listing_behind_writer
+    (:sweep(_), :wanted_first) => :sweep_behind_writer
+    (:sweep(_), :locked) if not @is_present(reason.key) => :sweep_waits_for_missing_key
+    (_, :wanted_first) if is_behind_sweep => :reader_behind_sweep
+    (_, :locked) if was_listed => :write_waits_for_listing
+    else => return
+  })
+}
+
 fn Auditor.wait(edit self, label: Str, reasons: [WaitReason]) {
   name = name_in(label)
   expect not @next_line(name).has_waited and not reasons.is_empty()
   @check_reasons(@number(label), reasons)
   if reasons[0].kind is :wanted_first { @sights.add(:reader_in_line) }
+  @note_group_wait(@number(label), reasons[0])
   @to_do[name][0].has_waited = true
   @counts.waits += 1
 }
 
-// An access has to follow a report of the wakes that it enters, if there are any.
+// A step has to follow a report of the wakes that it enters, if there are any.
 fn Auditor.check_entry(edit self, number: Number) {
-  (line, key, action) = @next_access(number) else panic("there's no access to make")
-  donors = @donors_after(number, key, action)
+  Need { line, accesses, .. } = @need(number)
+  donors = @donors_after(number, accesses)
   if donors.size >= 3 { @sights.add(:three_wakes) }
 
   entered = donors.filter(donor => not @donors(number).has(donor))
@@ -340,31 +468,107 @@ fn Auditor.check_entry(edit self, number: Number) {
     happening: :entered(@labels(entered), line.has_waited),
   }
 
-  expect not @conflicts(number, key, action).is_empty()  // Plain locking would have stopped it.
+  expect not @all_conflicts(number, accesses).is_empty()  // Plain locking would have stopped it.
   if line.has_waited { @counts.cut_short += 1 } else { @counts.avoided += 1 }
   @sights.add(if line.has_waited { :wait_cut_short } else { :wait_avoided })
+  if line.step is :list(_) { @group_sights.add(:listing_in_wake) }
+  if line.step is :sweep(_) { @group_sights.add(:sweep_in_wake) }
 }
 
-fn Auditor.access(edit self, label: Str, reported_key: Str, value: Text?, is_read: Bool) {
-  number = @number(label)
-  expect @blockers(number).is_empty()
+// Checks that a transaction's next step may run, and returns what that does.
+fn Auditor.allow(edit self, number: Number) -> Need {
+  need = @need(number)
+  expect @lines_due(need.line.number).is_empty() and @blockers(number).is_empty()
   @check_entry(number)
-  :access(key, action) = @take_step(label) else panic("{label} didn't ask for this access")
-  expect key == reported_key and is_read == (action is :get)
+  if @to_do.any(
+    (_, lines) => lines.first() is some(line) and line.number > need.line.number and line.swept > 0
+  ) {
+    @group_sights.add(:line_runs_within_sweep)
+  }
 
+  need
+}
+
+// Notes a step's accesses, with the values that were reported. The other keys were missing.
+fn Auditor.record(edit self, number: Number, need: Need, values: Map<Text, Text?>) {
   had_cycle = @has_cycle()
-  earlier = @conflicts(number, key, action)
-  if earlier.any(other => @accounts[other].name == name_in(label)) {
+  earlier = @all_conflicts(number, need.accesses)
+  if earlier.any(other => @accounts[other].name == @accounts[number].name) {
     @sights.add(:second_builds_on_first)
   }
 
   @accounts[number].comes_after.extend(earlier)
-  @accounts[number].done.push((key, action, value))
-  @accounts[number].used.add(key)
-  if not is_read and not had_cycle and @has_cycle() { @sights.add(:cycle_closed_by_write) }
+  for (key, action) in need.accesses {
+    value = values.get(key) else none
+    edit account = @accounts[number]
+    account.done.push((key, action, value))
+    account.used.add(key)
+    if values.has(key) { account.records.add(key) }
+    if need.group is some(group) { account.grouped.add((key, group)) }
+    if need.line.step is :sweep(_) { account.donated.add(key) }
+    if action is :get { continue }
+    @writes.push((number, key, value))
+    if not had_cycle and @has_cycle() { @sights.add(:cycle_closed_by_write) }
+  }
 
   // Rule 1, even if it will abort: nobody is both before and after another.
   expect not @ancestors(number).has(number)
+}
+
+fn Auditor.access(edit self, label: Str, reported_key: Str, value: Text?, is_read: Bool) {
+  number = @number(label)
+  need = @allow(number)
+  :access(key, action) = @take_step(label) else panic("{label} didn't ask for this access")
+  expect key == reported_key and is_read == (action is :get)
+  if not is_read
+      and @donors_after(number, need.accesses).any(donor => not @accounts[donor].records.has(key)) {
+    @group_sights.add(:addition_in_wake)
+  }
+
+  @record(number, need, Map.of_pairs([(key, value)]))
+}
+
+fn Auditor.list(edit self, label: Str, group: Str, records: Int) {
+  number = @number(label)
+  need = @allow(number)
+  expect @take_step(label) is :list(_) and need.group == group
+
+  var values = Map<Text, Text?>()
+  for event in replace(edit @listing, []) {
+    :saw(key, some(value)) = event.happening else panic("a listing reports only records")
+    expect event.label == label and values.put(key, value) is none
+  }
+
+  expect values.keys() == need.accesses.map(((key, _)) => key).filter(key => @is_present(key))
+  expect records == values.size
+  @record(number, need, values)
+}
+
+fn Auditor.sweep_record(edit self, label: Str, key: Str, value: Text?) {
+  number = @number(label)
+  need = @allow(number)
+  expect need.accesses.last() is some((record, action)) and record == key and action is not :get
+  if not @initial.has(key) { @group_sights.add(:addition_swept) }
+  if @accounts[number].donated.any(donated => need.accesses[0].0 < donated < key) {
+    @group_sights.add(:sweep_passes_donation)
+  }
+
+  @to_do[name_in(label)][0] = Line { ..need.line, has_waited: false, swept: need.line.swept + 1 }
+  @record(number, need, Map.of_pairs([(key, value)]))
+  @donation = Event { label, happening: :donated(key) }
+}
+
+fn Auditor.close_sweep(edit self, label: Str, group: Str, records: Int, is_finished: Bool) {
+  number = @number(label)
+  need: Need? = if is_finished { @allow(number) } else { none }
+  expect records == @next_line(name_in(label)).swept
+  :sweep(sweep) = @take_step(label) else panic("{label} didn't ask for a sweep")
+  expect group == "{sweep.group.prefix}*" and is_finished == (records != sweep.limit)
+
+  rest = need else return
+  expect rest.accesses.all(((key, _)) => not @is_present(key))
+  @record(number, rest, Map())
+  @finished.add((number, sweep.group.prefix))
 }
 
 fn Auditor.hold(edit self, label: Str, donors: [Text]) {
@@ -383,7 +587,17 @@ fn Auditor.commit(edit self, label: Str) {
     @sights.add(:second_commits_first)
   }
 
-  // Rule 1: it saw and wrote just what it would have if it had run alone, now.
+  // Rule 12: a finished sweep has been through all of its group, and rule 3 kept it to once.
+  for (sweeper, prefix) in @finished {
+    if sweeper != number { continue }
+    expect @serial.all(
+      (key, _) => not key.starts_with(prefix) or @accounts[number].records.has(key)
+    )
+    expect keys_of(prefix).all(key => @accounts[number].donated.has(key))
+    @group_sights.add(:finished_sweep_commits)
+  }
+
+  // Rules 1 and 11: it saw and wrote just what it would have if it had run alone, now.
   for (key, action, reported) in @accounts[number].done {
     match action {
       :get => {}
@@ -437,6 +651,8 @@ fn Auditor.refuse(edit self, label: Str, line_number: Int, refusal: Refusal) {
   } else {
     line = @take_line(name)
     expect line.number == line_number and @refusal(name, line.step) == refusal
+    if line.swept > 0 { @group_sights.add(:sweep_aborted_midway) }
+    if refusal is :donated_part(_) { @group_sights.add(:listing_refused) }
   }
 }
 
@@ -449,26 +665,40 @@ fn Auditor.check_status(edit self, label: Str, status: Status) {
     wait_reasons: status.wait_reasons,
     donors: @labels(@donors(number)),
     followers: @labels(@followers(number)),
-    locked: @accounts[number].used.size,
-    donated: @accounts[number].donated.size,
+    locked: @accounts[number].records.size,
+    donated: @accounts[number].records.intersection(@accounts[number].donated).size,
   }
 }
 
 fn Auditor.observe(edit self, event: Event) {
   @tally.count(event)
-  if @entry is not none { expect event.happening is :saw(_, _) | :wrote(_, _) }
+  if @donation.take() is some(donation) {
+    expect event == donation
+    return
+  }
+
+  if @entry is not none {
+    expect event.happening is :saw(_, _) | :wrote(_, _) | :listed(_, _) | :swept(_, _, true)
+  }
+
+  if not @listing.is_empty() { expect event.happening is :saw(_, _) | :listed(_, _) }
   label = event.label
+  step = @to_do.get(name_in(label))?.first()?.step
   if @has_ended {
     expect event.happening is :aborted(:script_ended | :donor_aborted(_))
   }
 
   match event.happening {
     :began => @begin(label)
+    :saw(_, _) if step is some(:list(_)) => @listing.push(event)
+    :wrote(key, value) if step is some(:sweep(_)) => @sweep_record(label, key, value)
     :saw(key, value) => @access(label, key, value, is_read: true)
     :wrote(key, value) => @access(label, key, value, is_read: false)
     :donated(key) => {
       expect @take_step(label) == :donate(key)
-      @accounts[@number(label)].donated.add(key)
+      number = @number(label)
+      if @accounts[number].records.add(key) { @group_sights.add(:missing_key_donated_by_name) }
+      @accounts[number].donated.add(key)
     }
     :held(donors) => @hold(label, donors)
     :committed => @commit(label)
@@ -476,7 +706,8 @@ fn Auditor.observe(edit self, event: Event) {
     :refused(line_number, refusal) => @refuse(label, line_number, refusal)
     :waits(reasons) => @wait(label, reasons)
     :entered(_, _) => @entry = event
-    :listed(_, _) | :swept(_, _, _) => panic("these scripts have no groups")
+    :listed(group, records) => @list(label, group, records)
+    :swept(group, records, is_finished) => @close_sweep(label, group, records, is_finished)
     :status(status) => @check_status(label, status)
   }
 }
@@ -503,7 +734,7 @@ fn Auditor.review(edit self, edit session: Session) {
     }
   }
 
-  expect @kill is none and @entry is none
+  expect @kill is none and @entry is none and @donation is none and @listing.is_empty()
   expect @saved == @serial and session.engine.records.catalog.values == @serial
   for number in @those(number => @accounts[number].is_unfinished()) {
     earlier = @ancestors(number).map(other => @accounts[other].stage)
@@ -548,14 +779,47 @@ fn random_steps(edit rng: random.Rng, label: Str, keys: [Str]) -> List<Step> {
   steps
 }
 
+// Returns the steps of a transaction that lists, sweeps or just names records, or does a bit of
+// each.
+fn random_group_steps(edit rng: random.Rng, label: Str, keys: [Str]) -> List<Step> {
+  var steps: List<Step> = [:begin]
+  (list_chance, sweep_chance) =
+    [(0.0, 0.0), (0.0, 0.0), (0.6, 0.0), (0.0, 0.9), (0.3, 0.4)][rng.below(5)]
+  var prefix = prefixes[rng.below(prefixes.size)]
+  for at in 0..=rng.below(4) {
+    if rng.chance(0.3) { prefix = prefixes[rng.below(prefixes.size)] }
+    key = keys[rng.below(keys.size)]
+    edits: List<Action> = [:append("{label}.{at}"), :put("{label}.{at}"), :delete]
+    action = edits[rng.below(edits.size)]
+    if rng.chance(list_chance) {
+      steps.push(:list(Span.of_group(prefix)))
+    } else if rng.chance(sweep_chance) {
+      limit: Int? = if rng.chance(0.3) { none } else { 1 + rng.below(2) }
+      steps.push(:sweep(Sweep { group: Span.of_group(prefix), limit, action }))
+      continue
+    } else {
+      steps.push(:access(key, if rng.chance(0.35) { :get } else { action }))
+    }
+
+    if rng.chance(0.3) { steps.push(:donate(key)) }
+  }
+
+  steps.push(if rng.chance(0.8) { :commit } else { :abort })
+  steps
+}
+
 // Returns each name's steps, which make up one transaction or several.
-fn random_plans(edit rng: random.Rng, names: Int, keys: [Str]) -> List<(Text, Deque<Step>)> {
+fn random_plans(
+  edit rng: random.Rng,
+  names: Int,
+  keys: [Str],
+  has_groups: Bool,
+) -> List<(Text, Deque<Step>)> {
+  make = if has_groups { random_group_steps } else { random_steps }
   var plans = List<(Text, Deque<Step>)>()
   for number in 0..names {
-    var steps = random_steps(edit rng, "t{number}", keys)
-    while rng.chance(0.25) {
-      steps += random_steps(edit rng, "t{number}.{steps.size}", keys)
-    }
+    var steps = make(edit rng, "t{number}", keys)
+    while rng.chance(0.25) { steps += make(edit rng, "t{number}.{steps.size}", keys) }
 
     plans.push(("t{number}", Deque.of(steps)))
   }
@@ -610,14 +874,19 @@ fn Auditor.submit_kill(edit self, edit session: Session, name: Str) {
 }
 
 // Audits one script, and returns what it tried.
-fn audit(seed: Int) -> Set<Sight> {
+fn audit(seed: Int, has_groups: Bool) -> (Set<Sight>, Set<GroupSight>) {
   var rng = random.new(seed), catalog = Catalog.new()
-  keys = ["coat", "dress", "hat", "scarf"][..1 + rng.below(4)]
+  keys: List<Str> = if has_groups {
+    rng.sample(grouped_keys, 1 + rng.below(grouped_keys.size)).map(key => key[..])
+  } else {
+    ["coat", "dress", "hat", "scarf"][..1 + rng.below(4)]
+  }
+
   for key in keys {
     if rng.chance(0.5) { catalog.apply(Change { key, value: "old {key}" }) }
   }
 
-  var auditor = Auditor { serial: catalog.values, saved: catalog.values }
+  var auditor = Auditor { serial: catalog.values, saved: catalog.values, initial: catalog.values }
   var session = Session.new(catalog), names = 2 + rng.below(7)
   if rng.chance(0.05) {
     for (name, step) in closed_by_write { auditor.submit(edit session, name, step) }
@@ -627,7 +896,7 @@ fn audit(seed: Int) -> Set<Sight> {
     names = max(names, 3)
   }
 
-  var plans = random_plans(edit rng, names, keys)
+  var plans = random_plans(edit rng, names, keys, has_groups)
   is_cut_short = rng.chance(0.1)
   while not plans.is_empty() and not (is_cut_short and rng.chance(0.1)) {
     at = rng.below(plans.size)
@@ -654,13 +923,23 @@ fn audit(seed: Int) -> Set<Sight> {
   auditor.review(edit session)
   expect not auditor.accounts.any(account => account.is_unfinished())
   auditor.check_totals()
-  auditor.sights
+  (auditor.sights, auditor.group_sights)
 }
 
-test "random scripts keep every rule" (seed: u32) { _ = audit(seed) }
+test "random scripts keep every rule" (seed: u32) { _ = audit(seed, has_groups: false) }
 
 test "so do these, which try each of the hard cases many times" {
   set_time_limit(120s)
-  tried = List.filled_by(4000, seed => audit(seed))
+  tried = List.filled_by(4000, seed => audit(seed, has_groups: false).0)
   for sight in Sight.all { expect tried.count(sights => sights.has(sight)) >= 20 }
+}
+
+test "random scripts that list and sweep keep every rule" (seed: u32) {
+  _ = audit(seed, has_groups: true)
+}
+
+test "so do these, which try each hard case of a group many times" {
+  set_time_limit(120s)
+  tried = List.filled_by(4000, seed => audit(seed, has_groups: true).1)
+  for sight in GroupSight.all { expect tried.count(sights => sights.has(sight)) >= 20 }
 }
