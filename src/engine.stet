@@ -3,7 +3,7 @@
 part proofs/engine
 
 import ./catalog { Catalog, Change }
-import ./groups { ByGroup, Span, key_after }
+import ./groups { ByGroup, Span }
 import ./records { Records, has_same_catalog, has_same_work, is_access, is_confirmed, is_handover }
 import ./script { Action }
 import ./transactions { Id, Transaction, Transactions, has_same_state, is_closing }
@@ -233,18 +233,23 @@ pub fn Engine.has_donated_within(self, id: Id, group: Span) -> Bool {
   donor.has_swept_within(group) or @records.in_use_within(group).any(key => donor.has_donated(key))
 }
 
-// Reads the keys of a span that the transaction hasn't donated, and returns the records among them,
-// in order. It has to have donated all of the group's keys before the span.
-pub fn Engine.list(edit self, id: Id, span: Span) -> List<(Text, Text)> {
+// Reads every key of a group, and returns the records among them, in order.
+pub fn Engine.list(edit self, id: Id, group: Span) -> List<(Text, Text)> {
+  @read_span(id, group, @records.known_within(group))
+}
+
+// Reads a span that starts where its group does. It only has to visit `keys`, since the transaction
+// has already used the others, or else they're missing and have no drafts.
+fn Engine.read_span(edit self, id: Id, span: Span, keys: [Text]) -> List<(Text, Text)> {
   var found = List<(Text, Text)>()
-  for key in @records.known_within(span) {
+  for key in keys {
     if @transactions.get(id).has_donated(key) { continue }
     value = @access(id, key, :get, is_record: @records.is_present(key)) else continue
     found.push((key, value))
   }
 
   // allow(slow-guard): It checks the wake rule, with a few lookups for each donor.
-  @transactions.cover(id, span.from_first_key())
+  @transactions.cover(id, span)
   groups.file(edit @scanners, span.prefix, id)
   found
 }
@@ -254,29 +259,30 @@ pub fn Engine.list(edit self, id: Id, span: Span) -> List<(Text, Text)> {
 pub fn Engine.next_in_sweep(self, id: Id, group: Span) -> Scan {
   sweeper = @transactions.get(id)
   start = sweeper.first_undonated(group) else return Scan { span: group.before(group.start) }
-  span = group.starting_at(start)
-  var rest = span
-  while @records.first_known(rest) is some(key) {
-    if @records.is_present(key) and not sweeper.has_donated(key) {
-      return Scan { span: span.through(key), record: key }
+  var rest = group.starting_at(start)
+  while @records.first_present(rest) is some(key) {
+    if not sweeper.has_donated(key) {
+      return Scan { span: group.starting_at(start).through(key), record: key }
     }
 
-    rest = rest.starting_at(key_after(key))
+    rest = rest.starting_at(sweeper.first_undonated(rest.starting_at(key)) else break)
   }
 
-  Scan { span }
+  Scan { span: group.starting_at(start) }
 }
 
 // Takes a sweep's step, and returns the value that its record then has.
 pub fn Engine.sweep(edit self, id: Id, step: Scan, action: Action) -> Text? {
+  in_use = @records.in_use_within(step.span)
   var value: Text? = none
   if step.record is some(key) {
     value = @access(id, key, action)
     @transactions.donate(id, key)
   }
 
-  _ = @list(id, step.span)
-  @transactions.donate_span(id, step.span.from_first_key())
+  swept = step.span.from_first_key()
+  _ = @read_span(id, swept, in_use)
+  @transactions.donate_span(id, swept)
   value
 }
 

@@ -1,4 +1,4 @@
-// A map's keys in order. Nothing is kept until it's started, so that a run which uses no group
+// Some keys, in order. Nothing is kept until it's started, so that a run which uses no group
 // doesn't pay for it.
 import sorted { SortedMap }
 import ./groups { Span }
@@ -11,42 +11,37 @@ pub type KeyOrder {
 
 pub fn KeyOrder.new() -> KeyOrder { KeyOrder {} }
 
-pub fn KeyOrder.of<V>(map: Map<Text, V>) -> KeyOrder {
-  claim result.is_started and every key: Text {
-    if map.has(key) { result.has(key) }
+pub fn KeyOrder.of(take keys: List<Text>) -> KeyOrder {
+  claim result.is_started
+  claim every key: Text { result.has(key) == (old keys).has(key) }
+
+  var order = KeyOrder { is_started: true }
+  keys.sort()
+  for at, key in keys {
+    invariant order.is_started and every other: Text { order.has(other) == keys[..at].has(other) }
+
+    order.set(key, true)
   }
 
-  var keys = SortedMap<Text, ()>.new()
-  for key in take map.keys().sorted() { _ = keys.put(key, ()) }
-  KeyOrder { keys, is_started: true }
+  order
 }
 
-pub fn KeyOrder.add(edit self, key: Str) {
+// Adds a key or removes it.
+pub fn KeyOrder.set(edit self, key: Str, is_there: Bool) {
   claim @is_started == old @is_started
-  claim every other: Text { @has(other) == ((old self).has(other) or other == key) }
+  claim if @is_started {
+    every other: Text {
+      @has(other) == if other == key { is_there } else { (old self).has(other) }
+    }
+  }
 
-  if @is_started { _ = @keys.put(key, ()) }
+  if not @is_started { return }
+  _ = if is_there { @keys.put(key, ()) } else { @keys.remove(key) }
 }
 
-pub fn KeyOrder.remove(edit self, key: Str) {
-  claim @is_started == old @is_started
-  claim every other: Text { other == key or @has(other) == (old self).has(other) }
-
-  if @is_started { _ = @keys.remove(key) }
-}
-
-pub fn KeyOrder.within(self, span: Span) -> List<Text> {
+pub fn KeyOrder.first_within(self, span: Span) -> read Text? {
   require @is_started
-  claim every key: Text { result.has(key) == (@has(key) and span.has(key)) }
-
-  rest = @keys.iter().at_least(span.start)
-  entries = if span.until is some(end) { rest.less_than(end) } else { rest }
-  entries.map((key, _) => key)
-}
-
-pub fn KeyOrder.first_within(self, span: Span) -> Text? {
-  require @is_started
-  claim if result is some(first) { span.has(first) }
+  claim if result is some(first) { @has(first) and span.has(first) }
   claim every key: Text {
     if @has(key) and span.has(key) { result is some(first) and first <= key }
   }
@@ -56,5 +51,14 @@ pub fn KeyOrder.first_within(self, span: Span) -> Text? {
   if span.has(first.key) { first.key } else { none }
 }
 
-// One that hasn't been started lacks no key.
-pub spec fn KeyOrder.has(self, key: Str) -> Bool { not @is_started or @keys.has(key) }
+pub fn KeyOrder.within(self, span: Span) -> List<Text> {
+  require @is_started
+  claim every key: Text { result.has(key) == (@has(key) and span.has(key)) }
+
+  if @first_within(span) is none { return [] }  // This is usual in a sweep, and saves a search.
+  rest = @keys.iter().at_least(span.start)
+  entries = if span.until is some(end) { rest.less_than(end) } else { rest }
+  entries.map((key, _) => key)
+}
+
+pub spec fn KeyOrder.has(self, key: Str) -> Bool { @keys.has(key) }

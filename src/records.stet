@@ -29,8 +29,8 @@ pub type Records {
   pub readonly catalog: Catalog,
   by_key: Map<Text, Record> = Map(),
   unsaved: List<Change> = [],
-  stored: KeyOrder = KeyOrder.new(),  // The catalog's keys.
-  in_use: KeyOrder = KeyOrder.new(),  // Those of `by_key`.
+  present: KeyOrder = KeyOrder.new(),  // The keys whose latest value is a record.
+  in_use: KeyOrder = KeyOrder.new(),   // The keys of `by_key`.
   uses: ProofOnly<SpecMap<(Id, Text), Use>> = proof_only(SpecMap()),
   versions: ProofOnly<SpecMap<Text, Version>> = proof_only(SpecMap()),  // Those in the catalog.
   // The catalog as it was when `unsaved` was last taken.
@@ -71,23 +71,21 @@ pub fn Records.is_idle(self) -> Bool { @by_key.is_empty() }
 
 // Keeps the keys in order from now on, which finding those in a span needs.
 pub fn Records.order_keys(edit self) {
-  if @stored.is_started { return }
-  @stored = KeyOrder.of(@catalog.values)
-  @in_use = KeyOrder.of(@by_key)
+  if @present.is_started { return }
+
+  untouched = @catalog.values.keys().filter(key => not @by_key.has(key))
+  @present = KeyOrder.of(untouched + @by_key.keys().filter(key => @is_present(key)))
+  @in_use = KeyOrder.of(@by_key.keys())
 }
+
+pub fn Records.first_present(self, span: Span) -> Text? { @present.first_within(span) }
 
 // Returns the keys in this span that have a holder or a draft, in order.
 pub fn Records.in_use_within(self, span: Span) -> List<Text> { @in_use.within(span) }
 
-// Returns those and the catalog's, in order. The span's other keys are all missing.
+// Returns the span's records in order, and then its missing keys that have a holder or a draft.
 pub fn Records.known_within(self, span: Span) -> List<Text> {
-  added = @in_use.within(span).filter(key => not @catalog.values.has(key))
-  (@stored.within(span) + added).sorted()
-}
-
-pub fn Records.first_known(self, span: Span) -> Text? {
-  stored = @stored.first_within(span) else return @in_use.first_within(span)
-  @in_use.first_within(span.before(stored)) else stored
+  @present.within(span) + @in_use.within(span).filter(key => not @is_present(key))
 }
 
 pub fn Records.holders(self, key: Str) -> List<Id> {
@@ -121,11 +119,15 @@ pub fn Records.latest_value(self, key: Str) -> Text? {
 pub fn Records.is_present(self, key: Str) -> Bool {
   claim result == (@latest(key) is not none)
 
-  if @by_key.get(key) is some(record) and record.drafts.last() is some(draft) {
+  is_present(@catalog, @by_key, key)
+}
+
+fn is_present(catalog: Catalog, by_key: Map<Text, Record>, key: Str) -> Bool {
+  if by_key.get(key) is some(record) and record.drafts.last() is some(draft) {
     return draft.value is not none
   }
 
-  @catalog.values.has(key)
+  catalog.values.has(key)
 }
 
 // Acts on a record's latest value, and returns the value that it then has.
@@ -147,6 +149,10 @@ pub fn Records.access(edit self, id: Id, key: Str, action: Action) -> Text? {
     :put(text) => text
     :append(words) => if @latest_value(key) is some(text) { "{text} {words}" } else { words }
     :delete => none
+  }
+
+  if @present.is_started and action is not :get and @is_present(key) != (value is not none) {
+    @present.set(key, value is not none)
   }
 
   edit record = hold_record(edit @by_key, edit @in_use, id, key)
@@ -172,7 +178,7 @@ fn hold_record(
   key: Str,
 ) -> edit Record {
   edit record = by_key.get_or_insert_by(key, () => {
-    in_use.add(key)
+    in_use.set(key, true)
     Record {}
   })
 
@@ -191,7 +197,7 @@ fn edit_record(
   change(edit record)
   if record.holders.is_empty() and record.drafts.is_empty() {
     by_key.swap_remove(key)
-    in_use.remove(key)
+    in_use.set(key, false)
   }
 }
 
@@ -269,10 +275,7 @@ fn Records.confirm_record(edit self, id: Id, key: Str) {
   edit_record(edit @by_key, edit @in_use, key, (edit record) => {
     if record.drafts.first()?.writer == id and record.drafts.pop_front() is some(draft) {
       change = Change { key, value: draft.value }
-      size = @catalog.values.size
       @catalog.apply(change)
-      if @catalog.values.size > size { @stored.add(key) }
-      if @catalog.values.size < size { @stored.remove(key) }
       @unsaved.push(change)
     }
   })
@@ -327,6 +330,7 @@ fn Records.undo_record(edit self, undone: Set<Id>, key: Str) {
     drop_last(edit record.drafts, undone)
   })
 
+  if @present.is_started { @present.set(key, is_present(@catalog, @by_key, key)) }
   spec after = drafts_of(@by_key, key)
   prove after.is_prefix_of(before)
   prove every at in after.size..before.size { undone.has(before[at].writer) }
