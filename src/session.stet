@@ -260,11 +260,12 @@ fn Session.access(edit self, id: Id, key: Str, action: Action, has_waited: Bool)
   @report_entry(id, donors, has_waited)
   if action is not :get { @note_write(id, key, donors) }
   value = @engine.access(id, key, action)
-  @waits.note_use(key, is_present: value is not none)
+  if action is not :get or value is not none { @waits.note_use(key, is_present: value is not none) }
   @report(id, if action is :get { :saw(key, value) } else { :wrote(key, value) })
 }
 
 fn Session.donate(edit self, id: Id, key: Str) {
+  // allow(slow-guard): It takes a few lookups, to check that the key has been used.
   @engine.donate(id, key)
   @waits.note_donation(id, key)
   @report(id, :donated(key))
@@ -286,12 +287,31 @@ fn Session.sweep(edit self, id: Id, step: Scan, action: Action, has_waited: Bool
   @report_entry(id, donors, has_waited)
   if step.record is some(key) { @note_write(id, key, donors) }
   value = @engine.sweep(id, step, action)
-  @waits.note_span_donation(id, step.span)
+  key = step.record else return @waits.note_span_donation(id, step.span)
 
-  key = step.record else return
+  trailing = if value is none { @waits.sweeps_awaiting(id, key) } else { [] }
+  @waits.note_span_donation(id, step.span)
   @waits.note_use(key, is_present: value is not none)
+  for sweeper in trailing { @trail(sweeper, id, key) }
   @report(id, :wrote(key, value))
   @report(id, :donated(key))
+}
+
+// A sweep that waits behind one that deletes finds no record to edit, so its step keeps growing.
+// Trying it again would go over every deletion so far. This looks only at the keys from the latest
+// one on, and puts the sweep back to sleep if those keep it at the edge of the same wake.
+fn Session.trail(edit self, id: Id, donor: Id, deleted: Str) {
+  queued = @backlogs[@names.name(id)][0]
+  :sweep(sweep) = queued.step else panic("it's waiting to sweep")
+  step = @engine.next_in_sweep(id, sweep.group)
+  obstacles = @engine.scan_obstacles(id, Scan { ..step, span: step.span.starting_at(deleted) })
+  edge = obstacles.first_where(
+    obstacle => obstacle.blocker == donor and obstacle.kind is :outside_wake
+  ) else return
+
+  request = Request { line_number: queued.line_number, want: :sweep(step, false) }
+  @waits.add(id, @engine.transactions.get(id), request, [edge])
+  for obstacle in obstacles { @suspects.push(obstacle.blocker) }
 }
 
 fn Session.wait(edit self, id: Id, take want: Want, obstacles: [Obstacle]) {

@@ -517,3 +517,30 @@ test "a label is kept in wakes, waits and aborts, and a kill passes over a begin
       ann: committed
       """)
 }
+
+// Once the hat is deleted, sale's step reaches the scarf, which ann has locked. Ann is already
+// waiting for sale.
+test "a cycle that closes as a waiting sweep's step grows is broken at once" {
+  expect transcript("""
+    stock: begin
+    stock: put dress Red
+    stock: put hat Felt
+    stock: put scarf Silk
+    stock: commit
+    clear: begin
+    clear: sweep * 1 delete
+    sale: begin
+    sale: put zip Brass
+    sale: sweep * all append (sale)
+    ann: begin
+    ann: get scarf
+    ann: get zip
+    clear: sweep * 1 delete
+    """)
+    .contains("""
+      ann: waits: zip is locked by sale
+      clear: deleted hat
+      clear: donated hat
+      ann: aborted, to break a deadlock
+      """)
+}

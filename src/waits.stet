@@ -226,6 +226,15 @@ fn Waits.first_awaited(self, donor: Id, span: Span) -> Text? {
   if id == donor and span.has(key) { key } else { none }
 }
 
+// Returns the sweeps that are at the edge of a donor's wake, and have this for their next record.
+pub fn Waits.sweeps_awaiting(self, donor: Id, key: Str) -> List<Id> {
+  watchers = @watchers.get(:donated(donor, key)) else return []
+  watchers.filter_map(id => {
+    :sweep(step, _) = @by_id[id].request.want else return none
+    if step.record == key and @by_id[id].place is none { id } else { none }
+  })
+}
+
 pub fn Waits.note_redraft(edit self, key: Str) { @fire(:redrafted(key)) }
 
 pub fn Waits.note_use(edit self, key: Str, is_present: Bool) {
@@ -247,5 +256,7 @@ pub fn Waits.note_finish(edit self, id: Id, transaction: Transaction) {
   @fire(:finished(id))
 }
 
-// Returns those who have been woken since the last call.
-pub fn Waits.take_woken(edit self) -> List<Id> { replace(edit @woken, []) }
+// Returns those who have been woken since the last call, unless they've been put back to sleep.
+pub fn Waits.take_woken(edit self) -> List<Id> {
+  replace(edit @woken, []).filter(id => @request_of(id) is none)
+}
