@@ -64,6 +64,7 @@
   wake is named by its group if it was listed or swept, or is about to be.
 - Status and deadlocks count each record that a listing or a sweep found. A missing key counts only
   once a step has named it, and a key that was listed can be donated by name.
+- A sweep's COUNT is digits alone, of any length. The counts in `listed` and `swept` have no commas.
 - A refused step changes nothing. Once a transaction has been aborted, its remaining steps are
   refused, up to that name's next `begin`.
 - A wait is counted as avoided when a step enters a wake without waiting, since plain locking would

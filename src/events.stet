@@ -83,6 +83,11 @@ fn Status.describe(self) -> Text {
   (parts + @wait_reasons.map(reason => reason.describe())).join("; ")
 }
 
+// The number has no commas, like a sweep's COUNT and the totals.
+fn count_of(records: Int) -> Text {
+  if records == 1 { "1 record" } else { "{records} records" }
+}
+
 fn Happening.describe(self) -> Text {
   match self {
     :began => "began"
@@ -91,10 +96,10 @@ fn Happening.describe(self) -> Text {
     :wrote(key, some(value)) => "wrote {key} = {value}"
     :wrote(key, none) => "deleted {key}"
     :donated(key) => "donated {key}"
-    :listed(group, records) => "listed {group}: {records.with_noun("record", "records")}"
+    :listed(group, records) => "listed {group}: {count_of(records)}"
     :swept(group, records, is_finished) => {
       ending = if is_finished { ", finished" } else { "" }
-      "swept {group}: {records.with_noun("record", "records")}{ending}"
+      "swept {group}: {count_of(records)}{ending}"
     }
     :waits(reasons) => "waits: {reasons.map(reason => reason.describe()).join("; ")}"
     :entered(donors, has_waited) => {
