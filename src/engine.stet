@@ -4,9 +4,14 @@ part proofs/engine
 
 import ./catalog { Catalog, Change }
 import ./groups { ByGroup, Span }
-import ./records { Records, has_same_catalog, has_same_work, is_access, is_confirmed, is_handover }
+import ./records {
+  Records, has_same_catalog, has_same_work, is_access, is_confirmed, is_cover, is_handover,
+  is_latest_access, is_outcome,
+}
 import ./script { Action }
-import ./transactions { Id, Transaction, Transactions, has_same_state, is_closing }
+import ./transactions {
+  Id, Transaction, Transactions, has_same_order, has_same_state, has_same_wakes, is_closing,
+}
 
 // A step can't run until `blocker` lets go of `key`, by donating it or by finishing.
 pub data Obstacle {
@@ -33,6 +38,12 @@ pub type Engine {
   scanners: ByGroup<Set<Id>> = Map(),  // The open transactions that have read a span of each group.
 }
   claim locks_agree(@transactions, @records)
+  // An open transaction can be found by each key that it has used, through its lock or its group.
+  claim every id: Id, key: Text {
+    if @transactions.is_open(id) and @transactions.uses_record(id, key) {
+      @transactions.has_lock(id, key) or groups.is_filed(@scanners, key, id)
+    }
+  }
   // If two transactions have used a record and one wrote it, the second is behind the first.
   claim follows_conflicts(@transactions, @records)
   // Nobody follows a donor for any other reason.
@@ -69,7 +80,7 @@ pub type Engine {
     }
   }
   // What a transaction has seen and written only changes by its own accesses, until it ends.
-  claim every method except [access, commit, abort] {
+  claim every method except [access, list, read_span, sweep, commit, abort] {
     every id: Id, key: Text { @records.use(id, key) == (old @records).use(id, key) }
   }
   // Only a commit changes the catalog, or adds to what's to be saved.
@@ -86,6 +97,24 @@ pub proof fn nobody_sees_half(engine: Engine, reader: Id, bulk: Id, seen: Str, o
   }
 }
 
+// No listing shows part of a bulk edit. If a transaction sees one key after an open one has written
+// it, that one has already donated every key that it has used, so it can't add or delete any.
+pub proof fn nobody_lists_half(engine: Engine, reader: Id, bulk: Id, seen: Str, group: Span) {
+  require engine.records.comes_before(bulk, reader, seen)
+  require every key: Text {
+    if group.has(key) { engine.records.has_used(reader, key) }
+  }
+
+  claim every key: Text {
+    if group.has(key) {
+      (if engine.records.has_written(bulk, key) { engine.records.comes_before(bulk, reader, key) })
+        and if engine.transactions.is_open(bulk) { engine.transactions.has_donated(bulk, key) }
+    }
+  }
+
+  prove every key: Text { not engine.records.comes_before(reader, bulk, key) }
+}
+
 // Every draft belongs to an unfinished transaction, so an abort leaves none of those it undoes.
 pub proof fn no_draft_is_left(engine: Engine, id: Id, key: Str) {
   claim if engine.records.has_draft(id, key) { engine.transactions.has(id) }
@@ -100,15 +129,26 @@ pub fn Engine.order_keys(edit self) { @records.order_keys() }
 
 // Returns the open transactions that have used a key, even if they have since donated it.
 fn Engine.users(self, key: Str) -> List<Id> {
+  claim every id: Id {
+    result.has(id) == (@transactions.is_open(id) and @transactions.uses_record(id, key))
+  }
+
   holders = @records.holders(key)
   if @scanners.is_empty() { return holders }
 
-  scanners = groups.filed_for(@scanners, key).filter(id => {
-    scanner = @transactions.get(id)
-    not scanner.is_held and scanner.has_used(key)
-  })
+  var users = Set.of(holders)
+  scanners = groups.filed_for(@scanners, key)
+  for at, id in scanners {
+    invariant every other: Id {
+      is_user = @transactions.is_open(other) and @transactions.uses_record(other, key)
+      users.has(other) == (holders.has(other) or (scanners[..at].has(other) and is_user))
+    }
 
-  Set.of(holders + scanners).keys()
+    scanner = @transactions.get(id)
+    if not scanner.is_held and scanner.has_used(key) { users.add(id) }
+  }
+
+  users.keys()
 }
 
 // Returns the open transactions that this action would have to come after.
@@ -148,7 +188,9 @@ pub fn Engine.new_donors(self, id: Id, key: Str, action: Action) -> List<Id> {
         and depends_on(@transactions, @records, id, key, action, donor))
   }
 
-  @rivals(id, key, action).filter(rival => not @transactions.get(id).donors.has(rival))
+  donors = @transactions.get(id).donors
+  prove every donor: Id { donors.has(donor) == @transactions.follows(id, donor) }
+  @rivals(id, key, action).filter(rival => not donors.has(rival))
 }
 
 pub fn Engine.obstacles(self, id: Id, key: Str, action: Action) -> List<Obstacle> {
@@ -184,8 +226,23 @@ pub fn Engine.obstacles(self, id: Id, key: Str, action: Action) -> List<Obstacle
 // Returns the donors whose wakes this scan would enter, if nothing is in its way. Each comes with
 // the first key that it has locked against the scan, or else the first that makes it a donor.
 pub fn Engine.scan_donors(self, id: Id, scan: Scan) -> Map<Id, Text> {
+  claim every donor: Id {
+    result.has(donor)
+      == (not @transactions.follows(id, donor)
+        and scan_depends_on(@transactions, @records, id, scan, donor))
+  }
+
   var causes = Map<Id, Text>()
-  for key in @records.in_use_within(scan.span) {
+  keys = @records.in_use_within(scan.span)
+  for at, key in keys {
+    invariant every donor: Id {
+      causes.has(donor)
+        == (not @transactions.follows(id, donor) and any done in keys[..at] {
+          not @transactions.has_donated(id, done)
+            and depends_on(@transactions, @records, id, done, :get, donor)
+        })
+    }
+
     if not @transactions.get(id).has_donated(key) { @note_causes(edit causes, id, key, :get) }
   }
 
@@ -195,7 +252,19 @@ pub fn Engine.scan_donors(self, id: Id, scan: Scan) -> Map<Id, Text> {
 }
 
 fn Engine.note_causes(self, edit causes: Map<Id, Text>, id: Id, key: Str, action: Action) {
-  for donor in @new_donors(id, key, action) {
+  claim every donor: Id {
+    causes.has(donor)
+      == ((old causes).has(donor)
+        or (not @transactions.follows(id, donor)
+          and depends_on(@transactions, @records, id, key, action, donor)))
+  }
+
+  donors = @new_donors(id, key, action)
+  for at, donor in donors {
+    invariant every other: Id {
+      causes.has(other) == ((old causes).has(other) or donors[..at].has(other))
+    }
+
     wake = @transactions.get(donor)
     if causes.get(donor) is some(cause) and (wake.has_donated(key) or not wake.has_donated(cause)) {
       continue
@@ -206,15 +275,31 @@ fn Engine.note_causes(self, edit causes: Map<Id, Text>, id: Id, key: Str, action
 }
 
 pub fn Engine.scan_obstacles(self, id: Id, scan: Scan) -> List<Obstacle> {
+  claim result.is_empty() == @allows_scan(id, scan)
+
   var obstacles = List<Obstacle>()
   donors = @transactions.get(id).donors
   for donor in donors {
+    invariant obstacles.is_empty() == every done: Id {
+      if @transactions.follows(id, done) and not _rest.has(done) {
+        @transactions.is_span_inside(id, scan.span, done)
+      }
+    }
+
     outside = @transactions.span_outside_wake(id, scan.span, donor) else continue
     obstacles.push(Obstacle { blocker: donor, key: outside, kind: :outside_wake })
   }
 
+  spec was_empty = obstacles.is_empty()
   causes = @scan_donors(id, scan)
   for rival, cause in causes {
+    invariant obstacles.is_empty()
+      == (was_empty and every done: Id {
+        if causes.has(done) and not _rest.has(done) {
+          @transactions.is_span_inside(id, scan.span, done)
+        }
+      })
+
     outside = @transactions.span_outside_wake(id, scan.span, rival) else continue
     obstacles.push(
       if @transactions.get(rival).has_donated(cause) {
@@ -235,21 +320,68 @@ pub fn Engine.has_donated_within(self, id: Id, group: Span) -> Bool {
 
 // Reads every key of a group, and returns the records among them, in order.
 pub fn Engine.list(edit self, id: Id, group: Span) -> List<(Text, Text)> {
+  proved require @transactions.is_open(id) and @allows_scan(id, Scan { span: group })
+  claim has_read_span(self, old self, id, group)
+  claim has_found(result, old self, id, group)
+
   @read_span(id, group, @records.known_within(group))
 }
 
 // Reads a span that starts where its group does. It only has to visit `keys`, since the transaction
 // has already used the others, or else they're missing and have no drafts.
 fn Engine.read_span(edit self, id: Id, span: Span, keys: [Text]) -> List<(Text, Text)> {
-  var found = List<(Text, Text)>()
-  for key in keys {
-    if @transactions.get(id).has_donated(key) { continue }
-    value = @access(id, key, :get, is_record: @records.is_present(key)) else continue
-    found.push((key, value))
+  proved require @transactions.is_open(id) and @allows_scan(id, Scan { span })
+  proved require every key: Text {
+    if keys.has(key) {
+      span.has(key)
+    } else {
+      not span.has(key) or @transactions.has_donated(id, key) or @records.is_blank(key)
+    }
   }
 
-  // allow(slow-guard): It checks the wake rule, with a few lookups for each donor.
+  claim has_read_span(self, old self, id, span) and has_found(result, old self, id, span)
+  claim has_only_entered(@transactions, old @transactions, id)
+
+  var found = List<(Text, Text)>()
+  for at, key in keys {
+    invariant has_only_entered(@transactions, old @transactions, id)
+      and @allows_scan(id, Scan { span })
+    invariant has_same_catalog(@records, old @records)
+    invariant every any_key: Text { @records.latest(any_key) == (old @records).latest(any_key) }
+    invariant every other: Id, any_key: Text {
+      if other == id
+          and keys[..at].has(any_key)
+          and not (old @transactions).has_donated(id, any_key) {
+        has_read(@records, old @records, id, any_key)
+      } else {
+        @records.use(other, any_key) == (old @records).use(other, any_key)
+      }
+    }
+
+    invariant every any_key: Text, value: Text {
+      found.has((any_key, value))
+        == (keys[..at].has(any_key)
+          and not (old @transactions).has_donated(id, any_key)
+          and (old @records).latest(any_key) == value)
+    }
+
+    prove every other: Text {
+      keys[..at + 1].has(other) == (keys[..at].has(other) or other == key)
+    }
+
+    if @transactions.get(id).has_donated(key) { continue }
+    spec before = self
+    value = @access(id, key, :get, is_record: @records.is_present(key))
+    proof access_keeps_scan(before, self, id, Scan { span }, key, :get, value)
+    if value is some(text) { found.push((key, text)) }
+  }
+
+  spec table = @transactions
+  spec work = @records
+
   @transactions.cover(id, span)
+  @records.cover(id, span)
+  proof cover_keeps_sound(table, work, @transactions, @records, id, span)
   groups.file(edit @scanners, span.prefix, id)
   found
 }
@@ -257,10 +389,27 @@ fn Engine.read_span(edit self, id: Id, span: Span, keys: [Text]) -> List<(Text, 
 // Returns a sweep's next step. That ends at the group's first record that the transaction hasn't
 // donated, or else at the group's end.
 pub fn Engine.next_in_sweep(self, id: Id, group: Span) -> Scan {
+  require group.start == group.prefix
+  claim @is_sweep_step(id, result)
+
+  // It has just the group's keys up to its record, apart from any that have been donated.
+  claim every key: Text {
+    is_due = group.has(key) and not (result.record is some(record) and record < key)
+    (result.span.has(key) and not @transactions.has_donated(id, key))
+      == (is_due and not @transactions.has_donated(id, key))
+  }
+
   sweeper = @transactions.get(id)
   start = sweeper.first_undonated(group) else return Scan { span: group.before(group.start) }
   var rest = group.starting_at(start)
   while @records.first_present(rest) is some(key) {
+    invariant rest.until == group.until and start <= rest.start
+    invariant every earlier: Text {
+      if group.has(earlier) and earlier < rest.start {
+        @transactions.has_donated(id, earlier) or @records.latest(earlier) is none
+      }
+    }
+
     if not sweeper.has_donated(key) {
       return Scan { span: group.starting_at(start).through(key), record: key }
     }
@@ -273,15 +422,58 @@ pub fn Engine.next_in_sweep(self, id: Id, group: Span) -> Scan {
 
 // Takes a sweep's step, and returns the value that its record then has.
 pub fn Engine.sweep(edit self, id: Id, step: Scan, action: Action) -> Text? {
+  proved require @transactions.is_open(id) and @is_sweep_step(id, step) and @allows_scan(id, step)
+
+  // It edits its record once, finds its other keys missing, and touches nothing else.
+  claim every other: Id, key: Text {
+    if other != id or not step.span.has(key) or (old @transactions).has_donated(id, key) {
+      @records.use(other, key) == (old @records).use(other, key)
+    } else if key == step.record {
+      has_acted(@records, old @records, id, key, action, result)
+    } else {
+      has_acted(@records, old @records, id, key, :get, none)
+    }
+  }
+
+  claim every other: Id, key: Text {
+    @transactions.has_donated(other, key)
+      == ((old @transactions).has_donated(other, key) or (other == id and step.span.has(key)))
+  }
+
   in_use = @records.in_use_within(step.span)
   var value: Text? = none
   if step.record is some(key) {
     value = @access(id, key, action)
-    @transactions.donate(id, key)
+    proof access_keeps_scan(old self, self, id, step, key, action, value)
+    spec edited = self
+    @donate(id, key)
+    proof donation_keeps_scan(edited, self, id, step.span)
+  } else {
+    prove @allows_scan(id, Scan { span: step.span })
   }
 
   swept = step.span.from_first_key()
+  prove every key: Text {
+    @transactions.has_donated(id, key)
+      == ((old @transactions).has_donated(id, key) or key == step.record)
+  }
+
+  prove every key: Text {
+    if step.span.has(key) { swept.has(key) }
+  }
+
+  proof donated_keys_add_nothing(self, id, step.span, swept)
+  spec before = self
   _ = @read_span(id, swept, in_use)
+  prove every other: Id, key: Text {
+    if other != id or not step.span.has(key) or before.transactions.has_donated(id, key) {
+      @records.use(other, key) == before.records.use(other, key)
+    } else {
+      has_acted(@records, old @records, id, key, :get, none)
+    }
+  }
+
+  prove if step.record is some(key) { has_acted(@records, old @records, id, key, action, value) }
   @transactions.donate_span(id, swept)
   value
 }
@@ -291,6 +483,9 @@ pub fn Engine.access(edit self, id: Id, key: Str, action: Action, is_record: Boo
   proved require @allows(id, key, action)
   proved require @transactions.is_open(id) and not @transactions.has_donated(id, key)
   claim is_access(@records, old @records, id, key, action, result)
+  claim is_latest_access(@records, old @records, key, action, result)
+  claim has_entered(@transactions, old @transactions, old @records, id, key, action)
+  claim has_same_wakes(@transactions, old @transactions)
 
   donors = @new_donors(id, key, action)
   spec before = @transactions
@@ -310,7 +505,14 @@ pub fn Engine.access(edit self, id: Id, key: Str, action: Action, is_record: Boo
 }
 
 pub fn Engine.donate(edit self, id: Id, key: Str) {
-  require @transactions.get(id).has_used(key)
+  proved require @transactions.is_open(id) and @transactions.uses_record(id, key)
+  proved require not @transactions.has_donated(id, key)
+  claim has_same_order(@transactions, old @transactions)
+  claim every any_key: Text { @records.latest(any_key) == (old @records).latest(any_key) }
+  claim every other: Id, any_key: Text {
+    @transactions.has_donated(other, any_key)
+      == ((old @transactions).has_donated(other, any_key) or (other == id and any_key == key))
+  }
 
   // A missing key that was only read as part of a group counts as a record, now that it's named.
   if @transactions.get(id).locks.get(key) is none | some(:passed) {
@@ -324,7 +526,21 @@ pub fn Engine.donate(edit self, id: Id, key: Str) {
 
 // Forgets the groups that a transaction has read, as it asks to commit or is undone.
 fn drop_scanner(edit scanners: ByGroup<Set<Id>>, id: Id, transaction: Transaction) {
-  for _, span in transaction.spans.by_group { groups.unfile(edit scanners, span.prefix, id) }
+  claim every other: Id, key: Text {
+    if groups.is_filed(old scanners, key, other) and other != id {
+      groups.is_filed(scanners, key, other)
+    }
+  }
+
+  for _, span in transaction.spans.by_group {
+    invariant every other: Id, key: Text {
+      if groups.is_filed(old scanners, key, other) and other != id {
+        groups.is_filed(scanners, key, other)
+      }
+    }
+
+    groups.unfile(edit scanners, span.prefix, id)
+  }
 }
 
 // Asks to commit, and returns the transactions that commit now, in order. If this one is in a wake,
@@ -460,6 +676,12 @@ pub fn Engine.abort(edit self, id: Id) {
 
   ids = @transactions.with_followers(id)
   for each_id in ids {
+    invariant every other: Id, key: Text {
+      if groups.is_filed(old @scanners, key, other) and not ids.has(other) {
+        groups.is_filed(@scanners, key, other)
+      }
+    }
+
     drop_scanner(edit @scanners, each_id, @transactions.get(each_id))
   }
 
@@ -520,7 +742,8 @@ pub fn Engine.take_unsaved(edit self) -> List<Change> {
 spec fn locks_agree(table: Transactions, records: Records) -> Bool {
   every id: Id, key: Text {
     records.has_used(id, key) == table.uses_record(id, key)
-      and records.is_holder(id, key) == (table.is_open(id) and table.uses_record(id, key))
+      and records.is_holder(id, key) == (table.is_open(id) and table.has_lock(id, key))
+      and if records.has_written(id, key) { table.has_lock(id, key) }
   }
 }
 
@@ -560,6 +783,88 @@ pub spec fn Engine.allows(self, id: Id, key: Str, action: Action) -> Bool {
         or depends_on(@transactions, @records, id, key, action, donor) {
       @transactions.is_inside(id, key, donor)
     }
+  }
+}
+
+spec fn scan_depends_on(
+  table: Transactions,
+  records: Records,
+  id: Id,
+  scan: Scan,
+  donor: Id,
+) -> Bool {
+  (scan.record is some(key) and depends_on(table, records, id, key, :delete, donor))
+    or any key: Text {
+      scan.span.has(key)
+        and not table.has_donated(id, key)
+        and depends_on(table, records, id, key, :get, donor)
+    }
+}
+
+// The same as `allows`, for all of a scan's keys at once.
+pub spec fn Engine.allows_scan(self, id: Id, scan: Scan) -> Bool {
+  every donor: Id {
+    if @transactions.follows(id, donor)
+        or scan_depends_on(@transactions, @records, id, scan, donor) {
+      @transactions.is_span_inside(id, scan.span, donor)
+    }
+  }
+}
+
+// Whether a step carries on from what its transaction has donated, and has no record but its own.
+pub spec fn Engine.is_sweep_step(self, id: Id, step: Scan) -> Bool {
+  (if step.record is some(key) {
+    step.span.has(key)
+      and not @transactions.has_donated(id, key)
+      and @records.latest(key) is not none
+  })
+    and every key: Text {
+      if step.span.from_first_key().has(key) and not @transactions.has_donated(id, key) {
+        step.span.has(key) and (key == step.record or @records.latest(key) is none)
+      }
+    }
+}
+
+// Whether a transaction has acted on a key's latest value, and left this one. If that's its first
+// use of the key, the latest is what it found, and what the catalog will have when it commits.
+spec fn has_acted(
+  now: Records,
+  before: Records,
+  id: Id,
+  key: Str,
+  action: Action,
+  value: Text?,
+) -> Bool {
+  now.use(id, key) is some(use)
+    and is_outcome(action, before.latest(key), value)
+    and use.left == value
+    and use.has_written == (before.has_written(id, key) or action is not :get)
+    and use.found
+      == if before.use(id, key) is some(earlier) { earlier.found } else { before.latest(key) }
+}
+
+spec fn has_read(now: Records, before: Records, id: Id, key: Str) -> Bool {
+  has_acted(now, before, id, key, :get, before.latest(key))
+}
+
+// Whether the only work that's been done is to read each key of a span that hadn't been donated.
+spec fn has_read_span(now: Engine, before: Engine, id: Id, span: Span) -> Bool {
+  every other: Id, key: Text {
+    if other == id and span.has(key) and not before.transactions.has_donated(id, key) {
+      has_read(now.records, before.records, id, key)
+    } else {
+      now.records.use(other, key) == before.records.use(other, key)
+    }
+  }
+}
+
+// Whether these are just the records among those keys, with their latest values.
+spec fn has_found(found: [(Text, Text)], engine: Engine, id: Id, span: Span) -> Bool {
+  every key: Text, value: Text {
+    found.has((key, value))
+      == (span.has(key)
+        and not engine.transactions.has_donated(id, key)
+        and engine.records.latest(key) == value)
   }
 }
 

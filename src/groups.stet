@@ -126,15 +126,29 @@ pub fn prefix_sizes<V>(groups: ByGroup<V>, key: Str) -> List<Int> {
 
 // Returns the items that are filed under any group with this key.
 pub fn filed_for<T: Key + Copy + Owned>(groups: ByGroup<Set<T>>, key: Str) -> List<T> {
+  claim every item: T {
+    if is_filed(groups, key, item) { result.has(item) }
+  }
+
   if groups.is_empty() { return [] }
   prefix_sizes(groups, key).flat_map(size => groups[key.bytes[..size]].keys())
 }
 
 pub fn file<T: Key + Copy + Owned>(edit groups: ByGroup<Set<T>>, prefix: Str, item: T) {
+  claim every key: Text, other: T {
+    if is_filed(old groups, key, other) or (other == item and key.starts_with(prefix)) {
+      is_filed(groups, key, other)
+    }
+  }
+
   groups.get_or_insert_by(prefix.bytes, () => Set()).add(item)
 }
 
 pub fn unfile<T: Key + Copy + Owned>(edit groups: ByGroup<Set<T>>, prefix: Str, item: T) {
+  claim every key: Text, other: T {
+    if is_filed(old groups, key, other) and other != item { is_filed(groups, key, other) }
+  }
+
   edit items = groups.get(prefix.bytes) else return
   items.swap_remove(item)
   if items.is_empty() { groups.swap_remove(prefix.bytes) }
@@ -207,6 +221,13 @@ pub fn Spans.add(edit self, span: Span) {
   @by_group[span.prefix.bytes] = span
 }
 
+pub spec fn is_filed<T: Key>(groups: ByGroup<Set<T>>, key: Str, item: T) -> Bool {
+  any size in 0..=key.size {
+    groups.get(key.bytes[..size]) is some(items) and items.has(item)
+  }
+}
+
 pub spec fn Spans.covers(self, key: Str) -> Bool {
+  opaque
   any _, span in @by_group { span.has(key) }
 }

@@ -58,7 +58,16 @@ pub fn KeyOrder.within(self, span: Span) -> List<Text> {
   if @first_within(span) is none { return [] }  // This is usual in a sweep, and saves a search.
   rest = @keys.iter().at_least(span.start)
   entries = if span.until is some(end) { rest.less_than(end) } else { rest }
-  entries.map((key, _) => key)
+  spec all = @keys.entries()
+  prove every entry in entries.entries() { span.has(entry.key) and @keys.has(entry.key) }
+  prove every entry in all {
+    if span.has(entry.key) { entries.entries().has(entry) }
+  }
+
+  keys = entries.map((key, _) => key)
+  prove keys.size == entries.entries().size
+  prove every at in 0..keys.size { keys[at] == entries.entries()[at].key }
+  keys
 }
 
 pub spec fn KeyOrder.has(self, key: Str) -> Bool { @keys.has(key) }

@@ -32,6 +32,7 @@ pub type Records {
   present: KeyOrder = KeyOrder.new(),  // The keys whose latest value is a record.
   in_use: KeyOrder = KeyOrder.new(),   // The keys of `by_key`.
   uses: ProofOnly<SpecMap<(Id, Text), Use>> = proof_only(SpecMap()),
+  spans: ProofOnly<SpecSet<(Id, Span)>> = proof_only(SpecSet()),  // Those that have been read.
   versions: ProofOnly<SpecMap<Text, Version>> = proof_only(SpecMap()),  // Those in the catalog.
   // The catalog as it was when `unsaved` was last taken.
   pub readonly saved: ProofOnly<Map<Text, Text>>,
@@ -46,6 +47,20 @@ pub type Records {
     if @uses.get((id, key)) is some(use) {
       fits(use, id, version_of(@versions, key), @catalog.values.get(key), drafts_of(@by_key, key))
     }
+  }
+  // The other keys of the spans that it has read are still missing from the catalog.
+  claim every id: Id, key: Text {
+    if has_span(@spans, id, key) and not @uses.has((id, key)) { not @catalog.values.has(key) }
+  }
+  // Once the keys are kept in order, none is out of place.
+  claim @present.is_started == @in_use.is_started
+  claim every key: Text {
+    if @present.is_started {
+      @present.has(key) == (latest_of(@catalog, @by_key, key) is not none)
+    }
+  }
+  claim every key: Text {
+    if @in_use.is_started and @by_key.has(key) { @in_use.has(key) }
   }
   // There are no other drafts.
   claim every key: Text {
@@ -71,6 +86,8 @@ pub fn Records.is_idle(self) -> Bool { @by_key.is_empty() }
 
 // Keeps the keys in order from now on, which finding those in a span needs.
 pub fn Records.order_keys(edit self) {
+  claim has_same_work(self, old self) and has_same_holders(self, old self)
+
   if @present.is_started { return }
 
   untouched = @catalog.values.keys().filter(key => not @by_key.has(key))
@@ -78,14 +95,35 @@ pub fn Records.order_keys(edit self) {
   @in_use = KeyOrder.of(@by_key.keys())
 }
 
-pub fn Records.first_present(self, span: Span) -> Text? { @present.first_within(span) }
+pub fn Records.first_present(self, span: Span) -> Text? {
+  claim if result is some(first) { span.has(first) and @latest(first) is not none }
+  claim every key: Text {
+    if span.has(key) and @latest(key) is not none { result is some(first) and first <= key }
+  }
+
+  @present.first_within(span)
+}
 
 // Returns the keys in this span that have a holder or a draft, in order.
-pub fn Records.in_use_within(self, span: Span) -> List<Text> { @in_use.within(span) }
+pub fn Records.in_use_within(self, span: Span) -> List<Text> {
+  claim every key: Text {
+    if result.has(key) { span.has(key) }
+  }
+
+  claim every id: Id, key: Text {
+    if span.has(key) and @has_written(id, key) { result.has(key) }
+  }
+
+  @in_use.within(span)
+}
 
 // Returns the span's records in order, and then its missing keys that have a holder or a draft.
 pub fn Records.known_within(self, span: Span) -> List<Text> {
-  @present.within(span) + @in_use.within(span).filter(key => not @is_present(key))
+  claim every key: Text {
+    if result.has(key) { span.has(key) } else { not span.has(key) or @is_blank(key) }
+  }
+
+  @present.within(span) + @in_use_within(span).filter(key => not @is_present(key))
 }
 
 pub fn Records.holders(self, key: Str) -> List<Id> {
@@ -134,6 +172,7 @@ fn is_present(catalog: Catalog, by_key: Map<Text, Record>, key: Str) -> Bool {
 pub fn Records.access(edit self, id: Id, key: Str, action: Action) -> Text? {
   proved require every other: Id { not @comes_before(id, other, key) }
   claim is_access(self, old self, id, key, action, result)
+  claim is_latest_access(self, old self, key, action, result)
   claim every other: Id, any_key: Text {
     @is_holder(other, any_key)
       == ((old self).is_holder(other, any_key) or (other == id and any_key == key))
@@ -168,7 +207,26 @@ pub fn Records.access(edit self, id: Id, key: Str, action: Action) -> Text? {
 
 // Makes a transaction a holder of a key that it has read as part of a span.
 pub fn Records.hold(edit self, id: Id, key: Str) {
+  claim has_same_work(self, old self)
+  claim every any_key: Text { @latest(any_key) == (old self).latest(any_key) }
+  claim every other: Id, any_key: Text {
+    @is_holder(other, any_key)
+      == ((old self).is_holder(other, any_key) or (other == id and any_key == key))
+  }
+
   _ = hold_record(edit @by_key, edit @in_use, id, key)
+}
+
+// Notes, for the proofs, that a transaction has read the rest of a span.
+pub fn Records.cover(edit self, id: Id, span: Span) {
+  proved require every key: Text {
+    if span.has(key) { @has_used(id, key) or @is_blank(key) }
+  }
+
+  claim is_cover(self, old self, id, span)
+  claim has_same_catalog(self, old self) and has_same_holders(self, old self)
+
+  @spans = proof_only(@spans.with_key((id, span)))
 }
 
 fn hold_record(
@@ -237,18 +295,50 @@ fn Records.release_record(edit self, id: Id, key: Str) {
 
 // Moves a transaction's drafts into the catalog, which nothing else changes.
 pub fn Records.confirm(edit self, id: Id, locks: Map<Text, Lock>) {
-  proved require every key: Text { @has_used(id, key) == locks.has(key) }
+  proved require every key: Text {
+    if @has_written(id, key) { locks.has(key) }
+  }
+
   proved require every other: Id, key: Text { not @comes_before(other, id, key) }
   claim every key: Text { is_confirmed(self, old self, id, key) }
   claim has_same_holders(self, old self)
 
+  prove every key: Text {
+    if @use(id, key) is some(use) {
+      use.found == @catalog.values.get(key) and (use.has_written or use.left == use.found)
+    }
+  } by {
+    spec drafts = drafts_of(@by_key, key)
+    prove if drafts.size > 0 and drafts[0].writer != id {
+      not @comes_before(drafts[0].writer, id, key)
+    }
+  }
+
+  // What it only read needs no confirming.
+  @spans = proof_only(@spans.filter(entry => entry.0 != id))
+  @uses = proof_only(@uses.filter((place, use) => place.0 != id or use.has_written))
+  spec writes = self
+  prove every other: Id, key: Text {
+    has_span(@spans, other, key) == (other != id and has_span(old @spans, other, key))
+  }
+
+  prove every other: Id, key: Text {
+    @use(other, key)
+      == if other == id and not (old self).has_written(id, key) {
+        none
+      } else {
+        (old self).use(other, key)
+      }
+  }
+
   for key, _ in locks {
     invariant has_same_holders(self, old self) and identical(@saved, old @saved)
+    invariant identical(@spans, writes.spans)
     invariant every any_key: Text {
       if _rest.has(any_key) or not locks.has(any_key) {
-        is_untouched(self, old self, any_key)
+        is_untouched(self, writes, any_key)
       } else {
-        is_confirmed(self, old self, id, any_key)
+        is_confirmed(self, writes, id, any_key)
       }
     }
 
@@ -257,10 +347,11 @@ pub fn Records.confirm(edit self, id: Id, locks: Map<Text, Lock>) {
 }
 
 fn Records.confirm_record(edit self, id: Id, key: Str) {
-  proved require @has_used(id, key)
+  proved require not has_span(@spans, id, key)
   proved require every other: Id { not @comes_before(other, id, key) }
   claim is_confirmed(self, old self, id, key)
   claim every any_key: Text { any_key == key or is_untouched(self, old self, any_key) }
+  claim identical(@spans, old @spans)
   claim has_same_holders(self, old self)
 
   spec version = version_of(@versions, key)
@@ -270,7 +361,13 @@ fn Records.confirm_record(edit self, id: Id, key: Str) {
     not @comes_before(drafts[0].writer, id, key)
   }
 
-  prove @use(id, key) is some(use) and use.version == version
+  prove if @use(id, key) is some(use) { use.version == version }
+  prove every other: Id {
+    if has_written and has_span(@spans, other, key) { @uses.has((other, key)) }
+  } by {
+    prove not @comes_before(other, id, key)
+  }
+
   prove has_written == (drafts.size > 0 and drafts[0].writer == id)
   edit_record(edit @by_key, edit @in_use, key, (edit record) => {
     if record.drafts.first()?.writer == id and record.drafts.pop_front() is some(draft) {
@@ -291,23 +388,42 @@ fn Records.confirm_record(edit self, id: Id, key: Str) {
   )
 }
 
-// Drops the drafts that these transactions have on the records that one of them has locked.
+// Drops the drafts that these transactions have on the records that one of them has locked, and
+// forgets all that they only read.
 pub fn Records.undo(edit self, undone: Set<Id>, locks: Map<Text, Lock>) {
   proved require @has_all_later(undone)
   claim every id: Id, key: Text {
-    @use(id, key) == if undone.has(id) and locks.has(key) { none } else { (old self).use(id, key) }
+    is_dropped = undone.has(id) and (locks.has(key) or not (old self).has_written(id, key))
+    @use(id, key) == if is_dropped { none } else { (old self).use(id, key) }
   }
 
   claim has_same_holders(self, old self)
   claim has_same_catalog(self, old self)
 
+  @spans = proof_only(@spans.filter(entry => not undone.has(entry.0)))
+  @uses = proof_only(@uses.filter((place, use) => not undone.has(place.0) or use.has_written))
+  spec writes = self
+  prove every id: Id, key: Text {
+    has_span(@spans, id, key) == (not undone.has(id) and has_span(old @spans, id, key))
+  }
+
+  prove every id: Id, key: Text {
+    @use(id, key)
+      == if undone.has(id) and not (old self).has_written(id, key) {
+        none
+      } else {
+        (old self).use(id, key)
+      }
+  }
+
   for key, _ in locks {
+    invariant identical(@spans, writes.spans)
     invariant every id: Id, any_key: Text {
       @use(id, any_key)
         == if undone.has(id) and locks.has(any_key) and not _rest.has(any_key) {
           none
         } else {
-          (old self).use(id, any_key)
+          writes.use(id, any_key)
         }
     }
 
@@ -317,6 +433,11 @@ pub fn Records.undo(edit self, undone: Set<Id>, locks: Map<Text, Lock>) {
 
 fn Records.undo_record(edit self, undone: Set<Id>, key: Str) {
   proved require @has_all_later(undone)
+  proved require every id: Id {
+    if undone.has(id) { not has_span(@spans, id, key) }
+  }
+
+  claim identical(@spans, old @spans)
   claim every id: Id, any_key: Text {
     @use(id, any_key)
       == if undone.has(id) and any_key == key { none } else { (old self).use(id, any_key) }
@@ -369,7 +490,7 @@ fn drop_last(edit drafts: Deque<Draft>, undone: Set<Id>) {
 // Returns what has been committed since the last call, in order.
 pub fn Records.take_unsaved(edit self) -> List<Change> {
   claim is_handover(self, old self, result)
-  claim identical(@uses, old @uses) and has_same_holders(self, old self)
+  claim has_same_uses(self, old self) and has_same_holders(self, old self)
 
   @saved = proof_only(@catalog.values)
   replace(edit @unsaved, [])
@@ -377,7 +498,22 @@ pub fn Records.take_unsaved(edit self) -> List<Change> {
 
 // The terms that the claims use.
 
-pub spec fn Records.use(self, id: Id, key: Str) -> Use? { @uses.get((id, key)) }
+pub spec fn Records.use(self, id: Id, key: Str) -> Use? {
+  if @uses.get((id, key)) is some(use) { return use }
+  if not has_span(@spans, id, key) { return none }
+
+  // A key that was only read as part of a span was missing, and had no drafts.
+  Use { version: version_of(@versions, key), found: none, left: none, has_written: false }
+}
+
+spec fn has_span(spans: SpecSet<(Id, Span)>, id: Id, key: Str) -> Bool {
+  any span: Span { spans.has((id, span)) and span.has(key) }
+}
+
+// Whether a key is missing, and no unfinished transaction has written it.
+pub spec fn Records.is_blank(self, key: Str) -> Bool {
+  @latest(key) is none and every id: Id { not @has_written(id, key) }
+}
 
 pub spec fn Records.has_used(self, id: Id, key: Str) -> Bool { @use(id, key) is not none }
 
@@ -409,9 +545,11 @@ pub spec fn Records.has_all_later(self, ids: Set<Id>) -> Bool {
   }
 }
 
-pub spec fn Records.latest(self, key: Str) -> Text? {
-  drafts = drafts_of(@by_key, key)
-  if drafts.size == 0 { @catalog.values.get(key) } else { drafts[drafts.size - 1].value }
+pub spec fn Records.latest(self, key: Str) -> Text? { latest_of(@catalog, @by_key, key) }
+
+spec fn latest_of(catalog: Catalog, by_key: Map<Text, Record>, key: Str) -> Text? {
+  drafts = drafts_of(by_key, key)
+  if drafts.size == 0 { catalog.values.get(key) } else { drafts[drafts.size - 1].value }
 }
 
 spec fn drafts_of(by_key: Map<Text, Record>, key: Str) -> [Draft] {
@@ -434,7 +572,7 @@ spec fn fits(use: Use, id: Id, version: Int, committed: Text?, drafts: [Draft]) 
     }
 }
 
-spec fn is_outcome(action: Action, before: Text?, after: Text?) -> Bool {
+pub spec fn is_outcome(action: Action, before: Text?, after: Text?) -> Bool {
   match action {
     :get => after == before
     :put(text) => after == text
@@ -467,6 +605,37 @@ pub spec fn is_access(
     and (every other: Id { not now.comes_before(id, other, key) })
     and every other: Id, any_key: Text {
       (other == id and any_key == key) or now.use(other, any_key) == before.use(other, any_key)
+    }
+}
+
+// Whether an access has acted on a record's latest value, and changed no other.
+pub spec fn is_latest_access(
+  now: Records,
+  before: Records,
+  key: Str,
+  action: Action,
+  value: Text?,
+) -> Bool {
+  is_outcome(action, before.latest(key), value) and every any_key: Text {
+    now.latest(any_key) == if any_key == key { value } else { before.latest(any_key) }
+  }
+}
+
+// Whether the only work that's been done is to read a span's blank keys, after all their other
+// uses.
+pub spec fn is_cover(now: Records, before: Records, id: Id, span: Span) -> Bool {
+  (every key: Text { now.latest(key) == before.latest(key) })
+    and (every key: Text {
+      if span.has(key) and before.is_blank(key) {
+        now.use(id, key) is some(use)
+          and use.found is none
+          and use.left is none
+          and not use.has_written
+      }
+    })
+    and every other: Id, key: Text {
+      (other == id and span.has(key) and not before.has_used(id, key))
+        or now.use(other, key) == before.use(other, key)
     }
 }
 
@@ -510,7 +679,13 @@ pub spec fn has_same_catalog(now: Records, before: Records) -> Bool {
 }
 
 pub spec fn has_same_work(now: Records, before: Records) -> Bool {
-  has_same_catalog(now, before) and identical(now.uses, before.uses)
+  has_same_catalog(now, before) and has_same_uses(now, before)
+}
+
+pub spec fn has_same_uses(now: Records, before: Records) -> Bool {
+  identical(now.uses, before.uses)
+    and identical(now.spans, before.spans)
+    and identical(now.versions, before.versions)
 }
 
 pub spec fn has_same_holders(now: Records, before: Records) -> Bool {

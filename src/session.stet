@@ -265,13 +265,17 @@ fn Session.access(edit self, id: Id, key: Str, action: Action, has_waited: Bool)
 }
 
 fn Session.donate(edit self, id: Id, key: Str) {
-  // allow(slow-guard): It takes a few lookups, to check that the key has been used.
+  proved require @engine.transactions.is_open(id) and @engine.transactions.uses_record(id, key)
+  proved require not @engine.transactions.has_donated(id, key)
+
   @engine.donate(id, key)
   @waits.note_donation(id, key)
   @report(id, :donated(key))
 }
 
 fn Session.list(edit self, id: Id, group: Span, has_waited: Bool) {
+  proved require @engine.transactions.is_open(id) and @engine.allows_scan(id, Scan { span: group })
+
   @report_entry(id, @engine.scan_donors(id, Scan { span: group }).keys(), has_waited)
   found = @engine.list(id, group)
   for (key, value) in found {
@@ -283,6 +287,9 @@ fn Session.list(edit self, id: Id, group: Span, has_waited: Bool) {
 }
 
 fn Session.sweep(edit self, id: Id, step: Scan, action: Action, has_waited: Bool) {
+  proved require @engine.transactions.is_open(id) and @engine.is_sweep_step(id, step)
+  proved require @engine.allows_scan(id, step)
+
   donors = @engine.scan_donors(id, step).keys()
   @report_entry(id, donors, has_waited)
   if step.record is some(key) { @note_write(id, key, donors) }

@@ -26,8 +26,11 @@ pub type Transaction {
   turn: Int = 0,             // Once it's held, its place in the order of commits.
   records_in_wake: Int = 0,  // How many records its followers have, all told.
 }
+  claim @records == @locks.values().count(lock => lock is not :passed)
 
 pub fn Transaction.has_donated(self, key: Str) -> Bool {
+  claim result == @is_donated(key)
+
   @locks.get(key) is some(:donated) or @swept.has(key)
 }
 
@@ -37,14 +40,28 @@ pub fn Transaction.has_swept_within(self, group: Span) -> Bool {
   @swept.has(group.prefix) or (later.next() is some(prefix) and group.has(prefix))
 }
 
-pub fn Transaction.has_used(self, key: Str) -> Bool { @locks.has(key) or @spans.has(key) }
+pub fn Transaction.has_used(self, key: Str) -> Bool {
+  claim result == @is_used(key)
+
+  @locks.has(key) or @spans.has(key)
+}
 
 pub fn Transaction.has_used_nothing(self) -> Bool { @locks.is_empty() and @spans.is_empty() }
 
 // Returns the first key in this span that it hasn't donated.
 pub fn Transaction.first_undonated(self, span: Span) -> Text? {
+  claim if result is some(first) { span.has(first) and not @is_donated(first) }
+  claim every key: Text {
+    if span.has(key) and not @is_donated(key) { result is some(first) and first <= key }
+  }
+
   var key: Text = span.start
   while span.has(key) {
+    invariant span.start <= key
+    invariant every earlier: Text {
+      if span.has(earlier) and earlier < key { @is_donated(earlier) }
+    }
+
     if @swept.widest_with(key) is some(donated) {
       key = try donated.until
     } else if @locks.get(key) is some(:donated) {
@@ -60,9 +77,30 @@ pub fn Transaction.first_undonated(self, span: Span) -> Text? {
 // Returns a key in this span that it hasn't donated. A sweep goes forward, so waiting for a late
 // one saves retries.
 fn Transaction.late_undonated(self, span: Span) -> Text? {
+  claim if result is some(key) {
+    span.has(key) and not @is_donated(key)
+  } else {
+    every key: Text {
+      if span.has(key) { @is_donated(key) }
+    }
+  }
+
   first = try @first_undonated(span)
   late = span.late_key()
   if span.has(late) and not @has_donated(late) { late } else { first }
+}
+
+fn Transaction.check_wake_has(self, span: Span) {
+  if @first_undonated(span) is not none { panic("a follower stays inside its wakes") }
+}
+
+// Returns true if that's one more record.
+fn Transaction.lock(edit self, key: Str, is_record: Bool) -> Bool {
+  edit lock = @locks.get_or_insert(key, :passed)
+  if lock is not :passed or not is_record { return false }
+  lock = :kept
+  @records += 1
+  true
 }
 
 type Table = Map<Id, Transaction>
@@ -89,6 +127,10 @@ pub type Transactions { by_id: Table = Map(), next_id: Id = 0, last_turn: Int = 
     if follows(@by_id, id, donor) and uses_record(@by_id, id, key) {
       is_in_wake(@by_id, donor, key)
     }
+  }
+  // It only donates what it has used.
+  claim every id: Id, key: Text {
+    if is_in_wake(@by_id, id, key) { uses_record(@by_id, id, key) }
   }
   // The running totals are right.
   claim every donor: Id { miscount(@by_id, donor) == 0 }
@@ -122,7 +164,7 @@ pub fn Transactions.begin(edit self) -> Id {
   claim not (old self).has(result) and @is_open(result)
   claim every id: Id { id == result or is_unchanged(self, old self, id) }
   claim every donor: Id { not @follows(result, donor) }
-  claim every key: Text { not @uses_record(result, key) }
+  claim every key: Text { not @uses_record(result, key) and not @has_lock(result, key) }
 
   id = @next_id
   @next_id += 1
@@ -140,11 +182,16 @@ pub fn Transactions.outside_wake(self, id: Id, key: Str, donor: Id) -> Text? {
 
 // The same, if it read this span.
 pub fn Transactions.span_outside_wake(self, id: Id, span: Span, donor: Id) -> Text? {
+  claim (result is none) == @is_span_inside(id, span, donor)
+
   @by_id[donor].late_undonated(span) else @used_outside_wake(id, donor)
 }
 
 // Returns a key that a transaction has used, and this donor hasn't donated.
 fn Transactions.used_outside_wake(self, id: Id, donor: Id) -> Text? {
+  proved require @has(donor)
+  claim (result is none) == @is_within(id, donor)
+
   if @by_id[id].donors.has(donor) { return none }
 
   // Waiting for the record that the donor reaches last saves retries. That's likely to be the
@@ -164,6 +211,12 @@ fn Transactions.used_outside_wake(self, id: Id, donor: Id) -> Text? {
 
   spans = @by_id[id].spans.by_group
   for at in reverse 0..spans.size {
+    invariant every later in at..spans.size {
+      every key: Text {
+        if spans.value_at(later).has(key) { @has_donated(donor, key) }
+      }
+    }
+
     if @by_id[donor].late_undonated(spans.value_at(at)) is some(key) { return key }
   }
 
@@ -180,15 +233,14 @@ pub fn Transactions.lock(edit self, id: Id, key: Str, is_record: Bool) {
 
   claim every other: Id, any_key: Text {
     @uses_record(other, any_key)
-      == ((old self).uses_record(other, any_key) or (other == id and any_key == key))
+        == ((old self).uses_record(other, any_key) or (other == id and any_key == key))
+      and @has_lock(other, any_key)
+        == ((old self).has_lock(other, any_key) or (other == id and any_key == key))
   }
 
   claim has_same_order(self, old self) and has_same_wakes(self, old self)
 
-  edit lock = @by_id[id].locks.get_or_insert(key, :passed)
-  if lock is not :passed or not is_record { return }
-  lock = :kept
-  @by_id[id].records += 1
+  if not @by_id[id].lock(key, is_record) { return }
   prove every donor: Id {
     wake_total(@by_id, donor)
       == wake_total(old @by_id, donor) + if follows(old @by_id, id, donor) { 1 } else { 0 }
@@ -200,8 +252,19 @@ pub fn Transactions.lock(edit self, id: Id, key: Str, is_record: Bool) {
 // Adds a span to what a transaction has read.
 pub fn Transactions.cover(edit self, id: Id, span: Span) {
   require not @by_id[id].is_held
-  require every donor in @by_id[id].donors { @by_id[donor].first_undonated(span) is none }
+  proved require every donor: Id, key: Text {
+    if @follows(id, donor) and span.has(key) { @has_donated(donor, key) }
+  }
 
+  claim every other: Id, key: Text {
+    @uses_record(other, key)
+        == ((old self).uses_record(other, key) or (other == id and span.has(key)))
+      and @has_lock(other, key) == (old self).has_lock(other, key)
+  }
+
+  claim has_same_order(self, old self) and has_same_wakes(self, old self)
+
+  for donor in @by_id[id].donors { @by_id[donor].check_wake_has(span) }
   @by_id[id].spans.add(span)
 }
 
@@ -233,10 +296,6 @@ pub fn Transactions.enter_wakes(edit self, id: Id, donors: [Id]) {
     every key, _ in @by_id[id].locks { @by_id[donor].has_donated(key) }
   }
 
-  require every donor in donors {
-    every _, span in @by_id[id].spans.by_group { @by_id[donor].first_undonated(span) is none }
-  }
-
   proved require @is_open(id) and not donors.has(id)
   proved require every donor in donors {
     @is_open(donor) and every key: Text {
@@ -257,6 +316,10 @@ pub fn Transactions.enter_wakes(edit self, id: Id, donors: [Id]) {
   }
 
   claim has_same_locks(@by_id, old @by_id) and has_same_turns(@by_id, old @by_id)
+
+  for donor in donors {
+    for _, span in @by_id[id].spans.by_group { @by_id[donor].check_wake_has(span) }
+  }
 
   add_donors(edit @by_id, id, donors)
 }
@@ -322,22 +385,29 @@ fn leave_wake(edit by_id: Table, id: Id, donor: Id) {
 }
 
 pub fn Transactions.donate(edit self, id: Id, key: Str) {
-  require not @by_id[id].is_held and @by_id[id].locks.has(key)
+  require not @by_id[id].is_held and @by_id[id].locks.get(key) is some(:kept | :donated)
   claim every other: Id, any_key: Text {
     @has_donated(other, any_key)
       == ((old self).has_donated(other, any_key) or (other == id and any_key == key))
   }
 
-  claim has_same_order(self, old self)
-  claim every other: Id, any_key: Text {
-    @uses_record(other, any_key) == (old self).uses_record(other, any_key)
-  }
+  claim has_same_order(self, old self) and has_same_keys(self, old self)
 
   @by_id[id].locks[key] = :donated
 }
 
 pub fn Transactions.donate_span(edit self, id: Id, span: Span) {
   require not @by_id[id].is_held
+  proved require every key: Text {
+    if span.has(key) { @uses_record(id, key) }
+  }
+
+  claim every other: Id, key: Text {
+    @has_donated(other, key)
+      == ((old self).has_donated(other, key) or (other == id and span.has(key)))
+  }
+
+  claim has_same_order(self, old self) and has_same_keys(self, old self)
 
   edit donor = @by_id[id]
   if not donor.swept.by_group.has(span.prefix.bytes) { _ = donor.swept_prefixes.add(span.prefix) }
@@ -415,6 +485,12 @@ fn Transactions.close_wake(edit self, id: Id) -> List<Id> {
   drop_donor(edit @by_id, id, followers)
   @by_id[id].followers.clear()
   @by_id[id].is_held = true
+
+  // Just this wake has gone, so whoever follows a transaction still follows its donors.
+  prove every other: Id, donor: Id {
+    follows(@by_id, other, donor) == (follows(old @by_id, other, donor) and donor != id)
+  }
+
   followers
 }
 
@@ -485,7 +561,7 @@ pub fn Transactions.with_followers(self, id: Id) -> List<Id> {
 
 // Removes a transaction that's committing or aborting.
 pub fn Transactions.end(edit self, id: Id) -> Transaction {
-  claim every key: Text { result.locks.has(key) == (old self).uses_record(id, key) }
+  claim every key: Text { result.locks.has(key) == (old self).has_lock(id, key) }
   claim not @has(id)
   claim every other: Id { other == id or has_same_state(self, old self, other) }
   claim every other: Id, donor: Id {
@@ -499,8 +575,16 @@ pub fn Transactions.end(edit self, id: Id) -> Transaction {
 
   donors = @by_id[id].donors.keys()
   drop_follower(edit @by_id, id, donors)
-  add_to_totals(edit @by_id, donors, -@by_id[id].records)
+  prove every donor: Id { miscount(@by_id, donor) == 0 }
+  records = @by_id[id].records
+  add_to_totals(edit @by_id, donors, -records)
   spec table = @by_id
+  prove lock_count(table, id) == records
+  prove every donor: Id { donors.has(donor) == follows(table, id, donor) }
+  prove every donor: Id {
+    miscount(table, donor) == if donors.has(donor) { -records } else { 0 }
+  }
+
   prove every donor: Id {
     miscount(table, donor) == if follows(table, id, donor) { -lock_count(table, id) } else { 0 }
   }
@@ -541,6 +625,12 @@ proof fn empty_wake_has_no_records(by_id: Table, donor: Id) {
 
 // The terms that the claims use.
 
+pub spec fn Transaction.is_used(self, key: Str) -> Bool { @locks.has(key) or @spans.covers(key) }
+
+pub spec fn Transaction.is_donated(self, key: Str) -> Bool {
+  @locks.get(key) is some(:donated) or @swept.covers(key)
+}
+
 pub spec fn Transactions.has(self, id: Id) -> Bool { @by_id.has(id) }
 
 pub spec fn Transactions.is_open(self, id: Id) -> Bool { is_open(@by_id, id) }
@@ -557,6 +647,8 @@ pub spec fn Transactions.uses_record(self, id: Id, key: Str) -> Bool {
   uses_record(@by_id, id, key)
 }
 
+pub spec fn Transactions.has_lock(self, id: Id, key: Str) -> Bool { has_lock(@by_id, id, key) }
+
 pub spec fn Transactions.has_donated(self, id: Id, key: Str) -> Bool { is_in_wake(@by_id, id, key) }
 
 pub spec fn Transactions.turn(self, id: Id) -> Int { turn_of(@by_id, id) }
@@ -566,10 +658,21 @@ pub spec fn Transactions.records_undone(self, id: Id) -> Int {
   lock_count(@by_id, id) + wake_total(@by_id, id)
 }
 
-// Whether a donor has donated this record, and all the others that a transaction has locked.
-pub spec fn Transactions.is_inside(self, id: Id, key: Str, donor: Id) -> Bool {
-  @has_donated(donor, key) and every used: Text {
+// Whether a donor has donated every key that a transaction has used, present or missing.
+pub spec fn Transactions.is_within(self, id: Id, donor: Id) -> Bool {
+  every used: Text {
     if @uses_record(id, used) { @has_donated(donor, used) }
+  }
+}
+
+// Whether it has donated this key as well.
+pub spec fn Transactions.is_inside(self, id: Id, key: Str, donor: Id) -> Bool {
+  @has_donated(donor, key) and @is_within(id, donor)
+}
+
+pub spec fn Transactions.is_span_inside(self, id: Id, span: Span, donor: Id) -> Bool {
+  @is_within(id, donor) and every key: Text {
+    if span.has(key) { @has_donated(donor, key) }
   }
 }
 
@@ -591,6 +694,7 @@ pub spec fn has_same_state(now: Transactions, before: Transactions, id: Id) -> B
     and now.turn(id) == before.turn(id)
     and every key: Text {
       now.uses_record(id, key) == before.uses_record(id, key)
+        and now.has_lock(id, key) == before.has_lock(id, key)
         and now.has_donated(id, key) == before.has_donated(id, key)
     }
 }
@@ -608,7 +712,14 @@ pub spec fn has_same_order(now: Transactions, before: Transactions) -> Bool {
     }
 }
 
-spec fn has_same_wakes(now: Transactions, before: Transactions) -> Bool {
+pub spec fn has_same_keys(now: Transactions, before: Transactions) -> Bool {
+  every id: Id, key: Text {
+    now.uses_record(id, key) == before.uses_record(id, key)
+      and now.has_lock(id, key) == before.has_lock(id, key)
+  }
+}
+
+pub spec fn has_same_wakes(now: Transactions, before: Transactions) -> Bool {
   every id: Id, key: Text { now.has_donated(id, key) == before.has_donated(id, key) }
 }
 
@@ -622,6 +733,7 @@ pub spec fn is_closing(now: Transactions, before: Transactions, id: Id) -> Bool 
     })
     and (every other: Id, key: Text {
       now.uses_record(other, key) == before.uses_record(other, key)
+        and now.has_lock(other, key) == before.has_lock(other, key)
         and now.has_donated(other, key) == before.has_donated(other, key)
     })
     and every other: Id, donor: Id {
@@ -671,11 +783,15 @@ spec fn leads(by_id: Table, donor: Id, id: Id) -> Bool {
 }
 
 spec fn uses_record(by_id: Table, id: Id, key: Str) -> Bool {
+  by_id.has(id) and by_id[id].is_used(key)
+}
+
+spec fn has_lock(by_id: Table, id: Id, key: Str) -> Bool {
   by_id.has(id) and by_id[id].locks.has(key)
 }
 
 spec fn is_in_wake(by_id: Table, donor: Id, key: Str) -> Bool {
-  by_id.has(donor) and by_id[donor].locks.get(key) is some(:donated)
+  by_id.has(donor) and by_id[donor].is_donated(key)
 }
 
 spec fn has_same_locks(now: Table, before: Table) -> Bool {
@@ -684,6 +800,7 @@ spec fn has_same_locks(now: Table, before: Table) -> Bool {
   })
     and every id: Id, key: Text {
       uses_record(now, id, key) == uses_record(before, id, key)
+        and has_lock(now, id, key) == has_lock(before, id, key)
         and is_in_wake(now, id, key) == is_in_wake(before, id, key)
     }
 }

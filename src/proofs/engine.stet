@@ -173,6 +173,131 @@ proof fn access_keeps_causes(
   }
 }
 
+// Whether no stage, turn or donation has changed, and only this transaction has gained donors.
+spec fn has_only_entered(now: Transactions, before: Transactions, id: Id) -> Bool {
+  has_same_wakes(now, before)
+    and (every other: Id {
+      now.has(other) == before.has(other)
+        and now.is_open(other) == before.is_open(other)
+        and now.turn(other) == before.turn(other)
+    })
+    and every other: Id, donor: Id {
+      now.follows(other, donor) == before.follows(other, donor)
+        or (other == id and now.follows(id, donor))
+    }
+}
+
+// A scan that was allowed as a whole can go on after any one of its accesses.
+proof fn access_keeps_scan(
+  before: Engine,
+  now: Engine,
+  id: Id,
+  scan: Scan,
+  key: Str,
+  action: Action,
+  value: Text?,
+) {
+  require before.allows_scan(id, scan),
+    scan.span.has(key),
+    not before.transactions.has_donated(id, key)
+  require action is :get or scan.record == key
+  require has_entered(now.transactions, before.transactions, before.records, id, key, action)
+  require has_same_wakes(now.transactions, before.transactions)
+  require is_access(now.records, before.records, id, key, action, value)
+  claim now.allows_scan(id, Scan { span: scan.span })
+
+  prove every donor: Id {
+    if before.transactions.is_span_inside(id, scan.span, donor) {
+      now.transactions.is_span_inside(id, scan.span, donor)
+    }
+  }
+
+  prove every donor: Id, any_key: Text {
+    if depends_on(now.transactions, now.records, id, any_key, :get, donor) {
+      depends_on(before.transactions, before.records, id, any_key, :get, donor)
+    }
+  }
+
+  prove every donor: Id {
+    if depends_on(before.transactions, before.records, id, key, action, donor) {
+      scan_depends_on(before.transactions, before.records, id, scan, donor)
+    }
+  }
+}
+
+proof fn donation_keeps_scan(before: Engine, now: Engine, id: Id, span: Span) {
+  require before.allows_scan(id, Scan { span }),
+    has_same_order(now.transactions, before.transactions)
+  require every other: Id, any_key: Text {
+    now.records.use(other, any_key) == before.records.use(other, any_key)
+      and if before.transactions.has_donated(other, any_key) {
+        now.transactions.has_donated(other, any_key)
+      }
+  }
+
+  claim now.allows_scan(id, Scan { span })
+
+  prove every donor: Id, any_key: Text {
+    if depends_on(now.transactions, now.records, id, any_key, :get, donor) {
+      depends_on(before.transactions, before.records, id, any_key, :get, donor)
+    }
+  }
+
+  prove every donor: Id {
+    if before.transactions.is_span_inside(id, span, donor) {
+      now.transactions.is_span_inside(id, span, donor)
+    }
+  }
+}
+
+// A scan is allowed just the same with keys that its transaction has donated.
+proof fn donated_keys_add_nothing(engine: Engine, id: Id, span: Span, wider: Span) {
+  require engine.allows_scan(id, Scan { span })
+  require every key: Text {
+    if wider.has(key) { span.has(key) or engine.transactions.has_donated(id, key) }
+  }
+
+  claim engine.allows_scan(id, Scan { span: wider })
+
+  prove every donor: Id {
+    if engine.transactions.is_span_inside(id, span, donor) {
+      engine.transactions.is_span_inside(id, wider, donor)
+    }
+  }
+}
+
+// Reading blank keys puts nobody before or after anyone else.
+proof fn cover_keeps_sound(
+  table: Transactions,
+  records: Records,
+  new_table: Transactions,
+  new_records: Records,
+  id: Id,
+  span: Span,
+) {
+  require follows_conflicts(table, records), has_causes(table, records)
+  require has_same_order(new_table, table), is_cover(new_records, records, id, span)
+  require every key: Text {
+    if span.has(key) { records.has_used(id, key) or records.is_blank(key) }
+  }
+
+  claim follows_conflicts(new_table, new_records) and has_causes(new_table, new_records)
+
+  prove every other: Id, key: Text {
+    new_records.has_written(other, key) == records.has_written(other, key)
+  }
+
+  prove every first: Id, second: Id, key: Text {
+    new_records.comes_before(first, second, key) == records.comes_before(first, second, key)
+  }
+
+  prove every other: Id, donor: Id, key: Text, writer: Id {
+    if is_cause(table, records, other, donor, key, writer) {
+      is_cause(new_table, new_records, other, donor, key, writer)
+    }
+  }
+}
+
 proof fn hold_keeps_sound(
   table: Transactions,
   records: Records,
