@@ -111,8 +111,6 @@ pub proof fn nobody_lists_half(engine: Engine, reader: Id, bulk: Id, seen: Str, 
         and if engine.transactions.is_open(bulk) { engine.transactions.has_donated(bulk, key) }
     }
   }
-
-  prove every key: Text { not engine.records.comes_before(reader, bulk, key) }
 }
 
 // Every draft belongs to an unfinished transaction, so an abort leaves none of those it undoes.
@@ -189,7 +187,6 @@ pub fn Engine.new_donors(self, id: Id, key: Str, action: Action) -> List<Id> {
   }
 
   donors = @transactions.get(id).donors
-  prove every donor: Id { donors.has(donor) == @transactions.follows(id, donor) }
   @rivals(id, key, action).filter(rival => not donors.has(rival))
 }
 
@@ -448,8 +445,6 @@ pub fn Engine.sweep(edit self, id: Id, step: Scan, action: Action) -> Text? {
     spec edited = self
     @donate(id, key)
     proof donation_keeps_scan(edited, self, id, step.span)
-  } else {
-    prove @allows_scan(id, Scan { span: step.span })
   }
 
   swept = step.span.from_first_key()
@@ -458,22 +453,8 @@ pub fn Engine.sweep(edit self, id: Id, step: Scan, action: Action) -> Text? {
       == ((old @transactions).has_donated(id, key) or key == step.record)
   }
 
-  prove every key: Text {
-    if step.span.has(key) { swept.has(key) }
-  }
-
   proof donated_keys_add_nothing(self, id, step.span, swept)
-  spec before = self
   _ = @read_span(id, swept, in_use)
-  prove every other: Id, key: Text {
-    if other != id or not step.span.has(key) or before.transactions.has_donated(id, key) {
-      @records.use(other, key) == before.records.use(other, key)
-    } else {
-      has_acted(@records, old @records, id, key, :get, none)
-    }
-  }
-
-  prove if step.record is some(key) { has_acted(@records, old @records, id, key, action, value) }
   @transactions.donate_span(id, swept)
   value
 }
@@ -532,15 +513,7 @@ fn drop_scanner(edit scanners: ByGroup<Set<Id>>, id: Id, transaction: Transactio
     }
   }
 
-  for _, span in transaction.spans.by_group {
-    invariant every other: Id, key: Text {
-      if groups.is_filed(old scanners, key, other) and other != id {
-        groups.is_filed(scanners, key, other)
-      }
-    }
-
-    groups.unfile(edit scanners, span.prefix, id)
-  }
+  for _, span in transaction.spans.by_group { groups.unfile(edit scanners, span.prefix, id) }
 }
 
 // Asks to commit, and returns the transactions that commit now, in order. If this one is in a wake,

@@ -24,7 +24,6 @@ fn key_after_group(prefix: Str) -> Text? {
   }
 
   var stem: Text = prefix
-  proof prefix_comes_first(prefix)
   loop {
     invariant stem <= prefix
     invariant every key: Text {
@@ -34,13 +33,11 @@ fn key_after_group(prefix: Str) -> Text? {
     spec longer = stem
     last = try stem.pop()
     prove longer.bytes == stem.bytes + utf8_of(Int(last))
-    proof prefix_comes_first(stem)
 
     // The surrogates, which come after U+D7FF, aren't characters.
     if Char.of(if u32(last) == 0xd7ff { 0xe000 } else { u32(last) + 1 }) is some(next) {
       spec shorter = stem
       stem.push_char(next)
-      prove stem.bytes == shorter.bytes + utf8_of(Int(next))
       prove every key: Text { key.starts_with(longer) == (longer <= key and key < stem) } by {
         next_char_ends_group(shorter, Int(last), Int(next), key)
       }
@@ -61,7 +58,6 @@ pub fn key_after(key: Str) -> Text {
   claim every other: Text { (other < result) == (other <= key) }
 
   next = "{key}\u{0}"
-  prove next.bytes == key.bytes + [0]
   prove every other: Text { (other < next) == (other <= key) } by { nothing_between(key, other) }
   next
 }

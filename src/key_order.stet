@@ -65,7 +65,6 @@ pub fn KeyOrder.within(self, span: Span) -> List<Text> {
   }
 
   keys = entries.map((key, _) => key)
-  prove keys.size == entries.entries().size
   prove every at in 0..keys.size { keys[at] == entries.entries()[at].key }
   keys
 }

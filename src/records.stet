@@ -403,9 +403,6 @@ pub fn Records.undo(edit self, undone: Set<Id>, locks: Map<Text, Lock>) {
   @spans = proof_only(@spans.filter(entry => not undone.has(entry.0)))
   @uses = proof_only(@uses.filter((place, use) => not undone.has(place.0) or use.has_written))
   spec writes = self
-  prove every id: Id, key: Text {
-    has_span(@spans, id, key) == (not undone.has(id) and has_span(old @spans, id, key))
-  }
 
   prove every id: Id, key: Text {
     @use(id, key)
@@ -417,7 +414,6 @@ pub fn Records.undo(edit self, undone: Set<Id>, locks: Map<Text, Lock>) {
   }
 
   for key, _ in locks {
-    invariant identical(@spans, writes.spans)
     invariant every id: Id, any_key: Text {
       @use(id, any_key)
         == if undone.has(id) and locks.has(any_key) and not _rest.has(any_key) {

@@ -258,12 +258,6 @@ proof fn donated_keys_add_nothing(engine: Engine, id: Id, span: Span, wider: Spa
   }
 
   claim engine.allows_scan(id, Scan { span: wider })
-
-  prove every donor: Id {
-    if engine.transactions.is_span_inside(id, span, donor) {
-      engine.transactions.is_span_inside(id, wider, donor)
-    }
-  }
 }
 
 // Reading blank keys puts nobody before or after anyone else.

@@ -4,10 +4,7 @@ part of groups
 proof fn nothing_between(key: [u8], other: [u8]) {
   claim other.less(key + [0]) == (not key.less(other))
 
-  if key.size > 0 and other.size > 0 {
-    nothing_between(key[1..], other[1..])
-    prove (key + [0])[1..] == key[1..] + [0]
-  }
+  if key.size > 0 and other.size > 0 { nothing_between(key[1..], other[1..]) }
 }
 
 // What follows a stem only matters to the keys that begin with it.
@@ -19,23 +16,7 @@ proof fn past_stem(stem: [u8], tail: [u8], key: [u8]) {
     key.less(stem + tail) == key.less(stem) and not key.starts_with(stem + tail)
   }
 
-  if stem.size > 0 and key.size > 0 {
-    past_stem(stem[1..], tail, key[1..])
-    prove (stem + tail)[1..] == stem[1..] + tail
-    prove key.starts_with(stem) == (key[0] == stem[0] and key[1..].starts_with(stem[1..]))
-  }
-}
-
-proof fn prefix_comes_first(prefix: Str) {
-  claim every key: Text {
-    if key.starts_with(prefix) { prefix <= key }
-  }
-
-  prove every key: Text {
-    if key.starts_with(prefix) { prefix <= key }
-  } by {
-    past_stem(prefix, [], key)
-  }
+  if stem.size > 0 and key.size > 0 { past_stem(stem[1..], tail, key[1..]) }
 }
 
 spec fn is_char(point: Int) -> Bool { 0 <= point < 0x11_0000 and not (0xd800 <= point <= 0xdfff) }
@@ -64,7 +45,7 @@ proof fn next_char_ends_group(stem: Str, last: Int, next: Int, key: Str) {
       and key.bytes.less(stem.bytes + utf8_of(next)))
 
   past_stem(stem, utf8_of(last), key)
-  past_stem(stem, utf8_of(next), key)
+  past_stem(stem, utf8_of(next), key)  // Both ends are decided by what follows the stem.
   if key.starts_with(stem) and key.size > stem.size {
     rest_is_text(stem, key)
     by_first_char(key.bytes[stem.size..], last)
@@ -79,6 +60,6 @@ proof fn last_char_ends_stem(stem: Str, key: Str) {
   past_stem(stem, utf8_of(0x10_ffff), key)
   if key.starts_with(stem) and key.size > stem.size {
     rest_is_text(stem, key)
-    by_first_char(key.bytes[stem.size..], 0x10_ffff)
+    by_first_char(key.bytes[stem.size..], 0x10_ffff)  // No character comes after this one.
   }
 }
