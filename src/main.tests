@@ -1005,3 +1005,31 @@ test "a sweep of no records is a malformed line" with scenarios {
         """
   })
 }
+
+// A sweep that has got halfway, with an addition that's held in its wake.
+const half_swept =
+  "bulk: begin\nbulk: sweep * 1 append Autumn\n" + "ann: begin\nann: put coat Wool\nann: commit\n"
+
+const rest_swept = "bulk: sweep * all delete\nbulk: commit\n"
+
+test "a kill undoes a sweep and its wake, and the next sweep finds what was added ahead"
+    with scenarios {
+  with_shop(() => {
+    process = start_command("run shop")
+    process.type_text(half_swept + new_scarf)
+    expect becomes_true(1s, () => process.stdout().ends_with("bo: committed\n"))
+    expect process.stdout().contains("ann: held for bulk\n")
+    if each(true, false) { process.signal(:kill) } else { scenarios.power_loss() }
+    expect process.wait_for_exit(1s) == 137
+    expect shown() == stocked + "scarf = Silk\n"
+
+    expect report_of(0, half_swept + rest_swept).contains("bulk: swept *: 2 records, finished\n")
+    expect shown() == "coat = Wool\ndress = Red Autumn\n"
+  })
+}
+
+test "whatever fails, a sweep and its wake are saved together or not at all" with scenarios {
+  with_shop(() => {
+    scenarios.check_all_or_nothing("run shop", input: half_swept + rest_swept, reads: ["show shop"])
+  })
+}

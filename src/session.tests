@@ -544,3 +544,114 @@ test "a cycle that closes as a waiting sweep's step grows is broken at once" {
       ann: aborted, to break a deadlock
       """)
 }
+
+// While x waits at the edge of d's wake to list the hats, z's addition puts y in its way too, and y
+// is already waiting for x.
+test "a cycle that an addition closes around a waiting listing is broken at once" {
+  expect transcript("""
+    d: begin
+    d: put hat/1 Felt
+    d: donate hat/1
+    x: begin
+    x: put coat Wool
+    x: list hat/*
+    y: begin
+    y: get hat/2
+    y: donate hat/2
+    y: get coat
+    z: begin
+    z: put hat/2 Straw
+    """)
+    .contains("z: wrote hat/2 = Straw\nx: aborted, to break a deadlock\n")
+}
+
+// Ann has the coat, and di waits to add a hat that cy has read.
+const hat_is_wanted = """
+  ann: begin
+  ann: put coat Wool
+  cy: begin
+  cy: get hat/2
+  di: begin
+  di: put hat/2 Straw
+
+  """
+
+// Once bo commits, nothing is locked against ann's listing, which is third in line for hat/1. So it
+// waits for the writers ed and di. Di waits for cy, who waits for ann.
+test "a deadlock is broken when a listing that's deep in a line is left waiting for writers" {
+  expect transcript(
+    hat_is_wanted + """
+      bo: begin
+      bo: put hat/1 Felt
+      flo: begin
+      flo: get hat/1
+      ed: begin
+      ed: put hat/1 Fur
+      ann: list hat/*
+      cy: get coat
+      bo: commit
+      """
+  ).contains("bo: committed\nflo: read hat/1 = Felt\ndi: aborted, to break a deadlock\n")
+}
+
+test "so is one that was hidden while a record of the listing's was locked" {
+  expect transcript(
+    hat_is_wanted + """
+      ann: list hat/*
+      bo: begin
+      bo: put hat/1 Felt
+      cy: get coat
+      bo: commit
+      """
+  ).contains("bo: committed\ndi: aborted, to break a deadlock\n")
+}
+
+test "a sweep holds up the readers of a record that it waits for, until it's at a wake's edge" {
+  expect transcript("""
+    stock: begin
+    stock: put hat Felt
+    stock: commit
+    ann: begin
+    ann: get hat
+    bo: begin
+    bo: delete coat
+    bulk: begin
+    bulk: sweep * all delete
+    cy: begin
+    cy: get hat
+    bo: donate coat
+    """)
+    .contains("""
+      bulk: waits: hat is locked by ann; coat is locked by bo
+      cy: waits: hat is wanted first by bulk
+      bo: donated coat
+      cy: read hat = Felt
+      """)
+}
+
+test "a sweep that's killed midway is refused once, and its wake's additions go with it" {
+  expect transcript("""
+    stock: begin
+    stock: put dress Red
+    stock: put hat Felt
+    stock: commit
+    ann: begin
+    ann: get hat
+    bulk: begin
+    bulk: sweep * 5 delete
+    bo: begin
+    bo: put coat Wool
+    bo: commit
+    kill bulk
+    ann: list *
+    """)
+    .contains("""
+      bo: held for bulk
+      bulk: aborted, because it was killed
+      bo: aborted, because it was in the wake of bulk
+      bulk: line 8 refused: it isn't open
+      ann: read dress = Red
+      ann: read hat = Felt
+      ann: listed *: 2 records
+      """)
+}
