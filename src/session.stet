@@ -260,7 +260,12 @@ fn Session.access(edit self, id: Id, key: Str, action: Action, has_waited: Bool)
   @report_entry(id, donors, has_waited)
   if action is not :get { @note_write(id, key, donors) }
   value = @engine.access(id, key, action)
-  if action is not :get or value is not none { @waits.note_use(key, is_present: value is not none) }
+  if action is not :get or value is not none {
+    trailing = @waits.sweeps_over(key)
+    @waits.note_use(key, is_present: value is not none)
+    for sweeper in trailing { @trail(sweeper, key) }
+  }
+
   @report(id, if action is :get { :saw(key, value) } else { :wrote(key, value) })
 }
 
@@ -269,7 +274,9 @@ fn Session.donate(edit self, id: Id, key: Str) {
   proved require not @engine.transactions.has_donated(id, key)
 
   @engine.donate(id, key)
+  trailing = @waits.sweeps_over(key)
   @waits.note_donation(id, key)
+  for sweeper in trailing { @trail(sweeper, key) }
   @report(id, :donated(key))
 }
 
@@ -296,28 +303,30 @@ fn Session.sweep(edit self, id: Id, step: Scan, action: Action, has_waited: Bool
   value = @engine.sweep(id, step, action)
   key = step.record else return @waits.note_span_donation(id, step.span)
 
-  trailing = if value is none { @waits.sweeps_awaiting(id, key) } else { [] }
+  trailing = @waits.sweeps_over(key)
   @waits.note_span_donation(id, step.span)
   @waits.note_use(key, is_present: value is not none)
-  for sweeper in trailing { @trail(sweeper, id, key) }
+  for sweeper in trailing { @trail(sweeper, key) }
   @report(id, :wrote(key, value))
   @report(id, :donated(key))
 }
 
-// A sweep that waits behind one that deletes finds no record to edit, so its step keeps growing.
-// Trying it again would go over every deletion so far. This looks only at the keys from the latest
-// one on, and puts the sweep back to sleep if those keep it at the edge of the same wake.
-fn Session.trail(edit self, id: Id, donor: Id, deleted: Str) {
+// A sweep that waits behind a bulk deletion finds no record to edit, so its step keeps growing, and
+// trying it again would go over every deletion so far. After a change to `key`, this looks only at
+// the keys from there on, and puts the sweep back to sleep if those are enough to hold it up.
+fn Session.trail(edit self, id: Id, key: Str) {
+  if @waits.request_of(id) is not none { return }  // The change didn't wake it.
+
   queued = @backlogs[@names.name(id)][0]
   :sweep(sweep) = queued.step else panic("it's waiting to sweep")
   step = @engine.next_in_sweep(id, sweep.group)
-  obstacles = @engine.scan_obstacles(id, Scan { ..step, span: step.span.starting_at(deleted) })
-  edge = obstacles.first_where(
-    obstacle => obstacle.blocker == donor and obstacle.kind is :outside_wake
-  ) else return
+  obstacles = @engine.scan_obstacles(id, Scan { ..step, span: step.span.starting_at(key) })
+
+  // Whether it's in line for a locked record depends on the earlier keys too.
+  if obstacles.is_empty() or @is_record_locked(id, step) { return }
 
   request = Request { line_number: queued.line_number, want: :sweep(step, false) }
-  @waits.add(id, @engine.transactions.get(id), request, [edge])
+  @waits.add(id, @engine.transactions.get(id), request, obstacles)
   for obstacle in obstacles { @suspects.push(obstacle.blocker) }
 }
 

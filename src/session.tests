@@ -655,3 +655,19 @@ test "a sweep that's killed midway is refused once, and its wake's additions go 
       ann: listed *: 2 records
       """)
 }
+
+test "a sweep that a donation doesn't wake keeps just the triggers that it had" {
+  expect transcript("""
+    bo: begin
+    bo: delete coat
+    bo: delete hat
+    bo: get dress
+    bulk: begin
+    bulk: sweep * all delete
+    bo: donate dress
+    kill bulk
+    bo: sweep * all delete
+    bo: commit
+    """)
+    .ends_with("bo: swept *: 0 records, finished\nbo: committed")
+}

@@ -111,6 +111,8 @@ pub fn Waits.add(
   take request: Request,
   obstacles: [Obstacle],
 ) {
+  require @request_of(id) is none  // One that's asleep would leave its old triggers behind.
+
   var place: Place? = none
   triggers = if obstacles.first_where(obstacle => obstacle.kind is :outside_wake) is some(edge) {
     triggers_at_edge(request.want, edge)
@@ -226,13 +228,11 @@ fn Waits.first_awaited(self, donor: Id, span: Span) -> Text? {
   if id == donor and span.has(key) { key } else { none }
 }
 
-// Returns the sweeps that are at the edge of a donor's wake, and have this for their next record.
-pub fn Waits.sweeps_awaiting(self, donor: Id, key: Str) -> List<Id> {
-  watchers = @watchers.get(:donated(donor, key)) else return []
-  watchers.filter_map(id => {
-    :sweep(step, _) = @by_id[id].request.want else return none
-    if step.record == key and @by_id[id].place is none { id } else { none }
-  })
+// Returns the sweeps that are asleep, and that any use of this key would wake.
+pub fn Waits.sweeps_over(self, key: Str) -> List<Id> {
+  spans = groups.filed_for(@watched_spans, key).filter(span => span.has(key))
+  watchers = spans.flat_map(span => @watchers[:touched(span)].keys())
+  watchers.filter(id => @by_id[id].request.want is :sweep(_, _))
 }
 
 pub fn Waits.note_redraft(edit self, key: Str) { @fire(:redrafted(key)) }

@@ -58,6 +58,20 @@ for action in "append Autumn" delete; do
   }' | expect_totals small "behind $action" "committed 10002, aborted 0,"
 done
 
+# A sweep waits behind a bulk edit that deletes 100,000 records by name, and may donate them.
+for last in "" donate; do
+  stock small 10000
+  awk -v last="$last" 'BEGIN {
+    print "bulk: begin"
+    for (i = 0; i < 100000; i++) {
+      key = sprintf("sku/%06d/%d", i / 10, i % 10)
+      print "bulk: delete " key (last == "" ? "" : "\nbulk: donate " key)
+      if (i == 0) print "sale: begin\nsale: sweep sku/* all append (sale)\nsale: commit"
+    }
+    print "bulk: commit"
+  }' | expect_totals small "behind deletions, $last" "committed 2, aborted 0,"
+done
+
 # One transaction lists and sweeps each department in turn, and then each has a lister of its own.
 stock small 20000
 awk 'BEGIN {
