@@ -41,6 +41,8 @@ name's later lines. Names and keys are single words, and a line that begins with
 | `NAME: append KEY TEXT` | Adds a space and the text to a record, or creates it. |
 | `NAME: delete KEY` | Removes a record. |
 | `NAME: donate KEY` | Gives up a record that the transaction has used, for good. |
+| `NAME: list GROUP` | Reads every key of a group at once, and prints its records in order. |
+| `NAME: sweep GROUP COUNT ACTION` | Edits and donates the group's next COUNT records, or `all`. The action is `append TEXT`, `put TEXT` or `delete`. |
 | `NAME: commit` | Commits, or in a wake is `held`. Only `committed` means that the work is saved. |
 | `NAME: abort` | Undoes the transaction, and everything in its wake. |
 | `kill NAME` | Does the same at once, even if the transaction is waiting. |
@@ -49,20 +51,42 @@ name's later lines. Names and keys are single words, and a line that begins with
 Any transaction may donate, even one that's in a wake, so wakes can overlap. A transaction that's in
 several has to keep to the records that are in all of them, and commits after all of their donors.
 
+A group is a word that ends in `*`, such as `dress/*`. It means every key, present or missing, that
+begins with what's before the star, and `*` alone is the whole catalog. Nobody can add a record to a
+group that's been listed until the lister lets go, and listing in a wake needs the whole group to be
+inside it.
+
+A sweep carries on from what its transaction has already donated. With each record it donates the
+missing keys before it, and it locks nothing ahead. So a product that's added ahead gets swept, and
+one that's added behind is in the wake. A sweep that runs out of records donates the rest of its
+group, and says `finished`:
+
+    relabel: sweep dress/* 10 append (Autumn)
+    relabel: sweep dress/* all append (Autumn)
+
 A name is free again once its commit is held, so one person can make many fixes during a bulk edit.
 They're separate transactions, which the report calls `ann`, `ann (2)`, `ann (3)` and so on, until
 nothing under that name is unfinished. In a script, `ann:` and `kill ann` mean the latest one.
 
 A deadlock aborts the transaction in the cycle whose abort undoes the fewest records, counting its
-own and those of each transaction in its wake. On a tie, it aborts the youngest.
+own and those of each transaction in its wake. On a tie, it aborts the youngest. Here and in
+`status`, a listing or a sweep counts the records that it found, and a missing key only counts once
+it's named.
 
 The exit code is 0 if all went as asked, and 1 if a step was refused or a transaction was aborted
 without its own `abort` or `kill`. It's 2 for a bad command line or script, and 3 if the store or
 the output failed.
 
 ## How sure it is
-**Proved,** of the engine, for any order of steps by any number of transactions:
-- Nobody sees one record after a bulk edit and another before it, even if they go on to abort.
+**Proved,** of the engine, for any order of steps by any number of transactions. These hold for
+the missing keys that a listing or a sweep covers, just as for records:
+- Nobody sees one record after a bulk edit and another before it, even if they go on to abort. So no
+  listing shows part of one, counting additions and deletions.
+- A group has just the keys that begin with its prefix. A listing reads each of them that its
+  transaction hasn't donated, and returns just the records among those, with their latest values.
+- A sweep's step edits the first record of its group that the transaction hasn't donated, once, and
+  finds the undonated keys before it missing. It donates just those keys and that record, and uses
+  no others. If there's no such record, it finds the rest of the group missing, and donates that.
 - A step follows every open transaction whose work it comes after, directly or through a held
   commit. All the records that it has used have been donated by each of those, and it's behind them
   until they finish. The engine finds nothing in a step's way unless it would leave such a wake.
@@ -79,14 +103,17 @@ the output failed.
 - Only a commit changes the catalog, and the changes that are given to the log add up to it.
 - A batch of events is printed only after the log has accepted the batch's changes.
 
-The claims are in src/engine.stet, src/deadlock.stet and src/names.stet, and those on saving in
-src/records.stet, src/main.stet and src/store.stet. They're about calls that return, so they don't
-rule out a panic or a hang. They stop at the engine on one side and at the log on the other, which
-is the write-ahead log of Stet's `server/wal` library.
+The claims are in src/engine.stet, src/groups.stet, src/deadlock.stet and src/names.stet, and those
+on saving in src/records.stet, src/main.stet and src/store.stet. They're about calls that return, so
+they don't rule out a panic or a hang. They stop at the engine on one side and at the log on the
+other, which is the write-ahead log of Stet's `server/wal` library.
 
 **Only tested:**
 - Reading a script, running each line as the right transaction's step, and reporting what the engine
   did.
+- Taking a sweep's steps until its count or its group runs out, the order of a listing's records,
+  and refusing a listing of a group that's partly donated.
+- Which keys count as records, for status and deadlocks.
 - Waking the steps that wait, the order in which they run, and readers lining up behind a writer.
 - Which number a new transaction gets, and the labels that are printed for them.
 - Finding the cycles of waits, and aborting the victim that was chosen.
@@ -96,8 +123,8 @@ is the write-ahead log of Stet's `server/wal` library.
 - Refusing a log that's damaged or has been cut short.
 
 An independent model (src/audit.tests) judges every event of thousands of random scripts by rules 1
-to 5 and 7 to 10 in NOTES.md, and checks the waits, labels, status and totals too. Its scripts are
-small, with up to eight names and six records.
+to 5 and 7 to 13 in NOTES.md, and checks the waits, labels, status and totals too. Its scripts are
+small, with up to eight names and eight records.
 
 **Checked on every call,** as well as proved: a donor doesn't lock a record that it has donated, a
 follower stays inside its wakes, and nothing reaches the catalog while it follows a donor.
@@ -108,3 +135,10 @@ time in proportion to the square of their size: the readers that have a record o
 waits for it, and a chain of transactions that each wait for the next. 4,000 of either take 1 or
 2 s, and 16,000 up to 40 s. 100,000 held fixes with a deadlock after every tenth take about a
 second, under one name or many.
+
+Sweeping a million records ten at a time, with 100,000 fixes or additions in the wake, takes about
+6 s and 780 MB, which is half as long again as naming each. 100,000 listings of ten records in that
+catalog take about 2 s. A run's first listing or sweep sorts the keys, which takes under a second
+for a million. A waiting listing or sweep goes over the keys in its reach that are in use whenever
+it's tried again, and whenever someone begins to wait for its transaction. That takes about 30 ms
+for 100,000 keys.
