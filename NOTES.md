@@ -1,9 +1,10 @@
 # Notes
 
 ## Open questions
-- **Should a sweep hold up readers of a record that it hasn't reached?** It doesn't. A sweep's step
-  counts as a waiting writer only while its record is locked against it, and not while it waits just
-  for a missing key before that record, such as someone's unfinished deletion.
+- **What should `undo` do when the latest edit's record has been donated, by name or by a sweep?**
+  Taking it back would break rule 3, so it's refused with `it has donated KEY`. That edit stays the
+  latest, so no `undo` reaches the ones before it, even on records that the transaction still has.
+  Passing over it would instead take back an edit that the user may not have meant.
 
 ## Rules that must always hold
 1. No transaction sees one record after a bulk edit and another before it. Whatever commits could
@@ -26,6 +27,9 @@
 12. A finished sweep has edited, exactly once, every record that its group had at its place in that
     order, except those that the transaction had otherwise donated.
 13. Rules 1 to 10 hold for listings and sweeps too, and for the missing keys that they cover.
+14. An undo changes one record alone, and what it restores is exactly what that record was before
+    the edit.
+15. An edit that has been taken back never reaches the catalog.
 
 ## Other rules
 - A transaction that would be partly outside a wake waits, until the donor donates the missing
@@ -60,11 +64,18 @@
   unfinished addition, and for an unfinished deletion together with the record after it.
 - A listing or a sweep that nothing else holds up waits behind the earlier writers that are waiting
   for keys that it would newly read, and names the first in line for each key.
+- A sweep holds up readers only while its record is locked against it, and not while it waits just
+  for a missing key before that record.
 - `locked by` names the first key that the blocker has locked against the step. What's outside a
   wake is named by its group if it was listed or swept, or is about to be.
 - Status and deadlocks count each record that a listing or a sweep found. A missing key counts only
   once a step has named it, and a key that was listed can be donated by name.
 - A sweep's COUNT is digits alone, of any length. The counts in `listed` and `swept` have no commas.
+- `undo` takes back the latest `put`, `append` or `delete` that hasn't been taken back, even one that
+  changed nothing. It passes over reads, donations of other records, refused lines and sweeps that
+  edited nothing, and never reaches an earlier transaction under the same name.
+- An undo frees no lock and leaves no wake. Its record still counts as written, as if the old value
+  had been typed back in, so reading it once it's donated enters the wake.
 - A refused step changes nothing. Once a transaction has been aborted, its remaining steps are
   refused, up to that name's next `begin`.
 - A wait is counted as avoided when a step enters a wake without waiting, since plain locking would
