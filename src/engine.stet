@@ -4,6 +4,7 @@ part proofs/engine
 
 import ./catalog { Catalog, Change }
 import ./groups { ByGroup, Span }
+import ./history { History }
 import ./records {
   Records, has_same_catalog, has_same_work, is_access, is_confirmed, is_cover, is_handover,
   is_latest_access, is_outcome,
@@ -36,6 +37,7 @@ pub type Engine {
   pub readonly records: Records,
   pub readonly transactions: Transactions = Transactions.new(),
   scanners: ByGroup<Set<Id>> = Map(),  // The open transactions that have read a span of each group.
+  histories: Map<Id, History> = Map(),  // Those of the open transactions that have made an edit.
 }
   claim locks_agree(@transactions, @records)
   // An open transaction can be found by each key that it has used, through its lock or its group.
@@ -80,7 +82,7 @@ pub type Engine {
     }
   }
   // What a transaction has seen and written only changes by its own accesses, until it ends.
-  claim every method except [access, list, read_span, sweep, commit, abort] {
+  claim every method except [access, take_back, list, read_span, sweep, commit, abort] {
     every id: Id, key: Text { @records.use(id, key) == (old @records).use(id, key) }
   }
   // Only a commit changes the catalog, or adds to what's to be saved.
@@ -479,10 +481,27 @@ pub fn Engine.access(edit self, id: Id, key: Str, action: Action, is_record: Boo
 
   // allow(slow-guard): It checks the wake rule, and only runs once for each wake that's entered.
   @transactions.enter_wakes(id, donors)
+  if action is not :get {
+    @histories.get_or_insert(id, History.new()).push(key, @records.reversal(id, key, action))
+  }
+
   value = @records.access(id, key, action)
   proof access_keeps_order(before, work, @transactions, @records, id, key, action, value)
   proof access_keeps_causes(before, work, @transactions, @records, id, key, action, value)
   value
+}
+
+// Returns the key of a transaction's latest edit that hasn't been taken back.
+pub fn Engine.last_edited(self, id: Id) -> Text? { (try @histories.get(id)).last()?.key }
+
+// Takes that edit back, and returns the value that its record then has. Nothing can be in the way,
+// since the transaction has had the record to itself ever since.
+pub fn Engine.take_back(edit self, id: Id) -> Text? {
+  require @last_edited(id) is some(edited) and not @transactions.get(id).has_donated(edited)
+
+  last = @histories[id].pop()
+  value = @records.reversed(last.key, last.reversal)
+  @records.access(id, last.key, if value is some(text) { :put(text) } else { :delete })
 }
 
 pub fn Engine.donate(edit self, id: Id, key: Str) {
@@ -503,6 +522,7 @@ pub fn Engine.donate(edit self, id: Id, key: Str) {
   }
 
   @transactions.donate(id, key)
+  if edit @histories.get(id) is some(edits) { edits.note_donation(key) }
 }
 
 // Forgets the groups that a transaction has read, as it asks to commit or is undone.
@@ -561,6 +581,7 @@ pub fn Engine.commit(edit self, id: Id) -> List<Id> {
   claim is_work_without(@records, work, result) and identical(@records.saved, work.saved)
 
   drop_scanner(edit @scanners, id, @transactions.get(id))
+  @histories.swap_remove(id)
   @records.release(id, @transactions.get(id).locks)
   committing = @transactions.hold(id)
   proof hold_keeps_sound(table, work, @transactions, @records, id)
@@ -656,6 +677,7 @@ pub fn Engine.abort(edit self, id: Id) {
     }
 
     drop_scanner(edit @scanners, each_id, @transactions.get(each_id))
+    @histories.swap_remove(each_id)
   }
 
   undo_all(edit @transactions, edit @records, ids)

@@ -1,3 +1,5 @@
+import ./history { Reversal }
+
 fn with_dress() -> Engine {
   var catalog = Catalog.new()
   catalog.apply(Change { key: "dress", value: "Red" })
@@ -282,4 +284,69 @@ test "a wake can hold a span in pieces, from several groups and from keys that w
   }
 
   expect not engine.has_donated_within(bulk, Span.of_group(each("c", "d.", "d/40", "d/5")))
+}
+
+type Move = act(is_hat: Bool, action: Action) | undo
+
+test "each undo restores what its record was, over the catalog or a donor's draft" (
+  moves: List<Move>,
+  is_in_wake: Bool,
+) {
+  var engine = with_dress()
+  bulk = engine.relabel("Été", if is_in_wake { ["dress", "hat"] } else { [] })
+  ann = engine.begin()
+  keys = ["dress", "hat"]
+  var past = List<(Text, List<Text?>)>()
+  for move in moves {
+    if move is :act(is_hat, action) {
+      key = if is_hat { "hat" } else { "dress" }
+      if action is not :get {
+        past.push((key, keys.map(k => engine.records.latest_value(k))))
+      }
+
+      _ = engine.access(ann, key, action)
+    } else if past.pop() is some((key, values)) {
+      expect engine.last_edited(ann) == key
+      restored = engine.take_back(ann)
+      expect restored == engine.records.latest_value(key)
+      expect keys.map(k => engine.records.latest_value(k)) == values
+    } else {
+      expect engine.last_edited(ann) is none
+    }
+  }
+
+  left = keys.map(key => engine.records.latest_value(key))
+  for id in [ann, bulk] { _ = engine.commit(id) }
+  for at, key in keys { expect engine.records.catalog.values.get(key) == left[at] }
+  expect engine.histories.is_empty()
+}
+
+test "a history keeps a text only if an edit overwrites the transaction's own draft" {
+  var engine = with_dress()
+  ann = engine.begin()
+  for action in [Action.put("Blue"), :put("Blue"), :append("silk"), :delete, :append("Green")] {
+    _ = engine.access(ann, "dress", action)
+  }
+
+  for reversal in [
+    Reversal.replace(none),
+    :replace("Blue silk"),
+    :shorten(4),
+    :shorten(4),
+    :as_found,
+  ] {
+    expect engine.histories[ann].last()?.reversal == reversal
+    _ = engine.take_back(ann)
+  }
+}
+
+test "a donation forgets the edits that are out of reach, and an abort forgets its wake's too" {
+  var engine = with_dress()
+  bulk = engine.relabel("Autumn", ["dress", "hat"])
+  var edits = copy engine.histories[bulk]
+  expect edits.pop().key == "hat" and edits.last() is none
+
+  _ = engine.relabel("(sale)", ["dress"])
+  engine.abort(bulk)
+  expect engine.histories.is_empty()
 }

@@ -2,6 +2,7 @@
 // when, is for the engine to decide.
 import ./catalog { Catalog, Change }
 import ./groups { Span }
+import ./history { Reversal }
 import ./key_order { KeyOrder }
 import ./script { Action }
 import ./transactions { Id, Lock }
@@ -203,6 +204,31 @@ pub fn Records.access(edit self, id: Id, key: Str, action: Action) -> Text? {
   spec has_written = use.has_written or action is not :get
   @uses = proof_only(@uses.with_entry((id, key), Use { ..use, left: value, has_written }))
   value
+}
+
+// Returns how to take back an edit that a transaction is about to make.
+pub fn Records.reversal(self, id: Id, key: Str, action: Action) -> Reversal {
+  record = @by_key.get(key) else return :as_found
+  draft = record.drafts.last() else return :as_found
+  if draft.writer != id { return :as_found }
+
+  text = draft.value else return :replace(none)
+  is_kept = action is :append(_) or (action is :put(longer) and longer.starts_with(text))
+  if is_kept { :shorten(text.size) } else { :replace(text) }
+}
+
+// Returns what a record was before the edit that left its latest draft.
+pub fn Records.reversed(self, key: Str, reversal: Reversal) -> Text? {
+  drafts = @by_key[key].drafts
+  match reversal {
+    :as_found if drafts.size == 1 => @catalog.values.get(key)
+    :as_found => drafts[drafts.size - 2].value
+    :shorten(size) => {
+      text = drafts[drafts.size - 1].value else panic("adding to a text leaves a record")
+      text[..size]
+    }
+    :replace(value) => value
+  }
 }
 
 // Makes a transaction a holder of a key that it has read as part of a span.
