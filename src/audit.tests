@@ -700,6 +700,7 @@ fn Auditor.observe(edit self, event: Event) {
       if @accounts[number].records.add(key) { @group_sights.add(:missing_key_donated_by_name) }
       @accounts[number].donated.add(key)
     }
+    :restored(_, _) => panic("no random script has an undo")
     :held(donors) => @hold(label, donors)
     :committed => @commit(label)
     :aborted(cause) => @abort(label, cause)

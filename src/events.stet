@@ -9,6 +9,7 @@ pub type Refusal =
   | donated(key: Text)
   | donated_part(group: Text)
   | not_locked(key: Text)
+  | nothing_to_undo
 
 pub type AbortCause = asked | killed | deadlock | script_ended | donor_aborted(donor: Text)
 
@@ -29,6 +30,7 @@ pub type Happening =
   | began
   | saw(key: Text, value: Text?)
   | wrote(key: Text, value: Text?)
+  | restored(key: Text, value: Text?)
   | donated(key: Text)
   | listed(group: Text, records: Int)
   | swept(group: Text, records: Int, is_finished: Bool)
@@ -51,6 +53,7 @@ fn Refusal.describe(self) -> Text {
     :donated(key) => "it has donated {key}"
     :donated_part(group) => "it has donated part of {group}"
     :not_locked(key) => "it can't donate {key}, which it hasn't used"
+    :nothing_to_undo => "it has nothing to undo"
   }
 }
 
@@ -95,6 +98,8 @@ fn Happening.describe(self) -> Text {
     :saw(key, none) => "found no {key}"
     :wrote(key, some(value)) => "wrote {key} = {value}"
     :wrote(key, none) => "deleted {key}"
+    :restored(key, some(value)) => "restored {key} = {value}"
+    :restored(key, none) => "restored {key} as missing"
     :donated(key) => "donated {key}"
     :listed(group, records) => "listed {group}: {count_of(records)}"
     :swept(group, records, is_finished) => {

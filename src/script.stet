@@ -14,6 +14,7 @@ pub type Step =
   | donate(key: Text)
   | list(group: Span)
   | sweep(Sweep)
+  | undo
   | commit
   | abort
 
@@ -22,7 +23,7 @@ pub type Line = blank | step(name: Text, step: Step) | kill(name: Text) | status
 pub table SyntaxError | message: Str {
   not_utf8            | "the line isn't UTF-8"
   no_name             | "expected `NAME: STEP`, `kill NAME` or `status`"
-  unknown_step        | "expected begin, get, put, append, delete, donate, list, sweep, commit or abort"
+  unknown_step        | "expected begin, get, put, append, delete, donate, list, sweep, undo, commit or abort"
   needs_key           | "this step takes one key"
   needs_key_and_text  | "this step takes a key and some text"
   needs_group         | "this step takes one group, which is a word that ends in *"
@@ -78,7 +79,8 @@ fn parse_step(text: Str) -> Step {
   (verb, operands) = first_word(text)
   (key, rest) = first_word(operands)
   match verb {
-    "begin" | "commit" | "abort" if not operands.is_empty() => fail SyntaxError.needs_nothing
+    "begin" | "undo" | "commit" | "abort" if not operands.is_empty() =>
+      fail SyntaxError.needs_nothing
     "put" | "append" if rest.is_empty() => fail SyntaxError.needs_key_and_text
     "list" if not rest.is_empty() => fail SyntaxError.needs_group
     "begin" => :begin
@@ -89,6 +91,7 @@ fn parse_step(text: Str) -> Step {
     "donate" => :donate(only_key(operands))
     "list" => :list(parse_group(key))
     "sweep" => :sweep(parse_sweep(operands))
+    "undo" => :undo
     "commit" => :commit
     "abort" => :abort
     else => fail SyntaxError.unknown_step

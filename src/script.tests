@@ -5,6 +5,7 @@ test "each step is read" {
   expect parse_line("ann: append dress (sale)") == :step("ann", :access("dress", :append("(sale)")))
   expect parse_line("ann: delete dress") == :step("ann", :access("dress", :delete))
   expect parse_line("ann: donate dress") == :step("ann", :donate("dress"))
+  expect parse_line("ann: undo") == :step("ann", :undo)
   expect parse_line("ann: commit") == :step("ann", :commit)
   expect parse_line("ann: abort") == :step("ann", :abort)
 }
@@ -34,7 +35,7 @@ test "a mistake is named" {
   expect parse_line(each("ann:", "ann: fetch dress")) fails :unknown_step
   expect parse_line(each("ann: get", "ann: delete a b")) fails :needs_key
   expect parse_line(each("ann: put", "ann: append a ")) fails :needs_key_and_text
-  expect parse_line("ann: commit now") fails :needs_nothing
+  expect parse_line(each("ann: commit now", "ann: undo hat", "ann: undo 2")) fails :needs_nothing
 }
 
 test "no bytes make the parser panic" (bytes: List<u8>) {

@@ -118,6 +118,10 @@ fn Session.refusal(self, name: Str, step: Step) -> Refusal? {
     :access(key, _) | :donate(key) if transaction.has_donated(key) => :donated(key)
     :donate(key) if not transaction.has_used(key) => :not_locked(key)
     :list(group) if @engine.has_donated_within(id, group) => :donated_part(group.group())
+    :undo => {
+      key = @engine.last_edited(id) else return :nothing_to_undo
+      if transaction.has_donated(key) { :donated(key) } else { none }
+    }
     else => none
   }
 }
@@ -186,6 +190,7 @@ fn Session.run_next_step(edit self, name: Str) {
         if step.record is not none { return @carry_on_sweeping(name) }
         @report(id, :swept(sweep.group.group(), queued.swept, true))
       }
+      :undo => @undo(@id_of(name))
       :commit => @commit(@id_of(name))
       :abort => @abort(@id_of(name), :asked)
     }
@@ -267,6 +272,16 @@ fn Session.access(edit self, id: Id, key: Str, action: Action, has_waited: Bool)
   }
 
   @report(id, if action is :get { :saw(key, value) } else { :wrote(key, value) })
+}
+
+// The transaction already has the record's latest draft, so this can't wait or enter a wake.
+fn Session.undo(edit self, id: Id) {
+  key = @engine.last_edited(id) else panic("an undo with no edit is refused")
+  value = @engine.take_back(id)
+  trailing = @waits.sweeps_over(key)
+  @waits.note_use(key, is_present: value is not none)
+  for sweeper in trailing { @trail(sweeper, key) }
+  @report(id, :restored(key, value))
 }
 
 fn Session.donate(edit self, id: Id, key: Str) {

@@ -671,3 +671,98 @@ test "a sweep that a donation doesn't wake keeps just the triggers that it had" 
     """)
     .ends_with("bo: swept *: 0 records, finished\nbo: committed")
 }
+
+test "an undo stops at an edit whose record has been donated" {
+  expect transcript("""
+    bulk: begin
+    bulk: put coat Autumn
+    bulk: put dress Autumn
+    bulk: put hat Autumn
+    bulk: donate dress
+    bulk: undo
+    bulk: undo
+    bulk: undo
+    bulk: append coat (sale)
+    bulk: undo
+    bulk: commit
+    """)
+    .ends_with("""
+      bulk: donated dress
+      bulk: restored hat as missing
+      bulk: line 7 refused: it has donated dress
+      bulk: line 8 refused: it has donated dress
+      bulk: wrote coat = Autumn (sale)
+      bulk: restored coat = Autumn
+      bulk: committed
+      """)
+}
+
+test "a sweep's edits can't be taken back, and nor can a deletion that it has passed" {
+  expect transcript("""
+    bulk: begin
+    bulk: put hat Felt
+    bulk: delete dress
+    bulk: put coat Wool
+    bulk: sweep d* all delete
+    bulk: undo
+    bulk: undo
+    bulk: sweep h* all append Autumn
+    bulk: undo
+    bulk: commit
+    """)
+    .ends_with("""
+      bulk: swept d*: 0 records, finished
+      bulk: restored coat as missing
+      bulk: line 7 refused: it has donated dress
+      bulk: wrote hat = Felt Autumn
+      bulk: donated hat
+      bulk: swept h*: 1 record, finished
+      bulk: line 9 refused: it has donated hat
+      bulk: committed
+      """)
+}
+
+test "an undo leaves no wake, and never reaches a held commit" {
+  expect after_donation("""
+    ann: begin
+    ann: append dress (fixed)
+    ann: commit
+    ann: undo
+    ann: begin
+    ann: delete dress
+    ann: undo
+    ann: undo
+    ann: commit
+    bulk: commit
+    """)
+    .contains("""
+      ann: held for bulk
+      ann: line 7 refused: its commit is held
+      ann (2): entered the wake of bulk, avoiding a wait
+      ann (2): deleted dress
+      ann (2): restored dress = Autumn (fixed)
+      ann (2): line 11 refused: it has nothing to undo
+      ann (2): held for bulk
+      """)
+}
+
+// Once the dress is gone, sale's step reaches the hat, which bo has locked.
+test "an undo can close a cycle, by making a waiting sweep's step grow" {
+  expect transcript("""
+    ann: begin
+    ann: put dress Red
+    bo: begin
+    bo: put hat Felt
+    sale: begin
+    sale: put sock Wool
+    sale: sweep * all append (sale)
+    bo: get sock
+    ann: undo
+    """)
+    .contains("""
+      sale: waits: dress is locked by ann
+      bo: waits: sock is locked by sale
+      ann: restored dress as missing
+      sale: aborted, to break a deadlock
+      """)
+}

@@ -33,6 +33,7 @@ pub fn Tally.count(edit self, event: Event) {
     :began
       | :saw(_, _)
       | :wrote(_, _)
+      | :restored(_, _)
       | :donated(_)
       | :listed(_, _)
       | :swept(_, _, _)
