@@ -33,6 +33,7 @@ data Account {
   label: Text,
   stage: Stage = :open,
   done: List<(Text, Action, Text?)> = [],  // Each access, with the value that was reported.
+  edits: List<(Text, Text?)> = [],  // Those not taken back, each with what its record was before.
   used: Set<Text> = Set(),
   records: Set<Text> = Set(),  // The keys that it has named, and the records that it has found.
   grouped: Set<(Text, Text)> = Set(),  // Each key that it has listed or swept, with the group.
@@ -90,6 +91,16 @@ type GroupSight =
   | deadlock_with_listing
   | deadlock_with_sweep
 
+// The same, for the scripts that undo.
+type UndoSight =
+  | nothing_to_undo
+  | edit_was_donated
+  | undo_in_wake
+  | undo_by_donor
+  | undo_was_queued
+  | undo_to_own_edit
+  | undo_moves_waiting_sweep
+
 // The totals that the accounts don't give.
 data Counts {
   held: Int = 0,
@@ -120,6 +131,7 @@ data Auditor {
   has_ended: Bool = false,
   sights: Set<Sight> = Set(),
   group_sights: Set<GroupSight> = Set(),
+  undo_sights: Set<UndoSight> = Set(),
 }
 
 fn Account.is_unfinished(self) -> Bool { @stage is :open | :held }
@@ -165,14 +177,16 @@ fn Auditor.all_conflicts(self, number: Number, accesses: [(Text, Action)]) -> Li
   accesses.flat_map(((key, action)) => @conflicts(number, key, action))
 }
 
-// Whether a key has a record, going by the last write that hasn't been undone.
-fn Auditor.is_present(self, key: Str) -> Bool {
+// Returns a key's record, going by the last write that hasn't been aborted.
+fn Auditor.value(self, key: Str) -> Text? {
   (_, _, value) = @writes.last_where(((writer, written, _)) => {
     written == key and @accounts[writer].stage is not :aborted
-  }) else return @initial.has(key)
+  }) else return @initial.get(key)
 
-  value is not none
+  value
 }
+
+fn Auditor.is_present(self, key: Str) -> Bool { @value(key) is not none }
 
 // Returns these transactions and all that they come after, apart from any that have committed.
 fn Auditor.with_ancestors(self, numbers: [Number]) -> List<Number> {
@@ -232,6 +246,10 @@ fn Auditor.next_need(self, number: Number) -> Need? {
   if @refusal(account.name, line.step) is not none { return none }
   match line.step {
     :access(key, action) => Need { line, accesses: [(key, action)] }
+    :undo => {
+      (key, before) = account.edits[account.edits.size - 1]
+      Need { line, accesses: [(key, if before is some(text) { :put(text) } else { :delete })] }
+    }
     :list(group) => {
       accesses = keys_of(group.prefix).map(key => (key, Action.get))
       Need { line, accesses, group: "{group.prefix}*" }
@@ -387,6 +405,8 @@ fn Auditor.refusal(self, name: Str, step: Step) -> Refusal? {
     :donate(key) if not account.used.has(key) => :not_locked(key)
     :list(group) if account.donated.any(key => key.starts_with(group.prefix)) =>
       :donated_part("{group.prefix}*")
+    :undo if account.edits.is_empty() => :nothing_to_undo
+    :undo if account.edits.last() is some((key, _)) and account.donated.has(key) => :donated(key)
     else => none
   }
 }
@@ -507,6 +527,7 @@ fn Auditor.record(edit self, number: Number, need: Need, values: Map<Text, Text?
     if need.group is some(group) { account.grouped.add((key, group)) }
     if need.line.step is :sweep(_) { account.donated.add(key) }
     if action is :get { continue }
+    if need.line.step is not :undo { @accounts[number].edits.push((key, @value(key))) }
     @writes.push((number, key, value))
     if not had_cycle and @has_cycle() { @sights.add(:cycle_closed_by_write) }
   }
@@ -526,6 +547,28 @@ fn Auditor.access(edit self, label: Str, reported_key: Str, value: Text?, is_rea
   }
 
   @record(number, need, Map.of_pairs([(key, value)]))
+}
+
+// From here on it counts as a write of the old value, so a commit checks rule 15.
+fn Auditor.undo(edit self, label: Str, key: Str, value: Text?) {
+  number = @number(label)
+  need = @allow(number)
+  expect @take_step(label) == :undo and not need.line.has_waited
+  expect @accounts[number].edits.pop() == (key, value)  // Rule 14
+
+  if not @donors(number).is_empty() { @undo_sights.add(:undo_in_wake) }
+  if not @followers(number).is_empty() { @undo_sights.add(:undo_by_donor) }
+  if need.line.number < @lines_read { @undo_sights.add(:undo_was_queued) }
+  if @accounts[number].edits.any(((edited, _)) => edited == key) {
+    @undo_sights.add(:undo_to_own_edit)
+  }
+
+  sweepers = @those(other => @next_need(other)?.line.step is some(:sweep(_)))
+  steps = sweepers.map(sweeper => @need(sweeper).accesses)
+  @record(number, need, Map.of_pairs([(key, value)]))
+  if steps != sweepers.map(sweeper => @need(sweeper).accesses) {
+    @undo_sights.add(:undo_moves_waiting_sweep)
+  }
 }
 
 fn Auditor.list(edit self, label: Str, group: Str, records: Int) {
@@ -653,6 +696,8 @@ fn Auditor.refuse(edit self, label: Str, line_number: Int, refusal: Refusal) {
     expect line.number == line_number and @refusal(name, line.step) == refusal
     if line.swept > 0 { @group_sights.add(:sweep_aborted_midway) }
     if refusal is :donated_part(_) { @group_sights.add(:listing_refused) }
+    if refusal is :nothing_to_undo { @undo_sights.add(:nothing_to_undo) }
+    if line.step is :undo and refusal is :donated(_) { @undo_sights.add(:edit_was_donated) }
   }
 }
 
@@ -700,7 +745,7 @@ fn Auditor.observe(edit self, event: Event) {
       if @accounts[number].records.add(key) { @group_sights.add(:missing_key_donated_by_name) }
       @accounts[number].donated.add(key)
     }
-    :restored(_, _) => panic("no random script has an undo")
+    :restored(key, value) => @undo(label, key, value)
     :held(donors) => @hold(label, donors)
     :committed => @commit(label)
     :aborted(cause) => @abort(label, cause)
@@ -828,6 +873,18 @@ fn random_plans(
   plans
 }
 
+// Puts a few undos after some of these steps.
+fn with_undos(edit rng: random.Rng, steps: Deque<Step>) -> Deque<Step> {
+  var mixed = Deque<Step>()
+  for step in steps {
+    mixed.push_back(step)
+    if not rng.chance(if step is :begin | :commit | :abort { 0.03 } else { 0.3 }) { continue }
+    for _ in 0..=rng.below(3) { mixed.push_back(:undo) }
+  }
+
+  mixed
+}
+
 // A random write seldom closes a cycle of waits, so some scripts open with these steps, which do.
 const closed_by_write: List<(Text, Step)> = [
   ("t0", :begin),
@@ -875,7 +932,11 @@ fn Auditor.submit_kill(edit self, edit session: Session, name: Str) {
 }
 
 // Audits one script, and returns what it tried.
-fn audit(seed: Int, has_groups: Bool) -> (Set<Sight>, Set<GroupSight>) {
+fn audit(
+  seed: Int,
+  has_groups: Bool,
+  has_undos: Bool = false,
+) -> (Set<Sight>, Set<GroupSight>, Set<UndoSight>) {
   var rng = random.new(seed), catalog = Catalog.new()
   keys: List<Str> = if has_groups {
     rng.sample(grouped_keys, 1 + rng.below(grouped_keys.size)).map(key => key[..])
@@ -898,6 +959,10 @@ fn audit(seed: Int, has_groups: Bool) -> (Set<Sight>, Set<GroupSight>) {
   }
 
   var plans = random_plans(edit rng, names, keys, has_groups)
+  if has_undos {
+    for edit plan in plans { plan.1 = with_undos(edit rng, plan.1) }
+  }
+
   is_cut_short = rng.chance(0.1)
   while not plans.is_empty() and not (is_cut_short and rng.chance(0.1)) {
     at = rng.below(plans.size)
@@ -924,7 +989,7 @@ fn audit(seed: Int, has_groups: Bool) -> (Set<Sight>, Set<GroupSight>) {
   auditor.review(edit session)
   expect not auditor.accounts.any(account => account.is_unfinished())
   auditor.check_totals()
-  (auditor.sights, auditor.group_sights)
+  (auditor.sights, auditor.group_sights, auditor.undo_sights)
 }
 
 test "random scripts keep every rule" (seed: u32) { _ = audit(seed, has_groups: false) }
@@ -943,4 +1008,14 @@ test "so do these, which try each hard case of a group many times" {
   set_time_limit(120s)
   tried = List.filled_by(4000, seed => audit(seed, has_groups: true).1)
   for sight in GroupSight.all { expect tried.count(sights => sights.has(sight)) >= 20 }
+}
+
+test "random scripts that undo keep every rule" (seed: u32, has_groups: Bool) {
+  _ = audit(seed, has_groups, has_undos: true)
+}
+
+test "so do these, which try each hard case of an undo many times" {
+  set_time_limit(120s)
+  tried = List.filled_by(4000, seed => audit(seed, has_groups: seed % 4 > 0, has_undos: true).2)
+  for sight in UndoSight.all { expect tried.count(sights => sights.has(sight)) >= 20 }
 }
