@@ -147,9 +147,9 @@ fn Session.scan_obstacles(self, id: Id, line_number: Int, scan: Scan) -> List<Ob
   @waits.lines_within(scan.span).filter_map(key => @writer_ahead(id, line_number, key))
 }
 
-fn Session.is_record_locked(self, id: Id, step: Scan) -> Bool {
+fn Session.is_record_locked(self, id: Id, step: Scan, action: Action = :delete) -> Bool {
   key = step.record else return false
-  @engine.obstacles(id, key, :delete).any(obstacle => obstacle.kind is :locked)
+  @engine.obstacles(id, key, action).any(obstacle => obstacle.kind is :locked)
 }
 
 fn Session.run_next_step(edit self, name: Str) {
@@ -277,10 +277,18 @@ fn Session.access(edit self, id: Id, key: Str, action: Action, has_waited: Bool)
 // The transaction already has the record's latest draft, so this can't wait or enter a wake.
 fn Session.undo(edit self, id: Id) {
   key = @engine.last_edited(id) else panic("an undo with no edit is refused")
+  was_present = @engine.records.is_present(key)
   value = @engine.take_back(id)
-  trailing = @waits.sweeps_over(key)
-  @waits.note_use(key, is_present: value is not none)
-  for sweeper in trailing { @trail(sweeper, key) }
+
+  // Nor does it matter to those who wait, unless it changes which record a sweep comes to next.
+  if was_present != (value is not none) {
+    trailing = @waits.sweeps_over(key)
+    in_line = @waits.sweeps_in_line_for(key)
+    @waits.note_use(key, is_present: value is not none)
+    for sweeper in trailing + in_line { @keep_behind_undo(sweeper, id, key) }
+    for sweeper in trailing { @trail(sweeper, key) }
+  }
+
   @report(id, :restored(key, value))
 }
 
@@ -332,17 +340,35 @@ fn Session.sweep(edit self, id: Id, step: Scan, action: Action, has_waited: Bool
 fn Session.trail(edit self, id: Id, key: Str) {
   if @waits.request_of(id) is not none { return }  // The change didn't wake it.
 
-  queued = @backlogs[@names.name(id)][0]
-  :sweep(sweep) = queued.step else panic("it's waiting to sweep")
-  step = @engine.next_in_sweep(id, sweep.group)
-  obstacles = @engine.scan_obstacles(id, Scan { ..step, span: step.span.starting_at(key) })
+  (line_number, step, obstacles) = @sweep_from(id, key)
 
   // Whether it's in line for a locked record depends on the earlier keys too.
   if obstacles.is_empty() or @is_record_locked(id, step) { return }
 
-  request = Request { line_number: queued.line_number, want: :sweep(step, false) }
+  request = Request { line_number, want: :sweep(step, false) }
   @waits.add(id, @engine.transactions.get(id), request, obstacles)
   for obstacle in obstacles { @suspects.push(obstacle.blocker) }
+}
+
+// Taking a bulk deletion back is as slow, since it brings the sweep to one locked record after
+// another. If only the undoer is in the way from `key` on, no cycle has closed. And if the undoer
+// has written the record, the sweep can't hold up a reader before it's tried again.
+fn Session.keep_behind_undo(edit self, id: Id, undoer: Id, key: Str) {
+  (line_number, step, obstacles) = @sweep_from(id, key)
+  if obstacles.any(obstacle => obstacle.blocker != undoer) { return }
+  if not @is_record_locked(id, step, :get) { return }
+
+  request = Request { line_number, want: :sweep(step, true) }
+  @waits.add(id, @engine.transactions.get(id), request, obstacles)
+}
+
+// Returns a woken sweep's line number, its next step, and what's in that step's way from `key` on.
+fn Session.sweep_from(self, id: Id, key: Str) -> (Int, Scan, List<Obstacle>) {
+  queued = @backlogs[@names.name(id)][0]
+  :sweep(sweep) = queued.step else panic("it's waiting to sweep")
+  step = @engine.next_in_sweep(id, sweep.group)
+  rest = Scan { ..step, span: step.span.starting_at(key) }
+  (queued.line_number, step, @engine.scan_obstacles(id, rest))
 }
 
 fn Session.wait(edit self, id: Id, take want: Want, obstacles: [Obstacle]) {

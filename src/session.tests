@@ -766,3 +766,32 @@ test "an undo can close a cycle, by making a waiting sweep's step grow" {
       sale: aborted, to break a deadlock
       """)
 }
+
+test "a sweep that undos have moved back is in line for its new record" {
+  expect transcript("""
+    stock: begin
+    stock: put dress Red
+    stock: put hat Felt
+    stock: commit
+    ann: begin
+    ann: delete dress
+    ann: delete hat
+    bo: begin
+    bo: get dress
+    sale: begin
+    sale: sweep * 1 append (sale)
+    ann: undo
+    ann: undo
+    ann: commit
+    cy: begin
+    cy: get dress
+    bo: commit
+    """)
+    .contains("""
+      ann: committed
+      bo: read dress = Red
+      cy: waits: dress is wanted first by sale
+      bo: committed
+      sale: wrote dress = Red (sale)
+      """)
+}

@@ -235,6 +235,12 @@ pub fn Waits.sweeps_over(self, key: Str) -> List<Id> {
   watchers.filter(id => @by_id[id].request.want is :sweep(_, _))
 }
 
+// Returns the sweeps that are asleep in line to edit this record.
+pub fn Waits.sweeps_in_line_for(self, key: Str) -> List<Id> {
+  watchers = @watchers.get(:removed(key)) else return []
+  watchers.keys()
+}
+
 pub fn Waits.note_redraft(edit self, key: Str) { @fire(:redrafted(key)) }
 
 pub fn Waits.note_use(edit self, key: Str, is_present: Bool) {
