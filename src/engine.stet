@@ -4,7 +4,7 @@ part proofs/engine
 
 import ./catalog { Catalog, Change }
 import ./groups { ByGroup, Span }
-import ./history { History }
+import ./history { History, Original, Values, after_donation }
 import ./records {
   Records, has_same_catalog, has_same_work, is_access, is_confirmed, is_cover, is_handover,
   is_latest_access, is_outcome,
@@ -54,6 +54,11 @@ pub type Engine {
   claim every id: Id {
     if @transactions.is_held(id) { @transactions.has_donor(id) }
   }
+  // A history is an open transaction's, and leads back from just what that has written.
+  claim every id: Id {
+    if @histories.has(id) { @transactions.is_open(id) }
+  }
+  claim histories_agree(@histories, @records)
   // A donor never touches a donated record again.
   claim every method {
     every donor: Id, key: Text {
@@ -84,6 +89,12 @@ pub type Engine {
   // What a transaction has seen and written only changes by its own accesses, until it ends.
   claim every method except [access, take_back, list, read_span, sweep, commit, abort] {
     every id: Id, key: Text { @records.use(id, key) == (old @records).use(id, key) }
+  }
+  // Nothing else changes what an open transaction has to undo.
+  claim every method except [access, take_back, donate, sweep] {
+    every id: Id {
+      if @transactions.is_open(id) { @originals(id) == (old self).originals(id) }
+    }
   }
   // Only a commit changes the catalog, or adds to what's to be saved.
   claim every method except [commit, take_unsaved] { has_same_catalog(@records, old @records) }
@@ -122,7 +133,11 @@ pub proof fn no_draft_is_left(engine: Engine, id: Id, key: Str) {
 
 pub fn Engine.new(take catalog: Catalog) -> Engine { Engine { records: Records.new(catalog) } }
 
-pub fn Engine.begin(edit self) -> Id { @transactions.begin() }
+pub fn Engine.begin(edit self) -> Id {
+  claim @originals(result).is_empty()
+
+  @transactions.begin()
+}
 
 // This has to come before the first step on a group.
 pub fn Engine.order_keys(edit self) { @records.order_keys() }
@@ -340,12 +355,13 @@ fn Engine.read_span(edit self, id: Id, span: Span, keys: [Text]) -> List<(Text, 
 
   claim has_read_span(self, old self, id, span) and has_found(result, old self, id, span)
   claim has_only_entered(@transactions, old @transactions, id)
+  claim identical(@histories, old @histories)
 
   var found = List<(Text, Text)>()
   for at, key in keys {
     invariant has_only_entered(@transactions, old @transactions, id)
       and @allows_scan(id, Scan { span })
-    invariant has_same_catalog(@records, old @records)
+    invariant has_same_catalog(@records, old @records) and identical(@histories, old @histories)
     invariant every any_key: Text { @records.latest(any_key) == (old @records).latest(any_key) }
     invariant every other: Id, any_key: Text {
       if other == id
@@ -439,6 +455,13 @@ pub fn Engine.sweep(edit self, id: Id, step: Scan, action: Action) -> Text? {
       == ((old @transactions).has_donated(other, key) or (other == id and step.span.has(key)))
   }
 
+  // Its edit is donated, so the earlier ones are out of reach.
+  claim if step.record is some(key) and action is not :get {
+    has_originals(self, old self, id, [Original { key, value: (old @records).latest(key) }])
+  }
+
+  claim if step.record is none { identical(@histories, old @histories) }
+
   in_use = @records.in_use_within(step.span)
   var value: Text? = none
   if step.record is some(key) {
@@ -470,6 +493,10 @@ pub fn Engine.access(edit self, id: Id, key: Str, action: Action, is_record: Boo
   claim has_entered(@transactions, old @transactions, old @records, id, key, action)
   claim has_same_wakes(@transactions, old @transactions)
 
+  // Every edit can be taken back, even one that changes nothing.
+  claim if action is :get { identical(@histories, old @histories) }
+  claim if action is not :get { has_noted_edit(self, old self, id, key) }
+
   donors = @new_donors(id, key, action)
   spec before = @transactions
   spec work = @records
@@ -481,27 +508,90 @@ pub fn Engine.access(edit self, id: Id, key: Str, action: Action, is_record: Boo
 
   // allow(slow-guard): It checks the wake rule, and only runs once for each wake that's entered.
   @transactions.enter_wakes(id, donors)
-  if action is not :get {
-    @histories.get_or_insert(id, History.new()).push(key, @records.reversal(id, key, action))
-  }
-
-  value = @records.access(id, key, action)
+  value = act(edit @records, edit @histories, id, key, action)
   proof access_keeps_order(before, work, @transactions, @records, id, key, action, value)
   proof access_keeps_causes(before, work, @transactions, @records, id, key, action, value)
   value
 }
 
+// Acts on a record, and if that's an edit, notes how to take it back.
+fn act(
+  edit records: Records,
+  edit histories: Map<Id, History>,
+  id: Id,
+  key: Str,
+  action: Action,
+) -> Text? {
+  proved require histories_agree(histories, records)
+  proved require every other: Id { not records.comes_before(id, other, key) }
+  claim histories_agree(histories, records) and has_same_catalog(records, old records)
+  claim is_access(records, old records, id, key, action, result)
+  claim is_latest_access(records, old records, key, action, result)
+  claim every other: Id, any_key: Text {
+    records.is_holder(other, any_key)
+      == ((old records).is_holder(other, any_key) or (other == id and any_key == key))
+  }
+
+  claim if action is :get {
+    identical(histories, old histories)
+  } else {
+    original = Original { key, value: (old records).latest(key) }
+    originals_of(histories, id) == originals_of(old histories, id) + [original]
+  }
+
+  claim every other: Id {
+    other == id or identical(histories.get(other), (old histories).get(other))
+  }
+
+  if action is :get { return records.access(id, key, action) }
+
+  spec before = records.latest(key)
+  spec found = if records.use(id, key) is some(use) { use.found } else { before }
+  reversal = records.reversal(id, key, action)
+  value = records.access(id, key, action)
+  edit edits = histories.get_or_insert(id, History.new())
+  edits.push(key, reversal, proof_only(before), proof_only(Values { found, left: value }))
+  value
+}
+
 // Returns the key of a transaction's latest edit that hasn't been taken back.
-pub fn Engine.last_edited(self, id: Id) -> Text? { (try @histories.get(id)).last()?.key }
+pub fn Engine.last_edited(self, id: Id) -> Text? {
+  claim result == @originals(id).last()?.key
+
+  (try @histories.get(id)).last()?.key
+}
 
 // Takes that edit back, and returns the value that its record then has. Nothing can be in the way,
 // since the transaction has had the record to itself ever since.
 pub fn Engine.take_back(edit self, id: Id) -> Text? {
-  require @last_edited(id) is some(edited) and not @transactions.get(id).has_donated(edited)
+  spec originals = (old self).originals(id)
+  proved require @originals(id).last() is some(latest)
+    and not @transactions.has_donated(id, latest.key)
+
+  // It changes that record alone, to just what it was before the edit. That's then what the
+  // transaction has left there, which is all that its commit gives the catalog.
+  claim originals.last() is some(original)
+    and result == original.value
+    and is_access(@records, old @records, id, original.key, retyping(result), result)
+    and is_latest_access(@records, old @records, original.key, retyping(result), result)
+  claim has_originals(self, old self, id, originals[..originals.size - 1])
+
+  // It frees no lock, and enters or leaves no wake.
+  claim identical(@transactions, old @transactions)
 
   last = @histories[id].pop()
-  value = @records.reversed(last.key, last.reversal)
-  @records.access(id, last.key, if value is some(text) { :put(text) } else { :delete })
+  action = retyping(@records.reversed(last.key, last.reversal))
+  spec table = @transactions
+  spec work = @records
+  proof writer_is_last(table, work, id, last.key, action)
+  value = @records.access(id, last.key, action)
+  proof access_keeps_order(table, work, table, @records, id, last.key, action, value)
+  proof access_keeps_causes(table, work, table, @records, id, last.key, action, value)
+  value
+}
+
+fn retyping(take value: Text?) -> Action {
+  if value is some(text) { :put(text) } else { :delete }
 }
 
 pub fn Engine.donate(edit self, id: Id, key: Str) {
@@ -513,6 +603,8 @@ pub fn Engine.donate(edit self, id: Id, key: Str) {
     @transactions.has_donated(other, any_key)
       == ((old @transactions).has_donated(other, any_key) or (other == id and any_key == key))
   }
+
+  claim has_originals(self, old self, id, after_donation((old self).originals(id), key))
 
   // A missing key that was only read as part of a group counts as a record, now that it's named.
   if @transactions.get(id).locks.get(key) is none | some(:passed) {
@@ -669,11 +761,18 @@ pub fn Engine.abort(edit self, id: Id) {
   }
 
   ids = @transactions.with_followers(id)
-  for each_id in ids {
+  for done, each_id in ids {
     invariant every other: Id, key: Text {
       if groups.is_filed(old @scanners, key, other) and not ids.has(other) {
         groups.is_filed(@scanners, key, other)
       }
+    }
+
+    invariant every other: Id {
+      identical(
+        @histories.get(other),
+        if ids[..done].has(other) { none } else { (old @histories).get(other) },
+      )
     }
 
     drop_scanner(edit @scanners, each_id, @transactions.get(each_id))
@@ -740,6 +839,34 @@ spec fn locks_agree(table: Transactions, records: Records) -> Bool {
       and records.is_holder(id, key) == (table.is_open(id) and table.has_lock(id, key))
       and if records.has_written(id, key) { table.has_lock(id, key) }
   }
+}
+
+spec fn histories_agree(histories: Map<Id, History>, records: Records) -> Bool {
+  every id: Id, key: Text {
+    if histories.get(id) is some(edits) and edits.expected(key) is some(values) {
+      records.written(id, key) == values
+    }
+  }
+}
+
+// Returns what a transaction's undos would restore, with the next one last.
+pub spec fn Engine.originals(self, id: Id) -> [Original] { originals_of(@histories, id) }
+
+spec fn originals_of(histories: Map<Id, History>, id: Id) -> [Original] {
+  if histories.get(id) is some(edits) { edits.originals } else { [] }
+}
+
+// Whether those are now as given for this transaction, and as they were for the others.
+spec fn has_originals(now: Engine, before: Engine, id: Id, originals: [Original]) -> Bool {
+  every other: Id {
+    now.originals(other) == if other == id { originals } else { before.originals(other) }
+  }
+}
+
+// Whether its next undo would restore what this record was, and the rest are as they were.
+spec fn has_noted_edit(now: Engine, before: Engine, id: Id, key: Str) -> Bool {
+  original = Original { key, value: before.records.latest(key) }
+  has_originals(now, before, id, before.originals(id) + [original])
 }
 
 spec fn follows_conflicts(table: Transactions, records: Records) -> Bool {

@@ -2,7 +2,7 @@
 // when, is for the engine to decide.
 import ./catalog { Catalog, Change }
 import ./groups { Span }
-import ./history { Reversal }
+import ./history { Reversal, Values, leads_back }
 import ./key_order { KeyOrder }
 import ./script { Action }
 import ./transactions { Id, Lock }
@@ -208,6 +208,14 @@ pub fn Records.access(edit self, id: Id, key: Str, action: Action) -> Text? {
 
 // Returns how to take back an edit that a transaction is about to make.
 pub fn Records.reversal(self, id: Id, key: Str, action: Action) -> Reversal {
+  proved require every other: Id { not @comes_before(id, other, key) }
+  spec found = if @use(id, key) is some(use) { use.found } else { @latest(key) }
+  claim every left: Text? {
+    if is_outcome(action, @latest(key), left) {
+      leads_back(result, Values { found, left }, @latest(key))
+    }
+  }
+
   record = @by_key.get(key) else return :as_found
   draft = record.drafts.last() else return :as_found
   if draft.writer != id { return :as_found }
@@ -219,6 +227,14 @@ pub fn Records.reversal(self, id: Id, key: Str, action: Action) -> Reversal {
 
 // Returns what a record was before the edit that left its latest draft.
 pub fn Records.reversed(self, key: Str, reversal: Reversal) -> Text? {
+  claim every id: Id, original: Text? {
+    if @written(id, key) is some(values)
+        and leads_back(reversal, values, original)
+        and every other: Id { not @comes_before(id, other, key) } {
+      result == original
+    }
+  }
+
   drafts = @by_key[key].drafts
   match reversal {
     :as_found if drafts.size == 1 => @catalog.values.get(key)
@@ -541,6 +557,11 @@ pub spec fn Records.has_used(self, id: Id, key: Str) -> Bool { @use(id, key) is 
 
 pub spec fn Records.has_written(self, id: Id, key: Str) -> Bool {
   @use(id, key) is some(use) and use.has_written
+}
+
+pub spec fn Records.written(self, id: Id, key: Str) -> Values? {
+  use = try @use(id, key)
+  if use.has_written { Values { found: use.found, left: use.left } } else { none }
 }
 
 pub spec fn Records.has_draft(self, id: Id, key: Str) -> Bool {

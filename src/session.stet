@@ -276,6 +276,9 @@ fn Session.access(edit self, id: Id, key: Str, action: Action, has_waited: Bool)
 
 // The transaction already has the record's latest draft, so this can't wait or enter a wake.
 fn Session.undo(edit self, id: Id) {
+  proved require @engine.originals(id).last() is some(latest)
+    and not @engine.transactions.has_donated(id, latest.key)
+
   key = @engine.last_edited(id) else panic("an undo with no edit is refused")
   was_present = @engine.records.is_present(key)
   value = @engine.take_back(id)

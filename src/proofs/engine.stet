@@ -173,6 +173,20 @@ proof fn access_keeps_causes(
   }
 }
 
+// Nobody comes after a record's writer until it lets go, so writing there again enters no wake.
+proof fn writer_is_last(table: Transactions, records: Records, id: Id, key: Str, action: Action) {
+  require locks_agree(table, records), follows_conflicts(table, records)
+  require table.is_open(id), records.has_written(id, key), not table.has_donated(id, key)
+  require action is not :get
+  claim every other: Id { not records.comes_before(id, other, key) }
+  claim has_entered(table, table, records, id, key, action)
+
+  prove every other: Id { not records.comes_before(id, other, key) }
+  prove every other: Id {
+    if other != id and table.uses_record(other, key) { records.comes_before(other, id, key) }
+  }
+}
+
 // Whether no stage, turn or donation has changed, and only this transaction has gained donors.
 spec fn has_only_entered(now: Transactions, before: Transactions, id: Id) -> Bool {
   has_same_wakes(now, before)
