@@ -180,11 +180,6 @@ proof fn writer_is_last(table: Transactions, records: Records, id: Id, key: Str,
   require action is not :get
   claim every other: Id { not records.comes_before(id, other, key) }
   claim has_entered(table, table, records, id, key, action)
-
-  prove every other: Id { not records.comes_before(id, other, key) }
-  prove every other: Id {
-    if other != id and table.uses_record(other, key) { records.comes_before(other, id, key) }
-  }
 }
 
 // Whether no stage, turn or donation has changed, and only this transaction has gained donors.
