@@ -71,9 +71,9 @@
 - Status and deadlocks count each record that a listing or a sweep found. A missing key counts only
   once a step has named it, and a key that was listed can be donated by name.
 - A sweep's COUNT is digits alone, of any length. The counts in `listed` and `swept` have no commas.
-- `undo` takes back the latest `put`, `append` or `delete` that hasn't been taken back, even one that
-  changed nothing. It passes over reads, donations of other records, refused lines and sweeps that
-  edited nothing, and never reaches an earlier transaction under the same name.
+- `undo` takes back the latest `put`, `append` or `delete` that hasn't been taken back, even one
+  that changed nothing. It passes over reads, donations of other records, refused lines and sweeps
+  that edited nothing, and never reaches an earlier transaction under the same name.
 - An undo frees no lock and leaves no wake. Its record still counts as written, as if the old value
   had been typed back in, so reading it once it's donated enters the wake.
 - A refused step changes nothing. Once a transaction has been aborted, its remaining steps are

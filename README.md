@@ -43,6 +43,7 @@ name's later lines. Names and keys are single words, and a line that begins with
 | `NAME: donate KEY` | Gives up a record that the transaction has used, for good. |
 | `NAME: list GROUP` | Reads every key of a group at once, and prints its records in order. |
 | `NAME: sweep GROUP COUNT ACTION` | Edits and donates the group's next COUNT records, or `all`. The action is `append TEXT`, `put TEXT` or `delete`. |
+| `NAME: undo` | Takes back the transaction's latest edit that hasn't been taken back, and prints what it restored. |
 | `NAME: commit` | Commits, or in a wake is `held`. Only `committed` means that the work is saved. |
 | `NAME: abort` | Undoes the transaction, and everything in its wake. |
 | `kill NAME` | Does the same at once, even if the transaction is waiting. |
@@ -63,6 +64,10 @@ group, and says `finished`:
 
     relabel: sweep dress/* 10 append (Autumn)
     relabel: sweep dress/* all append (Autumn)
+
+Each `undo` goes back one more edit, as far as `begin`. It frees no lock and leaves no wake, just as
+if the old value had been typed back in. A donation is for good, so an undo is refused if its edit's
+record has been donated or swept, and the edits before that one are then out of reach too.
 
 A name is free again once its commit is held, so one person can make many fixes during a bulk edit.
 They're separate transactions, which the report calls `ann`, `ann (2)`, `ann (3)` and so on, until
@@ -91,7 +96,10 @@ the missing keys that a listing or a sweep covers, just as for records:
   commit. All the records that it has used have been donated by each of those, and it's behind them
   until they finish. The engine finds nothing in a step's way unless it would leave such a wake.
 - A donor never touches a donated record again, and a donation is never taken back.
-- A commit is confirmed as soon as all of its donors have committed, and no sooner.
+- An undo changes just the record of its transaction's latest edit that hasn't been taken back, to
+  exactly what that was before the edit. It changes no lock or wake. The old value is then what the
+  transaction has left there, so the edit never reaches the catalog.
+ as all of its donors have committed, and no sooner.
 - Whatever commits could have run alone at that moment. It found in each record just what the
   catalog has then, and the catalog gets just what it left.
 - An abort ends the transaction and everyone in its wake, and nobody else. It leaves none of their
@@ -113,6 +121,7 @@ other, which is the write-ahead log of Stet's `server/wal` library.
   did.
 - Taking a sweep's steps until its count or its group runs out, the order of a listing's records,
   and refusing a listing of a group that's partly donated.
+- Refusing an undo only when there's no edit left, or its record has been donated.
 - Which keys count as records, for status and deadlocks.
 - Waking the steps that wait, the order in which they run, and readers lining up behind a writer.
 - Which number a new transaction gets, and the labels that are printed for them.
@@ -123,7 +132,7 @@ other, which is the write-ahead log of Stet's `server/wal` library.
 - Refusing a log that's damaged or has been cut short.
 
 An independent model (src/audit.tests) judges every event of thousands of random scripts by rules 1
-to 5 and 7 to 13 in NOTES.md, and checks the waits, labels, status and totals too. Its scripts are
+to 5 and 7 to 15 in NOTES.md, and checks the waits, labels, status and totals too. Its scripts are
 small, with up to eight names and eight records.
 
 **Checked on every call,** as well as proved: a donor doesn't lock a record that it has donated, a
@@ -142,3 +151,13 @@ catalog take about 2 s. A run's first listing or sweep sorts the keys, which tak
 for a million. A waiting listing or sweep goes over the keys in its reach that are in use whenever
 it's tried again, and whenever someone begins to wait for its transaction. That takes about 30 ms
 for 100,000 keys.
+
+Taking back a million edits takes under a second, which is no longer than making them. To allow for
+that, an open transaction keeps about 70 bytes for each edit, and any text that it wrote and then
+replaced or deleted. It keeps no text for an append, or for its first edit of a record. A bulk edit
+that donates as it goes keeps just its latest edit.
+
+100,000 undos take under a second with a sweep waiting behind them too. But one that takes away a
+waiting sweep's record has it tried again, unless only the undoer is in the way from there to
+another record that it has written. Since a sweep is tried less often than after typed edits,
+deadlocks that overlap may be broken in another order than if the old values had been typed back in.
