@@ -92,24 +92,24 @@ the missing keys that a listing or a sweep covers, just as for records:
 - A sweep's step edits the first record of its group that the transaction hasn't donated, once, and
   finds the undonated keys before it missing. It donates just those keys and that record, and uses
   no others. If there's no such record, it finds the rest of the group missing, and donates that.
-- A step follows every open transaction whose work it comes after, directly or through a held
-  commit. All the records that it has used have been donated by each of those, and it's behind them
-  until they finish. The engine finds nothing in a step's way unless it would leave such a wake.
+- A transaction that reads what an open one wrote, or writes what that one used, is in its wake.
+  So is one that builds on an edit made in that wake. Until the donor finishes, all that it uses
+  has to be what the donor has donated. The engine holds up a step for no other reason.
 - A donor never touches a donated record again, and a donation is never taken back.
-- An undo changes just the record of its transaction's latest edit that hasn't been taken back, to
-  exactly what that was before the edit. It changes no lock or wake. The old value is then what the
-  transaction has left there, so the edit never reaches the catalog.
- as all of its donors have committed, and no sooner.
+- An undo takes back its transaction's latest remaining edit. That record is then exactly what it
+  was before the edit, so the edit never reaches the catalog. No other record, lock or wake changes.
+- A commit is confirmed as soon as all of its donors have committed, and no sooner.
 - Whatever commits could have run alone at that moment. It found in each record just what the
   catalog has then, and the catalog gets just what it left.
 - An abort ends the transaction and everyone in its wake, and nobody else. It leaves none of their
-  drafts, and nobody who saw or built on one.
+  edits, and nobody who saw or built on one.
 - A held commit keeps its work as it was, until it's confirmed or undone with a donor.
 - Given a cycle of waits, the victim that's chosen is the one whose abort undoes the fewest records,
   or the youngest of those.
-- Two unfinished transactions under one name never have the same number, and each keeps its own.
+- Two unfinished transactions under one name never have the same number, as in `ann (2)`, and each
+  keeps its own.
 - Only a commit changes the catalog, and the changes that are given to the log add up to it.
-- A batch of events is printed only after the log has accepted the batch's changes.
+- Steps are reported only after the log has accepted everything that's been committed so far.
 
 The claims are in src/engine.stet, src/groups.stet, src/deadlock.stet and src/names.stet, and those
 on saving in src/records.stet, src/main.stet and src/store.stet. They're about calls that return, so
@@ -119,13 +119,14 @@ other, which is the write-ahead log of Stet's `server/wal` library.
 **Only tested:**
 - Reading a script, running each line as the right transaction's step, and reporting what the engine
   did.
-- Taking a sweep's steps until its count or its group runs out, the order of a listing's records,
-  and refusing a listing of a group that's partly donated.
+- Taking a sweep's steps until its count or its group runs out.
+- Listing records in order and once each, and refusing a listing of a group that's partly donated.
 - Refusing an undo only when there's no edit left, or its record has been donated.
 - Which keys count as records, for status and deadlocks.
 - Waking the steps that wait, the order in which they run, and readers lining up behind a writer.
 - Which number a new transaction gets, and the labels that are printed for them.
-- Finding the cycles of waits, and aborting the victim that was chosen.
+- Finding the cycles of waits, and aborting the victim that was chosen. Where cycles overlap, an
+  undo can lead to other victims than typing the old value would (see REVIEWS.md).
 - The lines for waits, wakes and status, and the totals, including the waits avoided.
 - What a checkpoint holds, and recovery. Those are tested with simulated kills, power cuts and disk
   faults, and with real kills.
