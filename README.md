@@ -94,7 +94,8 @@ the missing keys that a listing or a sweep covers, just as for records:
   no others. If there's no such record, it finds the rest of the group missing, and donates that.
 - A transaction that reads what an open one wrote, or writes what that one used, is in its wake.
   So is one that builds on an edit made in that wake. Until the donor finishes, all that it uses
-  has to be what the donor has donated. The engine holds up a step for no other reason.
+  has to be what the donor has donated. The engine blocks a step only if it would break that rule.
+  Readers also line up behind a waiting writer, which is only tested.
 - A donor never touches a donated record again, and a donation is never taken back.
 - An undo takes back its transaction's latest remaining edit. That record is then exactly what it
   was before the edit, so the edit never reaches the catalog. No other record, lock or wake changes.
