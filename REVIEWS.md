@@ -92,3 +92,88 @@ rare: I only reached it by mutating scripts whose lines came out in another orde
 
 With `catalog.saves` blanked, a log that's cut short drops a confirmed commit, and `show` gives no
 warning. That's as NOTES.md says, and the owner has already accepted it.
+
+## 2027-01-07, a second review, at 7dd0944
+The code is as it was for the review above. Four more bugs, all stalls, and one of them takes
+gigabytes too. I found no lost commit, wrong answer or panic.
+
+### What I tried
+- About 9,600 long scripts (3 million lines), fed a line at a time, with up to 24 names, nested
+  groups and wakes 19 deep. A model of my own judged each value, wait and status count, the order of
+  steps, readers' places in line, and the victims of 150,000 deadlocks. It found nothing.
+- The 4,800 of those with no undo, through the build from before `undo` and, if they used no group,
+  the one from before sweeps. The reports were the same, and today's `show` read their folders.
+- Over 30 large scripts in which the load comes from the wake or from many scans (bugs 5 to 8).
+- 150 runs whose writes failed at a limit on file size, each then recovered; 175 `show`s during busy
+  runs; 30 runs ended by INT, TERM or HUP; and closed or full standard streams.
+- Folders with odd names, one store inside another, a stranger's `catalog.0` or `catalog.1`, scripts
+  from FIFOs, CRLF, and odd blanks.
+
+### Bugs
+KEY and "stocked" are as above, and the catalog is stocked in each. A name begins before its first
+step, and commits right after its last, unless its commit is shown. Each script should take seconds,
+as its near twin does. The times are from a machine that was doing up to four runs at once.
+
+#### 5. A bulk edit's closing sweep stalls every fix in its wake
+A relabeling names its records, and then sweeps to catch the products that were added meanwhile:
+
+    b: append KEY A, b: donate KEY              for every key
+    x: put sku/new Item
+    b: sweep sku/* all append A                 waits for x
+    f: begin, f: append KEY fix, f: commit      for every key
+    x: commit
+
+That took 26 s for N = 8,000, and 128 s for 16,000. **For 100,000, I stopped it after 4 minutes and
+1,600 fixes, so it would need about 4 hours.** None of the fixes has to wait. With
+`b: append sku/new A` in place of the sweep, 100,000 take 0.7 s, and the ticket on sweeps asks that
+sweeping with fixes in the wake take about as long as naming each record.
+
+#### 6. A few dozen sweeps in each other's wakes take minutes, even on 100 records
+`b: sweep sku/* 1 put A`, then `sweep sku/* all put B` by each of M other names, and then
+`b: sweep sku/* all put A`. Nobody is aborted.
+
+| M | N | Sweeping | With `put KEY`, `donate KEY` in place of each sweep |
+|-|-|-|-|
+| 20 | 100 | 1 s | |
+| 40 | 100 | 26 s | 0.07 s |
+| 60 | 100 | 188 s | |
+| 100 | 100 | stopped after 4 minutes | 0.6 s |
+| 10 | 10,000 | 6 s | |
+| 20 | 10,000 | 98 s | 1.6 s |
+
+Overlapping wakes are in SPEC.md. README.md says that a chain of waits is quadratic, and that 4,000
+take 1 or 2 s. Here twice the sweeps take up to 26 times as long.
+
+#### 7. Empty listings in the wake of a bulk deletion take gigabytes
+`b: sweep sku/* all delete`, then 1,000 times `a: begin`, `a: list sku/*`, `a: commit`, and then
+`b: commit`. Nobody waits, and each listing prints `0 records`. For N = 100,000 that took **105 s and
+6.5 GB**, so a few thousand listings would use up a machine's memory, and the unfinished bulk edit
+would be lost. Without the listings, or with `b: commit` before them, it takes 0.4 s and 100 MB.
+
+Short sweeps do the same. After `b: sweep sku/* all append A`, run `f: begin`,
+`f: sweep sku/* 1 delete`, `f: commit` N times, and then `b: commit`. For just 8,000 records that took
+16 s and 2.5 GB, against 0.05 s and 15 MB if `b` commits first. README.md names neither cost.
+
+#### 8. One waiting listing stalls fixes that overlap
+`b: sweep sku/* all append A`, and `b` commits last of all. Each key then gets `append KEY fix` from
+a name of its own, which commits just after the next name's append, so at most two fixes are open.
+`w: list sku/*` comes after the first append.
+
+That took 10 s for N = 8,000, and 49 s for 16,000. **For 100,000, I stopped it after 4 minutes and
+5,000 fixes, so it would need about 80 minutes.** Without `w` it takes 0.8 s. It's akin to bug 1, but
+here the bulk edit has donated everything and takes no more steps.
+
+A waiting sweep is stalled likewise by readers that abort. `b` sweeps all but the last record with
+`delete`, `w: sweep sku/* all append sale` waits, each deleted key gets `f: begin`, `f: get KEY`,
+`f: abort`, and then `b` commits. That took 7 s for 8,000, and 34 s for 16,000.
+
+### For the owner to decide
+- **A listing can be kept waiting for good.** In bug 8, `w` is only answered after the last fix,
+  though all but the first began after it. A waiting listing takes nothing, as the ticket asked, so a
+  department can't be listed while someone always has a fix open there. Such listings also pile up.
+  With ten records, no bulk edit, and a new lister after each overlapping fix, 16,000 took 168 s.
+  Should later writers line up behind a waiting listing?
+- **An old script that keeps rewriting a record now needs far more memory.** The ticket on `undo`
+  says that old scripts keep about their memory. 100,000 `put`s of 4 KB to one record, in one
+  transaction, take 427 MB, and took under 15 MB before. A million short ones take 81 MB. README.md
+  admits this, and undoing back to `begin` needs those texts kept somewhere. Is memory the place?
