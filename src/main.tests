@@ -1257,3 +1257,52 @@ test "an undo with a key is a malformed line" with scenarios {
       == "wake: line 1: nothing can follow this step\n"
   })
 }
+
+test "a listing in the wake of a bulk deletion finds nothing, and is held" with scenarios {
+  with_no_shop(() => {
+    expect report_of(exit_code: 0, script: """
+      stock: begin
+      stock: put sku/1 Dress
+      stock: put sku/2 Hat
+      stock: commit
+      b: begin
+      b: sweep sku/* all delete
+      a: begin
+      a: list sku/*
+      a: commit
+      a: begin
+      a: list sku/*
+      a: commit
+      status
+      b: commit
+      """)
+      == """
+        stock: began
+        stock: wrote sku/1 = Dress
+        stock: wrote sku/2 = Hat
+        stock: committed
+        b: began
+        b: deleted sku/1
+        b: donated sku/1
+        b: deleted sku/2
+        b: donated sku/2
+        b: swept sku/*: 2 records, finished
+        a: began
+        a: entered the wake of b, avoiding a wait
+        a: listed sku/*: 0 records
+        a: held for b
+        a (2): began
+        a (2): entered the wake of b, avoiding a wait
+        a (2): listed sku/*: 0 records
+        a (2): held for b
+        b: is open; has donated 2 of 2 records; followed by a, a (2)
+        a: is held; has donated 0 of 0 records; in the wake of b
+        a (2): is held; has donated 0 of 0 records; in the wake of b
+        -- committed 1, aborted 0, commits held 2, steps refused 0, waits 0 (0 cut short), waits avoided 2
+        b: committed
+        a: committed
+        a (2): committed
+        -- committed 4, aborted 0, commits held 2, steps refused 0, waits 0 (0 cut short), waits avoided 2
+        """
+  })
+}

@@ -1,0 +1,32 @@
+#!/bin/sh
+# Runs scripts that once stalled a catalog of 100,000 records for minutes or hours. Each takes a
+# second or so.
+set -eu
+
+# Stocks a store, and runs the script that this awk code prints. Its totals have to begin as given.
+expect_totals() {
+  rm -rf shop
+  awk -v n=100000 '
+    function key(i) { return sprintf("sku/%06d", i) }
+    function alone(name, step) { print name ": begin\n" name ": " step "\n" name ": commit" }
+    BEGIN {
+      print "stock: begin"
+      for (i = 0; i < n; i++) print "stock: put " key(i) " Item"
+      print "stock: commit\nb: begin"
+      '"$2"'
+      print "b: commit"
+    }' > script
+  timeout 30 "$PROGRAM" run shop script > out || true
+  tail -n 1 out | grep -q "^-- $1" || { echo "too slow, or not \"$1\": $2" >&2; exit 1; }
+}
+
+# Listings and short sweeps pass over the deletions in a wake.
+expect_totals "committed 1002, aborted 0, commits held 1000," '
+  print "b: sweep sku/* all delete"
+  for (i = 0; i < 1000; i++) alone("a", "list sku/*")'
+test "$(grep -c ': listed sku/\*: 0 records$' out)" -eq 1000
+
+expect_totals "committed 100002, aborted 0, commits held 100000," '
+  print "b: sweep sku/* all append A"
+  for (i = 0; i < n; i++) alone("f", "sweep sku/* 1 delete")'
+test -z "$("$PROGRAM" show shop)"
