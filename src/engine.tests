@@ -350,3 +350,40 @@ test "a donation forgets the edits that are out of reach, and an abort forgets i
   engine.abort(bulk)
   expect engine.histories.is_empty()
 }
+
+// How a key comes to be missing and in use, in a bulk edit's wake.
+type Absence = deleted_by_bulk | deleted_by_fix | read_by_fix
+
+test "a scan keeps a lock for each record that it finds, and hardly any for the keys that it passes" (
+  absences: [Absence; 3],
+  gap: u8,
+  is_listing: Bool,
+) {
+  // Three records are left, and each has `gap` missing keys before it.
+  keys = List.filled_by(3 * (Int(gap) + 1), at => "d/{at.zero_pad(3)}")
+  var engine = with_records(keys.map(key => key[..]))
+  (bulk, reader) = (engine.begin(), engine.begin())
+  for at, key in keys {
+    absence: Absence? = if at % (Int(gap) + 1) == gap { none } else { absences[at % 3] }
+    action: Action = if absence is none | some(:deleted_by_fix) { :put("New") } else { :delete }
+    _ = engine.sweep(bulk, engine.next_in_sweep(bulk, Span.of_group("d/")), action)
+    if absence is some(:read_by_fix) { _ = engine.access(reader, key, :get) }
+    if absence is some(:deleted_by_fix) {
+      fix = engine.begin()
+      _ = engine.access(fix, key, :delete)
+      expect engine.commit(fix).is_empty()
+    }
+  }
+
+  expect engine.sweep_on(bulk, "d/") is none
+  ann = engine.begin()
+  if is_listing {
+    expect engine.list(ann, Span.of_group("d/")).size == 3
+  } else {
+    while engine.sweep_on(ann, "d/") is not none {}
+  }
+
+  expect engine.commit(ann).is_empty()
+  held = engine.transactions.get(ann)
+  expect held.records == 3 and held.locks.size <= 12
+}
