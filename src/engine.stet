@@ -3,16 +3,20 @@
 part proofs/engine
 
 import ./catalog { Catalog, Change }
-import ./groups { ByGroup, Span }
+import ./groups { ByGroup, Span, key_after }
 import ./history { History, Original, Values, after_donation }
 import ./records {
   Records, has_same_catalog, has_same_work, is_access, is_confirmed, is_cover, is_handover,
   is_latest_access, is_outcome,
 }
 import ./script { Action }
+import ./stakes { Part, Stakes }
 import ./transactions {
   Id, Transaction, Transactions, has_same_order, has_same_state, has_same_wakes, is_closing,
 }
+
+// How many missing keys a transaction's scans may lock one by one, beyond those that they have to.
+const spare_locks = 4
 
 // A step can't run until `blocker` lets go of `key`, by donating it or by finishing.
 pub data Obstacle {
@@ -38,6 +42,7 @@ pub type Engine {
   pub readonly transactions: Transactions = Transactions.new(),
   scanners: ByGroup<Set<Id>> = Map(),  // The open transactions that have read a span of each group.
   histories: Map<Id, History> = Map(),  // Those of the open transactions that have made an edit.
+  pub readonly stakes: Stakes = Stakes.new(is_started: false),
 }
   claim locks_agree(@transactions, @records)
   // An open transaction can be found by each key that it has used, through its lock or its group.
@@ -46,6 +51,7 @@ pub type Engine {
       @transactions.has_lock(id, key) or groups.is_filed(@scanners, key, id)
     }
   }
+  claim stakes_agree(@stakes, @transactions, @records)
   // If two transactions have used a record and one wrote it, the second is behind the first.
   claim follows_conflicts(@transactions, @records)
   // Nobody follows a donor for any other reason.
@@ -140,7 +146,44 @@ pub fn Engine.begin(edit self) -> Id {
 }
 
 // This has to come before the first step on a group.
-pub fn Engine.order_keys(edit self) { @records.order_keys() }
+pub fn Engine.order_keys(edit self) {
+  if @stakes.is_started { return }
+
+  @records.order_keys()
+  var found = Stakes.new(is_started: true)
+  keys = @records.in_use_within(Span.of_group(""))
+  for at, key in keys {
+    invariant found.is_started and every done: Text, donor: Id {
+      if keys[..at].has(done) and rests_on(@transactions, @records, done, donor) {
+        found.has(donor, done)
+      }
+    }
+
+    writer = @records.last_writer(key) else continue
+    transaction = @transactions.get(writer)
+    found.note_write(writer, transaction.donors, key)
+    if transaction.has_donated(key) { found.note_donation(writer, key) }
+    if transaction.is_held { found.note_finish(writer) }
+  }
+
+  @stakes = found
+}
+
+// Whether reading this record now would mean following this donor.
+pub fn Engine.reads_follow(self, key: Str, donor: Id) -> Bool {
+  claim result == rests_on(@transactions, @records, key, donor)
+
+  writer = @records.last_writer(key) else return false
+  transaction = @transactions.get(writer)
+  (writer == donor and not transaction.is_held) or transaction.donors.has(donor)
+}
+
+// Notes that an abort has undone the drafts of this record that were in a donor's wake.
+pub fn Engine.drop_stake(edit self, donor: Id, key: Str) {
+  proved require not rests_on(@transactions, @records, key, donor)
+
+  @stakes.remove(donor, key)
+}
 
 // Returns the open transactions that have used a key, even if they have since donated it.
 fn Engine.users(self, key: Str) -> List<Id> {
@@ -237,6 +280,64 @@ pub fn Engine.obstacles(self, id: Id, key: Str, action: Action) -> List<Obstacle
   obstacles
 }
 
+// Returns the first key in a span that would make a scan follow this donor, of those that the donor
+// has kept, or those that it has donated.
+pub fn Engine.first_cause(self, id: Id, span: Span, donor: Id, part: Part) -> Text? {
+  claim if result is some(key) { span.has(key) and @is_scan_cause(id, key, donor) }
+  claim every key: Text {
+    if span.has(key) and @stakes.part_has(donor, part, key) and @is_scan_cause(id, key, donor) {
+      result is not none
+    }
+  }
+
+  scanner = @transactions.get(id)
+  var rest = span
+  while @stakes.first_within(donor, part, rest) is some(key) {
+    invariant every other: Text {
+      if rest.has(other) {
+        span.has(other)
+      } else {
+        not (span.has(other)
+          and @stakes.part_has(donor, part, other)
+          and @is_scan_cause(id, other, donor))
+      }
+    }
+
+    if not scanner.has_donated(key) and @reads_follow(key, donor) { return key }
+    rest = rest.starting_at(try scanner.first_undonated(rest.starting_at(key_after(key))))
+  }
+
+  none
+}
+
+// Returns enough of a span's keys, in order, to tell whom a scan would follow and what each of
+// those has locked against it. That's all the keys in use, or two for each transaction if that's
+// fewer.
+pub fn Engine.telling_keys(self, id: Id, span: Span) -> List<Text> {
+  require @stakes.is_started
+  claim every key in result { span.has(key) }
+  claim @tells_donors(result, id, span)
+
+  most = 2 * @stakes.count()
+  if @records.count_in_use(span, limit: most + 1) <= most { return @records.in_use_within(span) }
+
+  var keys = List<Text>()
+  donors = @stakes.ids()
+  for at, donor in donors {
+    invariant every key in keys { span.has(key) }
+    invariant every done: Id, key: Text {
+      if donors[..at].has(done) and span.has(key) and @is_scan_cause(id, key, done) {
+        any cause in keys { @is_scan_cause(id, cause, done) }
+      }
+    }
+
+    if @first_cause(id, span, donor, :kept) is some(key) { keys.push(key) }
+    if @first_cause(id, span, donor, :donated) is some(key) { keys.push(key) }
+  }
+
+  Set.of(keys).keys().sorted()
+}
+
 // Returns the donors whose wakes this scan would enter, if nothing is in its way. Each comes with
 // the first key that it has locked against the scan, or else the first that makes it a donor.
 pub fn Engine.scan_donors(self, id: Id, scan: Scan) -> Map<Id, Text> {
@@ -247,7 +348,7 @@ pub fn Engine.scan_donors(self, id: Id, scan: Scan) -> Map<Id, Text> {
   }
 
   var causes = Map<Id, Text>()
-  keys = @records.in_use_within(scan.span)
+  keys = @telling_keys(id, scan.span)
   for at, key in keys {
     invariant every donor: Id {
       causes.has(donor)
@@ -329,7 +430,14 @@ pub fn Engine.scan_obstacles(self, id: Id, scan: Scan) -> List<Obstacle> {
 
 pub fn Engine.has_donated_within(self, id: Id, group: Span) -> Bool {
   donor = @transactions.get(id)
-  donor.has_swept_within(group) or @records.in_use_within(group).any(key => donor.has_donated(key))
+  if donor.has_swept_within(group) { return true }
+
+  // A key that it has donated by name is among its locks, and in use. This goes by the fewer.
+  if @records.count_in_use(group, limit: donor.locks.size) < donor.locks.size {
+    @records.in_use_within(group).any(key => donor.has_donated(key))
+  } else {
+    donor.locks.any((key, lock) => lock is :donated and group.has(key))
+  }
 }
 
 // Reads every key of a group, and returns the records among them, in order.
@@ -338,20 +446,48 @@ pub fn Engine.list(edit self, id: Id, group: Span) -> List<(Text, Text)> {
   claim has_read_span(self, old self, id, group)
   claim has_found(result, old self, id, group)
 
-  @read_span(id, group, @records.known_within(group))
+  @read_span(id, group, @records.present_within(group) + @missing_to_visit(id, group))
+}
+
+// Returns the few missing keys that a scan locks one by one, in order. It needs one to enter each
+// wake by. It takes the last ones in use too, which give its group a place among its locks, since
+// a wait names the latest of those that's outside a wake.
+fn Engine.missing_to_visit(self, id: Id, span: Span) -> List<Text> {
+  claim every key in result { span.has(key) }
+  claim every donor: Id, key: Text {
+    if span.has(key) and @is_scan_cause(id, key, donor) and not @transactions.follows(id, donor) {
+      any cause: Text {
+        span.has(cause)
+          and @is_scan_cause(id, cause, donor)
+          and (result.has(cause) or @records.latest(cause) is not none)
+      }
+    }
+  }
+
+  scanner = @transactions.get(id)
+  count = max(1, spare_locks - (scanner.locks.size - scanner.records))
+  last = @records.last_in_use(
+    span,
+    count,
+    key => not (@records.is_present(key) or scanner.has_donated(key)),
+  )
+  causes = @scan_donors(id, Scan { span }).values().filter(key => not @records.is_present(key))
+  Set.of(causes + last).keys().sorted()
 }
 
 // Reads a span that starts where its group does. It only has to visit `keys`, since the transaction
-// has already used the others, or else they're missing and have no drafts.
+// has already used the others, or else they're missing and would give it no other donor.
 fn Engine.read_span(edit self, id: Id, span: Span, keys: [Text]) -> List<(Text, Text)> {
   proved require @transactions.is_open(id) and @allows_scan(id, Scan { span })
   proved require every key: Text {
     if keys.has(key) {
       span.has(key)
     } else {
-      not span.has(key) or @transactions.has_donated(id, key) or @records.is_blank(key)
+      not span.has(key) or @transactions.has_donated(id, key) or @records.latest(key) is none
     }
   }
+
+  proved require @tells_donors(keys, id, span)
 
   claim has_read_span(self, old self, id, span) and has_found(result, old self, id, span)
   claim has_only_entered(@transactions, old @transactions, id)
@@ -462,7 +598,6 @@ pub fn Engine.sweep(edit self, id: Id, step: Scan, action: Action) -> Text? {
 
   claim if step.record is none { identical(@histories, old @histories) }
 
-  in_use = @records.in_use_within(step.span)
   var value: Text? = none
   if step.record is some(key) {
     value = @access(id, key, action)
@@ -479,8 +614,9 @@ pub fn Engine.sweep(edit self, id: Id, step: Scan, action: Action) -> Text? {
   }
 
   proof donated_keys_add_nothing(self, id, step.span, swept)
-  _ = @read_span(id, swept, in_use)
+  _ = @read_span(id, swept, @missing_to_visit(id, step.span))
   @transactions.donate_span(id, swept)
+  @stakes.note_span_donation(id, step.span)
   value
 }
 
@@ -509,6 +645,7 @@ pub fn Engine.access(edit self, id: Id, key: Str, action: Action, is_record: Boo
   // allow(slow-guard): It checks the wake rule, and only runs once for each wake that's entered.
   @transactions.enter_wakes(id, donors)
   value = act(edit @records, edit @histories, id, key, action)
+  if action is not :get { @stakes.note_write(id, @transactions.get(id).donors, key) }
   proof access_keeps_order(before, work, @transactions, @records, id, key, action, value)
   proof access_keeps_causes(before, work, @transactions, @records, id, key, action, value)
   value
@@ -614,6 +751,7 @@ pub fn Engine.donate(edit self, id: Id, key: Str) {
   }
 
   @transactions.donate(id, key)
+  @stakes.note_donation(id, key)
   if edit @histories.get(id) is some(edits) { edits.note_donation(key) }
 }
 
@@ -674,6 +812,7 @@ pub fn Engine.commit(edit self, id: Id) -> List<Id> {
 
   drop_scanner(edit @scanners, id, @transactions.get(id))
   @histories.swap_remove(id)
+  @stakes.note_finish(id)
   @records.release(id, @transactions.get(id).locks)
   committing = @transactions.hold(id)
   proof hold_keeps_sound(table, work, @transactions, @records, id)
@@ -777,6 +916,7 @@ pub fn Engine.abort(edit self, id: Id) {
 
     drop_scanner(edit @scanners, each_id, @transactions.get(each_id))
     @histories.swap_remove(each_id)
+    @stakes.note_finish(each_id)
   }
 
   undo_all(edit @transactions, edit @records, ids)
@@ -878,6 +1018,36 @@ spec fn follows_conflicts(table: Transactions, records: Records) -> Bool {
 // Whether a transaction's work would be undone if this open one aborted.
 spec fn goes_with(table: Transactions, id: Id, donor: Id) -> Bool {
   (id == donor and table.is_open(donor)) or table.follows(id, donor)
+}
+
+// Whether a record has a draft that would be undone if this open transaction aborted.
+spec fn rests_on(table: Transactions, records: Records, key: Str, donor: Id) -> Bool {
+  any writer: Id {
+    records.has_written(writer, key) and goes_with(table, writer, donor)
+  }
+}
+
+spec fn stakes_agree(kept: Stakes, table: Transactions, records: Records) -> Bool {
+  every key: Text, donor: Id {
+    if kept.is_started and rests_on(table, records, key, donor) { kept.has(donor, key) }
+  }
+}
+
+// Whether a scan would come after this open transaction's work by reading this key.
+pub spec fn Engine.is_scan_cause(self, id: Id, key: Str, donor: Id) -> Bool {
+  not @transactions.has_donated(id, key) and rests_on(@transactions, @records, key, donor)
+}
+
+// Whether reading these keys would give a scan every donor that its span would.
+pub spec fn Engine.tells_donors(self, keys: [Text], id: Id, span: Span) -> Bool {
+  every donor: Id, key: Text {
+    if span.has(key)
+        and @is_scan_cause(id, key, donor)
+        and donor != id
+        and not @transactions.follows(id, donor) {
+      any cause in keys { @is_scan_cause(id, cause, donor) }
+    }
+  }
 }
 
 // Whether an access would come after an open transaction, or after work that goes with it.

@@ -159,14 +159,15 @@ test "the keys in a span are found as drafts come and go, whenever they were fir
   engine.order_keys()
 
   dresses = Span.of_group("dress")
-  expect engine.records.known_within(dresses) == ["dress/1", "dress/2", "dress"]
+  expect engine.records.present_within(dresses) == ["dress/1", "dress/2"]
+  expect engine.records.in_use_within(dresses) == ["dress", "dress/1", "dress/2"]
   expect engine.records.in_use_within(dresses.starting_at("dress/2")) == ["dress/2"]
   if each(true, false) {
     expect engine.commit(ann) == [ann]
-    expect engine.records.known_within(dresses) == ["dress/1", "dress/2"]
+    expect engine.records.present_within(dresses) == ["dress/1", "dress/2"]
   } else {
     engine.abort(ann)
-    expect engine.records.known_within(dresses) == ["dress"]
+    expect engine.records.present_within(dresses) == ["dress"]
   }
 
   expect engine.records.in_use_within(Span.of_group("")).is_empty()

@@ -69,4 +69,32 @@ pub fn KeyOrder.within(self, span: Span) -> List<Text> {
   keys
 }
 
-pub spec fn KeyOrder.has(self, key: Str) -> Bool { @keys.has(key) }
+// Counts the keys in a span, but stops at this many.
+pub fn KeyOrder.count_within(self, span: Span, limit: Int) -> Int {
+  var count = 0
+  for entry in @keys.iter().at_least(span.start) {
+    if count == limit or not span.has(entry.key) { break }
+    count += 1
+  }
+
+  count
+}
+
+// Returns the last few keys in a span that match, in order.
+pub fn KeyOrder.last_within(self, span: Span, count: Int, matches: fn(Str) -> Bool) -> List<Text> {
+  claim every key in result { span.has(key) }
+
+  var keys = List<Text>()
+  if @first_within(span) is none { return keys }
+  entries = if span.until is some(end) { @keys.iter().less_than(end) } else { @keys.iter() }
+  for entry in entries.descending() {
+    invariant every key in keys { span.has(key) }
+
+    if keys.size >= count or not span.has(entry.key) { break }
+    if matches(entry.key) { keys.insert(0, entry.key) }
+  }
+
+  keys
+}
+
+pub fn KeyOrder.has(self, key: Str) -> Bool { @keys.has(key) }

@@ -118,13 +118,25 @@ pub fn Records.in_use_within(self, span: Span) -> List<Text> {
   @in_use.within(span)
 }
 
-// Returns the span's records in order, and then its missing keys that have a holder or a draft.
-pub fn Records.known_within(self, span: Span) -> List<Text> {
+// Counts those keys, but stops at this many.
+pub fn Records.count_in_use(self, span: Span, limit: Int) -> Int {
+  @in_use.count_within(span, limit)
+}
+
+// Returns the last few of those keys that match, in order.
+pub fn Records.last_in_use(self, span: Span, count: Int, matches: fn(Str) -> Bool) -> List<Text> {
+  claim every key in result { span.has(key) }
+
+  @in_use.last_within(span, count, key => matches(key))
+}
+
+// Returns the span's records, in order.
+pub fn Records.present_within(self, span: Span) -> List<Text> {
   claim every key: Text {
-    if result.has(key) { span.has(key) } else { not span.has(key) or @is_blank(key) }
+    result.has(key) == (span.has(key) and @latest(key) is not none)
   }
 
-  @present.within(span) + @in_use_within(span).filter(key => not @is_present(key))
+  @present.within(span)
 }
 
 pub fn Records.holders(self, key: Str) -> List<Id> {

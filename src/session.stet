@@ -237,12 +237,6 @@ fn Session.begin(edit self, name: Str) {
   @report(id, :began)
 }
 
-// Whether reading this record now would mean following this donor.
-fn Session.reads_follow(self, key: Str, donor: Id) -> Bool {
-  writer = @engine.records.last_writer(key) else return false
-  writer == donor or @engine.transactions.get(writer).donors.has(donor)
-}
-
 fn Session.report_entry(edit self, id: Id, donors: [Id], has_waited: Bool) {
   if not donors.is_empty() { @report(id, :entered(@labels_of(donors), has_waited)) }
 }
@@ -251,7 +245,7 @@ fn Session.report_entry(edit self, id: Id, donors: [Id], has_waited: Bool) {
 // it's tried again. A scan can be long, so its cycle is looked for from the donors instead.
 fn Session.note_write(edit self, id: Id, key: Str, new_donors: [Id]) {
   for donor in @engine.transactions.get(id).donors.keys() + new_donors {
-    if @reads_follow(key, donor) { continue }
+    if @engine.reads_follow(key, donor) { continue }
     @waits.note_redraft(key)
     if @waits.has_scans() { @suspects.push(donor) }
   }
@@ -421,7 +415,7 @@ fn Session.commit(edit self, id: Id) {
 fn Session.records_behind_donors(self, id: Id) -> List<(Text, Id)> {
   follower = @engine.transactions.get(id)
   follower.donors.keys().flat_map(donor => {
-    follower.locks.filter_map((key, _) => if @reads_follow(key, donor) {
+    follower.locks.filter_map((key, _) => if @engine.reads_follow(key, donor) {
       (key, donor)
     } else {
       none
@@ -453,7 +447,9 @@ fn Session.abort(edit self, id: Id, cause: AbortCause) {
   }
 
   for (key, donor) in behind_donors {
-    if @names.has(donor) and not @reads_follow(key, donor) { @waits.note_redraft(key) }
+    if not @names.has(donor) or @engine.reads_follow(key, donor) { continue }
+    @engine.drop_stake(donor, key)
+    @waits.note_redraft(key)
   }
 
   @schedule_woken()
