@@ -1306,3 +1306,134 @@ test "a listing in the wake of a bulk deletion finds nothing, and is held" with 
         """
   })
 }
+
+test "fixes go on in a wake while its closing sweep waits for an addition" with scenarios {
+  with_no_shop(() => {
+    expect report_of(exit_code: 0, script: """
+      stock: begin
+      stock: put sku/1 Dress
+      stock: put sku/2 Hat
+      stock: commit
+      b: begin
+      b: append sku/1 A
+      b: donate sku/1
+      b: append sku/2 A
+      b: donate sku/2
+      x: begin
+      x: put sku/new Item
+      b: sweep sku/* all append A
+      f: begin
+      f: append sku/1 fix
+      f: commit
+      f: begin
+      f: append sku/2 fix
+      f: commit
+      x: commit
+      b: commit
+      """)
+      == """
+        stock: began
+        stock: wrote sku/1 = Dress
+        stock: wrote sku/2 = Hat
+        stock: committed
+        b: began
+        b: wrote sku/1 = Dress A
+        b: donated sku/1
+        b: wrote sku/2 = Hat A
+        b: donated sku/2
+        x: began
+        x: wrote sku/new = Item
+        b: waits: sku/new is locked by x
+        f: began
+        f: entered the wake of b, avoiding a wait
+        f: wrote sku/1 = Dress A fix
+        f: held for b
+        f (2): began
+        f (2): entered the wake of b, avoiding a wait
+        f (2): wrote sku/2 = Hat A fix
+        f (2): held for b
+        x: committed
+        b: wrote sku/new = Item A
+        b: donated sku/new
+        b: swept sku/*: 1 record, finished
+        b: committed
+        f: committed
+        f (2): committed
+        -- committed 5, aborted 0, commits held 2, steps refused 0, waits 1 (0 cut short), waits avoided 2
+        """
+  })
+}
+
+test "a listing waits while a bulk edit donates, until that commits" with scenarios {
+  with_no_shop(() => {
+    expect report_of(exit_code: 0, script: """
+      stock: begin
+      stock: put sku/1 Dress
+      stock: put sku/2 Hat
+      stock: commit
+      b: begin
+      b: append sku/1 A
+      b: append sku/2 A
+      w: begin
+      w: list sku/*
+      w: commit
+      b: donate sku/1
+      b: donate sku/2
+      b: commit
+      """)
+      == """
+        stock: began
+        stock: wrote sku/1 = Dress
+        stock: wrote sku/2 = Hat
+        stock: committed
+        b: began
+        b: wrote sku/1 = Dress A
+        b: wrote sku/2 = Hat A
+        w: began
+        w: waits: sku/1 is locked by b
+        b: donated sku/1
+        b: donated sku/2
+        b: committed
+        w: read sku/1 = Dress A
+        w: read sku/2 = Hat A
+        w: listed sku/*: 2 records
+        w: committed
+        -- committed 3, aborted 0, commits held 0, steps refused 0, waits 1 (0 cut short), waits avoided 0
+        """
+  })
+}
+
+test "a sweep that waited behind a bulk deletion finds nothing" with scenarios {
+  with_no_shop(() => {
+    expect report_of(exit_code: 0, script: """
+      stock: begin
+      stock: put sku/1 Dress
+      stock: put sku/2 Hat
+      stock: commit
+      b: begin
+      b: delete sku/1
+      w: begin
+      w: sweep sku/* all append sale
+      w: commit
+      b: get sku/2
+      b: delete sku/2
+      b: commit
+      """)
+      == """
+        stock: began
+        stock: wrote sku/1 = Dress
+        stock: wrote sku/2 = Hat
+        stock: committed
+        b: began
+        b: deleted sku/1
+        w: began
+        w: waits: sku/1 is locked by b
+        b: read sku/2 = Hat
+        b: deleted sku/2
+        b: committed
+        w: swept sku/*: 0 records, finished
+        w: committed
+        -- committed 3, aborted 0, commits held 0, steps refused 0, waits 1 (0 cut short), waits avoided 0
+        """
+  })
+}

@@ -30,3 +30,39 @@ expect_totals "committed 100002, aborted 0, commits held 100000," '
   print "b: sweep sku/* all append A"
   for (i = 0; i < n; i++) alone("f", "sweep sku/* 1 delete")'
 test -z "$("$PROGRAM" show shop)"
+
+# Fixes are made in a wake while its closing sweep waits.
+expect_totals "committed 100003, aborted 0, commits held 100000, steps refused 0, waits 1 " '
+  for (i = 0; i < n; i++) print "b: append " key(i) " A\nb: donate " key(i)
+  print "x: begin\nx: put sku/new Item\nb: sweep sku/* all append A"
+  for (i = 0; i < n; i++) alone("f", "append " key(i) " fix")
+  print "x: commit"'
+
+one_wait="committed 3, aborted 0, commits held 0, steps refused 0, waits 1 "
+
+# A listing waits behind a bulk edit that edits ahead of its donations.
+expect_totals "$one_wait" '
+  for (i = 0; i < n; i++) print "b: append " key(i) " A"
+  alone("w", "list sku/*")
+  for (i = 0; i < n; i++) print "b: donate " key(i)'
+
+expect_totals "$one_wait" '
+  print "b: append " key(0) " A"
+  alone("w", "list sku/*")
+  for (i = 1; i < n; i++) print "b: append " key(i) " A\nb: donate " key(i - 1)'
+
+# A sweep waits behind a bulk deletion.
+expect_totals "$one_wait" '
+  print "b: delete " key(0)
+  alone("w", "sweep sku/* all append sale")
+  for (i = 1; i < n; i++) print "b: get " key(i) "\nb: delete " key(i)'
+
+expect_totals "committed 3, aborted 0, commits held 1, steps refused 0, waits 1 " '
+  print "b: list sku/*"
+  alone("w", "sweep sku/* all append sale")
+  print "b: sweep sku/* all delete"'
+
+expect_totals "$one_wait" '
+  for (i = 0; i < n; i++) print "b: delete " key(i)
+  alone("w", "sweep sku/* all append sale")
+  for (i = 0; i < n; i++) print "b: donate " key(i)'
