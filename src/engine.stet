@@ -428,6 +428,17 @@ pub fn Engine.scan_obstacles(self, id: Id, scan: Scan) -> List<Obstacle> {
   obstacles
 }
 
+// Whether a transaction has used a key and kept it, and isn't a donor of this writer's.
+pub fn Engine.has_locked(self, id: Id, key: Str, against: Id) -> Bool {
+  user = @transactions.get(id)
+  user.has_used(key) and not user.has_donated(key) and not @transactions.get(against).donors.has(id)
+}
+
+pub fn Engine.is_record_locked(self, id: Id, step: Scan) -> Bool {
+  key = step.record else return false
+  @users(key).any(user => user != id and @has_locked(user, key, against: id))
+}
+
 pub fn Engine.has_donated_within(self, id: Id, group: Span) -> Bool {
   donor = @transactions.get(id)
   if donor.has_swept_within(group) { return true }
@@ -550,25 +561,43 @@ pub fn Engine.next_in_sweep(self, id: Id, group: Span) -> Scan {
       == (is_due and not @transactions.has_donated(id, key))
   }
 
+  start = @transactions.get(id).first_undonated(group)
+    else return Scan { span: group.before(group.start) }
+  rest = group.starting_at(start)
+  key = @first_undonated_record(id, rest) else return Scan { span: rest }
+  Scan { span: rest.through(key), record: key }
+}
+
+pub fn Engine.first_undonated_record(self, id: Id, span: Span) -> Text? {
+  claim if result is some(first) {
+    span.has(first)
+      and not @transactions.has_donated(id, first)
+      and @records.latest(first) is not none
+  }
+
+  claim every key: Text {
+    if span.has(key)
+        and not @transactions.has_donated(id, key)
+        and @records.latest(key) is not none {
+      result is some(first) and first <= key
+    }
+  }
+
   sweeper = @transactions.get(id)
-  start = sweeper.first_undonated(group) else return Scan { span: group.before(group.start) }
-  var rest = group.starting_at(start)
+  var rest = span
   while @records.first_present(rest) is some(key) {
-    invariant rest.until == group.until and start <= rest.start
+    invariant rest.until == span.until and span.start <= rest.start
     invariant every earlier: Text {
-      if group.has(earlier) and earlier < rest.start {
+      if span.has(earlier) and earlier < rest.start {
         @transactions.has_donated(id, earlier) or @records.latest(earlier) is none
       }
     }
 
-    if not sweeper.has_donated(key) {
-      return Scan { span: group.starting_at(start).through(key), record: key }
-    }
-
-    rest = rest.starting_at(sweeper.first_undonated(rest.starting_at(key)) else break)
+    if not sweeper.has_donated(key) { return key }
+    rest = rest.starting_at(try sweeper.first_undonated(rest.starting_at(key)))
   }
 
-  Scan { span: group.starting_at(start) }
+  none
 }
 
 // Takes a sweep's step, and returns the value that its record then has.

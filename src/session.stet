@@ -6,6 +6,7 @@ import ./deadlock
 import ./engine { Engine, Obstacle, Scan }
 import ./events { AbortCause, Event, Happening, Refusal, Status, WaitReason }
 import ./groups { Span }
+import ./lookouts { Lookouts }
 import ./names { Names }
 import ./records { is_handover }
 import ./script { Action, Step, Sweep }
@@ -18,6 +19,7 @@ data Queued { line_number: Int, step: Step, has_waited: Bool = false, swept: Int
 pub type Session {
   pub readonly engine: Engine,
   waits: Waits = Waits.new(),
+  lookouts: Lookouts = Lookouts.new(),
   names: Names = Names.new(),
   backlogs: Map<Text, Deque<Queued>> = Map(),  // None of these is empty.
   ready: SortedMap<Int, Text> = SortedMap.new(),  // Who isn't waiting, by their next line's number.
@@ -147,12 +149,26 @@ fn Session.scan_obstacles(self, id: Id, line_number: Int, scan: Scan) -> List<Ob
   @waits.lines_within(scan.span).filter_map(key => @writer_ahead(id, line_number, key))
 }
 
-fn Session.is_record_locked(self, id: Id, step: Scan, action: Action = :delete) -> Bool {
-  key = step.record else return false
-  @engine.obstacles(id, key, action).any(obstacle => obstacle.kind is :locked)
+// Puts a scan that was woken back to sleep, if something is still in its way.
+fn Session.keep_waiting(edit self, id: Id) -> Bool {
+  line_number = @waits.request(id).line_number
+  (want, found) = @lookouts.survey(@engine, @waits, id)
+  :list(scan) | :sweep(scan, _) = want else panic("it's waiting to scan")
+  obstacle = found
+    else @waits.find_in_lines(id, scan.span, key => @writer_ahead(id, line_number, key))
+    else return false
+  @wait(id, want, [obstacle])
+  true
+}
+
+fn Session.stop_waiting(edit self, id: Id) {
+  @waits.remove(id)
+  @lookouts.remove(id)
 }
 
 fn Session.run_next_step(edit self, name: Str) {
+  if @names.latest(name) is some(id) and @waits.is_scanning(id) and @keep_waiting(id) { return }
+
   queued = @backlogs[name][0]
   if @refusal(name, queued.step) is some(refusal) {
     @refuse(name, queued.line_number, refusal)
@@ -163,7 +179,7 @@ fn Session.run_next_step(edit self, name: Str) {
         id = @id_of(name)
         obstacles = @obstacles(id, queued.line_number, key, action)
         if not obstacles.is_empty() { return @wait(id, :access(key, action), obstacles) }
-        @waits.remove(id)
+        @stop_waiting(id)
         @access(id, key, action, queued.has_waited)
       }
       :donate(key) => @donate(@id_of(name), key)
@@ -172,7 +188,7 @@ fn Session.run_next_step(edit self, name: Str) {
         scan = Scan { span: group }
         obstacles = @scan_obstacles(id, queued.line_number, scan)
         if not obstacles.is_empty() { return @wait(id, :list(scan), obstacles) }
-        @waits.remove(id)
+        @stop_waiting(id)
         @list(id, group, queued.has_waited)
       }
       :sweep(sweep) if queued.swept == sweep.limit =>
@@ -182,10 +198,10 @@ fn Session.run_next_step(edit self, name: Str) {
         step = @engine.next_in_sweep(id, sweep.group)
         obstacles = @scan_obstacles(id, queued.line_number, step)
         if not obstacles.is_empty() {
-          return @wait(id, :sweep(step, @is_record_locked(id, step)), obstacles)
+          return @wait(id, :sweep(step, @engine.is_record_locked(id, step)), obstacles)
         }
 
-        @waits.remove(id)
+        @stop_waiting(id)
         @sweep(id, step, sweep.action, queued.has_waited)
         if step.record is not none { return @carry_on_sweeping(name) }
         @report(id, :swept(sweep.group.group(), queued.swept, true))
@@ -226,9 +242,17 @@ fn Session.reasons(self, id: Id, want: Want, obstacles: [Obstacle]) -> List<Wait
   })
 }
 
+// Returns all that's in the way of a transaction that's asleep.
+fn Session.waits_of(self, id: Id) -> List<Obstacle> {
+  request = @waits.request(id)
+  match request.want {
+    :access(key, action) => @obstacles(id, request.line_number, key, action)
+    :list(scan) | :sweep(scan, _) => @scan_obstacles(id, request.line_number, scan)
+  }
+}
+
 fn Session.wait_reasons(self, id: Id) -> List<WaitReason> {
-  request = @waits.request_of(id) else return []
-  @reasons(id, request.want, @waits_of(id))
+  if @waits.has(id) { @reasons(id, @waits.request(id).want, @waits_of(id)) } else { [] }
 }
 
 fn Session.begin(edit self, name: Str) {
@@ -251,6 +275,19 @@ fn Session.note_write(edit self, id: Id, key: Str, new_donors: [Id]) {
   }
 }
 
+// Tells the waiting scans that a key has been written or donated, or a draft of it undone.
+fn Session.note_change(edit self, key: Str) {
+  if not @waits.has_scans() { return }
+  @waits.note_use(key, @engine.records.is_present(key))
+  @lookouts.note_key(key)
+}
+
+fn Session.note_finish(edit self, id: Id) {
+  @waits.note_finish(id, @engine.transactions.get(id))
+  @lookouts.remove(id)
+  @lookouts.note_transaction(id)
+}
+
 fn Session.access(edit self, id: Id, key: Str, action: Action, has_waited: Bool) {
   proved require @engine.allows(id, key, action)
   proved require @engine.transactions.is_open(id) and not @engine.transactions.has_donated(id, key)
@@ -259,10 +296,10 @@ fn Session.access(edit self, id: Id, key: Str, action: Action, has_waited: Bool)
   @report_entry(id, donors, has_waited)
   if action is not :get { @note_write(id, key, donors) }
   value = @engine.access(id, key, action)
-  if action is not :get or value is not none {
-    trailing = @waits.sweeps_over(key)
-    @waits.note_use(key, is_present: value is not none)
-    for sweeper in trailing { @trail(sweeper, key) }
+  if action is not :get {
+    @note_change(key)
+  } else if value is not none {
+    @waits.note_use(key, is_present: true)
   }
 
   @report(id, if action is :get { :saw(key, value) } else { :wrote(key, value) })
@@ -274,18 +311,8 @@ fn Session.undo(edit self, id: Id) {
     and not @engine.transactions.has_donated(id, latest.key)
 
   key = @engine.last_edited(id) else panic("an undo with no edit is refused")
-  was_present = @engine.records.is_present(key)
   value = @engine.take_back(id)
-
-  // Nor does it matter to those who wait, unless it changes which record a sweep comes to next.
-  if was_present != (value is not none) {
-    trailing = @waits.sweeps_over(key)
-    in_line = @waits.sweeps_in_line_for(key)
-    @waits.note_use(key, is_present: value is not none)
-    for sweeper in trailing + in_line { @keep_behind_undo(sweeper, id, key) }
-    for sweeper in trailing { @trail(sweeper, key) }
-  }
-
+  @note_change(key)
   @report(id, :restored(key, value))
 }
 
@@ -294,9 +321,8 @@ fn Session.donate(edit self, id: Id, key: Str) {
   proved require not @engine.transactions.has_donated(id, key)
 
   @engine.donate(id, key)
-  trailing = @waits.sweeps_over(key)
   @waits.note_donation(id, key)
-  for sweeper in trailing { @trail(sweeper, key) }
+  @note_change(key)
   @report(id, :donated(key))
 }
 
@@ -320,52 +346,15 @@ fn Session.sweep(edit self, id: Id, step: Scan, action: Action, has_waited: Bool
   donors = @engine.scan_donors(id, step).keys()
   @report_entry(id, donors, has_waited)
   if step.record is some(key) { @note_write(id, key, donors) }
+  deleted = @engine.stakes.kept_within(id, step.span)
   value = @engine.sweep(id, step, action)
-  key = step.record else return @waits.note_span_donation(id, step.span)
-
-  trailing = @waits.sweeps_over(key)
   @waits.note_span_donation(id, step.span)
-  @waits.note_use(key, is_present: value is not none)
-  for sweeper in trailing { @trail(sweeper, key) }
+  for key in deleted { @note_change(key) }
+  key = step.record else return
+
+  @note_change(key)
   @report(id, :wrote(key, value))
   @report(id, :donated(key))
-}
-
-// A sweep that waits behind a bulk deletion finds no record to edit, so its step keeps growing, and
-// trying it again would go over every deletion so far. After a change to `key`, this looks only at
-// the keys from there on, and puts the sweep back to sleep if those are enough to hold it up.
-fn Session.trail(edit self, id: Id, key: Str) {
-  if @waits.request_of(id) is not none { return }  // The change didn't wake it.
-
-  (line_number, step, obstacles) = @sweep_from(id, key)
-
-  // Whether it's in line for a locked record depends on the earlier keys too.
-  if obstacles.is_empty() or @is_record_locked(id, step) { return }
-
-  request = Request { line_number, want: :sweep(step, false) }
-  @waits.add(id, @engine.transactions.get(id), request, obstacles)
-  for obstacle in obstacles { @suspects.push(obstacle.blocker) }
-}
-
-// Taking a bulk deletion back is as slow, since it brings the sweep to one locked record after
-// another. If only the undoer is in the way from `key` on, no cycle has closed. And if the undoer
-// has written the record, the sweep can't hold up a reader before it's tried again.
-fn Session.keep_behind_undo(edit self, id: Id, undoer: Id, key: Str) {
-  (line_number, step, obstacles) = @sweep_from(id, key)
-  if obstacles.any(obstacle => obstacle.blocker != undoer) { return }
-  if not @is_record_locked(id, step, :get) { return }
-
-  request = Request { line_number, want: :sweep(step, true) }
-  @waits.add(id, @engine.transactions.get(id), request, obstacles)
-}
-
-// Returns a woken sweep's line number, its next step, and what's in that step's way from `key` on.
-fn Session.sweep_from(self, id: Id, key: Str) -> (Int, Scan, List<Obstacle>) {
-  queued = @backlogs[@names.name(id)][0]
-  :sweep(sweep) = queued.step else panic("it's waiting to sweep")
-  step = @engine.next_in_sweep(id, sweep.group)
-  rest = Scan { ..step, span: step.span.starting_at(key) }
-  (queued.line_number, step, @engine.scan_obstacles(id, rest))
 }
 
 fn Session.wait(edit self, id: Id, take want: Want, obstacles: [Obstacle]) {
@@ -373,22 +362,22 @@ fn Session.wait(edit self, id: Id, take want: Want, obstacles: [Obstacle]) {
   request = Request { line_number: queued.line_number, want }
   if not replace(edit queued.has_waited, true) {
     @report(id, :waits(@reasons(id, request.want, obstacles)))
+    @lookouts.note_transaction(id)
   }
 
   @waits.add(id, @engine.transactions.get(id), request, obstacles)
   @break_deadlocks(id)
 }
 
-// Returns what's in this transaction's way now, if it's waiting.
-fn Session.waits_of(self, id: Id) -> List<Obstacle> {
-  request = @waits.request_of(id) else return []
-  match request.want {
-    :access(key, action) => @obstacles(id, request.line_number, key, action)
-    :list(scan) | :sweep(scan, _) => @scan_obstacles(id, request.line_number, scan)
+// Returns those in a transaction's way, if it's waiting. It may leave out any who aren't waiting.
+fn Session.blockers_of(edit self, id: Id) -> List<Id> {
+  if not @waits.is_asleep(id) { return [] }
+  if @waits.is_scanning(id) and @lookouts.survey(@engine, @waits, id).1 is not none {
+    return @lookouts.waiting_blockers(@engine, @waits, id)
   }
-}
 
-fn Session.blockers_of(self, id: Id) -> List<Id> { @waits_of(id).map(obstacle => obstacle.blocker) }
+  @waits_of(id).map(obstacle => obstacle.blocker)
+}
 
 // A new wait may close several cycles, and each loses one of its own transactions.
 fn Session.break_deadlocks(edit self, waiter: Id) {
@@ -404,7 +393,7 @@ fn Session.retire(edit self, id: Id, take ending: Happening) {
 }
 
 fn Session.commit(edit self, id: Id) {
-  @waits.note_finish(id, @engine.transactions.get(id))
+  @note_finish(id)
   donors = @engine.transactions.get(id).donors.keys()
   if not donors.is_empty() { @report(id, :held(@labels_of(donors))) }
   for each_id in @engine.commit(id) { @retire(each_id, :committed) }
@@ -426,9 +415,7 @@ fn Session.records_behind_donors(self, id: Id) -> List<(Text, Id)> {
 fn Session.abort(edit self, id: Id, cause: AbortCause) {
   label = @names.label(id)
   undone = @engine.transactions.with_followers(id)
-  for each_id in undone {
-    @waits.note_finish(each_id, @engine.transactions.get(each_id))
-  }
+  for each_id in undone { @note_finish(each_id) }
 
   @schedule_woken()  // The undone have to be scheduled while they still have names.
 
@@ -441,7 +428,7 @@ fn Session.abort(edit self, id: Id, cause: AbortCause) {
   }
 
   @engine.abort(id)
-  for key in keys { @waits.note_use(key, @engine.records.is_present(key)) }
+  for key in keys { @note_change(key) }
   for each_id in undone {
     @retire(each_id, :aborted(if each_id == id { cause } else { :donor_aborted(label) }))
   }
@@ -449,6 +436,7 @@ fn Session.abort(edit self, id: Id, cause: AbortCause) {
   for (key, donor) in behind_donors {
     if not @names.has(donor) or @engine.reads_follow(key, donor) { continue }
     @engine.drop_stake(donor, key)
+    @lookouts.note_transaction(donor)
     @waits.note_redraft(key)
   }
 

@@ -35,6 +35,10 @@ pub fn Stakes.first_within(self, id: Id, part: Part, span: Span) -> Text? {
   if part is :kept { stake.kept.first_within(span) } else { stake.donated.first_within(span) }
 }
 
+pub fn Stakes.kept_within(self, id: Id, span: Span) -> List<Text> {
+  if @by_id.get(id) is some(stake) { stake.kept.within(span) } else { [] }
+}
+
 pub fn Stakes.add(edit self, id: Id, part: Part, key: Str) {
   claim has_all(self, old self) and if @is_started { @has(id, key) }
 
@@ -74,7 +78,7 @@ pub fn Stakes.note_donation(edit self, id: Id, key: Str) {
 pub fn Stakes.note_span_donation(edit self, id: Id, span: Span) {
   claim has_all(self, old self)
 
-  while @first_within(id, :kept, span) is some(key) {
+  for key in @kept_within(id, span) {
     invariant has_all(self, old self)
 
     @note_donation(id, key)

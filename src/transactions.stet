@@ -48,6 +48,9 @@ pub fn Transaction.has_used(self, key: Str) -> Bool {
 
 pub fn Transaction.has_used_nothing(self) -> Bool { @locks.is_empty() and @spans.is_empty() }
 
+// Counts its locks and its spans.
+pub fn Transaction.extent(self) -> Int { @locks.size + @spans.by_group.size }
+
 // Returns the first key in this span that it hasn't donated.
 pub fn Transaction.first_undonated(self, span: Span) -> Text? {
   claim if result is some(first) { span.has(first) and not @is_donated(first) }
@@ -76,7 +79,7 @@ pub fn Transaction.first_undonated(self, span: Span) -> Text? {
 
 // Returns a key in this span that it hasn't donated. A sweep goes forward, so waiting for a late
 // one saves retries.
-fn Transaction.late_undonated(self, span: Span) -> Text? {
+pub fn Transaction.late_undonated(self, span: Span) -> Text? {
   claim if result is some(key) {
     span.has(key) and not @is_donated(key)
   } else {

@@ -20,7 +20,7 @@ type Trigger =
   | redrafted(key: Text)  // Reading this record would now mean following other donors.
   | donated(donor: Id, key: Text)
   | finished(Id)
-  | touched(Span)       // Someone used a record there, or that use was undone.
+  | touched(Span)       // Someone used or donated a key there, or that use was undone.
   | removed(key: Text)  // This record is now missing.
 
 // The record that a step is in line for.
@@ -42,11 +42,15 @@ pub type Waits {
 
 pub fn Waits.new() -> Waits { Waits {} }
 
-// Returns what a transaction is waiting to do, unless it's about to be tried again.
-pub fn Waits.request_of(self, id: Id) -> read Request? {
-  wait = try @by_id.get(id)
-  if wait.is_woken { none } else { wait.request }
-}
+pub fn Waits.has(self, id: Id) -> Bool { @by_id.has(id) }
+
+// Whether a transaction is waiting, and isn't about to be tried again.
+pub fn Waits.is_asleep(self, id: Id) -> Bool { @by_id.get(id) is some(wait) and not wait.is_woken }
+
+// Returns what a waiting transaction wanted when it was last tried.
+pub fn Waits.request(self, id: Id) -> read Request { @by_id[id].request }
+
+pub fn Waits.is_scanning(self, id: Id) -> Bool { @scanners.has(id) }
 
 pub fn Waits.has_scans(self) -> Bool { not @scanners.is_empty() }
 
@@ -74,7 +78,7 @@ fn triggers_in_line(
   // One that has read the record may be just whom the first is waiting for.
   upgrade: List<Trigger> = if waiter.has_used(place.key) { [:freed(place.key)] } else { [] }
   match want {
-    :sweep(step, _) => upgrade + triggers_of_sweep(step, place, obstacles)
+    :sweep(step, _) => upgrade + triggers_of_sweep(step, place, obstacles[0])
     _ if place.is_writer or waiter.has_used_nothing() => upgrade
     // A reader with other records may meet a new donor, and so a wake's edge or a cycle of waits.
     :access(key, _) => [:opened(key), :redrafted(key)]
@@ -86,14 +90,12 @@ fn triggers_in_line(
 }
 
 // A sweep has to look afresh if its first record may have changed, or what holds up its other keys.
-fn triggers_of_sweep(step: Scan, place: Place, obstacles: [Obstacle]) -> List<Trigger> {
-  changes: List<Trigger> = if place.is_writer {
-    [:touched(step.span.before(place.key)), :removed(place.key)]
-  } else {
-    [:touched(step.span)]
+fn triggers_of_sweep(step: Scan, place: Place, obstacle: Obstacle) -> List<Trigger> {
+  if place.is_writer {
+    return [:touched(step.span.before(place.key)), :removed(place.key)]
   }
 
-  changes + obstacles.filter(obstacle => obstacle.key != step.record).flat_map(triggers_of)
+  triggers_of(obstacle) + [:touched(step.span)]
 }
 
 fn place_for(want: Want, obstacles: [Obstacle]) -> Place {
@@ -111,7 +113,7 @@ pub fn Waits.add(
   take request: Request,
   obstacles: [Obstacle],
 ) {
-  require @request_of(id) is none  // One that's asleep would leave its old triggers behind.
+  require not @is_asleep(id)  // One that's asleep would leave its old triggers behind.
 
   var place: Place? = none
   triggers = if obstacles.first_where(obstacle => obstacle.kind is :outside_wake) is some(edge) {
@@ -164,13 +166,28 @@ pub fn Waits.lines_within(self, span: Span) -> List<Text> {
   keys.map(key => key)
 }
 
+// Returns the first thing that `find` gives for one of those keys. It starts with the one that this
+// waiter is in line for, so as not to go over the same keys each time.
+pub fn Waits.find_in_lines(self, id: Id, span: Span, find: fn(Str) -> Obstacle?) -> Obstacle? {
+  start = @by_id[id].place?.key else span.start
+  for part in [span.starting_at(start), span.before(start)] {
+    for key in @keys_with_lines.iter().at_least(part.start) {
+      if not part.has(key) { break }
+      if find(key) is some(found) { return found }
+    }
+  }
+
+  none
+}
+
 fn Waits.first_in_line(self, key: Str) -> Id? { (try @lines.get(key)).first()?.value }
 
 // Returns the first in line for this record, if it's a writer from an earlier line of the script.
 pub fn Waits.earlier_writer(self, key: Str, line_number: Int) -> Id? {
   id = try @first_in_line(key)
-  request = try @request_of(id)
-  if @by_id[id].place?.is_writer == true and request.line_number < line_number { id } else { none }
+  wait = @by_id[id]
+  is_ahead = wait.place?.is_writer == true and wait.request.line_number < line_number
+  if is_ahead and not wait.is_woken { id } else { none }
 }
 
 fn Waits.watch(edit self, trigger: Trigger, id: Id) {
@@ -228,19 +245,6 @@ fn Waits.first_awaited(self, donor: Id, span: Span) -> Text? {
   if id == donor and span.has(key) { key } else { none }
 }
 
-// Returns the sweeps that are asleep, and that any use of this key would wake.
-pub fn Waits.sweeps_over(self, key: Str) -> List<Id> {
-  spans = groups.filed_for(@watched_spans, key).filter(span => span.has(key))
-  watchers = spans.flat_map(span => @watchers[:touched(span)].keys())
-  watchers.filter(id => @by_id[id].request.want is :sweep(_, _))
-}
-
-// Returns the sweeps that are asleep in line to edit this record.
-pub fn Waits.sweeps_in_line_for(self, key: Str) -> List<Id> {
-  watchers = @watchers.get(:removed(key)) else return []
-  watchers.keys()
-}
-
 pub fn Waits.note_redraft(edit self, key: Str) { @fire(:redrafted(key)) }
 
 pub fn Waits.note_use(edit self, key: Str, is_present: Bool) {
@@ -262,7 +266,5 @@ pub fn Waits.note_finish(edit self, id: Id, transaction: Transaction) {
   @fire(:finished(id))
 }
 
-// Returns those who have been woken since the last call, unless they've been put back to sleep.
-pub fn Waits.take_woken(edit self) -> List<Id> {
-  replace(edit @woken, []).filter(id => @request_of(id) is none)
-}
+// Returns those who have been woken since the last call.
+pub fn Waits.take_woken(edit self) -> List<Id> { replace(edit @woken, []) }
