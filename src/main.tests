@@ -1437,3 +1437,165 @@ test "a sweep that waited behind a bulk deletion finds nothing" with scenarios {
         """
   })
 }
+
+test "a deadlock is broken as it closes, even with one who's due to be tried again" with scenarios {
+  with_no_shop(() => {
+    expect report_of(exit_code: 1, script: """
+      x: begin
+      x: put hat Felt
+      x: put bag Tote
+      ann: begin
+      ann: put coat Wool
+      ann: put belt Suede
+      bo: begin
+      bo: append hat B
+      bo: donate hat
+      bo: append bag B
+      bo: put coat Silk
+      cy: begin
+      cy: append hat C
+      ann: append bag A
+      x: commit
+      cy: commit
+      ann: commit
+      bo: commit
+      """)
+      == """
+        x: began
+        x: wrote hat = Felt
+        x: wrote bag = Tote
+        ann: began
+        ann: wrote coat = Wool
+        ann: wrote belt = Suede
+        bo: began
+        bo: waits: hat is locked by x
+        cy: began
+        cy: waits: hat is locked by x
+        ann: waits: bag is locked by x
+        x: committed
+        bo: wrote hat = Felt B
+        bo: donated hat
+        bo: wrote bag = Tote B
+        bo: waits: coat is locked by ann
+        bo: aborted, to break a deadlock
+        bo: line 11 refused: it isn't open
+        cy: wrote hat = Felt C
+        ann: wrote bag = Tote A
+        cy: committed
+        ann: committed
+        bo: line 18 refused: it isn't open
+        -- committed 3, aborted 1, commits held 0, steps refused 2, waits 4 (0 cut short), waits avoided 0
+        """
+
+    expect shown() == "bag = Tote A\nbelt = Suede\ncoat = Wool\nhat = Felt C\n"
+  })
+}
+
+test "overlapping deadlocks are broken before the steps that the first victim frees"
+    with scenarios {
+  with_no_shop(() => {
+    expect report_of(exit_code: 1, script: """
+      p: begin
+      q: begin
+      r: begin
+      s: begin
+      u: begin
+      q: get b
+      u: get b
+      r: put b v
+      p: delete a1
+      q: sweep a* all delete
+      s: delete a2
+      p: delete a1
+      u: donate b
+      u: put a1 v
+      p: put b v
+      p: commit
+      u: commit
+      r: commit
+      s: commit
+      """)
+      == """
+        p: began
+        q: began
+        r: began
+        s: began
+        u: began
+        q: found no b
+        u: found no b
+        r: waits: b is locked by q; b is locked by u
+        p: deleted a1
+        q: waits: a1 is locked by p
+        s: deleted a2
+        p: deleted a1
+        u: donated b
+        u: waits: a1 is locked by p
+        p: waits: b is locked by q; a1 is outside the wake of u
+        q: aborted, to break a deadlock
+        u: aborted, to break a deadlock
+        r: wrote b = v
+        q: line 10 refused: it isn't open
+        u: line 14 refused: it isn't open
+        u: line 17 refused: it isn't open
+        r: committed
+        p: wrote b = v
+        p: committed
+        s: committed
+        -- committed 3, aborted 2, commits held 0, steps refused 3, waits 4 (0 cut short), waits avoided 0
+        """
+  })
+}
+
+test "they lose the same victims after an undo as after typing the old value" with scenarios {
+  with_no_shop(() => {
+    expect report_of(exit_code: 1, script: """
+      p: begin
+      q: begin
+      r: begin
+      s: begin
+      u: begin
+      q: get b
+      u: get b
+      r: put b v
+      p: delete a1
+      q: sweep a* all delete
+      s: delete a2
+      p: undo
+      u: donate b
+      u: put a1 v
+      p: put b v
+      p: commit
+      u: commit
+      r: commit
+      s: commit
+      """)
+      == """
+        p: began
+        q: began
+        r: began
+        s: began
+        u: began
+        q: found no b
+        u: found no b
+        r: waits: b is locked by q; b is locked by u
+        p: deleted a1
+        q: waits: a1 is locked by p
+        s: deleted a2
+        p: restored a1 as missing
+        u: donated b
+        u: waits: a1 is locked by p
+        p: waits: b is locked by q; a1 is outside the wake of u
+        q: aborted, to break a deadlock
+        u: aborted, to break a deadlock
+        r: wrote b = v
+        q: line 10 refused: it isn't open
+        u: line 14 refused: it isn't open
+        u: line 17 refused: it isn't open
+        r: committed
+        p: wrote b = v
+        p: committed
+        s: committed
+        -- committed 3, aborted 2, commits held 0, steps refused 3, waits 4 (0 cut short), waits avoided 0
+        """
+  })
+}
