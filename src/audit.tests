@@ -715,6 +715,15 @@ fn Auditor.check_status(edit self, label: Str, status: Status) {
   }
 }
 
+// Whether this is the breaking of a deadlock, or follows from another's commit or abort.
+fn Auditor.is_cleanup(self, event: Event) -> Bool {
+  match event.happening {
+    :aborted(cause) => cause is :deadlock | :donor_aborted(_) | :script_ended
+    :committed => @accounts[@number(event.label)].stage is :held
+    else => false
+  }
+}
+
 fn Auditor.observe(edit self, event: Event) {
   @tally.count(event)
   if @donation.take() is some(donation) {
@@ -727,6 +736,10 @@ fn Auditor.observe(edit self, event: Event) {
   }
 
   if not @listing.is_empty() { expect event.happening is :saw(_, _) | :listed(_, _) }
+  if @entry is none and @listing.is_empty() and not @is_cleanup(event) {
+    expect not @has_cycle()  // Rule 7: a deadlock is broken before anything else happens.
+  }
+
   label = event.label
   step = @to_do.get(name_in(label))?.first()?.step
   if @has_ended {
