@@ -434,6 +434,11 @@ pub fn Engine.has_locked(self, id: Id, key: Str, against: Id) -> Bool {
   user.has_used(key) and not user.has_donated(key) and not @transactions.get(against).donors.has(id)
 }
 
+// Whether anyone has used a key and kept it.
+pub fn Engine.is_locked(self, key: Str) -> Bool {
+  @users(key).any(user => not @transactions.get(user).has_donated(key))
+}
+
 pub fn Engine.is_record_locked(self, id: Id, step: Scan) -> Bool {
   key = step.record else return false
   @users(key).any(user => user != id and @has_locked(user, key, against: id))

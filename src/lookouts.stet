@@ -50,8 +50,8 @@ type Lookout {
 }
 
 fn Lookout.new(engine: Engine, id: Id, want: Want) -> Lookout {
-  :list(scan) | :sweep(scan, _) = want else panic("only a scan has a lookout")
-  whole = Span.of_group(scan.span.prefix).starting_at(scan.span.start)
+  span = want.scan().span
+  whole = Span.of_group(span.prefix).starting_at(span.start)
   cost = engine.transactions.get(id).extent()
   Lookout { id, is_sweep: want is :sweep(_, _), whole, reach: whole.before(whole.start), cost }
 }

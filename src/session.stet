@@ -3,6 +3,7 @@
 import sorted { SortedMap }
 import ./catalog { Catalog, Change }
 import ./deadlock
+import ./detector { Detector }
 import ./engine { Engine, Obstacle, Scan }
 import ./events { AbortCause, Event, Happening, Refusal, Status, WaitReason }
 import ./groups { Span }
@@ -20,10 +21,10 @@ pub type Session {
   pub readonly engine: Engine,
   waits: Waits = Waits.new(),
   lookouts: Lookouts = Lookouts.new(),
+  detector: Detector = Detector.new(),
   names: Names = Names.new(),
-  backlogs: Map<Text, Deque<Queued>> = Map(),  // None of these is empty.
+  backlogs: Map<Text, Deque<Queued>> = Map(),     // None of these is empty.
   ready: SortedMap<Int, Text> = SortedMap.new(),  // Who isn't waiting, by their next line's number.
-  suspects: List<Id> = [],  // Donors that this step may have put on a cycle with a waiting scan.
   events: List<Event> = [],
 }
 
@@ -44,6 +45,7 @@ pub fn Session.kill(edit self, line_number: Int, name: Str) {
   if @refusal(name, :abort) is some(refusal) { return @refuse(name, line_number, refusal) }
 
   @abort(@id_of(name), :killed)
+  @break_deadlocks()
   @run_ready()
 }
 
@@ -99,13 +101,15 @@ fn Session.schedule(edit self, name: Str) { _ = @ready.put(@backlogs[name][0].li
 fn Session.run_ready(edit self) {
   while @ready.pop_first() is some(next) {
     @run_next_step(next.value)
-    @schedule_woken()
-    while @suspects.pop() is some(donor) { @break_deadlocks(donor) }
+    @break_deadlocks()
   }
 }
 
 fn Session.schedule_woken(edit self) {
-  for id in @waits.take_woken() { @schedule(@names.name(id)) }
+  for id in @waits.take_woken() {
+    @schedule(@names.name(id))
+    @detector.note_woken(id)
+  }
 }
 
 fn Session.refusal(self, name: Str, step: Step) -> Refusal? {
@@ -153,9 +157,8 @@ fn Session.scan_obstacles(self, id: Id, line_number: Int, scan: Scan) -> List<Ob
 fn Session.keep_waiting(edit self, id: Id) -> Bool {
   line_number = @waits.request(id).line_number
   (want, found) = @lookouts.survey(@engine, @waits, id)
-  :list(scan) | :sweep(scan, _) = want else panic("it's waiting to scan")
   obstacle = found
-    else @waits.find_in_lines(id, scan.span, key => @writer_ahead(id, line_number, key))
+    else @waits.find_in_lines(id, want.scan().span, key => @writer_ahead(id, line_number, key))
     else return false
   @wait(id, want, [obstacle])
   true
@@ -164,6 +167,7 @@ fn Session.keep_waiting(edit self, id: Id) -> Bool {
 fn Session.stop_waiting(edit self, id: Id) {
   @waits.remove(id)
   @lookouts.remove(id)
+  @detector.remove(id)
 }
 
 fn Session.run_next_step(edit self, name: Str) {
@@ -265,13 +269,12 @@ fn Session.report_entry(edit self, id: Id, donors: [Id], has_waited: Bool) {
   if not donors.is_empty() { @report(id, :entered(@labels_of(donors), has_waited)) }
 }
 
-// A write that puts more donors in a waiting step's way may close a cycle. A reader finds that when
-// it's tried again. A scan can be long, so its cycle is looked for from the donors instead.
+// A write that puts more donors in a waiting step's way may close a cycle through one of them.
 fn Session.note_write(edit self, id: Id, key: Str, new_donors: [Id]) {
   for donor in @engine.transactions.get(id).donors.keys() + new_donors {
     if @engine.reads_follow(key, donor) { continue }
     @waits.note_redraft(key)
-    if @waits.has_scans() { @suspects.push(donor) }
+    @detector.note_donor(@waits, donor)
   }
 }
 
@@ -283,8 +286,8 @@ fn Session.note_change(edit self, key: Str) {
 }
 
 fn Session.note_finish(edit self, id: Id) {
+  @stop_waiting(id)
   @waits.note_finish(id, @engine.transactions.get(id))
-  @lookouts.remove(id)
   @lookouts.note_transaction(id)
 }
 
@@ -360,28 +363,22 @@ fn Session.sweep(edit self, id: Id, step: Scan, action: Action, has_waited: Bool
 fn Session.wait(edit self, id: Id, take want: Want, obstacles: [Obstacle]) {
   edit queued = @backlogs[@names.name(id)][0]
   request = Request { line_number: queued.line_number, want }
-  if not replace(edit queued.has_waited, true) {
-    @report(id, :waits(@reasons(id, request.want, obstacles)))
-    @lookouts.note_transaction(id)
+  if replace(edit queued.has_waited, true) {
+    @waits.add(id, @engine.transactions.get(id), request, obstacles)
+    return @detector.note_retry(@waits, id)
   }
 
+  @report(id, :waits(@reasons(id, request.want, obstacles)))
+  is_awaited = detector.may_be_awaited(@engine, @waits, id)
   @waits.add(id, @engine.transactions.get(id), request, obstacles)
-  @break_deadlocks(id)
+  @lookouts.note_transaction(id)
+  @detector.note_wait(@waits, id, is_awaited)
 }
 
-// Returns those in a transaction's way, if it's waiting. It may leave out any who aren't waiting.
-fn Session.blockers_of(edit self, id: Id) -> List<Id> {
-  if not @waits.is_asleep(id) { return [] }
-  if @waits.is_scanning(id) and @lookouts.survey(@engine, @waits, id).1 is not none {
-    return @lookouts.waiting_blockers(@engine, @waits, id)
-  }
-
-  @waits_of(id).map(obstacle => obstacle.blocker)
-}
-
-// A new wait may close several cycles, and each loses one of its own transactions.
-fn Session.break_deadlocks(edit self, waiter: Id) {
-  while deadlock.find_cycle(waiter, id => @blockers_of(id)) is some(cycle) {
+// One step may close several cycles, and each loses one of its own transactions.
+fn Session.break_deadlocks(edit self) {
+  @schedule_woken()
+  while @detector.next_cycle(@engine, @waits, edit @lookouts) is some(cycle) {
     @abort(deadlock.choose_victim(cycle, @engine.transactions), :deadlock)
   }
 }

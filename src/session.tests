@@ -127,8 +127,8 @@ test "one wait can close two cycles, and a tie goes against the younger" {
       cy: waits: hat is locked by ann
       ann: waits: dress is locked by bo; dress is locked by cy
       bo: aborted, to break a deadlock
-      bo: line 7 refused: it isn't open
       cy: aborted, to break a deadlock
+      bo: line 7 refused: it isn't open
       cy: line 8 refused: it isn't open
       ann: wrote dress = Red
       ann: committed
@@ -591,7 +591,7 @@ test "a deadlock is broken when a listing that's deep in a line is left waiting 
       cy: get coat
       bo: commit
       """
-  ).contains("bo: committed\nflo: read hat/1 = Felt\ndi: aborted, to break a deadlock\n")
+  ).contains("bo: committed\ndi: aborted, to break a deadlock\n")
 }
 
 test "so is one that was hidden while a record of the listing's was locked" {
@@ -794,4 +794,52 @@ test "a sweep that undos have moved back is in line for its new record" {
       bo: committed
       sale: wrote dress = Red (sale)
       """)
+}
+
+// Once bo commits, sale's record is free, though cy is to have it first. So sale waits for di, who
+// waits for ann, who waits for sale.
+test "a deadlock is broken when a sweep that's deep in a line is left waiting for a writer" {
+  expect transcript("""
+    stock: begin
+    stock: put hat Felt
+    stock: commit
+    sale: begin
+    sale: put sock Wool
+    ann: begin
+    ann: get coat
+    ann: get sock
+    bo: begin
+    bo: get hat
+    cy: begin
+    cy: put hat Fur
+    di: begin
+    di: put coat Silk
+    sale: sweep * all append (sale)
+    bo: commit
+    """)
+    .contains("bo: committed\ndi: aborted, to break a deadlock\n")
+}
+
+// Sale's step comes to the hat while it waits. Once cy has read that, ann is behind sale, who
+// waits for ann's deletion.
+test "so is one that closes as a reader locks the record that a waiting sweep has come to" {
+  expect transcript("""
+    ann: begin
+    ann: delete coat
+    bo: begin
+    bo: delete hat
+    di: begin
+    di: delete hat
+    cy: begin
+    cy: get hat
+    di: put hat Felt
+    ed: begin
+    ed: get hat
+    sale: begin
+    sale: sweep * 1 append (sale)
+    ann: get hat
+    di: commit
+    bo: commit
+    """)
+    .contains("cy: read hat = Felt\nsale: aborted, to break a deadlock\n")
 }

@@ -5,12 +5,18 @@
 // to stay, so do the rest: either the record has a writer, or the first is a writer that waits for
 // a reader. A scan is in line for just one of the keys that hold it up.
 import sorted { SortedMap, SortedSet }
+import ./demand { Demand }
 import ./engine { Obstacle, Scan }
 import ./groups { ByGroup, Span }
 import ./script { Action }
 import ./transactions { Id, Transaction }
 
 pub type Want = access(key: Text, action: Action) | list(Scan) | sweep(Scan, is_record_locked: Bool)
+
+pub fn Want.scan(self) -> read Scan {
+  :list(scan) | :sweep(scan, _) = self else panic("only a scan has a span")
+  scan
+}
 
 pub data Request { line_number: Int, want: Want }
 
@@ -27,17 +33,27 @@ type Trigger =
 data Place { key: Text, is_writer: Bool }
 
 // One that's woken keeps its place in line until it has been tried.
-data Wait { request: Request, place: Place?, triggers: List<Trigger>, is_woken: Bool = false }
+data Wait {
+  request: Request,
+  has_locks: Bool,
+  place: Place?,
+  triggers: List<Trigger>,
+  is_woken: Bool = false,
+}
 
 pub type Waits {
   by_id: Map<Id, Wait> = Map(),
   lines: Map<Text, SortedMap<Int, Id>> = Map(),  // In the script's order. None of these is empty.
   keys_with_lines: SortedSet<Text> = SortedSet.new(),
+  writers: SortedMap<(Text, Int), Id> = SortedMap.new(),  // Those in the lines, by key and line.
   watchers: Map<Trigger, Set<Id>> = Map(),
   watched_spans: ByGroup<Set<Span>> = Map(),  // Those of the `touched` triggers that have watchers.
   awaited: SortedSet<(Id, Text)> = SortedSet.new(),  // Likewise for the `donated` triggers.
   scanners: Set<Id> = Set(),  // Those whose waiting step is a scan.
-  woken: List<Id> = [],
+  pub readonly demand: Demand = Demand.new(),
+  woken: List<Id> = [],                                // Those that the session has yet to hear of.
+  woken_count: Int = 0,                                // How many have yet to be tried.
+  woken_sweeps: SortedMap<Int, Id> = SortedMap.new(),  // The sweeps among those, by line.
 }
 
 pub fn Waits.new() -> Waits { Waits {} }
@@ -51,6 +67,13 @@ pub fn Waits.is_asleep(self, id: Id) -> Bool { @by_id.get(id) is some(wait) and 
 pub fn Waits.request(self, id: Id) -> read Request { @by_id[id].request }
 
 pub fn Waits.is_scanning(self, id: Id) -> Bool { @scanners.has(id) }
+
+pub fn Waits.has_woken(self) -> Bool { @woken_count > 0 }
+
+// Returns the sweeps from before this line of the script that have yet to be tried again, in order.
+pub fn Waits.woken_sweeps(self, before_line: Int) -> List<Id> {
+  @woken_sweeps.iter().less_than(before_line).map((_, id) => id)
+}
 
 pub fn Waits.has_scans(self) -> Bool { not @scanners.is_empty() }
 
@@ -124,25 +147,37 @@ pub fn Waits.add(
     triggers_in_line(request.want, waiter, in_line, obstacles)
   }
 
-  if @by_id.get(id)?.place is some(last) and last.key != place?.key {
-    @leave_line(last.key, request.line_number)
-  }
-
-  if place is some(next) { @join_line(next.key, request.line_number, id) }
+  @take_out(id, kept_line: place?.key)
+  if place is some(next) { @join_line(next, request.line_number, id) }
   if request.want is not :access(_, _) { @scanners.add(id) }
   for trigger in triggers { @watch(trigger, id) }
-  @by_id[id] = Wait { request, place, triggers }
+  has_locks = not waiter.has_used_nothing()
+  @demand.count(request.want, has_locks, 1)
+  @by_id[id] = Wait { request, has_locks, place, triggers }
 }
 
 // Ends a transaction's wait, if it has one. If it was asleep, it's woken for its queued steps.
 pub fn Waits.remove(edit self, id: Id) {
   @wake(id)
-  wait = @by_id.swap_remove(id) else return
-  @scanners.swap_remove(id)
-  if wait.place is some(place) { @leave_line(place.key, wait.request.line_number) }
+  @take_out(id, kept_line: none)
 }
 
-fn Waits.join_line(edit self, key: Str, line_number: Int, id: Id) {
+// Forgets a wait that has been woken, apart from its place if that's in the line for this key.
+fn Waits.take_out(edit self, id: Id, kept_line: Text?) {
+  wait = @by_id.swap_remove(id) else return
+  line_number = wait.request.line_number
+  @woken_count -= 1
+  _ = @woken_sweeps.remove(line_number)
+  @scanners.swap_remove(id)
+  @demand.count(wait.request.want, wait.has_locks, -1)
+  place = wait.place else return
+  if place.is_writer { _ = @writers.remove((place.key, line_number)) }
+  if place.key != kept_line { @leave_line(place.key, line_number) }
+}
+
+fn Waits.join_line(edit self, place: Place, line_number: Int, id: Id) {
+  key = place.key
+  if place.is_writer { _ = @writers.put((key, line_number), id) }
   if not @lines.has(key) { _ = @keys_with_lines.add(key) }
   _ = @lines.get_or_insert_by(key, () => SortedMap.new()).put(line_number, id)
 }
@@ -190,6 +225,15 @@ pub fn Waits.earlier_writer(self, key: Str, line_number: Int) -> Id? {
   if is_ahead and not wait.is_woken { id } else { none }
 }
 
+// Returns the first writer that matches, of those in line for this record from before this line.
+pub fn Waits.find_writer(self, key: Str, before_line: Int, matches: fn(Id) -> Bool) -> Id? {
+  for entry in @writers.iter().at_least((key, 0)).less_than((key, before_line)) {
+    if matches(entry.value) { return entry.value }
+  }
+
+  none
+}
+
 fn Waits.watch(edit self, trigger: Trigger, id: Id) {
   @watchers.get_or_insert(trigger, Set()).add(id)
   if trigger is :touched(span) { groups.file(edit @watched_spans, span.prefix, span) }
@@ -210,8 +254,20 @@ fn Waits.unwatch(edit self, trigger: Trigger, id: Id) {
 fn Waits.wake(edit self, id: Id) {
   edit wait = @by_id.get(id) else return
   if replace(edit wait.is_woken, true) { return }
-  for trigger in replace(edit wait.triggers, []) { @unwatch(trigger, id) }
+  triggers = replace(edit wait.triggers, [])
+  line_number = wait.request.line_number
+  if wait.request.want is :sweep(_, _) { _ = @woken_sweeps.put(line_number, id) }
+
+  // A writer that was at a wake's edge may now be holding up readers.
+  if wait.place is none and wait.request.want is :access(key, action) and action is not :get {
+    place = Place { key, is_writer: true }
+    wait.place = place
+    @join_line(place, line_number, id)
+  }
+
+  for trigger in triggers { @unwatch(trigger, id) }
   @woken.push(id)
+  @woken_count += 1
 }
 
 fn Waits.wake_first(edit self, key: Str) {
@@ -257,7 +313,6 @@ pub fn Waits.note_use(edit self, key: Str, is_present: Bool) {
 
 // Notes that a transaction has asked to commit, or is being aborted.
 pub fn Waits.note_finish(edit self, id: Id, transaction: Transaction) {
-  @remove(id)
   for key, _ in transaction.locks { @free(key) }
   for _, span in transaction.spans.by_group {
     for key in @lines_within(span) { @free(key) }
