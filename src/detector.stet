@@ -1,81 +1,52 @@
 // Finds each cycle of waits as soon as it closes. Who waits for whom goes by how things stand, even
-// for a waiter that has been woken and is yet to be tried. A cycle can close in four ways:
-// 1. Someone begins to wait.
-// 2. A write puts the writer's donors in a reader's way.
-// 3. A sweep's step changes, as records come and go.
-// 4. A reader is left waiting for a writer that's in line, as other obstacles go.
+// for a waiter that has been woken and is yet to be tried.
 //
-// The first two say whom to search from. The others only happen while someone is woken, so
-// then each step is followed by a search from those that they might have happened to. A whole crowd
-// can be woken at once, so that's kept to the waiters that someone may be waiting for.
+// A cycle can close as someone begins to wait, or as a write puts the writer's donors in a reader's
+// way, and those are searched from at once. It can also close as a sweep's step changes, or as a
+// reader is left waiting for a writer that's in line. That always wakes someone, but a whole crowd
+// may be woken, which is too many to search from after each step. So one member of each cycle that
+// might yet close is watched, and there are seldom any.
 import ./deadlock
-import ./engine { Engine, Scan }
+import ./engine { Engine }
 import ./lookouts { Lookouts }
+import ./prospects { Prospects }
 import ./transactions { Id }
-import ./waits { Waits }
+import ./waits { Request, Waits }
 
-// A waiter with more locks than this is taken to be waited for, to save going over them.
-const few_locks = 16
+// A waiter that this step may have put on a cycle, or on one that might yet close.
+data Suspect {
+  id: Id,
+  is_awaited: Bool,
+  is_recurring: Bool,  // Whether it may be a suspect after every step.
+}
 
 pub type Detector {
-  newcomer: Id? = none,          // Who began to wait in this step.
-  donors: List<Id> = [],         // The waiters that its write has put in readers' way.
-  watched: Set<Id> = Set(),      // The waiting scans that someone may be waiting for.
-  restless: Set<Id> = Set(),     // Those of them that may be free of the engine's obstacles.
-  contested: Set<Text> = Set(),  // The keys that such a waiter would get, and another would write.
+  prospects: Prospects = Prospects.new(),
+  suspects: List<Suspect> = [],
+  watched: Set<Id> = Set(),
 }
 
 pub fn Detector.new() -> Detector { Detector {} }
 
-// Whether any of those who are waiting might come to wait for this transaction.
-pub fn may_be_awaited(engine: Engine, waits: Waits, id: Id) -> Bool {
-  transaction = engine.transactions.get(id)
-  if transaction.extent() > few_locks or not transaction.followers.is_empty() { return true }
-
-  transaction.spans.by_group.any((_, span) => waits.demand.may_write_within(span))
-    or transaction.locks.any((key, _) => {
-      waits.demand.may_write(key)
-        or (engine.records.last_writer(key) == id and waits.demand.may_read(key))
-    })
-}
-
-fn Detector.watch(edit self, waits: Waits, id: Id) {
-  if waits.is_scanning(id) {
-    if @watched.add(id) { @restless.add(id) }
-  } else if waits.request(id).want is :access(key, :get) and waits.demand.is_contested(key) {
-    @contested.add(key)
-  }
-}
-
-// Notes that a transaction has begun to wait.
-pub fn Detector.note_wait(edit self, waits: Waits, id: Id, is_awaited: Bool) {
-  @newcomer = id
-  if is_awaited { @watch(waits, id) }
-}
-
-// Notes that a waiter has been tried and has to stay. A sweep may have come to another record.
-pub fn Detector.note_retry(edit self, waits: Waits, id: Id) {
-  :sweep(Scan { record: some(key), .. }, _) = waits.request(id).want else return
-  if waits.demand.has_readers_with_locks() and waits.demand.is_contested(key) {
-    @contested.add(key)
-  }
+// Notes that a transaction has begun to wait, which a sweep may do for each of its records.
+pub fn Detector.note_wait(edit self, engine: Engine, id: Id, request: Request, is_midway: Bool) {
+  is_awaited = @prospects.may_be_awaited(engine, id, request)
+  @prospects.add(id, engine.transactions.get(id), request)
+  @suspects.push(Suspect { id, is_awaited, is_recurring: is_midway })
 }
 
 // Notes that a write has put this donor in the way of its record's readers.
-pub fn Detector.note_donor(edit self, waits: Waits, id: Id) {
-  if not waits.has(id) { return }
-  @donors.push(id)
-  @watch(waits, id)
+pub fn Detector.note_donor(edit self, id: Id) {
+  @suspects.push(Suspect { id, is_awaited: true, is_recurring: true })
 }
 
-pub fn Detector.note_woken(edit self, id: Id) {
-  if @watched.has(id) { @restless.add(id) }
-}
-
-// Forgets a transaction, as its wait ends.
+// Forgets a transaction's wait, if it has one.
 pub fn Detector.remove(edit self, id: Id) {
-  if @watched.swap_remove(id) { @restless.swap_remove(id) }
+  @prospects.remove(id)
+  @watched.swap_remove(id)
 }
+
+pub fn Detector.note_finish(edit self, id: Id) { @prospects.note_finish(id) }
 
 // Returns a cycle, if there is one. The caller has to break it, and ask again.
 pub fn Detector.next_cycle(
@@ -84,66 +55,43 @@ pub fn Detector.next_cycle(
   waits: Waits,
   edit lookouts: Lookouts,
 ) -> List<Id>? {
-  if @newcomer is some(id) and @search(engine, waits, edit lookouts, id) is some(cycle) {
-    return cycle
+  while @suspects.last() is some(suspect) {
+    if suspect.is_awaited and waits.has(suspect.id) {
+      if search(engine, waits, edit lookouts, suspect.id) is some(cycle) { return cycle }
+      @watch_cycles_through(engine, waits, suspect)
+    }
+
+    @suspects.pop()
   }
 
-  @newcomer = none
-  while @donors.last() is some(donor) {
-    if @search(engine, waits, edit lookouts, donor) is some(cycle) { return cycle }
-    @donors.pop()
-  }
+  if @watched.is_empty() or not waits.has_woken() { return none }
 
-  if not waits.has_woken() { return none }
-
-  ids = Set.of(@unsettled(engine, waits, edit lookouts)).keys()
-  for id in ids.sorted_by(id => waits.request(id).line_number) {
-    if @search(engine, waits, edit lookouts, id) is some(cycle) { return cycle }
+  for id in @watched.keys().sorted_by(id => waits.request(id).line_number) {
+    if search(engine, waits, edit lookouts, id) is some(cycle) { return cycle }
   }
 
   none
 }
 
-// Returns a member of each cycle that may have closed in the third way or the fourth.
-fn Detector.unsettled(
-  edit self,
-  engine: Engine,
-  waits: Waits,
-  edit lookouts: Lookouts,
-) -> List<Id> {
-  var ids = List<Id>()
-  for id in @restless.keys() {
-    (want, obstacle) = lookouts.survey(engine, waits, id)
-    if obstacle is none or (want is :sweep(_, _) and not waits.is_asleep(id)) { ids.push(id) }
+// Sees that each cycle which might close through this suspect has a member that's watched. The one
+// that has waited longest is likely to be on later ones too.
+fn Detector.watch_cycles_through(edit self, engine: Engine, waits: Waits, suspect: Suspect) {
+  if suspect.is_recurring and @prospects.is_crowded(suspect.id) { @watched.add(suspect.id) }
 
-    // Any other scan is woken when its obstacle goes, but one that's in line to write may not be.
-    if obstacle is not none and waits.is_asleep(id) and want is not :sweep(_, true) {
-      @restless.swap_remove(id)
-    }
-  }
-
-  // A sweep that has used nothing can still be on a cycle, by coming to a reader's record.
-  if waits.demand.has_readers_with_locks() { ids += waits.woken_sweeps(Int.max_value()) }
-
-  @contested.retain(key => waits.demand.is_contested(key))
-  for key in @contested {
-    if first_writer(engine, waits, edit lookouts, key, Int.max_value()) is some(id) { ids.push(id) }
-  }
-
-  ids
+  cycle = @unwatched_cycle(engine, suspect.id) else return
+  @watched.add(cycle.min_by(id => waits.request(id).line_number) else panic("a cycle isn't empty"))
+  if @unwatched_cycle(engine, suspect.id) is not none { @watched.add(suspect.id) }
 }
 
-fn Detector.search(
-  edit self,
-  engine: Engine,
-  waits: Waits,
-  edit lookouts: Lookouts,
-  start: Id,
-) -> List<Id>? {
+fn Detector.unwatched_cycle(edit self, engine: Engine, start: Id) -> List<Id>? {
   deadlock.find_cycle(start, id => {
-    if not waits.has(id) { return [] }
-    if id != start { @watch(waits, id) }
-    blockers(engine, waits, edit lookouts, id)
+    if @watched.has(id) { [] } else { @prospects.blockers(engine, id, newcomer: start) }
+  })
+}
+
+fn search(engine: Engine, waits: Waits, edit lookouts: Lookouts, start: Id) -> List<Id>? {
+  deadlock.find_cycle(start, id => {
+    if waits.has(id) { blockers(engine, waits, edit lookouts, id) } else { [] }
   })
 }
 
@@ -186,7 +134,9 @@ fn first_writer(
   sweepers = waits.woken_sweeps(before_line)
   var first = waits.earlier_writer(key, before_line)
   if first is none {
-    if not (waits.demand.may_write(key) and engine.is_locked(key)) { return none }
+    if not ((waits.has_line(key) or not sweepers.is_empty()) and engine.is_locked(key)) {
+      return none
+    }
 
     first =
       waits.find_writer(key, before_line, id => is_in_line(engine, waits, edit lookouts, id, key))

@@ -106,10 +106,7 @@ fn Session.run_ready(edit self) {
 }
 
 fn Session.schedule_woken(edit self) {
-  for id in @waits.take_woken() {
-    @schedule(@names.name(id))
-    @detector.note_woken(id)
-  }
+  for id in @waits.take_woken() { @schedule(@names.name(id)) }
 }
 
 fn Session.refusal(self, name: Str, step: Step) -> Refusal? {
@@ -274,7 +271,7 @@ fn Session.note_write(edit self, id: Id, key: Str, new_donors: [Id]) {
   for donor in @engine.transactions.get(id).donors.keys() + new_donors {
     if @engine.reads_follow(key, donor) { continue }
     @waits.note_redraft(key)
-    @detector.note_donor(@waits, donor)
+    @detector.note_donor(donor)
   }
 }
 
@@ -289,6 +286,7 @@ fn Session.note_finish(edit self, id: Id) {
   @stop_waiting(id)
   @waits.note_finish(id, @engine.transactions.get(id))
   @lookouts.note_transaction(id)
+  @detector.note_finish(id)
 }
 
 fn Session.access(edit self, id: Id, key: Str, action: Action, has_waited: Bool) {
@@ -363,16 +361,14 @@ fn Session.sweep(edit self, id: Id, step: Scan, action: Action, has_waited: Bool
 fn Session.wait(edit self, id: Id, take want: Want, obstacles: [Obstacle]) {
   edit queued = @backlogs[@names.name(id)][0]
   request = Request { line_number: queued.line_number, want }
-  if replace(edit queued.has_waited, true) {
-    @waits.add(id, @engine.transactions.get(id), request, obstacles)
-    return @detector.note_retry(@waits, id)
+  is_midway = queued.swept > 0
+  if not replace(edit queued.has_waited, true) {
+    @report(id, :waits(@reasons(id, request.want, obstacles)))
+    @lookouts.note_transaction(id)
+    @detector.note_wait(@engine, id, request, is_midway)
   }
 
-  @report(id, :waits(@reasons(id, request.want, obstacles)))
-  is_awaited = detector.may_be_awaited(@engine, @waits, id)
   @waits.add(id, @engine.transactions.get(id), request, obstacles)
-  @lookouts.note_transaction(id)
-  @detector.note_wait(@waits, id, is_awaited)
 }
 
 // One step may close several cycles, and each loses one of its own transactions.

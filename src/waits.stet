@@ -5,7 +5,6 @@
 // to stay, so do the rest: either the record has a writer, or the first is a writer that waits for
 // a reader. A scan is in line for just one of the keys that hold it up.
 import sorted { SortedMap, SortedSet }
-import ./demand { Demand }
 import ./engine { Obstacle, Scan }
 import ./groups { ByGroup, Span }
 import ./script { Action }
@@ -33,13 +32,7 @@ type Trigger =
 data Place { key: Text, is_writer: Bool }
 
 // One that's woken keeps its place in line until it has been tried.
-data Wait {
-  request: Request,
-  has_locks: Bool,
-  place: Place?,
-  triggers: List<Trigger>,
-  is_woken: Bool = false,
-}
+data Wait { request: Request, place: Place?, triggers: List<Trigger>, is_woken: Bool = false }
 
 pub type Waits {
   by_id: Map<Id, Wait> = Map(),
@@ -50,9 +43,8 @@ pub type Waits {
   watched_spans: ByGroup<Set<Span>> = Map(),  // Those of the `touched` triggers that have watchers.
   awaited: SortedSet<(Id, Text)> = SortedSet.new(),  // Likewise for the `donated` triggers.
   scanners: Set<Id> = Set(),  // Those whose waiting step is a scan.
-  pub readonly demand: Demand = Demand.new(),
-  woken: List<Id> = [],                                // Those that the session has yet to hear of.
-  woken_count: Int = 0,                                // How many have yet to be tried.
+  woken: List<Id> = [],  // Those that the session has yet to hear of.
+  woken_count: Int = 0,  // How many have yet to be tried.
   woken_sweeps: SortedMap<Int, Id> = SortedMap.new(),  // The sweeps among those, by line.
 }
 
@@ -151,9 +143,7 @@ pub fn Waits.add(
   if place is some(next) { @join_line(next, request.line_number, id) }
   if request.want is not :access(_, _) { @scanners.add(id) }
   for trigger in triggers { @watch(trigger, id) }
-  has_locks = not waiter.has_used_nothing()
-  @demand.count(request.want, has_locks, 1)
-  @by_id[id] = Wait { request, has_locks, place, triggers }
+  @by_id[id] = Wait { request, place, triggers }
 }
 
 // Ends a transaction's wait, if it has one. If it was asleep, it's woken for its queued steps.
@@ -169,7 +159,6 @@ fn Waits.take_out(edit self, id: Id, kept_line: Text?) {
   @woken_count -= 1
   _ = @woken_sweeps.remove(line_number)
   @scanners.swap_remove(id)
-  @demand.count(wait.request.want, wait.has_locks, -1)
   place = wait.place else return
   if place.is_writer { _ = @writers.remove((place.key, line_number)) }
   if place.key != kept_line { @leave_line(place.key, line_number) }
@@ -214,6 +203,8 @@ pub fn Waits.find_in_lines(self, id: Id, span: Span, find: fn(Str) -> Obstacle?)
 
   none
 }
+
+pub fn Waits.has_line(self, key: Str) -> Bool { @lines.has(key) }
 
 fn Waits.first_in_line(self, key: Str) -> Id? { (try @lines.get(key)).first()?.value }
 

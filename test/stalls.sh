@@ -66,3 +66,18 @@ expect_totals "$one_wait" '
   for (i = 0; i < n; i++) print "b: delete " key(i)
   alone("w", "sweep sku/* all append sale")
   for (i = 0; i < n; i++) print "b: donate " key(i)'
+
+# A crowd is woken at once, and a waiting listing is waiting for each of them. Looking for deadlocks
+# mustn't go over the crowd after each step.
+for want in '"list sku/000000*"' '"sweep sku/* 1 delete"' '"get " key(i)' '"sweep " key(i) "* 1 delete"'; do
+  expect_totals "committed 30003, aborted 0," '
+    for (i = 0; i < 30000; i++) print "b: append " key(i) " A"
+    alone("w", "put cart Full\nw: list *")
+    for (i = 0; i < 30000; i++) alone("t" i, "put cart" i " Full\nt" i ": " '"$want"')'
+done
+
+# Forty sweeps wait in each other's wakes.
+expect_totals "committed 42, aborted 0," '
+  print "b: sweep sku/0000* 1 put A"
+  for (i = 0; i < 40; i++) alone("t" i, "sweep sku/0000* all put B")
+  print "b: sweep sku/0000* all put A"'
