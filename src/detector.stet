@@ -8,6 +8,7 @@
 // might yet close is watched, and there are seldom any.
 import ./deadlock
 import ./engine { Engine }
+import ./key_order
 import ./lookouts { Lookouts }
 import ./prospects { Prospects }
 import ./transactions { Id }
@@ -113,7 +114,7 @@ fn blockers(engine: Engine, waits: Waits, edit lookouts: Lookouts, id: Id) -> Li
       .filter_map(sweeper => { lookouts.survey(engine, waits, sweeper).0.scan().record })
 
     span = want.scan().span
-    Set.of(waits.lines_within(span) + records.filter(key => span.has(key))).keys().sorted()
+    key_order.in_order(waits.lines_within(span) + records.filter(key => span.has(key)))
   }
 
   reader = engine.transactions.get(id)

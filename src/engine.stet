@@ -5,6 +5,7 @@ part proofs/engine
 import ./catalog { Catalog, Change }
 import ./groups { ByGroup, Span, key_after }
 import ./history { History, Original, Values, after_donation }
+import ./key_order
 import ./records {
   Records, has_same_catalog, has_same_work, is_access, is_confirmed, is_cover, is_handover,
   is_latest_access, is_outcome,
@@ -335,7 +336,8 @@ pub fn Engine.telling_keys(self, id: Id, span: Span) -> List<Text> {
     if @first_cause(id, span, donor, :donated) is some(key) { keys.push(key) }
   }
 
-  Set.of(keys).keys().sorted()
+  prove @tells_donors(keys, id, span)
+  key_order.in_order(keys)
 }
 
 // Returns the donors whose wakes this scan would enter, if nothing is in its way. Each comes with
@@ -347,6 +349,8 @@ pub fn Engine.scan_donors(self, id: Id, scan: Scan) -> Map<Id, Text> {
         and scan_depends_on(@transactions, @records, id, scan, donor))
   }
 
+  claim if scan.record is none { @are_causes(result, id, scan.span) }
+
   var causes = Map<Id, Text>()
   keys = @telling_keys(id, scan.span)
   for at, key in keys {
@@ -357,6 +361,8 @@ pub fn Engine.scan_donors(self, id: Id, scan: Scan) -> Map<Id, Text> {
             and depends_on(@transactions, @records, id, done, :get, donor)
         })
     }
+
+    invariant @are_causes(causes, id, scan.span)
 
     if not @transactions.get(id).has_donated(key) { @note_causes(edit causes, id, key, :get) }
   }
@@ -374,8 +380,18 @@ fn Engine.note_causes(self, edit causes: Map<Id, Text>, id: Id, key: Str, action
           and depends_on(@transactions, @records, id, key, action, donor)))
   }
 
+  claim every donor: Id {
+    causes.get(donor) == (old causes).get(donor)
+      or (causes.get(donor) == key and depends_on(@transactions, @records, id, key, action, donor))
+  }
+
   donors = @new_donors(id, key, action)
   for at, donor in donors {
+    invariant every other: Id {
+      causes.get(other) == (old causes).get(other)
+        or (causes.get(other) == key and donors.has(other))
+    }
+
     invariant every other: Id {
       causes.has(other) == ((old causes).has(other) or donors[..at].has(other))
     }
@@ -469,9 +485,15 @@ pub fn Engine.list(edit self, id: Id, group: Span) -> List<(Text, Text)> {
 // wake by. It takes the last ones in use too, which give its group a place among its locks, since
 // a wait names the latest of those that's outside a wake.
 fn Engine.missing_to_visit(self, id: Id, span: Span) -> List<Text> {
-  claim every key in result { span.has(key) }
+  claim every key: Text {
+    if result.has(key) { span.has(key) }
+  }
+
   claim every donor: Id, key: Text {
-    if span.has(key) and @is_scan_cause(id, key, donor) and not @transactions.follows(id, donor) {
+    if span.has(key)
+        and @is_scan_cause(id, key, donor)
+        and donor != id
+        and not @transactions.follows(id, donor) {
       any cause: Text {
         span.has(cause)
           and @is_scan_cause(id, cause, donor)
@@ -487,8 +509,28 @@ fn Engine.missing_to_visit(self, id: Id, span: Span) -> List<Text> {
     count,
     key => not (@records.is_present(key) or scanner.has_donated(key)),
   )
-  causes = @scan_donors(id, Scan { span }).values().filter(key => not @records.is_present(key))
-  Set.of(causes + last).keys().sorted()
+  causes = @scan_donors(id, Scan { span })
+  entries = causes.values().filter(key => not @records.is_present(key))
+  prove every key in causes.values() { span.has(key) }
+  prove every key: Text {
+    if (entries + last).has(key) { span.has(key) }
+  }
+
+  keys = key_order.in_order(entries + last)
+  prove every donor: Id {
+    if causes.get(donor) is some(cause) { keys.has(cause) or @records.latest(cause) is not none }
+  }
+
+  prove every donor: Id, key: Text {
+    if span.has(key) and @is_scan_cause(id, key, donor) and donor != id {
+      @transactions.follows(id, donor) or causes.has(donor)
+    }
+  } by {
+    prove @transactions.follows(id, donor)
+      or depends_on(@transactions, @records, id, key, :get, donor)
+  }
+
+  keys
 }
 
 // Reads a span that starts where its group does. It only has to visit `keys`, since the transaction
@@ -532,6 +574,12 @@ fn Engine.read_span(edit self, id: Id, span: Span, keys: [Text]) -> List<(Text, 
           and (old @records).latest(any_key) == value)
     }
 
+    invariant every done: Text, donor: Id {
+      if keys[..at].has(done) and (old self).is_scan_cause(id, done, donor) and donor != id {
+        @transactions.follows(id, donor)
+      }
+    }
+
     prove every other: Text {
       keys[..at + 1].has(other) == (keys[..at].has(other) or other == key)
     }
@@ -540,11 +588,31 @@ fn Engine.read_span(edit self, id: Id, span: Span, keys: [Text]) -> List<(Text, 
     spec before = self
     value = @access(id, key, :get, is_record: @records.is_present(key))
     proof access_keeps_scan(before, self, id, Scan { span }, key, :get, value)
+    proof read_follows_drafts(old self, before, self, id, key)
     if value is some(text) { found.push((key, text)) }
   }
 
   spec table = @transactions
   spec work = @records
+
+  proof kept_keys_are_latest(old self, id)
+  prove every key: Text {
+    if span.has(key) and not keys.has(key) and (old @records).has_used(id, key) {
+      (old @transactions).has_donated(id, key) or has_read(work, old @records, id, key)
+    }
+  }
+
+  prove every writer: Id, key: Text {
+    work.has_written(writer, key) == (old @records).has_written(writer, key)
+  }
+
+  prove every key: Text, donor: Id {
+    if span.has(key) and not work.has_used(id, key) and rests_on(table, work, key, donor) {
+      donor == id or table.follows(id, donor)
+    }
+  } by {
+    prove donor == id or table.follows(id, donor) or (old self).is_scan_cause(id, key, donor)
+  }
 
   @transactions.cover(id, span)
   @records.cover(id, span)
@@ -948,6 +1016,10 @@ pub fn Engine.abort(edit self, id: Id) {
       )
     }
 
+    invariant @stakes.is_started == (old @stakes).is_started and every other: Id, key: Text {
+      if (old @stakes).has(other, key) and not ids.has(other) { @stakes.has(other, key) }
+    }
+
     drop_scanner(edit @scanners, each_id, @transactions.get(each_id))
     @histories.swap_remove(each_id)
     @stakes.note_finish(each_id)
@@ -955,6 +1027,7 @@ pub fn Engine.abort(edit self, id: Id) {
 
   undo_all(edit @transactions, edit @records, ids)
   proof removal_keeps_sound(table, work, @transactions, @records, ids)
+  proof removal_keeps_stakes(table, work, @transactions, @records, ids)
 }
 
 fn undo_all(edit table: Transactions, edit records: Records, ids: [Id]) {
@@ -1070,6 +1143,12 @@ spec fn stakes_agree(kept: Stakes, table: Transactions, records: Records) -> Boo
 // Whether a scan would come after this open transaction's work by reading this key.
 pub spec fn Engine.is_scan_cause(self, id: Id, key: Str, donor: Id) -> Bool {
   not @transactions.has_donated(id, key) and rests_on(@transactions, @records, key, donor)
+}
+
+spec fn Engine.are_causes(self, causes: Map<Id, Text>, id: Id, span: Span) -> Bool {
+  every donor: Id {
+    if causes.get(donor) is some(key) { span.has(key) and @is_scan_cause(id, key, donor) }
+  }
 }
 
 // Whether reading these keys would give a scan every donor that its span would.

@@ -9,6 +9,13 @@ pub type KeyOrder {
 }
   claim @keys.is_valid()
 
+// Returns these keys in order, once each.
+pub fn in_order(keys: [Text]) -> List<Text> {
+  claim every key: Text { result.has(key) == keys.has(key) }
+
+  Set.of(keys).keys().sorted()
+}
+
 pub fn KeyOrder.new() -> KeyOrder { KeyOrder {} }
 
 pub fn KeyOrder.of(take keys: List<Text>) -> KeyOrder {

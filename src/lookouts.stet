@@ -4,6 +4,7 @@
 import sorted { SortedSet }
 import ./engine { Engine, Obstacle, Scan }
 import ./groups { Span, key_after }
+import ./key_order
 import ./stakes { Part }
 import ./transactions { Id }
 import ./waits { Waits, Want }
@@ -175,12 +176,10 @@ fn Lookout.find_obstacle(
 fn Lookout.waiting_blockers(edit self, engine: Engine, waits: Waits) -> List<Id> {
   scan = @scan()
   @waiting.retain(donor => waits.has(donor))
-  var causes = @waiting.keys().flat_map(donor => {
+  causes = key_order.in_order(@waiting.keys().flat_map(donor => {
     [@kept.within(donor, scan.span), @donated.within(donor, scan.span)].filter_map(cause => cause)
-  })
+  }))
 
-  causes.sort()
-  causes.dedup()
   (donors, rivals) = @near_donors(engine, scan)
   in_order = donors + causes.flat_map(key => engine.new_donors(@id, key, :get)) + rivals
   Set.of(in_order).keys().filter(donor => {

@@ -274,13 +274,46 @@ pub fn Records.hold(edit self, id: Id, key: Str) {
 // Notes, for the proofs, that a transaction has read the rest of a span.
 pub fn Records.cover(edit self, id: Id, span: Span) {
   proved require every key: Text {
-    if span.has(key) { @has_used(id, key) or @is_blank(key) }
+    if span.has(key) { @has_used(id, key) or @latest(key) is none }
   }
 
   claim is_cover(self, old self, id, span)
   claim has_same_catalog(self, old self) and has_same_holders(self, old self)
 
+  // It has read the latest version of each key in use, which may be a deletion that's a draft.
+  spec misses = misses_of(id, @by_key.keys(), @versions, @by_key)
+  @uses = proof_only(
+    misses
+      .filter((place, _) => span.has(place.1) and not has_span(@spans, id, place.1))
+      .union(@uses)
+  )
+
+  prove every other: Id, key: Text {
+    if (old @uses).has((other, key)) {
+      identical(@uses.get((other, key)), (old @uses).get((other, key)))
+    } else if other == id and @by_key.has(key) and span.has(key) and not has_span(@spans, id, key) {
+      identical(@uses.get((other, key)), some(miss_of(@versions, @by_key, key)))
+    } else {
+      not @uses.has((other, key))
+    }
+  }
+
   @spans = proof_only(@spans.with_key((id, span)))
+  prove every other: Id, key: Text {
+    has_span(@spans, other, key)
+      == (has_span(old @spans, other, key) or (other == id and span.has(key)))
+  }
+}
+
+// Whoever has had a record to itself since it used it has left it as it now is.
+pub proof fn last_user_left_latest(records: Records, id: Id, key: Str) {
+  require every other: Id { not records.comes_before(id, other, key) }
+  claim if records.use(id, key) is some(use) { use.left == records.latest(key) }
+
+  spec drafts = drafts_of(records.by_key, key)
+  prove if drafts.size > 0 {
+    not records.comes_before(id, drafts[drafts.size - 1].writer, key)
+  }
 }
 
 fn hold_record(
@@ -556,13 +589,33 @@ pub spec fn Records.use(self, id: Id, key: Str) -> Use? {
   Use { version: version_of(@versions, key), found: none, left: none, has_written: false }
 }
 
-spec fn has_span(spans: SpecSet<(Id, Span)>, id: Id, key: Str) -> Bool {
-  any span: Span { spans.has((id, span)) and span.has(key) }
+// Returns the use that finding a key's latest version missing would be.
+spec fn miss_of(versions: SpecMap<Text, Version>, by_key: Map<Text, Record>, key: Str) -> Use {
+  version = version_of(versions, key) + drafts_of(by_key, key).size
+  Use { version, found: none, left: none, has_written: false }
 }
 
-// Whether a key is missing, and no unfinished transaction has written it.
-pub spec fn Records.is_blank(self, key: Str) -> Bool {
-  @latest(key) is none and every id: Id { not @has_written(id, key) }
+spec fn misses_of(
+  id: Id,
+  keys: [Text],
+  versions: SpecMap<Text, Version>,
+  by_key: Map<Text, Record>,
+) -> SpecMap<(Id, Text), Use> {
+  claim every other: Id, key: Text {
+    if other == id and keys.has(key) {
+      identical(result.get((other, key)), some(miss_of(versions, by_key, key)))
+    } else {
+      not result.has((other, key))
+    }
+  }
+
+  last = keys.last() else return SpecMap()
+  earlier = misses_of(id, keys[..keys.size - 1], versions, by_key)
+  earlier.with_entry((id, last), miss_of(versions, by_key, last))
+}
+
+spec fn has_span(spans: SpecSet<(Id, Span)>, id: Id, key: Str) -> Bool {
+  any span: Span { spans.has((id, span)) and span.has(key) }
 }
 
 pub spec fn Records.has_used(self, id: Id, key: Str) -> Bool { @use(id, key) is not none }
@@ -676,16 +729,17 @@ pub spec fn is_latest_access(
   }
 }
 
-// Whether the only work that's been done is to read a span's blank keys, after all their other
+// Whether the only work that's been done is to read a span's missing keys, after all their other
 // uses.
 pub spec fn is_cover(now: Records, before: Records, id: Id, span: Span) -> Bool {
   (every key: Text { now.latest(key) == before.latest(key) })
     and (every key: Text {
-      if span.has(key) and before.is_blank(key) {
+      if span.has(key) and not before.has_used(id, key) {
         now.use(id, key) is some(use)
           and use.found is none
           and use.left is none
           and not use.has_written
+          and every other: Id { not now.comes_before(id, other, key) }
       }
     })
     and every other: Id, key: Text {

@@ -269,7 +269,7 @@ proof fn donated_keys_add_nothing(engine: Engine, id: Id, span: Span, wider: Spa
   claim engine.allows_scan(id, Scan { span: wider })
 }
 
-// Reading blank keys puts nobody before or after anyone else.
+// Reading missing keys only puts a transaction after those that it's already behind.
 proof fn cover_keeps_sound(
   table: Transactions,
   records: Records,
@@ -278,10 +278,12 @@ proof fn cover_keeps_sound(
   id: Id,
   span: Span,
 ) {
-  require follows_conflicts(table, records), has_causes(table, records)
+  require is_sound(table, records), table.is_open(id)
   require has_same_order(new_table, table), is_cover(new_records, records, id, span)
-  require every key: Text {
-    if span.has(key) { records.has_used(id, key) or records.is_blank(key) }
+  require every key: Text, donor: Id {
+    if span.has(key) and not records.has_used(id, key) and rests_on(table, records, key, donor) {
+      donor == id or table.follows(id, donor)
+    }
   }
 
   claim follows_conflicts(new_table, new_records) and has_causes(new_table, new_records)
@@ -291,12 +293,79 @@ proof fn cover_keeps_sound(
   }
 
   prove every first: Id, second: Id, key: Text {
-    new_records.comes_before(first, second, key) == records.comes_before(first, second, key)
+    if new_records.comes_before(first, second, key) {
+      records.comes_before(first, second, key)
+        or (second == id
+          and span.has(key)
+          and not records.has_used(id, key)
+          and records.has_written(first, key))
+    }
+  }
+
+  prove every writer: Id, key: Text {
+    if span.has(key) and not records.has_used(id, key) and records.has_written(writer, key) {
+      table.is_behind(id, writer)
+    }
+  } by {
+    prove table.uses_record(writer, key) and not table.follows(writer, id)
+    prove every donor: Id {
+      if goes_with(table, writer, donor) { rests_on(table, records, key, donor) }
+    }
   }
 
   prove every other: Id, donor: Id, key: Text, writer: Id {
     if is_cause(table, records, other, donor, key, writer) {
       is_cause(new_table, new_records, other, donor, key, writer)
+    }
+  }
+}
+
+// A scan that reads a key follows everyone whom its drafts rested on as the scan began.
+proof fn read_follows_drafts(start: Engine, before: Engine, now: Engine, id: Id, key: Str) {
+  require has_only_entered(before.transactions, start.transactions, id)
+  require every writer: Id {
+    if start.records.has_written(writer, key) { before.records.has_written(writer, key) }
+  }
+
+  require has_entered(now.transactions, before.transactions, before.records, id, key, :get)
+  claim every donor: Id {
+    if start.is_scan_cause(id, key, donor) and donor != id { now.transactions.follows(id, donor) }
+  }
+
+  prove every writer: Id, donor: Id {
+    if start.records.has_written(writer, key) and goes_with(start.transactions, writer, donor) {
+      donor == id or now.transactions.follows(id, donor)
+    }
+  } by {
+    prove goes_with(before.transactions, writer, donor)
+    prove writer == id or depends_on(before.transactions, before.records, id, key, :get, donor)
+  }
+}
+
+// Nobody comes after a transaction on a key that it hasn't donated.
+proof fn kept_keys_are_latest(engine: Engine, id: Id) {
+  require engine.transactions.is_open(id)
+  claim every key: Text {
+    if engine.records.use(id, key) is some(use) and not engine.transactions.has_donated(id, key) {
+      use.left == engine.records.latest(key)
+    }
+  } by {
+    records.last_user_left_latest(engine.records, id, key)
+  }
+}
+
+// Taking transactions away leaves no draft with a donor that it didn't have.
+proof fn removal_keeps_stakes(
+  table: Transactions,
+  records: Records,
+  new_table: Transactions,
+  new_records: Records,
+  ids: [Id],
+) {
+  require is_table_without(new_table, table, ids), is_work_without(new_records, records, ids)
+  claim every key: Text, donor: Id {
+    if rests_on(new_table, new_records, key, donor) {
+      rests_on(table, records, key, donor) and not ids.has(donor)
     }
   }
 }
