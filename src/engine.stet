@@ -388,11 +388,6 @@ fn Engine.note_causes(self, edit causes: Map<Id, Text>, id: Id, key: Str, action
   donors = @new_donors(id, key, action)
   for at, donor in donors {
     invariant every other: Id {
-      causes.get(other) == (old causes).get(other)
-        or (causes.get(other) == key and donors.has(other))
-    }
-
-    invariant every other: Id {
       causes.has(other) == ((old causes).has(other) or donors[..at].has(other))
     }
 

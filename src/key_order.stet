@@ -95,8 +95,6 @@ pub fn KeyOrder.last_within(self, span: Span, count: Int, matches: fn(Str) -> Bo
   if @first_within(span) is none { return keys }
   entries = if span.until is some(end) { @keys.iter().less_than(end) } else { @keys.iter() }
   for entry in entries.descending() {
-    invariant every key in keys { span.has(key) }
-
     if keys.size >= count or not span.has(entry.key) { break }
     if matches(entry.key) { keys.insert(0, entry.key) }
   }

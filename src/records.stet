@@ -309,11 +309,6 @@ pub fn Records.cover(edit self, id: Id, span: Span) {
 pub proof fn last_user_left_latest(records: Records, id: Id, key: Str) {
   require every other: Id { not records.comes_before(id, other, key) }
   claim if records.use(id, key) is some(use) { use.left == records.latest(key) }
-
-  spec drafts = drafts_of(records.by_key, key)
-  prove if drafts.size > 0 {
-    not records.comes_before(id, drafts[drafts.size - 1].writer, key)
-  }
 }
 
 fn hold_record(

@@ -78,11 +78,7 @@ pub fn Stakes.note_donation(edit self, id: Id, key: Str) {
 pub fn Stakes.note_span_donation(edit self, id: Id, span: Span) {
   claim has_all(self, old self)
 
-  for key in @kept_within(id, span) {
-    invariant has_all(self, old self)
-
-    @note_donation(id, key)
-  }
+  for key in @kept_within(id, span) { @note_donation(id, key) }
 }
 
 // Forgets a donated key, once the drafts in this donor's wake have been undone.

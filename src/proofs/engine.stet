@@ -308,9 +308,6 @@ proof fn cover_keeps_sound(
     }
   } by {
     prove table.uses_record(writer, key) and not table.follows(writer, id)
-    prove every donor: Id {
-      if goes_with(table, writer, donor) { rests_on(table, records, key, donor) }
-    }
   }
 
   prove every other: Id, donor: Id, key: Text, writer: Id {
@@ -336,9 +333,6 @@ proof fn read_follows_drafts(start: Engine, before: Engine, now: Engine, id: Id,
     if start.records.has_written(writer, key) and goes_with(start.transactions, writer, donor) {
       donor == id or now.transactions.follows(id, donor)
     }
-  } by {
-    prove goes_with(before.transactions, writer, donor)
-    prove writer == id or depends_on(before.transactions, before.records, id, key, :get, donor)
   }
 }
 
