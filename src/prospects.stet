@@ -8,7 +8,7 @@ import ./stakes { Part }
 import ./transactions { Id, Transaction }
 import ./waits { Request }
 
-// A waiter with more locks than this doesn't have each one filed whenever it waits.
+// The most locks that it's worth going over each time that someone waits.
 const few_locks = 16
 
 type Kind = get | edit_key | listing | sweep
@@ -150,30 +150,29 @@ pub fn Prospects.is_crowded(self, id: Id) -> Bool {
 // reader is held up by a draft, or else by way of a writer that it lines up behind.
 fn Prospects.users_in_reach(edit self, engine: Engine, id: Id) -> List<Id> {
   Prospect { kind, reach, .. } = copy @by_id[id]
-  is_writer = kind is :edit_key | :sweep
-  var users = @holders_within(reach, Int.max_value()).filter_map(((key, user)) => {
-    if is_writer or engine.reads_follow(key, user) or @is_wanted(:edit_key, key) {
-      user
-    } else {
-      none
-    }
-  })
-
-  is_written = is_writer or not @wanted_within(:edit_key, reach, 1).is_empty()
-  for other in @large.keys() {
-    user = engine.transactions.get(other)
-    if other == id or user.donors.has(id) { continue }
-    is_in_reach = match kind {
-      :get if not is_written => engine.reads_follow(reach.start, other)
-      :get | :edit_key => user.has_used(reach.start)
-      :listing if not is_written =>
-        Part.all.any(part => engine.stakes.first_within(other, part, reach) is not none)
-      :listing | :sweep => @has_used_within(other, user, reach)
-    }
-
-    if is_in_reach { users.push(other) }
+  is_written = kind is :sweep or not @wanted_within(:edit_key, reach, 1).is_empty()
+  if kind is :get | :edit_key {
+    rivals = engine.new_donors(id, reach.start, if is_written { :delete } else { :get })
+    return rivals.filter(rival => @by_id.has(rival))
   }
 
+  var users = @holders_within(reach, Int.max_value()).filter_map(((key, user)) => {
+    is_rival = kind is :sweep or engine.reads_follow(key, user) or @is_wanted(:edit_key, key)
+    if is_rival { user } else { none }
+  })
+
+  for user in @large.keys() {
+    if user == id { continue }
+    is_rival = if is_written {
+      @has_used_within(user, engine.transactions.get(user), reach)
+    } else {
+      Part.all.any(part => engine.stakes.first_within(user, part, reach) is not none)
+    }
+
+    if is_rival { users.push(user) }
+  }
+
+  // Nobody waits for those in their own wake.
   users.filter(user => user != id and not engine.transactions.get(user).donors.has(id))
 }
 
