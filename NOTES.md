@@ -1,10 +1,12 @@
 # Notes
 
 ## Open questions
-- **What should `undo` do when the latest edit's record has been donated, by name or by a sweep?**
-  Taking it back would break rule 3, so it's refused with `it has donated KEY`. That edit stays the
-  latest, so no `undo` reaches the ones before it, even on records that the transaction still has.
-  Passing over it would instead take back an edit that the user may not have meant.
+- **Should a cycle be broken if a step that's due would have dissolved it?** A reader only waits
+  behind a writer while nothing else holds it up, so a cycle through its place in line can come and
+  go. Rule 7 is taken at its word, and such a cycle costs a transaction like any other.
+- **Which cycle goes first, when a step other than a wait closes several at once?** No rule says.
+  Today it's the shortest through whichever waiter is searched from first, so it needn't be the
+  shortest of all. Each cycle still loses its own cheapest member.
 
 ## Rules that must always hold
 1. No transaction sees one record after a bulk edit and another before it. Whatever commits could
@@ -16,7 +18,8 @@
 5. Work done in a wake is undone if its donor aborts.
 6. A kill or a power cut loses nothing that was confirmed, and leaves no part of a transaction that
    didn't commit.
-7. Nobody waits forever for a transaction that's waiting for them.
+7. Nobody waits forever for a transaction that's waiting for them. A deadlock is broken as soon as
+   it closes, before any other step runs.
 8. A deadlock never aborts a transaction when aborting another in the same cycle would undo fewer
    records.
 9. No two unfinished transactions have the same label.
@@ -30,6 +33,10 @@
 14. An undo changes one record alone, and what it restores is exactly what that record was before
     the edit.
 15. An edit that has been taken back never reaches the catalog.
+16. One waiting listing or sweep doesn't make other transactions' steps slower as the catalog grows,
+    whatever those steps are.
+17. A held listing or sweep takes memory for the records that it found, and not for the deleted ones
+    that it passed over.
 
 ## Other rules
 - A transaction that would be partly outside a wake waits, until the donor donates the missing
@@ -50,8 +57,10 @@
 - A deadlock aborts the transaction in the cycle whose abort would undo the fewest records, and on a
   tie the youngest. That counts the records that it has used, and those of each transaction in its
   wake, open or held. A record counts once for each that used it, and not for one that only waits
-  for it. The cycle is broken as soon as it closes. If one wait closes several, they're broken one
-  at a time, shortest first, and each loses one of its own members.
+  for it. If one wait closes several cycles, they're broken one at a time, shortest first, and each
+  loses one of its own members. All of those aborts come before any line is refused or run.
+- A step that has had to wait counts as waiting for whoever is in its way now, even if what it first
+  waited for has gone and its turn hasn't come.
 - Of the steps that can run, the earliest in the script goes first. A new reader waits behind a
   waiting writer, unless that writer is at the edge of a wake.
 - A listing is a `get` of every key in its group, present or missing, all at once. While it waits it
@@ -67,7 +76,8 @@
 - A sweep holds up readers only while its record is locked against it, and not while it waits just
   for a missing key before that record.
 - `locked by` names the first key that the blocker has locked against the step. What's outside a
-  wake is named by its group if it was listed or swept, or is about to be.
+  wake is named by its group if it was listed or swept, or is about to be. If several things
+  are outside, just one is named.
 - Status and deadlocks count each record that a listing or a sweep found. A missing key counts only
   once a step has named it, and a key that was listed can be donated by name.
 - A sweep's COUNT is digits alone, of any length. The counts in `listed` and `swept` have no commas.
@@ -84,6 +94,7 @@
 - One run at a time can use a folder. A second is refused.
 - A kill just after a save can leave a commit saved but not reported. `show` tells which it was.
 - Damage to the log is refused with exit code 3, even if it has only lost its end. That's told from
-  the count in `catalog.saves`, so a backup needs that file too, and removing it accepts what's left.
+  the count in `catalog.saves`, so a backup needs that file too, and removing it accepts what's
+  left.
 - A power cut can set that count back or blank it. Until the next save, losing the saves that it
   misses can't be told from a write that was cut short, so they would be dropped.

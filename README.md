@@ -55,7 +55,9 @@ several has to keep to the records that are in all of them, and commits after al
 A group is a word that ends in `*`, such as `dress/*`. It means every key, present or missing, that
 begins with what's before the star, and `*` alone is the whole catalog. Nobody can add a record to a
 group that's been listed until the lister lets go, and listing in a wake needs the whole group to be
-inside it.
+inside it. A listing takes nothing while it waits, and later writers don't line up behind it. **So
+fixes that overlap can keep a listing waiting for good,** if someone always has one open in its
+group.
 
 A sweep carries on from what its transaction has already donated. With each record it donates the
 missing keys before it, and it locks nothing ahead. So a product that's added ahead gets swept, and
@@ -73,10 +75,10 @@ A name is free again once its commit is held, so one person can make many fixes 
 They're separate transactions, which the report calls `ann`, `ann (2)`, `ann (3)` and so on, until
 nothing under that name is unfinished. In a script, `ann:` and `kill ann` mean the latest one.
 
-A deadlock aborts the transaction in the cycle whose abort undoes the fewest records, counting its
-own and those of each transaction in its wake. On a tie, it aborts the youngest. Here and in
-`status`, a listing or a sweep counts the records that it found, and a missing key only counts once
-it's named.
+A deadlock is broken as soon as it closes, before any other step runs. That aborts the transaction
+in the cycle whose abort undoes the fewest records, counting its own and those of each transaction
+in its wake. On a tie, it aborts the youngest. Here and in `status`, a listing or a sweep counts the
+records that it found, and a missing key only counts once it's named.
 
 The exit code is 0 if all went as asked, and 1 if a step was refused or a transaction was aborted
 without its own `abort` or `kill`. It's 2 for a bad command line or script, and 3 if the store or
@@ -95,7 +97,8 @@ the missing keys that a listing or a sweep covers, just as for records:
 - A transaction that reads what an open one wrote, or writes what that one used, is in its wake.
   So is one that builds on an edit made in that wake. Until the donor finishes, all that it uses
   has to be what the donor has donated. The engine blocks a step only if it would break that rule.
-  Readers also line up behind a waiting writer, which is only tested.
+  Readers also line up behind a waiting writer, which is only tested. So is telling when a listing
+  or a sweep that has begun to wait is worth trying again.
 - A donor never touches a donated record again, and a donation is never taken back.
 - An undo takes back its transaction's latest remaining edit. That record is then exactly what it
   was before the edit, so the edit never reaches the catalog. No other record, lock or wake changes.
@@ -126,8 +129,9 @@ other, which is the write-ahead log of Stet's `server/wal` library.
 - Which keys count as records, for status and deadlocks.
 - Waking the steps that wait, the order in which they run, and readers lining up behind a writer.
 - Which number a new transaction gets, and the labels that are printed for them.
-- Finding the cycles of waits, and aborting the victim that was chosen. Where cycles overlap, an
-  undo can lead to other victims than typing the old value would (see REVIEWS.md).
+- Finding each cycle of waits before any other step runs, and aborting the victim that was chosen.
+- That one waiting listing or sweep slows nobody down, and a held one keeps no lock for each deleted
+  key that it passed over.
 - The lines for waits, wakes and status, and the totals, including the waits avoided.
 - What a checkpoint holds, and recovery. Those are tested with simulated kills, power cuts and disk
   faults, and with real kills.
@@ -140,26 +144,42 @@ small, with up to eight names and eight records.
 **Checked on every call,** as well as proved: a donor doesn't lock a record that it has donated, a
 follower stays inside its wakes, and nothing reaches the catalog while it follows a donor.
 
+## What it costs
 The catalog is held in memory. Relabeling a million records, with 100,000 fixes in the wake, takes
-about 5 s and 650 MB, and a line of 30,000 for one record clears in under a second. Two things take
-time in proportion to the square of their size: the readers that have a record open while a writer
-waits for it, and a chain of transactions that each wait for the next. 4,000 of either take 1 or
-2 s, and 16,000 up to 40 s. 100,000 held fixes with a deadlock after every tenth take about a
-second, under one name or many.
+about 5 s and 650 MB, and a line of 30,000 for one record clears in under a second. 100,000 held
+fixes with a deadlock after every tenth take about a second, under one name or many.
 
 Sweeping a million records ten at a time, with 100,000 fixes or additions in the wake, takes about
-6 s and 780 MB, which is half as long again as naming each. 100,000 listings of ten records in that
-catalog take about 2 s. A run's first listing or sweep sorts the keys, which takes under a second
-for a million. A waiting listing or sweep goes over the keys in its reach that are in use whenever
-it's tried again, and whenever someone begins to wait for its transaction. That takes about 30 ms
-for 100,000 keys.
+6 s and 770 MB. 100,000 listings of ten records in that catalog take about 2 s. A run's first
+listing or sweep sorts the keys, which takes under a second for a million.
+
+A bulk edit of 100,000 records takes about a second and under 250 MB with a listing or a sweep
+waiting behind it, whether it edits, deletes, donates or undoes, and so do 100,000 fixes in its
+wake. A listing or a sweep takes time and memory for the records that it finds, and not for the
+deleted ones that it passes over.
 
 Taking back a million edits takes under a second, which is no longer than making them. To allow for
 that, an open transaction keeps about 70 bytes for each edit, and any text that it wrote and then
 replaced or deleted. It keeps no text for an append, or for its first edit of a record. A bulk edit
 that donates as it goes keeps just its latest edit.
 
-100,000 undos take under a second with a sweep waiting behind them too. But one that takes away a
-waiting sweep's record has it tried again, unless only the undoer is in the way from there to
-another record that it has written. Since a sweep is tried less often than after typed edits,
-deadlocks that overlap may be broken in another order than if the old values had been typed back in.
+These still grow much faster than the script and its report. Most need thousands of transactions
+that are open or waiting at once.
+- The readers that have a record open while a writer or a sweep waits for it, and a chain of
+  transactions that each wait for the next, can take time as the square of their number. 4,000 of
+  either take up to 2 s, and 16,000 up to 40 s.
+- Each waiting listing or sweep may be looked at after each step in its group, so many of them
+  multiply that step's cost. 3,000 listings that pile up behind overlapping fixes take 4 s.
+- Sweeps that wait in each other's wakes take time as about the cube of their number, for each
+  record. 40 of them on 100 records take a second, and 10 on 10,000 take 3 s.
+- A search for a deadlock goes over all the waiting transactions that it can reach. It's made for
+  each new wait, and after each step that wakes anyone if some waiters might yet deadlock, or a
+  sweep has stopped midway among many waiters. So it's slow if thousands might, or if such a scan is
+  waiting for thousands who are themselves waiting.
+- A listing or a sweep that begins to wait may go over each waiter that has used its group, or has
+  more than 16 records. 5,000 such waiters that each wait to scan take a second.
+- A listing, or a sweep's step, goes over either the keys in use in its reach or the open
+  transactions that have written anything, whichever are fewer. A listing does the same with those
+  keys and its own locks. So repeating one is slow if both are many.
+- A waiting sweep goes over the records that it has donated by name again whenever an abort takes
+  away another donor's first draft in its step, if that donor's wake has written those records too.
