@@ -138,7 +138,7 @@ other, which is the write-ahead log of Stet's `server/wal` library.
 - Refusing a log that's damaged or has been cut short.
 
 An independent model (src/audit.tests) judges every event of thousands of random scripts by rules 1
-to 5 and 7 to 15 in NOTES.md, and checks the waits, labels, status and totals too. Its scripts are
+to 5 and 7 to 12 in NOTES.md, and checks the waits, labels, status and totals too. Its scripts are
 small, with up to eight names and eight records.
 
 **Checked on every call,** as well as proved: a donor doesn't lock a record that it has donated, a
@@ -163,6 +163,7 @@ that, an open transaction keeps about 70 bytes for each edit, and any text that 
 replaced or deleted. It keeps no text for an append, or for its first edit of a record. A bulk edit
 that donates as it goes keeps just its latest edit.
 
+### Known slow cases
 These still grow much faster than the script and its report. Most need thousands of transactions
 that are open or waiting at once.
 - The readers that have a record open while a writer or a sweep waits for it, and a chain of

@@ -549,12 +549,12 @@ fn Auditor.access(edit self, label: Str, reported_key: Str, value: Text?, is_rea
   @record(number, need, Map.of_pairs([(key, value)]))
 }
 
-// From here on it counts as a write of the old value, so a commit checks rule 15.
+// From here on it counts as a write of the old value, so a commit checks rule 12.
 fn Auditor.undo(edit self, label: Str, key: Str, value: Text?) {
   number = @number(label)
   need = @allow(number)
   expect @take_step(label) == :undo and not need.line.has_waited
-  expect @accounts[number].edits.pop() == (key, value)  // Rule 14
+  expect @accounts[number].edits.pop() == (key, value)  // Rule 12
 
   if not @donors(number).is_empty() { @undo_sights.add(:undo_in_wake) }
   if not @followers(number).is_empty() { @undo_sights.add(:undo_by_donor) }
@@ -630,7 +630,7 @@ fn Auditor.commit(edit self, label: Str) {
     @sights.add(:second_commits_first)
   }
 
-  // Rule 12: a finished sweep has been through all of its group, and rule 3 kept it to once.
+  // Rule 11: a finished sweep has been through all of its group, and rule 3 kept it to once.
   for (sweeper, prefix) in @finished {
     if sweeper != number { continue }
     expect @serial.all(
@@ -640,7 +640,7 @@ fn Auditor.commit(edit self, label: Str) {
     @group_sights.add(:finished_sweep_commits)
   }
 
-  // Rules 1 and 11: it saw and wrote just what it would have if it had run alone, now.
+  // Rule 1: it saw and wrote just what it would have if it had run alone, now.
   for (key, action, reported) in @accounts[number].done {
     match action {
       :get => {}
