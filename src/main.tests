@@ -1599,3 +1599,249 @@ test "they lose the same victims after an undo as after typing the old value" wi
         """
   })
 }
+
+test "a get and a listing line up behind a writer, but one who has read the record doesn't"
+    with scenarios {
+  with_no_shop(() => {
+    expect report_of(exit_code: 0, script: """
+      ann: begin
+      ann: get hat/1
+      bulk: begin
+      bulk: put hat/1 Felt
+      bo: begin
+      bo: get hat/1
+      cy: begin
+      cy: list hat/*
+      ann: get hat/1
+      status
+      ann: commit
+      bulk: commit
+      bo: commit
+      cy: commit
+      """)
+      == """
+        ann: began
+        ann: found no hat/1
+        bulk: began
+        bulk: waits: hat/1 is locked by ann
+        bo: began
+        bo: waits: hat/1 is wanted first by bulk
+        cy: began
+        cy: waits: hat/1 is wanted first by bulk
+        ann: found no hat/1
+        ann: is open; has donated 0 of 1 record
+        bulk: is waiting; has donated 0 of 0 records; hat/1 is locked by ann
+        bo: is waiting; has donated 0 of 0 records; hat/1 is wanted first by bulk
+        cy: is waiting; has donated 0 of 0 records; hat/1 is wanted first by bulk
+        -- committed 0, aborted 0, commits held 0, steps refused 0, waits 3 (0 cut short), waits avoided 0
+        ann: committed
+        bulk: wrote hat/1 = Felt
+        bulk: committed
+        bo: read hat/1 = Felt
+        cy: read hat/1 = Felt
+        cy: listed hat/*: 1 record
+        bo: committed
+        cy: committed
+        -- committed 4, aborted 0, commits held 0, steps refused 0, waits 3 (0 cut short), waits avoided 0
+        """
+  })
+}
+
+test "a sweep that's killed as it waits lets in the reader behind it" with scenarios {
+  with_no_shop(() => {
+    expect report_of(exit_code: 1, script: """
+      stock: begin
+      stock: put sku/1 Dress
+      stock: put sku/2 Hat
+      stock: commit
+      ann: begin
+      ann: get sku/2
+      sale: begin
+      sale: sweep sku/* all append (sale)
+      bo: begin
+      bo: put sku/0 Belt
+      bo: commit
+      cy: begin
+      cy: get sku/2
+      kill sale
+      cy: list sku/*
+      cy: commit
+      ann: commit
+      """)
+      == """
+        stock: began
+        stock: wrote sku/1 = Dress
+        stock: wrote sku/2 = Hat
+        stock: committed
+        ann: began
+        ann: read sku/2 = Hat
+        sale: began
+        sale: wrote sku/1 = Dress (sale)
+        sale: donated sku/1
+        sale: waits: sku/2 is locked by ann
+        bo: began
+        bo: entered the wake of sale, avoiding a wait
+        bo: wrote sku/0 = Belt
+        bo: held for sale
+        cy: began
+        cy: waits: sku/2 is wanted first by sale
+        sale: aborted, because it was killed
+        bo: aborted, because it was in the wake of sale
+        sale: line 8 refused: it isn't open
+        cy: read sku/2 = Hat
+        cy: read sku/1 = Dress
+        cy: read sku/2 = Hat
+        cy: listed sku/*: 2 records
+        cy: committed
+        ann: committed
+        -- committed 3, aborted 2, commits held 1, steps refused 1, waits 2 (0 cut short), waits avoided 1
+        """
+  })
+}
+
+test "a listing at the edge of two wakes goes on when the inner donor aborts" with scenarios {
+  with_no_shop(() => {
+    expect report_of(exit_code: 0, script: """
+      export: begin
+      export: get hat/1
+      export: donate hat/1
+      ann: begin
+      ann: put hat/1 Felt
+      ann: donate hat/1
+      bo: begin
+      bo: list hat/*
+      ann: abort
+      bo: commit
+      export: commit
+      """)
+      == """
+        export: began
+        export: found no hat/1
+        export: donated hat/1
+        ann: began
+        ann: entered the wake of export, avoiding a wait
+        ann: wrote hat/1 = Felt
+        ann: donated hat/1
+        bo: began
+        bo: waits: hat/* is outside the wake of export; hat/* is outside the wake of ann
+        ann: aborted, as asked
+        bo: listed hat/*: 0 records
+        bo: committed
+        export: committed
+        -- committed 2, aborted 1, commits held 0, steps refused 0, waits 1 (0 cut short), waits avoided 1
+        """
+  })
+}
+
+test "an undo that moves a waiting sweep on to a reader's record closes a cycle" with scenarios {
+  with_no_shop(() => {
+    expect report_of(exit_code: 1, script: """
+      stock: begin
+      stock: put sku/2 Hat
+      stock: commit
+      ann: begin
+      ann: put sku/1 Dress
+      bo: begin
+      bo: get sku/2
+      sale: begin
+      sale: put banner Sale
+      sale: put promo Spring
+      sale: sweep sku/* all append (sale)
+      bo: get banner
+      ann: undo
+      ann: commit
+      sale: commit
+      """)
+      == """
+        stock: began
+        stock: wrote sku/2 = Hat
+        stock: committed
+        ann: began
+        ann: wrote sku/1 = Dress
+        bo: began
+        bo: read sku/2 = Hat
+        sale: began
+        sale: wrote banner = Sale
+        sale: wrote promo = Spring
+        sale: waits: sku/1 is locked by ann
+        bo: waits: banner is locked by sale
+        ann: restored sku/1 as missing
+        bo: aborted, to break a deadlock
+        bo: line 12 refused: it isn't open
+        ann: committed
+        sale: wrote sku/2 = Hat (sale)
+        sale: donated sku/2
+        sale: swept sku/*: 1 record, finished
+        sale: committed
+        -- committed 3, aborted 1, commits held 0, steps refused 1, waits 2 (0 cut short), waits avoided 0
+        """
+  })
+}
+
+test "a donation puts the edits before it out of an undo's reach, and they're committed"
+    with scenarios {
+  with_no_shop(() => {
+    expect report_of(exit_code: 1, script: """
+      bulk: begin
+      bulk: put coat Autumn
+      bulk: put dress Autumn
+      bulk: donate hat
+      bulk: donate dress
+      bulk: put hat Autumn
+      bulk: undo
+      bulk: undo
+      bulk: undo
+      bulk: commit
+      """)
+      == """
+        bulk: began
+        bulk: wrote coat = Autumn
+        bulk: wrote dress = Autumn
+        bulk: line 4 refused: it can't donate hat, which it hasn't used
+        bulk: donated dress
+        bulk: wrote hat = Autumn
+        bulk: restored hat as missing
+        bulk: line 8 refused: it has donated dress
+        bulk: line 9 refused: it has donated dress
+        bulk: committed
+        -- committed 1, aborted 0, commits held 0, steps refused 3, waits 0 (0 cut short), waits avoided 0
+        """
+
+    expect shown() == "coat = Autumn\ndress = Autumn\n"
+  })
+}
+
+test "a script's file may have CRLF, comments and stray blanks, and end in mid-edit"
+    with scenarios {
+  with_no_shop(() => {
+    _ = report_of(0, "bulk: begin\nbulk: put coat Autumn\nbulk: put dress Autumn\nbulk: commit")
+    write_file(
+      "autumn.txt",
+      "# Autumn\r\n\r\nbulk: begin\r\nbulk: append coat (wool)\r\nbulk: donate coat\r\n"
+        + "ann: begin\r\nann: put coat Tweed\r\nann: commit\r\n"
+        + "bo: begin\r\nbo: put scarf   Silk  twill \r\nbo: commit",
+    )
+
+    expect run_command("run shop autumn.txt") == CommandResult {
+      exit_code: 1,
+      stdout: """
+        bulk: began
+        bulk: wrote coat = Autumn (wool)
+        bulk: donated coat
+        ann: began
+        ann: entered the wake of bulk, avoiding a wait
+        ann: wrote coat = Tweed
+        ann: held for bulk
+        bo: began
+        bo: wrote scarf = Silk  twill
+        bo: committed
+        bulk: aborted, because the script ended
+        ann: aborted, because it was in the wake of bulk
+        -- committed 1, aborted 2, commits held 1, steps refused 0, waits 0 (0 cut short), waits avoided 1
+
+        """,
+    }
+
+    expect shown() == "coat = Autumn\ndress = Autumn\nscarf = Silk  twill\n"
+  })
+}
