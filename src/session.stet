@@ -2,17 +2,17 @@
 // ones queue behind it. Of the steps that can run, the earliest in the script goes first.
 import sorted { SortedMap }
 import ./catalog { Catalog, Change }
-import ./deadlock
-import ./detector { Detector }
+import ./waiting/deadlock
+import ./waiting/detector { Detector }
 import ./engine { Engine, Obstacle, Scan }
 import ./events { AbortCause, Event, Happening, Refusal, Status, WaitReason }
 import ./groups { Span }
-import ./lookouts { Lookouts }
+import ./waiting/lookouts { Lookouts }
 import ./names { Names }
 import ./records { is_handover }
 import ./script { Action, Step, Sweep }
 import ./transactions { Id }
-import ./waits { Request, Waits, Want }
+import ./waiting/waits { Request, Waits, Want }
 
 // A sweep's line takes several steps, each of which may wait.
 data Queued { line_number: Int, step: Step, has_waited: Bool = false, swept: Int = 0 }

@@ -7,11 +7,11 @@
 // may be woken, which is too many to search from after each step. So one member of each cycle that
 // might yet close is watched, and there are seldom any.
 import ./deadlock
-import ./engine { Engine }
-import ./key_order
+import ../engine { Engine }
+import ../key_order
 import ./lookouts { Lookouts }
 import ./prospects { Prospects }
-import ./transactions { Id }
+import ../transactions { Id }
 import ./waits { Request, Waits }
 
 // A waiter that this step may have put on a cycle, or on one that might yet close.

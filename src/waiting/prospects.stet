@@ -2,10 +2,10 @@
 // used and the key or group that it wants, which stay the same however its obstacles change. It may
 // name someone who's never in the way, but it leaves nobody out.
 import sorted { SortedMap, SortedSet }
-import ./engine { Engine }
-import ./groups { ByGroup, Span }
-import ./stakes { Part }
-import ./transactions { Id, Transaction }
+import ../engine { Engine }
+import ../groups { ByGroup, Span }
+import ../stakes { Part }
+import ../transactions { Id, Transaction }
 import ./waits { Request }
 
 // The most locks that it's worth going over each time that someone waits.

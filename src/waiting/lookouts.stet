@@ -2,11 +2,11 @@
 // after every step that anyone else takes, so it remembers what it found and catches up on what has
 // changed since. That only tells it when to wait. It's the engine that lets a scan run.
 import sorted { SortedSet }
-import ./engine { Engine, Obstacle, Scan }
-import ./groups { Span, key_after }
-import ./key_order
-import ./stakes { Part }
-import ./transactions { Id }
+import ../engine { Engine, Obstacle, Scan }
+import ../groups { Span, key_after }
+import ../key_order
+import ../stakes { Part }
+import ../transactions { Id }
 import ./waits { Waits, Want }
 
 type Change =

@@ -5,10 +5,10 @@
 // to stay, so do the rest: either the record has a writer, or the first is a writer that waits for
 // a reader. A scan is in line for just one of the keys that hold it up.
 import sorted { SortedMap, SortedSet }
-import ./engine { Obstacle, Scan }
-import ./groups { ByGroup, Span }
-import ./script { Action }
-import ./transactions { Id, Transaction }
+import ../engine { Obstacle, Scan }
+import ../groups { ByGroup, Span }
+import ../script { Action }
+import ../transactions { Id, Transaction }
 
 pub type Want = access(key: Text, action: Action) | list(Scan) | sweep(Scan, is_record_locked: Bool)
 

@@ -1,4 +1,4 @@
-import ./transactions { Id, Transactions }
+import ../transactions { Id, Transactions }
 
 // Returns the transactions on a chain of waits that leads from `start` back to it, if there is one.
 pub fn find_cycle(start: Id, blockers_of: fn(Id) -> List<Id>) -> List<Id>? {
