@@ -10,12 +10,16 @@ import ./groups { Span }
 import ./waiting/lookouts { Lookouts }
 import ./names { Names }
 import ./records { is_handover }
-import ./script { Action, Step, Sweep }
+import ./script { Action, Step }
 import ./transactions { Id }
-import ./waiting/waits { Request, Waits, Want }
+import ./waiting/waits { Waits }
+import ./waiting/want { Request, Survey, Want }
 
 // A sweep's line takes several steps, each of which may wait.
-data Queued { line_number: Int, step: Step, has_waited: Bool = false, swept: Int = 0 }
+data Queued { line_number: Int, step: Step, swept: Int = 0 }
+
+// What has come of trying a line.
+type Progress = waiting | swept_record | done
 
 pub type Session {
   pub readonly engine: Engine,
@@ -120,7 +124,9 @@ fn Session.refusal(self, name: Str, step: Step) -> Refusal? {
     :begin => :already_begun
     :access(key, _) | :donate(key) if transaction.has_donated(key) => :donated(key)
     :donate(key) if not transaction.has_used(key) => :not_locked(key)
-    :list(group) if @engine.has_donated_within(id, group) => :donated_part(group.group())
+    // This can be slow, and a listing that's waiting has passed it already.
+    :list(group) if not @waits.has(id) and @engine.has_donated_within(id, group) =>
+      :donated_part(group.group())
     :undo => {
       key = @engine.last_edited(id) else return :nothing_to_undo
       if transaction.has_donated(key) { :donated(key) } else { none }
@@ -136,29 +142,35 @@ fn Session.writer_ahead(self, id: Id, line_number: Int, key: Str) -> Obstacle? {
   Obstacle { blocker: writer, key, kind: :wanted_first }
 }
 
-fn Session.obstacles(self, id: Id, line_number: Int, key: Str, action: Action) -> List<Obstacle> {
-  obstacles = @engine.obstacles(id, key, action)
-  if not obstacles.is_empty() or action is not :get { return obstacles }
-
-  [@writer_ahead(id, line_number, key) else return []]
+fn Session.writers_ahead(self, id: Id, line_number: Int, want: Want) -> List<Obstacle> {
+  match want {
+    :get(key) => [@writer_ahead(id, line_number, key) else return []]
+    :write(_) => []
+    :list(scan) | :sweep(scan) =>
+      @waits.lines_within(scan.span).filter_map(key => @writer_ahead(id, line_number, key))
+  }
 }
 
-fn Session.scan_obstacles(self, id: Id, line_number: Int, scan: Scan) -> List<Obstacle> {
-  obstacles = @engine.scan_obstacles(id, scan)
-  if not obstacles.is_empty() { return obstacles }
+// Finds what's in a step's way, unless it's of a kind that never waits.
+fn Session.survey(edit self, id: Id, line_number: Int, step: Step) -> Survey? {
+  // A waiting scan's lookout is much quicker than the engine, but can only tell it to go on
+  // waiting.
+  if @waits.is_scanning(id) {
+    var survey = @lookouts.survey(@engine, @waits, id)
+    if not survey.obstacles.is_empty() { return survey }
+    span = survey.want.scan().span
+    if @waits.find_in_lines(id, span, key => @writer_ahead(id, line_number, key)) is some(writer) {
+      survey.obstacles.push(writer)
+      return survey
+    }
+  }
 
-  @waits.lines_within(scan.span).filter_map(key => @writer_ahead(id, line_number, key))
-}
+  var survey = Survey.of(@engine, id, try Want.of(@engine, id, step))
+  if survey.obstacles.is_empty() {
+    survey.obstacles = @writers_ahead(id, line_number, survey.want)
+  }
 
-// Puts a scan that was woken back to sleep, if something is still in its way.
-fn Session.keep_waiting(edit self, id: Id) -> Bool {
-  line_number = @waits.request(id).line_number
-  (want, found) = @lookouts.survey(@engine, @waits, id)
-  obstacle = found
-    else @waits.find_in_lines(id, want.scan().span, key => @writer_ahead(id, line_number, key))
-    else return false
-  @wait(id, want, [obstacle])
-  true
+  survey
 }
 
 fn Session.stop_waiting(edit self, id: Id) {
@@ -168,69 +180,67 @@ fn Session.stop_waiting(edit self, id: Id) {
 }
 
 fn Session.run_next_step(edit self, name: Str) {
-  if @names.latest(name) is some(id) and @waits.is_scanning(id) and @keep_waiting(id) { return }
+  var queued = @backlogs[name].pop_front() else panic("a name that's ready has a line")
+  progress = @try_line(name, queued)
+  if progress is :swept_record { queued.swept += 1 }
+  if progress is not :done { @backlogs[name].push_front(queued) }
 
-  queued = @backlogs[name][0]
-  if @refusal(name, queued.step) is some(refusal) {
-    @refuse(name, queued.line_number, refusal)
-  } else {
-    match queued.step {
-      :begin => @begin(name)
-      :access(key, action) => {
-        id = @id_of(name)
-        obstacles = @obstacles(id, queued.line_number, key, action)
-        if not obstacles.is_empty() { return @wait(id, :access(key, action), obstacles) }
-        @stop_waiting(id)
-        @access(id, key, action, queued.has_waited)
-      }
-      :donate(key) => @donate(@id_of(name), key)
-      :list(group) => {
-        id = @id_of(name)
-        scan = Scan { span: group }
-        obstacles = @scan_obstacles(id, queued.line_number, scan)
-        if not obstacles.is_empty() { return @wait(id, :list(scan), obstacles) }
-        @stop_waiting(id)
-        @list(id, group, queued.has_waited)
-      }
-      :sweep(sweep) if queued.swept == sweep.limit =>
-        @report(@id_of(name), :swept(sweep.group.group(), queued.swept, false))
-      :sweep(sweep) => {
-        id = @id_of(name)
-        step = @engine.next_in_sweep(id, sweep.group)
-        obstacles = @scan_obstacles(id, queued.line_number, step)
-        if not obstacles.is_empty() {
-          return @wait(id, :sweep(step, @engine.is_record_locked(id, step)), obstacles)
-        }
-
-        @stop_waiting(id)
-        @sweep(id, step, sweep.action, queued.has_waited)
-        if step.record is not none { return @carry_on_sweeping(name) }
-        @report(id, :swept(sweep.group.group(), queued.swept, true))
-      }
-      :undo => @undo(@id_of(name))
-      :commit => @commit(@id_of(name))
-      :abort => @abort(@id_of(name), :asked)
-    }
-  }
-
-  @backlogs[name].pop_front()
+  // Even a sweep goes back among the ready after each record, so that the earlier lines that it
+  // frees run first.
+  if progress is :waiting { return }
   if @backlogs[name].is_empty() { @backlogs.swap_remove(name) } else { @schedule(name) }
 }
 
-// A sweep goes back among the ready after each record, so that the earlier lines it frees run
-// first.
-fn Session.carry_on_sweeping(edit self, name: Str) {
-  edit queued = @backlogs[name][0]
-  queued.swept += 1
-  queued.has_waited = false
-  @schedule(name)
+fn Session.try_line(edit self, name: Str, queued: Queued) -> Progress {
+  Queued { line_number, step, swept } = queued
+  if @refusal(name, step) is some(refusal) {
+    @refuse(name, line_number, refusal)
+    return :done
+  }
+
+  if step is :begin {
+    @begin(name)
+    return :done
+  }
+
+  id = @id_of(name)
+  if step is :sweep(sweep) and swept == sweep.limit {
+    @report(id, :swept(sweep.group.group(), swept, false))
+    return :done
+  }
+
+  has_waited = @waits.has(id)
+  survey = @survey(id, line_number, step)
+  if survey is some(blocked) and not blocked.obstacles.is_empty() {
+    @wait(id, queued, blocked)
+    return :waiting
+  }
+
+  if has_waited { @stop_waiting(id) }
+  match step {
+    :begin => never
+    :access(key, action) => @access(id, key, action, has_waited)
+    :donate(key) => @donate(id, key)
+    :list(group) => @list(id, group, has_waited)
+    :sweep(sweep) => {
+      scan = (survey else panic("a sweep has a want")).want.scan()
+      @sweep(id, scan, sweep.action, has_waited)
+      if scan.record is not none { return :swept_record }
+      @report(id, :swept(sweep.group.group(), swept, true))
+    }
+    :undo => @undo(id)
+    :commit => @commit(id)
+    :abort => @abort(id, :asked)
+  }
+
+  :done
 }
 
 fn Session.labels_of(self, ids: [Id]) -> List<Text> { ids.sorted().map(id => @names.label(id)) }
 
 // Returns what to call a key that's outside a wake: its group if it came with one, or is about to.
 fn Session.outside_name(self, id: Id, want: Want, key: Str) -> Text {
-  if want is :list(scan) | :sweep(scan, _) and scan.span.has(key) { return scan.span.group() }
+  if want is :list(scan) | :sweep(scan) and scan.span.has(key) { return scan.span.group() }
   span = @engine.transactions.get(id).spans.widest_with(key) else return key
   span.group()
 }
@@ -243,17 +253,15 @@ fn Session.reasons(self, id: Id, want: Want, obstacles: [Obstacle]) -> List<Wait
   })
 }
 
-// Returns all that's in the way of a transaction that's asleep.
-fn Session.waits_of(self, id: Id) -> List<Obstacle> {
-  request = @waits.request(id)
-  match request.want {
-    :access(key, action) => @obstacles(id, request.line_number, key, action)
-    :list(scan) | :sweep(scan, _) => @scan_obstacles(id, request.line_number, scan)
-  }
-}
-
 fn Session.wait_reasons(self, id: Id) -> List<WaitReason> {
-  if @waits.has(id) { @reasons(id, @waits.request(id).want, @waits_of(id)) } else { [] }
+  if not @waits.has(id) { return [] }
+  Request { line_number, want } = @waits.request(id)
+  obstacles = want.obstacles(@engine, id)
+  if obstacles.is_empty() {
+    return @reasons(id, want, @writers_ahead(id, line_number, want))
+  }
+
+  @reasons(id, want, obstacles)
 }
 
 fn Session.begin(edit self, name: Str) {
@@ -358,17 +366,15 @@ fn Session.sweep(edit self, id: Id, step: Scan, action: Action, has_waited: Bool
   @report(id, :donated(key))
 }
 
-fn Session.wait(edit self, id: Id, take want: Want, obstacles: [Obstacle]) {
-  edit queued = @backlogs[@names.name(id)][0]
-  request = Request { line_number: queued.line_number, want }
-  is_midway = queued.swept > 0
-  if not replace(edit queued.has_waited, true) {
-    @report(id, :waits(@reasons(id, request.want, obstacles)))
+fn Session.wait(edit self, id: Id, queued: Queued, survey: Survey) {
+  if not @waits.has(id) {
+    @report(id, :waits(@reasons(id, survey.want, survey.obstacles)))
     @lookouts.note_transaction(id)
-    @detector.note_wait(@engine, id, request, is_midway)
+    request = Request { line_number: queued.line_number, want: survey.want }
+    @detector.note_wait(@engine, id, request, is_midway: queued.swept > 0)
   }
 
-  @waits.add(id, @engine.transactions.get(id), request, obstacles)
+  @waits.add(id, @engine.transactions.get(id), queued.line_number, survey)
 }
 
 // One step may close several cycles, and each loses one of its own transactions.

@@ -12,7 +12,8 @@ import ../key_order
 import ./lookouts { Lookouts }
 import ./prospects { Prospects }
 import ../transactions { Id }
-import ./waits { Request, Waits }
+import ./waits { Waits }
+import ./want { Request }
 
 // A waiter that this step may have put on a cycle, or on one that might yet close.
 data Suspect {
@@ -30,7 +31,13 @@ pub type Detector {
 pub fn Detector.new() -> Detector { Detector {} }
 
 // Notes that a transaction has begun to wait, which a sweep may do for each of its records.
-pub fn Detector.note_wait(edit self, engine: Engine, id: Id, request: Request, is_midway: Bool) {
+pub fn Detector.note_wait(
+  edit self,
+  engine: Engine,
+  id: Id,
+  take request: Request,
+  is_midway: Bool,
+) {
   is_awaited = @prospects.may_be_awaited(engine, id, request)
   @prospects.add(id, engine.transactions.get(id), request)
   @suspects.push(Suspect { id, is_awaited, is_recurring: is_midway })
@@ -99,21 +106,21 @@ fn search(engine: Engine, waits: Waits, edit lookouts: Lookouts, start: Id) -> L
 // Returns those in a waiter's way. It may leave out any who aren't waiting.
 fn blockers(engine: Engine, waits: Waits, edit lookouts: Lookouts, id: Id) -> List<Id> {
   request = waits.request(id)
-  keys: List<Text> = if request.want is :access(key, action) {
-    obstacles = engine.obstacles(id, key, action)
-    if not obstacles.is_empty() or action is not :get {
+  keys: List<Text> = if request.want is :get(key) | :write(key) {
+    obstacles = request.want.obstacles(engine, id)
+    if not obstacles.is_empty() or request.want is :write(_) {
       return obstacles.map(obstacle => obstacle.blocker)
     }
 
     [key]
   } else {
-    (want, obstacle) = lookouts.survey(engine, waits, id)
-    if obstacle is not none { return lookouts.waiting_blockers(engine, waits, id) }
+    survey = lookouts.survey(engine, waits, id)
+    if not survey.obstacles.is_empty() { return lookouts.waiting_blockers(engine, waits, id) }
 
     records = waits.woken_sweeps(request.line_number)
-      .filter_map(sweeper => { lookouts.survey(engine, waits, sweeper).0.scan().record })
+      .filter_map(sweeper => { lookouts.survey(engine, waits, sweeper).want.scan().record })
 
-    span = want.scan().span
+    span = survey.want.scan().span
     key_order.in_order(waits.lines_within(span) + records.filter(key => span.has(key)))
   }
 
@@ -156,11 +163,13 @@ fn first_writer(
 
 // Whether this record is locked against a waiting writer, which isn't at the edge of a wake.
 fn is_in_line(engine: Engine, waits: Waits, edit lookouts: Lookouts, id: Id, key: Str) -> Bool {
-  if waits.request(id).want is :access(_, action) {
-    obstacles = engine.obstacles(id, key, action)
+  if waits.request(id).want is :write(_) {
+    obstacles = waits.request(id).want.obstacles(engine, id)
     return not obstacles.is_empty() and obstacles.all(obstacle => obstacle.kind is :locked)
   }
 
-  (want, obstacle) = lookouts.survey(engine, waits, id)
-  want is :sweep(step, true) and step.record == key and obstacle?.kind == :locked
+  survey = lookouts.survey(engine, waits, id)
+  survey.is_record_locked
+    and survey.want.scan().record == key
+    and survey.obstacles.first()?.kind == :locked
 }

@@ -3,11 +3,12 @@
 // changed since. That only tells it when to wait. It's the engine that lets a scan run.
 import sorted { SortedSet }
 import ../engine { Engine, Obstacle, Scan }
-import ../groups { Span, key_after }
+import ../groups { Span }
 import ../key_order
 import ../stakes { Part }
 import ../transactions { Id }
-import ./waits { Waits, Want }
+import ./waits { Waits }
+import ./want { Survey, Want }
 
 type Change =
   | key(Text)        // It was written or donated, or a draft of it was undone.
@@ -36,7 +37,7 @@ fn Causes.within(self, donor: Id, span: Span) -> Text? {
 
 type Lookout {
   id: Id,
-  is_sweep: Bool,
+  want: Want,   // As it was when this began. `scan` says how far a sweep's step reaches now.
   whole: Span,  // Its group, from the first key that it hasn't donated.
   // The part that it has looked over. A sweep's step may shrink, but this doesn't.
   reach: Span,
@@ -54,7 +55,7 @@ fn Lookout.new(engine: Engine, id: Id, want: Want) -> Lookout {
   span = want.scan().span
   whole = Span.of_group(span.prefix).starting_at(span.start)
   cost = engine.transactions.get(id).extent()
-  Lookout { id, is_sweep: want is :sweep(_, _), whole, reach: whole.before(whole.start), cost }
+  Lookout { id, want, whole, reach: whole.before(whole.start), cost }
 }
 
 // Looks as far as a sweep's next record, or else to the group's end.
@@ -62,7 +63,7 @@ fn Lookout.look_ahead(edit self, engine: Engine, waits: Waits) {
   if not @records.is_empty() or @reach == @whole { return }
 
   rest = @whole.starting_at(@reach.until else panic("it would have reached the group's end"))
-  record = if @is_sweep { engine.first_undonated_record(@id, rest) } else { none }
+  record = if @want is :sweep(_) { engine.first_undonated_record(@id, rest) } else { none }
   @reach = if record is some(key) { @whole.through(key) } else { @whole }
   ahead = @reach.starting_at(rest.start)
   @cost += 1 + engine.records.count_in_use(ahead, limit: engine.stakes.count())
@@ -73,7 +74,7 @@ fn Lookout.look_ahead(edit self, engine: Engine, waits: Waits) {
 fn Lookout.review_key(edit self, engine: Engine, waits: Waits, key: Str) {
   if not @reach.has(key) or engine.transactions.get(@id).has_donated(key) { return }
 
-  if @is_sweep {
+  if @want is :sweep(_) {
     _ = if engine.records.is_present(key) { @records.add(key) } else { @records.remove(key) }
   }
 
@@ -237,13 +238,17 @@ fn Lookouts.catch_up(edit self, engine: Engine, waits: Waits, id: Id) {
 }
 
 // Returns a waiting scan's step as it now stands, and one thing in the engine that's in its way.
-pub fn Lookouts.survey(edit self, engine: Engine, waits: Waits, id: Id) -> (Want, Obstacle?) {
+pub fn Lookouts.survey(edit self, engine: Engine, waits: Waits, id: Id) -> Survey {
   @catch_up(engine, waits, id)
   edit lookout = @by_id[id]
   scan = lookout.scan()
   is_record_locked = engine.is_record_locked(id, scan)
   obstacle = lookout.find_obstacle(engine, scan, is_record_locked)
-  (if lookout.is_sweep { :sweep(scan, is_record_locked) } else { :list(scan) }, obstacle)
+  Survey {
+    want: if lookout.want is :sweep(_) { :sweep(scan) } else { :list(scan) },
+    obstacles: if obstacle is some(found) { [found] } else { [] },
+    is_record_locked,
+  }
 }
 
 pub fn Lookouts.waiting_blockers(edit self, engine: Engine, waits: Waits, id: Id) -> List<Id> {

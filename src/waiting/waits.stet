@@ -7,17 +7,8 @@
 import sorted { SortedMap, SortedSet }
 import ../engine { Obstacle, Scan }
 import ../groups { ByGroup, Span }
-import ../script { Action }
 import ../transactions { Id, Transaction }
-
-pub type Want = access(key: Text, action: Action) | list(Scan) | sweep(Scan, is_record_locked: Bool)
-
-pub fn Want.scan(self) -> read Scan {
-  :list(scan) | :sweep(scan, _) = self else panic("only a scan has a span")
-  scan
-}
-
-pub data Request { line_number: Int, want: Want }
+import ./want { Request, Survey, Want }
 
 type Trigger =
   | freed(key: Text)      // A holder donated this record, or finished.
@@ -73,9 +64,9 @@ pub fn Waits.has_scans(self) -> Bool { not @scanners.is_empty() }
 // sleeps while others use that.
 fn triggers_at_edge(want: Want, edge: Obstacle) -> List<Trigger> {
   var triggers = triggers_of(edge)
-  if want is :access(key, :get) { triggers.push(:redrafted(key)) }
+  if want is :get(key) { triggers.push(:redrafted(key)) }
   if edge.cause is some(key) { triggers.push(:redrafted(key)) }
-  if want is :sweep(step, _) { triggers.push(:touched(step.span)) }
+  if want is :sweep(step) { triggers.push(:touched(step.span)) }
   triggers
 }
 
@@ -93,10 +84,10 @@ fn triggers_in_line(
   // One that has read the record may be just whom the first is waiting for.
   upgrade: List<Trigger> = if waiter.has_used(place.key) { [:freed(place.key)] } else { [] }
   match want {
-    :sweep(step, _) => upgrade + triggers_of_sweep(step, place, obstacles[0])
+    :sweep(step) => upgrade + triggers_of_sweep(step, place, obstacles[0])
     _ if place.is_writer or waiter.has_used_nothing() => upgrade
     // A reader with other records may meet a new donor, and so a wake's edge or a cycle of waits.
-    :access(key, _) => [:opened(key), :redrafted(key)]
+    :get(key) | :write(key) => [:opened(key), :redrafted(key)]
     // A listing may meet a cycle whenever nothing is locked against it any longer, since it then
     // waits for the writers that are in line for any of its keys.
     :list(_) if obstacles[0].kind is :locked => triggers_of(obstacles[0])
@@ -113,37 +104,36 @@ fn triggers_of_sweep(step: Scan, place: Place, obstacle: Obstacle) -> List<Trigg
   triggers_of(obstacle) + [:touched(step.span)]
 }
 
-fn place_for(want: Want, obstacles: [Obstacle]) -> Place {
-  match want {
-    :access(key, action) => Place { key, is_writer: action is not :get }
-    :sweep(Scan { record: some(key), .. }, true) => Place { key, is_writer: true }
-    :list(_) | :sweep(_, _) => Place { key: obstacles[0].key, is_writer: false }
+fn place_for(survey: Survey) -> Place {
+  match survey.want {
+    :get(key) => Place { key, is_writer: false }
+    :write(key) => Place { key, is_writer: true }
+    :sweep(Scan { record: some(key), .. }) if survey.is_record_locked => Place {
+      key,
+      is_writer: true,
+    }
+    :list(_) | :sweep(_) => Place { key: survey.obstacles[0].key, is_writer: false }
   }
 }
 
-pub fn Waits.add(
-  edit self,
-  id: Id,
-  waiter: Transaction,
-  take request: Request,
-  obstacles: [Obstacle],
-) {
+pub fn Waits.add(edit self, id: Id, waiter: Transaction, line_number: Int, survey: Survey) {
   require not @is_asleep(id)  // One that's asleep would leave its old triggers behind.
 
+  Survey { want, obstacles, .. } = survey
   var place: Place? = none
   triggers = if obstacles.first_where(obstacle => obstacle.kind is :outside_wake) is some(edge) {
-    triggers_at_edge(request.want, edge)
+    triggers_at_edge(want, edge)
   } else {
-    in_line = place_for(request.want, obstacles)
+    in_line = place_for(survey)
     place = in_line
-    triggers_in_line(request.want, waiter, in_line, obstacles)
+    triggers_in_line(want, waiter, in_line, obstacles)
   }
 
   @take_out(id, kept_line: place?.key)
-  if place is some(next) { @join_line(next, request.line_number, id) }
-  if request.want is not :access(_, _) { @scanners.add(id) }
+  if place is some(next) { @join_line(next, line_number, id) }
+  if want.is_scan() { @scanners.add(id) }
   for trigger in triggers { @watch(trigger, id) }
-  @by_id[id] = Wait { request, place, triggers }
+  @by_id[id] = Wait { request: Request { line_number, want }, place, triggers }
 }
 
 // Ends a transaction's wait, if it has one. If it was asleep, it's woken for its queued steps.
@@ -247,10 +237,10 @@ fn Waits.wake(edit self, id: Id) {
   if replace(edit wait.is_woken, true) { return }
   triggers = replace(edit wait.triggers, [])
   line_number = wait.request.line_number
-  if wait.request.want is :sweep(_, _) { _ = @woken_sweeps.put(line_number, id) }
+  if wait.request.want is :sweep(_) { _ = @woken_sweeps.put(line_number, id) }
 
   // A writer that was at a wake's edge may now be holding up readers.
-  if wait.place is none and wait.request.want is :access(key, action) and action is not :get {
+  if wait.place is none and wait.request.want is :write(key) {
     place = Place { key, is_writer: true }
     wait.place = place
     @join_line(place, line_number, id)
