@@ -14,6 +14,7 @@ import ./script { Action, Step }
 import ./transactions { Id }
 import ./waiting/waits { Waits }
 import ./waiting/want { Request, Survey, Want }
+import ./waiting/writers_first
 
 // A sweep's line takes several steps, each of which may wait.
 data Queued { line_number: Int, step: Step, swept: Int = 0 }
@@ -135,20 +136,8 @@ fn Session.refusal(self, name: Str, step: Step) -> Refusal? {
   }
 }
 
-// A new reader lines up behind a waiting writer, or overlapping readers could keep it out for good.
-fn Session.writer_ahead(self, id: Id, line_number: Int, key: Str) -> Obstacle? {
-  writer = try @waits.earlier_writer(key, line_number)
-  if @engine.transactions.get(id).has_used(key) { return none }
-  Obstacle { blocker: writer, key, kind: :wanted_first }
-}
-
 fn Session.writers_ahead(self, id: Id, line_number: Int, want: Want) -> List<Obstacle> {
-  match want {
-    :get(key) => [@writer_ahead(id, line_number, key) else return []]
-    :write(_) => []
-    :list(scan) | :sweep(scan) =>
-      @waits.lines_within(scan.span).filter_map(key => @writer_ahead(id, line_number, key))
-  }
+  writers_first.obstacles(@waits, @engine.transactions.get(id), line_number, want)
 }
 
 // Finds what's in a step's way, unless it's of a kind that never waits.
@@ -159,7 +148,7 @@ fn Session.survey(edit self, id: Id, line_number: Int, step: Step) -> Survey? {
     var survey = @lookouts.survey(@engine, @waits, id)
     if not survey.obstacles.is_empty() { return survey }
     span = survey.want.scan().span
-    if @waits.find_in_lines(id, span, key => @writer_ahead(id, line_number, key)) is some(writer) {
+    if writers_first.any_obstacle(@waits, id, @engine.transactions.get(id), span) is some(writer) {
       survey.obstacles.push(writer)
       return survey
     }
@@ -374,7 +363,8 @@ fn Session.wait(edit self, id: Id, queued: Queued, survey: Survey) {
     @detector.note_wait(@engine, id, request, is_midway: queued.swept > 0)
   }
 
-  @waits.add(id, @engine.transactions.get(id), queued.line_number, survey)
+  place = writers_first.place_in_line(survey)
+  @waits.add(id, @engine.transactions.get(id), queued.line_number, survey, place)
 }
 
 // One step may close several cycles, and each loses one of its own transactions.

@@ -8,12 +8,12 @@
 // might yet close is watched, and there are seldom any.
 import ./deadlock
 import ../engine { Engine }
-import ../key_order
 import ./lookouts { Lookouts }
 import ./prospects { Prospects }
 import ../transactions { Id }
 import ./waits { Waits }
 import ./want { Request }
+import ./writers_first
 
 // A waiter that this step may have put on a cycle, or on one that might yet close.
 data Suspect {
@@ -105,71 +105,14 @@ fn search(engine: Engine, waits: Waits, edit lookouts: Lookouts, start: Id) -> L
 
 // Returns those in a waiter's way. It may leave out any who aren't waiting.
 fn blockers(engine: Engine, waits: Waits, edit lookouts: Lookouts, id: Id) -> List<Id> {
-  request = waits.request(id)
-  keys: List<Text> = if request.want is :get(key) | :write(key) {
-    obstacles = request.want.obstacles(engine, id)
-    if not obstacles.is_empty() or request.want is :write(_) {
-      return obstacles.map(obstacle => obstacle.blocker)
-    }
-
-    [key]
-  } else {
+  want = waits.request(id).want
+  if want.is_scan() {
     survey = lookouts.survey(engine, waits, id)
     if not survey.obstacles.is_empty() { return lookouts.waiting_blockers(engine, waits, id) }
-
-    records = waits.woken_sweeps(request.line_number)
-      .filter_map(sweeper => { lookouts.survey(engine, waits, sweeper).want.scan().record })
-
-    span = survey.want.scan().span
-    key_order.in_order(waits.lines_within(span) + records.filter(key => span.has(key)))
+    return writers_first.blockers(engine, waits, edit lookouts, id, survey.want)
   }
 
-  reader = engine.transactions.get(id)
-  keys.filter(key => not reader.has_used(key)).filter_map(key => {
-    first_writer(engine, waits, edit lookouts, key, request.line_number)
-  })
-}
-
-// Returns the first writer from before this line of the script that's in line for a record, or
-// would be if those who are woken had been tried.
-fn first_writer(
-  engine: Engine,
-  waits: Waits,
-  edit lookouts: Lookouts,
-  key: Str,
-  before_line: Int,
-) -> Id? {
-  sweepers = waits.woken_sweeps(before_line)
-  var first = waits.earlier_writer(key, before_line)
-  if first is none {
-    if not ((waits.has_line(key) or not sweepers.is_empty()) and engine.is_locked(key)) {
-      return none
-    }
-
-    first =
-      waits.find_writer(key, before_line, id => is_in_line(engine, waits, edit lookouts, id, key))
-  }
-
-  for sweeper in sweepers {
-    if first is some(id) and waits.request(id).line_number <= waits.request(sweeper).line_number {
-      break
-    }
-
-    if is_in_line(engine, waits, edit lookouts, sweeper, key) { return sweeper }
-  }
-
-  first
-}
-
-// Whether this record is locked against a waiting writer, which isn't at the edge of a wake.
-fn is_in_line(engine: Engine, waits: Waits, edit lookouts: Lookouts, id: Id, key: Str) -> Bool {
-  if waits.request(id).want is :write(_) {
-    obstacles = waits.request(id).want.obstacles(engine, id)
-    return not obstacles.is_empty() and obstacles.all(obstacle => obstacle.kind is :locked)
-  }
-
-  survey = lookouts.survey(engine, waits, id)
-  survey.is_record_locked
-    and survey.want.scan().record == key
-    and survey.obstacles.first()?.kind == :locked
+  obstacles = want.obstacles(engine, id)
+  if not obstacles.is_empty() { return obstacles.map(obstacle => obstacle.blocker) }
+  writers_first.blockers(engine, waits, edit lookouts, id, want)
 }

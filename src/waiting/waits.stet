@@ -20,16 +20,17 @@ type Trigger =
   | removed(key: Text)  // This record is now missing.
 
 // The record that a step is in line for.
-data Place { key: Text, is_writer: Bool }
+pub data Place { key: Text, is_writer: Bool }
 
 // One that's woken keeps its place in line until it has been tried.
-data Wait { request: Request, place: Place?, triggers: List<Trigger>, is_woken: Bool = false }
+pub data Wait { request: Request, place: Place?, triggers: List<Trigger>, is_woken: Bool = false }
 
 pub type Waits {
   by_id: Map<Id, Wait> = Map(),
   lines: Map<Text, SortedMap<Int, Id>> = Map(),  // In the script's order. None of these is empty.
   keys_with_lines: SortedSet<Text> = SortedSet.new(),
-  writers: SortedMap<(Text, Int), Id> = SortedMap.new(),  // Those in the lines, by key and line.
+  // The writers that are in the lines, by key and line of the script.
+  pub readonly writers: SortedMap<(Text, Int), Id> = SortedMap.new(),
   watchers: Map<Trigger, Set<Id>> = Map(),
   watched_spans: ByGroup<Set<Span>> = Map(),  // Those of the `touched` triggers that have watchers.
   awaited: SortedSet<(Id, Text)> = SortedSet.new(),  // Likewise for the `donated` triggers.
@@ -44,7 +45,9 @@ pub fn Waits.new() -> Waits { Waits {} }
 pub fn Waits.has(self, id: Id) -> Bool { @by_id.has(id) }
 
 // Whether a transaction is waiting, and isn't about to be tried again.
-pub fn Waits.is_asleep(self, id: Id) -> Bool { @by_id.get(id) is some(wait) and not wait.is_woken }
+fn Waits.is_asleep(self, id: Id) -> Bool { @by_id.get(id) is some(wait) and not wait.is_woken }
+
+pub fn Waits.get(self, id: Id) -> read Wait { @by_id[id] }
 
 // Returns what a waiting transaction wanted when it was last tried.
 pub fn Waits.request(self, id: Id) -> read Request { @by_id[id].request }
@@ -60,8 +63,7 @@ pub fn Waits.woken_sweeps(self, before_line: Int) -> List<Id> {
 
 pub fn Waits.has_scans(self) -> Bool { not @scanners.is_empty() }
 
-// A step at the edge of a wake may be there for hours, so it isn't in line for its record, and
-// sleeps while others use that.
+// A step at the edge of a wake isn't in line for its record, and sleeps while others use that.
 fn triggers_at_edge(want: Want, edge: Obstacle) -> List<Trigger> {
   var triggers = triggers_of(edge)
   if want is :get(key) { triggers.push(:redrafted(key)) }
@@ -104,36 +106,28 @@ fn triggers_of_sweep(step: Scan, place: Place, obstacle: Obstacle) -> List<Trigg
   triggers_of(obstacle) + [:touched(step.span)]
 }
 
-fn place_for(survey: Survey) -> Place {
-  match survey.want {
-    :get(key) => Place { key, is_writer: false }
-    :write(key) => Place { key, is_writer: true }
-    :sweep(Scan { record: some(key), .. }) if survey.is_record_locked => Place {
-      key,
-      is_writer: true,
-    }
-    :list(_) | :sweep(_) => Place { key: survey.obstacles[0].key, is_writer: false }
-  }
-}
-
-pub fn Waits.add(edit self, id: Id, waiter: Transaction, line_number: Int, survey: Survey) {
+// Puts a step to sleep, at this place in a line or else at the edge of a wake.
+pub fn Waits.add(
+  edit self,
+  id: Id,
+  waiter: Transaction,
+  line_number: Int,
+  take survey: Survey,
+  take place: Place?,
+) {
   require not @is_asleep(id)  // One that's asleep would leave its old triggers behind.
 
-  Survey { want, obstacles, .. } = survey
-  var place: Place? = none
-  triggers = if obstacles.first_where(obstacle => obstacle.kind is :outside_wake) is some(edge) {
-    triggers_at_edge(want, edge)
+  triggers = if place is some(in_line) {
+    triggers_in_line(survey.want, waiter, in_line, survey.obstacles)
   } else {
-    in_line = place_for(survey)
-    place = in_line
-    triggers_in_line(want, waiter, in_line, obstacles)
+    triggers_at_edge(survey.want, survey.edge() else panic("it would be in line"))
   }
 
   @take_out(id, kept_line: place?.key)
   if place is some(next) { @join_line(next, line_number, id) }
-  if want.is_scan() { @scanners.add(id) }
+  if survey.want.is_scan() { @scanners.add(id) }
   for trigger in triggers { @watch(trigger, id) }
-  @by_id[id] = Wait { request: Request { line_number, want }, place, triggers }
+  @by_id[id] = Wait { request: Request { line_number, want: take survey.want }, place, triggers }
 }
 
 // Ends a transaction's wait, if it has one. If it was asleep, it's woken for its queued steps.
@@ -196,24 +190,7 @@ pub fn Waits.find_in_lines(self, id: Id, span: Span, find: fn(Str) -> Obstacle?)
 
 pub fn Waits.has_line(self, key: Str) -> Bool { @lines.has(key) }
 
-fn Waits.first_in_line(self, key: Str) -> Id? { (try @lines.get(key)).first()?.value }
-
-// Returns the first in line for this record, if it's a writer from an earlier line of the script.
-pub fn Waits.earlier_writer(self, key: Str, line_number: Int) -> Id? {
-  id = try @first_in_line(key)
-  wait = @by_id[id]
-  is_ahead = wait.place?.is_writer == true and wait.request.line_number < line_number
-  if is_ahead and not wait.is_woken { id } else { none }
-}
-
-// Returns the first writer that matches, of those in line for this record from before this line.
-pub fn Waits.find_writer(self, key: Str, before_line: Int, matches: fn(Id) -> Bool) -> Id? {
-  for entry in @writers.iter().at_least((key, 0)).less_than((key, before_line)) {
-    if matches(entry.value) { return entry.value }
-  }
-
-  none
-}
+pub fn Waits.first_in_line(self, key: Str) -> Id? { (try @lines.get(key)).first()?.value }
 
 fn Waits.watch(edit self, trigger: Trigger, id: Id) {
   @watchers.get_or_insert(trigger, Set()).add(id)

@@ -60,3 +60,8 @@ pub fn Survey.of(engine: Engine, id: Id, take want: Want) -> Survey {
     want is :sweep(step) and not obstacles.is_empty() and engine.is_record_locked(id, step)
   Survey { want, obstacles, is_record_locked }
 }
+
+// Returns the first edge of a wake that's in the way, if any is.
+pub fn Survey.edge(self) -> read Obstacle? {
+  @obstacles.first_where(obstacle => obstacle.kind is :outside_wake)
+}
