@@ -38,12 +38,15 @@ pub data Scan {
   record: Text? = none,  // The record that a sweep's step edits, which ends the span.
 }
 
+// Reading this key means following this donor, whose abort would undo its latest draft.
+pub data DonorStake { donor: Id, key: Text }
+
 pub type Engine {
   pub readonly records: Records,
   pub readonly transactions: Transactions = Transactions.new(),
   scanners: ByGroup<Set<Id>> = Map(),  // The open transactions that have read a span of each group.
   histories: Map<Id, History> = Map(),  // Those of the open transactions that have made an edit.
-  pub readonly stakes: Stakes = Stakes.new(is_started: false),
+  stakes: Stakes = Stakes.new(is_started: false),
 }
   claim locks_agree(@transactions, @records)
   // An open transaction can be found by each key that it has used, through its lock or its group.
@@ -179,11 +182,19 @@ pub fn Engine.reads_follow(self, key: Str, donor: Id) -> Bool {
   (writer == donor and not transaction.is_held) or transaction.donors.has(donor)
 }
 
-// Notes that an abort has undone the drafts of this record that were in a donor's wake.
-pub fn Engine.drop_stake(edit self, donor: Id, key: Str) {
-  proved require not rests_on(@transactions, @records, key, donor)
+// Returns the keys in a span that a transaction has written and not donated, in order.
+pub fn Engine.kept_drafts_within(self, id: Id, span: Span) -> List<Text> {
+  @stakes.kept_within(id, span)
+}
 
-  @stakes.remove(donor, key)
+// Whether a span has a key whose latest draft would go if this transaction aborted.
+pub fn Engine.has_stake_within(self, id: Id, span: Span) -> Bool {
+  Part.all.any(part => @stakes.first_within(id, part, span) is not none)
+}
+
+// Returns about how many steps it takes to find whom a scan of this span would follow.
+pub fn Engine.scan_cost(self, span: Span) -> Int {
+  1 + @records.count_in_use(span, limit: @stakes.count())
 }
 
 // Returns the open transactions that have used a key, even if they have since donated it.
@@ -976,8 +987,9 @@ fn confirm(edit table: Transactions, edit records: Records, id: Id) {
   proof removal_keeps_sound(old table, old records, table, records, [id])
 }
 
-// Undoes an open transaction and everything in its wake.
-pub fn Engine.abort(edit self, id: Id) {
+// Undoes an open transaction and everything in its wake. Returns the stakes that other donors lose
+// with those drafts, which may take them out of a waiting reader's way.
+pub fn Engine.abort(edit self, id: Id) -> List<DonorStake> {
   spec table = old @transactions
   spec work = old @records
   require not @transactions.get(id).is_held
@@ -997,6 +1009,7 @@ pub fn Engine.abort(edit self, id: Id) {
   }
 
   ids = @transactions.with_followers(id)
+  at_risk = ids.flat_map(each_id => @stakes_outlasting(each_id, id))
   for done, each_id in ids {
     invariant every other: Id, key: Text {
       if groups.is_filed(old @scanners, key, other) and not ids.has(other) {
@@ -1023,6 +1036,35 @@ pub fn Engine.abort(edit self, id: Id) {
   undo_all(edit @transactions, edit @records, ids)
   proof removal_keeps_sound(table, work, @transactions, @records, ids)
   proof removal_keeps_stakes(table, work, @transactions, @records, ids)
+  @drop_lapsed(at_risk)
+}
+
+// Returns the stakes in a follower's keys of those of its donors that this abort leaves open.
+fn Engine.stakes_outlasting(self, id: Id, aborting: Id) -> List<DonorStake> {
+  follower = @transactions.get(id)
+  donors = follower.donors.keys().filter(donor => {
+    donor != aborting and not @transactions.get(donor).donors.has(aborting)
+  })
+
+  donors.flat_map(donor => {
+    follower.locks.filter_map((key, _) => {
+      if @reads_follow(key, donor) { DonorStake { donor, key } } else { none }
+    })
+  })
+}
+
+// Forgets those of these stakes that have no draft left, and returns them.
+fn Engine.drop_lapsed(edit self, at_risk: [DonorStake]) -> List<DonorStake> {
+  var lapsed = List<DonorStake>()
+  for stake in at_risk {
+    invariant stakes_agree(@stakes, @transactions, @records)
+
+    if @reads_follow(stake.key, stake.donor) { continue }
+    @stakes.remove(stake.donor, stake.key)
+    lapsed.push(stake)
+  }
+
+  lapsed
 }
 
 fn undo_all(edit table: Transactions, edit records: Records, ids: [Id]) {

@@ -30,7 +30,7 @@ test "an abort leaves nothing behind" {
   var engine = with_dress()
   ann = engine.begin()
   _ = engine.access(ann, "dress", :put("Blue"))
-  engine.abort(ann)
+  _ = engine.abort(ann)
   expect engine.records.is_idle() and engine.take_unsaved().is_empty()
 
   bo = engine.begin()
@@ -77,7 +77,7 @@ test "work in a wake is held, and commits or aborts with its donor" {
     expect engine.commit(bulk) == [bulk, ann, bo]
     expect engine.records.catalog.values["dress"] == "Red Autumn ann bo"
   } else {
-    engine.abort(bulk)
+    _ = engine.abort(bulk)
     expect engine.records.latest_value("dress") == "Red" and engine.take_unsaved().is_empty()
   }
 
@@ -117,6 +117,19 @@ test "reading what a donor only read doesn't enter its wake" {
   expect engine.commit(ann) == [ann]
 }
 
+test "an abort says which donors a reader no longer has to follow" {
+  var engine = with_dress()
+  engine.order_keys()
+  export = engine.begin()
+  _ = engine.access(export, "dress", :get)
+  engine.donate(export, "dress")
+  (ann, bo) = (engine.relabel("ann", ["dress"]), engine.relabel("bo", ["dress"]))
+
+  expect engine.abort(bo).is_empty() and engine.has_stake_within(export, Span.of_group(""))
+  expect engine.abort(ann) == [DonorStake { donor: export, key: "dress" }]
+  expect not engine.has_stake_within(export, Span.of_group(""))
+}
+
 test "an abort costs a transaction's records and those in its wake, as that grows and shrinks" {
   var engine = with_dress()
   bulk = engine.relabel("Autumn", ["coat", "dress", "hat"])
@@ -131,7 +144,7 @@ test "an abort costs a transaction's records and those in its wake, as that grow
   if each(true, false) {
     expect engine.commit(sale).is_empty() and engine.transactions.abort_cost(bulk) == 7
   } else {
-    engine.abort(sale)
+    _ = engine.abort(sale)
     expect engine.transactions.abort_cost(bulk) == 3
   }
 }
@@ -166,7 +179,7 @@ test "the keys in a span are found as drafts come and go, whenever they were fir
     expect engine.commit(ann) == [ann]
     expect engine.records.present_within(dresses) == ["dress/1", "dress/2"]
   } else {
-    engine.abort(ann)
+    _ = engine.abort(ann)
     expect engine.records.present_within(dresses) == ["dress"]
   }
 
@@ -193,7 +206,7 @@ test "a listing keeps writers out of its whole group, until it ends or donates t
   expect engine.has_donated_within(ann, Span.of_group("de"))
   expect not engine.has_donated_within(ann, Span.of_group("dr"))
 
-  if each(true, false) { expect engine.commit(ann) == [ann] } else { engine.abort(ann) }
+  if each(true, false) { expect engine.commit(ann) == [ann] } else { _ = engine.abort(ann) }
   expect engine.blockers(bo, "d", :put("New")).is_empty()
   expect engine.records.is_idle() and engine.scanners.is_empty()
 }
@@ -275,7 +288,7 @@ test "a wake can hold a span in pieces, from several groups and from keys that w
   ann = engine.begin()
   expect engine.sweep_on(ann, "d") == "d"  // This step has no key but its record.
 
-  engine.abort(ann)
+  _ = engine.abort(ann)
   for record in ["d/2", "d/4"] { expect engine.sweep_on(bulk, "d/") == record }
   donor = engine.transactions.get(bulk)
   expect donor.first_undonated(Span.of_group("d")) == "d\u{0}"
@@ -348,7 +361,7 @@ test "a donation forgets the edits that are out of reach, and an abort forgets i
   expect edits.pop().key == "hat" and edits.last() is none
 
   _ = engine.relabel("(sale)", ["dress"])
-  engine.abort(bulk)
+  _ = engine.abort(bulk)
   expect engine.histories.is_empty()
 }
 

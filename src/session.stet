@@ -344,7 +344,7 @@ fn Session.sweep(edit self, id: Id, step: Scan, action: Action, has_waited: Bool
   donors = @engine.scan_donors(id, step).keys()
   @report_entry(id, donors, has_waited)
   if step.record is some(key) { @note_write(id, key, donors) }
-  deleted = @engine.stakes.kept_within(id, step.span)
+  deleted = @engine.kept_drafts_within(id, step.span)
   value = @engine.sweep(id, step, action)
   @waits.note_span_donation(id, step.span)
   for key in deleted { @note_change(key) }
@@ -388,19 +388,6 @@ fn Session.commit(edit self, id: Id) {
   for each_id in @engine.commit(id) { @retire(each_id, :committed) }
 }
 
-// Returns each record of this follower's that can only be read in one of its donors' wakes, with
-// that donor.
-fn Session.records_behind_donors(self, id: Id) -> List<(Text, Id)> {
-  follower = @engine.transactions.get(id)
-  follower.donors.keys().flat_map(donor => {
-    follower.locks.filter_map((key, _) => if @engine.reads_follow(key, donor) {
-      (key, donor)
-    } else {
-      none
-    })
-  })
-}
-
 fn Session.abort(edit self, id: Id, cause: AbortCause) {
   label = @names.label(id)
   undone = @engine.transactions.with_followers(id)
@@ -408,25 +395,21 @@ fn Session.abort(edit self, id: Id, cause: AbortCause) {
 
   @schedule_woken()  // The undone have to be scheduled while they still have names.
 
-  // Undoing a draft may take a donor that's still open out of a waiting reader's way.
-  behind_donors = undone.flat_map(each_id => @records_behind_donors(each_id))
   keys = if @waits.has_scans() {
     undone.flat_map(each_id => @engine.transactions.get(each_id).locks.keys())
   } else {
     []
   }
 
-  @engine.abort(id)
+  lapsed = @engine.abort(id)
   for key in keys { @note_change(key) }
   for each_id in undone {
     @retire(each_id, :aborted(if each_id == id { cause } else { :donor_aborted(label) }))
   }
 
-  for (key, donor) in behind_donors {
-    if not @names.has(donor) or @engine.reads_follow(key, donor) { continue }
-    @engine.drop_stake(donor, key)
-    @lookouts.note_transaction(donor)
-    @waits.note_redraft(key)
+  for stake in lapsed {
+    @lookouts.note_transaction(stake.donor)
+    @waits.note_redraft(stake.key)
   }
 
   @schedule_woken()

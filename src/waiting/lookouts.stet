@@ -66,7 +66,7 @@ fn Lookout.look_ahead(edit self, engine: Engine, waits: Waits) {
   record = if @want is :sweep(_) { engine.first_undonated_record(@id, rest) } else { none }
   @reach = if record is some(key) { @whole.through(key) } else { @whole }
   ahead = @reach.starting_at(rest.start)
-  @cost += 1 + engine.records.count_in_use(ahead, limit: engine.stakes.count())
+  @cost += engine.scan_cost(ahead)
   for key in engine.telling_keys(@id, ahead) { @review_key(engine, waits, key) }
   if record is some(key) { _ = @records.add(key) }
 }

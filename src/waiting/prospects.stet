@@ -4,7 +4,6 @@
 import sorted { SortedMap, SortedSet }
 import ../engine { Engine }
 import ../groups { ByGroup, Span }
-import ../stakes { Part }
 import ../transactions { Id, Transaction }
 import ./want { Request }
 
@@ -167,7 +166,7 @@ fn Prospects.users_in_reach(edit self, engine: Engine, id: Id) -> List<Id> {
     is_rival = if is_written {
       @used.get_or_insert_by(user, () => Used {}).has_within(engine.transactions.get(user), reach)
     } else {
-      Part.all.any(part => engine.stakes.first_within(user, part, reach) is not none)
+      engine.has_stake_within(user, reach)
     }
 
     if is_rival { users.push(user) }
