@@ -112,7 +112,7 @@ pub fn Waits.add(
   id: Id,
   waiter: Transaction,
   line_number: Int,
-  take survey: Survey,
+  survey: Survey,
   take place: Place?,
 ) {
   require not @is_asleep(id)  // One that's asleep would leave its old triggers behind.
@@ -127,7 +127,7 @@ pub fn Waits.add(
   if place is some(next) { @join_line(next, line_number, id) }
   if survey.want.is_scan() { @scanners.add(id) }
   for trigger in triggers { @watch(trigger, id) }
-  @by_id[id] = Wait { request: Request { line_number, want: take survey.want }, place, triggers }
+  @by_id[id] = Wait { request: Request { line_number, want: survey.want }, place, triggers }
 }
 
 // Ends a transaction's wait, if it has one. If it was asleep, it's woken for its queued steps.
