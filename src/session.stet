@@ -99,7 +99,10 @@ fn Session.id_of(self, name: Str) -> Id {
   @names.latest(name) else panic("a step with no transaction is refused")
 }
 
-fn Session.schedule(edit self, name: Str) { _ = @ready.put(@backlogs[name][0].line_number, name) }
+fn Session.schedule(edit self, take name: Text) {
+  line_number = @backlogs[name][0].line_number
+  _ = @ready.put(line_number, name)
+}
 
 fn Session.run_ready(edit self) {
   while @ready.pop_first() is some(next) {
@@ -138,12 +141,13 @@ fn Session.run_next_step(edit self, name: Str) {
   var queued = @backlogs[name].pop_front() else panic("a name that's ready has a line")
   progress = @try_line(name, queued)
   if progress is :swept_record { queued.swept += 1 }
-  if progress is not :done { @backlogs[name].push_front(queued) }
+  edit backlog = @backlogs[name]
+  if progress is not :done { backlog.push_front(queued) }
 
   // Even a sweep goes back among the ready after each record, so that the earlier lines that it
   // frees run first.
   if progress is :waiting { return }
-  if @backlogs[name].is_empty() { @backlogs.swap_remove(name) } else { @schedule(name) }
+  if backlog.is_empty() { @backlogs.swap_remove(name) } else { @schedule(name) }
 }
 
 fn Session.try_line(edit self, name: Str, queued: Queued) -> Progress {

@@ -62,13 +62,14 @@ pub fn Waiting.try_step(
     return :go(take survey.want)
   }
 
+  place = writers_first.place_in_line(survey)
+  request = Request { line_number, want: take survey.want }
   if not @has(id) {
     @lookouts.note_transaction(id)
-    @detector.note_wait(engine, id, Request { line_number, want: survey.want }, is_midway)
+    @detector.note_wait(engine, id, request, is_midway)
   }
 
-  place = writers_first.place_in_line(survey)
-  @waits.add(id, engine.transactions.get(id), line_number, survey, place)
+  @waits.add(id, engine.transactions.get(id), request, survey.obstacles, place)
   :wait(take survey.obstacles)
 }
 

@@ -48,8 +48,8 @@ pub fn Waiting.before_step(
 }
 
 // Tells the waiting scans that these keys have been written or donated, or have lost drafts.
-pub fn Waiting.after_step(edit self, engine: Engine, changed: [Text]) {
-  for key in changed {
+pub fn Waiting.after_step(edit self, engine: Engine, take changed: List<Text>) {
+  for key in take changed {
     @waits.note_use(key, engine.records.is_present(key))
     @lookouts.note_key(key)
   }
@@ -61,7 +61,12 @@ pub fn Waiting.before_abort(edit self, engine: Engine, ids: [Id]) -> List<Text> 
   @for_scans(() => ids.flat_map(id => engine.transactions.get(id).locks.keys()))
 }
 
-pub fn Waiting.after_abort(edit self, engine: Engine, changed: [Text], lapsed: [DonorStake]) {
+pub fn Waiting.after_abort(
+  edit self,
+  engine: Engine,
+  take changed: List<Text>,
+  lapsed: [DonorStake],
+) {
   @after_step(engine, changed)
   for stake in lapsed {
     @lookouts.note_transaction(stake.donor)

@@ -37,7 +37,6 @@ fn Causes.within(self, donor: Id, span: Span) -> Text? {
 
 type Lookout {
   id: Id,
-  want: Want,   // As it was when this began. `scan` says how far a sweep's step reaches now.
   whole: Span,  // Its group, from the first key that it hasn't donated.
   // The part that it has looked over. A sweep's step may shrink, but this doesn't.
   reach: Span,
@@ -53,28 +52,28 @@ type Lookout {
 
 fn Lookout.new(engine: Engine, id: Id, want: Want) -> Lookout {
   span = want.scan().span
-  whole = Span.of_group(span.prefix).starting_at(span.start)
+  whole = if want is :list(_) { copy span } else { want.reach().starting_at(span.start) }
   cost = engine.transactions.get(id).extent()
-  Lookout { id, want, whole, reach: whole.before(whole.start), cost }
+  Lookout { id, whole, reach: whole.before(whole.start), cost }
 }
 
 // Looks as far as a sweep's next record, or else to the group's end.
-fn Lookout.look_ahead(edit self, engine: Engine, waits: Waits) {
+fn Lookout.look_ahead(edit self, engine: Engine, waits: Waits, want: Want) {
   if not @records.is_empty() or @reach == @whole { return }
 
   rest = @whole.starting_at(@reach.until else panic("it would have reached the group's end"))
-  record = if @want is :sweep(_) { engine.first_undonated_record(@id, rest) } else { none }
+  record = if want is :sweep(_) { engine.first_undonated_record(@id, rest) } else { none }
   @reach = if record is some(key) { @whole.through(key) } else { @whole }
   ahead = @reach.starting_at(rest.start)
   @cost += engine.scan_cost(ahead)
-  for key in engine.telling_keys(@id, ahead) { @review_key(engine, waits, key) }
+  for key in engine.telling_keys(@id, ahead) { @review_key(engine, waits, want, key) }
   if record is some(key) { _ = @records.add(key) }
 }
 
-fn Lookout.review_key(edit self, engine: Engine, waits: Waits, key: Str) {
+fn Lookout.review_key(edit self, engine: Engine, waits: Waits, want: Want, key: Str) {
   if not @reach.has(key) or engine.transactions.get(@id).has_donated(key) { return }
 
-  if @want is :sweep(_) {
+  if want is :sweep(_) {
     _ = if engine.records.is_present(key) { @records.add(key) } else { @records.remove(key) }
   }
 
@@ -205,7 +204,7 @@ fn Lookouts.note(edit self, take change: Change) {
   if @changes.size > @highest_cost { @changes.pop_front() }
 }
 
-pub fn Lookouts.note_key(edit self, key: Str) {
+pub fn Lookouts.note_key(edit self, take key: Text) {
   if not @by_id.is_empty() { @note(:key(key)) }
 }
 
@@ -218,40 +217,41 @@ pub fn Lookouts.remove(edit self, id: Id) {
   if @by_id.swap_remove(id) is not none and @by_id.is_empty() { self = Lookouts {} }
 }
 
-fn Lookouts.catch_up(edit self, engine: Engine, waits: Waits, id: Id) {
+fn Lookouts.catch_up(edit self, engine: Engine, waits: Waits, id: Id, want: Want) {
   if edit @by_id.get(id) is some(lookout)
       and @change_count - lookout.changes_seen <= min(lookout.cost, @changes.size) {
     for at in @changes.size - (@change_count - lookout.changes_seen)..@changes.size {
       match @changes[at] {
-        :key(key) => lookout.review_key(engine, waits, key)
+        :key(key) => lookout.review_key(engine, waits, want, key)
         :transaction(donor) => lookout.review_donor(engine, waits, donor)
       }
     }
   } else {
-    @by_id[id] = Lookout.new(engine, id, waits.request(id).want)
+    @by_id[id] = Lookout.new(engine, id, want)
   }
 
   edit lookout = @by_id[id]
-  lookout.look_ahead(engine, waits)
+  lookout.look_ahead(engine, waits, want)
   lookout.changes_seen = @change_count
   @highest_cost = max(@highest_cost, lookout.cost)
 }
 
 // Returns a waiting scan's step as it now stands, and one thing in the engine that's in its way.
 pub fn Lookouts.survey(edit self, engine: Engine, waits: Waits, id: Id) -> Survey {
-  @catch_up(engine, waits, id)
+  want = waits.request(id).want
+  @catch_up(engine, waits, id, want)
   edit lookout = @by_id[id]
   scan = lookout.scan()
   is_record_locked = engine.is_record_locked(id, scan)
   obstacle = lookout.find_obstacle(engine, scan, is_record_locked)
   Survey {
-    want: if lookout.want is :sweep(_) { :sweep(scan) } else { :list(scan) },
+    want: if want is :sweep(_) { :sweep(scan) } else { :list(scan) },
     obstacles: if obstacle is some(found) { [found] } else { [] },
     is_record_locked,
   }
 }
 
 pub fn Lookouts.waiting_blockers(edit self, engine: Engine, waits: Waits, id: Id) -> List<Id> {
-  @catch_up(engine, waits, id)
+  @catch_up(engine, waits, id, waits.request(id).want)
   @by_id[id].waiting_blockers(engine, waits)
 }

@@ -8,7 +8,7 @@ import sorted { SortedMap, SortedSet }
 import ../engine { Obstacle, Scan }
 import ../groups { ByGroup, Span }
 import ../transactions { Id, Transaction }
-import ./want { Request, Survey, Want }
+import ./want { Request, Want, first_edge }
 
 type Trigger =
   | freed(key: Text)      // A holder donated this record, or finished.
@@ -111,23 +111,23 @@ pub fn Waits.add(
   edit self,
   id: Id,
   waiter: Transaction,
-  line_number: Int,
-  survey: Survey,
+  take request: Request,
+  obstacles: [Obstacle],
   take place: Place?,
 ) {
   require not @is_asleep(id)  // One that's asleep would leave its old triggers behind.
 
   triggers = if place is some(in_line) {
-    triggers_in_line(survey.want, waiter, in_line, survey.obstacles)
+    triggers_in_line(request.want, waiter, in_line, obstacles)
   } else {
-    triggers_at_edge(survey.want, survey.edge() else panic("it would be in line"))
+    triggers_at_edge(request.want, first_edge(obstacles) else panic("it would be in line"))
   }
 
   @take_out(id, kept_line: place?.key)
-  if place is some(next) { @join_line(next, line_number, id) }
-  if survey.want.is_scan() { @scanners.add(id) }
+  if place is some(next) { @join_line(next, request.line_number, id) }
+  if request.want.is_scan() { @scanners.add(id) }
   for trigger in triggers { @watch(trigger, id) }
-  @by_id[id] = Wait { request: Request { line_number, want: survey.want }, place, triggers }
+  @by_id[id] = Wait { request, place, triggers }
 }
 
 // Ends a transaction's wait, if it has one. If it was asleep, it's woken for its queued steps.
@@ -137,7 +137,7 @@ pub fn Waits.remove(edit self, id: Id) {
 }
 
 // Forgets a wait that has been woken, apart from its place if that's in the line for this key.
-fn Waits.take_out(edit self, id: Id, kept_line: Text?) {
+fn Waits.take_out(edit self, id: Id, kept_line: Str?) {
   wait = @by_id.swap_remove(id) else return
   line_number = wait.request.line_number
   @woken_count -= 1

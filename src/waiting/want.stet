@@ -82,8 +82,8 @@ pub fn Survey.of(engine: Engine, id: Id, take want: Want) -> Survey {
 }
 
 // Returns the first edge of a wake that's in the way, if any is.
-pub fn Survey.edge(self) -> read Obstacle? {
-  @obstacles.first_where(obstacle => obstacle.kind is :outside_wake)
+pub fn first_edge(obstacles: [Obstacle]) -> read Obstacle? {
+  obstacles.first_where(obstacle => obstacle.kind is :outside_wake)
 }
 
 // The terms that the claims use.

@@ -13,13 +13,13 @@ import ../key_order
 import ../transactions { Id, Transaction }
 import ./lookouts { Lookouts }
 import ./waits { Place, Waits }
-import ./want { Survey, Want }
+import ./want { Survey, Want, first_edge }
 
 // Returns where a step that's held up has to line up. One that's at the edge of a wake may be there
 // for hours, so it isn't in line, and others use its record meanwhile.
 pub fn place_in_line(survey: Survey) -> Place? {
   first = try survey.obstacles.first()
-  if survey.edge() is not none { return none }
+  if first_edge(survey.obstacles) is not none { return none }
 
   match survey.want {
     :write(key) => Place { key, is_writer: true }
