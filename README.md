@@ -115,7 +115,7 @@ the missing keys that a listing or a sweep covers, just as for records:
 - Only a commit changes the catalog, and the changes that are given to the log add up to it.
 - Steps are reported only after the log has accepted everything that's been committed so far.
 
-The claims are in src/engine.stet, src/groups.stet, src/waiting/deadlock.stet and src/names.stet, and those
+The claims are in src/engine.stet, src/engine/, src/groups.stet, src/waiting/deadlock.stet and src/names.stet, and those
 on saving in src/records.stet, src/main.stet and src/store.stet. They're about calls that return, so
 they don't rule out a panic or a hang. They stop at the engine on one side and at the log on the
 other, which is the write-ahead log of Stet's `server/wal` library.

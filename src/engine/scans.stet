@@ -1,0 +1,255 @@
+// Listing a group and sweeping one, once nothing is in the way.
+part of engine
+
+// Reads every key of a group, and returns the records among them, in order.
+pub fn Engine.list(edit self, id: Id, group: Span) -> List<(Text, Text)> {
+  proved require @transactions.is_open(id) and @allows_scan(id, Scan { span: group })
+  claim has_read_span(self, old self, id, group)
+  claim has_found(result, old self, id, group)
+
+  @read_span(id, group, @records.present_within(group) + @missing_to_visit(id, group))
+}
+
+// Returns a sweep's next step. That ends at the group's first record that the transaction hasn't
+// donated, or else at the group's end.
+pub fn Engine.next_in_sweep(self, id: Id, group: Span) -> Scan {
+  require group.start == group.prefix
+  claim @is_sweep_step(id, result)
+
+  // It has just the group's keys up to its record, apart from any that have been donated.
+  claim every key: Text {
+    is_due = group.has(key) and not (result.record is some(record) and record < key)
+    (result.span.has(key) and not @transactions.has_donated(id, key))
+      == (is_due and not @transactions.has_donated(id, key))
+  }
+
+  start = @transactions.get(id).first_undonated(group)
+    else return Scan { span: group.before(group.start) }
+  rest = group.starting_at(start)
+  key = @first_undonated_record(id, rest) else return Scan { span: rest }
+  Scan { span: rest.through(key), record: key }
+}
+
+pub fn Engine.first_undonated_record(self, id: Id, span: Span) -> Text? {
+  claim if result is some(first) {
+    span.has(first)
+      and not @transactions.has_donated(id, first)
+      and @records.latest(first) is not none
+  }
+
+  claim every key: Text {
+    if span.has(key)
+        and not @transactions.has_donated(id, key)
+        and @records.latest(key) is not none {
+      result is some(first) and first <= key
+    }
+  }
+
+  sweeper = @transactions.get(id)
+  var rest = span
+  while @records.first_present(rest) is some(key) {
+    invariant rest.until == span.until and span.start <= rest.start
+    invariant every earlier: Text {
+      if span.has(earlier) and earlier < rest.start {
+        @transactions.has_donated(id, earlier) or @records.latest(earlier) is none
+      }
+    }
+
+    if not sweeper.has_donated(key) { return key }
+    rest = rest.starting_at(try sweeper.first_undonated(rest.starting_at(key)))
+  }
+
+  none
+}
+
+// Takes a sweep's step, and returns the value that its record then has.
+pub fn Engine.sweep(edit self, id: Id, step: Scan, action: Action) -> Text? {
+  proved require @transactions.is_open(id) and @is_sweep_step(id, step) and @allows_scan(id, step)
+
+  // It edits its record once, finds its other keys missing, and touches nothing else.
+  claim every other: Id, key: Text {
+    if other != id or not step.span.has(key) or (old @transactions).has_donated(id, key) {
+      @records.use(other, key) == (old @records).use(other, key)
+    } else if key == step.record {
+      has_acted(@records, old @records, id, key, action, result)
+    } else {
+      has_acted(@records, old @records, id, key, :get, none)
+    }
+  }
+
+  claim every other: Id, key: Text {
+    @transactions.has_donated(other, key)
+      == ((old @transactions).has_donated(other, key) or (other == id and step.span.has(key)))
+  }
+
+  // Its edit is donated, so the earlier ones are out of reach.
+  claim if step.record is some(key) and action is not :get {
+    has_originals(self, old self, id, [Original { key, value: (old @records).latest(key) }])
+  }
+
+  claim if step.record is none { identical(@histories, old @histories) }
+
+  var value: Text? = none
+  if step.record is some(key) {
+    value = @access(id, key, action)
+    proof access_keeps_scan(old self, self, id, step, key, action, value)
+    spec edited = self
+    @donate(id, key)
+    proof donation_keeps_scan(edited, self, id, step.span)
+  }
+
+  swept = step.span.from_first_key()
+  prove every key: Text {
+    @transactions.has_donated(id, key)
+      == ((old @transactions).has_donated(id, key) or key == step.record)
+  }
+
+  proof donated_keys_add_nothing(self, id, step.span, swept)
+  _ = @read_span(id, swept, @missing_to_visit(id, step.span))
+  @transactions.donate_span(id, swept)
+  @stakes.note_span_donation(id, step.span)
+  value
+}
+
+// Returns the few missing keys that a scan locks one by one, in order. It needs one to enter each
+// wake by. It takes the last ones in use too, which give its group a place among its locks, since
+// a wait names the latest of those that's outside a wake.
+fn Engine.missing_to_visit(self, id: Id, span: Span) -> List<Text> {
+  claim every key: Text {
+    if result.has(key) { span.has(key) }
+  }
+
+  claim every donor: Id, key: Text {
+    if span.has(key)
+        and @is_scan_cause(id, key, donor)
+        and donor != id
+        and not @transactions.follows(id, donor) {
+      any cause: Text {
+        span.has(cause)
+          and @is_scan_cause(id, cause, donor)
+          and (result.has(cause) or @records.latest(cause) is not none)
+      }
+    }
+  }
+
+  scanner = @transactions.get(id)
+  count = max(1, spare_locks - (scanner.locks.size - scanner.records))
+  last = @records.last_in_use(
+    span,
+    count,
+    key => not (@records.is_present(key) or scanner.has_donated(key)),
+  )
+  causes = @scan_donors(id, Scan { span })
+  entries = causes.values().filter(key => not @records.is_present(key))
+  prove every key in causes.values() { span.has(key) }
+  prove every key: Text {
+    if (entries + last).has(key) { span.has(key) }
+  }
+
+  keys = key_order.in_order(entries + last)
+  prove every donor: Id {
+    if causes.get(donor) is some(cause) { keys.has(cause) or @records.latest(cause) is not none }
+  }
+
+  prove every donor: Id, key: Text {
+    if span.has(key) and @is_scan_cause(id, key, donor) and donor != id {
+      @transactions.follows(id, donor) or causes.has(donor)
+    }
+  } by {
+    prove @transactions.follows(id, donor)
+      or depends_on(@transactions, @records, id, key, :get, donor)
+  }
+
+  keys
+}
+
+// Reads a span that starts where its group does. It only has to visit `keys`, since the transaction
+// has already used the others, or else they're missing and would give it no other donor.
+fn Engine.read_span(edit self, id: Id, span: Span, keys: [Text]) -> List<(Text, Text)> {
+  proved require @transactions.is_open(id) and @allows_scan(id, Scan { span })
+  proved require every key: Text {
+    if keys.has(key) {
+      span.has(key)
+    } else {
+      not span.has(key) or @transactions.has_donated(id, key) or @records.latest(key) is none
+    }
+  }
+
+  proved require @tells_donors(keys, id, span)
+
+  claim has_read_span(self, old self, id, span) and has_found(result, old self, id, span)
+  claim has_only_entered(@transactions, old @transactions, id)
+  claim identical(@histories, old @histories)
+
+  var found = List<(Text, Text)>()
+  for at, key in keys {
+    invariant has_only_entered(@transactions, old @transactions, id)
+      and @allows_scan(id, Scan { span })
+    invariant has_same_catalog(@records, old @records) and identical(@histories, old @histories)
+    invariant every any_key: Text { @records.latest(any_key) == (old @records).latest(any_key) }
+    invariant every other: Id, any_key: Text {
+      if other == id
+          and keys[..at].has(any_key)
+          and not (old @transactions).has_donated(id, any_key) {
+        has_read(@records, old @records, id, any_key)
+      } else {
+        @records.use(other, any_key) == (old @records).use(other, any_key)
+      }
+    }
+
+    invariant every any_key: Text, value: Text {
+      found.has((any_key, value))
+        == (keys[..at].has(any_key)
+          and not (old @transactions).has_donated(id, any_key)
+          and (old @records).latest(any_key) == value)
+    }
+
+    invariant every done: Text, donor: Id {
+      if keys[..at].has(done) and (old self).is_scan_cause(id, done, donor) and donor != id {
+        @transactions.follows(id, donor)
+      }
+    }
+
+    prove every other: Text {
+      keys[..at + 1].has(other) == (keys[..at].has(other) or other == key)
+    }
+
+    if @transactions.get(id).has_donated(key) { continue }
+    spec before = self
+    value = @access(id, key, :get, is_record: @records.is_present(key))
+    proof access_keeps_scan(before, self, id, Scan { span }, key, :get, value)
+    proof read_follows_drafts(old self, before, self, id, key)
+    if value is some(text) { found.push((key, text)) }
+  }
+
+  spec table = @transactions
+  spec work = @records
+
+  proof kept_keys_are_latest(old self, id)
+  prove every key: Text {
+    if span.has(key) and not keys.has(key) and (old @records).has_used(id, key) {
+      (old @transactions).has_donated(id, key) or has_read(work, old @records, id, key)
+    }
+  }
+
+  prove every writer: Id, key: Text {
+    work.has_written(writer, key) == (old @records).has_written(writer, key)
+  }
+
+  prove every key: Text, donor: Id {
+    if span.has(key) and not work.has_used(id, key) and rests_on(table, work, key, donor) {
+      donor == id or table.follows(id, donor)
+    }
+  } by {
+    prove donor == id or table.follows(id, donor) or (old self).is_scan_cause(id, key, donor)
+  }
+
+  @transactions.cover(id, span)
+  @records.cover(id, span)
+  proof cover_keeps_sound(table, work, @transactions, @records, id, span)
+  groups.file(edit @scanners, span.prefix, id)
+  found
+}
+
+// How many missing keys a transaction's scans may lock one by one, beyond those that they have to.
+const spare_locks = 4
