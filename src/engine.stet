@@ -104,7 +104,7 @@ pub type Engine {
     }
   }
   // What a transaction has seen and written only changes by its own accesses, until it ends.
-  claim every method except [access, take_back, list, read_span, sweep, commit, abort] {
+  claim every method except [access, take_back, list, read_span, read_each, sweep, commit, abort] {
     every id: Id, key: Text { @records.use(id, key) == (old @records).use(id, key) }
   }
   // Nothing else changes what an open transaction has to undo.

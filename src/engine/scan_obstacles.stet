@@ -1,5 +1,8 @@
 // Whom a listing or a sweep's step would follow, and who is in its way. Its span may hold the whole
 // catalog, so none of this goes over every key there.
+//
+// A key is a *cause* for a donor if reading it would make the scan follow that donor. That's when
+// its latest draft is the donor's, or was written in the donor's wake.
 part of engine
 
 // This has to come before the first step on a group.
@@ -66,16 +69,28 @@ pub fn Engine.first_cause(self, id: Id, span: Span, donor: Id, part: Part) -> Te
   none
 }
 
-// Returns enough of a span's keys, in order, to tell whom a scan would follow and what each of
-// those has locked against it. That's all the keys in use, or two for each transaction if that's
-// fewer.
-pub fn Engine.telling_keys(self, id: Id, span: Span) -> List<Text> {
+// Returns a sample of a span's keys, in order, which shows everyone whom a scan would follow and
+// what each has locked against it. Either of two samples will do, so this takes the smaller: all
+// the keys that are in use, or the first causes.
+pub fn Engine.keys_showing_donors(self, id: Id, span: Span) -> List<Text> {
   require @stakes.is_started
   claim every key in result { span.has(key) }
-  claim @tells_donors(result, id, span)
+  claim @shows_donors(result, id, span)
 
-  most = 2 * @stakes.count()
-  if @records.count_in_use(span, limit: most + 1) <= most { return @records.in_use_within(span) }
+  most_causes = Part.all.size * @stakes.count()
+  if @records.count_in_use(span, limit: most_causes + 1) <= most_causes {
+    @records.in_use_within(span)
+  } else {
+    key_order.in_order(@first_causes(id, span))
+  }
+}
+
+// Returns two keys for each open transaction that a scan would follow: the first cause that it has
+// kept, which is locked against the scan, and the first that it has donated.
+fn Engine.first_causes(self, id: Id, span: Span) -> List<Text> {
+  proved require @stakes.is_started
+  claim every key in result { span.has(key) }
+  claim @shows_donors(result, id, span)
 
   var keys = List<Text>()
   donors = @stakes.ids()
@@ -91,8 +106,7 @@ pub fn Engine.telling_keys(self, id: Id, span: Span) -> List<Text> {
     if @first_cause(id, span, donor, :donated) is some(key) { keys.push(key) }
   }
 
-  prove @tells_donors(keys, id, span)
-  key_order.in_order(keys)
+  keys
 }
 
 // Returns about how many steps it takes to find whom a scan of this span would follow.
@@ -112,7 +126,7 @@ pub fn Engine.scan_donors(self, id: Id, scan: Scan) -> Map<Id, Text> {
   claim if scan.record is none { @are_causes(result, id, scan.span) }
 
   var causes = Map<Id, Text>()
-  keys = @telling_keys(id, scan.span)
+  keys = @keys_showing_donors(id, scan.span)
   for at, key in keys {
     invariant every donor: Id {
       causes.has(donor)

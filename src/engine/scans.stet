@@ -1,5 +1,12 @@
 // Listing a group and sweeping one, once nothing is in the way.
+//
+// A scan locks each record that it finds. It may pass over any number of missing keys, so it covers
+// those with one span, and locks just the few that `missing_keys_to_lock` gives.
 part of engine
+
+// Once a transaction's scans have locked this many missing keys, each takes just one marker. Any
+// small number would do, but changing it changes the keys that some waits name.
+const marker_allowance = 4
 
 // Reads every key of a group, and returns the records among them, in order.
 pub fn Engine.list(edit self, id: Id, group: Span) -> List<(Text, Text)> {
@@ -7,7 +14,7 @@ pub fn Engine.list(edit self, id: Id, group: Span) -> List<(Text, Text)> {
   claim has_read_span(self, old self, id, group)
   claim has_found(result, old self, id, group)
 
-  @read_span(id, group, @records.present_within(group) + @missing_to_visit(id, group))
+  @read_span(id, group, @records.present_within(group) + @missing_keys_to_lock(id, group))
 }
 
 // Returns a sweep's next step. That ends at the group's first record that the transaction hasn't
@@ -105,48 +112,31 @@ pub fn Engine.sweep(edit self, id: Id, step: Scan, action: Action) -> Text? {
   }
 
   proof donated_keys_add_nothing(self, id, step.span, swept)
-  _ = @read_span(id, swept, @missing_to_visit(id, step.span))
+  _ = @read_span(id, swept, @missing_keys_to_lock(id, step.span))
   @transactions.donate_span(id, swept)
   @stakes.note_span_donation(id, step.span)
   value
 }
 
-// Returns the few missing keys that a scan locks one by one, in order. It needs one to enter each
-// wake by. It takes the last ones in use too, which give its group a place among its locks, since
-// a wait names the latest of those that's outside a wake.
-fn Engine.missing_to_visit(self, id: Id, span: Span) -> List<Text> {
+// Returns the few missing keys that a scan locks one by one, in order.
+fn Engine.missing_keys_to_lock(self, id: Id, span: Span) -> List<Text> {
   claim every key: Text {
     if result.has(key) { span.has(key) }
   }
 
-  claim every donor: Id, key: Text {
-    if span.has(key)
-        and @is_scan_cause(id, key, donor)
-        and donor != id
-        and not @transactions.follows(id, donor) {
-      any cause: Text {
-        span.has(cause)
-          and @is_scan_cause(id, cause, donor)
-          and (result.has(cause) or @records.latest(cause) is not none)
-      }
-    }
-  }
+  claim @shows_donors_with_records(result, id, span)
 
-  scanner = @transactions.get(id)
-  count = max(1, spare_locks - (scanner.locks.size - scanner.records))
-  last = @records.last_in_use(
-    span,
-    count,
-    key => not (@records.is_present(key) or scanner.has_donated(key)),
-  )
+  key_order.in_order(@entry_keys(id, span) + @markers(id, span))
+}
+
+// A wake is entered by reading a key, so this gives one for each wake that no record leads into.
+fn Engine.entry_keys(self, id: Id, span: Span) -> List<Text> {
+  claim every key in result { span.has(key) }
+  claim @shows_donors_with_records(result, id, span)
+
   causes = @scan_donors(id, Scan { span })
-  entries = causes.values().filter(key => not @records.is_present(key))
+  keys = causes.values().filter(key => not @records.is_present(key))
   prove every key in causes.values() { span.has(key) }
-  prove every key: Text {
-    if (entries + last).has(key) { span.has(key) }
-  }
-
-  keys = key_order.in_order(entries + last)
   prove every donor: Id {
     if causes.get(donor) is some(cause) { keys.has(cause) or @records.latest(cause) is not none }
   }
@@ -163,8 +153,27 @@ fn Engine.missing_to_visit(self, id: Id, span: Span) -> List<Text> {
   keys
 }
 
-// Reads a span that starts where its group does. It only has to visit `keys`, since the transaction
-// has already used the others, or else they're missing and would give it no other donor.
+// Returns the last few of a span's missing keys that are in use. They only affect the report: a
+// wait names what's outside a wake by the order of the waiter's locks, and these mark the group's
+// place in that order.
+//
+// Locking them all would take memory for each deleted key, against rule 14 in NOTES.md. So a scan
+// takes what's left of its transaction's allowance, and one even if that's used up.
+fn Engine.markers(self, id: Id, span: Span) -> List<Text> {
+  claim every key in result { span.has(key) }
+
+  scanner = @transactions.get(id)
+  missing_keys_locked = scanner.locks.size - scanner.records
+  count = max(1, marker_allowance - missing_keys_locked)
+  @records.last_in_use(
+    span,
+    count,
+    key => not (@records.is_present(key) or scanner.has_donated(key)),
+  )
+}
+
+// Reads a span that starts where its group does, and returns its records. `keys` has to have all of
+// those that the transaction hasn't donated, and a way into each wake that it has to enter.
 fn Engine.read_span(edit self, id: Id, span: Span, keys: [Text]) -> List<(Text, Text)> {
   proved require @transactions.is_open(id) and @allows_scan(id, Scan { span })
   proved require every key: Text {
@@ -175,40 +184,40 @@ fn Engine.read_span(edit self, id: Id, span: Span, keys: [Text]) -> List<(Text, 
     }
   }
 
-  proved require @tells_donors(keys, id, span)
+  proved require @shows_donors(keys, id, span)
 
   claim has_read_span(self, old self, id, span) and has_found(result, old self, id, span)
   claim has_only_entered(@transactions, old @transactions, id)
   claim identical(@histories, old @histories)
 
+  found = @read_each(id, span, keys)
+  spec table = @transactions
+  spec work = @records
+  proof rest_adds_nothing(old self, self, id, span, keys)
+
+  // The rest of the span is read all at once.
+  @transactions.cover(id, span)
+  @records.cover(id, span)
+  proof cover_keeps_sound(table, work, @transactions, @records, id, span)
+  groups.file(edit @scanners, span.prefix, id)
+  found
+}
+
+// Reads these keys of a span one by one, apart from any that the transaction has donated, and
+// returns the records among them.
+fn Engine.read_each(edit self, id: Id, span: Span, keys: [Text]) -> List<(Text, Text)> {
+  proved require @transactions.is_open(id) and @allows_scan(id, Scan { span })
+  proved require every key in keys { span.has(key) }
+  claim has_read_keys(self, old self, id, keys) and has_found_among(result, old self, id, keys)
+  claim @allows_scan(id, Scan { span })
+  claim has_same_catalog(@records, old @records) and identical(@histories, old @histories)
+
   var found = List<(Text, Text)>()
   for at, key in keys {
-    invariant has_only_entered(@transactions, old @transactions, id)
-      and @allows_scan(id, Scan { span })
+    invariant has_read_keys(self, old self, id, keys[..at])
+    invariant has_found_among(found, old self, id, keys[..at])
+    invariant @allows_scan(id, Scan { span })
     invariant has_same_catalog(@records, old @records) and identical(@histories, old @histories)
-    invariant every any_key: Text { @records.latest(any_key) == (old @records).latest(any_key) }
-    invariant every other: Id, any_key: Text {
-      if other == id
-          and keys[..at].has(any_key)
-          and not (old @transactions).has_donated(id, any_key) {
-        has_read(@records, old @records, id, any_key)
-      } else {
-        @records.use(other, any_key) == (old @records).use(other, any_key)
-      }
-    }
-
-    invariant every any_key: Text, value: Text {
-      found.has((any_key, value))
-        == (keys[..at].has(any_key)
-          and not (old @transactions).has_donated(id, any_key)
-          and (old @records).latest(any_key) == value)
-    }
-
-    invariant every done: Text, donor: Id {
-      if keys[..at].has(done) and (old self).is_scan_cause(id, done, donor) and donor != id {
-        @transactions.follows(id, donor)
-      }
-    }
 
     prove every other: Text {
       keys[..at + 1].has(other) == (keys[..at].has(other) or other == key)
@@ -222,34 +231,5 @@ fn Engine.read_span(edit self, id: Id, span: Span, keys: [Text]) -> List<(Text, 
     if value is some(text) { found.push((key, text)) }
   }
 
-  spec table = @transactions
-  spec work = @records
-
-  proof kept_keys_are_latest(old self, id)
-  prove every key: Text {
-    if span.has(key) and not keys.has(key) and (old @records).has_used(id, key) {
-      (old @transactions).has_donated(id, key) or has_read(work, old @records, id, key)
-    }
-  }
-
-  prove every writer: Id, key: Text {
-    work.has_written(writer, key) == (old @records).has_written(writer, key)
-  }
-
-  prove every key: Text, donor: Id {
-    if span.has(key) and not work.has_used(id, key) and rests_on(table, work, key, donor) {
-      donor == id or table.follows(id, donor)
-    }
-  } by {
-    prove donor == id or table.follows(id, donor) or (old self).is_scan_cause(id, key, donor)
-  }
-
-  @transactions.cover(id, span)
-  @records.cover(id, span)
-  proof cover_keeps_sound(table, work, @transactions, @records, id, span)
-  groups.file(edit @scanners, span.prefix, id)
   found
 }
-
-// How many missing keys a transaction's scans may lock one by one, beyond those that they have to.
-const spare_locks = 4

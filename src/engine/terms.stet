@@ -75,13 +75,29 @@ spec fn Engine.are_causes(self, causes: Map<Id, Text>, id: Id, span: Span) -> Bo
 }
 
 // Whether reading these keys would give a scan every donor that its span would.
-pub spec fn Engine.tells_donors(self, keys: [Text], id: Id, span: Span) -> Bool {
+pub spec fn Engine.shows_donors(self, keys: [Text], id: Id, span: Span) -> Bool {
   every donor: Id, key: Text {
     if span.has(key)
         and @is_scan_cause(id, key, donor)
         and donor != id
         and not @transactions.follows(id, donor) {
       any cause in keys { @is_scan_cause(id, cause, donor) }
+    }
+  }
+}
+
+// The same, if it reads the span's records as well.
+spec fn Engine.shows_donors_with_records(self, keys: [Text], id: Id, span: Span) -> Bool {
+  every donor: Id, key: Text {
+    if span.has(key)
+        and @is_scan_cause(id, key, donor)
+        and donor != id
+        and not @transactions.follows(id, donor) {
+      any cause: Text {
+        span.has(cause)
+          and @is_scan_cause(id, cause, donor)
+          and (keys.has(cause) or @records.latest(cause) is not none)
+      }
     }
   }
 }
@@ -191,6 +207,35 @@ spec fn has_found(found: [(Text, Text)], engine: Engine, id: Id, span: Span) -> 
   every key: Text, value: Text {
     found.has((key, value))
       == (span.has(key)
+        and not engine.transactions.has_donated(id, key)
+        and engine.records.latest(key) == value)
+  }
+}
+
+// Whether all that has happened is that a transaction has read these keys, unless it had donated
+// them, and has entered the wakes that they lead into.
+spec fn has_read_keys(now: Engine, before: Engine, id: Id, keys: [Text]) -> Bool {
+  has_only_entered(now.transactions, before.transactions, id)
+    and (every key: Text { now.records.latest(key) == before.records.latest(key) })
+    and (every other: Id, key: Text {
+      if other == id and keys.has(key) and not before.transactions.has_donated(id, key) {
+        has_read(now.records, before.records, id, key)
+      } else {
+        now.records.use(other, key) == before.records.use(other, key)
+      }
+    })
+    and every key: Text, donor: Id {
+      if keys.has(key) and before.is_scan_cause(id, key, donor) and donor != id {
+        now.transactions.follows(id, donor)
+      }
+    }
+}
+
+// Whether these are just the records among the keys that it read, with their latest values.
+spec fn has_found_among(found: [(Text, Text)], engine: Engine, id: Id, keys: [Text]) -> Bool {
+  every key: Text, value: Text {
+    found.has((key, value))
+      == (keys.has(key)
         and not engine.transactions.has_donated(id, key)
         and engine.records.latest(key) == value)
   }

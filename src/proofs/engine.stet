@@ -336,6 +336,33 @@ proof fn read_follows_drafts(start: Engine, before: Engine, now: Engine, id: Id,
   }
 }
 
+// Once a scan has read keys that show all of its donors, the span's others have no more to give.
+// Those that it had used are as it left them, and the rest lead into no wake that it isn't in.
+proof fn rest_adds_nothing(start: Engine, now: Engine, id: Id, span: Span, keys: [Text]) {
+  require start.transactions.is_open(id), start.shows_donors(keys, id, span)
+  require has_read_keys(now, start, id, keys)
+  claim every key: Text {
+    if span.has(key) and not keys.has(key) and start.records.has_used(id, key) {
+      start.transactions.has_donated(id, key) or has_read(now.records, start.records, id, key)
+    }
+  }
+
+  claim every key: Text, donor: Id {
+    if span.has(key)
+        and not now.records.has_used(id, key)
+        and rests_on(now.transactions, now.records, key, donor) {
+      donor == id or now.transactions.follows(id, donor)
+    }
+  } by {
+    prove donor == id or now.transactions.follows(id, donor) or start.is_scan_cause(id, key, donor)
+  }
+
+  kept_keys_are_latest(start, id)
+  prove every writer: Id, key: Text {
+    now.records.has_written(writer, key) == start.records.has_written(writer, key)
+  }
+}
+
 // Nobody comes after a transaction on a key that it hasn't donated.
 proof fn kept_keys_are_latest(engine: Engine, id: Id) {
   require engine.transactions.is_open(id)

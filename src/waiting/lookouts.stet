@@ -66,7 +66,7 @@ fn Lookout.look_ahead(edit self, engine: Engine, waits: Waits, want: Want) {
   @reach = if record is some(key) { @whole.through(key) } else { @whole }
   ahead = @reach.starting_at(rest.start)
   @cost += engine.scan_cost(ahead)
-  for key in engine.telling_keys(@id, ahead) { @review_key(engine, waits, want, key) }
+  for key in engine.keys_showing_donors(@id, ahead) { @review_key(engine, waits, want, key) }
   if record is some(key) { _ = @records.add(key) }
 }
 
