@@ -402,7 +402,7 @@ fn Auditor.refusal(self, name: Str, step: Step) -> Refusal? {
     _ if account.stage is :held => :held
     :begin => :already_begun
     :access(key, _) | :donate(key) if account.donated.has(key) => :donated(key)  // Rule 3
-    :donate(key) if not account.used.has(key) => :not_locked(key)
+    :donate(key) if not account.used.has(key) => :not_used(key)
     :list(group) if account.donated.any(key => key.starts_with(group.prefix)) =>
       :donated_part("{group.prefix}*")
     :undo if account.edits.is_empty() => :nothing_to_undo
@@ -710,7 +710,7 @@ fn Auditor.check_status(edit self, label: Str, status: Status) {
     wait_reasons: status.wait_reasons,
     donors: @labels(@donors(number)),
     followers: @labels(@followers(number)),
-    locked: @accounts[number].records.size,
+    records: @accounts[number].records.size,
     donated: @accounts[number].records.intersection(@accounts[number].donated).size,
   }
 }

@@ -51,15 +51,16 @@ pub data DonorStake { donor: Id, key: Text }
 pub type Engine {
   pub readonly records: Records,
   pub readonly transactions: Transactions = Transactions.new(),
-  scanners: ByGroup<Set<Id>> = Map(),  // The open transactions that have read a span of each group.
+  // The open transactions that have read a span of each group.
+  span_readers: ByGroup<Set<Id>> = Map(),
   histories: Map<Id, History> = Map(),  // Those of the open transactions that have made an edit.
   stakes: Stakes = Stakes.new(is_started: false),
 }
   claim locks_agree(@transactions, @records)
   // An open transaction can be found by each key that it has used, through its lock or its group.
   claim every id: Id, key: Text {
-    if @transactions.is_open(id) and @transactions.uses_record(id, key) {
-      @transactions.has_lock(id, key) or groups.is_filed(@scanners, key, id)
+    if @transactions.is_open(id) and @transactions.has_used(id, key) {
+      @transactions.has_lock(id, key) or groups.is_filed(@span_readers, key, id)
     }
   }
   claim stakes_agree(@stakes, @transactions, @records)
@@ -104,11 +105,11 @@ pub type Engine {
     }
   }
   // What a transaction has seen and written only changes by its own accesses, until it ends.
-  claim every method except [access, take_back, list, read_span, read_each, sweep, commit, abort] {
+  claim every method except [access, undo, list, read_span, read_each, sweep, commit, abort] {
     every id: Id, key: Text { @records.use(id, key) == (old @records).use(id, key) }
   }
   // Nothing else changes what an open transaction has to undo.
-  claim every method except [access, take_back, donate, sweep] {
+  claim every method except [access, undo, donate, sweep] {
     every id: Id {
       if @transactions.is_open(id) { @originals(id) == (old self).originals(id) }
     }

@@ -208,7 +208,7 @@ test "a listing keeps writers out of its whole group, until it ends or donates t
 
   if each(true, false) { expect engine.commit(ann) == [ann] } else { _ = engine.abort(ann) }
   expect engine.blockers(bo, "d", :put("New")).is_empty()
-  expect engine.records.is_idle() and engine.scanners.is_empty()
+  expect engine.records.is_idle() and engine.span_readers.is_empty()
 }
 
 test "a listing waits for an addition or a deletion, even once that's donated" {
@@ -321,7 +321,7 @@ test "each undo restores what its record was, over the catalog or a donor's draf
       _ = engine.access(ann, key, action)
     } else if past.pop() is some((key, values)) {
       expect engine.last_edited(ann) == key
-      restored = engine.take_back(ann)
+      restored = engine.undo(ann)
       expect restored == engine.records.latest_value(key)
       expect keys.map(k => engine.records.latest_value(k)) == values
     } else {
@@ -350,7 +350,7 @@ test "a history keeps a text only if an edit overwrites the transaction's own dr
     :as_found,
   ] {
     expect engine.histories[ann].last()?.reversal == reversal
-    _ = engine.take_back(ann)
+    _ = engine.undo(ann)
   }
 }
 

@@ -8,7 +8,7 @@ pub type Refusal =
   | held
   | donated(key: Text)
   | donated_part(group: Text)
-  | not_locked(key: Text)
+  | not_used(key: Text)
   | nothing_to_undo
 
 pub type AbortCause = asked | killed | deadlock | script_ended | donor_aborted(donor: Text)
@@ -22,7 +22,7 @@ pub data Status {
   wait_reasons: List<WaitReason>,
   donors: List<Text>,
   followers: List<Text>,
-  locked: Int,
+  records: Int,
   donated: Int,
 }
 
@@ -52,7 +52,7 @@ fn Refusal.describe(self) -> Text {
     :held => "its commit is held"
     :donated(key) => "it has donated {key}"
     :donated_part(group) => "it has donated part of {group}"
-    :not_locked(key) => "it can't donate {key}, which it hasn't used"
+    :not_used(key) => "it can't donate {key}, which it hasn't used"
     :nothing_to_undo => "it has nothing to undo"
   }
 }
@@ -79,7 +79,7 @@ fn Status.describe(self) -> Text {
   state = if @is_held { "held" } else if @wait_reasons.is_empty() { "open" } else { "waiting" }
   var parts: List<Text> = [
     "is {state}",
-    "has donated {@donated} of {@locked.with_noun("record", "records")}",
+    "has donated {@donated} of {@records.with_noun("record", "records")}",
   ]
   if not @donors.is_empty() { parts.push("in the wake of {@donors.join(", ")}") }
   if not @followers.is_empty() { parts.push("followed by {@followers.join(", ")}") }

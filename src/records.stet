@@ -10,10 +10,10 @@ import ./transactions { Id, Lock }
 // A value that isn't committed. It's none for a deletion.
 data Draft { writer: Id, value: Text? }
 
-// A record that's in use. Its holders are the open transactions that have locked it, even if they
-// have since donated it. Each draft was written in the wake of the ones before it, so commits take
-// drafts from the front, and aborts from the back.
-type Record { holders: Set<Id> = Set(), drafts: Deque<Draft> = Deque() }
+// A record that's in use. Its lock owners are the open transactions that have locked it, even if
+// they have since donated it. Each draft was written in the wake of the ones before it, so commits
+// take drafts from the front, and aborts from the back.
+type Record { lock_owners: Set<Id> = Set(), drafts: Deque<Draft> = Deque() }
 
 // What a transaction has done with a record. Only proofs keep this. A record's versions are
 // numbered in order, beginning with the one that the run started with, and each draft is another.
@@ -75,7 +75,7 @@ pub type Records {
 
 pub fn Records.new(take catalog: Catalog) -> Records {
   claim every id: Id, key: Text {
-    not result.has_used(id, key) and not result.is_holder(id, key)
+    not result.has_used(id, key) and not result.owns_lock(id, key)
   }
 
   claim identical(result.catalog, catalog) and identical(result.saved, catalog.values)
@@ -87,7 +87,7 @@ pub fn Records.is_idle(self) -> Bool { @by_key.is_empty() }
 
 // Keeps the keys in order from now on, which finding those in a span needs.
 pub fn Records.order_keys(edit self) {
-  claim has_same_work(self, old self) and has_same_holders(self, old self)
+  claim has_same_work(self, old self) and has_same_lock_owners(self, old self)
 
   if @present.is_started { return }
 
@@ -105,7 +105,7 @@ pub fn Records.first_present(self, span: Span) -> Text? {
   @present.first_within(span)
 }
 
-// Returns the keys in this span that have a holder or a draft, in order.
+// Returns the keys in this span that have a lock or a draft, in order.
 pub fn Records.in_use_within(self, span: Span) -> List<Text> {
   claim every key: Text {
     if result.has(key) { span.has(key) }
@@ -139,11 +139,11 @@ pub fn Records.present_within(self, span: Span) -> List<Text> {
   @present.within(span)
 }
 
-pub fn Records.holders(self, key: Str) -> List<Id> {
-  claim every id: Id { result.has(id) == @is_holder(id, key) }
+pub fn Records.lock_owners(self, key: Str) -> List<Id> {
+  claim every id: Id { result.has(id) == @owns_lock(id, key) }
 
   record = @by_key.get(key) else return []
-  record.holders.keys()
+  record.lock_owners.keys()
 }
 
 // Returns the writer of a record's latest draft.
@@ -187,8 +187,8 @@ pub fn Records.access(edit self, id: Id, key: Str, action: Action) -> Text? {
   claim is_access(self, old self, id, key, action, result)
   claim is_latest_access(self, old self, key, action, result)
   claim every other: Id, any_key: Text {
-    @is_holder(other, any_key)
-      == ((old self).is_holder(other, any_key) or (other == id and any_key == key))
+    @owns_lock(other, any_key)
+      == ((old self).owns_lock(other, any_key) or (other == id and any_key == key))
   }
 
   claim has_same_catalog(self, old self)
@@ -207,7 +207,7 @@ pub fn Records.access(edit self, id: Id, key: Str, action: Action) -> Text? {
     @present.set(key, value is not none)
   }
 
-  edit record = hold_record(edit @by_key, edit @in_use, id, key)
+  edit record = lock_record(edit @by_key, edit @in_use, id, key)
   if action is not :get {
     if record.drafts.last()?.writer == id { record.drafts.pop_back() }
     record.drafts.push_back(Draft { writer: id, value })
@@ -259,16 +259,16 @@ pub fn Records.reversed(self, key: Str, reversal: Reversal) -> Text? {
   }
 }
 
-// Makes a transaction a holder of a key that it has read as part of a span.
-pub fn Records.hold(edit self, id: Id, key: Str) {
+// Locks a key that a transaction has read as part of a span.
+pub fn Records.lock(edit self, id: Id, key: Str) {
   claim has_same_work(self, old self)
   claim every any_key: Text { @latest(any_key) == (old self).latest(any_key) }
   claim every other: Id, any_key: Text {
-    @is_holder(other, any_key)
-      == ((old self).is_holder(other, any_key) or (other == id and any_key == key))
+    @owns_lock(other, any_key)
+      == ((old self).owns_lock(other, any_key) or (other == id and any_key == key))
   }
 
-  _ = hold_record(edit @by_key, edit @in_use, id, key)
+  _ = lock_record(edit @by_key, edit @in_use, id, key)
 }
 
 // Notes, for the proofs, that a transaction has read the rest of a span.
@@ -278,7 +278,7 @@ pub fn Records.cover(edit self, id: Id, span: Span) {
   }
 
   claim is_cover(self, old self, id, span)
-  claim has_same_catalog(self, old self) and has_same_holders(self, old self)
+  claim has_same_catalog(self, old self) and has_same_lock_owners(self, old self)
 
   // It has read the latest version of each key in use, which may be a deletion that's a draft.
   spec misses = misses_of(id, @by_key.keys(), @versions, @by_key)
@@ -311,7 +311,7 @@ pub proof fn last_user_left_latest(records: Records, id: Id, key: Str) {
   claim if records.use(id, key) is some(use) { use.left == records.latest(key) }
 }
 
-fn hold_record(
+fn lock_record(
   edit by_key: Map<Text, Record>,
   edit in_use: KeyOrder,
   id: Id,
@@ -322,7 +322,7 @@ fn hold_record(
     Record {}
   })
 
-  record.holders.add(id)
+  record.lock_owners.add(id)
   record
 }
 
@@ -335,7 +335,7 @@ fn edit_record(
 ) {
   edit record = by_key.get(key) else return
   change(edit record)
-  if record.holders.is_empty() and record.drafts.is_empty() {
+  if record.lock_owners.is_empty() and record.drafts.is_empty() {
     by_key.swap_remove(key)
     in_use.set(key, false)
   }
@@ -344,16 +344,16 @@ fn edit_record(
 // Gives up a transaction's locks, and keeps its drafts.
 pub fn Records.release(edit self, id: Id, locks: Map<Text, Lock>) {
   claim every other: Id, key: Text {
-    @is_holder(other, key)
-      == ((old self).is_holder(other, key) and not (other == id and locks.has(key)))
+    @owns_lock(other, key)
+      == ((old self).owns_lock(other, key) and not (other == id and locks.has(key)))
   }
 
   claim has_same_work(self, old self)
 
   for key, _ in locks {
     invariant every other: Id, any_key: Text {
-      @is_holder(other, any_key)
-        == ((old self).is_holder(other, any_key)
+      @owns_lock(other, any_key)
+        == ((old self).owns_lock(other, any_key)
           and not (other == id and locks.has(any_key) and not _rest.has(any_key)))
     }
 
@@ -363,13 +363,16 @@ pub fn Records.release(edit self, id: Id, locks: Map<Text, Lock>) {
 
 fn Records.release_record(edit self, id: Id, key: Str) {
   claim every other: Id, any_key: Text {
-    @is_holder(other, any_key)
-      == ((old self).is_holder(other, any_key) and not (other == id and any_key == key))
+    @owns_lock(other, any_key)
+      == ((old self).owns_lock(other, any_key) and not (other == id and any_key == key))
   }
 
   claim has_same_work(self, old self)
 
-  edit_record(edit @by_key, edit @in_use, key, (edit record) => { record.holders.swap_remove(id) })
+  edit_record(edit @by_key, edit @in_use, key, (edit record) => {
+    record.lock_owners.swap_remove(id)
+  })
+
   prove every any_key: Text {
     drafts_of(@by_key, any_key) == drafts_of(old @by_key, any_key)
   }
@@ -383,7 +386,7 @@ pub fn Records.confirm(edit self, id: Id, locks: Map<Text, Lock>) {
 
   proved require every other: Id, key: Text { not @comes_before(other, id, key) }
   claim every key: Text { is_confirmed(self, old self, id, key) }
-  claim has_same_holders(self, old self)
+  claim has_same_lock_owners(self, old self)
 
   prove every key: Text {
     if @use(id, key) is some(use) {
@@ -414,7 +417,7 @@ pub fn Records.confirm(edit self, id: Id, locks: Map<Text, Lock>) {
   }
 
   for key, _ in locks {
-    invariant has_same_holders(self, old self) and identical(@saved, old @saved)
+    invariant has_same_lock_owners(self, old self) and identical(@saved, old @saved)
     invariant identical(@spans, writes.spans)
     invariant every any_key: Text {
       if _rest.has(any_key) or not locks.has(any_key) {
@@ -434,7 +437,7 @@ fn Records.confirm_record(edit self, id: Id, key: Str) {
   claim is_confirmed(self, old self, id, key)
   claim every any_key: Text { any_key == key or is_untouched(self, old self, any_key) }
   claim identical(@spans, old @spans)
-  claim has_same_holders(self, old self)
+  claim has_same_lock_owners(self, old self)
 
   spec version = version_of(@versions, key)
   spec has_written = @has_written(id, key)
@@ -472,23 +475,23 @@ fn Records.confirm_record(edit self, id: Id, key: Str) {
 
 // Drops the drafts that these transactions have on the records that one of them has locked, and
 // forgets all that they only read.
-pub fn Records.undo(edit self, undone: Set<Id>, locks: Map<Text, Lock>) {
-  proved require @has_all_later(undone)
+pub fn Records.discard(edit self, aborted: Set<Id>, locks: Map<Text, Lock>) {
+  proved require @has_all_later(aborted)
   claim every id: Id, key: Text {
-    is_dropped = undone.has(id) and (locks.has(key) or not (old self).has_written(id, key))
+    is_dropped = aborted.has(id) and (locks.has(key) or not (old self).has_written(id, key))
     @use(id, key) == if is_dropped { none } else { (old self).use(id, key) }
   }
 
-  claim has_same_holders(self, old self)
+  claim has_same_lock_owners(self, old self)
   claim has_same_catalog(self, old self)
 
-  @spans = proof_only(@spans.filter(entry => not undone.has(entry.0)))
-  @uses = proof_only(@uses.filter((place, use) => not undone.has(place.0) or use.has_written))
+  @spans = proof_only(@spans.filter(entry => not aborted.has(entry.0)))
+  @uses = proof_only(@uses.filter((place, use) => not aborted.has(place.0) or use.has_written))
   spec writes = self
 
   prove every id: Id, key: Text {
     @use(id, key)
-      == if undone.has(id) and not (old self).has_written(id, key) {
+      == if aborted.has(id) and not (old self).has_written(id, key) {
         none
       } else {
         (old self).use(id, key)
@@ -498,42 +501,42 @@ pub fn Records.undo(edit self, undone: Set<Id>, locks: Map<Text, Lock>) {
   for key, _ in locks {
     invariant every id: Id, any_key: Text {
       @use(id, any_key)
-        == if undone.has(id) and locks.has(any_key) and not _rest.has(any_key) {
+        == if aborted.has(id) and locks.has(any_key) and not _rest.has(any_key) {
           none
         } else {
           writes.use(id, any_key)
         }
     }
 
-    @undo_record(undone, key)
+    @discard_record(aborted, key)
   }
 }
 
-fn Records.undo_record(edit self, undone: Set<Id>, key: Str) {
-  proved require @has_all_later(undone)
+fn Records.discard_record(edit self, aborted: Set<Id>, key: Str) {
+  proved require @has_all_later(aborted)
   proved require every id: Id {
-    if undone.has(id) { not has_span(@spans, id, key) }
+    if aborted.has(id) { not has_span(@spans, id, key) }
   }
 
   claim identical(@spans, old @spans)
   claim every id: Id, any_key: Text {
     @use(id, any_key)
-      == if undone.has(id) and any_key == key { none } else { (old self).use(id, any_key) }
+      == if aborted.has(id) and any_key == key { none } else { (old self).use(id, any_key) }
   }
 
-  claim has_same_holders(self, old self)
+  claim has_same_lock_owners(self, old self)
   claim has_same_catalog(self, old self)
 
   spec before = drafts_of(@by_key, key)
   edit_record(edit @by_key, edit @in_use, key, (edit record) => {
-    drop_last(edit record.drafts, undone)
+    drop_last(edit record.drafts, aborted)
   })
 
   if @present.is_started { @present.set(key, is_present(@catalog, @by_key, key)) }
   spec after = drafts_of(@by_key, key)
   prove after.is_prefix_of(before)
-  prove every at in after.size..before.size { undone.has(before[at].writer) }
-  prove every at in 0..after.size { not undone.has(before[at].writer) } by {
+  prove every at in after.size..before.size { aborted.has(before[at].writer) }
+  prove every at in 0..after.size { not aborted.has(before[at].writer) } by {
     prove at == after.size - 1
       or (old self).comes_before(before[at].writer, before[after.size - 1].writer, key)
   }
@@ -549,16 +552,16 @@ fn Records.undo_record(edit self, undone: Set<Id>, key: Str) {
     any_key == key or drafts_of(@by_key, any_key) == drafts_of(old @by_key, any_key)
   }
 
-  @uses = proof_only(@uses.filter((place, _) => not (undone.has(place.0) and place.1 == key)))
+  @uses = proof_only(@uses.filter((place, _) => not (aborted.has(place.0) and place.1 == key)))
 }
 
-fn drop_last(edit drafts: Deque<Draft>, undone: Set<Id>) {
+fn drop_last(edit drafts: Deque<Draft>, aborted: Set<Id>) {
   spec before = (old drafts).items()
   claim drafts.items().is_prefix_of(before)
-  claim every at in drafts.size..before.size { undone.has(before[at].writer) }
-  claim drafts.size == 0 or not undone.has(before[drafts.size - 1].writer)
+  claim every at in drafts.size..before.size { aborted.has(before[at].writer) }
+  claim drafts.size == 0 or not aborted.has(before[drafts.size - 1].writer)
 
-  while drafts.last() is some(draft) and undone.has(draft.writer) {
+  while drafts.last() is some(draft) and aborted.has(draft.writer) {
     invariant drafts.items().is_prefix_of(before)
 
     drafts.pop_back()
@@ -568,7 +571,7 @@ fn drop_last(edit drafts: Deque<Draft>, undone: Set<Id>) {
 // Returns what has been committed since the last call, in order.
 pub fn Records.take_unsaved(edit self) -> List<Change> {
   claim is_handover(self, old self, result)
-  claim has_same_uses(self, old self) and has_same_holders(self, old self)
+  claim has_same_uses(self, old self) and has_same_lock_owners(self, old self)
 
   @saved = proof_only(@catalog.values)
   replace(edit @unsaved, [])
@@ -628,8 +631,8 @@ pub spec fn Records.has_draft(self, id: Id, key: Str) -> Bool {
   any draft in drafts_of(@by_key, key) { draft.writer == id }
 }
 
-pub spec fn Records.is_holder(self, id: Id, key: Str) -> Bool {
-  @by_key.get(key) is some(record) and record.holders.has(id)
+pub spec fn Records.owns_lock(self, id: Id, key: Str) -> Bool {
+  @by_key.get(key) is some(record) and record.lock_owners.has(id)
 }
 
 // Whether two unfinished transactions have used a record in this order, and one of them wrote it.
@@ -792,6 +795,6 @@ pub spec fn has_same_uses(now: Records, before: Records) -> Bool {
     and identical(now.versions, before.versions)
 }
 
-pub spec fn has_same_holders(now: Records, before: Records) -> Bool {
-  every id: Id, key: Text { now.is_holder(id, key) == before.is_holder(id, key) }
+pub spec fn has_same_lock_owners(now: Records, before: Records) -> Bool {
+  every id: Id, key: Text { now.owns_lock(id, key) == before.owns_lock(id, key) }
 }

@@ -61,7 +61,7 @@ pub fn Session.report_status(edit self) {
       },
       donors: @labels_of(transaction.donors.keys()),
       followers: @labels_of(transaction.followers.keys()),
-      locked: transaction.records,
+      records: transaction.records,
       donated: transaction.locks.count(
         (key, lock) => lock is not :passed and transaction.has_donated(key)
       ),
@@ -125,7 +125,7 @@ fn Session.refusal(self, name: Str, step: Step) -> Refusal? {
   match step {
     :begin => :already_begun
     :access(key, _) | :donate(key) if transaction.has_donated(key) => :donated(key)
-    :donate(key) if not transaction.has_used(key) => :not_locked(key)
+    :donate(key) if not transaction.has_used(key) => :not_used(key)
     // This can be slow, and a listing that's waiting has passed it already.
     :list(group) if not @waiting.has(id) and @engine.has_donated_within(id, group) =>
       :donated_part(group.group())
@@ -211,7 +211,7 @@ fn Session.take_step(
     }
     :undo => {
       key = @engine.last_edited(id) else panic("an undo with no edit is refused")
-      value = @engine.take_back(id)
+      value = @engine.undo(id)
       @report(id, :restored(key, value))
     }
     :commit => @commit(id)
@@ -309,7 +309,7 @@ spec fn is_in_order(engine: Engine, id: Id, step: Step) -> Bool {
   table = engine.transactions
   match step {
     :access(key, _) => not table.has_donated(id, key)
-    :donate(key) => table.uses_record(id, key) and not table.has_donated(id, key)
+    :donate(key) => table.has_used(id, key) and not table.has_donated(id, key)
     :undo => engine.originals(id).last() is some(latest) and not table.has_donated(id, latest.key)
     else => true
   }

@@ -81,7 +81,7 @@ pub fn Stakes.note_span_donation(edit self, id: Id, span: Span) {
   for key in @kept_within(id, span) { @note_donation(id, key) }
 }
 
-// Forgets a donated key, once the drafts in this donor's wake have been undone.
+// Forgets a donated key, once the drafts in this donor's wake have been aborted.
 pub fn Stakes.remove(edit self, id: Id, key: Str) {
   claim @is_started == old @is_started
   claim every other: Id, any_key: Text {

@@ -127,13 +127,11 @@ pub type Transactions { by_id: Table = Map(), next_id: Id = 0, last_turn: Int = 
   }
   // A transaction is entirely within each wake that it's in.
   claim every id: Id, donor: Id, key: Text {
-    if follows(@by_id, id, donor) and uses_record(@by_id, id, key) {
-      is_in_wake(@by_id, donor, key)
-    }
+    if follows(@by_id, id, donor) and has_used(@by_id, id, key) { is_in_wake(@by_id, donor, key) }
   }
   // It only donates what it has used.
   claim every id: Id, key: Text {
-    if is_in_wake(@by_id, id, key) { uses_record(@by_id, id, key) }
+    if is_in_wake(@by_id, id, key) { has_used(@by_id, id, key) }
   }
   // The running totals are right.
   claim every donor: Id { miscount(@by_id, donor) == 0 }
@@ -158,7 +156,7 @@ pub fn Transactions.get(self, id: Id) -> read Transaction { @by_id[id] }
 
 // Returns how many records an abort would undo: the transaction's own, and each of its followers'.
 pub fn Transactions.abort_cost(self, id: Id) -> Int {
-  claim result == @records_undone(id)
+  claim result == @records_lost(id)
 
   @by_id[id].records + @by_id[id].records_in_wake
 }
@@ -167,7 +165,7 @@ pub fn Transactions.begin(edit self) -> Id {
   claim not (old self).has(result) and @is_open(result)
   claim every id: Id { id == result or is_unchanged(self, old self, id) }
   claim every donor: Id { not @follows(result, donor) }
-  claim every key: Text { not @uses_record(result, key) and not @has_lock(result, key) }
+  claim every key: Text { not @has_used(result, key) and not @has_lock(result, key) }
 
   id = @next_id
   @next_id += 1
@@ -235,8 +233,8 @@ pub fn Transactions.lock(edit self, id: Id, key: Str, is_record: Bool) {
   }
 
   claim every other: Id, any_key: Text {
-    @uses_record(other, any_key)
-        == ((old self).uses_record(other, any_key) or (other == id and any_key == key))
+    @has_used(other, any_key)
+        == ((old self).has_used(other, any_key) or (other == id and any_key == key))
       and @has_lock(other, any_key)
         == ((old self).has_lock(other, any_key) or (other == id and any_key == key))
   }
@@ -260,8 +258,7 @@ pub fn Transactions.cover(edit self, id: Id, span: Span) {
   }
 
   claim every other: Id, key: Text {
-    @uses_record(other, key)
-        == ((old self).uses_record(other, key) or (other == id and span.has(key)))
+    @has_used(other, key) == ((old self).has_used(other, key) or (other == id and span.has(key)))
       and @has_lock(other, key) == (old self).has_lock(other, key)
   }
 
@@ -275,7 +272,7 @@ pub fn Transactions.cover(edit self, id: Id, span: Span) {
 fn add_to_totals(edit by_id: Table, donors: [Id], records: Int) {
   proved require is_distinct(donors)
   claim has_same_links(by_id, old by_id)
-  claim every id: Id { lock_count(by_id, id) == lock_count(old by_id, id) }
+  claim every id: Id { record_count(by_id, id) == record_count(old by_id, id) }
   claim every donor: Id {
     miscount(by_id, donor)
       == miscount(old by_id, donor) + if donors.has(donor) { records } else { 0 }
@@ -283,7 +280,7 @@ fn add_to_totals(edit by_id: Table, donors: [Id], records: Int) {
 
   for at, donor in donors {
     invariant has_same_links(by_id, old by_id)
-    invariant every id: Id { lock_count(by_id, id) == lock_count(old by_id, id) }
+    invariant every id: Id { record_count(by_id, id) == record_count(old by_id, id) }
     invariant every other: Id {
       miscount(by_id, other)
         == miscount(old by_id, other) + if donors[..at].has(other) { records } else { 0 }
@@ -302,7 +299,7 @@ pub fn Transactions.enter_wakes(edit self, id: Id, donors: [Id]) {
   proved require @is_open(id) and not donors.has(id)
   proved require every donor in donors {
     @is_open(donor) and every key: Text {
-      if @uses_record(id, key) { @has_donated(donor, key) }
+      if @has_used(id, key) { @has_donated(donor, key) }
     }
   }
 
@@ -402,7 +399,7 @@ pub fn Transactions.donate(edit self, id: Id, key: Str) {
 pub fn Transactions.donate_span(edit self, id: Id, span: Span) {
   require not @by_id[id].is_held
   proved require every key: Text {
-    if span.has(key) { @uses_record(id, key) }
+    if span.has(key) { @has_used(id, key) }
   }
 
   claim every other: Id, key: Text {
@@ -582,21 +579,21 @@ pub fn Transactions.end(edit self, id: Id) -> Transaction {
   records = @by_id[id].records
   add_to_totals(edit @by_id, donors, -records)
   spec table = @by_id
-  prove lock_count(table, id) == records
+  prove record_count(table, id) == records
   prove every donor: Id { donors.has(donor) == follows(table, id, donor) }
   prove every donor: Id {
     miscount(table, donor) == if donors.has(donor) { -records } else { 0 }
   }
 
   prove every donor: Id {
-    miscount(table, donor) == if follows(table, id, donor) { -lock_count(table, id) } else { 0 }
+    miscount(table, donor) == if follows(table, id, donor) { -record_count(table, id) } else { 0 }
   }
 
   transaction = @by_id.swap_remove(id) else panic("a transaction ends once")
   prove every donor: Id {
     wake_total(@by_id, donor)
       == wake_total(table, donor)
-        - if follows(table, id, donor) { lock_count(table, id) } else { 0 }
+        - if follows(table, id, donor) { record_count(table, id) } else { 0 }
   }
 
   proof empty_wake_has_no_records(table, id)
@@ -646,9 +643,7 @@ pub spec fn Transactions.has_donor(self, id: Id) -> Bool {
   any donor: Id { @follows(id, donor) }
 }
 
-pub spec fn Transactions.uses_record(self, id: Id, key: Str) -> Bool {
-  uses_record(@by_id, id, key)
-}
+pub spec fn Transactions.has_used(self, id: Id, key: Str) -> Bool { has_used(@by_id, id, key) }
 
 pub spec fn Transactions.has_lock(self, id: Id, key: Str) -> Bool { has_lock(@by_id, id, key) }
 
@@ -657,14 +652,14 @@ pub spec fn Transactions.has_donated(self, id: Id, key: Str) -> Bool { is_in_wak
 pub spec fn Transactions.turn(self, id: Id) -> Int { turn_of(@by_id, id) }
 
 // Counts the records of a transaction and of each one in its wake, whether that's open or held.
-pub spec fn Transactions.records_undone(self, id: Id) -> Int {
-  lock_count(@by_id, id) + wake_total(@by_id, id)
+pub spec fn Transactions.records_lost(self, id: Id) -> Int {
+  record_count(@by_id, id) + wake_total(@by_id, id)
 }
 
 // Whether a donor has donated every key that a transaction has used, present or missing.
 pub spec fn Transactions.is_within(self, id: Id, donor: Id) -> Bool {
   every used: Text {
-    if @uses_record(id, used) { @has_donated(donor, used) }
+    if @has_used(id, used) { @has_donated(donor, used) }
   }
 }
 
@@ -696,7 +691,7 @@ pub spec fn has_same_state(now: Transactions, before: Transactions, id: Id) -> B
     and now.is_open(id) == before.is_open(id)
     and now.turn(id) == before.turn(id)
     and every key: Text {
-      now.uses_record(id, key) == before.uses_record(id, key)
+      now.has_used(id, key) == before.has_used(id, key)
         and now.has_lock(id, key) == before.has_lock(id, key)
         and now.has_donated(id, key) == before.has_donated(id, key)
     }
@@ -717,7 +712,7 @@ pub spec fn has_same_order(now: Transactions, before: Transactions) -> Bool {
 
 pub spec fn has_same_keys(now: Transactions, before: Transactions) -> Bool {
   every id: Id, key: Text {
-    now.uses_record(id, key) == before.uses_record(id, key)
+    now.has_used(id, key) == before.has_used(id, key)
       and now.has_lock(id, key) == before.has_lock(id, key)
   }
 }
@@ -735,7 +730,7 @@ pub spec fn is_closing(now: Transactions, before: Transactions, id: Id) -> Bool 
         and now.is_open(other) == (before.is_open(other) and other != id)
     })
     and (every other: Id, key: Text {
-      now.uses_record(other, key) == before.uses_record(other, key)
+      now.has_used(other, key) == before.has_used(other, key)
         and now.has_lock(other, key) == before.has_lock(other, key)
         and now.has_donated(other, key) == before.has_donated(other, key)
     })
@@ -750,7 +745,7 @@ spec fn is_distinct(ids: [Id]) -> Bool {
   }
 }
 
-spec fn lock_count(by_id: Table, id: Id) -> Int {
+spec fn record_count(by_id: Table, id: Id) -> Int {
   if by_id.has(id) { by_id[id].records } else { 0 }
 }
 
@@ -785,7 +780,7 @@ spec fn leads(by_id: Table, donor: Id, id: Id) -> Bool {
   by_id.has(donor) and by_id[donor].followers.has(id)
 }
 
-spec fn uses_record(by_id: Table, id: Id, key: Str) -> Bool {
+spec fn has_used(by_id: Table, id: Id, key: Str) -> Bool {
   by_id.has(id) and by_id[id].is_used(key)
 }
 
@@ -802,7 +797,7 @@ spec fn has_same_locks(now: Table, before: Table) -> Bool {
     now.has(id) == before.has(id) and is_open(now, id) == is_open(before, id)
   })
     and every id: Id, key: Text {
-      uses_record(now, id, key) == uses_record(before, id, key)
+      has_used(now, id, key) == has_used(before, id, key)
         and has_lock(now, id, key) == has_lock(before, id, key)
         and is_in_wake(now, id, key) == is_in_wake(before, id, key)
     }

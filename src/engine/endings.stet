@@ -45,7 +45,7 @@ pub fn Engine.commit(edit self, id: Id) -> List<Id> {
 
   claim is_work_without(@records, work, result) and identical(@records.saved, work.saved)
 
-  drop_scanner(edit @scanners, id, @transactions.get(id))
+  drop_span_reader(edit @span_readers, id, @transactions.get(id))
   @histories.swap_remove(id)
   @stakes.note_finish(id)
   @records.release(id, @transactions.get(id).locks)
@@ -128,7 +128,7 @@ pub fn Engine.abort(edit self, id: Id) -> List<DonorStake> {
     @records.use(other, key) == if @transactions.has(other) { work.use(other, key) } else { none }
   }
 
-  // Nothing is left that saw or built on what was undone.
+  // Nothing is left that saw or built on what was aborted.
   claim every first: Id, second: Id, key: Text {
     if work.comes_before(first, second, key) and @transactions.has(second) {
       @transactions.has(first)
@@ -139,8 +139,8 @@ pub fn Engine.abort(edit self, id: Id) -> List<DonorStake> {
   at_risk = ids.flat_map(each_id => @stakes_outlasting(each_id, id))
   for done, each_id in ids {
     invariant every other: Id, key: Text {
-      if groups.is_filed(old @scanners, key, other) and not ids.has(other) {
-        groups.is_filed(@scanners, key, other)
+      if groups.is_filed(old @span_readers, key, other) and not ids.has(other) {
+        groups.is_filed(@span_readers, key, other)
       }
     }
 
@@ -155,12 +155,12 @@ pub fn Engine.abort(edit self, id: Id) -> List<DonorStake> {
       if (old @stakes).has(other, key) and not ids.has(other) { @stakes.has(other, key) }
     }
 
-    drop_scanner(edit @scanners, each_id, @transactions.get(each_id))
+    drop_span_reader(edit @span_readers, each_id, @transactions.get(each_id))
     @histories.swap_remove(each_id)
     @stakes.note_finish(each_id)
   }
 
-  undo_all(edit @transactions, edit @records, ids)
+  abort_all(edit @transactions, edit @records, ids)
   proof removal_keeps_sound(table, work, @transactions, @records, ids)
   proof removal_keeps_stakes(table, work, @transactions, @records, ids)
   @drop_lapsed(at_risk)
@@ -194,7 +194,7 @@ fn Engine.drop_lapsed(edit self, at_risk: [DonorStake]) -> List<DonorStake> {
   lapsed
 }
 
-fn undo_all(edit table: Transactions, edit records: Records, ids: [Id]) {
+fn abort_all(edit table: Transactions, edit records: Records, ids: [Id]) {
   spec work = old records
   proved require locks_agree(table, records)
   proved require every first: Id, second: Id, key: Text {
@@ -203,16 +203,16 @@ fn undo_all(edit table: Transactions, edit records: Records, ids: [Id]) {
 
   claim is_table_without(table, old table, ids) and is_work_without(records, work, ids)
   claim every id: Id, key: Text {
-    records.is_holder(id, key) == (work.is_holder(id, key) and not ids.has(id))
+    records.owns_lock(id, key) == (work.owns_lock(id, key) and not ids.has(id))
   }
 
   claim has_same_catalog(records, work)
 
-  undone = Set.of(ids)
+  aborted = Set.of(ids)
   for done, id in ids {
     invariant is_table_without(table, old table, ids[..done])
     invariant every other: Id, key: Text {
-      records.is_holder(other, key) == (work.is_holder(other, key) and not ids[..done].has(other))
+      records.owns_lock(other, key) == (work.owns_lock(other, key) and not ids[..done].has(other))
     }
 
     invariant every other: Id, key: Text {
@@ -230,19 +230,19 @@ fn undo_all(edit table: Transactions, edit records: Records, ids: [Id]) {
     transaction = table.end(id)
 
     records.release(id, transaction.locks)
-    records.undo(undone, transaction.locks)
+    records.discard(aborted, transaction.locks)
   }
 }
 
-// Forgets the groups that a transaction has read, as it asks to commit or is undone.
-fn drop_scanner(edit scanners: ByGroup<Set<Id>>, id: Id, transaction: Transaction) {
+// Forgets the groups that a transaction has read, as it asks to commit or is aborted.
+fn drop_span_reader(edit span_readers: ByGroup<Set<Id>>, id: Id, transaction: Transaction) {
   claim every other: Id, key: Text {
-    if groups.is_filed(old scanners, key, other) and other != id {
-      groups.is_filed(scanners, key, other)
+    if groups.is_filed(old span_readers, key, other) and other != id {
+      groups.is_filed(span_readers, key, other)
     }
   }
 
-  for _, span in transaction.spans.by_group { groups.unfile(edit scanners, span.prefix, id) }
+  for _, span in transaction.spans.by_group { groups.unfile(edit span_readers, span.prefix, id) }
 }
 
 // Returns what has been committed since the last call, in order.

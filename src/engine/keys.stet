@@ -13,18 +13,18 @@ pub fn Engine.reads_follow(self, key: Str, donor: Id) -> Bool {
 // Returns the open transactions that have used a key, even if they have since donated it.
 fn Engine.users(self, key: Str) -> List<Id> {
   claim every id: Id {
-    result.has(id) == (@transactions.is_open(id) and @transactions.uses_record(id, key))
+    result.has(id) == (@transactions.is_open(id) and @transactions.has_used(id, key))
   }
 
-  holders = @records.holders(key)
-  if @scanners.is_empty() { return holders }
+  lock_owners = @records.lock_owners(key)
+  if @span_readers.is_empty() { return lock_owners }
 
-  var users = Set.of(holders)
-  scanners = groups.filed_for(@scanners, key)
-  for at, id in scanners {
+  var users = Set.of(lock_owners)
+  span_readers = groups.filed_for(@span_readers, key)
+  for at, id in span_readers {
     invariant every other: Id {
-      is_user = @transactions.is_open(other) and @transactions.uses_record(other, key)
-      users.has(other) == (holders.has(other) or (scanners[..at].has(other) and is_user))
+      is_user = @transactions.is_open(other) and @transactions.has_used(other, key)
+      users.has(other) == (lock_owners.has(other) or (span_readers[..at].has(other) and is_user))
     }
 
     scanner = @transactions.get(id)
@@ -161,8 +161,8 @@ fn act(
   claim is_access(records, old records, id, key, action, result)
   claim is_latest_access(records, old records, key, action, result)
   claim every other: Id, any_key: Text {
-    records.is_holder(other, any_key)
-      == ((old records).is_holder(other, any_key) or (other == id and any_key == key))
+    records.owns_lock(other, any_key)
+      == ((old records).owns_lock(other, any_key) or (other == id and any_key == key))
   }
 
   claim if action is :get {
@@ -188,7 +188,7 @@ fn act(
 }
 
 pub fn Engine.donate(edit self, id: Id, key: Str) {
-  proved require @transactions.is_open(id) and @transactions.uses_record(id, key)
+  proved require @transactions.is_open(id) and @transactions.has_used(id, key)
   proved require not @transactions.has_donated(id, key)
   claim has_same_order(@transactions, old @transactions)
   claim every any_key: Text { @records.latest(any_key) == (old @records).latest(any_key) }
@@ -203,7 +203,7 @@ pub fn Engine.donate(edit self, id: Id, key: Str) {
   if @transactions.get(id).locks.get(key) is none | some(:passed) {
     // allow(slow-guard): It checks the wake rule, with one lookup for each donor.
     @transactions.lock(id, key, is_record: true)
-    @records.hold(id, key)
+    @records.lock(id, key)
   }
 
   @transactions.donate(id, key)

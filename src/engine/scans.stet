@@ -199,7 +199,7 @@ fn Engine.read_span(edit self, id: Id, span: Span, keys: [Text]) -> List<(Text, 
   @transactions.cover(id, span)
   @records.cover(id, span)
   proof cover_keeps_sound(table, work, @transactions, @records, id, span)
-  groups.file(edit @scanners, span.prefix, id)
+  groups.file(edit @span_readers, span.prefix, id)
   found
 }
 

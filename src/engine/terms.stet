@@ -5,8 +5,8 @@ part of engine
 // Whether the two agree on who has used each record, and on which of those are open.
 spec fn locks_agree(table: Transactions, records: Records) -> Bool {
   every id: Id, key: Text {
-    records.has_used(id, key) == table.uses_record(id, key)
-      and records.is_holder(id, key) == (table.is_open(id) and table.has_lock(id, key))
+    records.has_used(id, key) == table.has_used(id, key)
+      and records.owns_lock(id, key) == (table.is_open(id) and table.has_lock(id, key))
       and if records.has_written(id, key) { table.has_lock(id, key) }
   }
 }
@@ -112,7 +112,7 @@ spec fn depends_on(
   donor: Id,
 ) -> Bool {
   if action is not :get {
-    return donor != id and table.is_open(donor) and table.uses_record(donor, key)
+    return donor != id and table.is_open(donor) and table.has_used(donor, key)
   }
 
   any writer: Id {

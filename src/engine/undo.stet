@@ -10,7 +10,7 @@ pub fn Engine.last_edited(self, id: Id) -> Text? {
 
 // Takes that edit back, and returns the value that its record then has. Nothing can be in the way,
 // since the transaction has had the record to itself ever since.
-pub fn Engine.take_back(edit self, id: Id) -> Text? {
+pub fn Engine.undo(edit self, id: Id) -> Text? {
   spec originals = (old self).originals(id)
   proved require @originals(id).last() is some(latest)
     and not @transactions.has_donated(id, latest.key)

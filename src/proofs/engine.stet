@@ -23,8 +23,8 @@ proof fn follower_is_ahead(
   claim table.follows(follower, donor)
 
   // The donor has used the record, and did so before the draft was written.
-  prove table.uses_record(follower, cause) and table.has_donated(donor, cause)
-  prove table.uses_record(donor, key) and not table.follows(donor, id)
+  prove table.has_used(follower, cause) and table.has_donated(donor, cause)
+  prove table.has_used(donor, key) and not table.follows(donor, id)
   prove records.comes_before(donor, writer, cause)
 }
 
@@ -120,7 +120,7 @@ proof fn access_keeps_order(
       new_table.is_behind(id, other)
     }
   } by {
-    prove table.uses_record(other, key) and not table.follows(other, id)
+    prove table.has_used(other, key) and not table.follows(other, id)
     prove every donor: Id {
       if goes_with(table, other, donor) and donor != id {
         depends_on(table, records, id, key, action, donor)
@@ -307,7 +307,7 @@ proof fn cover_keeps_sound(
       table.is_behind(id, writer)
     }
   } by {
-    prove table.uses_record(writer, key) and not table.follows(writer, id)
+    prove table.has_used(writer, key) and not table.follows(writer, id)
   }
 
   prove every other: Id, donor: Id, key: Text, writer: Id {
@@ -402,7 +402,7 @@ proof fn hold_keeps_sound(
     is_closing(new_table, table, id),
     has_same_work(new_records, records)
   require every other: Id, key: Text {
-    new_records.is_holder(other, key) == (records.is_holder(other, key) and other != id)
+    new_records.owns_lock(other, key) == (records.owns_lock(other, key) and other != id)
   }
 
   require every later: Id, earlier: Id {
@@ -476,7 +476,7 @@ proof fn removal_keeps_sound(
   require is_sound(table, records)
   require is_table_without(new_table, table, ids), is_work_without(new_records, records, ids)
   require every id: Id, key: Text {
-    new_records.is_holder(id, key) == (records.is_holder(id, key) and not ids.has(id))
+    new_records.owns_lock(id, key) == (records.owns_lock(id, key) and not ids.has(id))
   }
 
   require every writer: Id, id: Id, donor: Id, key: Text {

@@ -25,7 +25,7 @@ fn path_back(reached_from: Map<Id, Id>, end: Id) -> List<Id> {
 pub fn choose_victim(cycle: [Id], transactions: Transactions) -> Id {
   claim cycle.has(result)
   claim every other in cycle {
-    (least, cost) = (transactions.records_undone(result), transactions.records_undone(other))
+    (least, cost) = (transactions.records_lost(result), transactions.records_lost(other))
     least < cost or (least == cost and result >= other)
   }
 

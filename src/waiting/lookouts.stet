@@ -10,9 +10,10 @@ import ../transactions { Id }
 import ./waits { Waits }
 import ./want { Survey, Want }
 
-type Change =
-  | key(Text)        // It was written or donated, or a draft of it was undone.
-  | transaction(Id)  // It began to wait, or finished, or some of its wake was undone.
+// Something that may have changed what's in a scan's way.
+type Notice =
+  | key(Text)        // It was written or donated, or an abort took a draft of it.
+  | transaction(Id)  // It began to wait, or finished, or some of its wake was aborted.
 
 // For each donor, the first key that would make a scan follow it.
 type Causes { by_donor: Map<Id, Text> = Map(), in_order: SortedSet<(Text, Id)> = SortedSet.new() }
@@ -46,7 +47,7 @@ type Lookout {
   waiting: Set<Id> = Set(),  // Those donors that are waiting, and some that no longer are.
   // For a donor, how many of the scanner's locks and spans aren't yet known to be in its wake.
   unchecked: Map<Id, Int> = Map(),
-  changes_seen: Int = 0,
+  notices_seen: Int = 0,
   cost: Int,  // About how many steps it would take to start afresh.
 }
 
@@ -189,19 +190,19 @@ fn Lookout.waiting_blockers(edit self, engine: Engine, waits: Waits) -> List<Id>
 
 pub type Lookouts {
   by_id: Map<Id, Lookout> = Map(),
-  // The latest changes. A lookout that's further behind than its cost starts afresh, so a crowd of
-  // short scans doesn't go over every change, and no more are kept than the highest cost.
-  changes: Deque<Change> = Deque(),
-  change_count: Int = 0,
+  // The latest notices. A lookout that's further behind than its cost starts afresh, so a crowd of
+  // short scans doesn't go over every notice, and no more are kept than the highest cost.
+  notices: Deque<Notice> = Deque(),
+  notice_count: Int = 0,
   highest_cost: Int = 0,
 }
 
 pub fn Lookouts.new() -> Lookouts { Lookouts {} }
 
-fn Lookouts.note(edit self, take change: Change) {
-  @changes.push_back(change)
-  @change_count += 1
-  if @changes.size > @highest_cost { @changes.pop_front() }
+fn Lookouts.note(edit self, take notice: Notice) {
+  @notices.push_back(notice)
+  @notice_count += 1
+  if @notices.size > @highest_cost { @notices.pop_front() }
 }
 
 pub fn Lookouts.note_key(edit self, take key: Text) {
@@ -219,9 +220,9 @@ pub fn Lookouts.remove(edit self, id: Id) {
 
 fn Lookouts.catch_up(edit self, engine: Engine, waits: Waits, id: Id, want: Want) {
   if edit @by_id.get(id) is some(lookout)
-      and @change_count - lookout.changes_seen <= min(lookout.cost, @changes.size) {
-    for at in @changes.size - (@change_count - lookout.changes_seen)..@changes.size {
-      match @changes[at] {
+      and @notice_count - lookout.notices_seen <= min(lookout.cost, @notices.size) {
+    for at in @notices.size - (@notice_count - lookout.notices_seen)..@notices.size {
+      match @notices[at] {
         :key(key) => lookout.review_key(engine, waits, want, key)
         :transaction(donor) => lookout.review_donor(engine, waits, donor)
       }
@@ -232,7 +233,7 @@ fn Lookouts.catch_up(edit self, engine: Engine, waits: Waits, id: Id, want: Want
 
   edit lookout = @by_id[id]
   lookout.look_ahead(engine, waits, want)
-  lookout.changes_seen = @change_count
+  lookout.notices_seen = @notice_count
   @highest_cost = max(@highest_cost, lookout.cost)
 }
 

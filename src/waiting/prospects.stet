@@ -10,6 +10,9 @@ import ./want { Request }
 // The most locks that it's worth going over each time that someone waits.
 const few_locks = 16
 
+// With more waiters' locks than this in its reach, it takes long to go over a waiter's blockers.
+const crowd_size = 16
+
 // What a waiter wants, and the keys that it's filed under.
 data Prospect { request: Request, reach: Span, keys: List<Text> }
 
@@ -57,7 +60,7 @@ pub type Prospects {
   sweeps: Counts = Counts {},  // By their groups' prefixes.
   sweepers: ByGroup<Set<Id>> = Map(),
   listers: ByGroup<Set<Id>> = Map(),
-  holders: SortedSet<(Text, Id)> = SortedSet.new(),  // The locks of the waiters that have few.
+  locks: SortedSet<(Text, Id)> = SortedSet.new(),  // The locks of the waiters that have few.
   large: Set<Id> = Set(),  // The waiters that have more, or that have read a span.
   used: Map<Id, Used> = Map(),  // For those, until they finish.
   last_line: Int = 0,  // The latest line of the script that has had to wait.
@@ -71,7 +74,7 @@ fn is_large(transaction: Transaction) -> Bool {
 
 pub fn Prospects.add(edit self, id: Id, waiter: Transaction, take request: Request) {
   keys = if is_large(waiter) { [] } else { waiter.locks.keys() }
-  for key in keys { _ = @holders.add((key, id)) }
+  for key in keys { _ = @locks.add((key, id)) }
   if is_large(waiter) { @large.add(id) }
   match request.want {
     :get(key) => @gets.add(key, 1)
@@ -91,7 +94,7 @@ pub fn Prospects.add(edit self, id: Id, waiter: Transaction, take request: Reque
 // Forgets a transaction's wait, if it has one.
 pub fn Prospects.remove(edit self, id: Id) {
   prospect = @by_id.swap_remove(id) else return
-  for key in prospect.keys { _ = @holders.remove((key, id)) }
+  for key in prospect.keys { _ = @locks.remove((key, id)) }
   @large.swap_remove(id)
   match prospect.request.want {
     :get(key) => @gets.add(key, -1)
@@ -131,11 +134,11 @@ pub fn Prospects.may_be_awaited(self, engine: Engine, id: Id, request: Request) 
 }
 
 // Returns the keys in this span that the waiters with few locks have locked, but at most this many.
-fn Prospects.holders_within(self, span: Span, limit: Int) -> List<(Text, Id)> {
+fn Prospects.locks_within(self, span: Span, limit: Int) -> List<(Text, Id)> {
   var found = List<(Text, Id)>()
-  for holder in @holders.iter().at_least((span.start, 0)) {
-    if found.size == limit or not span.has(holder.0) { break }
-    found.push(holder)
+  for lock in @locks.iter().at_least((span.start, 0)) {
+    if found.size == limit or not span.has(lock.0) { break }
+    found.push(lock)
   }
 
   found
@@ -143,7 +146,7 @@ fn Prospects.holders_within(self, span: Span, limit: Int) -> List<(Text, Id)> {
 
 // Whether it would take long to go over those that this waiter might come to wait for.
 pub fn Prospects.is_crowded(self, id: Id) -> Bool {
-  @holders_within(@by_id[id].reach, few_locks + 1).size > few_locks
+  @locks_within(@by_id[id].reach, crowd_size + 1).size > crowd_size
 }
 
 // Returns the waiters that have used a key which this one wants, and might hold it up there. A
@@ -156,7 +159,7 @@ fn Prospects.users_in_reach(edit self, engine: Engine, id: Id) -> List<Id> {
     return rivals.filter(rival => @by_id.has(rival))
   }
 
-  var users = @holders_within(reach, Int.max_value()).filter_map(((key, user)) => {
+  var users = @locks_within(reach, Int.max_value()).filter_map(((key, user)) => {
     is_rival = want is :sweep(_) or engine.reads_follow(key, user) or @writes.has(key)
     if is_rival { user } else { none }
   })
@@ -183,7 +186,7 @@ fn Prospects.sweeps_ahead(self, reader: Prospect) -> List<Id> {
   prefixes = wider + @sweeps.within(reader.reach)
   prefixes
     .filter(
-      prefix => not (@large.is_empty() and @holders_within(Span.of_group(prefix), 1).is_empty())
+      prefix => not (@large.is_empty() and @locks_within(Span.of_group(prefix), 1).is_empty())
     )
     .flat_map(prefix => @sweepers[prefix.bytes].keys())
     .filter(sweeper => @by_id[sweeper].request.line_number < reader.request.line_number)

@@ -11,12 +11,12 @@ import ../transactions { Id, Transaction }
 import ./want { Request, Want, first_edge }
 
 type Trigger =
-  | freed(key: Text)      // A holder donated this record, or finished.
-  | opened(key: Text)     // A holder donated this record.
+  | freed(key: Text)      // One of its users donated this record, or finished.
+  | opened(key: Text)     // One of its users donated this record.
   | redrafted(key: Text)  // Reading this record would now mean following other donors.
   | donated(donor: Id, key: Text)
   | finished(Id)
-  | touched(Span)       // Someone used or donated a key there, or that use was undone.
+  | touched(Span)       // Someone used or donated a key there, or lost a draft there.
   | removed(key: Text)  // This record is now missing.
 
 // The record that a step is in line for.
@@ -34,7 +34,7 @@ pub type Waits {
   watchers: Map<Trigger, Set<Id>> = Map(),
   watched_spans: ByGroup<Set<Span>> = Map(),  // Those of the `touched` triggers that have watchers.
   awaited: SortedSet<(Id, Text)> = SortedSet.new(),  // Likewise for the `donated` triggers.
-  scanners: Set<Id> = Set(),  // Those whose waiting step is a scan.
+  scanning: Set<Id> = Set(),  // Those whose waiting step is a scan.
   woken: List<Id> = [],  // Those that the session has yet to hear of.
   woken_count: Int = 0,  // How many have yet to be tried.
   woken_sweeps: SortedMap<Int, Id> = SortedMap.new(),  // The sweeps among those, by line.
@@ -52,7 +52,7 @@ pub fn Waits.get(self, id: Id) -> read Wait { @by_id[id] }
 // Returns what a waiting transaction wanted when it was last tried.
 pub fn Waits.request(self, id: Id) -> read Request { @by_id[id].request }
 
-pub fn Waits.is_scanning(self, id: Id) -> Bool { @scanners.has(id) }
+pub fn Waits.is_scanning(self, id: Id) -> Bool { @scanning.has(id) }
 
 pub fn Waits.has_woken(self) -> Bool { @woken_count > 0 }
 
@@ -61,7 +61,7 @@ pub fn Waits.woken_sweeps(self, before_line: Int) -> List<Id> {
   @woken_sweeps.iter().less_than(before_line).map((_, id) => id)
 }
 
-pub fn Waits.has_scans(self) -> Bool { not @scanners.is_empty() }
+pub fn Waits.has_scans(self) -> Bool { not @scanning.is_empty() }
 
 // A step at the edge of a wake isn't in line for its record, and sleeps while others use that.
 fn triggers_at_edge(want: Want, edge: Obstacle) -> List<Trigger> {
@@ -125,7 +125,7 @@ pub fn Waits.add(
 
   @take_out(id, kept_line: place?.key)
   if place is some(next) { @join_line(next, request.line_number, id) }
-  if request.want.is_scan() { @scanners.add(id) }
+  if request.want.is_scan() { @scanning.add(id) }
   for trigger in triggers { @watch(trigger, id) }
   @by_id[id] = Wait { request, place, triggers }
 }
@@ -142,7 +142,7 @@ fn Waits.take_out(edit self, id: Id, kept_line: Str?) {
   line_number = wait.request.line_number
   @woken_count -= 1
   _ = @woken_sweeps.remove(line_number)
-  @scanners.swap_remove(id)
+  @scanning.swap_remove(id)
   place = wait.place else return
   if place.is_writer { _ = @writers.remove((place.key, line_number)) }
   if place.key != kept_line { @leave_line(place.key, line_number) }
