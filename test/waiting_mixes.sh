@@ -6,6 +6,7 @@
 # This tries each opening with each kind of step, and takes the scans in turn. With the argument
 # `all` it tries every scan with each.
 set -eu
+. "$(dirname "$0")/helpers.sh"
 
 # In these, KEY is each record in turn, and NAME is a name of its own. LAST is the name before that.
 # Steps before a `/` are taken for every record before those after it.
@@ -58,21 +59,17 @@ print_steps() {
 }
 
 try() {
-  rm -rf shop
-  cp -r stocked shop
+  stock 20000
   {
     # The addition holds up any scan that the opening doesn't.
     print_steps 'b: begin; c: begin; w: begin; x: begin; x: put sku/new Item'
     print_steps "$1"
     print_steps "$2"
     print_steps "$3" each
-  } > script
-  timeout 10 "$PROGRAM" run shop script > out || true
-  grep -q '^[wb]: waits: ' out && tail -n 1 out | grep -q '^-- committed' ||
+  } | expect_totals "$1 | $2 | $3" committed 10 && grep -q '^[wb]: waits: ' out ||
     { echo "too slow, or no scan waited: $1 | $2 | $3" >&2; failed=$((failed + 1)); }
 }
 
-print_steps 'stock: begin / stock: put KEY Item / stock: commit' | uniq | "$PROGRAM" run stocked > out
 IFS='
 '
 set -f
