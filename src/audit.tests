@@ -49,57 +49,55 @@ data Need { line: Line, accesses: List<(Text, Action)>, group: Text? = none }
 // Whom a step has to wait for, with the key to name unless it's at the edge of a wake.
 data Blocker { number: Number, kind: ObstacleKind, key: Text? = none }
 
-// What a script may happen to try. A test counts these, to be sure that its scripts are hard
-// enough.
-type Sight =
-  | three_wakes
-  | name_used_again
-  | third_label
-  | label_after_first_ended
-  | second_builds_on_first
-  | second_commits_first
-  | refused_while_first_is_held
-  | unfinished_wake
-  | wait_avoided
-  | wait_cut_short
-  | reader_in_line
-  | status_of_waiter
-  | deadlock_by_wake
-  | deadlock_by_records
-  | deadlock_by_age
-  | victim_had_more_followers
-  | cycle_closed_by_write
+// A kind of random script: steps on single keys, with listings and sweeps too, or with undos.
+type Mix = keys | groups | undos
 
-// The same, for the scripts that use groups.
-type GroupSight =
-  | listing_in_wake
-  | listing_at_edge
-  | listing_behind_writer
-  | listing_refused
-  | write_waits_for_listing
-  | addition_in_wake
-  | addition_swept
-  | sweep_in_wake
-  | sweep_waits_for_missing_key
-  | sweep_behind_writer
-  | reader_behind_sweep
-  | sweep_passes_donation
-  | sweep_aborted_midway
-  | line_runs_within_sweep
-  | finished_sweep_commits
-  | missing_key_donated_by_name
-  | deadlock_with_listing
-  | deadlock_with_sweep
-
-// The same, for the scripts that undo.
-type UndoSight =
-  | nothing_to_undo
-  | edit_was_donated
-  | undo_in_wake
-  | undo_by_donor
-  | undo_was_queued
-  | undo_to_own_edit
-  | undo_moves_waiting_sweep
+// What a script may happen to try, and the kind of script that has to try it often. A test counts
+// these, to be sure that its scripts are hard enough.
+table Sight                   | mix: Mix {
+  three_wakes                 | :keys
+  name_used_again             | :keys
+  third_label                 | :keys
+  label_after_first_ended     | :keys
+  second_builds_on_first      | :keys
+  second_commits_first        | :keys
+  refused_while_first_is_held | :keys
+  unfinished_wake             | :keys
+  wait_avoided                | :keys
+  wait_cut_short              | :keys
+  reader_in_line              | :keys
+  status_of_waiter            | :keys
+  deadlock_by_wake            | :keys
+  deadlock_by_records         | :keys
+  deadlock_by_age             | :keys
+  victim_had_more_followers   | :keys
+  cycle_closed_by_write       | :keys
+  listing_in_wake             | :groups
+  listing_at_edge             | :groups
+  listing_behind_writer       | :groups
+  listing_refused             | :groups
+  write_waits_for_listing     | :groups
+  addition_in_wake            | :groups
+  addition_swept              | :groups
+  sweep_in_wake               | :groups
+  sweep_waits_for_missing_key | :groups
+  sweep_behind_writer         | :groups
+  reader_behind_sweep         | :groups
+  sweep_passes_donation       | :groups
+  sweep_aborted_midway        | :groups
+  line_runs_within_sweep      | :groups
+  finished_sweep_commits      | :groups
+  missing_key_donated_by_name | :groups
+  deadlock_with_listing       | :groups
+  deadlock_with_sweep         | :groups
+  nothing_to_undo             | :undos
+  edit_was_donated            | :undos
+  undo_in_wake                | :undos
+  undo_by_donor               | :undos
+  undo_was_queued             | :undos
+  undo_to_own_edit            | :undos
+  undo_moves_waiting_sweep    | :undos
+}
 
 // The totals that the accounts don't give.
 data Counts {
@@ -130,8 +128,6 @@ data Auditor {
   has_forced_abort: Bool = false,
   has_ended: Bool = false,
   sights: Set<Sight> = Set(),
-  group_sights: Set<GroupSight> = Set(),
-  undo_sights: Set<UndoSight> = Set(),
 }
 
 fn Account.is_unfinished(self) -> Bool { @stage is :open | :held }
@@ -328,8 +324,8 @@ fn Auditor.check_victim(edit self, victim: Number) {
   worth = @worth(victim)
   expect @is_on_cycle(victim, blocker => @worth(blocker) >= worth)
 
-  if @next_need(victim)?.line.step is some(:list(_)) { @group_sights.add(:deadlock_with_listing) }
-  if @next_need(victim)?.line.step is some(:sweep(_)) { @group_sights.add(:deadlock_with_sweep) }
+  if @next_need(victim)?.line.step is some(:list(_)) { @sights.add(:deadlock_with_listing) }
+  if @next_need(victim)?.line.step is some(:sweep(_)) { @sights.add(:deadlock_with_sweep) }
 
   // Note which part of the rule decided, if the cycle has just two.
   for other in @waits_for(victim) {
@@ -450,7 +446,7 @@ fn Auditor.note_group_wait(edit self, number: Number, reason: WaitReason) {
   blocker = @number(reason.blocker)
   is_behind_sweep = @next_need(blocker)?.line.step is some(:sweep(_))
   was_listed = not @accounts[blocker].records.has(reason.key)
-  @group_sights.add(match (@to_do[@accounts[number].name][0].step, reason.kind) {
+  @sights.add(match (@to_do[@accounts[number].name][0].step, reason.kind) {
     (:list(_), :outside_wake) => :listing_at_edge
     (:list(_), :wanted_first) => :listing_behind_writer
     (:sweep(_), :wanted_first) => :sweep_behind_writer
@@ -491,8 +487,8 @@ fn Auditor.check_entry(edit self, number: Number) {
   expect not @all_conflicts(number, accesses).is_empty()  // Plain locking would have stopped it.
   if line.has_waited { @counts.cut_short += 1 } else { @counts.avoided += 1 }
   @sights.add(if line.has_waited { :wait_cut_short } else { :wait_avoided })
-  if line.step is :list(_) { @group_sights.add(:listing_in_wake) }
-  if line.step is :sweep(_) { @group_sights.add(:sweep_in_wake) }
+  if line.step is :list(_) { @sights.add(:listing_in_wake) }
+  if line.step is :sweep(_) { @sights.add(:sweep_in_wake) }
 }
 
 // Checks that a transaction's next step may run, and returns what that does.
@@ -503,7 +499,7 @@ fn Auditor.allow(edit self, number: Number) -> Need {
   if @to_do.any(
     (_, lines) => lines.first() is some(line) and line.number > need.line.number and line.swept > 0
   ) {
-    @group_sights.add(:line_runs_within_sweep)
+    @sights.add(:line_runs_within_sweep)
   }
 
   need
@@ -543,7 +539,7 @@ fn Auditor.access(edit self, label: Str, reported_key: Str, value: Text?, is_rea
   expect key == reported_key and is_read == (action is :get)
   if not is_read
       and @donors_after(number, need.accesses).any(donor => not @accounts[donor].records.has(key)) {
-    @group_sights.add(:addition_in_wake)
+    @sights.add(:addition_in_wake)
   }
 
   @record(number, need, Map.of_pairs([(key, value)]))
@@ -556,18 +552,16 @@ fn Auditor.undo(edit self, label: Str, key: Str, value: Text?) {
   expect @take_step(label) == :undo and not need.line.has_waited
   expect @accounts[number].edits.pop() == (key, value)  // Rule 12
 
-  if not @donors(number).is_empty() { @undo_sights.add(:undo_in_wake) }
-  if not @followers(number).is_empty() { @undo_sights.add(:undo_by_donor) }
-  if need.line.number < @lines_read { @undo_sights.add(:undo_was_queued) }
-  if @accounts[number].edits.any(((edited, _)) => edited == key) {
-    @undo_sights.add(:undo_to_own_edit)
-  }
+  if not @donors(number).is_empty() { @sights.add(:undo_in_wake) }
+  if not @followers(number).is_empty() { @sights.add(:undo_by_donor) }
+  if need.line.number < @lines_read { @sights.add(:undo_was_queued) }
+  if @accounts[number].edits.any(((edited, _)) => edited == key) { @sights.add(:undo_to_own_edit) }
 
   sweepers = @those(other => @next_need(other)?.line.step is some(:sweep(_)))
   steps = sweepers.map(sweeper => @need(sweeper).accesses)
   @record(number, need, Map.of_pairs([(key, value)]))
   if steps != sweepers.map(sweeper => @need(sweeper).accesses) {
-    @undo_sights.add(:undo_moves_waiting_sweep)
+    @sights.add(:undo_moves_waiting_sweep)
   }
 }
 
@@ -591,9 +585,9 @@ fn Auditor.sweep_record(edit self, label: Str, key: Str, value: Text?) {
   number = @number(label)
   need = @allow(number)
   expect need.accesses.last() is some((record, action)) and record == key and action is not :get
-  if not @initial.has(key) { @group_sights.add(:addition_swept) }
+  if not @initial.has(key) { @sights.add(:addition_swept) }
   if @accounts[number].donated.any(donated => need.accesses[0].0 < donated < key) {
-    @group_sights.add(:sweep_passes_donation)
+    @sights.add(:sweep_passes_donation)
   }
 
   @to_do[name_in(label)][0] = Line { ..need.line, has_waited: false, swept: need.line.swept + 1 }
@@ -637,7 +631,7 @@ fn Auditor.commit(edit self, label: Str) {
       (key, _) => not key.starts_with(prefix) or @accounts[number].records.has(key)
     )
     expect keys_of(prefix).all(key => @accounts[number].donated.has(key))
-    @group_sights.add(:finished_sweep_commits)
+    @sights.add(:finished_sweep_commits)
   }
 
   // Rule 1: it saw and wrote just what it would have if it had run alone, now.
@@ -694,10 +688,10 @@ fn Auditor.refuse(edit self, label: Str, line_number: Int, refusal: Refusal) {
   } else {
     line = @take_line(name)
     expect line.number == line_number and @refusal(name, line.step) == refusal
-    if line.swept > 0 { @group_sights.add(:sweep_aborted_midway) }
-    if refusal is :donated_part(_) { @group_sights.add(:listing_refused) }
-    if refusal is :nothing_to_undo { @undo_sights.add(:nothing_to_undo) }
-    if line.step is :undo and refusal is :donated(_) { @undo_sights.add(:edit_was_donated) }
+    if line.swept > 0 { @sights.add(:sweep_aborted_midway) }
+    if refusal is :donated_part(_) { @sights.add(:listing_refused) }
+    if refusal is :nothing_to_undo { @sights.add(:nothing_to_undo) }
+    if line.step is :undo and refusal is :donated(_) { @sights.add(:edit_was_donated) }
   }
 }
 
@@ -755,7 +749,7 @@ fn Auditor.observe(edit self, event: Event) {
     :donated(key) => {
       expect @take_step(label) == :donate(key)
       number = @number(label)
-      if @accounts[number].records.add(key) { @group_sights.add(:missing_key_donated_by_name) }
+      if @accounts[number].records.add(key) { @sights.add(:missing_key_donated_by_name) }
       @accounts[number].donated.add(key)
     }
     :restored(key, value) => @undo(label, key, value)
@@ -945,11 +939,7 @@ fn Auditor.submit_kill(edit self, edit session: Session, name: Str) {
 }
 
 // Audits one script, and returns what it tried.
-fn audit(
-  seed: Int,
-  has_groups: Bool,
-  has_undos: Bool = false,
-) -> (Set<Sight>, Set<GroupSight>, Set<UndoSight>) {
+fn audit(seed: Int, has_groups: Bool, has_undos: Bool) -> Set<Sight> {
   var rng = random.new(seed), catalog = Catalog.new()
   keys: List<Str> = if has_groups {
     rng.sample(grouped_keys, 1 + rng.below(grouped_keys.size)).map(key => key[..])
@@ -1002,33 +992,23 @@ fn audit(
   auditor.review(edit session)
   expect not auditor.accounts.any(account => account.is_unfinished())
   auditor.check_totals()
-  (auditor.sights, auditor.group_sights, auditor.undo_sights)
+  auditor.sights
 }
 
-test "random scripts keep every rule" (seed: u32) { _ = audit(seed, has_groups: false) }
+test "random scripts keep every rule" (seed: u32) {
+  _ = audit(seed, has_groups: each(false, true), has_undos: each(false, true))
+}
 
-test "so do these, which try each of the hard cases many times" {
+test "thousands of fixed scripts do too, and try each of the hard cases many times" {
   set_time_limit(120s)
-  tried = List.filled_by(4000, seed => audit(seed, has_groups: false).0)
-  for sight in Sight.all { expect tried.count(sights => sights.has(sight)) >= 20 }
-}
+  mix = each(Mix.all)
+  tried = List.filled_by(4000, seed => match mix {
+    :keys => audit(seed, has_groups: false, has_undos: false)
+    :groups => audit(seed, has_groups: true, has_undos: false)
+    :undos => audit(seed, has_groups: seed % 4 > 0, has_undos: true)
+  })
 
-test "random scripts that list and sweep keep every rule" (seed: u32) {
-  _ = audit(seed, has_groups: true)
-}
-
-test "so do these, which try each hard case of a group many times" {
-  set_time_limit(120s)
-  tried = List.filled_by(4000, seed => audit(seed, has_groups: true).1)
-  for sight in GroupSight.all { expect tried.count(sights => sights.has(sight)) >= 20 }
-}
-
-test "random scripts that undo keep every rule" (seed: u32, has_groups: Bool) {
-  _ = audit(seed, has_groups, has_undos: true)
-}
-
-test "so do these, which try each hard case of an undo many times" {
-  set_time_limit(120s)
-  tried = List.filled_by(4000, seed => audit(seed, has_groups: seed % 4 > 0, has_undos: true).2)
-  for sight in UndoSight.all { expect tried.count(sights => sights.has(sight)) >= 20 }
+  for sight in Sight.all {
+    if sight.mix == mix { expect tried.count(sights => sights.has(sight)) >= 20 }
+  }
 }
