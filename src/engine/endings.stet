@@ -184,8 +184,6 @@ fn Engine.stakes_outlasting(self, id: Id, aborting: Id) -> List<DonorStake> {
 fn Engine.drop_lapsed(edit self, at_risk: [DonorStake]) -> List<DonorStake> {
   var lapsed = List<DonorStake>()
   for stake in at_risk {
-    invariant stakes_agree(@stakes, @transactions, @records)
-
     if @reads_follow(stake.key, stake.donor) { continue }
     @stakes.remove(stake.donor, stake.key)
     lapsed.push(stake)

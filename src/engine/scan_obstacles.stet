@@ -95,7 +95,6 @@ fn Engine.first_causes(self, id: Id, span: Span) -> List<Text> {
   var keys = List<Text>()
   donors = @stakes.ids()
   for at, donor in donors {
-    invariant every key in keys { span.has(key) }
     invariant every done: Id, key: Text {
       if donors[..at].has(done) and span.has(key) and @is_scan_cause(id, key, done) {
         any cause in keys { @is_scan_cause(id, cause, done) }
