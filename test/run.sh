@@ -14,8 +14,14 @@ grep -q 'no such file or folder' err
 
 "$PROGRAM" --help | grep -q usage
 
-# The example in README.md.
-"$PROGRAM" run data "$(dirname "$0")/../examples/relabel.txt" > out
+# The example in README.md runs just as it's shown there.
+top=$(dirname "$0")/..
+shown() { sed -n "/^\`\`\`$1\$/,/^\`\`\`\$/p" "$top/README.md" | sed '1d;$d'; }
+
+shown script | diff "$top/examples/relabel.txt" -
+"$PROGRAM" run data "$top/examples/relabel.txt" > out
+shown report | diff out -
 tail -n 1 out | grep -q 'waits 1 (1 cut short), waits avoided 1$'
 printf 'dress = Crimson dress (Autumn)\nhat = Felt hat (Autumn)\n' > expected
 "$PROGRAM" show data | diff expected -
+shown catalog | diff expected -
