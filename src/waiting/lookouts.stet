@@ -218,7 +218,7 @@ pub fn Lookouts.remove(edit self, id: Id) {
   if @by_id.swap_remove(id) is not none and @by_id.is_empty() { self = Lookouts {} }
 }
 
-fn Lookouts.catch_up(edit self, engine: Engine, waits: Waits, id: Id, want: Want) {
+fn Lookouts.catch_up(edit self, engine: Engine, waits: Waits, id: Id, want: Want) -> edit Lookout {
   if edit @by_id.get(id) is some(lookout)
       and @notice_count - lookout.notices_seen <= min(lookout.cost, @notices.size) {
     for at in @notices.size - (@notice_count - lookout.notices_seen)..@notices.size {
@@ -235,13 +235,13 @@ fn Lookouts.catch_up(edit self, engine: Engine, waits: Waits, id: Id, want: Want
   lookout.look_ahead(engine, waits, want)
   lookout.notices_seen = @notice_count
   @highest_cost = max(@highest_cost, lookout.cost)
+  lookout
 }
 
 // Returns a waiting scan's step as it now stands, and one thing in the engine that's in its way.
 pub fn Lookouts.survey(edit self, engine: Engine, waits: Waits, id: Id) -> Survey {
   want = waits.request(id).want
-  @catch_up(engine, waits, id, want)
-  edit lookout = @by_id[id]
+  edit lookout = @catch_up(engine, waits, id, want)
   scan = lookout.scan()
   is_record_locked = engine.is_record_locked(id, scan)
   obstacle = lookout.find_obstacle(engine, scan, is_record_locked)
@@ -253,6 +253,5 @@ pub fn Lookouts.survey(edit self, engine: Engine, waits: Waits, id: Id) -> Surve
 }
 
 pub fn Lookouts.waiting_blockers(edit self, engine: Engine, waits: Waits, id: Id) -> List<Id> {
-  @catch_up(engine, waits, id, waits.request(id).want)
-  @by_id[id].waiting_blockers(engine, waits)
+  @catch_up(engine, waits, id, waits.request(id).want).waiting_blockers(engine, waits)
 }

@@ -86,7 +86,7 @@ fn triggers_in_line(
   // One that has read the record may be just whom the first is waiting for.
   upgrade: List<Trigger> = if waiter.has_used(place.key) { [:freed(place.key)] } else { [] }
   match want {
-    :sweep(step) => upgrade + triggers_of_sweep(step, place, obstacles[0])
+    :sweep(step) => triggers_of_sweep(step, place, obstacles[0]) + upgrade
     _ if place.is_writer or waiter.has_used_nothing() => upgrade
     // A reader with other records may meet a new donor, and so a wake's edge or a cycle of waits.
     :get(key) | :write(key) => [:opened(key), :redrafted(key)]
@@ -151,8 +151,9 @@ fn Waits.take_out(edit self, id: Id, kept_line: Str?) {
 fn Waits.join_line(edit self, place: Place, line_number: Int, id: Id) {
   key = place.key
   if place.is_writer { _ = @writers.put((key, line_number), id) }
-  if not @lines.has(key) { _ = @keys_with_lines.add(key) }
-  _ = @lines.get_or_insert_by(key, () => SortedMap.new()).put(line_number, id)
+  edit line = @lines.get_or_insert_by(key, () => SortedMap.new())
+  if line.is_empty() { _ = @keys_with_lines.add(key) }
+  _ = line.put(line_number, id)
 }
 
 fn Waits.leave_line(edit self, key: Str, line_number: Int) {
